@@ -1,0 +1,66 @@
+// A student's courses, taken and planned. A line may begin with a label, which is for the reader:
+//
+//     Fall 2026: CS101 failed, MATH101
+//     Spring 2027: CS101, PHIL220 withdrawn
+import scan { Scanner }
+import ./catalog { Catalog, CourseId }
+import ./tokens
+
+// An attempt that's still to come is taken to be a pass.
+pub type Outcome = passed | failed | withdrawn
+pub data Attempt { course: CourseId, outcome: Outcome }
+
+pub type Plan {
+  pub readonly attempts: List<Attempt> = [],
+  pub readonly earned: List<CourseId> = [],  // in the order that they were first passed
+}
+  // However often a course is taken, it's earned once, and only if some attempt is a pass.
+  claim every course in @earned { @earned.count(each => each == course) == 1 }
+  claim every course in @earned { @attempts.has(Attempt { course, outcome: :passed }) }
+  claim every attempt in @attempts {
+    if attempt.outcome is :passed { @earned.has(attempt.course) }
+  }
+
+pub fn Plan.new() -> Plan { Plan {} }
+
+pub fn Plan.add(edit self, attempt: Attempt) {
+  claim @attempts == old @attempts + [attempt]
+
+  if attempt.outcome is :passed and not @earned.has(attempt.course) { @earned.push(attempt.course) }
+  @attempts.push(attempt)
+}
+
+pub fn parse(text: Str, catalog: Catalog) -> Plan {
+  var input = tokens.new(text), plan = Plan.new()
+  while input.skip_to_token() is not none {
+    line_end = input.offset() + input.rest.find_or_end('\n')
+    skip_label(edit input, catalog)
+    while tokens.next_offset(edit input) < line_end {
+      course = catalog.read_course(edit input)
+      plan.add(Attempt { course, outcome: read_outcome(edit input) })
+      _ = input.eat_token(",")
+    }
+  }
+
+  plan
+}
+
+fn skip_label(edit input: Scanner, catalog: Catalog) {
+  line = input.rest.cut('\n').0.cut('#').0
+  (label, some(_)) = line.cut(':') else return
+
+  // Skipping a course here would quietly drop it from the plan.
+  if label.replace(",", " ").words().any(word => catalog.find(word) is not none) {
+    fail input.error("a course can't come before the colon, which ends a label such as Fall 2026")
+  }
+
+  _ = input.eat("{label}:")
+}
+
+fn read_outcome(edit input: Scanner) -> Outcome {
+  for outcome in Outcome.all {
+    if tokens.eat_keyword(edit input, outcome.name) { return outcome }
+  }
+
+  :passed
+}

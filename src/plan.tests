@@ -1,0 +1,41 @@
+fn read_plan(text: Str) -> Plan {
+  var input = tokens.new(`course A1 3 "A"  course B1 3 "B"  course C1/D1 3 "C"`)
+  parse(text, Catalog.read(edit input))
+}
+
+fn problem_in(text: Str) -> Text {
+  _ = read_plan(text) catch e { return "{e.line}:{e.column}: {e.message}" }
+  "no problem"
+}
+
+test "labels, comments, commas and line endings don't change a plan" {
+  text = each(
+    "A1 B1",
+    "a1,\r\nb1\r\n",
+    "\u{feff}Fall 2026: A1  # note: C1\nSummer:\n\nÉté 2027: B1 passed",
+  )
+  expect read_plan(text).earned == [0, 1]
+}
+
+test "an empty plan earns nothing" { expect read_plan("# Nothing yet\n").attempts.is_empty() }
+
+test "a retake earns a course once, under either of its codes" {
+  expect read_plan("A1, A1, A1").earned == [0]
+  expect read_plan("C1, D1").earned == [2]
+  expect read_plan("A1 failed, B1, A1").earned == [1, 0]
+}
+
+test "a course that's never passed earns nothing, and a later failure takes nothing away" {
+  expect read_plan("A1 failed, A1 withdrawn").earned.is_empty()
+  expect read_plan("A1, A1 failed").earned == [0]
+}
+
+test "a mistake in a plan is pointed at" {
+  expect problem_in("A1\nFall: B2") == "2:7: B2 isn't in the catalog"
+  expect problem_in("A 1") == "1:1: expected a course code in one word, such as CS101, but found A"
+  expect problem_in("A1 flunked")
+    == "1:4: expected a course code in one word, such as CS101, but found flunked"
+  expect problem_in("A1; B1") == "1:3: expected a course code"
+  expect problem_in("A1,B1: C1")
+    == "1:1: a course can't come before the colon, which ends a label such as Fall 2026"
+}
