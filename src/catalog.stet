@@ -23,6 +23,7 @@ pub type Catalog { pub readonly courses: List<Course> = [], ids: Map<Text, Cours
 
 const subject_bytes = ascii_set_where(c => c is 'A'..='Z' | '_' | '-' | '&')
 const digits = ascii_set("0123456789")
+const not_a_code = "expected a course code in one word, such as CS101"
 
 // Returns none if the word has no number. The subject may be empty.
 pub fn parse_code(word: Str) -> Code? {
@@ -38,7 +39,7 @@ pub fn Catalog.find(self, code: Str) -> CourseId? { @ids.get(code.upper_ascii())
 pub fn Catalog.look_up(self, input: Scanner, word: Token) -> CourseId {
   if @find(word.text) is some(id) { return id }
   problem = if parse_code(word.text) is none {
-    "expected a course code in one word, such as CS101, but found {word.text}"
+    "{not_a_code}, but found {word.text}"
   } else {
     "{word.text} isn't in the catalog"
   }
@@ -72,8 +73,8 @@ fn Catalog.read_entry(edit self, edit input: Scanner) {
 // Reads a code, and reserves it for the course that's about to be added.
 fn Catalog.read_new_code(edit self, edit input: Scanner) -> Code {
   word = tokens.read_word(edit input, "a course code")
-  code = parse_code(word.text)
-    else fail input.error_at(word.offset, "expected a course code in one word, such as CS101")
+  code = parse_code(word.text) else fail input.error_at(word.offset, not_a_code)
+  if code.subject.is_empty() { fail input.error_at(word.offset, not_a_code) }
   if @ids.has(code.text) {
     fail input.error_at(word.offset, "{code.text} is already in the catalog")
   }

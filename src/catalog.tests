@@ -29,6 +29,7 @@ test "a cross-listed course is one course under either code" {
 test "a mistake in the catalog is pointed at" {
   expect problem_in(`course CS 101 4 "A"`)
     == "1:8: expected a course code in one word, such as CS101"
+  expect problem_in(`course 101 4 "A"`) == "1:8: expected a course code in one word, such as CS101"
   expect problem_in("course A1 4 \"A\"\ncourse B1/a1 4 \"B\"")
     == "2:11: A1 is already in the catalog"
   expect problem_in(`course A1 "A"`) == "1:11: expected the course's credits"

@@ -23,6 +23,10 @@ pub fn eat_keyword(edit input: Scanner, keyword: Str) -> Bool {
   input.eat_keyword(keyword, word_bytes)
 }
 
+pub fn expect_keyword(edit input: Scanner, keyword: Str) {
+  if not eat_keyword(edit input, keyword) { fail input.error("expected {keyword}") }
+}
+
 // `what` describes the word for the error, as in "a course code".
 pub fn read_word(edit input: Scanner, what: Str) -> Token {
   offset = next_offset(edit input)
@@ -45,6 +49,10 @@ pub fn read_quoted(edit input: Scanner, what: Str) -> Token {
   Token { text, offset }
 }
 
+pub fn is_at_number(edit input: Scanner) -> Bool {
+  input.skip_to_token() is some(byte) and byte.is_digit()
+}
+
 pub fn read_number(edit input: Scanner, what: Str) -> Token {
   offset = next_offset(edit input)
   text = input.eat_while(number_bytes)
@@ -57,4 +65,9 @@ pub fn to_credits(input: Scanner, number: Token) -> Credits {
     number.offset,
     "credits go from 0 to {max_credits.with_commas()}, with at most two decimal places",
   )
+}
+
+pub fn to_count(input: Scanner, number: Token) -> Size {
+  if number.text.to_int() is some(whole) and Size.of(whole) is some(count) { return count }
+  fail input.error_at(number.offset, "expected a whole number of a sensible size")
 }

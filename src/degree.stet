@@ -1,0 +1,68 @@
+// What a degree asks for: a tree of groups, whose leaves are pools that courses are placed in.
+import ./catalog { Catalog, Course, CourseId }
+import ./credits { credits_text }
+
+// A position in `Degree.requirements`.
+pub type RequirementId = Size
+
+pub type Unit = courses | credits
+
+// A number of courses, or of hundredths of a credit.
+pub data Amount { unit: Unit, size: Size }
+
+// Asks for an amount from among some courses.
+pub data Pool {
+  need: Amount,
+  accepted: Set<CourseId>,
+  description: Text,  // the accepted courses, as the adviser wrote them
+}
+
+// Asks for some or all of its parts.
+pub data Group { needed: Size, parts: List<RequirementId> }
+
+pub type Demand = pool(Pool) | group(Group)
+
+pub data Requirement {
+  name: Text,
+  demand: Demand,
+  // Each course of `all of A, B` is a pool of its own, which goes by its group's name.
+  has_own_name: Bool = true,
+}
+
+// Parts come before their group, so the last requirement is the whole degree.
+pub data Degree { catalog: Catalog, requirements: List<Requirement> }
+  where requirements.size > 0,
+    every id, requirement in requirements { requirement.parts().all(part => part < id) }
+
+pub fn Requirement.parts(self) -> [RequirementId] {
+  if @demand is :group(group) { group.parts } else { [] }
+}
+
+pub fn Degree.root(self) -> RequirementId { @requirements.size - 1 }
+
+pub fn Degree.course(self, id: CourseId) -> read Course { @catalog.courses[id] }
+
+// Returns how much a course adds to an amount in this unit.
+pub fn Unit.worth(self, course: Course) -> Size {
+  match self {
+    :courses => 1
+    :credits => course.credits.units
+  }
+}
+
+// Writes a size in this unit, without the noun.
+pub fn Unit.number(self, size: Int) -> Text {
+  match self {
+    :courses => "{size}"
+    :credits => credits_text(size)
+  }
+}
+
+pub fn Unit.noun(self, size: Int) -> Str {
+  match self {
+    :courses => if size == 1 { "course" } else { "courses" }
+    :credits => if size == 100 { "credit" } else { "credits" }
+  }
+}
+
+pub fn Unit.phrase(self, size: Int) -> Text { "{@number(size)} {@noun(size)}" }

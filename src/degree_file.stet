@@ -1,0 +1,133 @@
+// Reads a degree file: the catalog, and then the requirements. README.md describes the language.
+import scan { Scanner }
+import ./catalog { Catalog, CourseId }
+import ./degree { Amount, Degree, Demand, Group, Pool, Requirement, RequirementId, Unit }
+import ./selection
+import ./tokens { Token }
+
+// The part of the degree that has been read so far.
+type Draft { catalog: Catalog, requirements: List<Requirement> = [], names: Set<Text> = Set() }
+
+// Fails with a `scan.ParseError`.
+pub fn parse(text: Str) -> Degree {
+  var input = tokens.new(text)
+  var draft = Draft { catalog: Catalog.read(edit input) }
+  if not tokens.eat_keyword(edit input, "degree") { fail input.error("expected course or degree") }
+  _ = draft.read_requirement(edit input) catch TooDeep {} {
+    fail input.error("the requirements are nested too deeply")
+  }
+
+  input.expect_end()
+  Degree { catalog: take draft.catalog, requirements: take draft.requirements }
+}
+
+fn Draft.add(edit self, take requirement: Requirement) -> RequirementId {
+  @requirements.push(requirement)
+  @requirements.size - 1
+}
+
+fn Draft.read_requirement(edit self, edit input: Scanner) -> RequirementId {
+  max_depth 500  // Everything that walks the tree relies on this to fit on the stack.
+
+  name = tokens.read_quoted(edit input, "a requirement's name")
+  if not @names.add(name.text) {
+    fail input.error_at(name.offset, "there's already a requirement named \"{name.text}\"")
+  }
+
+  input.expect_token(":")
+  demand = @read_demand(edit input, name.text)
+  @add(Requirement { name: name.text, demand })
+}
+
+fn Draft.read_demand(edit self, edit input: Scanner, name: Str) -> Demand {
+  if tokens.eat_keyword(edit input, "all") {
+    tokens.expect_keyword(edit input, "of")
+    parts = @read_parts(edit input, name)
+    return :group(Group { needed: parts.size, parts })
+  }
+
+  if not tokens.is_at_number(edit input) {
+    word = tokens.read_word(edit input, "all of, a number or a course code")
+    return :pool(@single_course(@catalog.look_up(input, word)))
+  }
+
+  number = tokens.read_number(edit input, "a number")
+  if tokens.eat_keyword(edit input, "of") {
+    :group(@read_choice(edit input, name, number))
+  } else {
+    :pool(@read_pool(edit input, number))
+  }
+}
+
+fn Draft.read_choice(edit self, edit input: Scanner, name: Str, number: Token) -> Group {
+  needed = tokens.to_count(input, number)
+  parts = @read_parts(edit input, name)
+  if not 1 <= needed <= parts.size {
+    fail input.error_at(number.offset, "expected a number from 1 to {parts.size}")
+  }
+
+  Group { needed, parts }
+}
+
+// Reads requirements in braces, or else a list of courses.
+fn Draft.read_parts(edit self, edit input: Scanner, group_name: Str) -> List<RequirementId> {
+  if not input.eat_token("\{") { return @read_course_parts(edit input, group_name) }
+  var parts: List<RequirementId> = [@read_requirement(edit input)]
+  while not input.eat_token("}") {
+    if input.peek() != '"' { fail input.error("expected a name in double quotes, or }") }
+    parts.push(@read_requirement(edit input))
+  }
+
+  parts
+}
+
+fn Draft.read_course_parts(edit self, edit input: Scanner, group_name: Str) -> List<RequirementId> {
+  var parts = List<RequirementId>(), listed = Set<CourseId>()
+  loop {
+    word = tokens.read_word(edit input, "a course code")
+    course = @catalog.look_up(input, word)
+    if not listed.add(course) {
+      fail input.error_at(word.offset, "this course is listed twice")
+    }
+
+    demand = Demand.pool(@single_course(course))
+    parts.push(@add(Requirement { name: group_name, demand, has_own_name: false }))
+    if not input.eat_token(",") { return parts }
+  }
+}
+
+fn Draft.single_course(self, course: CourseId) -> Pool {
+  Pool {
+    need: Amount { unit: :courses, size: 1 },
+    accepted: Set.of([course]),
+    description: @catalog.courses[course].code,
+  }
+}
+
+fn Draft.read_pool(self, edit input: Scanner, number: Token) -> Pool {
+  need = read_amount(edit input, number)
+  if need.size == 0 {
+    fail input.error_at(number.offset, "expected a number above 0")
+  }
+
+  tokens.expect_keyword(edit input, "from")
+  chosen = selection.read(edit input, @catalog)
+
+  // No plan could meet this, so it's the adviser's mistake and not a student's.
+  offered = chosen.accepted.keys().sum(course => need.unit.worth(@catalog.courses[course]))
+  if offered < need.size {
+    fail input.error_at(number.offset, "the catalog has only {need.unit.phrase(offered)} for this")
+  }
+
+  Pool { need, accepted: chosen.accepted, description: chosen.description }
+}
+
+// Reads the unit that follows a number.
+fn read_amount(edit input: Scanner, number: Token) -> Amount {
+  word = tokens.read_word(edit input, "courses or credits")
+  match word.text[..] {
+    "course" | "courses" => Amount { unit: :courses, size: tokens.to_count(input, number) }
+    "credit" | "credits" => Amount { unit: :credits, size: tokens.to_credits(input, number).units }
+    else => fail input.error_at(word.offset, "expected courses or credits")
+  }
+}
