@@ -38,6 +38,14 @@ pub fn Requirement.parts(self) -> [RequirementId] {
   if @demand is :group(group) { group.parts } else { [] }
 }
 
+// Returns how many parts a group needs, or the size of a pool's amount.
+pub fn Requirement.need(self) -> Size {
+  match @demand {
+    :pool(pool) => pool.need.size
+    :group(group) => group.needed
+  }
+}
+
 pub fn Degree.root(self) -> RequirementId { @requirements.size - 1 }
 
 pub fn Degree.course(self, id: CourseId) -> read Course { @catalog.courses[id] }

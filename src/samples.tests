@@ -1,0 +1,20 @@
+// Small degrees and plans for the other modules' tests.
+import ./degree { Degree }
+import ./degree_file
+import ./plan { Plan }
+
+pub const courses = """
+  course A1 3 "Alpha"
+  course B1 3 "Beta"
+  course C1 3 "Gamma"
+  course D1 4 "Delta"
+  course E1 1 "Epsilon"
+  course Z1 0 "Zero"
+  """
+
+// Reads a degree that needs all of `parts`, over the courses above.
+pub fn degree_of(parts: Str, rules: Str = "") -> Degree {
+  degree_file.parse("{courses}\ndegree \"Degree\": all of \{ {parts} }\n{rules}")
+}
+
+pub fn plan_of(degree: Degree, text: Str) -> Plan { plan.parse(text, degree.catalog) }
