@@ -1,15 +1,4 @@
-import ./samples { degree_of, plan_of }
-
-// Reads placements such as "A1:X B1:Y", which put A1 in the pool named X, and B1 in Y.
-fn placements_of(degree: Degree, text: Str) -> List<Placement> {
-  text.words().map(word => {
-    (code, some(name)) = word.cut(':') else panic("a placement has a colon")
-    Placement {
-      course: degree.catalog.find(code) else panic("no such course"),
-      pool: degree.requirements.find_where(each => each.name == name) else panic("no such name"),
-    }
-  })
-}
+import ./samples { degree_of, placements_of, plan_of }
 
 // Returns the names of the requirements that are met, or "refused".
 fn met_by(degree: Degree, plan_text: Str, placed: Str) -> Text {

@@ -14,7 +14,8 @@ pub data Amount { unit: Unit, size: Size }
 pub data Pool {
   need: Amount,
   accepted: Set<CourseId>,
-  description: Text,  // the accepted courses, as the adviser wrote them
+  description: Text,      // the accepted courses, as the adviser wrote them
+  is_open: Bool = false,  // whether it's `from any`, as free electives are
 }
 
 // Asks for some or all of its parts.

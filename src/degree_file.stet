@@ -119,7 +119,7 @@ fn Draft.read_pool(self, edit input: Scanner, number: Token) -> Pool {
     fail input.error_at(number.offset, "the catalog has only {need.unit.phrase(offered)} for this")
   }
 
-  Pool { need, accepted: chosen.accepted, description: chosen.description }
+  Pool { need, accepted: chosen.accepted, description: chosen.description, is_open: chosen.is_open }
 }
 
 // Reads the unit that follows a number.

@@ -1,4 +1,5 @@
 // Small degrees and plans for the other modules' tests.
+import ./assignment { Placement }
 import ./degree { Degree }
 import ./degree_file
 import ./plan { Plan }
@@ -18,3 +19,14 @@ pub fn degree_of(parts: Str, rules: Str = "") -> Degree {
 }
 
 pub fn plan_of(degree: Degree, text: Str) -> Plan { plan.parse(text, degree.catalog) }
+
+// Reads placements such as "A1:X B1:Y", which put A1 in the pool named X, and B1 in Y.
+pub fn placements_of(degree: Degree, text: Str) -> List<Placement> {
+  text.words().map(word => {
+    (code, some(name)) = word.cut(':') else panic("a placement has a colon")
+    Placement {
+      course: degree.catalog.find(code) else panic("no such course"),
+      pool: degree.requirements.find_where(each => each.name == name) else panic("no such name"),
+    }
+  })
+}

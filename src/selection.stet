@@ -5,7 +5,7 @@ import scan { Scanner }
 import ./catalog { Catalog, Code, Course, CourseId, parse_code }
 import ./tokens { Token }
 
-pub data Selection { accepted: Set<CourseId>, description: Text }
+pub data Selection { accepted: Set<CourseId>, description: Text, is_open: Bool }
 
 type Filter = everything | tagged(Text) | numbered(low: Code, high: Code) | single(CourseId)
 data Item { filter: Filter, text: Text, courses: List<CourseId> }
@@ -21,7 +21,7 @@ pub fn read(edit input: Scanner, catalog: Catalog) -> Selection {
     description += " except {describe(excluded)}"
   }
 
-  Selection { accepted, description }
+  Selection { accepted, description, is_open: included.any(item => item.filter is :everything) }
 }
 
 fn describe(items: [Item]) -> Text { items.map(item => item.text).join(", ") }

@@ -1,0 +1,64 @@
+// Measures how far an assignment is from the degree, so that two can be compared. The measure is
+// the number of courses still to take by the shortest way, where missing credits count as a
+// fraction of the largest course that could supply them.
+import ./assignment { Assignment }
+import ./degree { Degree, Pool, RequirementId }
+
+// The points for one missing course. Without the difference between these, a course could be spent
+// on free electives to gain a credit, or a student be told to take a course that's in the plan.
+table Urgency   | points: Int {
+  irreplaceable | 36_000_000_000
+  ordinary      | 360_000_000
+  leftover      | 3_600_000
+}
+
+// For each requirement, the points for one missing unit. That's 0 for a group, and else above 0.
+pub type Scale { pub readonly weights: List<Int> }
+
+pub fn Scale.new(degree: Degree) -> Scale {
+  var weights = List.filled(degree.requirements.size, 0)
+  var is_optional = List.filled(degree.requirements.size, false)
+  for id, requirement in reverse degree.requirements {
+    match requirement.demand {
+      :group(group) => for part in group.parts {
+        is_optional[part] = is_optional[id] or group.needed < group.parts.size
+      }
+      :pool(pool) =>
+        weights[id] = urgency(pool, is_optional[id]).points.ceil_div(largest(degree, pool))
+    }
+  }
+
+  Scale { weights }
+}
+
+// The options of a choice are compared with each other, so they have to be on one scale.
+fn urgency(pool: Pool, is_optional: Bool) -> Urgency {
+  if is_optional { return :ordinary }
+  if pool.accepted.size == 1 {
+    :irreplaceable
+  } else if pool.is_open {
+    :leftover
+  } else {
+    :ordinary
+  }
+}
+
+fn largest(degree: Degree, pool: Pool) -> Int {
+  pool.accepted.map(course => pool.need.unit.worth(degree.course(course))).max()
+    else panic("a pool that accepts nothing is refused when it's read")
+}
+
+// Returns the points that are still missing, which is 0 just when the degree is complete.
+pub fn Scale.shortfall(self, degree: Degree, assignment: Assignment) -> Int {
+  @shortfall_of(degree, assignment, degree.root())
+}
+
+fn Scale.shortfall_of(self, degree: Degree, assignment: Assignment, id: RequirementId) -> Int {
+  match degree.requirements[id].demand {
+    :pool(pool) => max(pool.need.size - assignment.amounts[id], 0) * @weights[id]
+    :group(group) => {
+      shortfalls = group.parts.map(part => @shortfall_of(degree, assignment, part))
+      shortfalls.sorted()[..group.needed].sum()
+    }
+  }
+}

@@ -1,0 +1,29 @@
+import ./assignment { check }
+import ./samples { degree_of, placements_of, plan_of }
+
+// Returns the shortfall in hundredths of an ordinary course.
+fn percent_left(parts: Str, placed: Str) -> Int {
+  degree = degree_of(parts)
+  checked = check(degree, plan_of(degree, "A1 B1 C1 D1 E1"), placements_of(degree, placed))
+    else panic("the placements are valid")
+  Scale.new(degree).shortfall(degree, checked) * 100 / Urgency.ordinary.points
+}
+
+test "missing credits count as a fraction of the largest course that could supply them" {
+  expect percent_left(`"X": 6 credits from A1, B1, D1`, "") == 150
+  expect percent_left(`"X": 6 credits from A1, B1, D1`, "A1:X") == 75
+  expect percent_left(`"X": 6 credits from A1, B1, D1`, "A1:X D1:X") == 0
+}
+
+test "a choice is as far off as its nearest options" {
+  choice = `"G": 1 of { "X": 3 courses from any  "Y": all of D1, E1 }`
+  expect percent_left(choice, "") == 200
+  expect percent_left(choice, "A1:X") == 200
+  expect percent_left(choice, "A1:X B1:X") == 100
+}
+
+test "a course that nothing can replace weighs most, and free electives least" {
+  expect percent_left(`"X": A1`, "") == 10_000
+  expect percent_left(`"X": 1 course from A1, B1`, "") == 100
+  expect percent_left(`"X": 1 course from any`, "") == 1
+}
