@@ -1,0 +1,99 @@
+// Lays out the search's decisions as one list of steps. The order doesn't change how good the
+// answer is. It settles ties, and it keeps few pools open at once, which keeps the search small.
+import ./assignment { Placement }
+import ./catalog { CourseId }
+import ./degree { Degree, RequirementId }
+
+// A place where a course could count, and how much it would add there.
+pub data Offer { placement: Placement, worth: Size, is_last_of_course: Bool }
+
+pub type Step =
+  | pick(part: RequirementId, group: RequirementId)  // whether to pursue this part of its group
+  | place(Offer)                                     // whether the course goes there
+  | close(RequirementId)                             // no later step changes this requirement
+
+// Returns a course's offers, narrowest pool first, since a narrow pool has the fewest other hopes.
+pub fn offers_for(degree: Degree, course: CourseId) -> List<Offer> {
+  var ranked = List<(Int, Offer)>()
+  for id, requirement in degree.requirements {
+    :pool(pool) = requirement.demand else continue
+    worth = pool.need.unit.worth(degree.course(course))
+    if worth == 0 or not pool.accepted.has(course) { continue }
+    offer = Offer { placement: Placement { course, pool: id }, worth, is_last_of_course: false }
+    ranked.push((pool.accepted.size, offer))
+  }
+
+  var offers = ranked.sorted_by(entry => entry.0).map(entry => entry.1)
+  if offers.size > 0 { offers[offers.size - 1].is_last_of_course = true }
+  offers
+}
+
+// What's known about one requirement while the steps are laid out.
+data Entry {
+  group: RequirementId? = none,
+  waiting: List<CourseId> = [],  // the courses with an offer here that has no step yet
+  has_offers: Bool = false,      // here or in any part below
+  is_picked: Bool = false,
+}
+
+type Builder { entries: List<Entry>, steps: List<Step> = [] }
+
+// Every requirement is picked after its group and before its offers, and is closed once.
+pub fn steps_for(degree: Degree, courses: [CourseId]) -> List<Step> {
+  offers = Map.of(courses, course => (course, offers_for(degree, course)))
+  var builder = Builder.new(degree, offers)
+  builder.add_pick(degree, degree.root())
+  while builder.next_course() is some(course) { builder.add_course(degree, course, offers[course]) }
+  take builder.steps
+}
+
+fn Builder.new(degree: Degree, offers: Map<CourseId, List<Offer>>) -> Builder {
+  var entries = List.filled(degree.requirements.size, Entry {})
+  for course, course_offers in offers {
+    for offer in course_offers { entries[offer.placement.pool].waiting.push(course) }
+  }
+
+  for id, requirement in degree.requirements {
+    for part in requirement.parts() { entries[part].group = id }
+    entries[id].has_offers =
+      entries[id].waiting.size > 0 or requirement.parts().any(part => entries[part].has_offers)
+  }
+
+  Builder { entries }
+}
+
+// Returns a course of the pool that's nearest to being closed.
+fn Builder.next_course(self) -> CourseId? {
+  nearest = try @entries.min_by(entry => (entry.waiting.is_empty(), entry.waiting.size))
+  nearest.waiting.first()
+}
+
+fn Builder.add_course(edit self, degree: Degree, course: CourseId, offers: [Offer]) {
+  for offer in offers { @add_pick(degree, offer.placement.pool) }
+  for offer in offers {
+    @steps.push(:place(offer))
+    pool = offer.placement.pool
+    edit waiting = @entries[pool].waiting
+    waiting.remove(waiting.find(course) else panic("each offer is waiting until it has a step"))
+    if waiting.is_empty() { @steps.push(:close(pool)) }
+  }
+}
+
+fn Builder.add_pick(edit self, degree: Degree, id: RequirementId) {
+  if @entries[id].group is some(group) { @add_pick(degree, group) }
+  if @entries[id].is_picked { return }
+  @entries[id].is_picked = true
+  if @entries[id].group is some(group) {
+    @steps.push(:pick(id, group))
+    if degree.requirements[group].parts().all(part => @entries[part].is_picked) {
+      @steps.push(:close(group))
+    }
+  }
+
+  // No course will lead to a requirement that has no offers, so it's dealt with now.
+  requirement = degree.requirements[id]
+  if requirement.demand is :pool(_) and not @entries[id].has_offers { @steps.push(:close(id)) }
+  for part in requirement.parts() {
+    if not @entries[part].has_offers { @add_pick(degree, part) }
+  }
+}
