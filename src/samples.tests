@@ -30,3 +30,12 @@ pub fn placements_of(degree: Degree, text: Str) -> List<Placement> {
     }
   })
 }
+
+// Writes placements as `placements_of` reads them, in alphabetical order.
+pub fn placements_text(degree: Degree, placements: [Placement]) -> Text {
+  words = placements.map(placed => {
+    "{degree.course(placed.course).code}:{degree.requirements[placed.pool].name}"
+  })
+
+  words.sorted().join(" ")
+}

@@ -1,0 +1,38 @@
+import ./samples { degree_of, placements_text, plan_of }
+
+fn placed(parts: Str, plan_text: Str) -> Text {
+  degree = degree_of(parts)
+  courses = plan_of(degree, plan_text).earned
+  placements_text(degree, best_placements(degree, Scale.new(degree), courses))
+}
+
+test "a course that fits three requirements counts toward one" {
+  expect placed(
+    `"X": 1 course from A1, B1  "Y": 1 course from A1, C1  "Z": 1 course from A1, D1`,
+    "A1",
+  ) == "A1:X"
+}
+
+test "an earlier assignment is revised when a later requirement needs the course more" {
+  expect placed(`"X": 1 course from A1, B1  "Y": 1 course from A1, C1, D1`, each("A1 B1", "B1 A1"))
+    == "A1:Y B1:X"
+}
+
+test "credits are packed so that both totals are reached" {
+  expect placed(`"X": 6 credits from any  "Y": 5 credits from any`, "D1 A1 E1 B1")
+    == "A1:X B1:X D1:Y E1:Y"
+}
+
+test "a choice gives up an option that would starve another requirement" {
+  expect placed(`"G": 1 of { "X": A1  "Y": all of B1, C1 }  "Z": 1 course from A1, D1`, "A1 B1 C1")
+    == "A1:Z B1:Y C1:Y"
+}
+
+test "free electives get only what's left over" {
+  expect placed(`"Free": 8 credits from any  "X": 4 credits from A1, B1, D1`, "A1 B1 C1")
+    == "A1:X B1:X C1:Free"
+}
+
+test "a required course isn't spent on an elective" {
+  expect placed(`"X": 1 course from A1, B1  "Y": A1`, "A1") == "A1:Y"
+}
