@@ -1,7 +1,8 @@
 // Small degrees and plans for the other modules' tests.
 import ./assignment { Placement }
-import ./degree { Degree }
+import ./degree { Degree, RequirementId }
 import ./degree_file
+import ./model { Use }
 import ./plan { Plan }
 
 pub const courses = """
@@ -38,4 +39,13 @@ pub fn placements_text(degree: Degree, placements: [Placement]) -> Text {
   })
 
   words.sorted().join(" ")
+}
+
+// The model numbers a requirement by its name, such as R3.
+pub fn model_number(degree: Degree, id: RequirementId) -> Int {
+  degree.requirements[id].name[1..].to_int() else panic("the model named it")
+}
+
+pub fn model_uses(degree: Degree, placements: [Placement]) -> List<Use> {
+  placements.map(placed => Use { course: placed.course, node: model_number(degree, placed.pool) })
 }

@@ -1,4 +1,6 @@
-import ./samples { degree_of, placements_text, plan_of }
+import ./degree_file
+import ./model
+import ./samples { degree_of, model_uses, placements_text, plan_of }
 
 fn placed(parts: Str, plan_text: Str) -> Text {
   degree = degree_of(parts)
@@ -35,4 +37,21 @@ test "free electives get only what's left over" {
 
 test "a required course isn't spent on an elective" {
   expect placed(`"X": 1 course from A1, B1  "Y": A1`, "A1") == "A1:Y"
+}
+
+fn expect_as_good_as_model(seed: Int) {
+  case = model.random_case(seed)
+  degree = degree_file.parse(case.degree_text())
+  courses = plan_of(degree, case.plan_text()).earned
+  uses = model_uses(degree, best_placements(degree, Scale.new(degree), courses))
+  expect case.is_legal(uses)
+  expect case.distance(uses) == case.least_distance()
+}
+
+test "no assignment beats the search's, in a fixed set of small cases" {
+  for seed in 0..1_000 { expect_as_good_as_model(seed) }
+}
+
+test "no assignment beats the search's, in new small cases" (seed: Int) {
+  expect_as_good_as_model(seed)
 }

@@ -1,0 +1,149 @@
+// A slow and obvious model of the rules, written from README.md. It makes up small cases, writes
+// them as files for the real code to read, and tries every assignment. It calls none of that code.
+import random { Rng }
+
+pub const course_count = 6
+
+// Requirements are named R0, R1 and so on, and courses C0, C1 and so on.
+pub type Ask =
+  | courses(count: Int, from: List<Int>)
+  | credits(count: Int, from: List<Int>)
+  | parts(count: Int, of: List<Node>)
+
+pub data Node { number: Int, ask: Ask }
+pub data Case { credits: List<Int>, root: Node, passed: List<Int>, failed: List<Int> }
+
+// One course, counted toward one requirement.
+pub data Use { course: Int, node: Int }
+
+pub fn random_case(seed: Int) -> Case {
+  var rng = random.new(seed), next_number = 0
+  credits = List.filled_by(course_count, _ => [0, 1, 3, 3, 3, 4, 4][rng.below(7)])
+  root = random_node(edit rng, credits, edit next_number, 0)
+  passed = List.filled_by(rng.below(9), _ => rng.below(course_count))
+  failed = List.filled_by(rng.below(3), _ => rng.below(course_count))
+  Case { credits, root, passed, failed }
+}
+
+fn random_courses(edit rng: Rng) -> List<Int> {
+  size = [1, 2, 2, 3, 3, 4, course_count][rng.below(7)]
+  rng.sample(List.filled_by(course_count, course => course), size)
+}
+
+fn random_node(edit rng: Rng, credits: [Int], edit next_number: Int, depth: Int) -> Node {
+  number = next_number
+  next_number += 1
+  if next_number < 7 and rng.chance([0.95, 0.35, 0.2, 0.0][depth]) {
+    parts = List.filled_by(rng.between(2, 3), _ => {
+      random_node(edit rng, credits, edit next_number, depth + 1)
+    })
+
+    count = if rng.chance(if depth == 0 { 0.8 } else { 0.3 }) {
+      parts.size
+    } else {
+      rng.between(1, parts.size)
+    }
+
+    return Node { number, ask: :parts(count, parts) }
+  }
+
+  from = random_courses(edit rng)
+  offered = from.sum(course => credits[course])
+  if offered > 0 and rng.chance(0.4) {
+    Node { number, ask: :credits(rng.between(1, min(offered, 8)), from) }
+  } else {
+    Node { number, ask: :courses(rng.between(1, min(from.size, 2)), from) }
+  }
+}
+
+fn list_text(courses: [Int]) -> Text {
+  if courses.size == course_count { "any" } else { courses.map(course => "C{course}").join(", ") }
+}
+
+fn Node.text(self) -> Text {
+  ask = match @ask {
+    :courses(count, from) => "{count} courses from {list_text(from)}"
+    :credits(count, from) => "{count} credits from {list_text(from)}"
+    :parts(count, parts) => "{count} of \{\n{parts.map(part => part.text()).join("")}}"
+  }
+
+  "\"R{@number}\": {ask}\n"
+}
+
+pub fn Case.degree_text(self) -> Text {
+  var text = ""
+  for course, credits in @credits { text += "course C{course} {credits} \"Course {course}\"\n" }
+  text + "degree {@root.text()}"
+}
+
+pub fn Case.plan_text(self) -> Text {
+  (@failed.map(course => "C{course} failed") + @passed.map(course => "C{course}")).join(", ")
+}
+
+// Returns a requirement and all of those inside it.
+pub fn Node.family(self) -> List<Node> {
+  var nodes: List<Node> = [self]
+  if @ask is :parts(_, parts) { nodes += parts.flat_map(part => part.family()) }
+  nodes
+}
+
+fn Case.ways_to_use(self, course: Int) -> List<Use> {
+  @root.family().filter_map(node => match node.ask {
+    :courses(_, from) | :credits(_, from) if from.has(course) => Use { course, node: node.number }
+    else => none
+  })
+}
+
+pub fn Case.is_legal(self, uses: [Use]) -> Bool {
+  uses.all(use => {
+    @passed.has(use.course)
+      and @ways_to_use(use.course).has(use)
+      and uses.count(other => other.course == use.course) == 1
+  })
+}
+
+pub fn Case.is_met(self, node: Node, uses: [Use]) -> Bool {
+  here = uses.filter(use => use.node == node.number)
+  match node.ask {
+    :courses(count, _) => here.size >= count
+    :credits(count, _) => here.sum(use => @credits[use.course]) >= count
+    :parts(count, parts) => parts.count(part => @is_met(part, uses)) >= count
+  }
+}
+
+// Returns how much is left to do, where an ordinary course is 1,200.
+pub fn Case.distance(self, uses: [Use]) -> Int { @distance_of(@root, uses, false) }
+
+fn Case.distance_of(self, node: Node, uses: [Use], is_in_choice: Bool) -> Int {
+  here = uses.filter(use => use.node == node.number)
+  match node.ask {
+    :courses(count, from) => max(count - here.size, 0) * course_weight(from, is_in_choice)
+    :credits(count, from) => {
+      missing = max(count - here.sum(use => @credits[use.course]), 0)
+      largest = from.map(course => @credits[course]).max() else panic("a list isn't empty")
+      missing * course_weight(from, is_in_choice) / largest
+    }
+    :parts(count, parts) => {
+      distances = parts.map(part => @distance_of(part, uses, is_in_choice or count < parts.size))
+      distances.sorted()[..count].sum()
+    }
+  }
+}
+
+fn course_weight(from: [Int], is_in_choice: Bool) -> Int {
+  if not is_in_choice and from.size == 1 { return 120_000 }
+  if not is_in_choice and from.size == course_count { return 12 }
+  1_200
+}
+
+// Returns the least distance of any legal assignment.
+pub fn Case.least_distance(self) -> Int {
+  @least_with(Set.of(@passed).keys().flat_map(course => @ways_to_use(course)), [])
+}
+
+fn Case.least_with(self, undecided: [Use], chosen: [Use]) -> Int {
+  [use, ..] = undecided else return @distance(chosen)
+  without = @least_with(undecided[1..], chosen)
+  more = copy chosen + [use]
+  if @is_legal(more) { min(without, @least_with(undecided[1..], more)) } else { without }
+}
