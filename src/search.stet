@@ -7,23 +7,33 @@ import ./degree { Degree }
 import ./partial { Partial }
 import ./shortfall { Scale }
 
+// The best placements that were found. Unless the search is finished, better ones may exist.
+pub data Found { placements: List<Placement>, is_finished: Bool }
+
+type OutOfTries {}
+
 type Search {
   degree: read Degree,
   scale: read Scale,
   steps: List<Step>,
+  tries_left: Size,
   path: List<Placement> = [],  // the placements on the way to the current step
   best: List<Placement> = [],
   best_shortfall: Int = Int.max_value(),
 }
 
-pub fn best_placements(degree: Degree, scale: Scale, courses: [CourseId]) -> List<Placement> {
-  var search = Search { degree, scale, steps: agenda.steps_for(degree, courses) }
-  search.explore(Partial.new(degree, search.steps), 0)
-  take search.best
+// A try is one answer to a step that could go either way.
+pub fn best_for(degree: Degree, scale: Scale, courses: [CourseId], tries: Size) -> Found {
+  steps = agenda.steps_for(degree, courses)
+  var search = Search { degree, scale, steps, tries_left: tries }, is_finished = true
+  search.explore(Partial.new(degree, search.steps), 0) catch _ { is_finished = false }
+  Found { placements: take search.best, is_finished }
 }
 
 // Tries every way to answer the steps from `start` on.
 fn Search.explore(edit self, take partial: Partial, start: Size) {
+  max_depth 4_096  // Past this, the search ends unfinished, before the stack runs out.
+
   for at in start..@steps.size {
     match partial.answers(@degree, @steps[at]) {
       :yes => @answer(edit partial, at, true)
@@ -42,6 +52,7 @@ fn Search.branch(edit self, partial: Partial, at: Size) {
   path_size = @path.size
   for is_yes in [true, false] {
     if partial.least_shortfall(@degree, @scale) >= @best_shortfall { return }
+    @tries_left = Size.of(@tries_left - 1) else fail OutOfTries {}
     var next = copy partial
     @answer(edit next, at, is_yes)
     @explore(next, at + 1)

@@ -2,10 +2,15 @@ import ./degree_file
 import ./model
 import ./samples { degree_of, model_uses, placements_text, plan_of }
 
+fn best_placements(degree: Degree, plan_text: Str) -> List<Placement> {
+  found = best_for(degree, Scale.new(degree), plan_of(degree, plan_text).earned, 100_000)
+  expect found.is_finished
+  found.placements
+}
+
 fn placed(parts: Str, plan_text: Str) -> Text {
   degree = degree_of(parts)
-  courses = plan_of(degree, plan_text).earned
-  placements_text(degree, best_placements(degree, Scale.new(degree), courses))
+  placements_text(degree, best_placements(degree, plan_text))
 }
 
 test "a course that fits three requirements counts toward one" {
@@ -42,8 +47,7 @@ test "a required course isn't spent on an elective" {
 fn expect_as_good_as_model(seed: Int) {
   case = model.random_case(seed)
   degree = degree_file.parse(case.degree_text())
-  courses = plan_of(degree, case.plan_text()).earned
-  uses = model_uses(degree, best_placements(degree, Scale.new(degree), courses))
+  uses = model_uses(degree, best_placements(degree, case.plan_text()))
   expect case.is_legal(uses)
   expect case.distance(uses) == case.least_distance()
 }

@@ -1,0 +1,37 @@
+import ./degree_file
+import ./model
+import ./samples { degree_of, model_number, model_uses, plan_of }
+
+test "the verdict is complete, incomplete or, with too few tries, undecided" {
+  degree = degree_of(`"X": 1 course from A1, B1  "Y": 1 course from A1, C1, D1`)
+  expect run(degree, plan_of(degree, "A1 B1"), 100).verdict == :complete
+  expect run(degree, plan_of(degree, "A1"), 100).verdict == :incomplete
+  expect run(degree, plan_of(degree, "A1"), 0).verdict == :undecided
+  expect run(degree, plan_of(degree, ""), 0).verdict == :incomplete
+}
+
+// Wherever the search is cut off, its marks are true and the plan isn't blamed.
+fn expect_honest(seed: Int, tries: Size) {
+  case = model.random_case(seed)
+  degree = degree_file.parse(case.degree_text())
+  audit = run(degree, plan_of(degree, case.plan_text()), tries)
+  uses = model_uses(degree, audit.assignment.placements)
+  expect case.is_legal(uses)
+  for id, is_met in audit.assignment.is_met {
+    expect is_met == case.is_met(case.root.family()[model_number(degree, id)], uses)
+  }
+
+  match audit.verdict {
+    :complete => expect case.is_met(case.root, uses)
+    :incomplete => expect case.distance(uses) == case.least_distance() > 0
+    :undecided => expect not case.is_met(case.root, uses)
+  }
+}
+
+test "a search that's cut off at any point gives an honest audit" {
+  for seed in 0..150 {
+    for tries in [0, 1, 2, 3, 5, 8, 13, 21, 34, 1_000] { expect_honest(seed, tries) }
+  }
+}
+
+test "new small cases get an honest audit" (seed: Int, tries: u8) { expect_honest(seed, tries) }
