@@ -1,0 +1,108 @@
+// Writes the tree of requirements, each with its mark and the courses that count toward it.
+import ./assignment { Placement }
+import ./audit { Audit }
+import ./degree { Degree, Group, Pool, RequirementId }
+import ./layout { hanging }
+
+pub table Mark | box: Str {
+  met          | "[x]"
+  remaining    | "[ ]"
+  undecided    | "[?]"
+  set_aside    | "[-]"
+}
+
+// An option is set aside when nothing counts toward it, and its group has enough others under way.
+fn mark_for(audit: Audit, id: RequirementId, is_set_aside: Bool) -> Mark {
+  require id < audit.assignment.is_met.size
+
+  // Only a requirement that's met is ticked, and only a finished search leaves a box empty.
+  claim (result is :met) == audit.assignment.is_met[id]
+  claim if result is :remaining { audit.verdict is not :undecided }
+
+  if audit.assignment.is_met[id] { return :met }
+  if is_set_aside {
+    :set_aside
+  } else if audit.verdict is :undecided {
+    :undecided
+  } else {
+    :remaining
+  }
+}
+
+type Writer { degree: read Degree, audit: read Audit, text: Text = "" }
+
+pub fn text(degree: Degree, audit: Audit) -> Text {
+  var writer = Writer { degree, audit }
+  writer.add_requirement(degree.root(), "", false)
+  take writer.text
+}
+
+fn Writer.add_requirement(edit self, id: RequirementId, indent: Str, is_set_aside: Bool) {
+  mark = mark_for(@audit, id, is_set_aside)
+  lead = "{indent}{mark.box} "
+  if mark is :set_aside {
+    @text += hanging(lead, "{@title(id)} (another option)")
+    return
+  }
+
+  match @degree.requirements[id].demand {
+    :group(group) => {
+      @text += hanging(lead, "{@title(id)}{@group_score(id, group, mark)}")
+      @add_parts(group, "{indent}  ")
+    }
+    :pool(pool) => @text += hanging(lead, @pool_text(id, pool, mark))
+  }
+}
+
+fn Writer.add_parts(edit self, group: Group, indent: Str) {
+  has_enough = group.parts.count(part => @is_under_way(part)) >= group.needed
+  for part in group.parts {
+    @add_requirement(part, indent, has_enough and not @is_under_way(part))
+  }
+}
+
+fn Writer.is_under_way(self, id: RequirementId) -> Bool {
+  @audit.assignment.amounts[id] > 0
+    or @degree.requirements[id].parts().any(part => @is_under_way(part))
+}
+
+fn Writer.title(self, id: RequirementId) -> Text {
+  requirement = @degree.requirements[id]
+  if not requirement.has_own_name and requirement.demand is :pool(pool) {
+    return "{pool.description} {@degree.course(pool.accepted.key_at(0)).title}"
+  }
+
+  requirement.name
+}
+
+fn Writer.group_score(self, id: RequirementId, group: Group, mark: Mark) -> Text {
+  if mark is :undecided { return "" }
+  choice = if group.needed < group.parts.size { ", from {group.parts.size} options" } else { "" }
+  " ({@audit.assignment.amounts[id]} of {group.needed}{choice})"
+}
+
+fn Writer.pool_text(self, id: RequirementId, pool: Pool, mark: Mark) -> Text {
+  if not @degree.requirements[id].has_own_name { return @title(id) }
+  placed = @audit.assignment.placements.filter(placed => placed.pool == id)
+  courses = placed.map(each => @course_text(each)).sorted().join(", ")
+  if mark is :undecided {
+    return if placed.is_empty() { @title(id) } else { "{@title(id)}: {courses} so far" }
+  }
+
+  amount = @audit.assignment.amounts[id]
+  unit = pool.need.unit
+  var line = "{@title(id)} ({unit.number(amount)} of {unit.phrase(pool.need.size)})"
+  if placed.size > 0 { line += ": {courses}" }
+  if mark is :remaining { line += "\n{what_remains(pool, amount)}" }
+  line
+}
+
+fn Writer.course_text(self, placed: Placement) -> Text { @degree.course(placed.course).code }
+
+fn what_remains(pool: Pool, amount: Int) -> Text {
+  if pool.accepted.size == 1 { return "needs {pool.description}" }
+  missing = pool.need.size - amount
+  more = if amount > 0 { " more" } else { "" }
+  unit = pool.need.unit
+  "needs {unit.number(missing)}{more} {unit.noun(missing)} from {pool.description}"
+}

@@ -1,0 +1,58 @@
+import ./audit as auditing
+import ./samples { degree_of, plan_of }
+
+fn checklist(parts: Str, plan_text: Str, tries: Size = 1_000) -> Text {
+  degree = degree_of(parts)
+  text(degree, auditing.run(degree, plan_of(degree, plan_text), tries)).trim_end()
+}
+
+test "each requirement shows its courses, and what it still needs" {
+  parts = `"Core": all of A1, B1  "X": 7.5 credits from any  "Y": 1 course from C1, Z1  "Z": E1`
+  expect checklist(parts, "A1 D1 Z1") == """
+    [ ] Degree (1 of 4)
+      [ ] Core (1 of 2)
+        [x] A1 Alpha
+        [ ] B1 Beta
+      [ ] X (4 of 7.5 credits): D1
+          needs 3.5 more credits from any subject
+      [x] Y (1 of 1 course): Z1
+      [ ] Z (0 of 1 course)
+          needs E1
+    """
+}
+
+const choice = `"G": 1 of { "X": 2 courses from A1, B1  "Y": all of C1, D1 }`
+
+test "every option is shown until one is under way" {
+  expect checklist(choice, "") == """
+    [ ] Degree (0 of 1)
+      [ ] G (0 of 1, from 2 options)
+        [ ] X (0 of 2 courses)
+            needs 2 courses from A1, B1
+        [ ] Y (0 of 2)
+          [ ] C1 Gamma
+          [ ] D1 Delta
+    """
+  expect checklist(choice, "D1") == """
+    [ ] Degree (0 of 1)
+      [ ] G (0 of 1, from 2 options)
+        [-] X (another option)
+        [ ] Y (1 of 2)
+          [ ] C1 Gamma
+          [x] D1 Delta
+    """
+}
+
+test "an unfinished search ticks what it can show, and says nothing is missing" {
+  parts = `"X": 1 course from A1, B1  "Y": 2 courses from A1, C1, D1`
+  expect checklist(parts, "A1 B1 C1", tries: 0) == """
+    [?] Degree
+      [?] X
+      [?] Y
+    """
+  expect checklist(parts, "A1 B1 C1", tries: 1) == """
+    [?] Degree
+      [x] X (1 of 1 course): A1
+      [?] Y: C1 so far
+    """
+}
