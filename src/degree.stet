@@ -51,6 +51,11 @@ pub fn Degree.root(self) -> RequirementId { @requirements.size - 1 }
 
 pub fn Degree.course(self, id: CourseId) -> read Course { @catalog.courses[id] }
 
+// Returns the requirements' names in the degree's order, without repeats.
+pub fn Degree.names(self, ids: [RequirementId]) -> List<Text> {
+  Set.of(ids.sorted().map(id => @requirements[id].name)).keys()
+}
+
 // Returns how much a course adds to an amount in this unit.
 pub fn Unit.worth(self, course: Course) -> Size {
   match self {
