@@ -5,7 +5,12 @@ import ./catalog { CourseId }
 import ./degree { Degree, RequirementId }
 
 // A place where a course could count, and how much it would add there.
-pub data Offer { placement: Placement, worth: Size, is_last_of_course: Bool }
+pub data Offer {
+  placement: Placement,
+  worth: Size,
+  rivals: List<RequirementId>,  // the pools of its course's later offers that it could cost
+  is_last_of_course: Bool,
+}
 
 pub type Step =
   | pick(part: RequirementId, group: RequirementId)  // whether to pursue this part of its group
@@ -14,18 +19,28 @@ pub type Step =
 
 // Returns a course's offers, narrowest pool first, since a narrow pool has the fewest other hopes.
 pub fn offers_for(degree: Degree, course: CourseId) -> List<Offer> {
-  var ranked = List<(Int, Offer)>()
+  var fits = List<Fit>()
   for id, requirement in degree.requirements {
     :pool(pool) = requirement.demand else continue
     worth = pool.need.unit.worth(degree.course(course))
     if worth == 0 or not pool.accepted.has(course) { continue }
-    offer = Offer { placement: Placement { course, pool: id }, worth, is_last_of_course: false }
-    ranked.push((pool.accepted.size, offer))
+    fits.push(Fit { placement: Placement { course, pool: id }, worth, breadth: pool.accepted.size })
   }
 
-  var offers = ranked.sorted_by(entry => entry.0).map(entry => entry.1)
-  if offers.size > 0 { offers[offers.size - 1].is_last_of_course = true }
-  offers
+  fits.sort_by(fit => fit.breadth)
+  List.filled_by(fits.size, at => {
+    Fit { placement, worth, .. } = fits[at]
+    later = fits[at + 1..].map(fit => fit.placement.pool)
+    rivals = later.filter(pool => not shares_freely(degree, placement.pool, pool))
+    Offer { placement, worth, rivals, is_last_of_course: later.is_empty() }
+  })
+}
+
+data Fit { placement: Placement, worth: Size, breadth: Size }
+
+fn shares_freely(degree: Degree, a: RequirementId, b: RequirementId) -> Bool {
+  degree.allows_sharing(a, b)
+    and degree.sharing.all(rule => rule.limit is none or not rule.covers(a, b))
 }
 
 // What's known about one requirement while the steps are laid out.

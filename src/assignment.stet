@@ -1,7 +1,7 @@
 // Decides whether a way of placing courses obeys the rules, and which requirements it meets. The
 // search only proposes: every report is made from an Assignment, and only `check` makes one.
 import ./catalog { CourseId }
-import ./degree { Degree, RequirementId }
+import ./degree { Degree, RequirementId, Sharing }
 import ./plan { Plan }
 
 // One course, counted toward one pool.
@@ -26,15 +26,45 @@ pub spec fn all_belong(degree: Degree, plan: Plan, placements: [Placement]) -> B
   }
 }
 
-// No course counts twice.
-pub spec fn none_count_twice(placements: [Placement]) -> Bool {
+// Whether a rule speaks of these two pools, in either order.
+spec fn joins(rule: Sharing, a: RequirementId, b: RequirementId) -> Bool {
+  a != b and ((rule.left.has(a) and rule.right.has(b)) or (rule.right.has(a) and rule.left.has(b)))
+}
+
+// A course counts twice only in two different pools that some rule joins.
+pub spec fn shares_only_as_allowed(degree: Degree, placements: [Placement]) -> Bool {
   every i, later in placements {
-    every earlier in placements[..i] { earlier.course != later.course }
+    every earlier in placements[..i] {
+      if earlier.course == later.course {
+        any rule in degree.sharing { joins(rule, earlier.pool, later.pool) }
+      }
+    }
+  }
+}
+
+spec fn counts_twice_under(rule: Sharing, placements: [Placement], course: CourseId) -> Bool {
+  any a in placements {
+    a.course == course
+      and any b in placements { b.course == course and joins(rule, a.pool, b.pool) }
+  }
+}
+
+// Every limit holds, even where another rule would allow the same sharing.
+pub spec fn keeps_limits(degree: Degree, plan: Plan, placements: [Placement]) -> Bool {
+  every rule in degree.sharing {
+    if rule.limit is some(limit) {
+      limit.size >= plan.earned.sum(course => {
+        if not counts_twice_under(rule, placements, course) { return 0 }
+        if limit.unit is :courses { 1 } else { hundredths_of(degree, course) }
+      })
+    }
   }
 }
 
 pub spec fn is_valid(degree: Degree, plan: Plan, placements: [Placement]) -> Bool {
-  all_belong(degree, plan, placements) and none_count_twice(placements)
+  all_belong(degree, plan, placements)
+    and shares_only_as_allowed(degree, placements)
+    and keeps_limits(degree, plan, placements)
 }
 
 spec fn hundredths_of(degree: Degree, course: CourseId) -> Int {
@@ -72,7 +102,8 @@ pub fn check(degree: Degree, plan: Plan, placements: [Placement]) -> Assignment?
   }
 
   if not placements.all(placed => belongs(degree, plan, placed)) { return none }
-  if not are_compatible(placements) { return none }
+  if not are_compatible(degree, placements) { return none }
+  if not degree.sharing.all(rule => is_within_limit(degree, plan, placements, rule)) { return none }
   tally(degree, placements)
 }
 
@@ -84,12 +115,32 @@ fn belongs(degree: Degree, plan: Plan, placed: Placement) -> Bool {
     and pool.accepted.has(placed.course)
 }
 
-fn are_compatible(placements: [Placement]) -> Bool {
+fn are_compatible(degree: Degree, placements: [Placement]) -> Bool {
   for i, later in placements {
-    if not placements[..i].all(earlier => earlier.course != later.course) { return false }
+    if not placements[..i].all(earlier => can_coexist(degree, earlier, later)) { return false }
   }
 
   true
+}
+
+fn can_coexist(degree: Degree, a: Placement, b: Placement) -> Bool {
+  a.course != b.course or degree.allows_sharing(a.pool, b.pool)
+}
+
+fn is_within_limit(degree: Degree, plan: Plan, placements: [Placement], rule: Sharing) -> Bool {
+  limit = rule.limit else return true
+  limit.size >= plan.earned.sum(course => {
+    if is_shared(rule, placements, course) { limit.unit.worth(degree.course(course)) } else { 0 }
+  })
+}
+
+// Returns whether the course counts on both sides of the rule.
+pub fn is_shared(rule: Sharing, placements: [Placement], course: CourseId) -> Bool {
+  claim result == counts_twice_under(rule, placements, course)
+
+  placements.any(a => {
+    a.course == course and placements.any(b => b.course == course and rule.covers(a.pool, b.pool))
+  })
 }
 
 fn tally(degree: Degree, placements: [Placement]) -> Assignment {

@@ -39,3 +39,37 @@ test "a course can't count twice, even if it was taken twice" {
   expect met_by(both, "A1 A1", "A1:X A1:X") == "refused"
   expect met_by(both, "A1 A1", "A1:X A1:Y") == "refused"
 }
+
+const three =
+  `"X": 1 course from any  "G": all of { "Y": 1 course from any  "Z": 1 course from any }`
+
+test "a rule lets a course count on both of its sides, and not twice on one" {
+  degree = degree_of(three, each(`share "X" with "G"`, `share "X" with everything`))
+  expect met_by(degree, "A1", "A1:X A1:Y") == "X Y"
+  expect met_by(degree, "A1", "A1:Y A1:Z") == "refused"
+  expect met_by(degree, "A1", "A1:X A1:Y A1:Z") == "refused"
+  expect met_by(degree, "A1", "A1:X A1:X") == "refused"
+}
+
+test "sharing within a group doesn't reach outside it, or put a course in one pool twice" {
+  degree = degree_of(three, `share within "G"`)
+  expect met_by(degree, "A1", "A1:Y A1:Z") == "Y Z G"
+  expect met_by(degree, "A1", "A1:X A1:Y") == "refused"
+  expect met_by(degree, "A1", "A1:Y A1:Y") == "refused"
+}
+
+test "a limit is on all the shared courses together" {
+  by_course = degree_of(three, `share "X" with "G" up to 1 course`)
+  expect met_by(by_course, "A1 E1", "A1:X A1:Y E1:Z") == "X Y Z G Degree"
+  expect met_by(by_course, "A1 E1", "A1:X A1:Y E1:X E1:Z") == "refused"
+
+  by_credit = degree_of(three, `share "X" with "G" up to 4 credits`)
+  expect met_by(by_credit, "A1 E1", "A1:X A1:Y E1:X E1:Z") == "X Y Z G Degree"
+  expect met_by(by_credit, "D1 E1", "D1:X D1:Y E1:X E1:Z") == "refused"
+}
+
+test "a limit holds even where a wider rule has none" {
+  degree = degree_of(three, `share "X" with everything  share "Z" with "X" up to 0 courses`)
+  expect met_by(degree, "A1", "A1:X A1:Y") == "X Y"
+  expect met_by(degree, "A1", "A1:X A1:Z") == "refused"
+}

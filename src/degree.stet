@@ -30,8 +30,16 @@ pub data Requirement {
   has_own_name: Bool = true,
 }
 
+// Lets a course count both in a requirement of `left` and in one of `right`.
+pub data Sharing {
+  left: Set<RequirementId>,
+  right: Set<RequirementId>,
+  limit: Amount?,  // on all the courses that do so
+  description: Text,
+}
+
 // Parts come before their group, so the last requirement is the whole degree.
-pub data Degree { catalog: Catalog, requirements: List<Requirement> }
+pub data Degree { catalog: Catalog, requirements: List<Requirement>, sharing: List<Sharing> }
   where requirements.size > 0,
     every id, requirement in requirements { requirement.parts().all(part => part < id) }
 
@@ -50,6 +58,14 @@ pub fn Requirement.need(self) -> Size {
 pub fn Degree.root(self) -> RequirementId { @requirements.size - 1 }
 
 pub fn Degree.course(self, id: CourseId) -> read Course { @catalog.courses[id] }
+
+pub fn Sharing.covers(self, a: RequirementId, b: RequirementId) -> Bool {
+  a != b and ((@left.has(a) and @right.has(b)) or (@left.has(b) and @right.has(a)))
+}
+
+pub fn Degree.allows_sharing(self, a: RequirementId, b: RequirementId) -> Bool {
+  @sharing.any(rule => rule.covers(a, b))
+}
 
 // Returns the requirements' names in the degree's order, without repeats.
 pub fn Degree.names(self, ids: [RequirementId]) -> List<Text> {

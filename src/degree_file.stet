@@ -1,12 +1,19 @@
-// Reads a degree file: the catalog, and then the requirements. README.md describes the language.
+// Reads a degree file: the catalog, the requirements and then the rules. README.md describes the
+// language.
+import graph
 import scan { Scanner }
 import ./catalog { Catalog, CourseId }
-import ./degree { Amount, Degree, Demand, Group, Pool, Requirement, RequirementId, Unit }
+import ./degree { Amount, Degree, Demand, Group, Pool, Requirement, RequirementId, Sharing }
 import ./selection
 import ./tokens { Token }
 
 // The part of the degree that has been read so far.
-type Draft { catalog: Catalog, requirements: List<Requirement> = [], names: Set<Text> = Set() }
+type Draft {
+  catalog: Catalog,
+  requirements: List<Requirement> = [],
+  names: Set<Text> = Set(),
+  sharing: List<Sharing> = [],
+}
 
 // Fails with a `scan.ParseError`.
 pub fn parse(text: Str) -> Degree {
@@ -17,8 +24,13 @@ pub fn parse(text: Str) -> Degree {
     fail input.error("the requirements are nested too deeply")
   }
 
-  input.expect_end()
-  Degree { catalog: take draft.catalog, requirements: take draft.requirements }
+  while input.skip_to_token() is not none {
+    if not tokens.eat_keyword(edit input, "share") { fail input.error("expected share") }
+    draft.sharing.push(draft.read_sharing(edit input))
+  }
+
+  Draft { catalog, requirements, sharing, .. } = take draft
+  Degree { catalog, requirements, sharing }
 }
 
 fn Draft.add(edit self, take requirement: Requirement) -> RequirementId {
@@ -130,4 +142,60 @@ fn read_amount(edit input: Scanner, number: Token) -> Amount {
     "credit" | "credits" => Amount { unit: :credits, size: tokens.to_credits(input, number).units }
     else => fail input.error_at(word.offset, "expected courses or credits")
   }
+}
+
+// A requirement that a rule names, with all of those inside it.
+data Scope { name: Token, ids: Set<RequirementId> }
+
+fn Draft.read_scope(self, edit input: Scanner) -> Scope {
+  name = tokens.read_quoted(edit input, "a requirement's name")
+  id = @requirements.find_where(each => each.has_own_name and each.name == name.text)
+    else fail input.error_at(name.offset, "there's no requirement named \"{name.text}\"")
+  Scope { name, ids: graph.reachable([id], group => copy @requirements[group].parts()) }
+}
+
+fn Draft.read_sharing(self, edit input: Scanner) -> Sharing {
+  if tokens.eat_keyword(edit input, "within") { return @read_sharing_within(edit input) }
+  left = @read_scope(edit input)
+  tokens.expect_keyword(edit input, "with")
+  if tokens.eat_keyword(edit input, "everything") {
+    return @read_sharing_with_everything(edit input, left)
+  }
+
+  right = @read_scope(edit input)
+  if left.ids.has_any(right.ids) {
+    fail input.error_at(right.name.offset, "one of these contains the other, so use share within")
+  }
+
+  description = "{left.name.text} with {right.name.text}"
+  Sharing { left: left.ids, right: right.ids, limit: read_limit(edit input), description }
+}
+
+fn Draft.read_sharing_within(self, edit input: Scanner) -> Sharing {
+  scope = @read_scope(edit input)
+  if scope.ids.size == 1 {
+    fail input.error_at(scope.name.offset, "this requirement has no parts")
+  }
+
+  description = "within {scope.name.text}"
+  Sharing { left: scope.ids, right: scope.ids, limit: read_limit(edit input), description }
+}
+
+fn Draft.read_sharing_with_everything(self, edit input: Scanner, scope: Scope) -> Sharing {
+  // Such a limit would be used up by the degree's credit total, which nobody means.
+  offset = tokens.next_offset(edit input)
+  if read_limit(edit input) is not none {
+    fail input.error_at(offset, "a limit needs a named requirement in place of everything")
+  }
+
+  all = Set.of(List.filled_by(@requirements.size, id => RequirementId(id)))
+  description = "{scope.name.text} with everything"
+  Sharing { left: scope.ids, right: all.difference(scope.ids), limit: none, description }
+}
+
+fn read_limit(edit input: Scanner) -> Amount? {
+  if not tokens.eat_keyword(edit input, "up") { return none }
+  tokens.expect_keyword(edit input, "to")
+  number = tokens.read_number(edit input, "a number")
+  read_amount(edit input, number)
 }

@@ -64,3 +64,14 @@ test "endless nesting is an error and not a crash" {
   for depth in 0..5_000 { text += "\"R{depth}\": all of \{" }
   expect read_degree(text).ends_with("the requirements are nested too deeply")
 }
+
+test "a mistake in a sharing rule is pointed at" {
+  degree = `degree "D": all of { "X": A1  "Y": A2 }` + "\n"
+  expect read_degree(degree + `share "X" with "Z"`) == `16: there's no requirement named "Z"`
+  expect read_degree(degree + `share "X" with "D"`)
+    == "16: one of these contains the other, so use share within"
+  expect read_degree(degree + `share within "X"`) == "14: this requirement has no parts"
+  expect read_degree(degree + `share "X" with everything up to 1 course`)
+    == "27: a limit needs a named requirement in place of everything"
+  expect read_degree(degree + `share "X" with "Y" up to`) == "25: expected a number"
+}

@@ -4,6 +4,9 @@ import random { Rng }
 
 pub const course_count = 6
 
+// The model may try every subset of the ways to use a plan's courses, so there can't be many.
+const max_ways = 16
+
 // Requirements are named R0, R1 and so on, and courses C0, C1 and so on.
 pub type Ask =
   | courses(count: Int, from: List<Int>)
@@ -11,7 +14,18 @@ pub type Ask =
   | parts(count: Int, of: List<Node>)
 
 pub data Node { number: Int, ask: Ask }
-pub data Case { credits: List<Int>, root: Node, passed: List<Int>, failed: List<Int> }
+
+pub type Reach = between(Node, Node) | everything(Node) | inside(Node)
+pub type Limit = unlimited | most_courses(Int) | most_credits(Int)
+pub data Share { reach: Reach, limit: Limit }
+
+pub data Case {
+  credits: List<Int>,
+  root: Node,
+  shares: List<Share>,
+  passed: List<Int>,
+  failed: List<Int>,
+}
 
 // One course, counted toward one requirement.
 pub data Use { course: Int, node: Int }
@@ -22,7 +36,29 @@ pub fn random_case(seed: Int) -> Case {
   root = random_node(edit rng, credits, edit next_number, 0)
   passed = List.filled_by(rng.below(9), _ => rng.below(course_count))
   failed = List.filled_by(rng.below(3), _ => rng.below(course_count))
-  Case { credits, root, passed, failed }
+  shares =
+    List.filled_by(rng.below(6), _ => random_share(edit rng, root)).filter_map(share => share)
+  var case = Case { credits, root, shares, passed, failed }
+  while case.all_ways().size > max_ways { case.passed.pop() }
+  case
+}
+
+// Returns none if the rule that it drew isn't one that the language allows.
+fn random_share(edit rng: Rng, root: Node) -> Share? {
+  a = try rng.choice(root.family())
+  b = try rng.choice(root.family())
+  limit = match rng.below(4) {
+    0 => Limit.unlimited
+    1 => Limit.most_credits(rng.below(8))
+    else => Limit.most_courses(rng.below(3))
+  }
+
+  if rng.chance(0.15) { return Share { reach: :everything(a), limit: :unlimited } }
+  if not a.contains(b.number) and not b.contains(a.number) {
+    return Share { reach: :between(a, b), limit }
+  }
+
+  if a.ask is :parts(_, _) { Share { reach: :inside(a), limit } } else { none }
 }
 
 fn random_courses(edit rng: Rng) -> List<Int> {
@@ -70,10 +106,24 @@ fn Node.text(self) -> Text {
   "\"R{@number}\": {ask}\n"
 }
 
+fn Share.text(self) -> Text {
+  reach = match @reach {
+    :between(a, b) => "\"R{a.number}\" with \"R{b.number}\""
+    :everything(a) => "\"R{a.number}\" with everything"
+    :inside(a) => "within \"R{a.number}\""
+  }
+
+  match @limit {
+    :unlimited => "share {reach}\n"
+    :most_courses(most) => "share {reach} up to {most} courses\n"
+    :most_credits(most) => "share {reach} up to {most} credits\n"
+  }
+}
+
 pub fn Case.degree_text(self) -> Text {
   var text = ""
   for course, credits in @credits { text += "course C{course} {credits} \"Course {course}\"\n" }
-  text + "degree {@root.text()}"
+  text + "degree {@root.text()}" + @shares.map(share => share.text()).join("")
 }
 
 pub fn Case.plan_text(self) -> Text {
@@ -87,6 +137,19 @@ pub fn Node.family(self) -> List<Node> {
   nodes
 }
 
+fn Node.contains(self, number: Int) -> Bool {
+  @number == number or (@ask is :parts(_, parts) and parts.any(part => part.contains(number)))
+}
+
+fn Share.is_about(self, first: Use, second: Use) -> Bool {
+  first.course == second.course and first.node != second.node and match @reach {
+    :between(a, b) => (a.contains(first.node) and b.contains(second.node))
+      or (b.contains(first.node) and a.contains(second.node))
+    :everything(a) => a.contains(first.node) != a.contains(second.node)
+    :inside(a) => a.contains(first.node) and a.contains(second.node)
+  }
+}
+
 fn Case.ways_to_use(self, course: Int) -> List<Use> {
   @root.family().filter_map(node => match node.ask {
     :courses(_, from) | :credits(_, from) if from.has(course) => Use { course, node: node.number }
@@ -95,10 +158,26 @@ fn Case.ways_to_use(self, course: Int) -> List<Use> {
 }
 
 pub fn Case.is_legal(self, uses: [Use]) -> Bool {
-  uses.all(use => {
-    @passed.has(use.course)
-      and @ways_to_use(use.course).has(use)
-      and uses.count(other => other.course == use.course) == 1
+  uses.all(use => @passed.has(use.course) and @ways_to_use(use.course).has(use))
+    and @fit_together(uses)
+}
+
+fn Case.fit_together(self, uses: [Use]) -> Bool {
+  for at, use in uses {
+    for other in uses[..at] {
+      is_allowed = @shares.any(share => share.is_about(use, other))
+      if use.course == other.course and not is_allowed { return false }
+    }
+  }
+
+  @shares.all(share => {
+    shared = uses.filter(use => uses.any(other => share.is_about(use, other)))
+    courses = Set.of(shared.map(use => use.course)).keys()
+    match share.limit {
+      :unlimited => true
+      :most_courses(most) => courses.size <= most
+      :most_credits(most) => courses.sum(course => @credits[course]) <= most
+    }
   })
 }
 
@@ -137,13 +216,16 @@ fn course_weight(from: [Int], is_in_choice: Bool) -> Int {
 }
 
 // Returns the least distance of any legal assignment.
-pub fn Case.least_distance(self) -> Int {
-  @least_with(Set.of(@passed).keys().flat_map(course => @ways_to_use(course)), [])
+pub fn Case.least_distance(self) -> Int { @least_with(@all_ways(), []) }
+
+fn Case.all_ways(self) -> List<Use> {
+  Set.of(@passed).keys().flat_map(course => @ways_to_use(course))
 }
 
 fn Case.least_with(self, undecided: [Use], chosen: [Use]) -> Int {
   [use, ..] = undecided else return @distance(chosen)
   without = @least_with(undecided[1..], chosen)
+  if without == 0 or @is_met(@root.family()[use.node], chosen) { return without }
   more = copy chosen + [use]
-  if @is_legal(more) { min(without, @least_with(undecided[1..], more)) } else { without }
+  if @fit_together(more) { min(without, @least_with(undecided[1..], more)) } else { without }
 }

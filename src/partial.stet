@@ -1,5 +1,6 @@
 // The state of an assignment partway through the agenda, and what each step does to it.
 import ./agenda { Offer, Step }
+import ./assignment { Placement }
 import ./degree { Degree, RequirementId }
 import ./shortfall { Scale }
 
@@ -13,6 +14,7 @@ data Tally {
 
 pub type Partial {
   tallies: List<Tally>,               // one for each requirement
+  limits_used: List<Int>,             // one for each sharing rule
   holders: List<RequirementId> = [],  // the pools that hold the course that's being placed
   pub readonly lost: Int = 0,         // the shortfall of the pools that are closed
 }
@@ -26,13 +28,13 @@ pub fn Partial.new(degree: Degree, steps: [Step]) -> Partial {
     if step is :place(offer) { tallies[offer.placement.pool].supply += offer.worth }
   }
 
-  Partial { tallies }
+  Partial { tallies, limits_used: List.filled(degree.sharing.size, 0) }
 }
 
 pub fn Partial.answers(self, degree: Degree, step: Step) -> Answers {
   match step {
     :pick(_, group) => @answers_to_pick(degree, group)
-    :place(offer) => @answers_to_offer(offer)
+    :place(offer) => @answers_to_offer(degree, offer)
     :close(_) => :yes
   }
 }
@@ -44,11 +46,37 @@ fn Partial.answers_to_pick(self, degree: Degree, group: RequirementId) -> Answer
   if wanted == unpicked { :yes } else { :either }
 }
 
-fn Partial.answers_to_offer(self, offer: Offer) -> Answers {
-  if @tallies[offer.placement.pool].missing == 0 or @holders.size > 0 { return :no }
+fn Partial.answers_to_offer(self, degree: Degree, offer: Offer) -> Answers {
+  pool = offer.placement.pool
+  if @tallies[pool].missing == 0 { return :no }
+  if not @holders.all(holder => degree.allows_sharing(holder, pool)) { return :no }
+  charges = @charges_for(degree, offer.placement)
+  if charges.any(charge => charge.is_over_limit) { return :no }
 
-  // A course that has nowhere else to go can only help here.
-  if offer.is_last_of_course { :yes } else { :either }
+  // A placement that uses up nothing, and keeps the course from no pool that wants it, only helps.
+  is_free = charges.is_empty() and offer.rivals.all(rival => @tallies[rival].missing == 0)
+  if is_free { :yes } else { :either }
+}
+
+// What a placement would use of one rule's limit.
+data Charge { rule: Size, worth: Size, is_over_limit: Bool }
+
+// A course is charged to a rule once, when it first counts on both of the rule's sides.
+fn Partial.charges_for(self, degree: Degree, placed: Placement) -> List<Charge> {
+  var charges = List<Charge>()
+  for index, rule in degree.sharing {
+    limit = rule.limit else continue
+    if not @holders.any(holder => rule.covers(holder, placed.pool)) { continue }
+    if @holders.any(a => @holders.any(b => rule.covers(a, b))) { continue }
+    worth = limit.unit.worth(degree.course(placed.course))
+    charges.push(Charge {
+      rule: index,
+      worth,
+      is_over_limit: @limits_used[index] + worth > limit.size,
+    })
+  }
+
+  charges
 }
 
 pub fn Partial.apply(edit self, degree: Degree, scale: Scale, step: Step, is_yes: Bool) {
@@ -57,7 +85,7 @@ pub fn Partial.apply(edit self, degree: Degree, scale: Scale, step: Step, is_yes
       @tallies[part].stage = :open
       if is_yes { @tallies[group].missing -= 1 } else { @give_up(degree, part) }
     }
-    :place(offer) => @apply_offer(offer, is_yes)
+    :place(offer) => @apply_offer(degree, offer, is_yes)
     :close(id) => {
       @lost += @tallies[id].missing * scale.weights[id]
       @tallies[id] = Tally { missing: 0, stage: :closed }
@@ -71,12 +99,16 @@ fn Partial.give_up(edit self, degree: Degree, id: RequirementId) {
   for part in degree.requirements[id].parts() { @give_up(degree, part) }
 }
 
-fn Partial.apply_offer(edit self, offer: Offer, is_yes: Bool) {
-  edit tally = @tallies[offer.placement.pool]
-  tally.supply -= offer.worth
+fn Partial.apply_offer(edit self, degree: Degree, offer: Offer, is_yes: Bool) {
+  pool = offer.placement.pool
+  @tallies[pool].supply -= offer.worth
   if is_yes {
-    tally.missing = max(tally.missing - offer.worth, 0)
-    @holders.push(offer.placement.pool)
+    @tallies[pool].missing = max(@tallies[pool].missing - offer.worth, 0)
+    for charge in @charges_for(degree, offer.placement) {
+      @limits_used[charge.rule] += charge.worth
+    }
+
+    @holders.push(pool)
   }
 
   if offer.is_last_of_course { @holders.clear() }

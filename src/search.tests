@@ -8,8 +8,8 @@ fn best_placements(degree: Degree, plan_text: Str) -> List<Placement> {
   found.placements
 }
 
-fn placed(parts: Str, plan_text: Str) -> Text {
-  degree = degree_of(parts)
+fn placed(parts: Str, plan_text: Str, rules: Str = "") -> Text {
+  degree = degree_of(parts, rules)
   placements_text(degree, best_placements(degree, plan_text))
 }
 
@@ -42,6 +42,12 @@ test "free electives get only what's left over" {
 
 test "a required course isn't spent on an elective" {
   expect placed(`"X": 1 course from A1, B1  "Y": A1`, "A1") == "A1:Y"
+}
+
+test "a limited share goes to the course that gains most by it" {
+  parts = `"X": all of A1, D1  "Y": 4 credits from A1, B1, D1`
+  expect placed(parts, "A1 D1", `share "X" with "Y" up to 1 course`) == "A1:X D1:X D1:Y"
+  expect placed(parts, "A1 D1", `share "X" with "Y" up to 3 credits`) == "A1:X A1:Y D1:X"
 }
 
 fn expect_as_good_as_model(seed: Int) {
