@@ -9,6 +9,7 @@ pub data Offer {
   placement: Placement,
   worth: Size,
   rivals: List<RequirementId>,  // the pools of its course's later offers that it could cost
+  is_contested: Bool,  // whether a substitution lets two courses compete for this same place
   is_last_of_course: Bool,
 }
 
@@ -23,20 +24,24 @@ pub fn offers_for(degree: Degree, course: CourseId) -> List<Offer> {
   for id, requirement in degree.requirements {
     :pool(pool) = requirement.demand else continue
     worth = pool.need.unit.worth(degree.course(course))
-    if worth == 0 or not pool.accepted.has(course) { continue }
-    fits.push(Fit { placement: Placement { course, pool: id }, worth, breadth: pool.accepted.size })
+    if worth == 0 { continue }
+    for counts_as in pool.roles_for(course) {
+      placement = Placement { course, pool: id, counts_as }
+      is_contested = pool.substitutions.any(each => each.replaces == counts_as)
+      fits.push(Fit { placement, worth, is_contested, breadth: pool.accepted.size })
+    }
   }
 
   fits.sort_by(fit => fit.breadth)
   List.filled_by(fits.size, at => {
-    Fit { placement, worth, .. } = fits[at]
+    Fit { placement, worth, is_contested, .. } = fits[at]
     later = fits[at + 1..].map(fit => fit.placement.pool)
     rivals = later.filter(pool => not shares_freely(degree, placement.pool, pool))
-    Offer { placement, worth, rivals, is_last_of_course: later.is_empty() }
+    Offer { placement, worth, rivals, is_contested, is_last_of_course: later.is_empty() }
   })
 }
 
-data Fit { placement: Placement, worth: Size, breadth: Size }
+data Fit { placement: Placement, worth: Size, is_contested: Bool, breadth: Size }
 
 fn shares_freely(degree: Degree, a: RequirementId, b: RequirementId) -> Bool {
   degree.allows_sharing(a, b)

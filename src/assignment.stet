@@ -1,11 +1,11 @@
 // Decides whether a way of placing courses obeys the rules, and which requirements it meets. The
 // search only proposes: every report is made from an Assignment, and only `check` makes one.
 import ./catalog { CourseId }
-import ./degree { Degree, RequirementId, Sharing }
+import ./degree { Degree, RequirementId, Sharing, Substitution }
 import ./plan { Plan }
 
-// One course, counted toward one pool.
-pub data Placement { course: CourseId, pool: RequirementId }
+// One course, counted toward one pool as itself, or as the course that it substitutes for.
+pub data Placement { course: CourseId, pool: RequirementId, counts_as: CourseId }
 
 // `amounts` and `is_met` have an item for each requirement.
 pub type Assignment {
@@ -15,14 +15,28 @@ pub type Assignment {
   pub readonly is_met: List<Bool>,
 }
 
-// Each course is one that the student earns, and is in a pool that accepts it.
+// Each course is one that the student earns, and is in a pool that accepts it or lets it
+// substitute.
 pub spec fn all_belong(degree: Degree, plan: Plan, placements: [Placement]) -> Bool {
   every placed in placements {
     plan.earned.has(placed.course)
       and placed.course < degree.catalog.courses.size
       and placed.pool < degree.requirements.size
       and degree.requirements[placed.pool].demand is :pool(pool)
-      and pool.accepted.has(placed.course)
+      and if pool.accepted.has(placed.course) {
+        placed.counts_as == placed.course
+      } else {
+        pool.substitutions.has(Substitution { course: placed.course, replaces: placed.counts_as })
+      }
+  }
+}
+
+// A pool never counts both a course and its substitute, or two substitutes for one course.
+pub spec fn fills_no_place_twice(placements: [Placement]) -> Bool {
+  every i, later in placements {
+    every earlier in placements[..i] {
+      if earlier.pool == later.pool { earlier.counts_as != later.counts_as }
+    }
   }
 }
 
@@ -63,6 +77,7 @@ pub spec fn keeps_limits(degree: Degree, plan: Plan, placements: [Placement]) ->
 
 pub spec fn is_valid(degree: Degree, plan: Plan, placements: [Placement]) -> Bool {
   all_belong(degree, plan, placements)
+    and fills_no_place_twice(placements)
     and shares_only_as_allowed(degree, placements)
     and keeps_limits(degree, plan, placements)
 }
@@ -112,7 +127,7 @@ fn belongs(degree: Degree, plan: Plan, placed: Placement) -> Bool {
     and placed.course < degree.catalog.courses.size
     and placed.pool < degree.requirements.size
     and degree.requirements[placed.pool].demand is :pool(pool)
-    and pool.accepted.has(placed.course)
+    and pool.roles_for(placed.course).has(placed.counts_as)
 }
 
 fn are_compatible(degree: Degree, placements: [Placement]) -> Bool {
@@ -124,6 +139,7 @@ fn are_compatible(degree: Degree, placements: [Placement]) -> Bool {
 }
 
 fn can_coexist(degree: Degree, a: Placement, b: Placement) -> Bool {
+  if a.pool == b.pool and a.counts_as == b.counts_as { return false }
   a.course != b.course or degree.allows_sharing(a.pool, b.pool)
 }
 

@@ -73,3 +73,26 @@ test "a limit holds even where a wider rule has none" {
   expect met_by(degree, "A1", "A1:X A1:Y") == "X Y"
   expect met_by(degree, "A1", "A1:X A1:Z") == "refused"
 }
+
+test "a substitute counts only where it's allowed, and only in one direction" {
+  degree = degree_of(`"X": A1  "Y": 1 course from A1, C1  "Z": B1`, `substitute B1 for A1 in "X"`)
+  expect met_by(degree, "A1 B1", "B1=A1:X") == "X"
+  expect met_by(degree, "A1 B1", "B1:X") == "refused"
+  expect met_by(degree, "A1 B1", "B1=A1:Y") == "refused"
+  expect met_by(degree, "A1 B1", "A1=B1:Z") == "refused"
+  expect met_by(degree, "A1 B1", "B1=A1:X B1:Z") == "refused"
+}
+
+test "a substitute brings its own credits, and doesn't count beside the course that it replaces" {
+  degree = degree_of(`"X": 6 credits from A1, B1`, "substitute D1 for A1  substitute E1 for A1")
+  expect met_by(degree, "B1 D1", "D1=A1:X B1:X") == "X Degree"
+  expect met_by(degree, "B1 E1", "E1=A1:X B1:X") == ""
+  expect met_by(degree, "A1 D1", "D1=A1:X A1:X") == "refused"
+  expect met_by(degree, "D1 E1", "D1=A1:X E1=A1:X") == "refused"
+}
+
+test "substitutions don't chain, and don't override except" {
+  parts = `"X": 1 course from A1, E1 except D1  "Y": 1 course from A1, B1`
+  degree = degree_of(parts, "substitute D1 for A1  substitute B1 for A1  substitute C1 for B1")
+  expect met_by(degree, "C1 D1", each("D1=A1:X", "C1=A1:X", "C1=B1:X")) == "refused"
+}

@@ -82,8 +82,12 @@ fn Writer.group_score(self, id: RequirementId, group: Group, mark: Mark) -> Text
 }
 
 fn Writer.pool_text(self, id: RequirementId, pool: Pool, mark: Mark) -> Text {
-  if not @degree.requirements[id].has_own_name { return @title(id) }
   placed = @audit.assignment.placements.filter(placed => placed.pool == id)
+  if not @degree.requirements[id].has_own_name {
+    substitute = placed.first_where(each => each.counts_as != each.course) else return @title(id)
+    return "{@title(id)}: {@course_text(substitute)}"
+  }
+
   courses = placed.map(each => @course_text(each)).sorted().join(", ")
   if mark is :undecided {
     return if placed.is_empty() { @title(id) } else { "{@title(id)}: {courses} so far" }
@@ -97,7 +101,11 @@ fn Writer.pool_text(self, id: RequirementId, pool: Pool, mark: Mark) -> Text {
   line
 }
 
-fn Writer.course_text(self, placed: Placement) -> Text { @degree.course(placed.course).code }
+fn Writer.course_text(self, placed: Placement) -> Text {
+  code = @degree.course(placed.course).code
+  if placed.counts_as == placed.course { return code }
+  "{code} in place of {@degree.course(placed.counts_as).code}"
+}
 
 fn what_remains(pool: Pool, amount: Int) -> Text {
   if pool.accepted.size == 1 { return "needs {pool.description}" }

@@ -1,8 +1,8 @@
 import ./audit as auditing
 import ./samples { degree_of, plan_of }
 
-fn checklist(parts: Str, plan_text: Str, tries: Size = 1_000) -> Text {
-  degree = degree_of(parts)
+fn checklist(parts: Str, plan_text: Str, tries: Size = 1_000, rules: Str = "") -> Text {
+  degree = degree_of(parts, rules)
   text(degree, auditing.run(degree, plan_of(degree, plan_text), tries)).trim_end()
 }
 
@@ -18,6 +18,18 @@ test "each requirement shows its courses, and what it still needs" {
       [x] Y (1 of 1 course): Z1
       [ ] Z (0 of 1 course)
           needs E1
+    """
+}
+
+test "a substitute is named, with the course that it replaces" {
+  parts = `"Core": all of A1, B1  "X": 2 courses from A1, C1`
+  expect checklist(parts, "C1 D1 E1", rules: "substitute D1 for B1  substitute E1 for C1") == """
+    [ ] Degree (0 of 2)
+      [ ] Core (1 of 2)
+        [ ] A1 Alpha
+        [x] B1 Beta: D1 in place of B1
+      [ ] X (1 of 2 courses): C1
+          needs 1 more course from A1, C1
     """
 }
 

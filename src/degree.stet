@@ -10,12 +10,18 @@ pub type Unit = courses | credits
 // A number of courses, or of hundredths of a credit.
 pub data Amount { unit: Unit, size: Size }
 
+// Lets `course` take the place of the course that it replaces.
+pub data Substitution { course: CourseId, replaces: CourseId }
+
 // Asks for an amount from among some courses.
 pub data Pool {
   need: Amount,
   accepted: Set<CourseId>,
-  description: Text,      // the accepted courses, as the adviser wrote them
-  is_open: Bool = false,  // whether it's `from any`, as free electives are
+  description: Text,                // the accepted courses, as the adviser wrote them
+  listed: Set<CourseId>,            // the accepted courses that are named by their codes
+  excluded: Set<CourseId> = Set(),  // those after `except`
+  is_open: Bool = false,            // whether it's `from any`, as free electives are
+  substitutions: List<Substitution> = [],
 }
 
 // Asks for some or all of its parts.
@@ -58,6 +64,12 @@ pub fn Requirement.need(self) -> Size {
 pub fn Degree.root(self) -> RequirementId { @requirements.size - 1 }
 
 pub fn Degree.course(self, id: CourseId) -> read Course { @catalog.courses[id] }
+
+// Returns the accepted courses that this one could count as: itself, or those that it replaces.
+pub fn Pool.roles_for(self, course: CourseId) -> List<CourseId> {
+  if @accepted.has(course) { return [course] }
+  @substitutions.filter(each => each.course == course).map(each => each.replaces)
+}
 
 pub fn Sharing.covers(self, a: RequirementId, b: RequirementId) -> Bool {
   a != b and ((@left.has(a) and @right.has(b)) or (@left.has(b) and @right.has(a)))

@@ -3,7 +3,9 @@
 import graph
 import scan { Scanner }
 import ./catalog { Catalog, CourseId }
-import ./degree { Amount, Degree, Demand, Group, Pool, Requirement, RequirementId, Sharing }
+import ./degree {
+  Amount, Degree, Demand, Group, Pool, Requirement, RequirementId, Sharing, Substitution,
+}
 import ./selection
 import ./tokens { Token }
 
@@ -24,10 +26,7 @@ pub fn parse(text: Str) -> Degree {
     fail input.error("the requirements are nested too deeply")
   }
 
-  while input.skip_to_token() is not none {
-    if not tokens.eat_keyword(edit input, "share") { fail input.error("expected share") }
-    draft.sharing.push(draft.read_sharing(edit input))
-  }
+  while input.skip_to_token() is not none { draft.read_rule(edit input) }
 
   Draft { catalog, requirements, sharing, .. } = take draft
   Degree { catalog, requirements, sharing }
@@ -113,6 +112,7 @@ fn Draft.single_course(self, course: CourseId) -> Pool {
     need: Amount { unit: :courses, size: 1 },
     accepted: Set.of([course]),
     description: @catalog.courses[course].code,
+    listed: Set.of([course]),
   }
 }
 
@@ -123,15 +123,15 @@ fn Draft.read_pool(self, edit input: Scanner, number: Token) -> Pool {
   }
 
   tokens.expect_keyword(edit input, "from")
-  chosen = selection.read(edit input, @catalog)
+  pool = selection.read(edit input, @catalog, need)
 
   // No plan could meet this, so it's the adviser's mistake and not a student's.
-  offered = chosen.accepted.keys().sum(course => need.unit.worth(@catalog.courses[course]))
+  offered = pool.accepted.keys().sum(course => need.unit.worth(@catalog.courses[course]))
   if offered < need.size {
     fail input.error_at(number.offset, "the catalog has only {need.unit.phrase(offered)} for this")
   }
 
-  Pool { need, accepted: chosen.accepted, description: chosen.description, is_open: chosen.is_open }
+  pool
 }
 
 // Reads the unit that follows a number.
@@ -141,6 +141,16 @@ fn read_amount(edit input: Scanner, number: Token) -> Amount {
     "course" | "courses" => Amount { unit: :courses, size: tokens.to_count(input, number) }
     "credit" | "credits" => Amount { unit: :credits, size: tokens.to_credits(input, number).units }
     else => fail input.error_at(word.offset, "expected courses or credits")
+  }
+}
+
+fn Draft.read_rule(edit self, edit input: Scanner) {
+  if tokens.eat_keyword(edit input, "share") {
+    @sharing.push(@read_sharing(edit input))
+  } else if tokens.eat_keyword(edit input, "substitute") {
+    @read_substitution(edit input)
+  } else {
+    fail input.error("expected share or substitute")
   }
 }
 
@@ -188,9 +198,8 @@ fn Draft.read_sharing_with_everything(self, edit input: Scanner, scope: Scope) -
     fail input.error_at(offset, "a limit needs a named requirement in place of everything")
   }
 
-  all = Set.of(List.filled_by(@requirements.size, id => RequirementId(id)))
   description = "{scope.name.text} with everything"
-  Sharing { left: scope.ids, right: all.difference(scope.ids), limit: none, description }
+  Sharing { left: scope.ids, right: @all_ids().difference(scope.ids), limit: none, description }
 }
 
 fn read_limit(edit input: Scanner) -> Amount? {
@@ -198,4 +207,34 @@ fn read_limit(edit input: Scanner) -> Amount? {
   tokens.expect_keyword(edit input, "to")
   number = tokens.read_number(edit input, "a number")
   read_amount(edit input, number)
+}
+
+fn Draft.read_substitution(edit self, edit input: Scanner) {
+  offset = tokens.next_offset(edit input)
+  course = @catalog.read_course(edit input)
+  tokens.expect_keyword(edit input, "for")
+  replaces = @catalog.read_course(edit input)
+  if course == replaces { fail input.error_at(offset, "a course can't replace itself") }
+  scope = if tokens.eat_keyword(edit input, "in") {
+    @read_scope(edit input).ids
+  } else {
+    @all_ids()
+  }
+
+  var is_used = false
+  for id in scope {
+    :pool(pool) = edit @requirements[id].demand else continue
+    if not pool.listed.has(replaces) or pool.excluded.has(course) { continue }
+    is_used = true
+    pool.substitutions.push_unique(Substitution { course, replaces })
+  }
+
+  if not is_used {
+    code = @catalog.courses[replaces].code
+    fail input.error_at(offset, "this has no effect, since it only applies where {code} is listed")
+  }
+}
+
+fn Draft.all_ids(self) -> Set<RequirementId> {
+  Set.of(List.filled_by(@requirements.size, id => RequirementId(id)))
 }

@@ -75,3 +75,12 @@ test "a mistake in a sharing rule is pointed at" {
     == "27: a limit needs a named requirement in place of everything"
   expect read_degree(degree + `share "X" with "Y" up to`) == "25: expected a number"
 }
+
+test "a substitution that would do nothing is refused" {
+  degree = `degree "D": all of { "X": A1  "Y": 1 course from A1..A2 }` + "\n"
+  no_effect = "12: this has no effect, since it only applies where"
+  expect read_degree(degree + "substitute B1 for A2") == "{no_effect} A2 is listed"
+  expect read_degree(degree + `substitute B1 for A1 in "Y"`) == "{no_effect} A1 is listed"
+  expect read_degree(degree + "substitute B1 for C1") == "12: a course can't replace itself"
+  expect read_degree(degree + "waive A1") == "1: expected share or substitute"
+}

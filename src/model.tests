@@ -19,16 +19,19 @@ pub type Reach = between(Node, Node) | everything(Node) | inside(Node)
 pub type Limit = unlimited | most_courses(Int) | most_credits(Int)
 pub data Share { reach: Reach, limit: Limit }
 
+pub data Substitute { course: Int, replaces: Int, inside: Node }
+
 pub data Case {
   credits: List<Int>,
   root: Node,
   shares: List<Share>,
+  substitutes: List<Substitute>,
   passed: List<Int>,
   failed: List<Int>,
 }
 
-// One course, counted toward one requirement.
-pub data Use { course: Int, node: Int }
+// One course, counted toward one requirement in the role of one of the courses that it lists.
+pub data Use { course: Int, node: Int, role: Int }
 
 pub fn random_case(seed: Int) -> Case {
   var rng = random.new(seed), next_number = 0
@@ -38,7 +41,10 @@ pub fn random_case(seed: Int) -> Case {
   failed = List.filled_by(rng.below(3), _ => rng.below(course_count))
   shares =
     List.filled_by(rng.below(6), _ => random_share(edit rng, root)).filter_map(share => share)
-  var case = Case { credits, root, shares, passed, failed }
+  substitutes = List
+    .filled_by(rng.below(5), _ => random_substitute(edit rng, root))
+    .filter_map(substitute => substitute)
+  var case = Case { credits, root, shares, substitutes, passed, failed }
   while case.all_ways().size > max_ways { case.passed.pop() }
   case
 }
@@ -59,6 +65,13 @@ fn random_share(edit rng: Rng, root: Node) -> Share? {
   }
 
   if a.ask is :parts(_, _) { Share { reach: :inside(a), limit } } else { none }
+}
+
+fn random_substitute(edit rng: Rng, root: Node) -> Substitute? {
+  inside = try rng.choice(root.family())
+  replaces = try rng.choice(inside.family().flat_map(node => node.listed()))
+  course = rng.below(course_count)
+  if course == replaces { none } else { Substitute { course, replaces, inside } }
 }
 
 fn random_courses(edit rng: Rng) -> List<Int> {
@@ -123,7 +136,13 @@ fn Share.text(self) -> Text {
 pub fn Case.degree_text(self) -> Text {
   var text = ""
   for course, credits in @credits { text += "course C{course} {credits} \"Course {course}\"\n" }
-  text + "degree {@root.text()}" + @shares.map(share => share.text()).join("")
+  text += "degree {@root.text()}"
+  for share in @shares { text += share.text() }
+  for each in @substitutes {
+    text += "substitute C{each.course} for C{each.replaces} in \"R{each.inside.number}\"\n"
+  }
+
+  text
 }
 
 pub fn Case.plan_text(self) -> Text {
@@ -150,10 +169,28 @@ fn Share.is_about(self, first: Use, second: Use) -> Bool {
   }
 }
 
+fn Node.accepted(self) -> List<Int> {
+  match @ask {
+    :courses(_, from) | :credits(_, from) => from
+    :parts(_, _) => []
+  }
+}
+
+// A list of every course is written as `any`, which names none of them.
+fn Node.listed(self) -> List<Int> {
+  if @accepted().size == course_count { [] } else { @accepted() }
+}
+
 fn Case.ways_to_use(self, course: Int) -> List<Use> {
-  @root.family().filter_map(node => match node.ask {
-    :courses(_, from) | :credits(_, from) if from.has(course) => Use { course, node: node.number }
-    else => none
+  @root.family().flat_map(node => {
+    roles = node.accepted().filter(role => {
+      if node.accepted().has(course) { return role == course }
+      @substitutes.any(each => {
+        each.course == course and each.replaces == role and each.inside.contains(node.number)
+      })
+    })
+
+    roles.map(role => Use { course, node: node.number, role })
   })
 }
 
@@ -165,6 +202,7 @@ pub fn Case.is_legal(self, uses: [Use]) -> Bool {
 fn Case.fit_together(self, uses: [Use]) -> Bool {
   for at, use in uses {
     for other in uses[..at] {
+      if use.node == other.node and use.role == other.role { return false }
       is_allowed = @shares.any(share => share.is_about(use, other))
       if use.course == other.course and not is_allowed { return false }
     }

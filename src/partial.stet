@@ -1,6 +1,7 @@
 // The state of an assignment partway through the agenda, and what each step does to it.
 import ./agenda { Offer, Step }
 import ./assignment { Placement }
+import ./catalog { CourseId }
 import ./degree { Degree, RequirementId }
 import ./shortfall { Scale }
 
@@ -12,11 +13,17 @@ data Tally {
   stage: Stage = :unpicked,
 }
 
+// The place of one listed course in one pool.
+data Place { pool: RequirementId, course: CourseId }
+
+fn place_of(placed: Placement) -> Place { Place { pool: placed.pool, course: placed.counts_as } }
+
 pub type Partial {
-  tallies: List<Tally>,               // one for each requirement
-  limits_used: List<Int>,             // one for each sharing rule
+  tallies: List<Tally>,  // one for each requirement
+  limits_used: List<Int>,  // one for each sharing rule
+  filled: List<Place> = [],  // the contested places that are taken, in pools that aren't closed
   holders: List<RequirementId> = [],  // the pools that hold the course that's being placed
-  pub readonly lost: Int = 0,         // the shortfall of the pools that are closed
+  pub readonly lost: Int = 0,  // the shortfall of the pools that are closed
 }
 
 // The answers to a step that are worth trying.
@@ -48,13 +55,15 @@ fn Partial.answers_to_pick(self, degree: Degree, group: RequirementId) -> Answer
 
 fn Partial.answers_to_offer(self, degree: Degree, offer: Offer) -> Answers {
   pool = offer.placement.pool
-  if @tallies[pool].missing == 0 { return :no }
+  if @tallies[pool].missing == 0 or @filled.has(place_of(offer.placement)) { return :no }
   if not @holders.all(holder => degree.allows_sharing(holder, pool)) { return :no }
   charges = @charges_for(degree, offer.placement)
   if charges.any(charge => charge.is_over_limit) { return :no }
 
   // A placement that uses up nothing, and keeps the course from no pool that wants it, only helps.
-  is_free = charges.is_empty() and offer.rivals.all(rival => @tallies[rival].missing == 0)
+  is_free = charges.is_empty()
+    and not offer.is_contested
+    and offer.rivals.all(rival => @tallies[rival].missing == 0)
   if is_free { :yes } else { :either }
 }
 
@@ -89,6 +98,7 @@ pub fn Partial.apply(edit self, degree: Degree, scale: Scale, step: Step, is_yes
     :close(id) => {
       @lost += @tallies[id].missing * scale.weights[id]
       @tallies[id] = Tally { missing: 0, stage: :closed }
+      @filled.retain(place => place.pool != id)
     }
   }
 }
@@ -109,6 +119,7 @@ fn Partial.apply_offer(edit self, degree: Degree, offer: Offer, is_yes: Bool) {
     }
 
     @holders.push(pool)
+    if offer.is_contested { @filled.push(place_of(offer.placement)) }
   }
 
   if offer.is_last_of_course { @holders.clear() }

@@ -21,13 +21,15 @@ pub fn degree_of(parts: Str, rules: Str = "") -> Degree {
 
 pub fn plan_of(degree: Degree, text: Str) -> Plan { plan.parse(text, degree.catalog) }
 
-// Reads placements such as "A1:X B1:Y", which put A1 in the pool named X, and B1 in Y.
+// Reads placements such as "A1:X B1=C1:Y", which put A1 in the pool named X, and B1 in Y as C1.
 pub fn placements_of(degree: Degree, text: Str) -> List<Placement> {
   text.words().map(word => {
-    (code, some(name)) = word.cut(':') else panic("a placement has a colon")
+    (codes, some(name)) = word.cut(':') else panic("a placement has a colon")
+    (code, replaced) = codes.cut('=')
     Placement {
       course: degree.catalog.find(code) else panic("no such course"),
       pool: degree.requirements.find_where(each => each.name == name) else panic("no such name"),
+      counts_as: degree.catalog.find(replaced else code) else panic("no such course"),
     }
   })
 }
@@ -35,7 +37,13 @@ pub fn placements_of(degree: Degree, text: Str) -> List<Placement> {
 // Writes placements as `placements_of` reads them, in alphabetical order.
 pub fn placements_text(degree: Degree, placements: [Placement]) -> Text {
   words = placements.map(placed => {
-    "{degree.course(placed.course).code}:{degree.requirements[placed.pool].name}"
+    role = if placed.counts_as == placed.course {
+      ""
+    } else {
+      "={degree.course(placed.counts_as).code}"
+    }
+
+    "{degree.course(placed.course).code}{role}:{degree.requirements[placed.pool].name}"
   })
 
   words.sorted().join(" ")
@@ -47,5 +55,9 @@ pub fn model_number(degree: Degree, id: RequirementId) -> Int {
 }
 
 pub fn model_uses(degree: Degree, placements: [Placement]) -> List<Use> {
-  placements.map(placed => Use { course: placed.course, node: model_number(degree, placed.pool) })
+  placements.map(placed => Use {
+    course: placed.course,
+    node: model_number(degree, placed.pool),
+    role: placed.counts_as,
+  })
 }

@@ -50,6 +50,12 @@ test "a limited share goes to the course that gains most by it" {
   expect placed(parts, "A1 D1", `share "X" with "Y" up to 3 credits`) == "A1:X A1:Y D1:X"
 }
 
+test "a substitute goes where the course that it replaces isn't" {
+  parts = `"X": 2 courses from A1, B1  "Y": 1 course from A1, C1, E1`
+  expect placed(parts, "A1 B1 D1", `substitute D1 for A1 in "X"`) == "A1:Y B1:X D1=A1:X"
+  expect placed(`"X": 2 courses from A1, B1`, "A1 D1", "substitute D1 for A1") == "A1:X"
+}
+
 fn expect_as_good_as_model(seed: Int) {
   case = model.random_case(seed)
   degree = degree_file.parse(case.degree_text())

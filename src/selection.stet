@@ -3,26 +3,33 @@
 //     CS101, CS300..CS499, 300..499, tag writing, any except CS399
 import scan { Scanner }
 import ./catalog { Catalog, Code, Course, CourseId, parse_code }
+import ./degree { Amount, Pool }
 import ./tokens { Token }
-
-pub data Selection { accepted: Set<CourseId>, description: Text, is_open: Bool }
 
 type Filter = everything | tagged(Text) | numbered(low: Code, high: Code) | single(CourseId)
 data Item { filter: Filter, text: Text, courses: List<CourseId> }
 
-pub fn read(edit input: Scanner, catalog: Catalog) -> Selection {
+// Returns the pool that asks for `need` from the courses that come next.
+pub fn read(edit input: Scanner, catalog: Catalog, need: Amount) -> Pool {
   included = read_items(edit input, catalog)
-  var accepted = Set.of(included.flat_map(item => item.courses))
-  var description = describe(included)
+  var description = describe(included), excluded = Set<CourseId>()
   if tokens.eat_keyword(edit input, "except") {
-    excluded = read_items(edit input, catalog)
-    left_out = Set.of(excluded.flat_map(item => item.courses))
-    accepted.retain(course => not left_out.has(course))
-    description += " except {describe(excluded)}"
+    exceptions = read_items(edit input, catalog)
+    excluded = courses_of(exceptions)
+    description += " except {describe(exceptions)}"
   }
 
-  Selection { accepted, description, is_open: included.any(item => item.filter is :everything) }
+  Pool {
+    need,
+    accepted: courses_of(included).difference(excluded),
+    description,
+    listed: courses_of(included.filter(item => item.filter is :single(_))).difference(excluded),
+    excluded,
+    is_open: included.any(item => item.filter is :everything),
+  }
 }
+
+fn courses_of(items: [Item]) -> Set<CourseId> { Set.of(items.flat_map(item => item.courses)) }
 
 fn describe(items: [Item]) -> Text { items.map(item => item.text).join(", ") }
 

@@ -11,7 +11,8 @@ const courses = """
 fn select(text: Str) -> Text {
   var catalog_input = tokens.new(courses), input = tokens.new(text)
   all = Catalog.read(edit catalog_input) catch e { panic("{e}") }
-  selection = read(edit input, all) catch e { return "{e.column}: {e.message}" }
+  need = Amount { unit: :courses, size: 1 }
+  selection = read(edit input, all, need) catch e { return "{e.column}: {e.message}" }
   selection.accepted.map(id => all.courses[id].code).join(" ")
 }
 

@@ -6,10 +6,10 @@ import ./degree { Degree, Pool, RequirementId }
 
 // The points for one missing course. Without the difference between these, a course could be spent
 // on free electives to gain a credit, or a student be told to take a course that's in the plan.
-table Urgency   | points: Int {
-  irreplaceable | 36_000_000_000
-  ordinary      | 360_000_000
-  leftover      | 3_600_000
+table Urgency | points: Int {
+  required    | 36_000_000_000
+  ordinary    | 360_000_000
+  leftover    | 3_600_000
 }
 
 // For each requirement, the points for one missing unit. That's 0 for a group, and else above 0.
@@ -34,13 +34,7 @@ pub fn Scale.new(degree: Degree) -> Scale {
 // The options of a choice are compared with each other, so they have to be on one scale.
 fn urgency(pool: Pool, is_optional: Bool) -> Urgency {
   if is_optional { return :ordinary }
-  if pool.accepted.size == 1 {
-    :irreplaceable
-  } else if pool.is_open {
-    :leftover
-  } else {
-    :ordinary
-  }
+  if pool.accepted.size == 1 { :required } else if pool.is_open { :leftover } else { :ordinary }
 }
 
 fn largest(degree: Degree, pool: Pool) -> Int {

@@ -22,7 +22,7 @@ test "a choice is as far off as its nearest options" {
   expect percent_left(choice, "A1:X B1:X") == 100
 }
 
-test "a course that nothing can replace weighs most, and free electives least" {
+test "a required course weighs most, and free electives least" {
   expect percent_left(`"X": A1`, "") == 10_000
   expect percent_left(`"X": 1 course from A1, B1`, "") == 100
   expect percent_left(`"X": 1 course from any`, "") == 1

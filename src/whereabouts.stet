@@ -52,9 +52,8 @@ fn notes_on(degree: Degree, plan: Plan, audit: Audit, course: CourseId) -> List<
 fn other_fits(degree: Degree, course: CourseId, counted_in: [RequirementId]) -> List<Text> {
   var others = List<RequirementId>()
   for id, requirement in degree.requirements {
-    if requirement.demand is :pool(pool) and not pool.is_open and pool.accepted.has(course) {
-      others.push(id)
-    }
+    :pool(pool) = requirement.demand else continue
+    if not pool.is_open and pool.roles_for(course).size > 0 { others.push(id) }
   }
 
   counted_names = degree.names(counted_in)
