@@ -187,7 +187,7 @@ fn Draft.read_sharing_within(self, edit input: Scanner) -> Sharing {
     fail input.error_at(scope.name.offset, "this requirement has no parts")
   }
 
-  description = "within {scope.name.text}"
+  description = "Within {scope.name.text}"
   Sharing { left: scope.ids, right: scope.ids, limit: read_limit(edit input), description }
 }
 

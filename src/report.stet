@@ -4,6 +4,7 @@ import ./checklist
 import ./degree { Degree }
 import ./layout { hanging }
 import ./plan { Plan }
+import ./shared_courses
 import ./whereabouts
 
 fn conclusion(verdict: Verdict) -> Text {
@@ -19,9 +20,14 @@ fn conclusion(verdict: Verdict) -> Text {
 pub fn text(degree: Degree, plan: Plan, audit: Audit) -> Text {
   sections: List<Text> = [
     checklist.text(degree, audit),
-    "Where each course went\n{whereabouts.text(degree, plan, audit)}",
+    section("Where each course went", whereabouts.text(degree, plan, audit)),
+    section("Limits on counting twice", shared_courses.text(degree, plan, audit.assignment)),
     hanging("", conclusion(audit.verdict)),
   ]
 
-  sections.join("\n")
+  sections.filter(each => not each.is_empty()).join("\n")
+}
+
+fn section(heading: Str, body: Str) -> Text {
+  if body.is_empty() { "" } else { "{heading}\n{body}" }
 }
