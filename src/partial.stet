@@ -1,4 +1,5 @@
 // The state of an assignment partway through the agenda, and what each step does to it.
+import leb128
 import ./agenda { Offer, Step }
 import ./assignment { Placement }
 import ./catalog { CourseId }
@@ -144,4 +145,26 @@ fn Partial.least_for(self, degree: Degree, scale: Scale, id: RequirementId) -> I
 
   options.sort()
   total + options[..tally.missing].sum()
+}
+
+// Returns all that the steps to come depend on, so that two states at one step with the same
+// outlook have the same future. It's short, since only the requirements that are under way differ.
+pub fn Partial.outlook(self, degree: Degree) -> List<u8> {
+  var bytes = List<u8>()
+  for used in @limits_used { leb128.put_zigzag(edit bytes, used) }
+  leb128.put_zigzag(edit bytes, @holders.size)
+  for holder in @holders { leb128.put_zigzag(edit bytes, holder) }
+  leb128.put_zigzag(edit bytes, @filled.size)
+  for place in @filled {
+    leb128.put_zigzag(edit bytes, place.pool)
+    leb128.put_zigzag(edit bytes, place.course)
+  }
+
+  for id, tally in @tallies {
+    if tally.stage is :closed or tally.missing == degree.requirements[id].need() { continue }
+    leb128.put_zigzag(edit bytes, id)
+    leb128.put_zigzag(edit bytes, tally.missing)
+  }
+
+  bytes
 }

@@ -1,5 +1,6 @@
 // Finds the assignment with the smallest shortfall, by backtracking over the agenda's steps. A
-// branch is dropped as soon as it can't beat the best assignment so far.
+// branch is dropped as soon as it can't beat the best assignment so far. Many branches lead to
+// the same state, so what's learned about each state is kept.
 import ./agenda { Step }
 import ./assignment { Placement }
 import ./catalog { CourseId }
@@ -17,6 +18,9 @@ type Search {
   scale: read Scale,
   steps: List<Step>,
   tries_left: Size,
+  // For each state that has been explored, the least that the steps from there on can lose. Its
+  // key is the number of steps left, and the state's outlook.
+  least_ahead: Map<(Int, List<u8>), Int> = Map(),
   path: List<Placement> = [],  // the placements on the way to the current step
   best: List<Placement> = [],
   best_shortfall: Int = Int.max_value(),
@@ -26,12 +30,12 @@ type Search {
 pub fn best_for(degree: Degree, scale: Scale, courses: [CourseId], tries: Size) -> Found {
   steps = agenda.steps_for(degree, courses)
   var search = Search { degree, scale, steps, tries_left: tries }, is_finished = true
-  search.explore(Partial.new(degree, search.steps), 0) catch _ { is_finished = false }
+  _ = search.explore(Partial.new(degree, search.steps), 0) catch _ { is_finished = false }
   Found { placements: take search.best, is_finished }
 }
 
-// Tries every way to answer the steps from `start` on.
-fn Search.explore(edit self, take partial: Partial, start: Size) {
+// Tries every way to answer the steps from `start` on. Returns a shortfall that none of them beats.
+fn Search.explore(edit self, take partial: Partial, start: Size) -> Int {
   max_depth 4_096  // Past this, the search ends unfinished, before the stack runs out.
 
   for at in start..@steps.size {
@@ -46,18 +50,30 @@ fn Search.explore(edit self, take partial: Partial, start: Size) {
     @best = @path
     @best_shortfall = partial.lost
   }
+
+  partial.lost
 }
 
-fn Search.branch(edit self, partial: Partial, at: Size) {
+fn Search.branch(edit self, partial: Partial, at: Size) -> Int {
+  var floor = partial.least_shortfall(@degree, @scale)
+  if floor >= @best_shortfall { return floor }
+  key = (@steps.size - at, partial.outlook(@degree))
+  if @least_ahead.get(key) is some(ahead) { floor = partial.lost + ahead }
+
   path_size = @path.size
+  var least = Int.max_value()
   for is_yes in [true, false] {
-    if partial.least_shortfall(@degree, @scale) >= @best_shortfall { return }
+    if floor >= @best_shortfall { return floor }
     @tries_left = Size.of(@tries_left - 1) else fail OutOfTries {}
     var next = copy partial
     @answer(edit next, at, is_yes)
-    @explore(next, at + 1)
+    least = min(least, @explore(next, at + 1))
     @path.truncate(path_size)
   }
+
+  floor = max(floor, least)
+  @least_ahead[key] = floor - partial.lost
+  floor
 }
 
 fn Search.answer(edit self, edit partial: Partial, at: Size, is_yes: Bool) {

@@ -56,6 +56,15 @@ test "a substitute goes where the course that it replaces isn't" {
   expect placed(`"X": 2 courses from A1, B1`, "A1 D1", "substitute D1 for A1") == "A1:X"
 }
 
+test "courses that are alike don't make the search try every order of them" {
+  var text = "", parts = "", plan_text = ""
+  for number in 0..30 { text += "course C{number} 3 \"Course\"\n" }
+  for number in 0..4 { parts += "\"R{number}\": 6 courses from C0..C29\n" }
+  for number in 0..23 { plan_text += "C{number} " }
+  degree = degree_file.parse("{text} degree \"D\": all of \{ {parts} }")
+  expect best_placements(degree, plan_text).size == 23
+}
+
 fn expect_as_good_as_model(seed: Int) {
   case = model.random_case(seed)
   degree = degree_file.parse(case.degree_text())
