@@ -14,9 +14,10 @@ pub data Offer {
 }
 
 pub type Step =
-  | pick(part: RequirementId, group: RequirementId)  // whether to pursue this part of its group
-  | place(Offer)                                     // whether the course goes there
-  | close(RequirementId)                             // no later step changes this requirement
+  // Whether to pursue this part of its group. `has_offers` says whether any course fits in it.
+  | pick(part: RequirementId, group: RequirementId, has_offers: Bool)
+  | place(Offer)          // whether the course goes there
+  | close(RequirementId)  // no later step changes this requirement
 
 // Returns a course's offers, narrowest pool first, since a narrow pool has the fewest other hopes.
 pub fn offers_for(degree: Degree, course: CourseId) -> List<Offer> {
@@ -104,7 +105,7 @@ fn Builder.add_pick(edit self, degree: Degree, id: RequirementId) {
   if @entries[id].is_picked { return }
   @entries[id].is_picked = true
   if @entries[id].group is some(group) {
-    @steps.push(:pick(id, group))
+    @steps.push(:pick(id, group, @entries[id].has_offers))
     if degree.requirements[group].parts().all(part => @entries[part].is_picked) {
       @steps.push(:close(group))
     }

@@ -3,7 +3,7 @@ import ./samples { degree_of, plan_of }
 fn outline(parts: Str, plan_text: Str) -> Text {
   degree = degree_of(parts)
   lines = steps_for(degree, plan_of(degree, plan_text).earned).map(step => match step {
-    :pick(part, _) => "pick {degree.requirements[part].name}"
+    :pick(part, _, _) => "pick {degree.requirements[part].name}"
     :place(offer) => {
       placed = offer.placement
       "{degree.course(placed.course).code}:{degree.requirements[placed.pool].name}"

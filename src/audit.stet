@@ -1,29 +1,45 @@
 // Runs the search, checks its answer, and decides what may be said about the plan.
+import ./additions { Additions }
 import ./assignment { Assignment, is_marked_truly, is_valid }
 import ./degree { Degree }
 import ./plan { Plan }
-import ./search
+import ./search { Search }
 import ./shortfall { Scale }
 
 pub type Verdict = complete | incomplete | undecided
 
-pub type Audit { pub readonly assignment: Assignment, pub readonly verdict: Verdict }
+pub type Audit {
+  pub readonly assignment: Assignment,
+  pub readonly verdict: Verdict,
+  pub readonly additions: Additions?,  // only for an incomplete plan
+}
   // A degree is called complete just when the assignment that goes with the verdict completes it.
   claim (@verdict is :complete) == @assignment.is_complete()
 
+// The plan's own search gets this many tries, and the searches for additions share as many again.
 pub fn run(degree: Degree, plan: Plan, tries: Size) -> Audit {
   claim is_valid(degree, plan, result.assignment.placements)
   claim is_marked_truly(degree, result.assignment)
 
   // An unfinished search is never presented as the student's failure.
   claim if result.verdict is :incomplete {
-    any search.best_for returned found { found.is_finished }
+    any Search.best returned found { found.is_finished }
   }
 
-  found = search.best_for(degree, Scale.new(degree), plan.earned, tries)
-  checked = assignment.check(degree, plan, found.placements)
+  scale = Scale.new(degree)
+  var search = Search.new(degree, scale, plan.earned)
+  found = search.best(tries)
+  checked = assignment.check(degree, plan, found.placements else [])
     else panic("the search proposed an assignment that breaks the rules")
-  Audit { verdict: verdict_on(checked.is_complete(), found.is_finished), assignment: checked }
+  verdict = verdict_on(checked.is_complete(), found.is_finished)
+
+  // Progress can only be told from the best assignment, which an unfinished search may not have.
+  if verdict is not :incomplete {
+    return Audit { assignment: checked, verdict, additions: none }
+  }
+
+  helpful = additions.find(degree, plan, scale, checked, edit search, tries)
+  Audit { assignment: checked, verdict, additions: helpful }
 }
 
 table verdict_on(is_complete: Bool, is_finished: Bool) -> Verdict {

@@ -41,7 +41,7 @@ pub fn Partial.new(degree: Degree, steps: [Step]) -> Partial {
 
 pub fn Partial.answers(self, degree: Degree, step: Step) -> Answers {
   match step {
-    :pick(_, group) => @answers_to_pick(degree, group)
+    :pick(_, group, _) => @answers_to_pick(degree, group)
     :place(offer) => @answers_to_offer(degree, offer)
     :close(_) => :yes
   }
@@ -91,7 +91,7 @@ fn Partial.charges_for(self, degree: Degree, placed: Placement) -> List<Charge> 
 
 pub fn Partial.apply(edit self, degree: Degree, scale: Scale, step: Step, is_yes: Bool) {
   match step {
-    :pick(part, group) => {
+    :pick(part, group, _) => {
       @tallies[part].stage = :open
       if is_yes { @tallies[group].missing -= 1 } else { @give_up(degree, part) }
     }

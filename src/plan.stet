@@ -30,6 +30,13 @@ pub fn Plan.add(edit self, attempt: Attempt) {
   @attempts.push(attempt)
 }
 
+pub fn Plan.plus(take self, course: CourseId) -> Plan {
+  claim result.attempts == old @attempts + [Attempt { course, outcome: :passed }]
+
+  @add(Attempt { course, outcome: :passed })
+  self
+}
+
 pub fn parse(text: Str, catalog: Catalog) -> Plan {
   var input = tokens.new(text), plan = Plan.new()
   while input.skip_to_token() is not none {

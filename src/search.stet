@@ -1,82 +1,143 @@
 // Finds the assignment with the smallest shortfall, by backtracking over the agenda's steps. A
 // branch is dropped as soon as it can't beat the best assignment so far. Many branches lead to
 // the same state, so what's learned about each state is kept.
-import ./agenda { Step }
+import ./agenda { Offer, Step }
 import ./assignment { Placement }
 import ./catalog { CourseId }
 import ./degree { Degree }
 import ./partial { Partial }
 import ./shortfall { Scale }
 
-// The best placements that were found. Unless the search is finished, better ones may exist.
-pub data Found { placements: List<Placement>, is_finished: Bool }
+// The best placements that were found, if any. Unless it's finished, better ones may exist.
+pub data Found { placements: List<Placement>?, is_finished: Bool, tries_used: Size }
 
-type OutOfTries {}
-
-type Search {
+// The search over one plan. A try is one answer to a step that could go either way.
+pub type Search {
   degree: read Degree,
   scale: read Scale,
   steps: List<Step>,
-  tries_left: Size,
+  // The answer to try first at each step. Once there's a best assignment, these are its answers, so
+  // that a search with one more course moves the others only when that helps.
+  guide: List<Bool>,
   // For each state that has been explored, the least that the steps from there on can lose. Its
   // key is the number of steps left, and the state's outlook.
   least_ahead: Map<(Int, List<u8>), Int> = Map(),
-  path: List<Placement> = [],  // the placements on the way to the current step
-  best: List<Placement> = [],
-  best_shortfall: Int = Int.max_value(),
 }
 
-// A try is one answer to a step that could go either way.
-pub fn best_for(degree: Degree, scale: Scale, courses: [CourseId], tries: Size) -> Found {
+// One pass of the search, over the plan's steps and any that are put before them.
+type Pass {
+  steps: List<Step>,
+  guide: List<Bool>,
+  tries_left: Size,
+  to_beat: Int,
+  answers: List<Bool> = [],  // those on the way to the current step
+  best: List<Bool>? = none,
+  is_finished: Bool = true,
+}
+
+type OutOfTries {}
+
+pub fn Search.new(degree: Degree, scale: Scale, courses: [CourseId]) -> Search {
   steps = agenda.steps_for(degree, courses)
-  var search = Search { degree, scale, steps, tries_left: tries }, is_finished = true
-  _ = search.explore(Partial.new(degree, search.steps), 0) catch _ { is_finished = false }
-  Found { placements: take search.best, is_finished }
+
+  // When two options tie, this favors one that the plan has begun.
+  guide = steps.map(step => step is not :pick(_, _, false))
+  Search { degree, scale, steps, guide }
 }
 
-// Tries every way to answer the steps from `start` on. Returns a shortfall that none of them beats.
-fn Search.explore(edit self, take partial: Partial, start: Size) -> Int {
+pub fn Search.best(edit self, tries: Size) -> Found {
+  var pass = Pass { steps: @steps, guide: @guide, tries_left: tries, to_beat: Int.max_value() }
+  @run(edit pass)
+  if pass.best is some(answers) { @guide = answers }
+  pass.found(tries)
+}
+
+// Looks for a shortfall below `to_beat`, given one more course with these offers. Its steps go
+// first, so that all that's known about the plan's own steps still holds.
+pub fn Search.best_with(
+  edit self,
+  offers: [Offer],
+  is_met: [Bool],
+  to_beat: Int,
+  tries: Size,
+) -> Found {
+  steps = offers.map(offer => Step.place(offer)) + @steps
+  guide = offers.map(offer => not is_met[offer.placement.pool]) + @guide
+  var pass = Pass { steps, guide, tries_left: tries, to_beat }
+  @run(edit pass)
+  pass.found(tries)
+}
+
+fn Search.run(edit self, edit pass: Pass) {
+  start = Partial.new(@degree, pass.steps)
+  _ = @explore(edit pass, start) catch _ { pass.is_finished = false }
+}
+
+// Tries every way to answer the steps that are left. Returns a shortfall that none of them beats.
+fn Search.explore(edit self, edit pass: Pass, take partial: Partial) -> Int {
   max_depth 4_096  // Past this, the search ends unfinished, before the stack runs out.
 
-  for at in start..@steps.size {
-    match partial.answers(@degree, @steps[at]) {
-      :yes => @answer(edit partial, at, true)
-      :no => @answer(edit partial, at, false)
-      :either => return @branch(partial, at)
+  while pass.answers.size < pass.steps.size {
+    match partial.answers(@degree, pass.steps[pass.answers.size]) {
+      :yes => @answer(edit pass, edit partial, true)
+      :no => @answer(edit pass, edit partial, false)
+      :either => return @branch(edit pass, partial)
     }
   }
 
-  if partial.lost < @best_shortfall {
-    @best = @path
-    @best_shortfall = partial.lost
+  if partial.lost < pass.to_beat {
+    pass.best = pass.answers
+    pass.to_beat = partial.lost
   }
 
   partial.lost
 }
 
-fn Search.branch(edit self, partial: Partial, at: Size) -> Int {
+fn Search.branch(edit self, edit pass: Pass, partial: Partial) -> Int {
   var floor = partial.least_shortfall(@degree, @scale)
-  if floor >= @best_shortfall { return floor }
-  key = (@steps.size - at, partial.outlook(@degree))
+  if floor >= pass.to_beat { return floor }
+  at = pass.answers.size
+  steps_left = pass.steps.size - at
+  key = (steps_left, partial.outlook(@degree))
   if @least_ahead.get(key) is some(ahead) { floor = partial.lost + ahead }
 
-  path_size = @path.size
   var least = Int.max_value()
-  for is_yes in [true, false] {
-    if floor >= @best_shortfall { return floor }
-    @tries_left = Size.of(@tries_left - 1) else fail OutOfTries {}
+  for is_yes in [pass.guide[at], not pass.guide[at]] {
+    if floor >= pass.to_beat { return floor }
+    pass.tries_left = Size.of(pass.tries_left - 1) else fail OutOfTries {}
     var next = copy partial
-    @answer(edit next, at, is_yes)
-    least = min(least, @explore(next, at + 1))
-    @path.truncate(path_size)
+    @answer(edit pass, edit next, is_yes)
+    least = min(least, @explore(edit pass, next))
+    pass.answers.truncate(at)
   }
 
   floor = max(floor, least)
-  @least_ahead[key] = floor - partial.lost
+
+  // An added course's own steps differ from one pass to the next.
+  if steps_left <= @steps.size { @least_ahead[key] = floor - partial.lost }
   floor
 }
 
-fn Search.answer(edit self, edit partial: Partial, at: Size, is_yes: Bool) {
-  partial.apply(@degree, @scale, @steps[at], is_yes)
-  if is_yes and @steps[at] is :place(offer) { @path.push(offer.placement) }
+fn Search.answer(self, edit pass: Pass, edit partial: Partial, is_yes: Bool) {
+  partial.apply(@degree, @scale, pass.steps[pass.answers.size], is_yes)
+  pass.answers.push(is_yes)
+}
+
+fn Pass.found(self, tries: Size) -> Found {
+  placements = @best.map(answers => placements_from(@steps, answers))
+  Found { placements, is_finished: @is_finished, tries_used: tries - @tries_left }
+}
+
+fn placements_from(steps: [Step], answers: [Bool]) -> List<Placement> {
+  var placements = List<Placement>()
+  for at, step in steps {
+    match step {
+      :place(offer) if answers[at] => placements.push(offer.placement)
+      // An added course is placed before any option is picked, so its option may be given up.
+      :pick(part, _, _) if not answers[at] => placements.retain(placed => placed.pool != part)
+      else => {}
+    }
+  }
+
+  placements
 }

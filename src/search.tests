@@ -3,9 +3,11 @@ import ./model
 import ./samples { degree_of, model_uses, placements_text, plan_of }
 
 fn best_placements(degree: Degree, plan_text: Str) -> List<Placement> {
-  found = best_for(degree, Scale.new(degree), plan_of(degree, plan_text).earned, 100_000)
+  scale = Scale.new(degree)
+  var search = Search.new(degree, scale, plan_of(degree, plan_text).earned)
+  found = search.best(100_000)
   expect found.is_finished
-  found.placements
+  found.placements else panic("a finished search has an answer")
 }
 
 fn placed(parts: Str, plan_text: Str, rules: Str = "") -> Text {
@@ -33,6 +35,10 @@ test "credits are packed so that both totals are reached" {
 test "a choice gives up an option that would starve another requirement" {
   expect placed(`"G": 1 of { "X": A1  "Y": all of B1, C1 }  "Z": 1 course from A1, D1`, "A1 B1 C1")
     == "A1:Z B1:Y C1:Y"
+}
+
+test "of two options that are equally near, the one that's begun is shown" {
+  expect placed(`"G": 1 of { "X": C1  "Y": 2 courses from A1, B1 }`, "A1") == "A1:Y"
 }
 
 test "free electives get only what's left over" {

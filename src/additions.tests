@@ -1,0 +1,71 @@
+import ./audit
+import ./degree_file
+import ./model { Case }
+import ./samples { degree_of, model_uses, placements_text, plan_of }
+
+// Returns each helpful course's whole assignment.
+fn helpful(parts: Str, plan_text: Str, rules: Str = "") -> List<Text> {
+  degree = degree_of(parts, rules)
+  found = audit.run(degree, plan_of(degree, plan_text), 1_000).additions else return []
+  expect found.unsettled.is_empty()
+  found.helpful.map(addition => placements_text(degree, addition.assignment.placements))
+}
+
+test "a course helps if it frees one that another requirement needs" {
+  parts = `"X": 1 course from A1, B1  "Y": 1 course from A1, C1, D1`
+  expect helpful(parts, "A1") == ["A1:Y B1:X", "A1:X C1:Y", "A1:X D1:Y"]
+}
+
+test "a course that's earned doesn't help again, but one that was failed does" {
+  expect helpful(`"X": 2 courses from A1, B1`, "A1, B1 failed") == ["A1:X B1:X"]
+}
+
+test "a course doesn't help a requirement that's met, or an option that stays further off" {
+  parts = `"X": 1 course from A1, B1  "G": 1 of { "Y": C1  "Z": all of D1, E1 }`
+  expect helpful(parts, "A1") == ["A1:X C1:Y"]
+}
+
+test "a substitute helps, unless the course that it replaces is already there" {
+  parts = `"X": 2 courses from A1, B1`
+  rules = "substitute C1 for A1  substitute D1 for B1"
+  expect helpful(parts, "A1", rules) == ["A1:X B1:X", "A1:X D1=B1:X"]
+}
+
+test "a missing course and its substitute each help in their own way" {
+  expect helpful(`"X": A1`, "", "substitute B1 for A1") == ["A1:X", "B1=A1:X"]
+}
+
+// With enough tries, exactly the courses that help are found. With fewer, none is dropped silently.
+fn expect_like_model(seed: Int, tries: Size) {
+  case = model.random_case(seed)
+  degree = degree_file.parse(case.degree_text())
+  found = audit.run(degree, plan_of(degree, case.plan_text()), tries).additions else return
+  has_enough = tries >= 10_000
+  if has_enough { expect found.unsettled.is_empty() }
+
+  distance = case.least_distance()
+  for course in 0..model.course_count {
+    larger = Case { ..case, passed: case.passed + [course] }
+    if found.helpful.first_where(each => each.course == course) is some(addition) {
+      uses = model_uses(degree, addition.assignment.placements)
+      expect larger.is_legal(uses) and larger.distance(uses) < distance
+      if has_enough { expect larger.distance(uses) == larger.least_distance() }
+    } else {
+      expect found.unsettled.has(course) or larger.least_distance() == distance
+    }
+  }
+}
+
+test "the additions are the model's, in a fixed set of small cases" {
+  for seed in 0..500 { expect_like_model(seed, 10_000) }
+}
+
+test "when tries run out, a course that might help is called unsettled" {
+  for seed in 0..200 {
+    for tries in [0, 3, 12] { expect_like_model(seed, tries) }
+  }
+}
+
+test "the additions are the model's, in new small cases" (seed: Int) {
+  expect_like_model(seed, 10_000)
+}
