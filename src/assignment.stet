@@ -177,3 +177,7 @@ fn tally(degree: Degree, placements: [Placement]) -> Assignment {
 }
 
 pub fn Assignment.is_complete(self) -> Bool { @is_met.last() == true }
+
+pub fn Assignment.pools_of(self, course: CourseId) -> List<RequirementId> {
+  @placements.filter(placed => placed.course == course).map(placed => placed.pool)
+}

@@ -15,6 +15,7 @@ import ./report
 data Options {
   degree: cli.File,         // the catalog and the requirements
   plan: cli.File,           // the student's courses
+  all: Bool,                // list every course that would make progress
   tries: Size = 2_000_000,  // how many alternatives the search may try
 }
 
@@ -40,7 +41,8 @@ fn run(options: Options) -> Verdict {
   degree = read_file(options.degree, text => degree_file.parse(text))
   courses = read_file(options.plan, text => plan.parse(text, degree.catalog))
   outcome = audit.run(degree, courses, options.tries)
-  io.with_stdout(print => print(report.text(degree, courses, outcome))) catch e {
+  output = report.text(degree, courses, outcome, if options.all { :full } else { :brief })
+  io.with_stdout(print => print(output)) catch e {
     fail Failure.write_failed("the output is incomplete: {e.text()}")
   }
 

@@ -55,6 +55,15 @@ test "a plan that falls short exits with 1" with scenarios {
           PHIL101  counts toward Reasoning
                    fits but isn't counted in Writing
 
+        One more course that would make progress
+          MATH101 Calculus
+              advances Writing
+              with PHIL101 moving from Reasoning to Writing
+              and that completes the degree
+          HIST101 World History
+              advances Writing
+              and that completes the degree
+
         Not complete yet: no other way of assigning these courses comes closer.
 
         """,

@@ -1,4 +1,5 @@
 // Puts the whole report together.
+import ./advice { Detail }
 import ./audit { Audit, Verdict }
 import ./checklist
 import ./degree { Degree }
@@ -17,11 +18,13 @@ fn conclusion(verdict: Verdict) -> Text {
   }
 }
 
-pub fn text(degree: Degree, plan: Plan, audit: Audit) -> Text {
+pub fn text(degree: Degree, plan: Plan, audit: Audit, detail: Detail) -> Text {
+  next = audit.additions.map(found => advice.text(degree, plan, audit.assignment, found, detail))
   sections: List<Text> = [
     checklist.text(degree, audit),
     section("Where each course went", whereabouts.text(degree, plan, audit)),
     section("Limits on counting twice", shared_courses.text(degree, plan, audit.assignment)),
+    section("One more course that would make progress", next else ""),
     hanging("", conclusion(audit.verdict)),
   ]
 

@@ -26,8 +26,7 @@ fn notes_on(degree: Degree, plan: Plan, audit: Audit, course: CourseId) -> List<
     return ["earns nothing ({attempts.map(attempt => attempt.outcome.name).join(", ")})"]
   }
 
-  pools =
-    audit.assignment.placements.filter(placed => placed.course == course).map(placed => placed.pool)
+  pools = audit.assignment.pools_of(course)
   is_settled = audit.verdict is not :undecided
   var notes = List<Text>()
   if pools.size > 0 {

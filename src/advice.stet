@@ -1,0 +1,88 @@
+// Writes the additions, most helpful first. Courses that would do the same are listed together.
+import ./additions { Addition, Additions }
+import ./assignment { Assignment }
+import ./catalog { CourseId }
+import ./degree { Degree, RequirementId }
+import ./layout { hanging, listed }
+import ./plan { Plan }
+
+// A catalog can have thousands of courses, so a brief report stops at these, and says that it has.
+const brief_effects = 10
+const brief_courses = 12
+
+pub type Detail = brief | full
+
+pub fn text(
+  degree: Degree,
+  plan: Plan,
+  now: Assignment,
+  additions: Additions,
+  detail: Detail,
+) -> Text {
+  var by_effect = Map<Text, List<CourseId>>()
+  for addition in additions.helpful.sorted_by(each => each.shortfall) {
+    by_effect.get_or_insert(effect_of(degree, plan, now, addition), []).push(addition.course)
+  }
+
+  var lines = "", shown = 0, left_out = 0
+  for effect, courses in by_effect {
+    if detail is :brief and shown == brief_effects {
+      left_out += courses.size
+    } else {
+      lines += hanging("  ", course_list(degree, courses, detail)) + hanging("      ", effect)
+      shown += 1
+    }
+  }
+
+  if left_out > 0 {
+    lines += hanging("  ", "{left_out.with_noun("other course")} would help too (see --all).")
+  }
+
+  if additions.unsettled.size > 0 {
+    courses = course_list(degree, additions.unsettled, detail)
+    warning = "The search stopped before it could tell whether these would help: {courses}."
+    lines += hanging("  ", "{warning} A larger --tries lets it search for longer.")
+  }
+
+  if lines.is_empty() { "  No single course in the catalog would.\n" } else { lines }
+}
+
+fn course_list(degree: Degree, courses: [CourseId], detail: Detail) -> Text {
+  if courses is [only] {
+    return "{degree.course(only).code} {degree.course(only).title}"
+  }
+
+  var codes = courses.map(course => degree.course(course).code)
+  if detail is :brief and codes.size > brief_courses {
+    codes.truncate(brief_courses)
+    codes.push("{(courses.size - brief_courses).with_commas()} more (see --all)")
+  }
+
+  listed(codes, "or")
+}
+
+fn effect_of(degree: Degree, plan: Plan, now: Assignment, addition: Addition) -> Text {
+  then = addition.assignment
+  var advanced = List<RequirementId>()
+  for id, requirement in degree.requirements {
+    is_advanced = not now.is_met[id] and then.amounts[id] > now.amounts[id]
+    if is_advanced and requirement.demand is :pool(_) { advanced.push(id) }
+  }
+
+  var lines: List<Text> = ["advances {listed(degree.names(advanced))}"]
+  lines += plan.earned.filter_map(course => move_of(degree, now, then, course))
+  if then.is_complete() { lines.push("and that completes the degree") }
+  lines.join("\n")
+}
+
+// Returns none unless the course would count somewhere new.
+fn move_of(degree: Degree, now: Assignment, then: Assignment, course: CourseId) -> Text? {
+  before = now.pools_of(course)
+  after = then.pools_of(course)
+  gained = degree.names(after.filter(pool => not before.has(pool)))
+  if gained.is_empty() { return none }
+  lost = degree.names(before.filter(pool => not after.has(pool)))
+  code = degree.course(course).code
+  if lost.is_empty() { return "with {code} then counting toward {listed(gained)}" }
+  "with {code} moving from {listed(lost)} to {listed(gained)}"
+}

@@ -1,0 +1,63 @@
+import ./audit
+import ./degree_file
+import ./samples { degree_of, plan_of }
+
+fn advice(
+  degree: Degree,
+  plan_text: Str,
+  detail: Detail = :brief,
+  tries: Size = 1_000,
+) -> List<Text> {
+  plan = plan_of(degree, plan_text)
+  outcome = audit.run(degree, plan, tries)
+  found = outcome.additions else panic("the plan is incomplete")
+  text(degree, plan, outcome.assignment, found, detail).lines().map(line => "{line}")
+}
+
+const two = `"X": 1 course from A1, B1  "Y": 1 course from A1, C1, D1`
+
+test "an addition says what it advances, and which courses would move" {
+  expect advice(degree_of(two), "A1") == [
+    "  B1 Beta",
+    "      advances Y",
+    "      with A1 moving from X to Y",
+    "      and that completes the degree",
+    "  C1 or D1",
+    "      advances Y",
+    "      and that completes the degree",
+  ]
+}
+
+test "the course that helps most comes first" {
+  expect advice(degree_of(`"X": 7 credits from A1, B1, D1  "Y": E1`), "") == [
+    "  E1 Epsilon",
+    "      advances Y",
+    "  D1, A1 or B1",
+    "      advances X",
+  ]
+}
+
+test "no course is said to be useless unless its search finished" {
+  expect advice(degree_of(`"X": A1  "Y": A1`), "A1") == ["  No single course in the catalog would."]
+  expect advice(degree_of(`"X": 1 course from A1, B1  "Y": 1 course from A1, B1`), "", tries: 0)
+    == [
+      "  The search stopped before it could tell whether these would help: A1 or B1. A",
+      "  larger --tries lets it search for longer.",
+    ]
+}
+
+test "a brief report says how much it leaves out, and a full one leaves out nothing" {
+  var catalog = "", parts = ""
+  for number in 0..26 { catalog += "course C{number} 3 \"Course\"\n" }
+  for number in 14..26 { parts += "\"R{number}\": C{number}\n" }
+  degree = degree_file.parse(
+    "{catalog} degree \"D\": all of \{ \"Core\": all of {List.filled_by(14, n => "C{n}").join(", ")} {parts} }"
+  )
+
+  brief = advice(degree, "")
+  expect brief[0] == "  C0, C1, C2, C3, C4, C5, C6, C7, C8, C9, C10, C11 or 2 more (see --all)"
+  expect brief.last() == "  3 other courses would help too (see --all)."
+
+  full = advice(degree, "", :full)
+  expect full[0].ends_with("C11, C12 or C13") and full.last() == "      advances R25"
+}
