@@ -4,7 +4,7 @@ import ./assignment { Assignment, Placement, is_marked_truly, is_valid }
 import ./catalog { CourseId }
 import ./degree { Degree, RequirementId }
 import ./plan { Plan }
-import ./search { Found, Search }
+import ./search { Search }
 import ./shortfall { Scale }
 
 // A course, with the best assignment that was found for the plan plus that course.
@@ -18,8 +18,7 @@ pub data Additions {
 // All that the search can tell about a course. Courses that look the same need only one search.
 data Look { credits: Int, places: List<(RequirementId, CourseId?)> }
 
-// What the search found for the first course with some look.
-data Trial { offers: List<Offer>, found: Found }
+data Candidate { course: CourseId, offers: List<Offer> }
 
 // `best` has to be the result of a finished `search.best`.
 pub fn find(
@@ -31,24 +30,40 @@ pub fn find(
   tries: Size,
 ) -> Additions {
   to_beat = scale.shortfall(degree, best)
-  var additions = Additions {}, trials = Map<Look, Trial>(), tries_left = tries
-  for course in 0..degree.catalog.courses.size {
-    if plan.earned.has(course) { continue }
-    offers = agenda.offers_for(degree, course)
-    trial = trials.get_or_insert_by(look_of(degree, course, offers), () => {
-      found = search.best_with(offers, best.is_met, to_beat, tries_left)
-      tries_left -= found.tries_used
-      Trial { offers, found }
-    })
-
-    if trial.placements_for(offers) is some(placements) {
-      additions.helpful.push(checked_addition(degree, plan, scale, to_beat, course, placements))
-    } else if not trial.found.is_finished {
-      additions.unsettled.push(course)
+  groups = lookalikes(degree, plan)
+  var additions = Additions {}, tries_left = tries
+  for at, group in groups {
+    // Half of the tries are kept for the groups to come, so that a hard one can't starve the rest.
+    kept = tries / 2 / groups.size * (groups.size - at - 1)
+    found = search.best_with(group[0].offers, best.is_met, to_beat, tries_left - kept)
+    tries_left -= found.tries_used
+    for candidate in group {
+      if found.placements is some(tried) {
+        placements = candidate.in_place_of(group[0], tried)
+        additions.helpful.push(
+          checked_addition(degree, plan, scale, to_beat, candidate.course, placements)
+        )
+      } else if not found.is_finished {
+        additions.unsettled.push(candidate.course)
+      }
     }
   }
 
+  additions.helpful.sort_by(addition => addition.course)
+  additions.unsettled.sort()
   additions
+}
+
+// Returns every course that the plan doesn't earn, grouped by look.
+fn lookalikes(degree: Degree, plan: Plan) -> List<List<Candidate>> {
+  var groups = Map<Look, List<Candidate>>()
+  for course in 0..degree.catalog.courses.size {
+    if plan.earned.has(course) { continue }
+    offers = agenda.offers_for(degree, course)
+    groups.get_or_insert(look_of(degree, course, offers), []).push(Candidate { course, offers })
+  }
+
+  groups.values()
 }
 
 fn look_of(degree: Degree, course: CourseId, offers: [Offer]) -> Look {
@@ -60,11 +75,11 @@ fn look_of(degree: Degree, course: CourseId, offers: [Offer]) -> Look {
   Look { credits: degree.course(course).credits.units, places }
 }
 
-// Returns the trial's placements, with these offers in place of the matching ones that were tried.
-fn Trial.placements_for(self, offers: [Offer]) -> List<Placement>? {
-  (try @found.placements).map(placed => {
-    at = @offers.find_where(tried => tried.placement == placed) else return placed
-    offers[at].placement
+// Returns the placements that were found for a lookalike, with this course in its place.
+fn Candidate.in_place_of(self, lookalike: Candidate, placements: [Placement]) -> List<Placement> {
+  placements.map(placed => {
+    at = lookalike.offers.find_where(offer => offer.placement == placed) else return placed
+    @offers[at].placement
   })
 }
 

@@ -35,6 +35,21 @@ test "a missing course and its substitute each help in their own way" {
   expect helpful(`"X": A1`, "", "substitute B1 for A1") == ["A1:X", "B1=A1:X"]
 }
 
+test "a course that's hard to judge doesn't use up the tries of those after it" {
+  var text = `course H1 3 "Hard"`, parts = "", plan_text = ""
+  for number in 0..12 { text += " course C{number} 3 \"Course\"" }
+  for number in 0..12 { plan_text += "C{number} " }
+  for number in 0..5 { parts += "\"R{number}\": 3 courses from C0..C11, H1\n" }
+  degree =
+    degree_file.parse("{text} course E1 3 \"Easy\" degree \"D\": all of \{ {parts} \"E\": E1 }")
+  plan = plan_of(degree, plan_text)
+  scale = Scale.new(degree)
+  var search = Search.new(degree, scale, plan.earned)
+  best = try assignment.check(degree, plan, try search.best(1_000_000).placements)
+  found = find(degree, plan, scale, best, edit search, 120)
+  expect found.helpful.any(addition => degree.course(addition.course).code == "E1")
+}
+
 // With enough tries, exactly the courses that help are found. With fewer, none is dropped silently.
 fn expect_like_model(seed: Int, tries: Size) {
   case = model.random_case(seed)
