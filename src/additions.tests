@@ -16,6 +16,12 @@ test "a course helps if it frees one that another requirement needs" {
   expect helpful(parts, "A1") == ["A1:Y B1:X", "A1:X C1:Y", "A1:X D1:Y"]
 }
 
+test "an addition moves no course that could stay where it is" {
+  parts = `"X": 1 course from A1, B1  "Y": 1 course from A1, C1  "Total": 9 credits from any`
+  expect helpful(parts, "A1 C1", `share "Total" with everything`)[0]
+    == "A1:Total A1:X B1:Total C1:Total C1:Y"
+}
+
 test "a course that's earned doesn't help again, but one that was failed does" {
   expect helpful(`"X": 2 courses from A1, B1`, "A1, B1 failed") == ["A1:X B1:X"]
 }

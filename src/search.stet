@@ -78,7 +78,11 @@ fn Search.explore(edit self, edit pass: Pass, take partial: Partial) -> Int {
   max_depth 4_096  // Past this, the search ends unfinished, before the stack runs out.
 
   while pass.answers.size < pass.steps.size {
-    match partial.answers(@degree, pass.steps[pass.answers.size]) {
+    at = pass.answers.size
+    is_added = pass.steps.size - at > @steps.size
+    match partial.answers(@degree, pass.steps[at]) {
+      // An added course does no harm in a pool that's met, but it would push another course out.
+      :yes if is_added and not pass.guide[at] => return @branch(edit pass, partial)
       :yes => @answer(edit pass, edit partial, true)
       :no => @answer(edit pass, edit partial, false)
       :either => return @branch(edit pass, partial)
