@@ -16,7 +16,7 @@ data Options {
   degree: cli.File,         // the catalog and the requirements
   plan: cli.File,           // the student's courses
   all: Bool,                // list every course that would make progress
-  tries: Size = 2_000_000,  // how many alternatives the search may try
+  tries: Size = 5_000_000,  // how many alternatives the search may try
 }
 
 Options is cli.Cli { degree as "DEGREE", plan as "PLAN" }

@@ -107,6 +107,59 @@ test "bad input exits with 2, and says where it's wrong" with scenarios {
   })
 }
 
+const computer_science: [u8] = embed "../examples/computer-science.degree"
+const third_year: [u8] = embed "../examples/third-year.plan"
+const graduating: [u8] = embed "../examples/graduating.plan"
+
+test "the example degree is complete for one student, and under way for another" with scenarios {
+  with_tool(() => {
+    write_file("degree", computer_science)
+    write_file("plan", graduating)
+    expect run_command("degree plan").exit_code == 0
+
+    write_file("plan", third_year)
+    brief = run_command("degree plan")
+    expect brief.exit_code == 1
+    expect brief.stdout.contains(
+      "Theory options (2 of 2 courses): CS370, STAT200 in place of MATH310"
+    )
+    expect brief.stdout.contains("Total credits (75.5 of 120 credits)")
+    expect brief.stdout.contains("Major with General education (1 of at most 2 courses): CS250")
+    expect brief.stdout.contains("7 other courses would help too (see --all).")
+    expect run_command("degree plan --all").stdout.contains("SPAN101")
+  })
+}
+
+// Changes one byte of a file, or cuts the file off there.
+fn damaged(file: [u8], position: u16, new_byte: u8?) -> Text {
+  var bytes = copy file
+  at = Int(position) % bytes.size
+  if new_byte is some(byte) { bytes[at] = byte } else { bytes.truncate(at) }
+  bytes.utf8_lossy()
+}
+
+test "damaged files are refused or audited, without a crash" (
+  position: u16,
+  new_byte: u8?,
+  is_plan: Bool,
+) {
+  degree_text = if is_plan {
+    computer_science.utf8_lossy()
+  } else {
+    damaged(computer_science, position, new_byte)
+  }
+
+  plan_text = if is_plan {
+    damaged(third_year, position, new_byte)
+  } else {
+    third_year.utf8_lossy()
+  }
+
+  degree = degree_file.parse(degree_text) catch _ { return }
+  courses = plan.parse(plan_text, degree.catalog) catch _ { return }
+  expect report.text(degree, courses, audit.run(degree, courses, 10_000), :brief).size > 0
+}
+
 test "a reader that goes away ends the tool with 141" with scenarios {
   with_tool(() => {
     write_file("plan", "")
