@@ -1,0 +1,58 @@
+#!/bin/sh
+# Runs the built program on a whole university's catalog, and on a puzzle too hard to finish.
+set -eu
+
+fail() { echo "$1"; tail -n 5 out; exit 1; }
+
+run() {
+  code=0
+  "$PROGRAM" "$@" > out || code=$?
+}
+
+# 10,000 courses in 25 subjects. Each is in up to three of ten general education areas.
+awk 'BEGIN {
+  split("A B C D E F G H I J K L M N O P Q R S T U V W X Y", subjects)
+  for (s = 1; s <= 25; s++) for (n = 100; n < 500; n++) {
+    printf "course %s%d %d \"Course\" tags area%d", subjects[s], n, 3 + (n % 5 == 0), n % 10
+    if (n % 3 == 0) printf ", area%d", (n + s) % 10
+    if (n % 7 == 0) printf ", area%d, writing", (n + 2 * s) % 10
+    print ""
+  }
+
+  print "degree \"Degree\": all of { \"Major\": all of {"
+  print "\"Core\": all of A100, A101, A102, A200, A201, A202, B100, B101 \"Track\": 1 of {"
+  for (t = 0; t < 5; t++) printf "\"Track %d\": 4 courses from A3%d0..A3%d9\n", t, t, t + 1
+  print "} \"Electives\": 12 credits from A300..A499, B300..B499 } \"General\": all of {"
+  for (a = 0; a < 10; a++) printf "\"Area %d\": 6 credits from tag area%d\n", a, a
+  print "} \"Writing\": 2 courses from tag writing \"Free\": 9 credits from any"
+  print "\"Total\": 120 credits from any }"
+  print "share \"Major\" with \"General\" up to 2 courses"
+  print "share \"Writing\" with everything share \"Total\" with everything"
+}' > degree
+
+cat > plan <<'END'
+A100 A101 A102 A200 A201 A202 B100 B101 A320 A325 A331 A339 A400 A401 B300 B301
+C210 C211 C212 C213 C214 C215 C216 C217 C218 C219
+D420 D421 D422 D423 D424 D425 D426 D427 D428 D429
+E111 E222
+END
+run degree plan
+[ "$code" = 0 ] || fail "a four-year plan: expected exit code 0, but got $code"
+
+head -n 2 plan > junior
+run degree junior
+[ "$code" = 1 ] || fail "a junior's plan: expected exit code 1, but got $code"
+grep -q 'other courses would help too' out || fail "expected additions"
+if grep -q 'search stopped' out; then fail "expected every addition to be settled"; fi
+
+# Odd totals can't be filled exactly by even credits, and the search has no quick way to see that.
+awk 'BEGIN {
+  for (n = 1; n <= 60; n++) printf "course P%d %d \"Course\"\n", n, 2 * n
+  print "degree \"Puzzle\": all of {"
+  for (r = 0; r < 12; r++) printf "\"Total %d\": 305 credits from any\n", r
+  print "}"
+}' > degree
+awk 'BEGIN { for (n = 1; n <= 60; n++) print "P" n }' > plan
+run degree plan
+[ "$code" = 3 ] || fail "the puzzle: expected exit code 3, but got $code"
+if grep -qE 'needs|Not complete|\[ \]' out; then fail "an unfinished search blamed the plan"; fi
