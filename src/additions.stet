@@ -20,6 +20,19 @@ data Look { credits: Int, places: List<(RequirementId, CourseId?)> }
 
 data Candidate { course: CourseId, offers: List<Offer> }
 
+// With the course added, the assignment obeys the rules and is nearer to the degree than `best`.
+spec fn makes_progress(
+  degree: Degree,
+  plan: Plan,
+  scale: Scale,
+  best: Assignment,
+  addition: Addition,
+) -> Bool {
+  is_valid(degree, plan.plus(addition.course), addition.assignment.placements)
+    and is_marked_truly(degree, addition.assignment)
+    and scale.shortfall(degree, addition.assignment) < scale.shortfall(degree, best)
+}
+
 // `best` has to be the result of a finished `search.best`.
 pub fn find(
   degree: Degree,
@@ -29,15 +42,25 @@ pub fn find(
   edit search: Search,
   tries: Size,
 ) -> Additions {
+  claim every addition in result.helpful { makes_progress(degree, plan, scale, best, addition) }
+
   to_beat = scale.shortfall(degree, best)
   groups = lookalikes(degree, plan)
   var additions = Additions {}, tries_left = tries
   for at, group in groups {
+    invariant every addition in additions.helpful {
+      makes_progress(degree, plan, scale, best, addition)
+    }
+
     // Half of the tries are kept for the groups to come, so that a hard one can't starve the rest.
     kept = tries / 2 / groups.size * (groups.size - at - 1)
     found = search.best_with(group[0].offers, best.is_met, to_beat, tries_left - kept)
     tries_left -= found.tries_used
     for candidate in group {
+      invariant every addition in additions.helpful {
+        makes_progress(degree, plan, scale, best, addition)
+      }
+
       if found.placements is some(tried) {
         placements = candidate.in_place_of(group[0], tried)
         additions.helpful.push(
@@ -93,7 +116,7 @@ fn checked_addition(
 ) -> Addition {
   claim is_valid(degree, plan.plus(course), result.assignment.placements)
   claim is_marked_truly(degree, result.assignment)
-  claim result.course == course and result.shortfall < to_beat
+  claim result.course == course and scale.shortfall(degree, result.assignment) < to_beat
 
   checked = assignment.check(degree, plan.plus(course), placements)
     else panic("the search proposed an addition that breaks the rules")

@@ -2,7 +2,7 @@
 // search only proposes: every report is made from an Assignment, and only `check` makes one.
 import ./catalog { CourseId }
 import ./degree { Degree, RequirementId, Sharing, Substitution }
-import ./plan { Plan }
+import ./plan { Attempt, Plan }
 
 // One course, counted toward one pool as itself, or as the course that it substitutes for.
 pub data Placement { course: CourseId, pool: RequirementId, counts_as: CourseId }
@@ -80,6 +80,21 @@ pub spec fn is_valid(degree: Degree, plan: Plan, placements: [Placement]) -> Boo
     and fills_no_place_twice(placements)
     and shares_only_as_allowed(degree, placements)
     and keeps_limits(degree, plan, placements)
+}
+
+// Whatever the adviser's rules say, no requirement counts a course twice or counts one that was
+// never passed.
+pub proof fn nothing_is_earned_unfairly(degree: Degree, plan: Plan, placements: [Placement]) {
+  require is_valid(degree, plan, placements)
+  claim every i, later in placements {
+    every earlier in placements[..i] {
+      earlier.pool != later.pool or earlier.course != later.course
+    }
+  }
+
+  claim every placed in placements {
+    plan.attempts.has(Attempt { course: placed.course, outcome: :passed })
+  }
 }
 
 spec fn hundredths_of(degree: Degree, course: CourseId) -> Int {
@@ -160,6 +175,8 @@ pub fn is_shared(rule: Sharing, placements: [Placement], course: CourseId) -> Bo
 }
 
 fn tally(degree: Degree, placements: [Placement]) -> Assignment {
+  claim result.placements == placements and is_marked_truly(degree, result)
+
   var amounts = List<Int>(), is_met = List<Bool>()
   for id, requirement in degree.requirements {
     amount = match requirement.demand {

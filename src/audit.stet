@@ -20,6 +20,7 @@ pub type Audit {
 pub fn run(degree: Degree, plan: Plan, tries: Size) -> Audit {
   claim is_valid(degree, plan, result.assignment.placements)
   claim is_marked_truly(degree, result.assignment)
+  claim (result.verdict is :complete) == result.assignment.is_met[degree.root()]
 
   // An unfinished search is never presented as the student's failure.
   claim if result.verdict is :incomplete {
