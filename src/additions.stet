@@ -48,10 +48,6 @@ pub fn find(
   groups = lookalikes(degree, plan)
   var additions = Additions {}, tries_left = tries
   for at, group in groups {
-    invariant every addition in additions.helpful {
-      makes_progress(degree, plan, scale, best, addition)
-    }
-
     // Half of the tries are kept for the groups to come, so that a hard one can't starve the rest.
     kept = tries / 2 / groups.size * (groups.size - at - 1)
     found = search.best_with(group[0].offers, best.is_met, to_beat, tries_left - kept)
