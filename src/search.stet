@@ -70,6 +70,8 @@ pub fn Search.best_with(
 
 fn Search.run(edit self, edit pass: Pass) {
   start = Partial.new(@degree, pass.steps)
+
+  // It fails only by running out of tries or of depth.
   _ = @explore(edit pass, start) catch _ { pass.is_finished = false }
 }
 
