@@ -1,0 +1,185 @@
+import ./audit as auditing
+import ./degree_file
+import ./samples { plan_of }
+
+const language_courses = """
+  course SPAN101 4 "Spanish I" tags global
+  course SPAN102 4 "Spanish II" tags global
+  course SPAN201 4 "Spanish III"
+  course SPAN202 4 "Spanish IV"
+  course LING300 3 "Language and Culture"
+  course SPAN110 4 "Spanish Review"
+  """
+
+const sequence = `"Spanish sequence": all of SPAN101, SPAN102, SPAN201, SPAN202`
+
+// Reports on a degree that needs one of `options` or else LING300, and all of `others`.
+fn language_report(options: Str, plan_text: Str, others: Str = "", rules: Str = "") -> Text {
+  language = "\"Language\": 1 of \{ {options} \"Culture route\": LING300 }"
+  degree =
+    degree_file.parse("{language_courses} degree \"BA\": all of \{ {language} {others} } {rules}")
+  plan = plan_of(degree, plan_text)
+  text(degree, plan, auditing.run(degree, plan, 1_000), :brief)
+}
+
+const culture_advice = """
+  One more course that would make progress
+    LING300 Language and Culture
+        advances Culture route
+        and that completes the degree
+
+  Not complete yet: no other way of assigning these courses comes closer.
+
+  """
+
+test "passed courses count in an option that isn't the nearest" {
+  expect language_report(sequence, "SPAN101, SPAN102") == """
+    [ ] BA (0 of 1)
+      [ ] Language (0 of 1, from 2 options)
+        [ ] Spanish sequence (2 of 4)
+          [x] SPAN101 Spanish I
+          [x] SPAN102 Spanish II
+          [ ] SPAN201 Spanish III
+          [ ] SPAN202 Spanish IV
+        [ ] Culture route (0 of 1 course)
+            needs LING300
+
+    Where each course went
+      SPAN101  counts toward Spanish sequence
+      SPAN102  counts toward Spanish sequence
+
+    {culture_advice}
+    """
+}
+
+test "a credit total that isn't the nearest option asks only for what remains" {
+  spanish = `"Spanish": 16 credits from SPAN100..SPAN299`
+  total = `"Total": 8 credits from any`
+  expect language_report(spanish, "SPAN101, SPAN102", total, `share "Total" with everything`) == """
+    [ ] BA (1 of 2)
+      [ ] Language (0 of 1, from 2 options)
+        [ ] Spanish (8 of 16 credits): SPAN101, SPAN102
+            needs 8 more credits from SPAN100..SPAN299
+        [ ] Culture route (0 of 1 course)
+            needs LING300
+      [x] Total (8 of 8 credits): SPAN101, SPAN102
+
+    Where each course went
+      SPAN101  counts toward Spanish and Total
+      SPAN102  counts toward Spanish and Total
+
+    {culture_advice}
+    """
+}
+
+test "a longer option takes no course from where it counts" {
+  expect language_report(sequence, "SPAN101, SPAN102", `"Global": SPAN101`) == """
+    [ ] BA (1 of 2)
+      [ ] Language (0 of 1, from 2 options)
+        [ ] Spanish sequence (1 of 4)
+          [ ] SPAN101 Spanish I
+          [x] SPAN102 Spanish II
+          [ ] SPAN201 Spanish III
+          [ ] SPAN202 Spanish IV
+        [ ] Culture route (0 of 1 course)
+            needs LING300
+      [x] Global (1 of 1 course): SPAN101
+
+    Where each course went
+      SPAN101  counts toward Global
+               fits but isn't counted in Spanish sequence
+      SPAN102  counts toward Spanish sequence
+
+    {culture_advice}
+    """
+}
+
+test "a longer option shares courses only up to the limit" {
+  global = `"Global": 2 courses from tag global`
+  rule = `share "Language" with "Global" up to 1 course`
+  expect language_report(sequence, "SPAN101, SPAN102", global, rule) == """
+    [ ] BA (1 of 2)
+      [ ] Language (0 of 1, from 2 options)
+        [ ] Spanish sequence (1 of 4)
+          [x] SPAN101 Spanish I
+          [ ] SPAN102 Spanish II
+          [ ] SPAN201 Spanish III
+          [ ] SPAN202 Spanish IV
+        [ ] Culture route (0 of 1 course)
+            needs LING300
+      [x] Global (2 of 2 courses): SPAN101, SPAN102
+
+    Where each course went
+      SPAN101  counts toward Spanish sequence and Global
+      SPAN102  counts toward Global
+               fits but isn't counted in Spanish sequence
+
+    Limits on counting twice
+      Language with Global (1 of at most 1 course): SPAN101
+
+    {culture_advice}
+    """
+}
+
+test "of two longer options, the first in the checklist gets the course" {
+  options = "{sequence} \"Any three\": 3 courses from SPAN100..SPAN299"
+  expect language_report(options, "SPAN101") == """
+    [ ] BA (0 of 1)
+      [ ] Language (0 of 1, from 3 options)
+        [ ] Spanish sequence (1 of 4)
+          [x] SPAN101 Spanish I
+          [ ] SPAN102 Spanish II
+          [ ] SPAN201 Spanish III
+          [ ] SPAN202 Spanish IV
+        [ ] Any three (0 of 3 courses)
+            needs 3 courses from SPAN100..SPAN299
+        [ ] Culture route (0 of 1 course)
+            needs LING300
+
+    Where each course went
+      SPAN101  counts toward Spanish sequence
+               fits but isn't counted in Any three
+
+    {culture_advice}
+    """
+}
+
+test "a substitute counts in a longer option, and a failed course doesn't" {
+  plan_text = "Fall: SPAN110\nSpring: SPAN102 failed"
+  expect language_report(sequence, plan_text, rules: "substitute SPAN110 for SPAN101") == """
+    [ ] BA (0 of 1)
+      [ ] Language (0 of 1, from 2 options)
+        [ ] Spanish sequence (1 of 4)
+          [x] SPAN101 Spanish I: SPAN110 in place of SPAN101
+          [ ] SPAN102 Spanish II
+          [ ] SPAN201 Spanish III
+          [ ] SPAN202 Spanish IV
+        [ ] Culture route (0 of 1 course)
+            needs LING300
+
+    Where each course went
+      SPAN110  counts toward Spanish sequence
+      SPAN102  earns nothing (failed)
+
+    {culture_advice}
+    """
+}
+
+test "a complete plan leaves its other options aside" {
+  expect language_report(sequence, "SPAN101, SPAN102, LING300") == """
+    [x] BA (1 of 1)
+      [x] Language (1 of 1, from 2 options)
+        [-] Spanish sequence (another option)
+        [x] Culture route (1 of 1 course): LING300
+
+    Where each course went
+      SPAN101  isn't used
+               fits but isn't counted in Spanish sequence
+      SPAN102  isn't used
+               fits but isn't counted in Spanish sequence
+      LING300  counts toward Culture route
+
+    Complete: these courses meet every requirement, as shown above.
+
+    """
+}
