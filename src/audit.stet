@@ -1,6 +1,7 @@
 // Runs the search, checks its answer, and decides what may be said about the plan.
 import ./additions { Additions }
 import ./assignment { Assignment, is_marked_truly, is_valid }
+import ./choices
 import ./degree { Degree }
 import ./plan { Plan }
 import ./search { Search }
@@ -10,6 +11,7 @@ pub type Verdict = complete | incomplete | undecided
 
 pub type Audit {
   pub readonly assignment: Assignment,
+  pub readonly is_set_aside: List<Bool>,  // for each requirement
   pub readonly verdict: Verdict,
   pub readonly additions: Additions?,  // only for an incomplete plan
 }
@@ -33,14 +35,15 @@ pub fn run(degree: Degree, plan: Plan, tries: Size) -> Audit {
   checked = assignment.check(degree, plan, found.placements else [])
     else panic("the search proposed an assignment that breaks the rules")
   verdict = verdict_on(checked.is_complete(), found.is_finished)
+  is_set_aside = choices.set_aside(degree, checked)
 
   // Progress can only be told from the best assignment, which an unfinished search may not have.
   if verdict is not :incomplete {
-    return Audit { assignment: checked, verdict, additions: none }
+    return Audit { assignment: checked, is_set_aside, verdict, additions: none }
   }
 
   helpful = additions.find(degree, plan, scale, checked, edit search, tries)
-  Audit { assignment: checked, verdict, additions: helpful }
+  Audit { assignment: checked, is_set_aside, verdict, additions: helpful }
 }
 
 table verdict_on(is_complete: Bool, is_finished: Bool) -> Verdict {

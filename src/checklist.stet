@@ -11,16 +11,15 @@ pub table Mark | box: Str {
   set_aside    | "[-]"
 }
 
-// An option is set aside when nothing counts toward it, and its group has enough others under way.
-fn mark_for(audit: Audit, id: RequirementId, is_set_aside: Bool) -> Mark {
-  require id < audit.assignment.is_met.size
+fn mark_for(audit: Audit, id: RequirementId) -> Mark {
+  require id < audit.assignment.is_met.size, id < audit.is_set_aside.size
 
   // Only a requirement that's met is ticked, and only a finished search leaves a box empty.
   claim (result is :met) == audit.assignment.is_met[id]
   claim if result is :remaining { audit.verdict is not :undecided }
 
   if audit.assignment.is_met[id] { return :met }
-  if is_set_aside {
+  if audit.is_set_aside[id] {
     :set_aside
   } else if audit.verdict is :undecided {
     :undecided
@@ -33,12 +32,12 @@ type Writer { degree: read Degree, audit: read Audit, text: Text = "" }
 
 pub fn text(degree: Degree, audit: Audit) -> Text {
   var writer = Writer { degree, audit }
-  writer.add_requirement(degree.root(), "", false)
+  writer.add_requirement(degree.root(), "")
   take writer.text
 }
 
-fn Writer.add_requirement(edit self, id: RequirementId, indent: Str, is_set_aside: Bool) {
-  mark = mark_for(@audit, id, is_set_aside)
+fn Writer.add_requirement(edit self, id: RequirementId, indent: Str) {
+  mark = mark_for(@audit, id)
   lead = "{indent}{mark.box} "
   if mark is :set_aside {
     @text += hanging(lead, "{@title(id)} (another option)")
@@ -48,22 +47,10 @@ fn Writer.add_requirement(edit self, id: RequirementId, indent: Str, is_set_asid
   match @degree.requirements[id].demand {
     :group(group) => {
       @text += hanging(lead, "{@title(id)}{@group_score(id, group, mark)}")
-      @add_parts(group, "{indent}  ")
+      for part in group.parts { @add_requirement(part, "{indent}  ") }
     }
     :pool(pool) => @text += hanging(lead, @pool_text(id, pool, mark))
   }
-}
-
-fn Writer.add_parts(edit self, group: Group, indent: Str) {
-  has_enough = group.parts.count(part => @is_under_way(part)) >= group.needed
-  for part in group.parts {
-    @add_requirement(part, indent, has_enough and not @is_under_way(part))
-  }
-}
-
-fn Writer.is_under_way(self, id: RequirementId) -> Bool {
-  @audit.assignment.amounts[id] > 0
-    or @degree.requirements[id].parts().any(part => @is_under_way(part))
 }
 
 fn Writer.title(self, id: RequirementId) -> Text {

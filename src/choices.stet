@@ -1,0 +1,24 @@
+// Decides which options of each choice the checklist sets aside, and which it shows in full.
+import ./assignment { Assignment }
+import ./degree { Degree, RequirementId }
+
+// Returns, for each requirement, whether it's set aside or is inside an option that is. An option
+// is set aside when nothing counts toward it, and its group has enough others under way.
+pub fn set_aside(degree: Degree, assignment: Assignment) -> List<Bool> {
+  var is_set_aside = List.filled(degree.requirements.size, false)
+  for id, requirement in reverse degree.requirements {
+    :group(group) = requirement.demand else continue
+    has_enough = group.parts.count(part => is_under_way(degree, assignment, part)) >= group.needed
+    for part in group.parts {
+      is_set_aside[part] =
+        is_set_aside[id] or (has_enough and not is_under_way(degree, assignment, part))
+    }
+  }
+
+  is_set_aside
+}
+
+fn is_under_way(degree: Degree, assignment: Assignment, id: RequirementId) -> Bool {
+  assignment.amounts[id] > 0
+    or degree.requirements[id].parts().any(part => is_under_way(degree, assignment, part))
+}
