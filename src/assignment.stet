@@ -97,6 +97,22 @@ pub proof fn nothing_is_earned_unfairly(degree: Degree, plan: Plan, placements: 
   }
 }
 
+// No other placement would both obey the rules and add to this pool.
+pub spec fn has_no_free_course(
+  degree: Degree,
+  plan: Plan,
+  placements: [Placement],
+  id: RequirementId,
+) -> Bool {
+  every extra: Placement {
+    if extra.pool == id and is_valid(degree, plan, placements + [extra]) {
+      degree.requirements.get(id)?.demand is some(:pool(pool))
+        and pool.need.unit is :credits
+        and hundredths_of(degree, extra.course) == 0
+    }
+  }
+}
+
 spec fn hundredths_of(degree: Degree, course: CourseId) -> Int {
   if degree.catalog.courses.get(course) is some(found) { found.credits.units } else { 0 }
 }

@@ -1,6 +1,6 @@
 // Runs the search, checks its answer, and decides what may be said about the plan.
 import ./additions { Additions }
-import ./assignment { Assignment, is_marked_truly, is_valid }
+import ./assignment { Assignment, has_no_free_course, is_marked_truly, is_valid }
 import ./choices
 import ./degree { Degree }
 import ./plan { Plan }
@@ -27,6 +27,15 @@ pub fn run(degree: Degree, plan: Plan, tries: Size) -> Audit {
   // An unfinished search is never presented as the student's failure.
   claim if result.verdict is :incomplete {
     any Search.best returned found { found.is_finished }
+  }
+
+  // No requirement with an empty box asks for something that a passed course is free to give it.
+  claim if result.verdict is :incomplete {
+    every id, is_met in result.assignment.is_met {
+      is_met
+        or result.is_set_aside.get(id) == true
+        or has_no_free_course(degree, plan, result.assignment.placements, id)
+    }
   }
 
   scale = Scale.new(degree)

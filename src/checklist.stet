@@ -18,6 +18,9 @@ fn mark_for(audit: Audit, id: RequirementId) -> Mark {
   claim (result is :met) == audit.assignment.is_met[id]
   claim if result is :remaining { audit.verdict is not :undecided }
 
+  // The audit's promise about free courses leaves out what's set aside, so that has no empty box.
+  claim if result is :remaining { not audit.is_set_aside[id] }
+
   if audit.assignment.is_met[id] { return :met }
   if audit.is_set_aside[id] {
     :set_aside

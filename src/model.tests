@@ -35,8 +35,36 @@ pub data Use { course: Int, node: Int, role: Int }
 
 pub fn random_case(seed: Int) -> Case {
   var rng = random.new(seed), next_number = 0
-  credits = List.filled_by(course_count, _ => [0, 1, 3, 3, 3, 4, 4][rng.below(7)])
+  credits = random_credits(edit rng)
   root = random_node(edit rng, credits, edit next_number, 0)
+  var case = random_case_on(edit rng, credits, root)
+  while case.all_ways().size > max_ways { case.passed.pop() }
+  case
+}
+
+// Returns a case with a choice between a long option and one course that hasn't been passed. It may
+// be too large for `least_distance`.
+pub fn random_case_with_long_option(seed: Int) -> Case {
+  var rng = random.new(seed), next_number = 3
+  credits = random_credits(edit rng)
+  var long_parts = List.filled_by(2, _ => random_node(edit rng, credits, edit next_number, 1))
+  long_parts.push(Node { number: next_number, ask: :courses(1, [0]) })
+  long_parts.push(Node { number: next_number + 1, ask: :courses(1, [0]) })
+  long = Node { number: 2, ask: :parts(4, long_parts) }
+  short = Node { number: next_number + 2, ask: :courses(1, [0]) }
+  next_number += 3
+  choice = Node { number: 1, ask: :parts(1, [long, short]) }
+  other = random_node(edit rng, credits, edit next_number, 1)
+  var case = random_case_on(edit rng, credits, Node { number: 0, ask: :parts(2, [choice, other]) })
+  case.passed.retain(course => course != 0)
+  case
+}
+
+fn random_credits(edit rng: Rng) -> List<Int> {
+  List.filled_by(course_count, _ => [0, 1, 3, 3, 3, 4, 4][rng.below(7)])
+}
+
+fn random_case_on(edit rng: Rng, credits: [Int], root: Node) -> Case {
   passed = List.filled_by(rng.below(9), _ => rng.below(course_count))
   failed = List.filled_by(rng.below(3), _ => rng.below(course_count))
   shares =
@@ -44,9 +72,7 @@ pub fn random_case(seed: Int) -> Case {
   substitutes = List
     .filled_by(rng.below(5), _ => random_substitute(edit rng, root))
     .filter_map(substitute => substitute)
-  var case = Case { credits, root, shares, substitutes, passed, failed }
-  while case.all_ways().size > max_ways { case.passed.pop() }
-  case
+  Case { credits, root, shares, substitutes, passed, failed }
 }
 
 // Returns none if the rule that it drew isn't one that the language allows.
@@ -266,4 +292,65 @@ fn Case.least_with(self, undecided: [Use], chosen: [Use]) -> Int {
   if without == 0 or @is_met(@root.family()[use.node], chosen) { return without }
   more = copy chosen + [use]
   if @fit_together(more) { min(without, @least_with(undecided[1..], more)) } else { without }
+}
+
+// Returns whether a passed course could add to the requirement, with every use left as it is.
+pub fn Case.has_free_course_for(self, node: Node, uses: [Use]) -> Bool {
+  @all_ways().any(use => {
+    use.node == node.number and @adds_to(node, use.course) and @fit_together(copy uses + [use])
+  })
+}
+
+fn Case.adds_to(self, node: Node, course: Int) -> Bool {
+  node.ask is :courses(_, _) or @credits[course] > 0
+}
+
+fn Node.is_begun(self, uses: [Use]) -> Bool { uses.any(use => @contains(use.node)) }
+
+fn Node.passes_over(self, part: Node, closest: [Use]) -> Bool {
+  :parts(count, parts) = @ask else return false
+  not part.is_begun(closest) and parts.count(each => each.is_begun(closest)) >= count
+}
+
+// Adds to `uses` what the report of an incomplete plan shows in `node`, beyond the closest ones.
+pub fn Case.fill(self, node: Node, closest: [Use], edit uses: List<Use>) {
+  if node.ask is :parts(_, parts) {
+    for part in parts {
+      if @is_met(node, uses) or node.passes_over(part, closest) { continue }
+      @fill(part, closest, edit uses)
+    }
+
+    return
+  }
+
+  for course in Set.of(@passed).keys() {
+    if @is_met(node, uses) or not @adds_to(node, course) { continue }
+    elsewhere = uses.filter(use => use.node != node.number)
+    here = uses.filter(use => use.node == node.number).map(use => use.course)
+    if @in_any_roles(elsewhere, node, here + [course]) is some(more) { uses = more }
+  }
+}
+
+// Returns `uses` with all of the courses added to `node`, if there's a legal way.
+fn Case.in_any_roles(self, uses: [Use], node: Node, courses: [Int]) -> List<Use>? {
+  if not @fit_together(uses) { return none }
+  [course, ..] = courses else return copy uses
+  ways = @ways_to_use(course).filter(use => use.node == node.number)
+  ways.filter_map(use => @in_any_roles(copy uses + [use], node, courses[1..])).first()
+}
+
+// Returns the box and name of each requirement that the checklist lists, such as "[x] R3".
+pub fn Case.boxes(self, node: Node, closest: [Use], shown: [Use]) -> List<Text> {
+  is_met = @is_met(node, shown)
+  var boxes: List<Text> = ["[{if is_met { "x" } else { " " }}] R{node.number}"]
+  :parts(_, parts) = node.ask else return boxes
+  for part in parts {
+    if node.passes_over(part, closest) or (is_met and not part.is_begun(shown)) {
+      boxes.push("[-] R{part.number}")
+    } else {
+      boxes += @boxes(part, closest, shown)
+    }
+  }
+
+  boxes
 }

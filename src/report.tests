@@ -1,6 +1,9 @@
 import ./audit as auditing
 import ./degree_file
-import ./samples { plan_of }
+import ./model { Case, Use }
+import ./samples { model_uses, plan_of }
+import ./search { Search }
+import ./shortfall { Scale }
 
 const language_courses = """
   course SPAN101 4 "Spanish I" tags global
@@ -182,4 +185,44 @@ test "a complete plan leaves its other options aside" {
     Complete: these courses meet every requirement, as shown above.
 
     """
+}
+
+fn places(uses: [Use]) -> Set<(Int, Int)> { Set.of(uses.map(use => (use.course, use.node))) }
+
+fn expect_every_free_course_counted(case: Case) {
+  degree = degree_file.parse(case.degree_text())
+  plan = plan_of(degree, case.plan_text())
+  outcome = auditing.run(degree, plan, 100_000)
+  shown = model_uses(degree, outcome.assignment.placements)
+  lines = text(degree, plan, outcome, :brief).lines().map(line => "{line.trim()}")
+  boxes = lines.filter(line => line.starts_with("[")).map(line => "{line.cut_text(" (").0}")
+
+  expect case.is_legal(shown)
+  if outcome.verdict is :incomplete {
+    for node in case.root.family() {
+      if boxes.has("[ ] R{node.number}") { expect not case.has_free_course_for(node, shown) }
+    }
+  }
+
+  // The search's courses stay as they are, and the others go where the model puts them.
+  scale = Scale.new(degree)
+  var search = Search.new(degree, scale, plan.earned)
+  closest = model_uses(degree, search.best(100_000).placements else panic("the case is small"))
+  var expected = copy closest
+  if outcome.verdict is :incomplete { case.fill(case.root, closest, edit expected) }
+  expect closest.all(use => shown.has(use))
+  expect places(shown) == places(expected)
+  expect boxes == case.boxes(case.root, closest, shown)
+}
+
+test "no empty box asks for a course that's free, in a fixed set of small cases" {
+  for seed in 0..500 {
+    expect_every_free_course_counted(model.random_case(seed))
+    expect_every_free_course_counted(model.random_case_with_long_option(seed))
+  }
+}
+
+test "no empty box asks for a course that's free, in new small cases" (seed: Int) {
+  expect_every_free_course_counted(model.random_case(seed))
+  expect_every_free_course_counted(model.random_case_with_long_option(seed))
 }
