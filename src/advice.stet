@@ -1,6 +1,6 @@
 // Writes the additions, most helpful first. Courses that would do the same are listed together.
 import ./additions { Addition, Additions }
-import ./assignment { Assignment }
+import ./assignment { Assignment, pools_of }
 import ./catalog { CourseId }
 import ./degree { Degree, RequirementId }
 import ./layout { hanging, listed }
@@ -77,8 +77,8 @@ fn effect_of(degree: Degree, plan: Plan, now: Assignment, addition: Addition) ->
 
 // Returns none unless the course would count somewhere new.
 fn move_of(degree: Degree, now: Assignment, then: Assignment, course: CourseId) -> Text? {
-  before = now.pools_of(course)
-  after = then.pools_of(course)
+  before = pools_of(now.placements, course)
+  after = pools_of(then.placements, course)
   gained = degree.names(after.filter(pool => not before.has(pool)))
   if gained.is_empty() { return none }
   lost = degree.names(before.filter(pool => not after.has(pool)))

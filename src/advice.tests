@@ -28,6 +28,18 @@ test "an addition says what it advances, and which courses would move" {
   ]
 }
 
+test "a move starts from the longer option in which a course is shown" {
+  options = `"X": 4 courses from A1, B1, C1, D1  "Y": 8 credits from A1, D1, E1  "Z": Z1`
+  expect advice(degree_of("\"G\": 1 of \{ {options} }"), "A1") == [
+    "  Z1 Zero",
+    "      advances Z",
+    "      and that completes the degree",
+    "  D1 Delta",
+    "      advances Y",
+    "      with A1 moving from X to Y",
+  ]
+}
+
 test "the course that helps most comes first" {
   expect advice(degree_of(`"X": 7 credits from A1, B1, D1  "Y": E1`), "") == [
     "  E1 Epsilon",

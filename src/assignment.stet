@@ -63,15 +63,26 @@ spec fn counts_twice_under(rule: Sharing, placements: [Placement], course: Cours
   }
 }
 
+// How much of the rule's limit one course uses.
+pub spec fn use_of(
+  degree: Degree,
+  rule: Sharing,
+  placements: [Placement],
+  course: CourseId,
+) -> Int {
+  limit = rule.limit else return 0
+  if not counts_twice_under(rule, placements, course) { return 0 }
+  if limit.unit is :courses { 1 } else { hundredths_of(degree, course) }
+}
+
+pub spec fn total_use(degree: Degree, plan: Plan, rule: Sharing, placements: [Placement]) -> Int {
+  plan.earned.sum(course => use_of(degree, rule, placements, course))
+}
+
 // Every limit holds, even where another rule would allow the same sharing.
 pub spec fn keeps_limits(degree: Degree, plan: Plan, placements: [Placement]) -> Bool {
   every rule in degree.sharing {
-    if rule.limit is some(limit) {
-      limit.size >= plan.earned.sum(course => {
-        if not counts_twice_under(rule, placements, course) { return 0 }
-        if limit.unit is :courses { 1 } else { hundredths_of(degree, course) }
-      })
-    }
+    if rule.limit is some(limit) { limit.size >= total_use(degree, plan, rule, placements) }
   }
 }
 
@@ -106,11 +117,16 @@ pub spec fn has_no_free_course(
 ) -> Bool {
   every extra: Placement {
     if extra.pool == id and is_valid(degree, plan, placements + [extra]) {
-      degree.requirements.get(id)?.demand is some(:pool(pool))
-        and pool.need.unit is :credits
-        and hundredths_of(degree, extra.course) == 0
+      adds_nothing(degree, extra)
     }
   }
+}
+
+// A course with no credits is no help to a credit total.
+pub spec fn adds_nothing(degree: Degree, placed: Placement) -> Bool {
+  degree.requirements.get(placed.pool)?.demand is some(:pool(pool))
+    and pool.need.unit is :credits
+    and hundredths_of(degree, placed.course) == 0
 }
 
 spec fn hundredths_of(degree: Degree, course: CourseId) -> Int {
@@ -176,9 +192,21 @@ fn can_coexist(degree: Degree, a: Placement, b: Placement) -> Bool {
 
 fn is_within_limit(degree: Degree, plan: Plan, placements: [Placement], rule: Sharing) -> Bool {
   limit = rule.limit else return true
-  limit.size >= plan.earned.sum(course => {
+  limit.size >= limit_used(degree, plan, placements, rule)
+}
+
+fn limit_used(degree: Degree, plan: Plan, placements: [Placement], rule: Sharing) -> Int {
+  claim result == total_use(degree, plan, rule, placements)
+
+  limit = rule.limit else return 0
+  plan.earned.sum(course => {
     if is_shared(rule, placements, course) { limit.unit.worth(degree.course(course)) } else { 0 }
   })
+}
+
+// Returns how much of each sharing rule's limit is used, which is 0 if it has none.
+pub fn limits_used(degree: Degree, plan: Plan, placements: [Placement]) -> List<Int> {
+  degree.sharing.map(rule => limit_used(degree, plan, placements, rule))
 }
 
 // Returns whether the course counts on both sides of the rule.
@@ -211,6 +239,6 @@ fn tally(degree: Degree, placements: [Placement]) -> Assignment {
 
 pub fn Assignment.is_complete(self) -> Bool { @is_met.last() == true }
 
-pub fn Assignment.pools_of(self, course: CourseId) -> List<RequirementId> {
-  @placements.filter(placed => placed.course == course).map(placed => placed.pool)
+pub fn pools_of(placements: [Placement], course: CourseId) -> List<RequirementId> {
+  placements.filter(placed => placed.course == course).map(placed => placed.pool)
 }

@@ -3,6 +3,8 @@ import ./additions { Additions }
 import ./assignment { Assignment, has_no_free_course, is_marked_truly, is_valid }
 import ./choices
 import ./degree { Degree }
+import ./free_courses
+import ./leftovers
 import ./plan { Plan }
 import ./search { Search }
 import ./shortfall { Scale }
@@ -10,7 +12,7 @@ import ./shortfall { Scale }
 pub type Verdict = complete | incomplete | undecided
 
 pub type Audit {
-  pub readonly assignment: Assignment,
+  pub readonly assignment: Assignment,    // the one that the whole report shows
   pub readonly is_set_aside: List<Bool>,  // for each requirement
   pub readonly verdict: Verdict,
   pub readonly additions: Additions?,  // only for an incomplete plan
@@ -44,15 +46,28 @@ pub fn run(degree: Degree, plan: Plan, tries: Size) -> Audit {
   checked = assignment.check(degree, plan, found.placements else [])
     else panic("the search proposed an assignment that breaks the rules")
   verdict = verdict_on(checked.is_complete(), found.is_finished)
-  is_set_aside = choices.set_aside(degree, checked)
 
   // Progress can only be told from the best assignment, which an unfinished search may not have.
   if verdict is not :incomplete {
+    is_set_aside = choices.set_aside(degree, checked, checked)
     return Audit { assignment: checked, is_set_aside, verdict, additions: none }
   }
 
   helpful = additions.find(degree, plan, scale, checked, edit search, tries)
-  Audit { assignment: checked, is_set_aside, verdict, additions: helpful }
+
+  // The report shows more than the search placed, though that's no closer to the degree.
+  shown = assignment.check(degree, plan, leftovers.fill(degree, plan, checked))
+    else panic("filling the other options broke the rules")
+  if shown.is_complete() {
+    panic("a finished search missed a way to complete the degree")
+  }
+
+  is_set_aside = choices.set_aside(degree, checked, shown)
+  if not free_courses.are_all_counted(degree, plan, shown, is_set_aside) {
+    panic("a requirement was left without a course that's free")
+  }
+
+  Audit { assignment: shown, is_set_aside, verdict, additions: helpful }
 }
 
 table verdict_on(is_complete: Bool, is_finished: Bool) -> Verdict {

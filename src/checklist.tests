@@ -68,3 +68,36 @@ test "an unfinished search ticks what it can show, and says nothing is missing" 
       [?] Y: C1 so far
     """
 }
+
+test "a choice inside a longer option sets aside its unused options once it's met" {
+  inner = `"H": 1 of { "W": E1  "X": all of A1, D1  "Y": B1  "Z": C1 }`
+  parts = "\"G\": 1 of \{ \"Long\": all of \{ {inner} \"Rest\": all of D1, E1 } \"Short\": Z1 }"
+  expect checklist(parts, "A1 B1 C1") == """
+    [ ] Degree (0 of 1)
+      [ ] G (0 of 1, from 2 options)
+        [ ] Long (1 of 2)
+          [x] H (1 of 1, from 4 options)
+            [-] W (another option)
+            [ ] X (1 of 2)
+              [x] A1 Alpha
+              [ ] D1 Delta
+            [x] Y (1 of 1 course): B1
+            [-] Z (another option)
+          [ ] Rest (0 of 2)
+            [ ] D1 Delta
+            [ ] E1 Epsilon
+        [ ] Short (0 of 1 course)
+            needs Z1
+    """
+}
+
+test "an option that's set aside takes no courses" {
+  expect checklist(`"G": 1 of { "X": all of A1, B1, E1  "Y": all of C1, D1 }`, "A1 D1") == """
+    [ ] Degree (0 of 1)
+      [ ] G (0 of 1, from 2 options)
+        [-] X (another option)
+        [ ] Y (1 of 2)
+          [ ] C1 Gamma
+          [x] D1 Delta
+    """
+}

@@ -76,8 +76,7 @@ fn Partial.charges_for(self, degree: Degree, placed: Placement) -> List<Charge> 
   var charges = List<Charge>()
   for index, rule in degree.sharing {
     limit = rule.limit else continue
-    if not @holders.any(holder => rule.covers(holder, placed.pool)) { continue }
-    if @holders.any(a => @holders.any(b => rule.covers(a, b))) { continue }
+    if not rule.begins_with(@holders, placed.pool) { continue }
     worth = limit.unit.worth(degree.course(placed.course))
     charges.push(Charge {
       rule: index,

@@ -1,5 +1,6 @@
 // Writes where each course of the plan went, and where else it might have been expected to count.
 import unicode
+import ./assignment { pools_of }
 import ./audit { Audit }
 import ./catalog { CourseId }
 import ./degree { Degree, RequirementId }
@@ -26,7 +27,7 @@ fn notes_on(degree: Degree, plan: Plan, audit: Audit, course: CourseId) -> List<
     return ["earns nothing ({attempts.map(attempt => attempt.outcome.name).join(", ")})"]
   }
 
-  pools = audit.assignment.pools_of(course)
+  pools = pools_of(audit.assignment.placements, course)
   is_settled = audit.verdict is not :undecided
   var notes = List<Text>()
   if pools.size > 0 {

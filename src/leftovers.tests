@@ -1,0 +1,36 @@
+import ./audit
+import ./samples { degree_of, placements_text, plan_of }
+
+// Returns what's shown for a choice between Z1, which isn't passed, and an option with these parts.
+fn shown(parts: Str, plan_text: Str, rules: Str = "") -> Text {
+  long = "\"Long\": all of \{ {parts} \"Z\": Z1  \"Z again\": Z1 }"
+  degree = degree_of("\"G\": 1 of \{ {long} \"Short\": Z1 }", rules)
+  outcome = audit.run(degree, plan_of(degree, plan_text), 1_000)
+  placements_text(degree, outcome.assignment.placements)
+}
+
+test "a requirement takes courses in the order that they were first passed, until it's met" {
+  parts = `"X": 5 credits from any  "Y": 1 course from any`
+  expect shown(parts, "A1 failed, D1, E1, B1, A1, D1") == "B1:Y D1:X E1:X"
+}
+
+test "a choice takes no more courses once it's met" {
+  expect shown(`"H": 1 of { "X": A1  "Y": B1 }  "W": B1`, "B1 A1") == "A1:X B1:W"
+}
+
+test "a limit is on all the courses that the longer options share" {
+  parts = `"X": 3 courses from any  "Y": 3 courses from any`
+  expect shown(parts, "A1 D1 E1", `share "X" with "Y" up to 4 credits`)
+    == "A1:X A1:Y D1:X E1:X E1:Y"
+}
+
+test "a course doesn't count beside a substitute that was passed before it" {
+  expect shown(`"X": 2 courses from A1, B1`, "D1 A1", "substitute D1 for A1") == "D1=A1:X"
+}
+
+test "a substitute for several courses stands in for one that leaves room for the others" {
+  parts = `"X": 3 courses from A1, B1, C1`
+  rules = "substitute D1 for A1  substitute D1 for B1  substitute E1 for B1  substitute E1 for C1"
+  expect shown(parts, "D1 E1", rules) == "D1=A1:X E1=B1:X"
+  expect shown(parts, "D1 E1 A1", rules) == "A1:X D1=B1:X E1=C1:X"
+}
