@@ -45,6 +45,19 @@ run degree junior
 grep -q 'other courses would help too' out || fail "expected additions"
 if grep -q 'search stopped' out; then fail "expected every addition to be settled"; fi
 
+# Two long options take 4,000 courses, of which they may share half.
+awk 'BEGIN {
+  for (n = 1; n <= 4010; n++) printf "course P%d 3 \"Course\"\n", n
+  print "course Q1 3 \"Course\" degree \"Choice\": 1 of { \"Short\": Q1"
+  print "\"First\": 4010 courses from P1..P4010 \"Second\": 4010 courses from P1..P4010 }"
+  print "share within \"Choice\" up to 2000 courses"
+}' > degree
+awk 'BEGIN { for (n = 1; n <= 4000; n++) print "P" n }' > plan
+run degree plan
+[ "$code" = 1 ] || fail "long options: expected exit code 1, but got $code"
+grep -qF 'First (4000 of 4010 courses)' out || fail "expected every course in the first option"
+grep -qF 'Second (2000 of 4010 courses)' out || fail "expected the limit's worth in the second"
+
 # Odd totals can't be filled exactly by even credits, and the search has no quick way to see that.
 awk 'BEGIN {
   for (n = 1; n <= 60; n++) printf "course P%d %d \"Course\"\n", n, 2 * n
