@@ -98,8 +98,6 @@ proof fn room_is_needed(degree: Degree, plan: Plan, placements: [Placement], ext
   } by {
     is_charged_truly(degree, plan, rule, placements, extra)
   }
-
-  prove (placements + [extra])[placements.size] == extra
 }
 
 // One more placement uses at least as much of a limit as it's charged.
