@@ -1,14 +1,7 @@
 # Notes
 
 ## Open questions about the spec
-- **What is "progress"?** The spec doesn't say. Here a course makes progress if it leaves less to do
-  by the shortest way to the degree. So a course that only starts a longer option isn't suggested.
-- **What if two sharing rules cover the same two requirements?** Both limits hold. That's the
-  reading that can't call a degree complete by mistake.
-- **How far does a substitution reach?** Only to requirements that list the replaced course by its
-  code. A substitute doesn't inherit that course's level or tags.
-- **Can a course be repeated for credit,** as a choir or a thesis often is? No. The spec says that a
-  retake earns its credits once, so the catalog needs a code for each repeat.
+None.
 
 ## Rules that must always hold
 1. A course counts twice only where a sharing rule allows it, and never beyond that rule's limit.
@@ -18,8 +11,14 @@
    A search that didn't finish says so, and blames nothing on my plan.
 5. A course that's suggested to me really would bring me closer, and none that would is left out
    without a word.
+6. If my plan isn't complete, no requirement with an empty box asks for something that one of my
+   passed courses is free to give it.
+7. All that the report shows is one valid assignment, so a course still counts twice only where
+   sharing allows it.
 
 ## Other rules that a user would notice
+- Progress goes by the nearest options, so a course that only starts a longer one isn't suggested.
+- No course is repeated for credit, so each repeat of a choir or thesis needs its own code.
 - Codes and tags ignore case. A code is one word: a subject, a number and perhaps a suffix.
 - Reports use the first code of a cross-listed course. Taking it under both codes is a retake.
 - A course that's passed stays earned, even if a later attempt is failed.
@@ -27,9 +26,16 @@
 - Grades, prerequisites and the terms in which a course is offered play no part.
 - A degree is refused if a list or a substitution matches nothing, or if one requirement asks for
   more than its list offers. Requirements that can't all be met together aren't detected.
+- A substitute doesn't inherit the level or tags of the course that it replaces.
 - Substitutions go one way and don't chain, and `except` overrides them. A course that a requirement
   accepts anyway counts there only as itself.
 - A requirement takes no more courses once it's met, so a total lists only those that it needed.
+- A choice inside a longer option takes no more courses once it's met. Its options that have some
+  keep them and stay in full, and the rest become `[-]`.
+- In a longer option, a substitute for several courses of one count or total stands in for whichever
+  leaves room for later courses. The lines of `all of A, B` are filled one by one, in order.
+- A suggestion names a move only if the course would count somewhere new. It's then said to leave
+  any longer option that it's shown in.
 - When assignments tie, a course tends to go to the requirement that accepts the fewest courses.
 - An undecided audit suggests no courses. The searches for suggestions share a second allowance of
   `--tries`, and any course that they couldn't judge is named as such.
