@@ -44,7 +44,7 @@ pub fn parse(text: Str, catalog: Catalog) -> Plan {
     skip_label(edit input, catalog)
     while tokens.next_offset(edit input) < line_end {
       course = catalog.read_course(edit input)
-      plan.add(Attempt { course, outcome: read_outcome(edit input) })
+      plan.add(Attempt { course, outcome: read_outcome(edit input, line_end) })
       _ = input.eat_token(",")
     }
   }
@@ -52,9 +52,15 @@ pub fn parse(text: Str, catalog: Catalog) -> Plan {
   plan
 }
 
-fn skip_label(edit input: Scanner, catalog: Catalog) {
+// Returns what comes before a colon in the rest of the line.
+fn label_at(input: Scanner) -> Text? {
   line = input.rest.cut('\n').0.cut('#').0
-  (label, some(_)) = line.cut(':') else return
+  (label, some(_)) = line.cut(':') else return none
+  label
+}
+
+fn skip_label(edit input: Scanner, catalog: Catalog) {
+  label = label_at(input) else return
 
   // Skipping a course here would quietly drop it from the plan.
   if label.replace(",", " ").words().any(word => catalog.find(word) is not none) {
@@ -64,7 +70,9 @@ fn skip_label(edit input: Scanner, catalog: Catalog) {
   _ = input.eat("{label}:")
 }
 
-fn read_outcome(edit input: Scanner) -> Outcome {
+fn read_outcome(edit input: Scanner, line_end: Int) -> Outcome {
+  // A later line's label may begin with a word such as "failed", which isn't about this course.
+  if tokens.next_offset(edit input) > line_end and label_at(input) is not none { return :passed }
   for outcome in Outcome.all {
     if tokens.eat_keyword(edit input, outcome.name) { return outcome }
   }

@@ -17,6 +17,11 @@ test "labels, comments, commas and line endings don't change a plan" {
   expect read_plan(text).earned == [0, 1]
 }
 
+test "a label that begins like an outcome says nothing about the course before it" {
+  expect read_plan("A1\n{each("withdrawn", "failed")} and readmitted: B1").earned == [0, 1]
+  expect read_plan("A1\nfailed\nSpring: B1").earned == [1]
+}
+
 test "an empty plan earns nothing" { expect read_plan("# Nothing yet\n").attempts.is_empty() }
 
 test "a retake earns a course once, under either of its codes" {
