@@ -31,6 +31,16 @@ test "a course doesn't help a requirement that's met, or an option that stays fu
   expect helpful(parts, "A1") == ["A1:X C1:Y"]
 }
 
+test "a course that only brings a longer option level doesn't help, whatever the credits" {
+  credits = each("3", "3.5", "7", "2.75", "3.33", "4.25")
+  degree = degree_file.parse("""
+    course A1 3 "Alpha"  course B1 3 "Beta"  course C1 {credits} "Gamma"
+    degree "D": 1 of \{ "Two": all of A1, B1  "One": {credits} credits from C1 }
+    """)
+  found = audit.run(degree, plan_of(degree, ""), 1_000).additions else panic("it's incomplete")
+  expect found.helpful.map(addition => degree.course(addition.course).code) == ["C1"]
+}
+
 test "a substitute helps, unless the course that it replaces is already there" {
   parts = `"X": 2 courses from A1, B1`
   rules = "substitute C1 for A1  substitute D1 for B1"

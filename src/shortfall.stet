@@ -4,13 +4,16 @@
 import ./assignment { Assignment }
 import ./degree { Degree, Pool, RequirementId }
 
-// The points for one missing course. Without the difference between these, a course could be spent
+// The weight of one missing course. Without the difference between these, a course could be spent
 // on free electives to gain a credit, or a student be told to take a course that's in the plan.
-table Urgency | points: Int {
-  required    | 36_000_000_000
-  ordinary    | 360_000_000
-  leftover    | 3_600_000
+table Urgency | weight: Int {
+  required    | 10_000
+  ordinary    | 100
+  leftover    | 1
 }
+
+// This keeps every shortfall from overflowing, and most course sizes divide it.
+const max_points = 720_720_000
 
 // For each requirement, the points for one missing unit. That's 0 for a group, and else above 0.
 pub type Scale { pub readonly weights: List<Int> }
@@ -18,17 +21,33 @@ pub type Scale { pub readonly weights: List<Int> }
 pub fn Scale.new(degree: Degree) -> Scale {
   var weights = List.filled(degree.requirements.size, 0)
   var is_optional = List.filled(degree.requirements.size, false)
+  points = points_for_a_course(degree)
   for id, requirement in reverse degree.requirements {
     match requirement.demand {
       :group(group) => for part in group.parts {
         is_optional[part] = is_optional[id] or group.needed < group.parts.size
       }
-      :pool(pool) =>
-        weights[id] = urgency(pool, is_optional[id]).points.ceil_div(largest(degree, pool))
+      :pool(pool) => weights[id] =
+        (urgency(pool, is_optional[id]).weight * points).ceil_div(largest(degree, pool))
     }
   }
 
   Scale { weights }
+}
+
+// Returns a number that every pool's largest course divides, since a weight that's rounded makes
+// one of two equal distances look like progress. Only a degree with many odd sizes needs
+// `max_points`.
+fn points_for_a_course(degree: Degree) -> Int {
+  var points = 1
+  for requirement in degree.requirements {
+    :pool(pool) = requirement.demand else continue
+    size = largest(degree, pool)
+    points = points / points.gcd(size) * size
+    if points > max_points { return max_points }
+  }
+
+  points
 }
 
 // The options of a choice are compared with each other, so they have to be on one scale.

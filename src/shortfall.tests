@@ -1,4 +1,5 @@
 import ./assignment { check }
+import ./degree_file
 import ./samples { degree_of, placements_of, plan_of }
 
 // Returns the shortfall in hundredths of an ordinary course.
@@ -6,7 +7,8 @@ fn percent_left(parts: Str, placed: Str) -> Int {
   degree = degree_of(parts)
   checked = check(degree, plan_of(degree, "A1 B1 C1 D1 E1"), placements_of(degree, placed))
     else panic("the placements are valid")
-  Scale.new(degree).shortfall(degree, checked) * 100 / Urgency.ordinary.points
+  ordinary_course = Urgency.ordinary.weight * points_for_a_course(degree)
+  Scale.new(degree).shortfall(degree, checked) * 100 / ordinary_course
 }
 
 test "missing credits count as a fraction of the largest course that could supply them" {
@@ -26,4 +28,17 @@ test "a required course weighs most, and free electives least" {
   expect percent_left(`"X": A1`, "") == 10_000
   expect percent_left(`"X": 1 course from A1, B1`, "") == 100
   expect percent_left(`"X": 1 course from any`, "") == 1
+}
+
+test "sizes that have no small common multiple are measured to a millionth of a course" {
+  var text = "", parts = ""
+  for number, credits in ["9999.83", "9999.79", "0.97", "3.5"] {
+    text += "course C{number} {credits} \"Course\"\n"
+    parts += "\"R{number}\": {credits} credits from C{number}\n"
+  }
+
+  degree = degree_file.parse("{text} degree \"D\": all of \{ {parts} }")
+  nothing = check(degree, plan_of(degree, ""), []) else panic("no placements are valid")
+  exact = 4 * Urgency.required.weight * max_points
+  expect exact <= Scale.new(degree).shortfall(degree, nothing) <= exact + exact / 1_000_000
 }
