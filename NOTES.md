@@ -1,10 +1,14 @@
 # Notes
 
 ## Open questions about the spec
-None.
+- **May one course fill two lines of `"Core": all of A1, B1`,** if it substitutes for both? Here
+  `share within "Core"` lets it, since that rule can mean nothing else. `share within` a wider
+  requirement doesn't, which is the reading that can't call a degree complete by mistake.
 
 ## Rules that must always hold
 1. A course counts twice only where a sharing rule allows it, and never beyond that rule's limit.
+   It never counts twice in one count or total, or in two lines of `all of A, B` unless the rule
+   names that very requirement.
 2. A course that I retake earns its credits once, and one that I never pass earns nothing.
 3. A requirement is marked complete only if the courses shown for it really meet it.
 4. I'm never told that my plan falls short when some assignment of my courses completes the degree.

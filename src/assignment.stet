@@ -45,12 +45,27 @@ spec fn joins(rule: Sharing, a: RequirementId, b: RequirementId) -> Bool {
   a != b and ((rule.left.has(a) and rule.right.has(b)) or (rule.right.has(a) and rule.left.has(b)))
 }
 
-// A course counts twice only in two different pools that some rule joins.
+// Whether two pools are one requirement to the reader, as the lines of `all of A, B` are.
+spec fn have_one_name(degree: Degree, a: RequirementId, b: RequirementId) -> Bool {
+  degree.requirements.get(a)?.name == degree.requirements.get(b)?.name
+}
+
+// Whether the rule is `share within` the very requirement that this pool goes by.
+spec fn is_just_within(degree: Degree, rule: Sharing, id: RequirementId) -> Bool {
+  rule.within is some(name) and degree.requirements.get(id)?.name == name
+}
+
+// A course counts twice only in two different pools that some rule joins. If they're lines of one
+// requirement, that rule has to name it.
 pub spec fn shares_only_as_allowed(degree: Degree, placements: [Placement]) -> Bool {
   every i, later in placements {
     every earlier in placements[..i] {
       if earlier.course == later.course {
-        any rule in degree.sharing { joins(rule, earlier.pool, later.pool) }
+        any rule in degree.sharing {
+          joins(rule, earlier.pool, later.pool)
+            and (not have_one_name(degree, earlier.pool, later.pool)
+              or is_just_within(degree, rule, earlier.pool))
+        }
       }
     }
   }
@@ -93,8 +108,8 @@ pub spec fn is_valid(degree: Degree, plan: Plan, placements: [Placement]) -> Boo
     and keeps_limits(degree, plan, placements)
 }
 
-// Whatever the adviser's rules say, no requirement counts a course twice or counts one that was
-// never passed.
+// Whatever the adviser's rules say, no count or total has a course twice, or one that was never
+// passed.
 pub proof fn nothing_is_earned_unfairly(degree: Degree, plan: Plan, placements: [Placement]) {
   require is_valid(degree, plan, placements)
   claim every i, later in placements {
@@ -105,6 +120,25 @@ pub proof fn nothing_is_earned_unfairly(degree: Degree, plan: Plan, placements: 
 
   claim every placed in placements {
     plan.attempts.has(Attempt { course: placed.course, outcome: :passed })
+  }
+}
+
+// No course is shown twice under one name, unless the adviser wrote `share within` that name.
+pub proof fn no_requirement_counts_a_course_twice(
+  degree: Degree,
+  plan: Plan,
+  placements: [Placement],
+  name: Text,
+) {
+  require is_valid(degree, plan, placements)
+  require every rule in degree.sharing { rule.within != name }
+  claim every i, later in placements {
+    every earlier in placements[..i] {
+      if degree.requirements[earlier.pool].name == name
+          and degree.requirements[later.pool].name == name {
+        earlier.course != later.course
+      }
+    }
   }
 }
 

@@ -1,6 +1,6 @@
 import ./degree_file
 import ./model
-import ./samples { degree_of, model_number, model_uses, plan_of }
+import ./samples { degree_of, model_number, model_uses, placements_text, plan_of }
 
 test "the verdict is complete, incomplete or, with too few tries, undecided" {
   degree = degree_of(`"X": 1 course from A1, B1  "Y": 1 course from A1, C1, D1`)
@@ -35,3 +35,19 @@ test "a search that's cut off at any point gives an honest audit" {
 }
 
 test "new small cases get an honest audit" (seed: Int, tries: u8) { expect_honest(seed, tries) }
+
+const core = `"Core": all of A1, B1  "X": 1 course from C1, D1`
+const for_both = "substitute D1 for A1  substitute D1 for B1"
+
+test "a substitute for two lines of one requirement fills just one, though it may be shared" {
+  degree = degree_of(core, "{for_both}  share within \"Degree\"")
+  alone = run(degree, plan_of(degree, "D1"), 100)
+  expect alone.verdict == :incomplete
+  expect placements_text(degree, alone.assignment.placements) == "D1:X D1=A1:Core"
+  expect run(degree, plan_of(degree, each("D1 A1", "D1 B1")), 100).verdict == :complete
+}
+
+test "it fills both lines if the rule is to share within that very requirement" {
+  degree = degree_of(core, "{for_both}  share within \"Core\"")
+  expect run(degree, plan_of(degree, "C1 D1"), 100).verdict == :complete
+}

@@ -42,6 +42,7 @@ pub data Sharing {
   right: Set<RequirementId>,
   limit: Amount?,  // on all the courses that do so
   description: Text,
+  within: Text? = none,  // the name after `share within`
 }
 
 // Parts come before their group, so the last requirement is the whole degree.
@@ -87,8 +88,13 @@ pub fn Sharing.charge(self, course: Course, holders: [RequirementId], pool: Requ
   if @limit is some(limit) and @begins_with(holders, pool) { limit.unit.worth(course) } else { 0 }
 }
 
+// The lines of `all of A, B` are one requirement, so a rule about a wider one doesn't join them.
 pub fn Degree.allows_sharing(self, a: RequirementId, b: RequirementId) -> Bool {
-  @sharing.any(rule => rule.covers(a, b))
+  require a < @requirements.size, b < @requirements.size
+  claim never panics
+
+  name = @requirements[a].name
+  @sharing.any(rule => rule.covers(a, b) and (@requirements[b].name != name or rule.within == name))
 }
 
 // Returns the requirements' names in the degree's order, without repeats.

@@ -187,8 +187,9 @@ fn Draft.read_sharing_within(self, edit input: Scanner) -> Sharing {
     fail input.error_at(scope.name.offset, "this requirement has no parts")
   }
 
-  description = "Within {scope.name.text}"
-  Sharing { left: scope.ids, right: scope.ids, limit: read_limit(edit input), description }
+  name = scope.name.text
+  limit = read_limit(edit input)
+  Sharing { left: scope.ids, right: scope.ids, limit, description: "Within {name}", within: name }
 }
 
 fn Draft.read_sharing_with_everything(self, edit input: Scanner, scope: Scope) -> Sharing {
