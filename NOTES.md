@@ -32,7 +32,7 @@
   more than its list offers. Requirements that can't all be met together aren't detected.
 - A substitute doesn't inherit the level or tags of the course that it replaces.
 - Substitutions go one way and don't chain, and `except` overrides them. A course that a requirement
-  accepts anyway counts there only as itself.
+  accepts anyway, or has a line for, counts there only as itself.
 - A requirement takes no more courses once it's met, so a total lists only those that it needed.
 - A choice inside a longer option takes no more courses once it's met. Its options that have some
   keep them and stay in full, and the rest become `[-]`.

@@ -33,6 +33,15 @@ test "a substitute is named, with the course that it replaces" {
     """
 }
 
+test "a course that has its own line is ticked there, and not as a substitute" {
+  expect checklist(`"Core": all of A1, B1`, "B1", rules: "substitute B1 for A1") == """
+    [ ] Degree (0 of 1)
+      [ ] Core (1 of 2)
+        [ ] A1 Alpha
+        [x] B1 Beta
+    """
+}
+
 const choice = `"G": 1 of { "X": 2 courses from A1, B1  "Y": all of C1, D1 }`
 
 test "every option is shown until one is under way" {
