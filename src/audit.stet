@@ -1,7 +1,7 @@
 // Runs the search, checks its answer, and decides what may be said about the plan.
 import ./additions { Additions }
 import ./assignment { Assignment, has_no_free_course, is_marked_truly, is_valid }
-import ./choices
+import ./choices { spares_only_unused_options }
 import ./degree { Degree }
 import ./free_courses
 import ./leftovers
@@ -39,6 +39,9 @@ pub fn run(degree: Degree, plan: Plan, tries: Size) -> Audit {
         or has_no_free_course(degree, plan, result.assignment.placements, id)
     }
   }
+
+  // That excuses what's set aside, which can only be an option that's unused and not needed.
+  claim spares_only_unused_options(degree, result.assignment, result.is_set_aside)
 
   scale = Scale.new(degree)
   var search = Search.new(degree, scale, plan.earned)

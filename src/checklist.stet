@@ -19,6 +19,8 @@ fn mark_for(audit: Audit, id: RequirementId) -> Mark {
   claim if result is :remaining { audit.verdict is not :undecided }
 
   // The audit's promise about free courses leaves out what's set aside, so that has no empty box.
+  // Nothing else is hidden as another option.
+  claim (result is :set_aside) == (audit.is_set_aside[id] and not audit.assignment.is_met[id])
   claim if result is :remaining { not audit.is_set_aside[id] }
 
   if audit.assignment.is_met[id] { return :met }

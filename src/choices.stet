@@ -1,26 +1,130 @@
 // Decides which options of each choice the checklist sets aside, and which it shows in full.
-import ./assignment { Assignment }
+import ./assignment { Assignment, Placement, is_marked_truly }
 import ./degree { Degree, RequirementId }
+
+// Whether a course counts toward the requirement, or toward anything inside it.
+spec fn has_a_course(degree: Degree, placements: [Placement], id: RequirementId) -> Bool {
+  decreases id
+
+  requirement = degree.requirements.get(id) else return false
+  placements.any(placed => placed.pool == id)
+    or any part in requirement.parts() { has_a_course(degree, placements, part) }
+}
+
+// Whether this group has `id` as a part, and has no need of one that isn't begun.
+spec fn can_spare(
+  degree: Degree,
+  shown: Assignment,
+  is_set_aside: [Bool],
+  group_id: RequirementId,
+  id: RequirementId,
+) -> Bool {
+  degree.requirements.get(group_id)?.demand is some(:group(group))
+    and group.parts.has(id)
+    and (is_set_aside.get(group_id) == true
+      or shown.is_met.get(group_id) == true
+      or group.parts.count(part => has_a_course(degree, shown.placements, part)) >= group.needed)
+}
+
+// A requirement is set aside only if it has no course, and its group is set aside too, is met, or
+// has enough other options under way.
+pub spec fn spares_only_unused_options(
+  degree: Degree,
+  shown: Assignment,
+  is_set_aside: [Bool],
+) -> Bool {
+  is_set_aside.size == degree.requirements.size and every id, is_aside in is_set_aside {
+    if is_aside {
+      not has_a_course(degree, shown.placements, id)
+        and any group_id in 0..degree.requirements.size {
+          can_spare(degree, shown, is_set_aside, group_id, id)
+        }
+    }
+  }
+}
+
+// Setting aside never hides a course that counts, or something that the student has no way around.
+pub proof fn nothing_needed_is_hidden(
+  degree: Degree,
+  shown: Assignment,
+  is_set_aside: [Bool],
+  id: RequirementId,
+) {
+  require is_marked_truly(degree, shown), spares_only_unused_options(degree, shown, is_set_aside)
+  require id < is_set_aside.size, is_set_aside[id]
+  claim id != degree.root()
+  claim every placed in shown.placements { placed.pool != id }
+  claim shown.is_met[id] or any group_id, requirement in degree.requirements {
+    requirement.demand is :group(group)
+      and group.parts.has(id)
+      and (is_set_aside[group_id] or group.needed < group.parts.size)
+  }
+}
 
 // Returns, for each requirement, whether it's set aside or is inside an option that is. An option
 // is set aside when nothing counts toward it, and its group is met or has enough others under way.
 // Being under way only in `shown` isn't enough, or a longer option would hide the nearest one.
 pub fn set_aside(degree: Degree, closest: Assignment, shown: Assignment) -> List<Bool> {
+  proved require every placed in closest.placements { shown.placements.has(placed) }
+  claim spares_only_unused_options(degree, shown, result)
+
+  was_under_way = under_way(degree, closest.placements)
+  is_under_way = under_way(degree, shown.placements)
+  prove every id, was in was_under_way {
+    if was { is_under_way[id] }
+  } by {
+    keeps_its_course(degree, closest.placements, shown.placements, id)
+  }
+
   var is_set_aside = List.filled(degree.requirements.size, false)
   for id, requirement in reverse degree.requirements {
+    invariant spares_only_unused_options(degree, shown, is_set_aside)
+
     :group(group) = requirement.demand else continue
-    has_enough = shown.is_met[id]
-      or group.parts.count(part => is_under_way(degree, closest, part)) >= group.needed
+    has_enough = shown.is_met[id] or group.parts.count(part => was_under_way[part]) >= group.needed
+    if not is_set_aside[id] and not has_enough { continue }
     for part in group.parts {
-      is_set_aside[part] =
-        is_set_aside[id] or (has_enough and not is_under_way(degree, shown, part))
+      invariant spares_only_unused_options(degree, shown, is_set_aside)
+      invariant has_enough or is_set_aside[id]
+
+      if not is_under_way[part] {
+        prove can_spare(degree, shown, is_set_aside, id, part)
+        is_set_aside[part] = true
+        prove can_spare(degree, shown, is_set_aside, id, part)
+      }
     }
   }
 
   is_set_aside
 }
 
-fn is_under_way(degree: Degree, assignment: Assignment, id: RequirementId) -> Bool {
-  assignment.amounts[id] > 0
-    or degree.requirements[id].parts().any(part => is_under_way(degree, assignment, part))
+fn under_way(degree: Degree, placements: [Placement]) -> List<Bool> {
+  claim result.size == degree.requirements.size
+  claim every id, is_under_way in result { is_under_way == has_a_course(degree, placements, id) }
+
+  var is_under_way = List<Bool>()
+  for id, requirement in degree.requirements {
+    has_own = placements.any(placed => placed.pool == id)
+    is_under_way.push(has_own or requirement.parts().any(part => is_under_way[part]))
+  }
+
+  is_under_way
+}
+
+proof fn keeps_its_course(
+  degree: Degree,
+  fewer: [Placement],
+  more: [Placement],
+  id: RequirementId,
+) {
+  require every placed in fewer { more.has(placed) }
+  claim if has_a_course(degree, fewer, id) { has_a_course(degree, more, id) }
+  decreases id
+
+  requirement = degree.requirements.get(id) else return
+  prove every part in requirement.parts() {
+    if has_a_course(degree, fewer, part) { has_a_course(degree, more, part) }
+  } by {
+    keeps_its_course(degree, fewer, more, part)
+  }
 }

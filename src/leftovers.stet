@@ -18,6 +18,9 @@ type Filler {
 
 // Returns the placements of `closest`, and then those that fill the options that it shows in full.
 pub fn fill(degree: Degree, plan: Plan, closest: Assignment) -> List<Placement> {
+  // No course leaves a place where it counts.
+  claim every placed in closest.placements { result.has(placed) }
+
   var filler = Filler {
     degree,
     plan,
@@ -33,6 +36,8 @@ pub fn fill(degree: Degree, plan: Plan, closest: Assignment) -> List<Placement> 
 
 // Returns whether the requirement ends up met.
 fn Filler.fill(edit self, id: RequirementId) -> Bool {
+  claim every placed in old @placements { @placements.has(placed) }
+
   if @closest.is_met[id] or @is_set_aside[id] { return @closest.is_met[id] }
   match @degree.requirements[id].demand {
     :pool(pool) => @fill_pool(id, pool)
