@@ -167,14 +167,19 @@ spec fn hundredths_of(degree: Degree, course: CourseId) -> Int {
   if degree.catalog.courses.get(course) is some(found) { found.credits.units } else { 0 }
 }
 
-// Whether the placements meet a requirement, given which of its parts they meet.
-spec fn meets(degree: Degree, placements: [Placement], is_met: [Bool], id: RequirementId) -> Bool {
+// What the placements give a requirement, given which of its parts they meet.
+spec fn amount_in(
+  degree: Degree,
+  placements: [Placement],
+  is_met: [Bool],
+  id: RequirementId,
+) -> Int {
   match degree.requirements.get(id)?.demand {
-    none => false
-    some(:group(group)) => group.parts.count(part => is_met.get(part) == true) >= group.needed
+    none => 0
+    some(:group(group)) => group.parts.count(part => is_met.get(part) == true)
     some(:pool(pool)) => match pool.need.unit {
-      :courses => placements.count(placed => placed.pool == id) >= pool.need.size
-      :credits => pool.need.size <= placements.sum(placed => if placed.pool == id {
+      :courses => placements.count(placed => placed.pool == id)
+      :credits => placements.sum(placed => if placed.pool == id {
         hundredths_of(degree, placed.course)
       } else {
         0
@@ -183,11 +188,25 @@ spec fn meets(degree: Degree, placements: [Placement], is_met: [Bool], id: Requi
   }
 }
 
-// A requirement is marked if the placements meet it, and only then.
-pub spec fn is_marked_truly(degree: Degree, assignment: Assignment) -> Bool {
-  assignment.is_met.size == degree.requirements.size and every id, is_met in assignment.is_met {
-    is_met == meets(degree, assignment.placements, assignment.is_met, id)
+spec fn meets(degree: Degree, placements: [Placement], is_met: [Bool], id: RequirementId) -> Bool {
+  amount = amount_in(degree, placements, is_met, id)
+  match degree.requirements.get(id)?.demand {
+    none => false
+    some(:group(group)) => amount >= group.needed
+    some(:pool(pool)) => amount >= pool.need.size
   }
+}
+
+// A requirement is marked if the placements meet it, and only then. Its amount is what they give
+// it.
+pub spec fn is_marked_truly(degree: Degree, assignment: Assignment) -> Bool {
+  assignment.is_met.size == degree.requirements.size
+    and assignment.amounts.size == degree.requirements.size
+    and every id, is_met in assignment.is_met {
+      is_met == meets(degree, assignment.placements, assignment.is_met, id)
+        and assignment.amounts[id]
+          == amount_in(degree, assignment.placements, assignment.is_met, id)
+    }
 }
 
 // Returns none if the placements break a rule.
