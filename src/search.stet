@@ -46,6 +46,9 @@ pub fn Search.new(degree: Degree, scale: Scale, courses: [CourseId]) -> Search {
 }
 
 pub fn Search.best(edit self, tries: Size) -> Found {
+  // A search that runs out of tries or of depth never says that it finished.
+  claim if result.is_finished { Search.explore never failed }
+
   var pass = Pass { steps: @steps, guide: @guide, tries_left: tries, to_beat: Int.max_value() }
   @run(edit pass)
   if pass.best is some(answers) { @guide = answers }
@@ -61,6 +64,8 @@ pub fn Search.best_with(
   to_beat: Int,
   tries: Size,
 ) -> Found {
+  claim if result.is_finished { Search.explore never failed }
+
   steps = offers.map(offer => Step.place(offer)) + @steps
   guide = offers.map(offer => not is_met[offer.placement.pool]) + @guide
   var pass = Pass { steps, guide, tries_left: tries, to_beat }
@@ -78,6 +83,7 @@ fn Search.run(edit self, edit pass: Pass) {
 // Tries every way to answer the steps that are left. Returns a shortfall that none of them beats.
 fn Search.explore(edit self, edit pass: Pass, take partial: Partial) -> Int {
   max_depth 4_096  // Past this, the search ends unfinished, before the stack runs out.
+  claim if succeeds { Search.explore never failed }
 
   while pass.answers.size < pass.steps.size {
     at = pass.answers.size
