@@ -1,7 +1,9 @@
 import ./audit
+import ./case_files
 import ./degree_file
 import ./model { Case }
 import ./samples { degree_of, model_uses, placements_text, plan_of }
+import ./small_cases
 
 // Returns each helpful course's whole assignment.
 fn helpful(parts: Str, plan_text: Str, rules: Str = "") -> List<Text> {
@@ -68,9 +70,10 @@ test "a course that's hard to judge doesn't use up the tries of those after it" 
 
 // With enough tries, exactly the courses that help are found. With fewer, none is dropped silently.
 fn expect_like_model(seed: Int, tries: Size) {
-  case = model.random_case(seed)
-  degree = degree_file.parse(case.degree_text())
-  found = audit.run(degree, plan_of(degree, case.plan_text()), tries).additions else return
+  case = small_cases.random_case(seed)
+  degree = degree_file.parse(case_files.degree_text(case))
+  found =
+    audit.run(degree, plan_of(degree, case_files.plan_text(case)), tries).additions else return
   has_enough = tries >= 10_000
   if has_enough { expect found.unsettled.is_empty() }
 

@@ -1,6 +1,7 @@
+import ./case_files
 import ./degree_file
-import ./model
 import ./samples { degree_of, model_number, model_uses, placements_text, plan_of }
+import ./small_cases
 
 test "the verdict is complete, incomplete or, with too few tries, undecided" {
   degree = degree_of(`"X": 1 course from A1, B1  "Y": 1 course from A1, C1, D1`)
@@ -12,9 +13,9 @@ test "the verdict is complete, incomplete or, with too few tries, undecided" {
 
 // Wherever the search is cut off, its marks are true and the plan isn't blamed.
 fn expect_honest(seed: Int, tries: Size) {
-  case = model.random_case(seed)
-  degree = degree_file.parse(case.degree_text())
-  audit = run(degree, plan_of(degree, case.plan_text()), tries)
+  case = small_cases.random_case(seed)
+  degree = degree_file.parse(case_files.degree_text(case))
+  audit = run(degree, plan_of(degree, case_files.plan_text(case)), tries)
   uses = model_uses(degree, audit.assignment.placements)
   expect case.is_legal(uses)
   for id, is_met in audit.assignment.is_met {

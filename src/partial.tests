@@ -1,13 +1,14 @@
+import ./case_files
 import ./degree_file
-import ./model
 import ./samples { plan_of }
+import ./small_cases
 
 // Takes the agenda a step at a time, keeping every state that the search could be in.
 fn expect_outlooks_tell_states_apart(seed: Int) {
-  case = model.random_case(seed)
-  degree = degree_file.parse(case.degree_text())
+  case = small_cases.random_case(seed)
+  degree = degree_file.parse(case_files.degree_text(case))
   scale = Scale.new(degree)
-  steps = agenda.steps_for(degree, plan_of(degree, case.plan_text()).earned)
+  steps = agenda.steps_for(degree, plan_of(degree, case_files.plan_text(case)).earned)
   var states: List<Partial> = [Partial.new(degree, steps)]
   for step in steps {
     var by_outlook = Map<List<u8>, Partial>()

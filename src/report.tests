@@ -1,9 +1,11 @@
 import ./audit as auditing
+import ./case_files
 import ./degree_file
 import ./model { Case, Use }
 import ./samples { model_uses, plan_of }
 import ./search { Search }
 import ./shortfall { Scale }
+import ./small_cases
 
 const language_courses = """
   course SPAN101 4 "Spanish I" tags global
@@ -190,8 +192,8 @@ test "a complete plan leaves its other options aside" {
 fn places(uses: [Use]) -> Set<(Int, Int)> { Set.of(uses.map(use => (use.course, use.node))) }
 
 fn expect_every_free_course_counted(case: Case) {
-  degree = degree_file.parse(case.degree_text())
-  plan = plan_of(degree, case.plan_text())
+  degree = degree_file.parse(case_files.degree_text(case))
+  plan = plan_of(degree, case_files.plan_text(case))
   outcome = auditing.run(degree, plan, 100_000)
   shown = model_uses(degree, outcome.assignment.placements)
   lines = text(degree, plan, outcome, :brief).lines().map(line => "{line.trim()}")
@@ -217,12 +219,12 @@ fn expect_every_free_course_counted(case: Case) {
 
 test "no empty box asks for a course that's free, in a fixed set of small cases" {
   for seed in 0..500 {
-    expect_every_free_course_counted(model.random_case(seed))
-    expect_every_free_course_counted(model.random_case_with_long_option(seed))
+    expect_every_free_course_counted(small_cases.random_case(seed))
+    expect_every_free_course_counted(small_cases.random_case_with_long_option(seed))
   }
 }
 
 test "no empty box asks for a course that's free, in new small cases" (seed: Int) {
-  expect_every_free_course_counted(model.random_case(seed))
-  expect_every_free_course_counted(model.random_case_with_long_option(seed))
+  expect_every_free_course_counted(small_cases.random_case(seed))
+  expect_every_free_course_counted(small_cases.random_case_with_long_option(seed))
 }

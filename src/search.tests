@@ -1,6 +1,7 @@
+import ./case_files
 import ./degree_file
-import ./model
 import ./samples { degree_of, model_uses, placements_text, plan_of }
+import ./small_cases
 
 fn best_placements(degree: Degree, plan_text: Str) -> List<Placement> {
   scale = Scale.new(degree)
@@ -72,9 +73,9 @@ test "courses that are alike don't make the search try every order of them" {
 }
 
 fn expect_as_good_as_model(seed: Int) {
-  case = model.random_case(seed)
-  degree = degree_file.parse(case.degree_text())
-  uses = model_uses(degree, best_placements(degree, case.plan_text()))
+  case = small_cases.random_case(seed)
+  degree = degree_file.parse(case_files.degree_text(case))
+  uses = model_uses(degree, best_placements(degree, case_files.plan_text(case)))
   expect case.is_legal(uses)
   expect case.distance(uses) == case.least_distance()
 }
