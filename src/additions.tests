@@ -78,7 +78,7 @@ fn expect_like_model(seed: Int, tries: Size) {
   if has_enough { expect found.unsettled.is_empty() }
 
   distance = case.least_distance()
-  for course in 0..model.course_count {
+  for course in 0..case.catalog.size {
     larger = Case { ..case, passed: case.passed + [course] }
     if found.helpful.first_where(each => each.course == course) is some(addition) {
       uses = model_uses(degree, addition.assignment.placements)

@@ -1,48 +1,93 @@
-// Writes one of the model's cases as files, for the real code to read.
-import ./model { Case, Node, Share, course_count }
+// Writes one of the model's cases as files, for the real code to read. Wherever the language has
+// several ways to say a thing, the case's `spelling` chooses one.
+import random { Rng }
+import ./model { Case, Code, Course, Item, Node, Selection, Share }
 
-fn list_text(courses: [Int]) -> Text {
-  if courses.size == course_count { "any" } else { courses.map(course => "C{course}").join(", ") }
-}
-
-fn Node.text(self) -> Text {
-  ask = match @ask {
-    :courses(count, from) => "{count} courses from {list_text(from)}"
-    :credits(count, from) => "{count} credits from {list_text(from)}"
-    :parts(count, parts) => "{count} of \{\n{parts.map(part => part.text()).join("")}}"
-  }
-
-  "\"R{@number}\": {ask}\n"
-}
-
-fn Share.text(self) -> Text {
-  reach = match @reach {
-    :between(a, b) => "\"R{a.number}\" with \"R{b.number}\""
-    :everything(a) => "\"R{a.number}\" with everything"
-    :inside(a) => "within \"R{a.number}\""
-  }
-
-  match @limit {
-    :unlimited => "share {reach}\n"
-    :most_courses(most) => "share {reach} up to {most} courses\n"
-    :most_credits(most) => "share {reach} up to {most} credits\n"
-  }
-}
+type Writer { case: read Case, rng: Rng }
 
 pub fn degree_text(case: Case) -> Text {
-  var text = ""
-  for course, credits in case.credits { text += "course C{course} {credits} \"Course {course}\"\n" }
-  text += "degree {case.root.text()}"
-  for share in case.shares { text += share.text() }
+  var writer = Writer { case, rng: random.new(case.spelling) }, text = ""
+  for number, course in case.catalog { text += writer.entry(number, course) }
+  text += "degree {writer.requirement(case.root)}"
+  for share in case.shares { text += share_text(share) }
   for each in case.substitutes {
-    text += "substitute C{each.course} for C{each.replaces} in \"R{each.inside.number}\"\n"
+    text += "substitute {writer.code_of(each.course)} for {writer.code_of(each.replaces)}"
+    is_everywhere = each.inside.number == case.root.number and writer.rng.chance(0.5)
+    text += if is_everywhere { "\n" } else { " in \"R{each.inside.number}\"\n" }
   }
 
   text
 }
 
 pub fn plan_text(case: Case) -> Text {
-  (case.failed.map(course => "C{course} failed") + case.passed.map(course => "C{course}")).join(
-    ", "
-  )
+  var writer = Writer { case, rng: random.new(case.spelling) }
+  failed = case.failed.map(course => "{writer.code_of(course)} failed")
+  (failed + case.passed.map(course => writer.code_of(course))).join(", ")
+}
+
+pub fn code_text(code: Code) -> Text { "{code.subject}{code.number}{code.suffix}" }
+
+pub fn credits_text(hundredths: Int) -> Text {
+  if hundredths % 100 == 0 { return "{hundredths / 100}" }
+  "{hundredths / 100}.{(hundredths % 100).zero_pad(2).trim_suffix("0")}"
+}
+
+fn Writer.any_case(edit self, word: Str) -> Text {
+  if @rng.chance(0.5) { word.lower_ascii() } else { word.upper_ascii() }
+}
+
+fn Writer.code_of(edit self, course: Int) -> Text {
+  @any_case(code_text(@rng.choice(@case.catalog[course].codes) else panic("a course has a code")))
+}
+
+fn Writer.entry(edit self, number: Int, course: Course) -> Text {
+  codes = course.codes.map(code => @any_case(code_text(code))).join("/")
+  var text = "course {codes} {credits_text(course.credits)} \"Course {number}\""
+  if course.tags.size > 0 {
+    text += " tags {course.tags.map(tag => @any_case(tag)).join(", ")}"
+  }
+
+  "{text}\n"
+}
+
+fn Writer.item(edit self, item: Item) -> Text {
+  match item {
+    :code(code) => @any_case(code_text(code))
+    :tag(tag) => "tag {@any_case(tag)}"
+    :range(subject, low, high) => "{@any_case(subject)}{low}..{@any_case(subject)}{high}"
+    :any_course => "any"
+  }
+}
+
+fn Writer.selection(edit self, from: Selection) -> Text {
+  items = from.items.map(item => @item(item)).join(", ")
+  if from.exceptions.is_empty() { return items }
+  "{items} except {from.exceptions.map(item => @item(item)).join(", ")}"
+}
+
+fn Writer.requirement(edit self, node: Node) -> Text {
+  ask = match node.ask {
+    :courses(count, from) => "{count} courses from {@selection(from)}"
+    :credits(hundredths, from) => "{credits_text(hundredths)} credits from {@selection(from)}"
+    :parts(count, parts) => {
+      how_many: Text = if count == parts.size and @rng.chance(0.5) { "all" } else { "{count}" }
+      "{how_many} of \{\n{parts.map(part => @requirement(part)).join("")}}"
+    }
+  }
+
+  "\"R{node.number}\": {ask}\n"
+}
+
+fn share_text(share: Share) -> Text {
+  reach = match share.reach {
+    :between(a, b) => "\"R{a.number}\" with \"R{b.number}\""
+    :everything(a) => "\"R{a.number}\" with everything"
+    :inside(a) => "within \"R{a.number}\""
+  }
+
+  match share.limit {
+    :unlimited => "share {reach}\n"
+    :most_courses(most) => "share {reach} up to {most} courses\n"
+    :most_credits(most) => "share {reach} up to {credits_text(most)} credits\n"
+  }
 }

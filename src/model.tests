@@ -1,12 +1,22 @@
 // A slow and obvious model of the rules, written from README.md. It tries every assignment, and
 // calls none of the real code.
 
-pub const course_count = 6
+// Credits are in hundredths, and each course's are 0 or divide this.
+const common_multiple = 92_400
 
-// Requirements are named R0, R1 and so on, and courses C0, C1 and so on.
+// A course is known by its position in the catalog.
+pub data Course { codes: List<Code>, credits: Int, tags: List<Text> }
+pub data Code { subject: Text, number: Int, suffix: Text = "" }
+
+pub type Item = code(Code) | tag(Text) | range(subject: Text, low: Int, high: Int) | any_course
+
+// What follows `from`, with the courses that it accepts.
+pub data Selection { items: List<Item>, exceptions: List<Item>, accepted: List<Int> }
+
+// Requirements are named R0, R1 and so on.
 pub type Ask =
-  | courses(count: Int, from: List<Int>)
-  | credits(count: Int, from: List<Int>)
+  | courses(count: Int, from: Selection)
+  | credits(hundredths: Int, from: Selection)
   | parts(count: Int, of: List<Node>)
 
 pub data Node { number: Int, ask: Ask }
@@ -18,12 +28,13 @@ pub data Share { reach: Reach, limit: Limit }
 pub data Substitute { course: Int, replaces: Int, inside: Node }
 
 pub data Case {
-  credits: List<Int>,
+  catalog: List<Course>,
   root: Node,
   shares: List<Share>,
   substitutes: List<Substitute>,
   passed: List<Int>,
   failed: List<Int>,
+  spelling: Int,  // the seed for how the files are written
 }
 
 // One course, counted toward one requirement in the role of one of the courses that it lists.
@@ -49,33 +60,54 @@ fn Share.is_about(self, first: Use, second: Use) -> Bool {
   }
 }
 
-fn Node.accepted(self) -> List<Int> {
-  match @ask {
-    :courses(_, from) | :credits(_, from) => from
-    :parts(_, _) => []
+fn Item.matches(self, course: Course) -> Bool {
+  match self {
+    :code(code) => course.codes.has(code)
+    :tag(tag) => course.tags.has(tag)
+    :range(subject, low, high) => course.codes.any(code => {
+      (subject == "" or subject == code.subject) and code.number >= low and code.number <= high
+    })
+    :any_course => true
   }
 }
 
-// A list of every course is written as `any`, which names none of them.
-pub fn Node.listed(self) -> List<Int> {
-  if @accepted().size == course_count { [] } else { @accepted() }
+pub fn select(catalog: [Course], items: [Item], exceptions: [Item] = []) -> Selection {
+  accepted = List.filled_by(catalog.size, course => Int(course)).filter(course => {
+    items.any(item => item.matches(catalog[course]))
+      and not exceptions.any(item => item.matches(catalog[course]))
+  })
+
+  Selection { items, exceptions, accepted }
 }
 
-fn Case.ways_to_use(self, course: Int) -> List<Use> {
-  @root.family().flat_map(node => {
-    roles = node.accepted().filter(role => {
-      if node.accepted().has(course) { return role == course }
-      @substitutes.any(each => {
-        each.course == course and each.replaces == role and each.inside.contains(node.number)
-      })
-    })
+pub fn Node.selection(self) -> Selection? {
+  match @ask {
+    :courses(_, from) | :credits(_, from) => from
+    :parts(_, _) => none
+  }
+}
 
-    roles.map(role => Use { course, node: node.number, role })
-  })
+// A substitute goes only where the course that it replaces is listed by its code.
+pub fn Case.lets_stand_in(self, substitute: Substitute, node: Node) -> Bool {
+  if not substitute.inside.contains(node.number) { return false }
+  from = node.selection() else return false
+  from.accepted.has(substitute.replaces)
+    and from.items.any(
+      item => item is :code(code) and @catalog[substitute.replaces].codes.has(code)
+    )
+    and not from.exceptions.any(item => item.matches(@catalog[substitute.course]))
+}
+
+pub fn Case.ways_to_use(self, course: Int, node: Node) -> List<Use> {
+  from = node.selection() else return []
+  if from.accepted.has(course) { return [Use { course, node: node.number, role: course }] }
+  substitutes = @substitutes.filter(each => each.course == course and @lets_stand_in(each, node))
+  Set.of(substitutes.map(each => Use { course, node: node.number, role: each.replaces })).keys()
 }
 
 pub fn Case.is_legal(self, uses: [Use]) -> Bool {
-  uses.all(use => @passed.has(use.course) and @ways_to_use(use.course).has(use))
+  nodes = @root.family()
+  uses.all(use => @passed.has(use.course) and @ways_to_use(use.course, nodes[use.node]).has(use))
     and @fit_together(uses)
 }
 
@@ -94,7 +126,7 @@ fn Case.fit_together(self, uses: [Use]) -> Bool {
     match share.limit {
       :unlimited => true
       :most_courses(most) => courses.size <= most
-      :most_credits(most) => courses.sum(course => @credits[course]) <= most
+      :most_credits(most) => courses.sum(course => @catalog[course].credits) <= most
     }
   })
 }
@@ -103,21 +135,23 @@ pub fn Case.is_met(self, node: Node, uses: [Use]) -> Bool {
   here = uses.filter(use => use.node == node.number)
   match node.ask {
     :courses(count, _) => here.size >= count
-    :credits(count, _) => here.sum(use => @credits[use.course]) >= count
+    :credits(hundredths, _) => here.sum(use => @catalog[use.course].credits) >= hundredths
     :parts(count, parts) => parts.count(part => @is_met(part, uses)) >= count
   }
 }
 
-// Returns how much is left to do, where an ordinary course is 1,200.
+// Returns how much is left to do, where a free elective is `common_multiple`.
 pub fn Case.distance(self, uses: [Use]) -> Int { @distance_of(@root, uses, false) }
 
 fn Case.distance_of(self, node: Node, uses: [Use], is_in_choice: Bool) -> Int {
   here = uses.filter(use => use.node == node.number)
   match node.ask {
     :courses(count, from) => max(count - here.size, 0) * course_weight(from, is_in_choice)
-    :credits(count, from) => {
-      missing = max(count - here.sum(use => @credits[use.course]), 0)
-      largest = from.map(course => @credits[course]).max() else panic("a list isn't empty")
+    :credits(hundredths, from) => {
+      missing = max(hundredths - here.sum(use => @catalog[use.course].credits), 0)
+      largest =
+        from.accepted.map(course => @catalog[course].credits).max() else panic("a list isn't empty")
+      if common_multiple % largest != 0 { panic("the model doesn't round") }
       missing * course_weight(from, is_in_choice) / largest
     }
     :parts(count, parts) => {
@@ -127,36 +161,38 @@ fn Case.distance_of(self, node: Node, uses: [Use], is_in_choice: Bool) -> Int {
   }
 }
 
-fn course_weight(from: [Int], is_in_choice: Bool) -> Int {
-  if not is_in_choice and from.size == 1 { return 120_000 }
-  if not is_in_choice and from.size == course_count { return 12 }
-  1_200
+fn course_weight(from: Selection, is_in_choice: Bool) -> Int {
+  if not is_in_choice and from.accepted.size == 1 { return 10_000 * common_multiple }
+  if not is_in_choice and from.items.has(:any_course) { return common_multiple }
+  100 * common_multiple
 }
 
 // Returns the least distance of any legal assignment.
-pub fn Case.least_distance(self) -> Int { @least_with(@all_ways(), []) }
+pub fn Case.least_distance(self) -> Int { @least_with(@root.family(), @all_ways(), []) }
 
 pub fn Case.all_ways(self) -> List<Use> {
-  Set.of(@passed).keys().flat_map(course => @ways_to_use(course))
+  nodes = @root.family()
+  Set.of(@passed).keys().flat_map(course => nodes.flat_map(node => @ways_to_use(course, node)))
 }
 
-fn Case.least_with(self, undecided: [Use], chosen: [Use]) -> Int {
+fn Case.least_with(self, nodes: [Node], undecided: [Use], chosen: [Use]) -> Int {
   [use, ..] = undecided else return @distance(chosen)
-  without = @least_with(undecided[1..], chosen)
-  if without == 0 or @is_met(@root.family()[use.node], chosen) { return without }
+  without = @least_with(nodes, undecided[1..], chosen)
+  if without == 0 or @is_met(nodes[use.node], chosen) { return without }
   more = copy chosen + [use]
-  if @fit_together(more) { min(without, @least_with(undecided[1..], more)) } else { without }
+  if @fit_together(more) { min(without, @least_with(nodes, undecided[1..], more)) } else { without }
 }
 
 // Returns whether a passed course could add to the requirement, with every use left as it is.
 pub fn Case.has_free_course_for(self, node: Node, uses: [Use]) -> Bool {
-  @all_ways().any(use => {
-    use.node == node.number and @adds_to(node, use.course) and @fit_together(copy uses + [use])
+  @passed.any(course => {
+    @adds_to(node, course)
+      and @ways_to_use(course, node).any(use => @fit_together(copy uses + [use]))
   })
 }
 
 fn Case.adds_to(self, node: Node, course: Int) -> Bool {
-  node.ask is :courses(_, _) or @credits[course] > 0
+  node.ask is :courses(_, _) or @catalog[course].credits > 0
 }
 
 fn Node.is_begun(self, uses: [Use]) -> Bool { uses.any(use => @contains(use.node)) }
@@ -189,7 +225,7 @@ pub fn Case.fill(self, node: Node, closest: [Use], edit uses: List<Use>) {
 fn Case.in_any_roles(self, uses: [Use], node: Node, courses: [Int]) -> List<Use>? {
   if not @fit_together(uses) { return none }
   [course, ..] = courses else return copy uses
-  ways = @ways_to_use(course).filter(use => use.node == node.number)
+  ways = @ways_to_use(course, node)
   ways.filter_map(use => @in_any_roles(copy uses + [use], node, courses[1..])).first()
 }
 
