@@ -65,13 +65,27 @@ fn Writer.selection(edit self, from: Selection) -> Text {
   "{items} except {from.exceptions.map(item => @item(item)).join(", ")}"
 }
 
+// A report calls a lone course by its first code, and a list by the codes that it's written with.
+fn Writer.is_one_first_code(self, from: Selection) -> Bool {
+  from.exceptions.is_empty() and from.items == [Item.code(@case.catalog[from.accepted[0]].codes[0])]
+}
+
+fn Writer.parts(edit self, parts: [Node]) -> Text {
+  if parts[0].line_of is none {
+    return "\{\n{parts.map(part => @requirement(part)).join("")}}"
+  }
+
+  parts.filter_map(part => part.selection()).map(from => @selection(from)).join(", ")
+}
+
 fn Writer.requirement(edit self, node: Node) -> Text {
   ask = match node.ask {
+    :courses(_, from) if @is_one_first_code(from) and @rng.chance(0.5) => @code_of(from.accepted[0])
     :courses(count, from) => "{count} courses from {@selection(from)}"
     :credits(hundredths, from) => "{credits_text(hundredths)} credits from {@selection(from)}"
     :parts(count, parts) => {
       how_many: Text = if count == parts.size and @rng.chance(0.5) { "all" } else { "{count}" }
-      "{how_many} of \{\n{parts.map(part => @requirement(part)).join("")}}"
+      "{how_many} of {@parts(parts)}"
     }
   }
 

@@ -63,10 +63,23 @@ pub fn selection(edit rng: Rng, courses: [Course]) -> Selection {
   }
 }
 
+// Returns the parts of `all of A, B`, for the requirement with this number.
+pub fn lines(edit rng: Rng, courses: [Course], size: Size, group: Int) -> List<Node> {
+  listed = rng.sample(courses, size)
+  List.filled_by(size, at => {
+    from = model.select(courses, [code_item(edit rng, listed[at])])
+    Node { number: group + 1 + at, ask: :courses(1, from), line_of: group }
+  })
+}
+
+fn named_part(edit rng: Rng, root: Node) -> Node {
+  one_of(edit rng, root.family().filter(node => node.line_of is none))
+}
+
 // Returns none if the rule that it drew isn't one that the language allows.
 pub fn share(edit rng: Rng, root: Node) -> Share? {
-  a = one_of(edit rng, root.family())
-  b = one_of(edit rng, root.family())
+  a = named_part(edit rng, root)
+  b = named_part(edit rng, root)
   limit = match rng.below(4) {
     0 => Limit.unlimited
     1 => Limit.most_credits(100 * rng.below(8) + one_of(edit rng, [0, 0, 50, 75]))
@@ -81,12 +94,22 @@ pub fn share(edit rng: Rng, root: Node) -> Share? {
   if a.ask is :parts(_, _) { Share { reach: :inside(a), limit } } else { none }
 }
 
-// Returns none if the substitution that it drew would have no effect, which the language refuses.
-pub fn substitute(edit rng: Rng, case: Case) -> Substitute? {
-  inside = one_of(edit rng, case.root.family())
-  from = try rng.choice(inside.family().filter_map(node => node.selection()))
+// Returns a course's substitutions for up to two courses of one requirement. It leaves out any that
+// would have no effect, which the language refuses.
+pub fn substitutes(edit rng: Rng, case: Case) -> List<Substitute> {
+  inside = named_part(edit rng, case.root)
+  accepted = named_part(edit rng, inside)
+    .family()
+    .filter_map(node => node.selection())
+    .flat_map(from => from.accepted)
   course = rng.below(case.catalog.size)
-  drawn = Substitute { course, replaces: one_of(edit rng, from.accepted), inside }
-  has_effect = inside.family().any(node => case.lets_stand_in(drawn, node))
-  if has_effect and course != drawn.replaces { drawn } else { none }
+  drawn = List.filled_by(one_of(edit rng, [1, 1, 2]), _ => Substitute {
+    course,
+    replaces: one_of(edit rng, accepted),
+    inside,
+  })
+
+  drawn.filter(
+    each => each.replaces != course and inside.family().any(node => case.lets_stand_in(each, node))
+  )
 }

@@ -13,13 +13,14 @@ pub type Item = code(Code) | tag(Text) | range(subject: Text, low: Int, high: In
 // What follows `from`, with the courses that it accepts.
 pub data Selection { items: List<Item>, exceptions: List<Item>, accepted: List<Int> }
 
-// Requirements are named R0, R1 and so on.
 pub type Ask =
   | courses(count: Int, from: Selection)
   | credits(hundredths: Int, from: Selection)
   | parts(count: Int, of: List<Node>)
 
-pub data Node { number: Int, ask: Ask }
+// Requirements are numbered in the checklist's order, and named R0, R1 and so on. A line of
+// `all of A, B` has a number, but goes by its group's name.
+pub data Node { number: Int, ask: Ask, line_of: Int? = none }
 
 pub type Reach = between(Node, Node) | everything(Node) | inside(Node)
 pub type Limit = unlimited | most_courses(Int) | most_credits(Int)
@@ -38,7 +39,7 @@ pub data Case {
 }
 
 // One course, counted toward one requirement in the role of one of the courses that it lists.
-pub data Use { course: Int, node: Int, role: Int }
+pub data Use { course: Int, node: Int, name: Int, role: Int }
 
 // Returns a requirement and all of those inside it.
 pub fn Node.family(self) -> List<Node> {
@@ -46,6 +47,8 @@ pub fn Node.family(self) -> List<Node> {
   if @ask is :parts(_, parts) { nodes += parts.flat_map(part => part.family()) }
   nodes
 }
+
+pub fn Node.name(self) -> Int { @line_of else @number }
 
 pub fn Node.contains(self, number: Int) -> Bool {
   @number == number or (@ask is :parts(_, parts) and parts.any(part => part.contains(number)))
@@ -58,6 +61,12 @@ fn Share.is_about(self, first: Use, second: Use) -> Bool {
     :everything(a) => a.contains(first.node) != a.contains(second.node)
     :inside(a) => a.contains(first.node) and a.contains(second.node)
   }
+}
+
+// Two lines of one requirement share a course only by a rule that's about just that requirement.
+fn Share.allows(self, first: Use, second: Use) -> Bool {
+  @is_about(first, second)
+    and (first.name != second.name or (@reach is :inside(a) and a.number == first.name))
 }
 
 fn Item.matches(self, course: Course) -> Bool {
@@ -100,9 +109,17 @@ pub fn Case.lets_stand_in(self, substitute: Substitute, node: Node) -> Bool {
 
 pub fn Case.ways_to_use(self, course: Int, node: Node) -> List<Use> {
   from = node.selection() else return []
-  if from.accepted.has(course) { return [Use { course, node: node.number, role: course }] }
+  as_itself = Use { course, node: node.number, name: node.name(), role: course }
+  if from.accepted.has(course) { return [as_itself] }
   substitutes = @substitutes.filter(each => each.course == course and @lets_stand_in(each, node))
-  Set.of(substitutes.map(each => Use { course, node: node.number, role: each.replaces })).keys()
+  if substitutes.is_empty() or @accepts_anyway(node.name(), course) { return [] }
+  Set.of(substitutes.map(each => Use { ..as_itself, role: each.replaces })).keys()
+}
+
+fn Case.accepts_anyway(self, name: Int, course: Int) -> Bool {
+  @root.family().any(
+    node => node.name() == name and node.selection() is some(from) and from.accepted.has(course)
+  )
 }
 
 pub fn Case.is_legal(self, uses: [Use]) -> Bool {
@@ -115,7 +132,7 @@ fn Case.fit_together(self, uses: [Use]) -> Bool {
   for at, use in uses {
     for other in uses[..at] {
       if use.node == other.node and use.role == other.role { return false }
-      is_allowed = @shares.any(share => share.is_about(use, other))
+      is_allowed = @shares.any(share => share.allows(use, other))
       if use.course == other.course and not is_allowed { return false }
     }
   }
@@ -229,18 +246,21 @@ fn Case.in_any_roles(self, uses: [Use], node: Node, courses: [Int]) -> List<Use>
   ways.filter_map(use => @in_any_roles(copy uses + [use], node, courses[1..])).first()
 }
 
-// Returns the box and name of each requirement that the checklist lists, such as "[x] R3".
-pub fn Case.boxes(self, node: Node, closest: [Use], shown: [Use]) -> List<Text> {
+pub type Mark = met | unmet | set_aside
+pub data Row { node: Node, mark: Mark }
+
+// Returns each requirement that the checklist lists.
+pub fn Case.rows(self, node: Node, closest: [Use], shown: [Use]) -> List<Row> {
   is_met = @is_met(node, shown)
-  var boxes: List<Text> = ["[{if is_met { "x" } else { " " }}] R{node.number}"]
-  :parts(_, parts) = node.ask else return boxes
+  var rows: List<Row> = [Row { node, mark: if is_met { :met } else { :unmet } }]
+  :parts(_, parts) = node.ask else return rows
   for part in parts {
     if node.passes_over(part, closest) or (is_met and not part.is_begun(shown)) {
-      boxes.push("[-] R{part.number}")
+      rows.push(Row { node: part, mark: :set_aside })
     } else {
-      boxes += @boxes(part, closest, shown)
+      rows += @rows(part, closest, shown)
     }
   }
 
-  boxes
+  rows
 }

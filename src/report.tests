@@ -1,7 +1,7 @@
 import ./audit as auditing
 import ./case_files
 import ./degree_file
-import ./model { Case, Use }
+import ./model { Case, Row, Use }
 import ./samples { model_uses, plan_of }
 import ./search { Search }
 import ./shortfall { Scale }
@@ -191,20 +191,29 @@ test "a complete plan leaves its other options aside" {
 
 fn places(uses: [Use]) -> Set<(Int, Int)> { Set.of(uses.map(use => (use.course, use.node))) }
 
+// Returns a row's box and title, such as "[x] R3".
+fn box_text(case: Case, row: Row) -> Text {
+  box = match row.mark {
+    :met => "[x]"
+    :unmet => "[ ]"
+    :set_aside => "[-]"
+  }
+
+  if row.node.line_of is not none and row.node.selection()?.accepted is some([course]) {
+    return "{box} {case_files.code_text(case.catalog[course].codes[0])} Course {course}"
+  }
+
+  "{box} R{row.node.number}"
+}
+
 fn expect_every_free_course_counted(case: Case) {
   degree = degree_file.parse(case_files.degree_text(case))
   plan = plan_of(degree, case_files.plan_text(case))
   outcome = auditing.run(degree, plan, 100_000)
   shown = model_uses(degree, outcome.assignment.placements)
   lines = text(degree, plan, outcome, :brief).lines().map(line => "{line.trim()}")
-  boxes = lines.filter(line => line.starts_with("[")).map(line => "{line.cut_text(" (").0}")
-
-  expect case.is_legal(shown)
-  if outcome.verdict is :incomplete {
-    for node in case.root.family() {
-      if boxes.has("[ ] R{node.number}") { expect not case.has_free_course_for(node, shown) }
-    }
-  }
+  boxes =
+    lines.filter(line => line.starts_with("[")).map(line => "{line.cut_text(" (").0.cut(':').0}")
 
   // The search's courses stay as they are, and the others go where the model puts them.
   scale = Scale.new(degree)
@@ -214,7 +223,15 @@ fn expect_every_free_course_counted(case: Case) {
   if outcome.verdict is :incomplete { case.fill(case.root, closest, edit expected) }
   expect closest.all(use => shown.has(use))
   expect places(shown) == places(expected)
-  expect boxes == case.boxes(case.root, closest, shown)
+
+  rows = case.rows(case.root, closest, shown)
+  expect boxes == rows.map(row => box_text(case, row))
+  expect case.is_legal(shown)
+  if outcome.verdict is :incomplete {
+    for row in rows {
+      if row.mark is :unmet { expect not case.has_free_course_for(row.node, shown) }
+    }
+  }
 }
 
 test "no empty box asks for a course that's free, in a fixed set of small cases" {

@@ -49,15 +49,24 @@ pub fn placements_text(degree: Degree, placements: [Placement]) -> Text {
   words.sorted().join(" ")
 }
 
-// The model numbers a requirement by its name, such as R3.
-pub fn model_number(degree: Degree, id: RequirementId) -> Int {
+// The model's names are R0, R1 and so on.
+fn model_name(degree: Degree, id: RequirementId) -> Int {
   degree.requirements[id].name[1..].to_int() else panic("the model named it")
+}
+
+// The model numbers the lines of `all of A, B` just after their group.
+pub fn model_number(degree: Degree, id: RequirementId) -> Int {
+  requirement = degree.requirements[id]
+  if requirement.has_own_name { return model_name(degree, id) }
+  model_name(degree, id)
+    + degree.requirements[..id + 1].count(each => each.name == requirement.name)
 }
 
 pub fn model_uses(degree: Degree, placements: [Placement]) -> List<Use> {
   placements.map(placed => Use {
     course: placed.course,
     node: model_number(degree, placed.pool),
+    name: model_name(degree, placed.pool),
     role: placed.counts_as,
   })
 }

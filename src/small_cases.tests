@@ -50,9 +50,7 @@ fn random_case_on(edit rng: Rng, catalog: [Course], root: Node) -> Case {
     spelling: rng.below(1_000_000),
   }
 
-  for _ in 0..rng.below(8) {
-    if draws.substitute(edit rng, case) is some(substitute) { case.substitutes.push(substitute) }
-  }
+  for _ in 0..rng.below(6) { case.substitutes += draws.substitutes(edit rng, case) }
 
   case
 }
@@ -72,6 +70,12 @@ fn random_node(edit rng: Rng, catalog: [Course], edit next_number: Int, depth: I
     }
 
     return Node { number, ask: :parts(count, parts) }
+  }
+
+  if rng.chance(0.2) {
+    lines = draws.lines(edit rng, catalog, rng.between(2, 3), number)
+    next_number += lines.size
+    return Node { number, ask: :parts(lines.size - one_of(edit rng, [0, 0, 1]), lines) }
   }
 
   from = draws.selection(edit rng, catalog)
