@@ -1,7 +1,6 @@
 import ./audit
 import ./case_files
 import ./degree_file
-import ./model { Case }
 import ./samples { degree_of, model_uses, placements_text, plan_of }
 import ./small_cases
 
@@ -79,7 +78,7 @@ fn expect_like_model(seed: Int, tries: Size) {
 
   distance = case.least_distance()
   for course in 0..case.catalog.size {
-    larger = Case { ..case, passed: case.passed + [course] }
+    larger = case.plus(course)
     if found.helpful.first_where(each => each.course == course) is some(addition) {
       uses = model_uses(degree, addition.assignment.placements)
       expect larger.is_legal(uses) and larger.distance(uses) < distance

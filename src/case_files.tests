@@ -1,6 +1,7 @@
 // Writes one of the model's cases as files, for the real code to read. Wherever the language has
 // several ways to say a thing, the case's `spelling` chooses one.
 import random { Rng }
+import ./draws { one_of }
 import ./model { Case, Code, Course, Item, Node, Selection, Share }
 
 type Writer { case: read Case, rng: Rng }
@@ -19,10 +20,41 @@ pub fn degree_text(case: Case) -> Text {
   text
 }
 
+const labels: List<Text> = [
+  "",
+  "",
+  "Fall 2026: ",
+  "  Year 2, spring:",
+  "failed and retaken: ",
+  "withdrawn: ",
+]
+
+const line_ends: List<Text> = [
+  "\n",
+  ",\n",
+  "\r\n",
+  "\n\n",
+  "\nSummer:\n",
+  "  # failed: CS95, CS100\n",
+]
+
 pub fn plan_text(case: Case) -> Text {
   var writer = Writer { case, rng: random.new(case.spelling) }
-  failed = case.failed.map(course => "{writer.code_of(course)} failed")
-  (failed + case.passed.map(course => writer.code_of(course))).join(", ")
+  var text = one_of(edit writer.rng, labels)
+  for attempt in case.attempts {
+    text += writer.code_of(attempt.course)
+    if attempt.outcome is not :passed or writer.rng.chance(0.1) {
+      text += " {attempt.outcome.name}"
+    }
+
+    if writer.rng.chance(0.4) {
+      text += one_of(edit writer.rng, line_ends) + one_of(edit writer.rng, labels)
+    } else {
+      text += if writer.rng.chance(0.7) { ", " } else { " " }
+    }
+  }
+
+  text
 }
 
 pub fn code_text(code: Code) -> Text { "{code.subject}{code.number}{code.suffix}" }
@@ -37,7 +69,7 @@ fn Writer.any_case(edit self, word: Str) -> Text {
 }
 
 fn Writer.code_of(edit self, course: Int) -> Text {
-  @any_case(code_text(@rng.choice(@case.catalog[course].codes) else panic("a course has a code")))
+  @any_case(code_text(one_of(edit @rng, @case.catalog[course].codes)))
 }
 
 fn Writer.entry(edit self, number: Int, course: Course) -> Text {

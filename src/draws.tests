@@ -1,6 +1,8 @@
 // Draws the pieces of the model's cases, for a catalog of any size.
 import random { Rng }
-import ./model { Case, Code, Course, Item, Limit, Node, Selection, Share, Substitute }
+import ./model {
+  Attempt, Case, Code, Course, Item, Limit, Node, Outcome, Selection, Share, Substitute,
+}
 
 // One subject begins with another, and one tag with another, so that a loose match would show.
 const subjects: List<Text> = ["CS", "CSE", "MATH"]
@@ -112,4 +114,12 @@ pub fn substitutes(edit rng: Rng, case: Case) -> List<Substitute> {
   drawn.filter(
     each => each.replaces != course and inside.family().any(node => case.lets_stand_in(each, node))
   )
+}
+
+// Returns a few attempts that earn nothing.
+pub fn setbacks(edit rng: Rng, catalog_size: Int) -> List<Attempt> {
+  List.filled_by(rng.below(3), _ => Attempt {
+    course: rng.below(catalog_size),
+    outcome: one_of(edit rng, [Outcome.failed, :withdrawn]),
+  })
 }

@@ -28,18 +28,29 @@ pub data Share { reach: Reach, limit: Limit }
 
 pub data Substitute { course: Int, replaces: Int, inside: Node }
 
+pub type Outcome = passed | failed | withdrawn
+pub data Attempt { course: Int, outcome: Outcome = :passed }
+
 pub data Case {
   catalog: List<Course>,
   root: Node,
   shares: List<Share>,
   substitutes: List<Substitute>,
-  passed: List<Int>,
-  failed: List<Int>,
+  attempts: List<Attempt>,
   spelling: Int,  // the seed for how the files are written
 }
 
 // One course, counted toward one requirement in the role of one of the courses that it lists.
 pub data Use { course: Int, node: Int, name: Int, role: Int }
+
+// Returns each course that's earned, in the order that they were first passed.
+pub fn Case.passed(self) -> List<Int> {
+  Set.of(@attempts.filter(each => each.outcome is :passed).map(each => each.course)).keys()
+}
+
+pub fn Case.plus(self, course: Int) -> Case {
+  Case { ..self, attempts: @attempts + [Attempt { course }] }
+}
 
 // Returns a requirement and all of those inside it.
 pub fn Node.family(self) -> List<Node> {
@@ -124,7 +135,7 @@ fn Case.accepts_anyway(self, name: Int, course: Int) -> Bool {
 
 pub fn Case.is_legal(self, uses: [Use]) -> Bool {
   nodes = @root.family()
-  uses.all(use => @passed.has(use.course) and @ways_to_use(use.course, nodes[use.node]).has(use))
+  uses.all(use => @passed().has(use.course) and @ways_to_use(use.course, nodes[use.node]).has(use))
     and @fit_together(uses)
 }
 
@@ -189,7 +200,7 @@ pub fn Case.least_distance(self) -> Int { @least_with(@root.family(), @all_ways(
 
 pub fn Case.all_ways(self) -> List<Use> {
   nodes = @root.family()
-  Set.of(@passed).keys().flat_map(course => nodes.flat_map(node => @ways_to_use(course, node)))
+  @passed().flat_map(course => nodes.flat_map(node => @ways_to_use(course, node)))
 }
 
 fn Case.least_with(self, nodes: [Node], undecided: [Use], chosen: [Use]) -> Int {
@@ -202,7 +213,7 @@ fn Case.least_with(self, nodes: [Node], undecided: [Use], chosen: [Use]) -> Int 
 
 // Returns whether a passed course could add to the requirement, with every use left as it is.
 pub fn Case.has_free_course_for(self, node: Node, uses: [Use]) -> Bool {
-  @passed.any(course => {
+  @passed().any(course => {
     @adds_to(node, course)
       and @ways_to_use(course, node).any(use => @fit_together(copy uses + [use]))
   })
@@ -230,7 +241,7 @@ pub fn Case.fill(self, node: Node, closest: [Use], edit uses: List<Use>) {
     return
   }
 
-  for course in Set.of(@passed).keys() {
+  for course in @passed() {
     if @is_met(node, uses) or not @adds_to(node, course) { continue }
     elsewhere = uses.filter(use => use.node != node.number)
     here = uses.filter(use => use.node == node.number).map(use => use.course)

@@ -1,3 +1,7 @@
+import ./case_files
+import ./degree_file
+import ./small_cases
+
 fn read_plan(text: Str) -> Plan {
   var input = tokens.new(`course A1 3 "A"  course B1 3 "B"  course C1/D1 3 "C"`)
   parse(text, Catalog.read(edit input))
@@ -43,4 +47,12 @@ test "a mistake in a plan is pointed at" {
   expect problem_in("A1; B1") == "1:3: expected a course code"
   expect problem_in("A1,B1: C1")
     == "1:1: a course can't come before the colon, which ends a label such as Fall 2026"
+}
+
+test "a plan of several lines is read as it was meant" (seed: Int) {
+  case = small_cases.random_case(seed)
+  plan = parse(case_files.plan_text(case), degree_file.parse(case_files.degree_text(case)).catalog)
+  expect plan.attempts.map(each => "{each.course} {each.outcome.name}")
+    == case.attempts.map(each => "{each.course} {each.outcome.name}")
+  expect plan.earned.map(course => Int(course)) == case.passed()
 }

@@ -1,7 +1,7 @@
 // Draws degrees and plans that are small enough for the model to try every assignment.
 import random { Rng }
 import ./draws { one_of }
-import ./model { Ask, Case, Course, Node }
+import ./model { Ask, Attempt, Case, Course, Node }
 
 const course_count = 6
 
@@ -13,7 +13,7 @@ pub fn random_case(seed: Int) -> Case {
   catalog = draws.catalog(edit rng, course_count)
   root = random_node(edit rng, catalog, edit next_number, 0)
   var case = random_case_on(edit rng, catalog, root)
-  while case.all_ways().size > max_ways { case.passed.pop() }
+  while case.all_ways().size > max_ways { case.attempts.pop() }
   case
 }
 
@@ -32,21 +32,21 @@ pub fn random_case_with_long_option(seed: Int) -> Case {
   choice = Node { number: 1, ask: :parts(1, [long, short]) }
   other = random_node(edit rng, catalog, edit next_number, 1)
   var case = random_case_on(edit rng, catalog, Node { number: 0, ask: :parts(2, [choice, other]) })
-  case.passed.retain(course => course != 0)
+  case.attempts.retain(attempt => attempt != Attempt { course: 0 })
   case
 }
 
 fn random_case_on(edit rng: Rng, catalog: [Course], root: Node) -> Case {
-  passed = List.filled_by(rng.below(9), _ => rng.below(course_count))
-  failed = List.filled_by(rng.below(3), _ => rng.below(course_count))
+  var attempts = List.filled_by(rng.below(9), _ => Attempt { course: rng.below(course_count) })
+  attempts += draws.setbacks(edit rng, course_count)
+  rng.shuffle(edit attempts)
   shares = List.filled_by(rng.below(6), _ => draws.share(edit rng, root)).filter_map(share => share)
   var case = Case {
     catalog,
     root,
     shares,
     substitutes: [],
-    passed,
-    failed,
+    attempts,
     spelling: rng.below(1_000_000),
   }
 
