@@ -1,6 +1,7 @@
 import ./audit
 import ./case_files
 import ./degree_file
+import ./planted_cases
 import ./samples { degree_of, model_uses, placements_text, plan_of }
 import ./small_cases
 
@@ -101,4 +102,28 @@ test "when tries run out, a course that might help is called unsettled" {
 
 test "the additions are the model's, in new small cases" (seed: Int) {
   expect_like_model(seed, 10_000)
+}
+
+test "the one course that a four-year plan lacks is suggested, or else called unsettled" {
+  set_time_limit(120s)
+  var suggested = 0
+  for seed in 0..80 {
+    planted = planted_cases.random_case(seed)
+    lacking = planted.uses[seed % planted.uses.size].course
+    case = planted.without([lacking]).case
+    degree = degree_file.parse(case_files.degree_text(case))
+    outcome = audit.run(degree, plan_of(degree, case_files.plan_text(case)), 10_000)
+    found = outcome.additions else continue
+    distance = case.distance(model_uses(degree, outcome.assignment.placements))
+    for addition in found.helpful {
+      uses = model_uses(degree, addition.assignment.placements)
+      expect case.plus(addition.course).is_legal(uses) and case.distance(uses) < distance
+    }
+
+    if found.unsettled.has(lacking) { continue }
+    expect found.helpful.any(addition => addition.course == lacking)
+    suggested += 1
+  }
+
+  expect suggested >= 30  // Calling every course unsettled would pass otherwise.
 }

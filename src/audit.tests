@@ -1,5 +1,7 @@
 import ./case_files
 import ./degree_file
+import ./model { Case }
+import ./planted_cases
 import ./samples { degree_of, model_number, model_uses, placements_text, plan_of }
 import ./small_cases
 
@@ -51,4 +53,55 @@ test "a substitute for two lines of one requirement fills just one, though it ma
 test "it fills both lines if the rule is to share within that very requirement" {
   degree = degree_of(core, "{for_both}  share within \"Core\"")
   expect run(degree, plan_of(degree, "C1 D1"), 100).verdict == :complete
+}
+
+// Returns the verdict, once the model has agreed that the assignment is legal and that it's
+// complete just if the verdict says so. With it comes the distance to the degree.
+fn judged(case: Case, tries: Size) -> (Verdict, Int) {
+  degree = degree_file.parse(case_files.degree_text(case))
+  audit = run(degree, plan_of(degree, case_files.plan_text(case)), tries)
+  uses = model_uses(degree, audit.assignment.placements)
+  expect case.is_legal(uses)
+  expect (audit.verdict is :complete) == case.is_met(case.root, uses)
+  (audit.verdict, case.distance(uses))
+}
+
+fn verdict_on_planted(seed: Int, tries: Size) -> Verdict {
+  planted = planted_cases.random_case(seed)
+  case = planted.case
+  expect case.is_legal(planted.uses) and case.is_met(case.root, planted.uses)
+  judged(case, tries).0
+}
+
+// These plans have no slack, so some take far more tries than a test can afford.
+test "a four-year plan that completes its degree is never called incomplete" {
+  set_time_limit(120s)
+  verdicts = List.filled_by(200, seed => verdict_on_planted(seed, 10_000))
+  expect not verdicts.has(:incomplete)
+  expect verdicts.count(verdict => verdict is :complete) >= 120
+}
+
+test "nor is a new one, wherever the search is cut off" (seed: Int, tries: u8) {
+  expect verdict_on_planted(seed, Int(tries) * 10) is not :incomplete
+}
+
+test "no known assignment of a four-year plan with gaps comes closer than the audit's" {
+  set_time_limit(120s)
+  var compared = 0
+  for seed in 0..60 {
+    planted = planted_cases.random_case(seed)
+    short = planted.without(planted.case.passed()[..1 + seed % 4 * 6])
+    (verdict, distance) = judged(short.case, 10_000)
+    if verdict is not :incomplete { continue }
+    expect distance <= short.case.distance(short.uses)
+
+    // The search meets the courses in another order, but has to end up just as close.
+    (other_verdict, other_distance) =
+      judged(Case { ..short.case, attempts: short.case.attempts.reversed() }, 10_000)
+    if other_verdict is :undecided { continue }
+    expect other_distance == distance
+    compared += 1
+  }
+
+  expect compared >= 20  // Giving up on every plan would pass otherwise.
 }

@@ -139,22 +139,30 @@ pub fn Case.is_legal(self, uses: [Use]) -> Bool {
     and @fit_together(uses)
 }
 
+pub fn Case.can_coexist(self, use: Use, other: Use) -> Bool {
+  if use.node == other.node and use.role == other.role { return false }
+  use.course != other.course or @shares.any(share => share.allows(use, other))
+}
+
+// Returns the courses that count on both sides of the rule.
+pub fn Share.courses_in(self, uses: [Use]) -> List<Int> {
+  shared = uses.filter(use => uses.any(other => @is_about(use, other)))
+  Set.of(shared.map(use => use.course)).keys()
+}
+
+pub fn Case.credits(self, courses: [Int]) -> Int { courses.sum(course => @catalog[course].credits) }
+
 fn Case.fit_together(self, uses: [Use]) -> Bool {
   for at, use in uses {
-    for other in uses[..at] {
-      if use.node == other.node and use.role == other.role { return false }
-      is_allowed = @shares.any(share => share.allows(use, other))
-      if use.course == other.course and not is_allowed { return false }
-    }
+    if not uses[..at].all(other => @can_coexist(use, other)) { return false }
   }
 
   @shares.all(share => {
-    shared = uses.filter(use => uses.any(other => share.is_about(use, other)))
-    courses = Set.of(shared.map(use => use.course)).keys()
+    courses = share.courses_in(uses)
     match share.limit {
       :unlimited => true
       :most_courses(most) => courses.size <= most
-      :most_credits(most) => courses.sum(course => @catalog[course].credits) <= most
+      :most_credits(most) => @credits(courses) <= most
     }
   })
 }
@@ -219,7 +227,7 @@ pub fn Case.has_free_course_for(self, node: Node, uses: [Use]) -> Bool {
   })
 }
 
-fn Case.adds_to(self, node: Node, course: Int) -> Bool {
+pub fn Case.adds_to(self, node: Node, course: Int) -> Bool {
   node.ask is :courses(_, _) or @catalog[course].credits > 0
 }
 
