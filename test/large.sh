@@ -58,6 +58,16 @@ run degree plan
 grep -qF 'First (4000 of 4010 courses)' out || fail "expected every course in the first option"
 grep -qF 'Second (2000 of 4010 courses)' out || fail "expected the limit's worth in the second"
 
+# This plan completes its degree, but takes more decisions than the search can keep open.
+awk 'BEGIN {
+  for (n = 1; n <= 5000; n++) printf "course P%d 3 \"Course\"\n", n
+  print "degree \"Deep\": all of { \"First\": 4999 courses from any \"Second\": 1 course from any }"
+}' > degree
+awk 'BEGIN { for (n = 1; n <= 5000; n++) print "P" n }' > plan
+run degree plan
+[ "$code" = 3 ] || fail "too many decisions: expected exit code 3, but got $code"
+if grep -qE 'needs|Not complete|\[ \]' out; then fail "a search that was too deep blamed the plan"; fi
+
 # Odd totals can't be filled exactly by even credits, and the search has no quick way to see that.
 awk 'BEGIN {
   for (n = 1; n <= 60; n++) printf "course P%d %d \"Course\"\n", n, 2 * n
