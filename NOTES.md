@@ -38,8 +38,8 @@
   keep them and stay in full, and the rest become `[-]`.
 - In a longer option, a substitute for several courses of one count or total stands in for whichever
   leaves room for later courses. The lines of `all of A, B` are filled one by one, in order.
-- A suggestion names a move only if the course would count somewhere new. It's then said to leave
-  any longer option that it's shown in.
+- A suggestion names a move only if the course would count toward a requirement that it doesn't
+  now, and not just in another line. It's then said to leave any longer option that it's shown in.
 - When assignments tie, a course tends to go to the requirement that accepts the fewest courses.
 - An undecided audit suggests no courses. The searches for suggestions share a second allowance of
   `--tries`, and any course that they couldn't judge is named as such.

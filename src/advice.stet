@@ -75,13 +75,14 @@ fn effect_of(degree: Degree, plan: Plan, now: Assignment, addition: Addition) ->
   lines.join("\n")
 }
 
-// Returns none unless the course would count somewhere new.
+// Returns none unless the course would count somewhere new. Another line of `all of A, B` isn't
+// that.
 fn move_of(degree: Degree, now: Assignment, then: Assignment, course: CourseId) -> Text? {
-  before = pools_of(now.placements, course)
-  after = pools_of(then.placements, course)
-  gained = degree.names(after.filter(pool => not before.has(pool)))
+  before = degree.names(pools_of(now.placements, course))
+  after = degree.names(pools_of(then.placements, course))
+  gained = after.filter(name => not before.has(name))
   if gained.is_empty() { return none }
-  lost = degree.names(before.filter(pool => not after.has(pool)))
+  lost = before.filter(name => not after.has(name))
   code = degree.course(course).code
   if lost.is_empty() { return "with {code} then counting toward {listed(gained)}" }
   "with {code} moving from {listed(lost)} to {listed(gained)}"

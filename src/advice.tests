@@ -40,6 +40,12 @@ test "a move starts from the longer option in which a course is shown" {
   ]
 }
 
+test "a substitute that would switch lines isn't said to move from a requirement to itself" {
+  degree = degree_of(`"Core": all of A1, B1`, "substitute D1 for A1  substitute D1 for B1")
+  expect advice(degree, "D1")
+    == ["  A1 or B1", "      advances Core", "      and that completes the degree"]
+}
+
 test "the course that helps most comes first" {
   expect advice(degree_of(`"X": 7 credits from A1, B1, D1  "Y": E1`), "") == [
     "  E1 Epsilon",
