@@ -266,20 +266,35 @@ fn Case.in_any_roles(self, uses: [Use], node: Node, courses: [Int]) -> List<Use>
 }
 
 pub type Mark = met | unmet | set_aside
-pub data Row { node: Node, mark: Mark }
+pub data Row { node: Node, depth: Int, mark: Mark }
 
 // Returns each requirement that the checklist lists.
-pub fn Case.rows(self, node: Node, closest: [Use], shown: [Use]) -> List<Row> {
+pub fn Case.rows(self, node: Node, closest: [Use], shown: [Use], depth: Int = 0) -> List<Row> {
   is_met = @is_met(node, shown)
-  var rows: List<Row> = [Row { node, mark: if is_met { :met } else { :unmet } }]
+  var rows: List<Row> = [Row { node, depth, mark: if is_met { :met } else { :unmet } }]
   :parts(_, parts) = node.ask else return rows
   for part in parts {
     if node.passes_over(part, closest) or (is_met and not part.is_begun(shown)) {
-      rows.push(Row { node: part, mark: :set_aside })
+      rows.push(Row { node: part, depth: depth + 1, mark: :set_aside })
     } else {
-      rows += @rows(part, closest, shown)
+      rows += @rows(part, closest, shown, depth + 1)
     }
   }
 
   rows
+}
+
+// Returns whether a choice that isn't met sets aside an option that's nearer than those it keeps.
+pub fn Case.hides_a_nearer_option(self, rows: [Row], uses: [Use]) -> Bool {
+  hidden = rows.filter(row => row.mark is :set_aside).map(row => row.node.number)
+  rows.any(row => {
+    if row.mark is not :unmet { return false }
+    :parts(count, parts) = row.node.ask else return false
+    kept = parts.filter(part => not hidden.has(part.number))
+    kept.size < count or @nearest(kept, count, uses) > @nearest(parts, count, uses)
+  })
+}
+
+fn Case.nearest(self, options: [Node], count: Int, uses: [Use]) -> Int {
+  options.map(option => @distance_of(option, uses, true)).sorted()[..count].sum()
 }

@@ -1,7 +1,9 @@
 import ./audit as auditing
 import ./case_files
 import ./degree_file
-import ./model { Case, Row, Use }
+import ./model { Case, Use }
+import ./model_report
+import ./planted_cases
 import ./samples { model_uses, plan_of }
 import ./search { Search }
 import ./shortfall { Scale }
@@ -191,57 +193,85 @@ test "a complete plan leaves its other options aside" {
 
 fn places(uses: [Use]) -> Set<(Int, Int)> { Set.of(uses.map(use => (use.course, use.node))) }
 
-// Returns a row's box and title, such as "[x] R3".
-fn box_text(case: Case, row: Row) -> Text {
-  box = match row.mark {
-    :met => "[x]"
-    :unmet => "[ ]"
-    :set_aside => "[-]"
+// Returns the checklist's entries, each on one line.
+fn entries_of(printed: Str) -> List<Text> {
+  var entries = List<Text>()
+  for line in printed.cut_text("\n\n").0.lines() {
+    if line.trim().starts_with("[") {
+      entries.push(line)
+    } else {
+      entries[entries.size - 1] += " {line.trim()}"
+    }
   }
 
-  if row.node.line_of is not none and row.node.selection()?.accepted is some([course]) {
-    return "{box} {case_files.code_text(case.catalog[course].codes[0])} Course {course}"
-  }
-
-  "{box} R{row.node.number}"
+  entries
 }
 
-fn expect_every_free_course_counted(case: Case) {
+// Returns the words below a heading, or no text if there's no such section.
+fn words_under(printed: Str, heading: Str) -> Text {
+  rest = printed.cut_text("\n\n{heading}\n").1 else return ""
+  rest.cut_text("\n\n").0.words().map(word => "{word}").join(" ")
+}
+
+// Compares all that's printed with what the model says about the audit's assignment.
+fn expect_report_like_model(case: Case, tries: Size) {
   degree = degree_file.parse(case_files.degree_text(case))
   plan = plan_of(degree, case_files.plan_text(case))
-  outcome = auditing.run(degree, plan, 100_000)
+  outcome = auditing.run(degree, plan, tries)
   shown = model_uses(degree, outcome.assignment.placements)
-  lines = text(degree, plan, outcome, :brief).lines().map(line => "{line.trim()}")
-  boxes =
-    lines.filter(line => line.starts_with("[")).map(line => "{line.cut_text(" (").0.cut(':').0}")
+  expect case.is_legal(shown)
 
   // The search's courses stay as they are, and the others go where the model puts them.
   scale = Scale.new(degree)
   var search = Search.new(degree, scale, plan.earned)
-  closest = model_uses(degree, search.best(100_000).placements else panic("the case is small"))
+  closest = model_uses(degree, search.best(tries).placements else [])
   var expected = copy closest
   if outcome.verdict is :incomplete { case.fill(case.root, closest, edit expected) }
   expect closest.all(use => shown.has(use))
   expect places(shown) == places(expected)
 
   rows = case.rows(case.root, closest, shown)
-  expect boxes == rows.map(row => box_text(case, row))
-  expect case.is_legal(shown)
+  expect shown.all(
+    use => rows.any(row => row.node.number == use.node and row.mark is not :set_aside)
+  )
   if outcome.verdict is :incomplete {
-    for row in rows {
-      if row.mark is :unmet { expect not case.has_free_course_for(row.node, shown) }
-    }
+    expect not rows.any(row => row.mark is :unmet and case.has_free_course_for(row.node, shown))
+    expect not case.hides_a_nearer_option(rows, shown)
   }
+
+  printed = text(degree, plan, outcome, :brief)
+  is_undecided = outcome.verdict is :undecided
+  expect entries_of(printed)
+    == rows.map(row => model_report.checklist_line(case, row, shown, is_undecided))
+  expect words_under(printed, "Where each course went")
+    == model_report.whereabouts(case, shown, is_undecided).join(" ")
+  expect words_under(printed, "Limits on counting twice")
+    == case.shares.filter_map(share => model_report.limit_line(case, share, shown)).join(" ")
 }
 
-test "no empty box asks for a course that's free, in a fixed set of small cases" {
+test "the report is the model's, and no empty box asks for a free course, in fixed small cases" {
+  set_time_limit(120s)
   for seed in 0..500 {
-    expect_every_free_course_counted(small_cases.random_case(seed))
-    expect_every_free_course_counted(small_cases.random_case_with_long_option(seed))
+    expect_report_like_model(small_cases.random_case(seed), 100_000)
+    expect_report_like_model(small_cases.random_case_with_long_option(seed), 100_000)
   }
 }
 
-test "no empty box asks for a course that's free, in new small cases" (seed: Int) {
-  expect_every_free_course_counted(small_cases.random_case(seed))
-  expect_every_free_course_counted(small_cases.random_case_with_long_option(seed))
+test "the same holds in new small cases" (seed: Int) {
+  expect_report_like_model(small_cases.random_case(seed), 100_000)
+  expect_report_like_model(small_cases.random_case_with_long_option(seed), 100_000)
+}
+
+test "the same holds when the search is cut off" {
+  for seed in 0..300 {
+    expect_report_like_model(small_cases.random_case(seed), Size(seed % 8))
+  }
+}
+
+test "the same holds for plans of one to four years" {
+  set_time_limit(120s)
+  for seed in 0..40 {
+    planted = planted_cases.random_case(seed)
+    expect_report_like_model(planted.without(planted.case.passed()[..seed % 4 * 8]).case, 10_000)
+  }
 }

@@ -1,0 +1,168 @@
+// What the report should say about one of the model's assignments. Nothing here wraps a line, and
+// only the checklist is indented.
+import ./case_files { code_text, credits_text }
+import ./model { Case, Item, Node, Row, Selection, Share, Use }
+
+fn sentence(words: [Text], last_word: Str = "and") -> Text {
+  var text = ""
+  for at, word in words {
+    if at > 0 {
+      text += if at == words.size - 1 { " {last_word} " } else { ", " }
+    }
+
+    text += word
+  }
+
+  text
+}
+
+fn code(case: Case, course: Int) -> Text { code_text(case.catalog[course].codes[0]) }
+
+fn names(uses: [Use]) -> List<Text> {
+  Set.of(uses.sorted_by(use => use.node).map(use => "R{use.name}")).keys()
+}
+
+fn names_for(course: Int, uses: [Use]) -> List<Text> {
+  names(uses.filter(use => use.course == course))
+}
+
+fn courses_in(node: Node, uses: [Use]) -> List<Int> {
+  uses.filter(use => use.node == node.number).map(use => use.course)
+}
+
+fn courses_noun(count: Int) -> Str {
+  if count == 1 { "course" } else { "courses" }
+}
+
+fn credits_noun(hundredths: Int) -> Str {
+  if hundredths == 100 { "credit" } else { "credits" }
+}
+
+fn item_text(item: Item) -> Text {
+  match item {
+    :code(listed) => code_text(listed)
+    :tag(tag) => "tag {tag}"
+    :range(subject, low, high) => "{subject}{low}..{subject}{high}"
+    :any_course => "any subject"
+  }
+}
+
+fn selection_text(from: Selection) -> Text {
+  items = from.items.map(item_text).join(", ")
+  if from.exceptions.is_empty() {
+    items
+  } else {
+    "{items} except {from.exceptions.map(item_text).join(", ")}"
+  }
+}
+
+fn use_text(case: Case, use: Use) -> Text {
+  if use.role == use.course { return code(case, use.course) }
+  "{code(case, use.course)} in place of {code(case, use.role)}"
+}
+
+pub fn checklist_line(case: Case, row: Row, uses: [Use], is_undecided: Bool) -> Text {
+  node = row.node
+  here = uses.filter(use => use.node == node.number)
+  var title = "R{node.number}"
+  if node.line_of is not none and node.selection()?.accepted is some([course]) {
+    title = "{code(case, course)} Course {course}"
+  }
+
+  indent = "  ".repeat(row.depth)
+  if row.mark is :set_aside { return "{indent}[-] {title} (another option)" }
+  box = if row.mark is :met { "[x]" } else if is_undecided { "[?]" } else { "[ ]" }
+  lead = "{indent}{box} {title}"
+  listed = here.map(use => use_text(case, use)).sorted().join(", ")
+  if node.line_of is not none {
+    return if here.any(use => use.role != use.course) { "{lead}: {listed}" } else { lead }
+  }
+
+  if box == "[?]" {
+    return if here.is_empty() { lead } else { "{lead}: {listed} so far" }
+  }
+
+  var line = "{lead} ({score(case, node, uses)})"
+  if here.size > 0 { line += ": {listed}" }
+  if row.mark is :unmet and needs(case, node, uses) is some(rest) { line += " needs {rest}" }
+  line
+}
+
+fn score(case: Case, node: Node, uses: [Use]) -> Text {
+  here = courses_in(node, uses)
+  match node.ask {
+    :courses(count, _) => "{here.size} of {count} {courses_noun(count)}"
+    :credits(hundredths, _) =>
+      "{credits_text(case.credits(here))} of {credits_text(hundredths)} {credits_noun(hundredths)}"
+    :parts(count, parts) => {
+      met = "{parts.count(part => case.is_met(part, uses))} of {count}"
+      if count < parts.size { "{met}, from {parts.size} options" } else { met }
+    }
+  }
+}
+
+fn needs(case: Case, node: Node, uses: [Use]) -> Text? {
+  from = try node.selection()
+  if from.accepted.size == 1 { return selection_text(from) }
+  here = courses_in(node, uses)
+  more = if here.is_empty() { "" } else { " more" }
+  match node.ask {
+    :courses(count, _) =>
+      "{count - here.size}{more} {courses_noun(count - here.size)} from {selection_text(from)}"
+    :credits(hundredths, _) => {
+      missing = hundredths - case.credits(here)
+      "{credits_text(missing)}{more} {credits_noun(missing)} from {selection_text(from)}"
+    }
+    :parts(_, _) => none
+  }
+}
+
+pub fn whereabouts(case: Case, uses: [Use], is_undecided: Bool) -> List<Text> {
+  if case.attempts.is_empty() { return ["The plan has no courses."] }
+  narrow = case.root.family()
+    .filter(node => node.selection() is some(from) and not from.items.has(:any_course))
+  Set.of(case.attempts.map(attempt => attempt.course)).keys().map(course => {
+    outcomes =
+      case.attempts.filter(each => each.course == course).map(each => "{each.outcome.name}")
+    var line = "{code(case, course)} "
+    if not outcomes.has("passed") { return "{line}earns nothing ({outcomes.join(", ")})" }
+    counted = names_for(course, uses)
+    if counted.size > 0 {
+      line += "counts toward {sentence(counted)}"
+    } else {
+      line += if is_undecided { "hasn't been placed" } else { "isn't used" }
+    }
+
+    fits = names(narrow.flat_map(node => case.ways_to_use(course, node)))
+      .filter(name => not counted.has(name))
+    if fits.size > 0 and not is_undecided {
+      line += " fits but isn't counted in {sentence(fits, "or")}"
+    }
+
+    if outcomes.size > 1 {
+      line += " is listed {outcomes.size} times, and earns its credits once"
+    }
+
+    line
+  })
+}
+
+// Returns none if the rule has no limit.
+pub fn limit_line(case: Case, share: Share, uses: [Use]) -> Text? {
+  shared = share.courses_in(uses)
+  used = match share.limit {
+    :unlimited => return none
+    :most_courses(most) => "{shared.size} of at most {most} {courses_noun(most)}"
+    :most_credits(most) =>
+      "{credits_text(case.credits(shared))} of at most {credits_text(most)} {credits_noun(most)}"
+  }
+
+  title = match share.reach {
+    :between(a, b) => "R{a.number} with R{b.number}"
+    :everything(a) => "R{a.number} with everything"
+    :inside(a) => "Within R{a.number}"
+  }
+
+  codes = case.passed().filter(course => shared.has(course)).map(course => code(case, course))
+  if codes.is_empty() { "{title} ({used})" } else { "{title} ({used}): {codes.join(", ")}" }
+}
