@@ -166,3 +166,74 @@ pub fn limit_line(case: Case, share: Share, uses: [Use]) -> Text? {
   codes = case.passed().filter(course => shared.has(course)).map(course => code(case, course))
   if codes.is_empty() { "{title} ({used})" } else { "{title} ({used}): {codes.join(", ")}" }
 }
+
+// A course, and the assignment that goes with it.
+pub data Suggestion { course: Int, uses: List<Use> }
+
+pub fn advice(
+  case: Case,
+  shown: [Use],
+  helpful: [Suggestion],
+  unsettled: [Int],
+  is_brief: Bool,
+) -> List<Text> {
+  var by_effect = Map<Text, List<Int>>()
+  for each in helpful.sorted_by(each => (case.distance(each.uses), each.course)) {
+    by_effect.get_or_insert(effect(case, shown, each.uses), []).push(each.course)
+  }
+
+  var lines = by_effect.map((text, courses) => "{course_list(case, courses, is_brief)} {text}")
+  if is_brief and lines.size > 10 {
+    lines.truncate(10)
+    left_out = by_effect.values()[10..].sum(courses => courses.size)
+    lines.push("{left_out} other {courses_noun(left_out)} would help too (see --all).")
+  }
+
+  if unsettled.size > 0 {
+    lines.push("The search stopped before it could tell whether these would help:")
+    lines.push(
+      "{course_list(case, unsettled, is_brief)}. A larger --tries lets it search for longer."
+    )
+  }
+
+  if lines.is_empty() { ["No single course in the catalog would."] } else { lines }
+}
+
+fn course_list(case: Case, courses: [Int], is_brief: Bool) -> Text {
+  if courses is [course] { return "{code(case, course)} Course {course}" }
+  codes = courses.map(course => code(case, course))
+  if not is_brief or codes.size <= 12 { return sentence(codes, "or") }
+  "{codes[..12].join(", ")} or {codes.size - 12} more (see --all)"
+}
+
+fn effect(case: Case, now: [Use], then: [Use]) -> Text {
+  nodes = case.root.family()
+  advanced = then.filter(use => {
+    node = nodes[use.node]
+    (before, after) = (courses_in(node, now), courses_in(node, then))
+    has_more = if node.ask is :courses(_, _) {
+      after.size > before.size
+    } else {
+      case.credits(after) > case.credits(before)
+    }
+
+    has_more and not case.is_met(node, now)
+  })
+
+  var text = "advances {sentence(names(advanced))}"
+  for course in case.passed() {
+    (before, after) = (names_for(course, now), names_for(course, then))
+    gained = sentence(after.filter(name => not before.has(name)))
+    lost = sentence(before.filter(name => not after.has(name)))
+    if gained.is_empty() { continue }
+    text += " with {code(case, course)} "
+    text += if lost.is_empty() {
+      "then counting toward {gained}"
+    } else {
+      "moving from {lost} to {gained}"
+    }
+  }
+
+  if case.is_met(case.root, then) { text += " and that completes the degree" }
+  text
+}

@@ -2,7 +2,7 @@ import ./audit as auditing
 import ./case_files
 import ./degree_file
 import ./model { Case, Use }
-import ./model_report
+import ./model_report { Suggestion }
 import ./planted_cases
 import ./samples { model_uses, plan_of }
 import ./search { Search }
@@ -247,6 +247,23 @@ fn expect_report_like_model(case: Case, tries: Size) {
     == model_report.whereabouts(case, shown, is_undecided).join(" ")
   expect words_under(printed, "Limits on counting twice")
     == case.shares.filter_map(share => model_report.limit_line(case, share, shown)).join(" ")
+
+  heading = "One more course that would make progress"
+  found = outcome.additions else {
+    expect outcome.verdict is not :incomplete and not printed.contains(heading)
+    return
+  }
+
+  helpful = found.helpful.map(each => Suggestion {
+    course: each.course,
+    uses: model_uses(degree, each.assignment.placements),
+  })
+
+  unsettled = found.unsettled.map(course => Int(course))
+  expect words_under(printed, heading)
+    == model_report.advice(case, shown, helpful, unsettled, is_brief: true).join(" ")
+  expect words_under(text(degree, plan, outcome, :full), heading)
+    == model_report.advice(case, shown, helpful, unsettled, is_brief: false).join(" ")
 }
 
 test "the report is the model's, and no empty box asks for a free course, in fixed small cases" {
