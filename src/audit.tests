@@ -1,7 +1,7 @@
 import ./case_files
 import ./degree_file
 import ./model { Case }
-import ./planted_cases
+import ./planted_cases { Program }
 import ./samples { degree_of, model_number, model_uses, placements_text, plan_of }
 import ./small_cases
 
@@ -66,23 +66,30 @@ fn judged(case: Case, tries: Size) -> (Verdict, Int) {
   (audit.verdict, case.distance(uses))
 }
 
-fn verdict_on_planted(seed: Int, tries: Size) -> Verdict {
-  planted = planted_cases.random_case(seed)
+fn verdict_on_planted(seed: Int, program: Program, tries: Size) -> Verdict {
+  planted = planted_cases.random_case(seed, program)
   case = planted.case
   expect case.is_legal(planted.uses) and case.is_met(case.root, planted.uses)
   judged(case, tries).0
 }
 
+test "a minor of a dozen courses or more is found to be complete, with the default tries" {
+  set_time_limit(120s)
+  for seed in 0..500 {
+    expect verdict_on_planted(seed, :minor, 5_000_000) == :complete
+  }
+}
+
 // These plans have no slack, so some take far more tries than a test can afford.
 test "a four-year plan that completes its degree is never called incomplete" {
   set_time_limit(120s)
-  verdicts = List.filled_by(200, seed => verdict_on_planted(seed, 10_000))
+  verdicts = List.filled_by(200, seed => verdict_on_planted(seed, :four_years, 10_000))
   expect not verdicts.has(:incomplete)
-  expect verdicts.count(verdict => verdict is :complete) >= 120
+  expect verdicts.count(verdict => verdict is :complete) >= 135  // A slower search would show here.
 }
 
-test "nor is a new one, wherever the search is cut off" (seed: Int, tries: u8) {
-  expect verdict_on_planted(seed, Int(tries) * 10) is not :incomplete
+test "nor is a new one, wherever the search is cut off" (seed: Int, program: Program, tries: u8) {
+  expect verdict_on_planted(seed, program, Int(tries) * 10) is not :incomplete
 }
 
 test "no known assignment of a four-year plan with gaps comes closer than the audit's" {

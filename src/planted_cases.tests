@@ -1,21 +1,25 @@
-// Draws four-year plans that are known to complete their degree. They're far too large to try every
+// Draws full-size plans that are known to complete their degree. They're far too large to try every
 // assignment, so an assignment is drawn first, and the degree is then made to ask for just that
 // much.
 import random { Rng }
 import ./draws { one_of }
 import ./model { Attempt, Case, Course, Node, Share, Use }
 
-const course_count = 60
-const min_passed = 30
+// The search can nearly always finish with a minor, so there a fault shows as a wrong verdict.
+pub table Program | catalog_size: Size | min_sections: Int | min_passed: Int {
+  minor           | 24                 | 1                 | 12
+  four_years      | 60                 | 3                 | 30
+}
 
 // `uses` is one legal assignment.
 pub data Planted { case: Case, uses: List<Use> }
 
 // Returns a case with an assignment that completes its degree.
-pub fn random_case(seed: Int) -> Planted {
+pub fn random_case(seed: Int, program: Program = :four_years) -> Planted {
   var rng = random.new(seed)
   loop {
-    if plant(edit rng, loose_case(edit rng)) is some(planted) { return planted }
+    planted = plant(edit rng, loose_case(edit rng, program)) else continue
+    if planted.case.passed().size >= program.min_passed { return planted }
   }
 }
 
@@ -28,11 +32,13 @@ pub fn Planted.without(self, courses: [Int]) -> Planted {
 }
 
 // Returns a degree whose amounts and limits are still to be set. It ends with a credit total.
-fn loose_case(edit rng: Rng) -> Case {
-  catalog = draws.catalog(edit rng, course_count)
+fn loose_case(edit rng: Rng, program: Program) -> Case {
+  catalog = draws.catalog(edit rng, program.catalog_size)
   var next_number = 1
-  var parts =
-    List.filled_by(rng.between(3, 4), _ => random_node(edit rng, catalog, edit next_number, 0))
+  var parts = List.filled_by(
+    program.min_sections + rng.below(2),
+    _ => random_node(edit rng, catalog, edit next_number, 0),
+  )
   total = Node { number: next_number, ask: :credits(1, model.select(catalog, [:any_course])) }
   parts.push(total)
   root = Node { number: 0, ask: :parts(parts.size, parts) }
@@ -82,13 +88,14 @@ fn random_node(edit rng: Rng, catalog: [Course], edit next_number: Int, depth: I
   }
 }
 
-// Returns none if some requirement was left with no course, or the plan is too short.
+// Returns none if some requirement was left with no course.
 fn plant(edit rng: Rng, loose: Case) -> Planted? {
   unlimited = Case {
     ..loose,
     shares: loose.shares.map(share => Share { ..share, limit: :unlimited }),
   }
 
+  course_count = loose.catalog.size
   var pools = pursued(edit rng, loose.root), uses = List<Use>()
   total = try pools.pop()
   for pool in pools.sorted_by(pool => pool.selection()?.accepted.size else 0) {
@@ -102,7 +109,6 @@ fn plant(edit rng: Rng, loose: Case) -> Planted? {
   }
 
   passed = Set.of(uses.map(use => use.course)).keys()
-  if passed.size < min_passed { return none }
   _ = place(unlimited, total, passed, passed.size, edit uses)
 
   // A few courses are retaken, or aren't needed.
