@@ -40,3 +40,9 @@ expect_text err 'no such file or folder'
 
 expect_exit 0 "$PROGRAM" --help
 expect_text out usage
+
+# A report that's lost mustn't look like a verdict.
+if [ -w /dev/full ]; then
+  expect_exit 4 sh -c '"$0" degree plan > /dev/full' "$PROGRAM"
+  expect_text err 'the output is incomplete'
+fi
