@@ -87,11 +87,7 @@ pub fn set_aside(degree: Degree, closest: Assignment, shown: Assignment) -> List
       invariant spares_only_unused_options(degree, shown, is_set_aside)
       invariant has_enough or is_set_aside[id]
 
-      if not is_under_way[part] {
-        prove can_spare(degree, shown, is_set_aside, id, part)
-        is_set_aside[part] = true
-        prove can_spare(degree, shown, is_set_aside, id, part)
-      }
+      if not is_under_way[part] { is_set_aside[part] = true }
     }
   }
 
