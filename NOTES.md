@@ -16,7 +16,8 @@
 5. A course that's suggested to me really would bring me closer, and none that would is left out
    without a word.
 6. If my plan isn't complete, no requirement with an empty box asks for something that one of my
-   passed courses is free to give it.
+   passed courses is free to give it. Only an option that has no course, and that I can do without,
+   is set aside as `[-]`.
 7. All that the report shows is one valid assignment, so a course still counts twice only where
    sharing allows it.
 
@@ -30,7 +31,8 @@
 - Grades, prerequisites and the terms in which a course is offered play no part.
 - A degree is refused if a list or a substitution matches nothing, or if one requirement asks for
   more than its list offers. Requirements that can't all be met together aren't detected.
-- A substitute doesn't inherit the level or tags of the course that it replaces.
+- A substitute doesn't inherit the level or tags of the course that it replaces. Nor is it counted
+  in what a list offers, or as the largest course that could supply a total.
 - Substitutions go one way and don't chain, and `except` overrides them. A course that a requirement
   accepts anyway, or has a line for, counts there only as itself.
 - A requirement takes no more courses once it's met, so a total lists only those that it needed.
