@@ -26,6 +26,11 @@ test "a label that begins like an outcome says nothing about the course before i
   expect read_plan("A1\nfailed\nSpring: B1").earned == [1]
 }
 
+test "a mark that begins a line, with a course after it, isn't given to the line before" {
+  expect problem_in("Fall: A1\nwithdrawn B1")
+    == "2:1: withdrawn goes after the course that it's about, on the same line"
+}
+
 test "an empty plan earns nothing" { expect read_plan("# Nothing yet\n").attempts.is_empty() }
 
 test "a retake earns a course once, under either of its codes" {
