@@ -61,3 +61,27 @@ test "a plan of several lines is read as it was meant" (seed: Int) {
     == case.attempts.map(each => "{each.course} {each.outcome.name}")
   expect plan.earned.map(course => Int(course)) == case.passed()
 }
+
+// Somebody who hasn't read README.md may put marks before their courses, or use them as headings.
+test "a plan whose marks come first is refused, or else is read as it was meant" (
+  outcomes: [Outcome; 3],
+  is_heading: [Bool; 3],
+  line_end_at: u8,
+) {
+  line_end = ["\n", "\r\n", ",\n", "\n\n", " # a note\n  "][Int(line_end_at) % 5]
+  var text = ""
+  for course, code in ["A1", "B1", "C1"] {
+    if outcomes[course] is not :passed {
+      text += "{outcomes[course].name}{if is_heading[course] { line_end } else { " " }}"
+    }
+
+    text += "{code}{line_end}"
+  }
+
+  plan = read_plan(text) catch _ {
+    expect outcomes.any(outcome => outcome is not :passed)
+    return
+  }
+
+  expect plan.attempts.map(attempt => attempt.outcome) == outcomes
+}
