@@ -26,6 +26,8 @@
 - No course is repeated for credit, so each repeat of a choir or thesis needs its own code.
 - Codes and tags ignore case. A code is one word: a subject, a number and perhaps a suffix.
 - Reports use the first code of a cross-listed course. Taking it under both codes is a retake.
+- A mark such as `failed` that begins a line, with a course straight after it, is refused, since it
+  could be about that course or the one before.
 - A course that's passed stays earned, even if a later attempt is failed.
 - A plan's course that isn't in the catalog is an error, so transfer credit needs a catalog entry.
 - Grades, prerequisites and the terms in which a course is offered play no part.

@@ -72,10 +72,25 @@ fn skip_label(edit input: Scanner, catalog: Catalog) {
 
 fn read_outcome(edit input: Scanner, line_end: Int) -> Outcome {
   // A later line's label may begin with a word such as "failed", which isn't about this course.
-  if tokens.next_offset(edit input) > line_end and label_at(input) is not none { return :passed }
+  offset = tokens.next_offset(edit input)
+  if offset > line_end and label_at(input) is not none { return :passed }
   for outcome in Outcome.all {
-    if tokens.eat_keyword(edit input, outcome.name) { return outcome }
+    if not tokens.eat_keyword(edit input, outcome.name) { continue }
+
+    // A mark that begins a line could just as well be about the course that follows it.
+    if offset > line_end and is_at_course(edit input) {
+      fail input.error_at(
+        offset,
+        "{outcome.name} goes after the course that it's about, on the same line",
+      )
+    }
+
+    return outcome
   }
 
   :passed
+}
+
+fn is_at_course(edit input: Scanner) -> Bool {
+  input.skip_to_token() is some(byte) and byte != ',' and label_at(input) is none
 }

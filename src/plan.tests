@@ -31,6 +31,10 @@ test "a mark that begins a line, with a course after it, isn't given to the line
     == "2:1: withdrawn goes after the course that it's about, on the same line"
 }
 
+test "a line may wrap before a mark, if no course comes straight after it" {
+  expect read_plan("B1, A1\nfailed{each("", "\n", ", B1")}").earned == [1]
+}
+
 test "an empty plan earns nothing" { expect read_plan("# Nothing yet\n").attempts.is_empty() }
 
 test "a retake earns a course once, under either of its codes" {
