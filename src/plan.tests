@@ -35,6 +35,11 @@ test "a line may wrap before a mark, if no course comes straight after it" {
   expect read_plan("B1, A1\nfailed{each("", "\n", ", B1")}").earned == [1]
 }
 
+test "a course that's followed by a semicolon isn't skipped as part of a label" {
+  expect problem_in("A1; Spring: B1")
+    == "1:1: a course can't come before the colon, which ends a label such as Fall 2026"
+}
+
 test "an empty plan earns nothing" { expect read_plan("# Nothing yet\n").attempts.is_empty() }
 
 test "a retake earns a course once, under either of its codes" {
