@@ -94,3 +94,13 @@ test "a plan whose marks come first is refused, or else is read as it was meant"
 
   expect plan.attempts.map(attempt => attempt.outcome) == outcomes
 }
+
+test "a course that begins a line is never dropped, whatever comes between it and a colon" (
+  separator: Char,
+  rest: Text,
+) {
+  // These would make it part of a longer word, which isn't the course.
+  if separator is 'a'..='z' | 'A'..='Z' | '0'..='9' | '_' | '-' | '&' { return }
+  plan = read_plan("Fall: B1\n{each("A1", "  a1")}{separator}{rest}: C1") catch _ { return }
+  expect plan.attempts.any(attempt => attempt.course == 0)
+}
