@@ -26,6 +26,7 @@
 - No course is repeated for credit, so each repeat of a choir or thesis needs its own code.
 - Codes and tags ignore case. A code is one word: a subject, a number and perhaps a suffix.
 - Reports use the first code of a cross-listed course. Taking it under both codes is a retake.
+- A label is refused if it begins with a course, or has one between spaces or commas.
 - A mark such as `failed` that begins a line, with a course straight after it, is refused, since it
   could be about that course or the one before.
 - A course that's passed stays earned, even if a later attempt is failed.

@@ -63,7 +63,9 @@ fn skip_label(edit input: Scanner, catalog: Catalog) {
   label = label_at(input) else return
 
   // Skipping a course here would quietly drop it from the plan.
-  if label.replace(",", " ").words().any(word => catalog.find(word) is not none) {
+  begins_with_course = catalog.find(tokens.peek_word(edit input)) is not none
+  if begins_with_course
+      or label.replace(",", " ").words().any(word => catalog.find(word) is not none) {
     fail input.error("a course can't come before the colon, which ends a label such as Fall 2026")
   }
 

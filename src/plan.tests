@@ -40,6 +40,10 @@ test "a course that's followed by a semicolon isn't skipped as part of a label" 
     == "1:1: a course can't come before the colon, which ends a label such as Fall 2026"
 }
 
+test "a label may mention a course in parentheses" {
+  expect read_plan("Spring (retaking A1): A1").attempts.size == 1
+}
+
 test "an empty plan earns nothing" { expect read_plan("# Nothing yet\n").attempts.is_empty() }
 
 test "a retake earns a course once, under either of its codes" {

@@ -35,6 +35,12 @@ pub fn read_word(edit input: Scanner, what: Str) -> Token {
   Token { text, offset }
 }
 
+// Returns the word that `read_word` would, or no text if there's none, without reading it.
+pub fn peek_word(edit input: Scanner) -> Text {
+  _ = input.skip_to_token()
+  input.rest[..input.rest.skip(0, word_bytes)]
+}
+
 pub fn read_quoted(edit input: Scanner, what: Str) -> Token {
   offset = next_offset(edit input)
   if not input.eat("\"") { fail input.error("expected {what} in double quotes") }
