@@ -1,6 +1,7 @@
 import ./audit
 import ./case_files
 import ./degree_file
+import ./model { Case }
 import ./planted_cases
 import ./samples { degree_of, model_uses, placements_text, plan_of }
 import ./small_cases
@@ -69,8 +70,7 @@ test "a course that's hard to judge doesn't use up the tries of those after it" 
 }
 
 // With enough tries, exactly the courses that help are found. With fewer, none is dropped silently.
-fn expect_like_model(seed: Int, tries: Size) {
-  case = small_cases.random_case(seed)
+fn expect_like_model(case: Case, tries: Size) {
   degree = degree_file.parse(case_files.degree_text(case))
   found =
     audit.run(degree, plan_of(degree, case_files.plan_text(case)), tries).additions else return
@@ -91,17 +91,23 @@ fn expect_like_model(seed: Int, tries: Size) {
 }
 
 test "the additions are the model's, in a fixed set of small cases" {
-  for seed in 0..500 { expect_like_model(seed, 10_000) }
+  for seed in 0..500 { expect_like_model(small_cases.random_case(seed), 10_000) }
 }
 
 test "when tries run out, a course that might help is called unsettled" {
   for seed in 0..200 {
-    for tries in [0, 3, 12] { expect_like_model(seed, tries) }
+    for tries in [0, 3, 12] { expect_like_model(small_cases.random_case(seed), tries) }
   }
 }
 
 test "the additions are the model's, in new small cases" (seed: Int) {
-  expect_like_model(seed, 10_000)
+  expect_like_model(small_cases.random_case(seed), 10_000)
+}
+
+test "the additions are the model's, with choices among listed courses" {
+  for seed in 0..500 {
+    expect_like_model(small_cases.random_case_with_course_lists(seed), 10_000)
+  }
 }
 
 test "the one course that a four-year plan lacks is suggested, or else called unsettled" {

@@ -1,12 +1,12 @@
 import ./case_files
 import ./degree_file
+import ./model { Case }
 import ./planted_cases
 import ./samples { model_number, model_uses, plan_of }
 import ./small_cases
 
 // Takes the agenda a step at a time, keeping every state that the search could be in.
-fn expect_outlooks_tell_states_apart(seed: Int) {
-  case = small_cases.random_case(seed)
+fn expect_outlooks_tell_states_apart(case: Case) {
   degree = degree_file.parse(case_files.degree_text(case))
   scale = Scale.new(degree)
   steps = agenda.steps_for(degree, plan_of(degree, case_files.plan_text(case)).earned)
@@ -29,7 +29,15 @@ fn expect_outlooks_tell_states_apart(seed: Int) {
 
 // A search that confused two states could call a complete plan incomplete, but only rarely.
 test "two states with one outlook differ only in what they've lost" {
-  for seed in 0..2_000 { expect_outlooks_tell_states_apart(seed) }
+  for seed in 0..2_000 {
+    expect_outlooks_tell_states_apart(small_cases.random_case(seed))
+  }
+}
+
+test "the same holds with choices among listed courses" {
+  for seed in 0..500 {
+    expect_outlooks_tell_states_apart(small_cases.random_case_with_course_lists(seed))
+  }
 }
 
 // Answers as the known assignment does, except at the steps where the search tries only one answer.

@@ -277,6 +277,7 @@ test "the report is the model's, and no empty box asks for a free course, in fix
 test "the same holds in new small cases" (seed: Int) {
   expect_report_like_model(small_cases.random_case(seed), 100_000)
   expect_report_like_model(small_cases.random_case_with_long_option(seed), 100_000)
+  expect_report_like_model(small_cases.random_case_with_course_lists(seed), 100_000)
 }
 
 test "the same holds when the search is cut off" {

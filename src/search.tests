@@ -1,5 +1,6 @@
 import ./case_files
 import ./degree_file
+import ./model { Case }
 import ./samples { degree_of, model_uses, placements_text, plan_of }
 import ./small_cases
 
@@ -72,8 +73,7 @@ test "courses that are alike don't make the search try every order of them" {
   expect best_placements(degree, plan_text).size == 23
 }
 
-fn expect_as_good_as_model(seed: Int) {
-  case = small_cases.random_case(seed)
+fn expect_as_good_as_model(case: Case) {
   degree = degree_file.parse(case_files.degree_text(case))
   uses = model_uses(degree, best_placements(degree, case_files.plan_text(case)))
   expect case.is_legal(uses)
@@ -81,9 +81,15 @@ fn expect_as_good_as_model(seed: Int) {
 }
 
 test "no assignment beats the search's, in a fixed set of small cases" {
-  for seed in 0..1_000 { expect_as_good_as_model(seed) }
+  for seed in 0..1_000 { expect_as_good_as_model(small_cases.random_case(seed)) }
 }
 
 test "no assignment beats the search's, in new small cases" (seed: Int) {
-  expect_as_good_as_model(seed)
+  expect_as_good_as_model(small_cases.random_case(seed))
+}
+
+test "no assignment beats the search's, with choices among listed courses" {
+  for seed in 0..1_000 {
+    expect_as_good_as_model(small_cases.random_case_with_course_lists(seed))
+  }
 }

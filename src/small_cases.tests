@@ -12,9 +12,7 @@ pub fn random_case(seed: Int) -> Case {
   var rng = random.new(seed), next_number = 0
   catalog = draws.catalog(edit rng, course_count)
   root = random_node(edit rng, catalog, edit next_number, 0)
-  var case = random_case_on(edit rng, catalog, root)
-  while case.all_ways().size > max_ways { case.attempts.pop() }
-  case
+  within_reach(random_case_on(edit rng, catalog, root))
 }
 
 // Returns a case with a choice between a long option and one course that hasn't been passed. It may
@@ -33,6 +31,27 @@ pub fn random_case_with_long_option(seed: Int) -> Case {
   other = random_node(edit rng, catalog, edit next_number, 1)
   var case = random_case_on(edit rng, catalog, Node { number: 0, ask: :parts(2, [choice, other]) })
   case.attempts.retain(attempt => attempt != Attempt { course: 0 })
+  case
+}
+
+// Returns a case with two choices such as `2 of A, B, C, D`, which may themselves be options.
+pub fn random_case_with_course_lists(seed: Int) -> Case {
+  var rng = random.new(seed), next_number = 1, parts = List<Node>()
+  catalog = draws.catalog(edit rng, course_count)
+  for _ in 0..2 {
+    lines = draws.lines(edit rng, catalog, rng.between(2, 5), next_number)
+    parts.push(Node { number: next_number, ask: :parts(rng.between(1, lines.size - 1), lines) })
+    next_number += 1 + lines.size
+  }
+
+  parts.push(random_node(edit rng, catalog, edit next_number, 1))
+  root = Node { number: 0, ask: :parts(one_of(edit rng, [1, 2, 3, 3]), parts) }
+  within_reach(random_case_on(edit rng, catalog, root))
+}
+
+// Drops attempts until the model can try every assignment.
+fn within_reach(take case: Case) -> Case {
+  while case.all_ways().size > max_ways { case.attempts.pop() }
   case
 }
 
