@@ -55,6 +55,21 @@ test "it fills both lines if the rule is to share within that very requirement" 
   expect run(degree, plan_of(degree, "C1 D1"), 100).verdict == :complete
 }
 
+test "a second-year plan gets its answer, where each area is 2 of a long list" {
+  var catalog = "", areas = "", plan_text = ""
+  for number in 0..100 { catalog += "course C{number} 3 \"Course\"\n" }
+  for area in 0..8 {
+    listed = List.filled_by(30, at => "C{(11 * area + 3 * at) % 100}")
+    areas += "\"Area {area}\": 2 of {listed.join(", ")}\n"
+  }
+
+  for number in 0..12 { plan_text += "C{7 * number} " }
+  degree = degree_file.parse("{catalog} degree \"D\": all of \{ {areas} }")
+  audit = run(degree, plan_of(degree, plan_text), 20_000)
+  expect audit.verdict == :incomplete
+  expect audit.additions?.unsettled.size == 0
+}
+
 // Returns the verdict, once the model has agreed that the assignment is legal and that it's
 // complete just if the verdict says so. With it comes the distance to the degree.
 fn judged(case: Case, tries: Size) -> (Verdict, Int) {

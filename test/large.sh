@@ -58,6 +58,16 @@ run degree plan
 grep -qF 'First (4000 of 4010 courses)' out || fail "expected every course in the first option"
 grep -qF 'Second (2000 of 4010 courses)' out || fail "expected the limit's worth in the second"
 
+# Any one of 5,000 courses completes this degree.
+awk 'BEGIN {
+  for (n = 1; n <= 5000; n++) printf "course P%d 3 \"Course\"\n", n
+  printf "degree \"Wide\": 1 of P1"
+  for (n = 2; n <= 5000; n++) printf ", P%d", n
+}' > degree
+echo P1 > plan
+run degree plan
+[ "$code" = 0 ] || fail "a long list: expected exit code 0, but got $code"
+
 # This plan completes its degree, but takes more decisions than the search can keep open.
 awk 'BEGIN {
   for (n = 1; n <= 5000; n++) printf "course P%d 3 \"Course\"\n", n
