@@ -1,3 +1,4 @@
+import random
 import ./case_files
 import ./degree_file
 import ./model { Case }
@@ -68,6 +69,39 @@ test "a second-year plan gets its answer, where each area is 2 of a long list" {
   audit = run(degree, plan_of(degree, plan_text), 20_000)
   expect audit.verdict == :incomplete
   expect audit.additions?.unsettled.size == 0
+}
+
+// Audits a degree whose areas are each `2 {wording} A, B, C…`. The lists are all as long, and they
+// and the plan are in the catalog's order, so that the wording has no tie to settle differently.
+fn audit_of_areas(seed: Int, wording: Str, tries: Size) -> Audit {
+  var rng = random.new(seed), catalog = "", areas = List<Text>()
+  codes = List.filled_by(60, number => "C{number + 100}")
+  for code in codes { catalog += "course {code} 3 \"Course\"\n" }
+  list_size = rng.between(4, 30)
+  for area in 0..rng.between(4, 9) {
+    listed = rng.sample(codes, list_size).sorted().join(", ")
+    areas.push("\"Area {area}\": {rng.between(1, 3)} {wording} {listed}\n")
+  }
+
+  track = "\"Track\": {rng.between(1, 3)} of \{ {areas[..3].join("")} }"
+  degree = degree_file.parse("""
+    {catalog} degree "D": all of \{ {track} {areas[3..].join("")} }
+    share within "D" up to {rng.below(3)} courses
+    """)
+  run(degree, plan_of(degree, rng.sample(codes, rng.below(20)).sorted().join(" ")), tries)
+}
+
+test "`2 of A, B, C` is decided in as few tries as `2 courses from A, B, C`" (
+  seed: Int,
+  tries: u8,
+) {
+  lines = audit_of_areas(seed, "of", Int(tries) * 10)
+  count = audit_of_areas(seed, "courses from", Int(tries) * 10)
+  expect lines.verdict == count.verdict
+  expect lines.additions.map(found => found.unsettled)
+    == count.additions.map(found => found.unsettled)
+  expect lines.additions.map(found => found.helpful.map(each => each.course))
+    == count.additions.map(found => found.helpful.map(each => each.course))
 }
 
 // Returns the verdict, once the model has agreed that the assignment is legal and that it's
