@@ -45,12 +45,13 @@
   leaves room for later courses. The lines of `all of A, B` are filled one by one, in order.
 - A suggestion names a move only if the course would count toward a requirement that it doesn't
   now, and not just in another line. It's then said to leave any longer option that it's shown in.
-- When assignments tie, a course tends to go to the requirement that accepts the fewest courses.
+- When assignments tie, a course tends to go to the requirement that accepts the fewest courses,
+  and each line of `2 of A, B, C` counts as accepting one.
 - An undecided audit suggests no courses. The searches for suggestions share a second allowance of
   `--tries`, and any course that they couldn't judge is named as such.
 - Without `--all`, suggestions stop at 10 kinds and 12 courses of each, and say how many are left.
 - Distances are exact, unless the largest courses of a degree's totals come in so many odd sizes
   that their hundredths have no common multiple up to 720,720,000. They're then rounded up slightly.
 - Credits go up to 10,000 with two decimal places, and requirements nest up to 500 deep.
-- A plan of thousands of courses can be undecided whatever `--tries` says, since the search stops
-  at 4,096 open decisions.
+- A plan of thousands of courses, or a choice of thousands of options in braces, can be undecided
+  whatever `--tries` says, since the search stops at 4,096 open decisions.

@@ -88,7 +88,7 @@ fn lookalikes(degree: Degree, plan: Plan) -> List<List<Candidate>> {
 fn look_of(degree: Degree, course: CourseId, offers: [Offer]) -> Look {
   places = offers.map(offer => {
     contested: CourseId? = if offer.is_contested { offer.placement.counts_as } else { none }
-    (offer.placement.pool, contested)
+    (offer.goal, contested)
   })
 
   Look { credits: degree.course(course).credits.units, places }

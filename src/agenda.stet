@@ -1,5 +1,8 @@
 // Lays out the search's decisions as one list of steps. The order doesn't change how good the
-// answer is. It settles ties, and it keeps few pools open at once, which keeps the search small.
+// answer is. It settles ties, and it keeps few goals open at once, which keeps the search small.
+//
+// A goal is what the search fills with courses. That's a pool, except that `2 of A, B, C` is one
+// goal, since its lines all weigh the same and it matters only how many are filled.
 import ./assignment { Placement }
 import ./catalog { CourseId }
 import ./degree { Degree, RequirementId }
@@ -7,8 +10,9 @@ import ./degree { Degree, RequirementId }
 // A place where a course could count, and how much it would add there.
 pub data Offer {
   placement: Placement,
+  goal: RequirementId,
   worth: Size,
-  rivals: List<RequirementId>,  // the pools of its course's later offers that it could cost
+  rivals: List<RequirementId>,  // the goals of its course's later offers that it could cost
   is_contested: Bool,  // whether a substitution lets two courses compete for this same place
   is_last_of_course: Bool,
 }
@@ -18,6 +22,16 @@ pub type Step =
   | pick(part: RequirementId, group: RequirementId, has_offers: Bool)
   | place(Offer)          // whether the course goes there
   | close(RequirementId)  // no later step changes this requirement
+
+// Returns whether the search stops at this requirement, and picks nothing inside it.
+pub fn is_goal(degree: Degree, id: RequirementId) -> Bool {
+  degree.requirements[id].demand is :pool(_) or degree.is_choice_of_lines(id)
+}
+
+fn goal_of(degree: Degree, pool: RequirementId) -> RequirementId {
+  group = degree.requirements.find_where(each => each.parts().has(pool)) else return pool
+  if degree.is_choice_of_lines(group) { group } else { pool }
+}
 
 // Returns a course's offers, narrowest pool first, since a narrow pool has the fewest other hopes.
 pub fn offers_for(degree: Degree, course: CourseId) -> List<Offer> {
@@ -29,20 +43,29 @@ pub fn offers_for(degree: Degree, course: CourseId) -> List<Offer> {
     for counts_as in pool.roles_for(course) {
       placement = Placement { course, pool: id, counts_as }
       is_contested = pool.substitutions.any(each => each.replaces == counts_as)
-      fits.push(Fit { placement, worth, is_contested, breadth: pool.accepted.size })
+      goal = goal_of(degree, id)
+      fits.push(Fit { placement, goal, worth, is_contested, breadth: pool.accepted.size })
     }
   }
 
   fits.sort_by(fit => fit.breadth)
   List.filled_by(fits.size, at => {
-    Fit { placement, worth, is_contested, .. } = fits[at]
-    later = fits[at + 1..].map(fit => fit.placement.pool)
-    rivals = later.filter(pool => not shares_freely(degree, placement.pool, pool))
-    Offer { placement, worth, rivals, is_contested, is_last_of_course: later.is_empty() }
+    Fit { placement, goal, worth, is_contested, .. } = fits[at]
+    later = fits[at + 1..]
+    rivals = later
+      .filter(fit => not shares_freely(degree, placement.pool, fit.placement.pool))
+      .map(fit => fit.goal)
+    Offer { placement, goal, worth, rivals, is_contested, is_last_of_course: later.is_empty() }
   })
 }
 
-data Fit { placement: Placement, worth: Size, is_contested: Bool, breadth: Size }
+data Fit {
+  placement: Placement,
+  goal: RequirementId,
+  worth: Size,
+  is_contested: Bool,
+  breadth: Size,
+}
 
 fn shares_freely(degree: Degree, a: RequirementId, b: RequirementId) -> Bool {
   degree.allows_sharing(a, b)
@@ -59,7 +82,8 @@ data Entry {
 
 type Builder { entries: List<Entry>, steps: List<Step> = [] }
 
-// Every requirement is picked after its group and before its offers, and is closed once.
+// Each goal, and each group above one, is picked after its own group and before its offers, and is
+// closed once.
 pub fn steps_for(degree: Degree, courses: [CourseId]) -> List<Step> {
   offers = Map.of(courses, course => (course, offers_for(degree, course)))
   var builder = Builder.new(degree, offers)
@@ -70,8 +94,10 @@ pub fn steps_for(degree: Degree, courses: [CourseId]) -> List<Step> {
 
 fn Builder.new(degree: Degree, offers: Map<CourseId, List<Offer>>) -> Builder {
   var entries = List.filled(degree.requirements.size, Entry {})
-  for course, course_offers in offers {
-    for offer in course_offers { entries[offer.placement.pool].waiting.push(course) }
+
+  // The courses for a choice of lines wait in the order of those lines.
+  for offer in offers.values().flat_map(each => each).sorted_by(each => each.placement.pool) {
+    entries[offer.goal].waiting.push(offer.placement.course)
   }
 
   for id, requirement in degree.requirements {
@@ -83,20 +109,19 @@ fn Builder.new(degree: Degree, offers: Map<CourseId, List<Offer>>) -> Builder {
   Builder { entries }
 }
 
-// Returns a course of the pool that's nearest to being closed.
+// Returns a course of the goal that's nearest to being closed.
 fn Builder.next_course(self) -> CourseId? {
   nearest = try @entries.min_by(entry => (entry.waiting.is_empty(), entry.waiting.size))
   nearest.waiting.first()
 }
 
 fn Builder.add_course(edit self, degree: Degree, course: CourseId, offers: [Offer]) {
-  for offer in offers { @add_pick(degree, offer.placement.pool) }
+  for offer in offers { @add_pick(degree, offer.goal) }
   for offer in offers {
     @steps.push(:place(offer))
-    pool = offer.placement.pool
-    edit waiting = @entries[pool].waiting
+    edit waiting = @entries[offer.goal].waiting
     waiting.remove(waiting.find(course) else panic("each offer is waiting until it has a step"))
-    if waiting.is_empty() { @steps.push(:close(pool)) }
+    if waiting.is_empty() { @steps.push(:close(offer.goal)) }
   }
 }
 
@@ -112,9 +137,12 @@ fn Builder.add_pick(edit self, degree: Degree, id: RequirementId) {
   }
 
   // No course will lead to a requirement that has no offers, so it's dealt with now.
-  requirement = degree.requirements[id]
-  if requirement.demand is :pool(_) and not @entries[id].has_offers { @steps.push(:close(id)) }
-  for part in requirement.parts() {
+  if is_goal(degree, id) {
+    if not @entries[id].has_offers { @steps.push(:close(id)) }
+    return
+  }
+
+  for part in degree.requirements[id].parts() {
     if not @entries[part].has_offers { @add_pick(degree, part) }
   }
 }

@@ -24,6 +24,10 @@ test "a requirement that no course fits is dealt with as soon as its group is pi
     == "pick Z, close Z, pick G, close Degree, pick Y, close Y, pick X, close G, A1:X, close X"
 }
 
+test "a choice of lines is one goal, so none of its lines is picked" {
+  expect outline(`"X": 2 of A1, B1, C1, D1`, "C1 A1") == "pick X, close Degree, A1:X, C1:X, close X"
+}
+
 test "a course with no credits isn't offered to a credit total" {
   expect outline(`"X": 3 credits from any`, "Z1") == "pick X, close Degree, close X"
 }

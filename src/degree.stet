@@ -66,6 +66,13 @@ pub fn Degree.root(self) -> RequirementId { @requirements.size - 1 }
 
 pub fn Degree.course(self, id: CourseId) -> read Course { @catalog.courses[id] }
 
+// Returns whether this is `2 of A, B, C`, which needs only some of its lines.
+pub fn Degree.is_choice_of_lines(self, id: RequirementId) -> Bool {
+  @requirements[id].demand is :group(group)
+    and group.needed < group.parts.size
+    and not @requirements[group.parts[0]].has_own_name
+}
+
 // Returns the accepted courses that this one could count as: itself, or those that it replaces.
 pub fn Pool.roles_for(self, course: CourseId) -> List<CourseId> {
   if @accepted.has(course) { return [course] }

@@ -1,6 +1,6 @@
 // The state of an assignment partway through the agenda, and what each step does to it.
 import leb128
-import ./agenda { Offer, Step }
+import ./agenda { Offer, Step, is_goal }
 import ./assignment { Placement }
 import ./catalog { CourseId }
 import ./degree { Degree, RequirementId }
@@ -9,22 +9,24 @@ import ./shortfall { Scale }
 type Stage = unpicked | open | closed
 
 data Tally {
-  missing: Int,     // what a pool still lacks, or how many more parts a group has to pick
-  supply: Int = 0,  // what the steps to come could add to a pool
+  missing: Int,     // what a goal still lacks, or how many more parts a group has to pick
+  supply: Int = 0,  // what the steps to come could add to a goal
   stage: Stage = :unpicked,
 }
 
-// The place of one listed course in one pool.
-data Place { pool: RequirementId, course: CourseId }
+// The place of one listed course in one goal.
+data Place { goal: RequirementId, course: CourseId }
 
-fn place_of(placed: Placement) -> Place { Place { pool: placed.pool, course: placed.counts_as } }
+fn place_of(offer: Offer) -> Place {
+  Place { goal: offer.goal, course: offer.placement.counts_as }
+}
 
 pub type Partial {
   tallies: List<Tally>,  // one for each requirement
   limits_used: List<Int>,  // one for each sharing rule
-  filled: List<Place> = [],  // the contested places that are taken, in pools that aren't closed
+  filled: List<Place> = [],  // the contested places that are taken, in goals that aren't closed
   holders: List<RequirementId> = [],  // the pools that hold the course that's being placed
-  pub readonly lost: Int = 0,  // the shortfall of the pools that are closed
+  pub readonly lost: Int = 0,  // the shortfall of the goals that are closed
 }
 
 // The answers to a step that are worth trying.
@@ -33,7 +35,7 @@ pub type Answers = yes | no | either
 pub fn Partial.new(degree: Degree, steps: [Step]) -> Partial {
   var tallies = degree.requirements.map(requirement => Tally { missing: requirement.need() })
   for step in steps {
-    if step is :place(offer) { tallies[offer.placement.pool].supply += offer.worth }
+    if step is :place(offer) { tallies[offer.goal].supply += offer.worth }
   }
 
   Partial { tallies, limits_used: List.filled(degree.sharing.size, 0) }
@@ -56,12 +58,12 @@ fn Partial.answers_to_pick(self, degree: Degree, group: RequirementId) -> Answer
 
 fn Partial.answers_to_offer(self, degree: Degree, offer: Offer) -> Answers {
   pool = offer.placement.pool
-  if @tallies[pool].missing == 0 or @filled.has(place_of(offer.placement)) { return :no }
+  if @tallies[offer.goal].missing == 0 or @filled.has(place_of(offer)) { return :no }
   if not @holders.all(holder => degree.allows_sharing(holder, pool)) { return :no }
   charges = @charges_for(degree, offer.placement)
   if charges.any(charge => charge.is_over_limit) { return :no }
 
-  // A placement that uses up nothing, and keeps the course from no pool that wants it, only helps.
+  // A placement that uses up nothing, and keeps the course from no goal that wants it, only helps.
   is_free = charges.is_empty()
     and not offer.is_contested
     and offer.rivals.all(rival => @tallies[rival].missing == 0)
@@ -98,7 +100,7 @@ pub fn Partial.apply(edit self, degree: Degree, scale: Scale, step: Step, is_yes
     :close(id) => {
       @lost += @tallies[id].missing * scale.weights[id]
       @tallies[id] = Tally { missing: 0, stage: :closed }
-      @filled.retain(place => place.pool != id)
+      @filled.retain(place => place.goal != id)
     }
   }
 }
@@ -106,20 +108,20 @@ pub fn Partial.apply(edit self, degree: Degree, scale: Scale, step: Step, is_yes
 // An option that isn't pursued wants nothing, so it takes no courses and adds no shortfall.
 fn Partial.give_up(edit self, degree: Degree, id: RequirementId) {
   @tallies[id].missing = 0
+  if is_goal(degree, id) { return }
   for part in degree.requirements[id].parts() { @give_up(degree, part) }
 }
 
 fn Partial.apply_offer(edit self, degree: Degree, offer: Offer, is_yes: Bool) {
-  pool = offer.placement.pool
-  @tallies[pool].supply -= offer.worth
+  @tallies[offer.goal].supply -= offer.worth
   if is_yes {
-    @tallies[pool].missing = max(@tallies[pool].missing - offer.worth, 0)
+    @tallies[offer.goal].missing = max(@tallies[offer.goal].missing - offer.worth, 0)
     for charge in @charges_for(degree, offer.placement) {
       @limits_used[charge.rule] += charge.worth
     }
 
-    @holders.push(pool)
-    if offer.is_contested { @filled.push(place_of(offer.placement)) }
+    @holders.push(offer.placement.pool)
+    if offer.is_contested { @filled.push(place_of(offer)) }
   }
 
   if offer.is_last_of_course { @holders.clear() }
@@ -133,11 +135,12 @@ pub fn Partial.least_shortfall(self, degree: Degree, scale: Scale) -> Int {
 
 fn Partial.least_for(self, degree: Degree, scale: Scale, id: RequirementId) -> Int {
   tally = @tallies[id]
-  :group(group) = degree.requirements[id].demand
-    else return max(tally.missing - tally.supply, 0) * scale.weights[id]
+  if is_goal(degree, id) {
+    return max(tally.missing - tally.supply, 0) * scale.weights[id]
+  }
 
   var total = 0, options = List<Int>()
-  for part in group.parts {
+  for part in degree.requirements[id].parts() {
     least = @least_for(degree, scale, part)
     if @tallies[part].stage is :unpicked { options.push(least) } else { total += least }
   }
@@ -155,7 +158,7 @@ pub fn Partial.outlook(self, degree: Degree) -> List<u8> {
   for holder in @holders { leb128.put_zigzag(edit bytes, holder) }
   leb128.put_zigzag(edit bytes, @filled.size)
   for place in @filled {
-    leb128.put_zigzag(edit bytes, place.pool)
+    leb128.put_zigzag(edit bytes, place.goal)
     leb128.put_zigzag(edit bytes, place.course)
   }
 

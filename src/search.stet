@@ -67,7 +67,7 @@ pub fn Search.best_with(
   claim if result.is_finished { Search.explore never failed }
 
   steps = offers.map(offer => Step.place(offer)) + @steps
-  guide = offers.map(offer => not is_met[offer.placement.pool]) + @guide
+  guide = offers.map(offer => not is_met[offer.goal]) + @guide
   var pass = Pass { steps, guide, tries_left: tries, to_beat }
   @run(edit pass)
   pass.found(tries)
@@ -89,7 +89,7 @@ fn Search.explore(edit self, edit pass: Pass, take partial: Partial) -> Int {
     at = pass.answers.size
     is_added = pass.steps.size - at > @steps.size
     match partial.answers(@degree, pass.steps[at]) {
-      // An added course does no harm in a pool that's met, but it would push another course out.
+      // An added course does no harm in a goal that's met, but it would push another course out.
       :yes if is_added and not pass.guide[at] => return @branch(edit pass, partial)
       :yes => @answer(edit pass, edit partial, true)
       :no => @answer(edit pass, edit partial, false)
@@ -141,15 +141,15 @@ fn Pass.found(self, tries: Size) -> Found {
 }
 
 fn placements_from(steps: [Step], answers: [Bool]) -> List<Placement> {
-  var placements = List<Placement>()
+  var taken = List<Offer>()
   for at, step in steps {
     match step {
-      :place(offer) if answers[at] => placements.push(offer.placement)
+      :place(offer) if answers[at] => taken.push(offer)
       // An added course is placed before any option is picked, so its option may be given up.
-      :pick(part, _, _) if not answers[at] => placements.retain(placed => placed.pool != part)
+      :pick(part, _, _) if not answers[at] => taken.retain(offer => offer.goal != part)
       else => {}
     }
   }
 
-  placements
+  taken.map(offer => offer.placement)
 }

@@ -15,7 +15,8 @@ table Urgency | weight: Int {
 // This keeps every shortfall from overflowing, and most course sizes divide it.
 const max_points = 720_720_000
 
-// For each requirement, the points for one missing unit. That's 0 for a group, and else above 0.
+// For each requirement, the points for one missing unit. That's above 0 for a pool and for a choice
+// of lines, and 0 for any other group.
 pub type Scale { pub readonly weights: List<Int> }
 
 pub fn Scale.new(degree: Degree) -> Scale {
@@ -30,6 +31,10 @@ pub fn Scale.new(degree: Degree) -> Scale {
       :pool(pool) => weights[id] =
         (urgency(pool, is_optional[id]).weight * points).ceil_div(largest(degree, pool))
     }
+  }
+
+  for id, requirement in degree.requirements {
+    if degree.is_choice_of_lines(id) { weights[id] = weights[requirement.parts()[0]] }
   }
 
   Scale { weights }
