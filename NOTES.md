@@ -1,6 +1,14 @@
 # Notes
 
 ## Open questions about the spec
+- **Should an option be "nearest" if it lacks only a course that's passed and spent elsewhere?**
+  Here it is, since progress goes by the nearest options. Take two choices, "A1, or B1 and C1" and
+  "A1, or D1 and E1", and a plan of A1. The report says `needs A1`, and that no single course would
+  make progress, though any of the other four is half of what's left. If such an option is begun,
+  the only one that can be finished may even be `[-]`. The alternative is to rank an option last
+  if the courses not yet passed can't finish it, which would change checklists and suggestions.
+- **Should `Failed: CS101` be refused?** Here a label is only for the reader, so that course counts
+  as passed. The alternative is to refuse a label that's just `failed` or `withdrawn`.
 - **May one course fill two lines of `"Core": all of A1, B1`,** if it substitutes for both? Here
   `share within "Core"` lets it, since that rule can mean nothing else. `share within` a wider
   requirement doesn't, which is the reading that can't call a degree complete by mistake.
@@ -16,14 +24,15 @@
 5. A course that's suggested to me really would bring me closer, and none that would is left out
    without a word.
 6. If my plan isn't complete, no requirement with an empty box asks for something that one of my
-   passed courses is free to give it. Only an option that has no course, and that I can do without,
-   is set aside as `[-]`.
+   passed courses is free to give it. An option is set aside as `[-]` only if it has no course, and
+   its choice is met or has enough other options under way.
 7. All that the report shows is one valid assignment, so a course still counts twice only where
    sharing allows it.
 
 ## Other rules that a user would notice
 - Progress goes by the nearest options, so a course that only starts a longer one isn't suggested.
 - No course is repeated for credit, so each repeat of a choir or thesis needs its own code.
+- Lines end with LF or CR LF. A lone CR doesn't end a comment.
 - Codes and tags ignore case. A code is one word: a subject, a number and perhaps a suffix.
 - Reports use the first code of a cross-listed course. Taking it under both codes is a retake.
 - A label is refused if it begins with a course, or has one between spaces or commas.
@@ -34,6 +43,7 @@
 - Grades, prerequisites and the terms in which a course is offered play no part.
 - A degree is refused if a list or a substitution matches nothing, or if one requirement asks for
   more than its list offers. Requirements that can't all be met together aren't detected.
+- `share … with everything` does nothing if it names the whole degree, which needs `share within`.
 - A substitute doesn't inherit the level or tags of the course that it replaces. Nor is it counted
   in what a list offers, or as the largest course that could supply a total.
 - Substitutions go one way and don't chain, and `except` overrides them. A course that a requirement
@@ -51,7 +61,8 @@
   `--tries`, and any course that they couldn't judge is named as such.
 - Without `--all`, suggestions stop at 10 kinds and 12 courses of each, and say how many are left.
 - Distances are exact, unless the largest courses of a degree's totals come in so many odd sizes
-  that their hundredths have no common multiple up to 720,720,000. They're then rounded up slightly.
+  that their hundredths have no common multiple up to 720,720,000. They're then rounded up slightly,
+  so a course that only brings a longer option level may be suggested.
 - Credits go up to 10,000 with two decimal places, and requirements nest up to 500 deep.
 - A plan of thousands of courses, or a choice of thousands of options in braces, can be undecided
   whatever `--tries` says, since the search stops at 4,096 open decisions.

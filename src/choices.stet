@@ -43,7 +43,7 @@ pub spec fn spares_only_unused_options(
   }
 }
 
-// Setting aside never hides a course that counts, or something that the student has no way around.
+// Setting aside never hides a course that counts, or something unmet that isn't inside a choice.
 pub proof fn nothing_needed_is_hidden(
   degree: Degree,
   shown: Assignment,
