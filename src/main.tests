@@ -107,6 +107,38 @@ test "bad input exits with 2, and says where it's wrong" with scenarios {
   })
 }
 
+const calculus = """
+  course MATH101 4 "Calculus I"
+  course MATH102 4 "Calculus II"
+  course MATH201 4 "Calculus III"
+  degree "BS": all of \{
+    "Calculus": all of MATH101, MATH102
+  }
+  substitute MATH102 for MATH101
+  substitute MATH201 for MATH102
+  """
+
+test "a comment ends at a lone CR, and the next line's courses count" with scenarios {
+  with_tool(() => {
+    write_file("degree", calculus)
+    expect run_plan("Fall: MATH101 # first\rSpring: MATH102\r") == CommandResult {
+      stdout: """
+        [x] BS (1 of 1)
+          [x] Calculus (2 of 2)
+            [x] MATH101 Calculus I
+            [x] MATH102 Calculus II
+
+        Where each course went
+          MATH101  counts toward Calculus
+          MATH102  counts toward Calculus
+
+        Complete: these courses meet every requirement, as shown above.
+
+        """,
+    }
+  })
+}
+
 const computer_science: [u8] = embed "../examples/computer-science.degree"
 const third_year: [u8] = embed "../examples/third-year.plan"
 const graduating: [u8] = embed "../examples/graduating.plan"
