@@ -1,5 +1,8 @@
 // These tests run the real main on a simulated machine.
+import random
 import server/scenarios { CommandResult, run_command, start_command, write_file }
+import ./case_files
+import ./small_cases
 
 const minor = """
   course PHIL101 3 "Logic" tags reasoning, writing
@@ -190,6 +193,36 @@ test "damaged files are refused or audited, without a crash" (
   degree = degree_file.parse(degree_text) catch _ { return }
   courses = plan.parse(plan_text, degree.catalog) catch _ { return }
   expect report.text(degree, courses, audit.run(degree, courses, 10_000), :brief).size > 0
+}
+
+// Returns the report, or else the first mistake with its line and column.
+fn outcome_of(degree_text: Str, plan_text: Str) -> Text {
+  degree = degree_file.parse(degree_text) catch e { return "degree {e}" }
+  courses = plan.parse(plan_text, degree.catalog) catch e { return "plan {e}" }
+  report.text(degree, courses, audit.run(degree, courses, 1_000), :brief)
+}
+
+// Gives each line one of the three endings. A space keeps a CR apart from the next line's LF.
+fn with_any_line_ends(text: Str, seed: Int) -> Text {
+  var rng = random.new(seed), written = ""
+  for byte in text.bytes {
+    if byte != '\n' {
+      written.push(byte)
+    } else {
+      ending = ["\n", "\r\n", "\r"][rng.below(3)]
+      written += if ending == "\n" and written.ends_with("\r") { " \n" } else { ending }
+    }
+  }
+
+  written
+}
+
+test "how the lines end changes neither the report nor the line of a mistake" (seed: Int) {
+  case = small_cases.random_case(seed)
+  degree_text = "# A comment\n\n{case_files.degree_text(case)}{each("", "waive")}"
+  plan_text = "{case_files.plan_text(case).replace("\r", "")}{each("", "\nX1")}"
+  expect outcome_of(with_any_line_ends(degree_text, seed), with_any_line_ends(plan_text, seed))
+    == outcome_of(degree_text, plan_text)
 }
 
 test "a reader that goes away ends the tool with 141" with scenarios {
