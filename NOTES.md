@@ -32,7 +32,7 @@
 ## Other rules that a user would notice
 - Progress goes by the nearest options, so a course that only starts a longer one isn't suggested.
 - No course is repeated for credit, so each repeat of a choir or thesis needs its own code.
-- Lines end with LF or CR LF. A lone CR doesn't end a comment.
+- In both files, a line ends with LF, CR LF or a lone CR.
 - Codes and tags ignore case. A code is one word: a subject, a number and perhaps a suffix.
 - Reports use the first code of a cross-listed course. Taking it under both codes is a retake.
 - A label is refused if it begins with a course, or has one between spaces or commas.

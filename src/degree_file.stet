@@ -19,7 +19,8 @@ type Draft {
 
 // Fails with a `scan.ParseError`.
 pub fn parse(text: Str) -> Degree {
-  var input = tokens.new(text)
+  lines = tokens.with_line_feeds(text)
+  var input = tokens.new(lines)
   var draft = Draft { catalog: Catalog.read(edit input) }
   if not tokens.eat_keyword(edit input, "degree") { fail input.error("expected course or degree") }
   _ = draft.read_requirement(edit input) catch TooDeep {} {

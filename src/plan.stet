@@ -38,7 +38,8 @@ pub fn Plan.plus(take self, course: CourseId) -> Plan {
 }
 
 pub fn parse(text: Str, catalog: Catalog) -> Plan {
-  var input = tokens.new(text), plan = Plan.new()
+  lines = tokens.with_line_feeds(text)
+  var input = tokens.new(lines), plan = Plan.new()
   while input.skip_to_token() is not none {
     line_end = input.offset() + input.rest.find_or_end('\n')
     skip_label(edit input, catalog)

@@ -9,6 +9,9 @@ const number_bytes = ascii_set("0123456789.")
 // A piece of the text, with the offset that an error about it should point at.
 pub data Token { text: Text, offset: Size }
 
+// Returns the text with LF for each CR LF or lone CR, since a Scanner ends its lines only at LF.
+pub fn with_line_feeds(text: Str) -> Text { text.replace("\r\n", "\n").replace("\r", "\n") }
+
 pub fn new(text: Str) -> Scanner {
   scan.new(text.trim_prefix("\u{feff}"), scan.Comments { line: "#" })
 }
