@@ -142,6 +142,21 @@ test "a comment ends at a lone CR, and the next line's courses count" with scena
   })
 }
 
+test "courses under a label that says they weren't passed don't complete a degree" with scenarios {
+  with_tool(() => {
+    write_file("degree", calculus)
+    expect run_plan("Passed: MATH101\nFailed: MATH102\n") == CommandResult {
+      exit_code: 2,
+      stderr: "counts: plan:2:1: the mark failed goes after each course, not in a label\n",
+    }
+
+    expect run_plan("Passed: MATH101\nWithdrawn (Spring 2027): MATH102\n") == CommandResult {
+      exit_code: 2,
+      stderr: "counts: plan:2:1: the mark withdrawn goes after each course, not in a label\n",
+    }
+  })
+}
+
 const computer_science: [u8] = embed "../examples/computer-science.degree"
 const third_year: [u8] = embed "../examples/third-year.plan"
 const graduating: [u8] = embed "../examples/graduating.plan"
