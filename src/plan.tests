@@ -1,3 +1,4 @@
+import unicode
 import ./case_files
 import ./degree_file
 import ./small_cases
@@ -107,4 +108,35 @@ test "a course that begins a line is never dropped, whatever comes between it an
   if separator is 'a'..='z' | 'A'..='Z' | '0'..='9' | '_' | '-' | '&' { return }
   plan = read_plan("Fall: B1\n{each("A1", "  a1")}{separator}{rest}: C1") catch _ { return }
   expect plan.attempts.any(attempt => attempt.course == 0)
+}
+
+// Writes a word with a capital wherever the number has a bit set.
+fn in_any_case(word: Str, capitals: u16) -> Text {
+  var written = ""
+  for at, byte in word.bytes {
+    written.push(if ((capitals >> at) & 1) == 1 { byte.upper_ascii() } else { byte })
+  }
+
+  written
+}
+
+test "a label is refused just if a mark is one of its words, whatever is on either side" (
+  before: Char,
+  after: Char,
+  capitals: u16,
+) {
+  // These would end the label, or its line.
+  if [before, after].any(c => c is ':' | '#' | '\n' | '\r') { return }
+  mark = each("failed", "withdrawn")
+  (start, end) = each(("", ""), ("Spring ", " 2027"))
+  for (left, right) in [(before, after), (before, ' '), ('2', after), ('é', '_'), ('-', '7')] {
+    label = "{start}{left}{in_any_case(mark, capitals)}{right}{end}"
+    problem = problem_in("Fall: A1\n\n{label}: B1")
+    if unicode.is_letter(left) or unicode.is_letter(right) {
+      expect problem == "no problem"
+    } else {
+      expect problem.starts_with("3:")
+      expect problem.ends_with("the mark {mark} goes after each course, not in a label")
+    }
+  }
 }
