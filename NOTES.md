@@ -7,8 +7,6 @@
   make progress, though any of the other four is half of what's left. If such an option is begun,
   the only one that can be finished may even be `[-]`. The alternative is to rank an option last
   if the courses not yet passed can't finish it, which would change checklists and suggestions.
-- **Should `Failed: CS101` be refused?** Here a label is only for the reader, so that course counts
-  as passed. The alternative is to refuse a label that's just `failed` or `withdrawn`.
 - **May one course fill two lines of `"Core": all of A1, B1`,** if it substitutes for both? Here
   `share within "Core"` lets it, since that rule can mean nothing else. `share within` a wider
   requirement doesn't, which is the reading that can't call a degree complete by mistake.

@@ -25,8 +25,9 @@ const labels: List<Text> = [
   "",
   "Fall 2026: ",
   "  Year 2, spring:",
-  "failed and retaken: ",
-  "withdrawn: ",
+  "passed and retaken: ",
+  "failedness: ",
+  "Dropped: ",
 ]
 
 const line_ends: List<Text> = [

@@ -3,6 +3,7 @@
 //     Fall 2026: CS101 failed, MATH101
 //     Spring 2027: CS101, PHIL220 withdrawn
 import scan { Scanner }
+import unicode
 import ./catalog { Catalog, CourseId }
 import ./tokens
 
@@ -60,8 +61,21 @@ fn label_at(input: Scanner) -> Text? {
   label
 }
 
+// A word is a run of letters, so "Failed2026" has a mark and "unfailed" doesn't.
+fn mark_in(label: Str) -> Outcome? {
+  words = unicode.split_where(label, c => not unicode.is_letter(c))
+  words
+    .filter_map(word => Outcome.from_name(word.lower_ascii()))
+    .first_where(mark => mark is not :passed)
+}
+
 fn skip_label(edit input: Scanner, catalog: Catalog) {
   label = label_at(input) else return
+
+  // The courses after such a label would count as passed.
+  if mark_in(label) is some(mark) {
+    fail input.error("the mark {mark.name} goes after each course, not in a label")
+  }
 
   // Skipping a course here would quietly drop it from the plan.
   begins_with_course = catalog.find(tokens.peek_word(edit input)) is not none

@@ -23,7 +23,10 @@ test "labels, comments, commas and line endings don't change a plan" {
 }
 
 test "a label that begins like an outcome says nothing about the course before it" {
-  expect read_plan("A1\n{each("withdrawn", "failed")} and readmitted: B1").earned == [0, 1]
+  expect read_plan("A1\npassed on appeal: B1").earned == [0, 1]
+  mark = each("withdrawn", "failed")
+  expect problem_in("A1\n{mark} and readmitted: B1")
+    == "2:1: the mark {mark} goes after each course, not in a label"
   expect read_plan("A1\nfailed\nSpring: B1").earned == [1]
 }
 
@@ -39,6 +42,10 @@ test "a line may wrap before a mark, if no course comes straight after it" {
 test "a course that's followed by a semicolon isn't skipped as part of a label" {
   expect problem_in("A1; Spring: B1")
     == "1:1: a course can't come before the colon, which ends a label such as Fall 2026"
+}
+
+test "any other label is only for the reader, and so is a mark in a comment" {
+  expect read_plan("Dropped: A1\nUnfailed: B1  # failed: C1").earned == [0, 1]
 }
 
 test "a label may mention a course in parentheses" {
