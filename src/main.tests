@@ -157,6 +157,52 @@ test "courses under a label that says they weren't passed don't complete a degre
   })
 }
 
+test "a listed course stands in for another, once a substitute has its own place" with scenarios {
+  with_tool(() => {
+    write_file("degree", calculus)
+    expect run_plan("MATH102, MATH201\n") == CommandResult {
+      stdout: """
+        [x] BS (1 of 1)
+          [x] Calculus (2 of 2)
+            [x] MATH101 Calculus I: MATH102 in place of MATH101
+            [x] MATH102 Calculus II: MATH201 in place of MATH102
+
+        Where each course went
+          MATH102  counts toward Calculus
+          MATH201  counts toward Calculus
+
+        Complete: these courses meet every requirement, as shown above.
+
+        """,
+    }
+  })
+}
+
+test "a substitute is suggested if it would free a listed course to stand in" with scenarios {
+  with_tool(() => {
+    write_file("degree", calculus.replace("all of MATH101", "2 courses from MATH101"))
+    expect run_plan("MATH102\n") == CommandResult {
+      exit_code: 1,
+      stdout: """
+        [ ] BS (0 of 1)
+          [ ] Calculus (1 of 2 courses): MATH102
+              needs 1 more course from MATH101, MATH102
+
+        Where each course went
+          MATH102  counts toward Calculus
+
+        One more course that would make progress
+          MATH101 or MATH201
+              advances Calculus
+              and that completes the degree
+
+        Not complete yet: no other way of assigning these courses comes closer.
+
+        """,
+    }
+  })
+}
+
 const computer_science: [u8] = embed "../examples/computer-science.degree"
 const third_year: [u8] = embed "../examples/third-year.plan"
 const graduating: [u8] = embed "../examples/graduating.plan"
