@@ -110,6 +110,13 @@ test "the additions are the model's, with choices among listed courses" {
   }
 }
 
+test "the additions are the model's, where listed courses stand in for each other" {
+  set_time_limit(120s)
+  for seed in 0..300 {
+    expect_like_model(small_cases.random_case_with_ladders(seed), 10_000)
+  }
+}
+
 test "the one course that a four-year plan lacks is suggested, or else called unsettled" {
   set_time_limit(120s)
   var suggested = 0

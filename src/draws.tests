@@ -116,6 +116,26 @@ pub fn substitutes(edit rng: Rng, case: Case) -> List<Substitute> {
   )
 }
 
+// Returns substitutions that lead from one course of a requirement to the next, and so on. Like
+// `substitutes`, it leaves out any that would have no effect.
+pub fn ladder(edit rng: Rng, case: Case) -> List<Substitute> {
+  inside = named_part(edit rng, case.root)
+  pools = inside.family().filter(node => node.name() == inside.number)
+  var courses = pools.filter_map(node => node.selection()).flat_map(from => from.accepted)
+  rng.shuffle(edit courses)
+  courses.truncate(3)
+  courses.push(rng.below(case.catalog.size))
+  drawn = List.filled_by(courses.size - 1, at => Substitute {
+    course: courses[at + 1],
+    replaces: courses[at],
+    inside,
+  })
+
+  drawn.filter(
+    each => each.replaces != each.course and pools.any(node => case.lets_stand_in(each, node))
+  )
+}
+
 // Returns a few attempts that earn nothing.
 pub fn setbacks(edit rng: Rng, catalog_size: Int) -> List<Attempt> {
   List.filled_by(rng.below(3), _ => Attempt {

@@ -121,23 +121,39 @@ pub fn Case.lets_stand_in(self, substitute: Substitute, node: Node) -> Bool {
 pub fn Case.ways_to_use(self, course: Int, node: Node) -> List<Use> {
   from = node.selection() else return []
   as_itself = Use { course, node: node.number, name: node.name(), role: course }
-  if from.accepted.has(course) { return [as_itself] }
-  substitutes = @substitutes.filter(each => each.course == course and @lets_stand_in(each, node))
-  if substitutes.is_empty() or @accepts_anyway(node.name(), course) { return [] }
-  Set.of(substitutes.map(each => Use { ..as_itself, role: each.replaces })).keys()
+  var ways: List<Use> = if from.accepted.has(course) { [as_itself] } else { [] }
+  for each in @substitutes {
+    if each.course == course and @lets_stand_in(each, node) {
+      ways.push_unique(Use { ..as_itself, role: each.replaces })
+    }
+  }
+
+  ways
 }
 
-fn Case.accepts_anyway(self, name: Int, course: Int) -> Bool {
-  @root.family().any(
-    node => node.name() == name and node.selection() is some(from) and from.accepted.has(course)
-  )
+// A course never stands in for another while its own place in that requirement is empty.
+pub fn Case.fills_own_places(self, uses: [Use]) -> Bool {
+  uses.all(use => {
+    use.role == use.course
+      or not @root.accepts_under(use.name, use.course)
+      or uses.any(other => other.name == use.name and other.role == use.course)
+  })
+}
+
+fn Node.accepts_under(self, name: Int, course: Int) -> Bool {
+  match @ask {
+    :courses(_, from) | :credits(_, from) => @name() == name and from.accepted.has(course)
+    :parts(_, parts) => parts.any(part => part.accepts_under(name, course))
+  }
 }
 
 pub fn Case.is_legal(self, uses: [Use]) -> Bool {
   nodes = @root.family()
   uses.all(use => @passed().has(use.course) and @ways_to_use(use.course, nodes[use.node]).has(use))
-    and @fit_together(uses)
+    and @obey_rules(uses)
 }
+
+fn Case.obey_rules(self, uses: [Use]) -> Bool { @fit_together(uses) and @fills_own_places(uses) }
 
 pub fn Case.can_coexist(self, use: Use, other: Use) -> Bool {
   if use.node == other.node and use.role == other.role { return false }
@@ -212,7 +228,10 @@ pub fn Case.all_ways(self) -> List<Use> {
 }
 
 fn Case.least_with(self, nodes: [Node], undecided: [Use], chosen: [Use]) -> Int {
-  [use, ..] = undecided else return @distance(chosen)
+  [use, ..] = undecided else {
+    return if @fills_own_places(chosen) { @distance(chosen) } else { Int.max_value() }
+  }
+
   without = @least_with(nodes, undecided[1..], chosen)
   if without == 0 or @is_met(nodes[use.node], chosen) { return without }
   more = copy chosen + [use]
@@ -222,8 +241,7 @@ fn Case.least_with(self, nodes: [Node], undecided: [Use], chosen: [Use]) -> Int 
 // Returns whether a passed course could add to the requirement, with every use left as it is.
 pub fn Case.has_free_course_for(self, node: Node, uses: [Use]) -> Bool {
   @passed().any(course => {
-    @adds_to(node, course)
-      and @ways_to_use(course, node).any(use => @fit_together(copy uses + [use]))
+    @adds_to(node, course) and @ways_to_use(course, node).any(use => @obey_rules(copy uses + [use]))
   })
 }
 
@@ -246,6 +264,11 @@ pub fn Case.fill(self, node: Node, closest: [Use], edit uses: List<Use>) {
       @fill(part, closest, edit uses)
     }
 
+    for line in parts {
+      if line.line_of is none or @is_met(node, uses) or @is_met(line, uses) { continue }
+      if @with_line_filled(line, parts, closest, uses) is some(more) { uses = more }
+    }
+
     return
   }
 
@@ -257,10 +280,34 @@ pub fn Case.fill(self, node: Node, closest: [Use], edit uses: List<Use>) {
   }
 }
 
+// An empty line takes a course that's free, or else one whose own line can then be filled again.
+fn Case.with_line_filled(
+  self,
+  line: Node,
+  lines: [Node],
+  closest: [Use],
+  uses: [Use],
+) -> List<Use>? {
+  ways = @passed().flat_map(course => @ways_to_use(course, line))
+  if ways.first_where(way => @obey_rules(copy uses + [way])) is some(free) {
+    return copy uses + [free]
+  }
+
+  for way in ways {
+    own = lines.first_where(each => each.accepts_under(way.name, way.course)) else continue
+    as_itself = Use { ..way, node: own.number, role: way.course }
+    if not uses.has(as_itself) or closest.has(as_itself) { continue }
+    moved = uses.filter(use => use != as_itself) + [way]
+    if @with_line_filled(own, lines, closest, moved) is some(more) { return more }
+  }
+
+  none
+}
+
 // Returns `uses` with all of the courses added to `node`, if there's a legal way.
 fn Case.in_any_roles(self, uses: [Use], node: Node, courses: [Int]) -> List<Use>? {
   if not @fit_together(uses) { return none }
-  [course, ..] = courses else return copy uses
+  [course, ..] = courses else return if @fills_own_places(uses) { copy uses } else { none }
   ways = @ways_to_use(course, node)
   ways.filter_map(use => @in_any_roles(copy uses + [use], node, courses[1..])).first()
 }

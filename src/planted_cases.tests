@@ -133,7 +133,7 @@ fn place(case: Case, pool: Node, courses: [Int], wanted: Int, edit uses: List<Us
   for course in courses {
     if placed == wanted or not case.adds_to(pool, course) { continue }
     for use in case.ways_to_use(course, pool) {
-      if uses.all(other => case.can_coexist(use, other)) {
+      if uses.all(other => case.can_coexist(use, other)) and case.fills_own_places(uses + [use]) {
         uses.push(use)
         placed += 1
       }

@@ -280,6 +280,15 @@ test "the same holds in new small cases" (seed: Int) {
   expect_report_like_model(small_cases.random_case_with_course_lists(seed), 100_000)
 }
 
+test "the same holds where listed courses stand in for each other" {
+  set_time_limit(120s)
+  for seed in 0..500 {
+    expect_report_like_model(small_cases.random_case_with_ladders(seed), 100_000)
+    long = small_cases.random_case_with_long_option(seed)
+    expect_report_like_model(small_cases.with_ladders(long), 100_000)
+  }
+}
+
 test "the same holds when the search is cut off" {
   for seed in 0..300 {
     expect_report_like_model(small_cases.random_case(seed), Size(seed % 8))

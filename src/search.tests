@@ -93,3 +93,9 @@ test "no assignment beats the search's, with choices among listed courses" {
     expect_as_good_as_model(small_cases.random_case_with_course_lists(seed))
   }
 }
+
+test "no assignment beats the search's, where listed courses stand in for each other" {
+  for seed in 0..1_000 {
+    expect_as_good_as_model(small_cases.random_case_with_ladders(seed))
+  }
+}

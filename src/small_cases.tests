@@ -12,7 +12,7 @@ pub fn random_case(seed: Int) -> Case {
   var rng = random.new(seed), next_number = 0
   catalog = draws.catalog(edit rng, course_count)
   root = random_node(edit rng, catalog, edit next_number, 0)
-  within_reach(random_case_on(edit rng, catalog, root))
+  cut_to_size(random_case_on(edit rng, catalog, root))
 }
 
 // Returns a case with a choice between a long option and one course that hasn't been passed. It may
@@ -46,11 +46,23 @@ pub fn random_case_with_course_lists(seed: Int) -> Case {
 
   parts.push(random_node(edit rng, catalog, edit next_number, 1))
   root = Node { number: 0, ask: :parts(one_of(edit rng, [1, 2, 3, 3]), parts) }
-  within_reach(random_case_on(edit rng, catalog, root))
+  cut_to_size(random_case_on(edit rng, catalog, root))
+}
+
+// Returns the case with substitutions among the courses that one requirement lists.
+pub fn with_ladders(take case: Case) -> Case {
+  var rng = random.new(case.spelling)
+  for _ in 0..4 { case.substitutes += draws.ladder(edit rng, case) }
+  case
+}
+
+pub fn random_case_with_ladders(seed: Int) -> Case {
+  case = if seed % 2 == 0 { random_case(seed) } else { random_case_with_course_lists(seed) }
+  cut_to_size(with_ladders(case))
 }
 
 // Drops attempts until the model can try every assignment.
-fn within_reach(take case: Case) -> Case {
+fn cut_to_size(take case: Case) -> Case {
   while case.all_ways().size > max_ways { case.attempts.pop() }
   case
 }
