@@ -7,9 +7,6 @@
   make progress, though any of the other four is half of what's left. If such an option is begun,
   the only one that can be finished may even be `[-]`. The alternative is to rank an option last
   if the courses not yet passed can't finish it, which would change checklists and suggestions.
-- **May one course fill two lines of `"Core": all of A1, B1`,** if it substitutes for both? Here
-  `share within "Core"` lets it, since that rule can mean nothing else. `share within` a wider
-  requirement doesn't, which is the reading that can't call a degree complete by mistake.
 
 ## Rules that must always hold
 1. A course counts twice only where a sharing rule allows it, and never beyond that rule's limit.
@@ -17,7 +14,7 @@
    names that very requirement.
 2. A course that I retake earns its credits once, and one that I never pass earns nothing.
 3. A requirement is marked complete only if the courses shown for it really meet it.
-4. I'm never told that my plan falls short when some assignment of my courses completes the degree.
+4. I'm never told that I fall short when my courses, with their substitutions, complete the degree.
    A search that didn't finish says so, and blames nothing on my plan.
 5. A course that's suggested to me really would bring me closer, and none that would is left out
    without a word.
@@ -45,12 +42,13 @@
 - A substitute doesn't inherit the level or tags of the course that it replaces. Nor is it counted
   in what a list offers, or as the largest course that could supply a total.
 - Substitutions go one way and don't chain, and `except` overrides them. A course that a requirement
-  accepts anyway, or has a line for, counts there only as itself.
+  accepts only by a range, a tag or `any` counts there only as itself.
 - A requirement takes no more courses once it's met, so a total lists only those that it needed.
 - A choice inside a longer option takes no more courses once it's met. Its options that have some
   keep them and stay in full, and the rest become `[-]`.
 - In a longer option, a substitute for several courses of one count or total stands in for whichever
-  leaves room for later courses. The lines of `all of A, B` are filled one by one, in order.
+  leaves room for later courses. The lines of `all of A, B` are filled one by one, in order. A line
+  that's then still empty may take a listed course, if another can fill that course's own line.
 - A suggestion names a move only if the course would count toward a requirement that it doesn't
   now, and not just in another line. It's then said to leave any longer option that it's shown in.
 - When assignments tie, a course tends to go to the requirement that accepts the fewest courses,

@@ -3,6 +3,7 @@ import ./agenda { Offer }
 import ./assignment { Assignment, Placement, is_marked_truly, is_valid }
 import ./catalog { CourseId }
 import ./degree { Degree, RequirementId }
+import ./own_places
 import ./plan { Plan }
 import ./search { Search }
 import ./shortfall { Scale }
@@ -58,7 +59,8 @@ pub fn find(
       }
 
       if found.placements is some(tried) {
-        placements = candidate.in_place_of(group[0], tried)
+        // This course may have a place of its own where its lookalike has none.
+        placements = own_places.settle(degree, candidate.in_place_of(group[0], tried))
         additions.helpful.push(
           checked_addition(degree, plan, scale, to_beat, candidate.course, placements)
         )

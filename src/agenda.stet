@@ -14,6 +14,7 @@ pub data Offer {
   worth: Size,
   rivals: List<RequirementId>,  // the goals of its course's later offers that it could cost
   is_contested: Bool,  // whether a substitution lets two courses compete for this same place
+  has_own_place: Bool,  // whether the course stands in here, though this requirement accepts it too
   is_last_of_course: Bool,
 }
 
@@ -41,21 +42,35 @@ pub fn offers_for(degree: Degree, course: CourseId) -> List<Offer> {
     worth = pool.need.unit.worth(degree.course(course))
     if worth == 0 { continue }
     for counts_as in pool.roles_for(course) {
-      placement = Placement { course, pool: id, counts_as }
-      is_contested = pool.substitutions.any(each => each.replaces == counts_as)
-      goal = goal_of(degree, id)
-      fits.push(Fit { placement, goal, worth, is_contested, breadth: pool.accepted.size })
+      own = if counts_as == course { none } else { degree.own_place(id, course) }
+      if own is some(place) and not can_leave(degree, course, place, id) { continue }
+      fits.push(Fit {
+        placement: Placement { course, pool: id, counts_as },
+        goal: goal_of(degree, id),
+        worth,
+        is_contested: pool.has_substitute_for(counts_as),
+        has_own_place: own is not none,
+        breadth: pool.accepted.size,
+      })
     }
   }
 
   fits.sort_by(fit => fit.breadth)
   List.filled_by(fits.size, at => {
-    Fit { placement, goal, worth, is_contested, .. } = fits[at]
+    Fit { placement, goal, worth, is_contested, has_own_place, .. } = fits[at]
     later = fits[at + 1..]
     rivals = later
       .filter(fit => not shares_freely(degree, placement.pool, fit.placement.pool))
       .map(fit => fit.goal)
-    Offer { placement, goal, worth, rivals, is_contested, is_last_of_course: later.is_empty() }
+    Offer {
+      placement,
+      goal,
+      worth,
+      rivals,
+      is_contested,
+      has_own_place,
+      is_last_of_course: later.is_empty(),
+    }
   })
 }
 
@@ -64,7 +79,14 @@ data Fit {
   goal: RequirementId,
   worth: Size,
   is_contested: Bool,
+  has_own_place: Bool,
   breadth: Size,
+}
+
+// Returns whether the course's own place could be filled while it stands in for another in `pool`.
+fn can_leave(degree: Degree, course: CourseId, own: RequirementId, pool: RequirementId) -> Bool {
+  degree.allows_sharing(own, pool)
+    or (degree.requirements[own].demand is :pool(place) and place.has_substitute_for(course))
 }
 
 fn shares_freely(degree: Degree, a: RequirementId, b: RequirementId) -> Bool {

@@ -23,11 +23,11 @@ pub spec fn all_belong(degree: Degree, plan: Plan, placements: [Placement]) -> B
       and placed.course < degree.catalog.courses.size
       and placed.pool < degree.requirements.size
       and degree.requirements[placed.pool].demand is :pool(pool)
-      and if pool.accepted.has(placed.course) {
-        placed.counts_as == placed.course
-      } else {
-        pool.substitutions.has(Substitution { course: placed.course, replaces: placed.counts_as })
-      }
+      and ((pool.accepted.has(placed.course) and placed.counts_as == placed.course)
+        or pool.substitutions.has(Substitution {
+          course: placed.course,
+          replaces: placed.counts_as,
+        }))
   }
 }
 
@@ -48,6 +48,26 @@ spec fn joins(rule: Sharing, a: RequirementId, b: RequirementId) -> Bool {
 // Whether two pools are one requirement to the reader, as the lines of `all of A, B` are.
 spec fn have_one_name(degree: Degree, a: RequirementId, b: RequirementId) -> Bool {
   degree.requirements.get(a)?.name == degree.requirements.get(b)?.name
+}
+
+// Whether this pool, or another line of its requirement, accepts the course as itself.
+spec fn has_own_place(degree: Degree, placed: Placement) -> Bool {
+  any id, requirement in degree.requirements {
+    have_one_name(degree, id, placed.pool)
+      and requirement.demand is :pool(pool)
+      and pool.accepted.has(placed.course)
+  }
+}
+
+// A course never stands in for another while its own place in that requirement is empty.
+pub spec fn leaves_no_own_place_empty(degree: Degree, placements: [Placement]) -> Bool {
+  every placed in placements {
+    if has_own_place(degree, placed) {
+      any other in placements {
+        other.counts_as == placed.course and have_one_name(degree, other.pool, placed.pool)
+      }
+    }
+  }
 }
 
 // Whether the rule is `share within` the very requirement that this pool goes by.
@@ -104,6 +124,7 @@ pub spec fn keeps_limits(degree: Degree, plan: Plan, placements: [Placement]) ->
 pub spec fn is_valid(degree: Degree, plan: Plan, placements: [Placement]) -> Bool {
   all_belong(degree, plan, placements)
     and fills_no_place_twice(placements)
+    and leaves_no_own_place_empty(degree, placements)
     and shares_only_as_allowed(degree, placements)
     and keeps_limits(degree, plan, placements)
 }
@@ -218,6 +239,10 @@ pub fn check(degree: Degree, plan: Plan, placements: [Placement]) -> Assignment?
 
   if not placements.all(placed => belongs(degree, plan, placed)) { return none }
   if not are_compatible(degree, placements) { return none }
+  if placements.any(placed => empty_own_place(degree, placements, placed) is not none) {
+    return none
+  }
+
   if not degree.sharing.all(rule => is_within_limit(degree, plan, placements, rule)) { return none }
   tally(degree, placements)
 }
@@ -241,6 +266,22 @@ fn are_compatible(degree: Degree, placements: [Placement]) -> Bool {
 fn can_coexist(degree: Degree, a: Placement, b: Placement) -> Bool {
   if a.pool == b.pool and a.counts_as == b.counts_as { return false }
   a.course != b.course or degree.allows_sharing(a.pool, b.pool)
+}
+
+// Returns the pool with the course's own place, if it stands in for another while that's empty.
+pub fn empty_own_place(
+  degree: Degree,
+  placements: [Placement],
+  placed: Placement,
+) -> RequirementId? {
+  if placed.counts_as == placed.course { return none }
+  own = try degree.own_place(placed.pool, placed.course)
+  name = degree.requirements[own].name
+  is_filled = placements.any(other => {
+    other.counts_as == placed.course and degree.requirements[other.pool].name == name
+  })
+
+  if is_filled { none } else { own }
 }
 
 fn is_within_limit(degree: Degree, plan: Plan, placements: [Placement], rule: Sharing) -> Bool {

@@ -96,3 +96,9 @@ test "substitutions don't chain, and don't override except" {
   degree = degree_of(parts, "substitute D1 for A1  substitute B1 for A1  substitute C1 for B1")
   expect met_by(degree, "C1 D1", each("D1=A1:X", "C1=A1:X", "C1=B1:X")) == "refused"
 }
+
+test "a listed course stands in for another only while its own place is filled" {
+  degree = degree_of(`"X": 2 courses from A1, B1`, "substitute B1 for A1  substitute C1 for B1")
+  expect met_by(degree, "B1 C1", "B1=A1:X C1=B1:X") == "X Degree"
+  expect met_by(degree, "B1 C1", each("B1=A1:X", "B1=A1:X B1:X", "B1:X C1=A1:X")) == "refused"
+}

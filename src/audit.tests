@@ -56,6 +56,39 @@ test "it fills both lines if the rule is to share within that very requirement" 
   expect run(degree, plan_of(degree, "C1 D1"), 100).verdict == :complete
 }
 
+fn audit_text(parts: Str, rules: Str, plan_text: Str) -> Text {
+  degree = degree_of(parts, rules)
+  audit = run(degree, plan_of(degree, plan_text), 100)
+  "{audit.verdict.name} {placements_text(degree, audit.assignment.placements)}"
+}
+
+const ladder = "substitute B1 for A1  substitute C1 for B1"
+
+test "a listed course stands in alike in every kind of requirement, and nothing chains" {
+  parts = each(
+    `"X": all of A1, B1`,
+    `"X": 2 of A1, B1, E1`,
+    `"X": 2 courses from A1, B1`,
+    `"X": 6 credits from A1, B1`,
+  )
+  expect audit_text(parts, ladder, each("B1 C1", "C1 B1")) == "complete B1=A1:X C1=B1:X"
+  expect audit_text(parts, ladder, "B1") == "incomplete B1:X"
+  expect audit_text(parts, ladder, "C1") == "incomplete C1=B1:X"
+  expect audit_text(parts, ladder, "B1 A1 C1") == "complete A1:X B1:X"
+}
+
+test "a listed course fills its own line and another only by share within that requirement" {
+  expect audit_text(core, "{ladder}  share within \"Core\"", "B1")
+    == "incomplete B1:Core B1=A1:Core"
+  expect audit_text(core, "{ladder}  share within \"Degree\"", "B1") == "incomplete B1:Core"
+}
+
+test "two courses that substitute for each other keep their own places" {
+  rules = "substitute B1 for A1  substitute A1 for B1"
+  expect audit_text(each(`"X": all of A1, B1`, `"X": 2 courses from A1, B1`), rules, "B1 A1")
+    == "complete A1:X B1:X"
+}
+
 test "a second-year plan gets its answer, where each area is 2 of a long list" {
   var catalog = "", areas = "", plan_text = ""
   for number in 0..100 { catalog += "course C{number} 3 \"Course\"\n" }

@@ -73,10 +73,22 @@ pub fn Degree.is_choice_of_lines(self, id: RequirementId) -> Bool {
     and not @requirements[group.parts[0]].has_own_name
 }
 
-// Returns the accepted courses that this one could count as: itself, or those that it replaces.
+// Returns the accepted courses that this one could count as: itself, and then those that it
+// replaces.
 pub fn Pool.roles_for(self, course: CourseId) -> List<CourseId> {
-  if @accepted.has(course) { return [course] }
-  @substitutions.filter(each => each.course == course).map(each => each.replaces)
+  replaced = @substitutions.filter(each => each.course == course).map(each => each.replaces)
+  if @accepted.has(course) { [course] + replaced } else { replaced }
+}
+
+pub fn Pool.has_substitute_for(self, course: CourseId) -> Bool {
+  @substitutions.any(each => each.replaces == course)
+}
+
+// Returns the pool in which the course would count as itself: this one, or another of its lines.
+pub fn Degree.own_place(self, id: RequirementId, course: CourseId) -> RequirementId? {
+  @requirements.find_where(each => {
+    each.name == @requirements[id].name and each.demand is :pool(pool) and pool.accepted.has(course)
+  })
 }
 
 pub fn Sharing.covers(self, a: RequirementId, b: RequirementId) -> Bool {

@@ -223,28 +223,18 @@ fn Draft.read_substitution(edit self, edit input: Scanner) {
     @all_ids()
   }
 
-  // A course that has its own line in `all of A, B` counts there only as itself.
-  has_line_in =
-    Set.of(@requirements.filter(each => is_line_for(each, course)).map(each => each.name))
   var is_used = false
   for id in scope {
-    has_line = has_line_in.has(@requirements[id].name)
     :pool(pool) = edit @requirements[id].demand else continue
     if not pool.listed.has(replaces) or pool.excluded.has(course) { continue }
     is_used = true
-    if not has_line {
-      pool.substitutions.push_unique(Substitution { course, replaces })
-    }
+    pool.substitutions.push_unique(Substitution { course, replaces })
   }
 
   if not is_used {
     code = @catalog.courses[replaces].code
     fail input.error_at(offset, "this has no effect, since it only applies where {code} is listed")
   }
-}
-
-fn is_line_for(requirement: Requirement, course: CourseId) -> Bool {
-  not requirement.has_own_name and requirement.demand is :pool(pool) and pool.accepted.has(course)
 }
 
 fn Draft.all_ids(self) -> Set<RequirementId> {

@@ -12,8 +12,8 @@ type Filler {
   plan: read Plan,
   closest: read Assignment,
   is_set_aside: List<Bool>,
-  placements: List<Placement>,
   limits_used: List<Int>,  // one for each sharing rule
+  added: List<Placement> = [],
 }
 
 // Returns the placements of `closest`, and then those that fill the options that it shows in full.
@@ -26,18 +26,15 @@ pub fn fill(degree: Degree, plan: Plan, closest: Assignment) -> List<Placement> 
     plan,
     closest,
     is_set_aside: choices.set_aside(degree, closest, closest),
-    placements: closest.placements,
     limits_used: limits_used(degree, plan, closest.placements),
   }
 
   _ = filler.fill(degree.root())
-  take filler.placements
+  closest.placements + filler.added
 }
 
 // Returns whether the requirement ends up met.
 fn Filler.fill(edit self, id: RequirementId) -> Bool {
-  claim every placed in old @placements { @placements.has(placed) }
-
   if @closest.is_met[id] or @is_set_aside[id] { return @closest.is_met[id] }
   match @degree.requirements[id].demand {
     :pool(pool) => @fill_pool(id, pool)
@@ -47,19 +44,47 @@ fn Filler.fill(edit self, id: RequirementId) -> Bool {
         if missing > 0 and @fill(part) { missing -= 1 }
       }
 
+      // Only now is it known which courses have their own lines filled, and so may stand in.
+      for part in group.parts {
+        if missing == 0 or @degree.requirements[part].has_own_name { break }
+        var tried = Set<RequirementId>()
+        if @is_empty(part) and @fill_line(part, edit tried) { missing -= 1 }
+      }
+
       missing == 0
     }
   }
 }
 
+// Gives an empty line a course that's free, or else one whose own line can then be filled again.
+fn Filler.fill_line(edit self, id: RequirementId, edit tried: Set<RequirementId>) -> Bool {
+  :pool(pool) = @degree.requirements[id].demand else panic("a line is a pool")
+  if pool.substitutions.is_empty() { return false }
+  if @fill_pool(id, pool) { return true }
+  for course in @plan.earned {
+    counts_as = pool.roles_for(course).first() else continue
+    own = @degree.own_place(id, course) else continue
+    as_itself = Placement { course, pool: own, counts_as: course }
+    at = @added.find(as_itself) else continue
+    if not tried.add(own) { continue }
+    @added[at] = Placement { course, pool: id, counts_as }
+    if @fill_line(own, edit tried) { return true }
+    @added[at] = as_itself
+  }
+
+  false
+}
+
 fn Filler.fill_pool(edit self, id: RequirementId, pool: Pool) -> Bool {
   // The search's courses keep their roles.
-  fixed = Set.of(@placements.filter(placed => placed.pool == id).map(placed => placed.counts_as))
+  fixed =
+    Set.of(@closest.placements.filter(placed => placed.pool == id).map(placed => placed.counts_as))
   var missing = pool.need.size - @closest.amounts[id], cast = Map<CourseId, CourseId>()
   for course in @plan.earned {
     worth = pool.need.unit.worth(@degree.course(course))
     if missing <= 0 or worth == 0 or pool.roles_for(course).is_empty() { continue }
-    holders = pools_of(@placements, course)
+    if @degree.own_place(id, course) is some(own) and own != id and @is_empty(own) { continue }
+    holders = pools_of(@closest.placements, course) + pools_of(@added, course)
     if not may_also_count(@degree, @limits_used, course, holders, id) { continue }
     var tried = copy fixed
     if not find_role(pool, course, edit cast, edit tried) { continue }
@@ -69,12 +94,16 @@ fn Filler.fill_pool(edit self, id: RequirementId, pool: Pool) -> Bool {
     }
   }
 
-  for counts_as, course in cast { @placements.push(Placement { course, pool: id, counts_as }) }
+  for counts_as, course in cast { @added.push(Placement { course, pool: id, counts_as }) }
   missing <= 0
 }
 
-// `cast` has the course that fills each role. A substitute that could stand in for several courses
-// switches to another of them, if that makes room for this one.
+fn Filler.is_empty(self, line: RequirementId) -> Bool {
+  not @closest.is_met[line] and not @added.any(placed => placed.pool == line)
+}
+
+// `cast` has the course that fills each role. A course that could fill several switches to another
+// of them, if that makes room for this one. Its own comes first, and no role is ever left again.
 fn find_role(
   pool: Pool,
   course: CourseId,

@@ -34,3 +34,22 @@ test "a substitute for several courses stands in for one that leaves room for th
   expect shown(parts, "D1 E1", rules) == "D1=A1:X E1=B1:X"
   expect shown(parts, "D1 E1 A1", rules) == "A1:X D1=B1:X E1=C1:X"
 }
+
+const ladder = "substitute B1 for A1  substitute C1 for B1"
+
+test "a listed course stands in for another only if that makes room for its own substitute" {
+  parts = each(`"X": all of A1, B1`, `"X": all of B1, A1`, `"X": 6 credits from A1, B1`)
+  expect shown(parts, "B1", ladder) == "B1:X"
+  expect shown(parts, "B1 A1 C1", ladder) == "A1:X B1:X"
+  expect shown(parts, each("B1 C1", "C1 B1"), ladder) == "B1=A1:X C1=B1:X"
+}
+
+test "several listed courses may each move down a line" {
+  expect shown(`"X": all of A1, B1, C1`, "B1 C1 D1", "{ladder}  substitute D1 for C1")
+    == "B1=A1:X C1=B1:X D1=C1:X"
+}
+
+test "a substitute that has no line of its own stays in the first line that takes it" {
+  expect shown(`"X": all of A1, B1`, "D1 A1", "substitute D1 for A1  substitute D1 for B1")
+    == "D1=A1:X"
+}

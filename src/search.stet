@@ -5,6 +5,7 @@ import ./agenda { Offer, Step }
 import ./assignment { Placement }
 import ./catalog { CourseId }
 import ./degree { Degree }
+import ./own_places
 import ./partial { Partial }
 import ./shortfall { Scale }
 
@@ -40,8 +41,13 @@ type OutOfTries {}
 pub fn Search.new(degree: Degree, scale: Scale, courses: [CourseId]) -> Search {
   steps = agenda.steps_for(degree, courses)
 
-  // When two options tie, this favors one that the plan has begun.
-  guide = steps.map(step => step is not :pick(_, _, false))
+  // In a tie, this favors an option that the plan has begun, and a course in its own place.
+  guide = steps.map(step => match step {
+    :pick(_, _, has_offers) => has_offers
+    :place(offer) => not offer.has_own_place
+    :close(_) => true
+  })
+
   Search { degree, scale, steps, guide }
 }
 
@@ -52,7 +58,7 @@ pub fn Search.best(edit self, tries: Size) -> Found {
   var pass = Pass { steps: @steps, guide: @guide, tries_left: tries, to_beat: Int.max_value() }
   @run(edit pass)
   if pass.best is some(answers) { @guide = answers }
-  pass.found(tries)
+  pass.found(@degree, tries)
 }
 
 // Looks for a shortfall below `to_beat`, given one more course with these offers. Its steps go
@@ -67,10 +73,10 @@ pub fn Search.best_with(
   claim if result.is_finished { Search.explore never failed }
 
   steps = offers.map(offer => Step.place(offer)) + @steps
-  guide = offers.map(offer => not is_met[offer.goal]) + @guide
+  guide = offers.map(offer => not is_met[offer.goal] and not offer.has_own_place) + @guide
   var pass = Pass { steps, guide, tries_left: tries, to_beat }
   @run(edit pass)
-  pass.found(tries)
+  pass.found(@degree, tries)
 }
 
 fn Search.run(edit self, edit pass: Pass) {
@@ -135,8 +141,8 @@ fn Search.answer(self, edit pass: Pass, edit partial: Partial, is_yes: Bool) {
   pass.answers.push(is_yes)
 }
 
-fn Pass.found(self, tries: Size) -> Found {
-  placements = @best.map(answers => placements_from(@steps, answers))
+fn Pass.found(self, degree: Degree, tries: Size) -> Found {
+  placements = @best.map(answers => own_places.settle(degree, placements_from(@steps, answers)))
   Found { placements, is_finished: @is_finished, tries_used: tries - @tries_left }
 }
 

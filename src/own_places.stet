@@ -1,0 +1,21 @@
+// A course never stands in for another while its own place in that requirement is empty. The search
+// ignores this rule, since moving such a course back costs nothing: the requirement keeps the same
+// courses, and as many places are filled.
+import ./assignment { Placement, empty_own_place }
+import ./degree { Degree }
+
+// Moves each such course to its own place, which may leave another course's place empty in turn.
+pub fn settle(degree: Degree, take placements: List<Placement>) -> List<Placement> {
+  var is_settled = false
+  while not is_settled {
+    is_settled = true
+    for at in 0..placements.size {
+      course = placements[at].course
+      pool = empty_own_place(degree, placements, placements[at]) else continue
+      placements[at] = Placement { course, pool, counts_as: course }
+      is_settled = false
+    }
+  }
+
+  placements
+}
