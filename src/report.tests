@@ -191,6 +191,118 @@ test "a complete plan leaves its other options aside" {
     """
 }
 
+// Reports on a degree that needs STAT200, and shares it with nothing in `methods`.
+fn methods_report(methods: Str, plan_text: Str) -> Text {
+  degree = degree_file.parse("""
+    course STAT200 3 "Statistics"
+    course MATH310 3 "Probability"
+    course MATH311 3 "Inference"
+    course CS240 3 "Data Analysis"
+    degree "BS": all of \{ "Minor core": STAT200  "Methods": {methods} }
+    """)
+  plan = plan_of(degree, plan_text)
+  text(degree, plan, auditing.run(degree, plan, 1_000), :brief)
+}
+
+fn routes(short: Str) -> Text {
+  "1 of \{ \"Short route\": {short} \"Long route\": all of MATH310, MATH311 }"
+}
+
+test "an option that needs a course that's spent doesn't hide the progress in another" {
+  expect methods_report(routes("STAT200"), "STAT200") == """
+    [ ] BS (1 of 2)
+      [x] Minor core (1 of 1 course): STAT200
+      [ ] Methods (0 of 1, from 2 options)
+        [ ] Short route (0 of 1 course)
+            needs STAT200
+        [ ] Long route (0 of 2)
+          [ ] MATH310 Probability
+          [ ] MATH311 Inference
+
+    Where each course went
+      STAT200  counts toward Minor core
+               fits but isn't counted in Short route
+
+    One more course that would make progress
+      MATH310 or MATH311
+          advances Long route
+
+    Not complete yet: no other way of assigning these courses comes closer.
+
+    """
+}
+
+test "a course isn't suggested for an option that's out of reach" {
+  expect methods_report(routes("all of STAT200, CS240"), "STAT200") == """
+    [ ] BS (1 of 2)
+      [x] Minor core (1 of 1 course): STAT200
+      [ ] Methods (0 of 1, from 2 options)
+        [ ] Short route (0 of 2)
+          [ ] STAT200 Statistics
+          [ ] CS240 Data Analysis
+        [ ] Long route (0 of 2)
+          [ ] MATH310 Probability
+          [ ] MATH311 Inference
+
+    Where each course went
+      STAT200  counts toward Minor core
+               fits but isn't counted in Short route
+
+    One more course that would make progress
+      MATH310 or MATH311
+          advances Long route
+
+    Not complete yet: no other way of assigning these courses comes closer.
+
+    """
+}
+
+test "an option that's begun but out of reach doesn't set aside the one that can be finished" {
+  expect methods_report(routes("all of STAT200, CS240"), "STAT200, CS240") == """
+    [ ] BS (1 of 2)
+      [x] Minor core (1 of 1 course): STAT200
+      [ ] Methods (0 of 1, from 2 options)
+        [ ] Short route (1 of 2)
+          [ ] STAT200 Statistics
+          [x] CS240 Data Analysis
+        [ ] Long route (0 of 2)
+          [ ] MATH310 Probability
+          [ ] MATH311 Inference
+
+    Where each course went
+      STAT200  counts toward Minor core
+               fits but isn't counted in Short route
+      CS240    counts toward Short route
+
+    One more course that would make progress
+      MATH310 or MATH311
+          advances Long route
+
+    Not complete yet: no other way of assigning these courses comes closer.
+
+    """
+}
+
+test "reach is ignored if no assignment keeps the degree within it" {
+  expect methods_report("2 courses from STAT200, CS240", "STAT200") == """
+    [ ] BS (1 of 2)
+      [x] Minor core (1 of 1 course): STAT200
+      [ ] Methods (0 of 2 courses)
+          needs 2 courses from STAT200, CS240
+
+    Where each course went
+      STAT200  counts toward Minor core
+               fits but isn't counted in Methods
+
+    One more course that would make progress
+      CS240 Data Analysis
+          advances Methods
+
+    Not complete yet: no other way of assigning these courses comes closer.
+
+    """
+}
+
 fn places(uses: [Use]) -> Set<(Int, Int)> { Set.of(uses.map(use => (use.course, use.node))) }
 
 // Returns the checklist's entries, each on one line.
