@@ -192,6 +192,60 @@ pub fn Case.is_met(self, node: Node, uses: [Use]) -> Bool {
   }
 }
 
+pub fn Case.not_passed(self) -> List<Int> {
+  passed = @passed()
+  List.filled_by(@catalog.size, course => Int(course)).filter(course => not passed.has(course))
+}
+
+// Returns whether the courses assigned to the requirement, and those in `future`, could meet it.
+pub fn Case.is_within_reach(self, node: Node, uses: [Use], future: [Int]) -> Bool {
+  if node.ask is :parts(count, parts) and parts[0].line_of is none {
+    return parts.count(part => @is_within_reach(part, uses, future)) >= count
+  }
+
+  // A line isn't judged apart from its list.
+  if node.line_of is not none { return true }
+  assigned = uses.filter(use => node.contains(use.node)).map(use => use.course)
+  courses = Set.of(assigned + future).keys()
+  ways = node.family().flat_map(pool => courses.flat_map(course => @ways_to_use(course, pool)))
+  @can_meet(node, assigned.filter(course => not future.has(course)), ways, [])
+}
+
+// A passed course fills no more lines than it's `assigned` to.
+fn Case.can_meet(self, node: Node, assigned: [Int], undecided: [Use], chosen: [Use]) -> Bool {
+  if @is_met(node, chosen) and @obey_rules(chosen) { return true }
+  [use, ..] = undecided else return false
+  if not @is_met(node, copy chosen + undecided) { return false }
+  times = assigned.count(course => course == use.course)
+  fits = chosen.all(other => @can_coexist(use, other))
+    and (times == 0 or chosen.count(other => other.course == use.course) < times)
+  (fits and @can_meet(node, assigned, undecided[1..], copy chosen + [use]))
+    or @can_meet(node, assigned, undecided[1..], chosen)
+}
+
+// Returns whether some legal assignment keeps the degree within reach.
+pub fn Case.can_stay_within_reach(self) -> Bool { @reaches_with(@not_passed(), @all_ways(), []) }
+
+fn Case.reaches_with(self, future: [Int], undecided: [Use], chosen: [Use]) -> Bool {
+  if not @is_within_reach(@root, copy chosen + undecided, future) { return false }
+  [use, ..] = undecided else return @fills_own_places(chosen)
+  more = copy chosen + [use]
+  (@fit_together(more) and @reaches_with(future, undecided[1..], more))
+    or @reaches_with(future, undecided[1..], chosen)
+}
+
+// Returns whether an option is set aside, though it's within reach, for the sake of one that isn't.
+pub fn Case.hides_an_option_within_reach(self, rows: [Row], uses: [Use]) -> Bool {
+  hidden = rows.filter(row => row.mark is :set_aside).map(row => row.node.number)
+  rows.any(row => {
+    if row.mark is not :unmet { return false }
+    :parts(count, parts) = row.node.ask else return false
+    reachable = parts.filter(part => @is_within_reach(part, uses, @not_passed()))
+    reachable.any(part => hidden.has(part.number))
+      and reachable.count(part => part.is_begun(uses)) < count
+  })
+}
+
 // Returns how much is left to do, where a free elective is `common_multiple`.
 pub fn Case.distance(self, uses: [Use]) -> Int { @distance_of(@root, uses, false) }
 

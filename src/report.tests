@@ -1,10 +1,10 @@
 import ./audit as auditing
 import ./case_files
 import ./degree_file
-import ./model { Case, Use }
+import ./model { Attempt, Case, Row, Use }
 import ./model_report { Suggestion }
 import ./planted_cases
-import ./samples { model_uses, plan_of }
+import ./samples { model_number, model_uses, plan_of }
 import ./search { Search }
 import ./shortfall { Scale }
 import ./small_cases
@@ -412,5 +412,74 @@ test "the same holds for plans of one to four years" {
   for seed in 0..40 {
     planted = planted_cases.random_case(seed)
     expect_report_like_model(planted.without(planted.case.passed()[..seed % 4 * 8]).case, 10_000)
+  }
+}
+
+fn printed_for(case: Case, tries: Size) -> (Audit, Text) {
+  degree = degree_file.parse(case_files.degree_text(case))
+  plan = plan_of(degree, case_files.plan_text(case))
+  outcome = auditing.run(degree, plan, tries)
+  printed = text(degree, plan, outcome, :brief)
+  (outcome, printed)
+}
+
+// This knows nothing of reach. Each suggestion is taken in turn, until the degree is complete.
+fn expect_advice_leads_to_the_degree(start: Case, tries: Size) {
+  everything = Case {
+    ..start,
+    attempts: start.attempts + start.not_passed().map(course => Attempt { course }),
+  }
+
+  if printed_for(everything, 100_000).0.verdict is not :complete { return }
+  var case = copy start
+  loop {
+    (outcome, printed) = printed_for(case, tries)
+    expect not printed.contains("No single course")
+    next = outcome.additions?.helpful.first()?.course else return
+    case = case.plus(next)
+  }
+}
+
+test "if further courses could complete the degree, some single course makes progress" {
+  set_time_limit(120s)
+  for seed in 0..600 {
+    expect_advice_leads_to_the_degree(small_cases.random_case_with_dead_ends(seed), 100_000)
+  }
+}
+
+test "so does one in new cases, wherever the search is cut off" (seed: Int, tries: u8) {
+  expect_advice_leads_to_the_degree(small_cases.random_case_with_dead_ends(seed), tries)
+  expect_advice_leads_to_the_degree(small_cases.random_case_with_ladders(seed), tries)
+}
+
+// Reads the marks from the audit, and not from the model's idea of what should be set aside.
+fn expect_no_option_hidden_by_a_dead_end(case: Case, tries: Size) {
+  degree = degree_file.parse(case_files.degree_text(case))
+  if not case.can_stay_within_reach() { return }
+  outcome = printed_for(case, tries).0
+  nodes = case.root.family()
+  rows = List.filled_by(degree.requirements.size, id => Row {
+    node: nodes[model_number(degree, id)],
+    depth: 0,
+    mark: if outcome.assignment.is_met[id] {
+      :met
+    } else if outcome.is_set_aside[id] {
+      :set_aside
+    } else {
+      :unmet
+    },
+  })
+
+  expect not case.hides_an_option_within_reach(
+    rows,
+    model_uses(degree, outcome.assignment.placements),
+  )
+}
+
+test "an option that's out of reach never sets aside one within reach, even in a search cut off" {
+  set_time_limit(120s)
+  for seed in 0..600 {
+    case = small_cases.random_case_with_dead_ends(seed)
+    for tries in [Size(seed % 12), 100_000] { expect_no_option_hidden_by_a_dead_end(case, tries) }
   }
 }

@@ -49,6 +49,46 @@ pub fn random_case_with_course_lists(seed: Int) -> Case {
   cut_to_size(random_case_on(edit rng, catalog, root))
 }
 
+// Returns a case whose options often need a course that's passed, and is wanted elsewhere.
+pub fn random_case_with_dead_ends(seed: Int) -> Case {
+  var rng = random.new(seed), next_number = 2
+  catalog = draws.catalog(edit rng, course_count)
+  first_course = Ask.courses(1, model.select(catalog, [draws.code_item(edit rng, catalog[0])]))
+  var parts: List<Node> = [Node { number: 1, ask: first_course }]
+  for _ in 0..rng.between(1, 2) {
+    number = next_number
+    next_number += 1
+    options = List.filled_by(rng.between(2, 3), _ => short_list(edit rng, catalog, edit next_number))
+    parts.push(Node { number, ask: :parts(rng.between(1, options.size - 1), options) })
+  }
+
+  var case = random_case_on(edit rng, catalog, Node { number: 0, ask: :parts(parts.size, parts) })
+  case.attempts.truncate(rng.between(1, 4))
+  case.attempts.insert(0, Attempt { course: 0 })
+  case.shares.truncate(rng.below(3))
+  cut_to_size(if rng.chance(0.3) { with_ladders(case) } else { case })
+}
+
+// Returns a count, a total or a list that needs all or most of its few courses.
+fn short_list(edit rng: Rng, catalog: [Course], edit next_number: Int) -> Node {
+  number = next_number
+  next_number += 1
+  size = rng.between(1, 3)
+  count = max(size - one_of(edit rng, [0, 0, 1]), 1)
+  if rng.chance(0.4) {
+    next_number += size
+    return Node { number, ask: :parts(count, draws.lines(edit rng, catalog, size, number)) }
+  }
+
+  listed = rng.sample(catalog, size)
+  from = model.select(catalog, listed.map(course => draws.code_item(edit rng, course)))
+  credits = listed[..count].sum(course => course.credits)
+  Node {
+    number,
+    ask: if credits > 0 and rng.chance(0.5) { :credits(credits, from) } else { :courses(count, from) },
+  }
+}
+
 // Returns the case with substitutions among the courses that one requirement lists.
 pub fn with_ladders(take case: Case) -> Case {
   var rng = random.new(case.spelling)
