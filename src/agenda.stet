@@ -85,8 +85,7 @@ data Fit {
 
 // Returns whether the course's own place could be filled while it stands in for another in `pool`.
 fn can_leave(degree: Degree, course: CourseId, own: RequirementId, pool: RequirementId) -> Bool {
-  degree.allows_sharing(own, pool)
-    or (degree.requirements[own].demand is :pool(place) and place.has_substitute_for(course))
+  degree.allows_sharing(own, pool) or degree.pool(own).has_substitute_for(course)
 }
 
 fn shares_freely(degree: Degree, a: RequirementId, b: RequirementId) -> Bool {

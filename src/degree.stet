@@ -66,6 +66,16 @@ pub fn Degree.root(self) -> RequirementId { @requirements.size - 1 }
 
 pub fn Degree.course(self, id: CourseId) -> read Course { @catalog.courses[id] }
 
+pub fn Degree.pool(self, id: RequirementId) -> read Pool {
+  :pool(pool) = @requirements[id].demand else panic("only a pool's id is given")
+  pool
+}
+
+// Returns whether this is a group of requirements in braces, and not a list of courses.
+pub fn Degree.is_in_braces(self, id: RequirementId) -> Bool {
+  @requirements[id].demand is :group(group) and @requirements[group.parts[0]].has_own_name
+}
+
 // Returns whether this is `2 of A, B, C`, which needs only some of its lines.
 pub fn Degree.is_choice_of_lines(self, id: RequirementId) -> Bool {
   @requirements[id].demand is :group(group)
@@ -78,6 +88,25 @@ pub fn Degree.is_choice_of_lines(self, id: RequirementId) -> Bool {
 pub fn Pool.roles_for(self, course: CourseId) -> List<CourseId> {
   replaced = @substitutions.filter(each => each.course == course).map(each => each.replaces)
   if @accepted.has(course) { [course] + replaced } else { replaced }
+}
+
+// `cast` has the course that fills each role. A course that could fill several switches to another
+// of them, if that makes room for this one. Its own comes first, and no role is ever left again.
+pub fn Pool.find_role(
+  self,
+  course: CourseId,
+  edit cast: Map<CourseId, CourseId>,
+  edit tried: Set<CourseId>,
+) -> Bool {
+  for role in @roles_for(course).sorted_by(role => cast.has(role)) {
+    if not tried.add(role) { continue }
+    if not cast.has(role) or @find_role(cast[role], edit cast, edit tried) {
+      cast[role] = course
+      return true
+    }
+  }
+
+  false
 }
 
 pub fn Pool.has_substitute_for(self, course: CourseId) -> Bool {

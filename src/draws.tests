@@ -78,16 +78,19 @@ fn named_part(edit rng: Rng, root: Node) -> Node {
   one_of(edit rng, root.family().filter(node => node.line_of is none))
 }
 
+pub fn any_limit(edit rng: Rng) -> Limit {
+  match rng.below(4) {
+    0 => :unlimited
+    1 => :most_credits(100 * rng.below(8) + one_of(edit rng, [0, 0, 50, 75]))
+    else => :most_courses(rng.below(3))
+  }
+}
+
 // Returns none if the rule that it drew isn't one that the language allows.
 pub fn share(edit rng: Rng, root: Node) -> Share? {
   a = named_part(edit rng, root)
   b = named_part(edit rng, root)
-  limit = match rng.below(4) {
-    0 => Limit.unlimited
-    1 => Limit.most_credits(100 * rng.below(8) + one_of(edit rng, [0, 0, 50, 75]))
-    else => Limit.most_courses(rng.below(3))
-  }
-
+  limit = any_limit(edit rng)
   if rng.chance(0.15) { return Share { reach: :everything(a), limit: :unlimited } }
   if not a.contains(b.number) and not b.contains(a.number) {
     return Share { reach: :between(a, b), limit }

@@ -58,7 +58,7 @@ fn Filler.fill(edit self, id: RequirementId) -> Bool {
 
 // Gives an empty line a course that's free, or else one whose own line can then be filled again.
 fn Filler.fill_line(edit self, id: RequirementId, edit tried: Set<RequirementId>) -> Bool {
-  :pool(pool) = @degree.requirements[id].demand else panic("a line is a pool")
+  pool = @degree.pool(id)
   if pool.substitutions.is_empty() { return false }
   if @fill_pool(id, pool) { return true }
   for course in @plan.earned {
@@ -87,7 +87,7 @@ fn Filler.fill_pool(edit self, id: RequirementId, pool: Pool) -> Bool {
     holders = pools_of(@closest.placements, course) + pools_of(@added, course)
     if not may_also_count(@degree, @limits_used, course, holders, id) { continue }
     var tried = copy fixed
-    if not find_role(pool, course, edit cast, edit tried) { continue }
+    if not pool.find_role(course, edit cast, edit tried) { continue }
     missing -= worth
     for index, rule in @degree.sharing {
       @limits_used[index] += rule.charge(@degree.course(course), holders, id)
@@ -100,23 +100,4 @@ fn Filler.fill_pool(edit self, id: RequirementId, pool: Pool) -> Bool {
 
 fn Filler.is_empty(self, line: RequirementId) -> Bool {
   not @closest.is_met[line] and not @added.any(placed => placed.pool == line)
-}
-
-// `cast` has the course that fills each role. A course that could fill several switches to another
-// of them, if that makes room for this one. Its own comes first, and no role is ever left again.
-fn find_role(
-  pool: Pool,
-  course: CourseId,
-  edit cast: Map<CourseId, CourseId>,
-  edit tried: Set<CourseId>,
-) -> Bool {
-  for role in pool.roles_for(course).sorted_by(role => cast.has(role)) {
-    if not tried.add(role) { continue }
-    if not cast.has(role) or find_role(pool, cast[role], edit cast, edit tried) {
-      cast[role] = course
-      return true
-    }
-  }
-
-  false
 }

@@ -1,7 +1,7 @@
 // Draws degrees and plans that are small enough for the model to try every assignment.
 import random { Rng }
 import ./draws { one_of }
-import ./model { Ask, Attempt, Case, Course, Node }
+import ./model { Ask, Attempt, Case, Course, Node, Share, Substitute }
 
 const course_count = 6
 
@@ -58,7 +58,8 @@ pub fn random_case_with_dead_ends(seed: Int) -> Case {
   for _ in 0..rng.between(1, 2) {
     number = next_number
     next_number += 1
-    options = List.filled_by(rng.between(2, 3), _ => short_list(edit rng, catalog, edit next_number))
+    options =
+      List.filled_by(rng.between(2, 3), _ => short_list(edit rng, catalog, edit next_number))
     parts.push(Node { number, ask: :parts(rng.between(1, options.size - 1), options) })
   }
 
@@ -85,8 +86,40 @@ fn short_list(edit rng: Rng, catalog: [Course], edit next_number: Int) -> Node {
   credits = listed[..count].sum(course => course.credits)
   Node {
     number,
-    ask: if credits > 0 and rng.chance(0.5) { :credits(credits, from) } else { :courses(count, from) },
+    ask: if credits > 0 and rng.chance(0.5) {
+      :credits(credits, from)
+    } else {
+      :courses(count, from)
+    },
   }
+}
+
+// Returns a case with a list whose substitutes may each fill several lines, up to some limit.
+pub fn random_case_with_shared_lines(seed: Int) -> Case {
+  var rng = random.new(seed)
+  catalog = draws.catalog(edit rng, course_count)
+  lines = draws.lines(edit rng, catalog, rng.between(2, 5), 2)
+  list = Node { number: 2, ask: :parts(lines.size - rng.below(2), lines) }
+  var next_number = 3 + lines.size
+  choice = Node {
+    number: 1,
+    ask: :parts(1, [list, short_list(edit rng, catalog, edit next_number)]),
+  }
+
+  other = short_list(edit rng, catalog, edit next_number)
+  var case = random_case_on(edit rng, catalog, Node { number: 0, ask: :parts(2, [choice, other]) })
+  case.shares.push(Share { reach: :inside(list), limit: draws.any_limit(edit rng) })
+  for _ in 0..rng.between(2, 5) {
+    course = rng.below(course_count)
+    for from in rng.sample(lines, 2).filter_map(line => line.selection()) {
+      replaces = from.accepted[0]
+      if replaces != course {
+        case.substitutes.push(Substitute { course, replaces, inside: list })
+      }
+    }
+  }
+
+  cut_to_size(case)
 }
 
 // Returns the case with substitutions among the courses that one requirement lists.
