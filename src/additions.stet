@@ -5,6 +5,7 @@ import ./catalog { CourseId }
 import ./degree { Degree, RequirementId }
 import ./own_places
 import ./plan { Plan }
+import ./reach { Reach }
 import ./search { Search }
 import ./shortfall { Scale }
 
@@ -26,12 +27,15 @@ spec fn makes_progress(
   degree: Degree,
   plan: Plan,
   scale: Scale,
+  reach: Reach,
   best: Assignment,
   addition: Addition,
 ) -> Bool {
   is_valid(degree, plan.plus(addition.course), addition.assignment.placements)
     and is_marked_truly(degree, addition.assignment)
-    and scale.shortfall(degree, addition.assignment) < scale.shortfall(degree, best)
+    and scale.shortfall(degree, reach, addition.assignment) is some(then)
+    and scale.shortfall(degree, reach, best) is some(now)
+    and then < now
 }
 
 // `best` has to be the result of a finished `search.best`.
@@ -43,9 +47,13 @@ pub fn find(
   edit search: Search,
   tries: Size,
 ) -> Additions {
-  claim every addition in result.helpful { makes_progress(degree, plan, scale, best, addition) }
+  claim every addition in result.helpful {
+    makes_progress(degree, plan, scale, old search.reach, best, addition)
+  }
 
-  to_beat = scale.shortfall(degree, best)
+  reach = copy search.reach
+  to_beat =
+    scale.shortfall(degree, reach, best) else panic("the search left the degree out of reach")
   groups = lookalikes(degree, plan)
   var additions = Additions {}, tries_left = tries
   for at, group in groups {
@@ -55,14 +63,14 @@ pub fn find(
     tries_left -= found.tries_used
     for candidate in group {
       invariant every addition in additions.helpful {
-        makes_progress(degree, plan, scale, best, addition)
+        makes_progress(degree, plan, scale, reach, best, addition)
       }
 
       if found.placements is some(tried) {
         // This course may have a place of its own where its lookalike has none.
         placements = own_places.settle(degree, candidate.in_place_of(group[0], tried))
         additions.helpful.push(
-          checked_addition(degree, plan, scale, to_beat, candidate.course, placements)
+          checked_addition(degree, plan, scale, reach, to_beat, candidate.course, placements)
         )
       } else if not found.is_finished {
         additions.unsettled.push(candidate.course)
@@ -108,17 +116,21 @@ fn checked_addition(
   degree: Degree,
   plan: Plan,
   scale: Scale,
+  reach: Reach,
   to_beat: Int,
   course: CourseId,
   placements: [Placement],
 ) -> Addition {
   claim is_valid(degree, plan.plus(course), result.assignment.placements)
   claim is_marked_truly(degree, result.assignment)
-  claim result.course == course and scale.shortfall(degree, result.assignment) < to_beat
+  claim result.course == course
+    and scale.shortfall(degree, reach, result.assignment) is some(shortfall)
+    and shortfall < to_beat
 
   checked = assignment.check(degree, plan.plus(course), placements)
     else panic("the search proposed an addition that breaks the rules")
-  shortfall = scale.shortfall(degree, checked)
+  shortfall = scale.shortfall(degree, reach, checked)
+    else panic("the search proposed an addition that leaves the degree out of reach")
   if shortfall >= to_beat {
     panic("the search proposed an addition that makes no progress")
   }

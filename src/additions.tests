@@ -44,6 +44,10 @@ test "a course that only brings a longer option level doesn't help, whatever the
   expect found.helpful.map(addition => degree.course(addition.course).code) == ["C1"]
 }
 
+test "a suggested course is still counted on by every requirement that needs it" {
+  expect helpful(`"X": A1  "G": 1 of { "Y": A1  "Z": all of B1, C1 }`, "") == ["A1:X"]
+}
+
 test "a substitute helps, unless the course that it replaces is already there" {
   parts = `"X": 2 courses from A1, B1`
   rules = "substitute C1 for A1  substitute D1 for B1"
@@ -77,15 +81,19 @@ fn expect_like_model(case: Case, tries: Size) {
   has_enough = tries >= 10_000
   if has_enough { expect found.unsettled.is_empty() }
 
-  distance = case.least_distance()
+  // The added course is still among those to come.
+  future = case.future()
+  distance = case.least_distance(future)
   for course in 0..case.catalog.size {
     larger = case.plus(course)
     if found.helpful.first_where(each => each.course == course) is some(addition) {
       uses = model_uses(degree, addition.assignment.placements)
-      expect larger.is_legal(uses) and larger.distance(uses) < distance
-      if has_enough { expect larger.distance(uses) == larger.least_distance() }
+      expect larger.is_legal(uses) and larger.distance(uses, future) < distance
+      if has_enough {
+        expect larger.distance(uses, future) == larger.least_distance(future)
+      }
     } else {
-      expect found.unsettled.has(course) or larger.least_distance() == distance
+      expect found.unsettled.has(course) or larger.least_distance(future) == distance
     }
   }
 }
@@ -117,6 +125,18 @@ test "the additions are the model's, where listed courses stand in for each othe
   }
 }
 
+test "the additions are the model's, where options are out of reach" {
+  set_time_limit(120s)
+  for seed in 0..400 {
+    expect_like_model(small_cases.random_case_with_dead_ends(seed), 10_000)
+    expect_like_model(small_cases.random_case_with_dead_ends(seed), Size(seed % 16))
+  }
+
+  for seed in 0..100 {
+    expect_like_model(small_cases.random_case_with_shared_lines(seed), 10_000)
+  }
+}
+
 test "the one course that a four-year plan lacks is suggested, or else called unsettled" {
   set_time_limit(120s)
   var suggested = 0
@@ -127,10 +147,12 @@ test "the one course that a four-year plan lacks is suggested, or else called un
     degree = degree_file.parse(case_files.degree_text(case))
     outcome = audit.run(degree, plan_of(degree, case_files.plan_text(case)), 10_000)
     found = outcome.additions else continue
-    distance = case.distance(model_uses(degree, outcome.assignment.placements))
+    future = case.not_passed()
+    distance = case.distance(model_uses(degree, outcome.assignment.placements), future)
+    expect distance < model.out_of_reach
     for addition in found.helpful {
       uses = model_uses(degree, addition.assignment.placements)
-      expect case.plus(addition.course).is_legal(uses) and case.distance(uses) < distance
+      expect case.plus(addition.course).is_legal(uses) and case.distance(uses, future) < distance
     }
 
     if found.unsettled.has(lacking) { continue }

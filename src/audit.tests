@@ -15,8 +15,7 @@ test "the verdict is complete, incomplete or, with too few tries, undecided" {
 }
 
 // Wherever the search is cut off, its marks are true and the plan isn't blamed.
-fn expect_honest(seed: Int, tries: Size) {
-  case = small_cases.random_case(seed)
+fn expect_honest(case: Case, tries: Size) {
   degree = degree_file.parse(case_files.degree_text(case))
   audit = run(degree, plan_of(degree, case_files.plan_text(case)), tries)
   uses = model_uses(degree, audit.assignment.placements)
@@ -27,18 +26,24 @@ fn expect_honest(seed: Int, tries: Size) {
 
   match audit.verdict {
     :complete => expect case.is_met(case.root, uses)
-    :incomplete => expect case.distance(uses) == case.least_distance() > 0
+    :incomplete =>
+      expect case.distance(uses, case.future()) == case.least_distance(case.future()) > 0
     :undecided => expect not case.is_met(case.root, uses)
   }
 }
 
 test "a search that's cut off at any point gives an honest audit" {
   for seed in 0..150 {
-    for tries in [0, 1, 2, 3, 5, 8, 13, 21, 34, 1_000] { expect_honest(seed, tries) }
+    for tries in [0, 1, 2, 3, 5, 8, 13, 21, 34, 1_000] {
+      expect_honest(small_cases.random_case(seed), tries)
+      expect_honest(small_cases.random_case_with_dead_ends(seed), tries)
+    }
   }
 }
 
-test "new small cases get an honest audit" (seed: Int, tries: u8) { expect_honest(seed, tries) }
+test "new small cases get an honest audit" (seed: Int, tries: u8) {
+  expect_honest(small_cases.random_case(seed), tries)
+}
 
 const core = `"Core": all of A1, B1  "X": 1 course from C1, D1`
 const for_both = "substitute D1 for A1  substitute D1 for B1"
@@ -145,7 +150,7 @@ fn judged(case: Case, tries: Size) -> (Verdict, Int) {
   uses = model_uses(degree, audit.assignment.placements)
   expect case.is_legal(uses)
   expect (audit.verdict is :complete) == case.is_met(case.root, uses)
-  (audit.verdict, case.distance(uses))
+  (audit.verdict, case.distance(uses, case.not_passed()))
 }
 
 fn verdict_on_planted(seed: Int, program: Program, tries: Size) -> Verdict {
@@ -182,7 +187,7 @@ test "no known assignment of a four-year plan with gaps comes closer than the au
     short = planted.without(planted.case.passed()[..1 + seed % 4 * 6])
     (verdict, distance) = judged(short.case, 10_000)
     if verdict is not :incomplete { continue }
-    expect distance <= short.case.distance(short.uses)
+    expect distance <= short.case.distance(short.uses, short.case.not_passed()) < model.out_of_reach
 
     // The search meets the courses in another order, but has to end up just as close.
     (other_verdict, other_distance) =

@@ -234,6 +234,12 @@ fn Case.reaches_with(self, future: [Int], undecided: [Use], chosen: [Use]) -> Bo
     or @reaches_with(future, undecided[1..], chosen)
 }
 
+// For a plan that's too large to try every assignment, this trusts `closest` to be within reach if
+// any assignment is.
+pub fn Case.future_given(self, closest: [Use]) -> Future {
+  if @is_within_reach(@root, closest, @not_passed()) { @not_passed() } else { none }
+}
+
 // Returns whether an option is set aside, though it's within reach, for the sake of one that isn't.
 pub fn Case.hides_an_option_within_reach(self, rows: [Row], uses: [Use]) -> Bool {
   hidden = rows.filter(row => row.mark is :set_aside).map(row => row.node.number)
@@ -246,10 +252,27 @@ pub fn Case.hides_an_option_within_reach(self, rows: [Row], uses: [Use]) -> Bool
   })
 }
 
-// Returns how much is left to do, where a free elective is `common_multiple`.
-pub fn Case.distance(self, uses: [Use]) -> Int { @distance_of(@root, uses, false) }
+// The courses that reach is judged with, or none if it's ignored.
+pub type Future = List<Int>?
 
-fn Case.distance_of(self, node: Node, uses: [Use], is_in_choice: Bool) -> Int {
+pub fn Case.future(self) -> Future {
+  if @can_stay_within_reach() { @not_passed() } else { none }
+}
+
+pub const out_of_reach = Int.max_value()
+
+fn Case.is_in_running(self, node: Node, uses: [Use], future: Future) -> Bool {
+  courses = future else return true
+  @is_within_reach(node, uses, courses)
+}
+
+// Returns how much is left to do, where a free elective is `common_multiple`.
+pub fn Case.distance(self, uses: [Use], future: Future) -> Int {
+  if not @is_in_running(@root, uses, future) { return out_of_reach }
+  @distance_of(@root, uses, future, false)
+}
+
+fn Case.distance_of(self, node: Node, uses: [Use], future: Future, is_in_choice: Bool) -> Int {
   here = uses.filter(use => use.node == node.number)
   match node.ask {
     :courses(count, from) => max(count - here.size, 0) * course_weight(from, is_in_choice)
@@ -261,7 +284,9 @@ fn Case.distance_of(self, node: Node, uses: [Use], is_in_choice: Bool) -> Int {
       missing * course_weight(from, is_in_choice) / largest
     }
     :parts(count, parts) => {
-      distances = parts.map(part => @distance_of(part, uses, is_in_choice or count < parts.size))
+      distances = parts
+        .filter(part => count == parts.size or @is_in_running(part, uses, future))
+        .map(part => @distance_of(part, uses, future, is_in_choice or count < parts.size))
       distances.sorted()[..count].sum()
     }
   }
@@ -274,22 +299,38 @@ fn course_weight(from: Selection, is_in_choice: Bool) -> Int {
 }
 
 // Returns the least distance of any legal assignment.
-pub fn Case.least_distance(self) -> Int { @least_with(@root.family(), @all_ways(), []) }
+pub fn Case.least_distance(self, future: Future) -> Int {
+  @least_with(@root.family(), future, @all_ways(), [], out_of_reach)
+}
 
 pub fn Case.all_ways(self) -> List<Use> {
   nodes = @root.family()
   @passed().flat_map(course => nodes.flat_map(node => @ways_to_use(course, node)))
 }
 
-fn Case.least_with(self, nodes: [Node], undecided: [Use], chosen: [Use]) -> Int {
+// Returns `best` unless some assignment beats it. Reach is slow to judge, and never shortens a
+// distance, so it's looked at last.
+fn Case.least_with(
+  self,
+  nodes: [Node],
+  future: Future,
+  undecided: [Use],
+  chosen: [Use],
+  best: Int,
+) -> Int {
   [use, ..] = undecided else {
-    return if @fills_own_places(chosen) { @distance(chosen) } else { Int.max_value() }
+    if @distance(chosen, none) >= best or not @fills_own_places(chosen) { return best }
+    return min(best, @distance(chosen, future))
   }
 
-  without = @least_with(nodes, undecided[1..], chosen)
+  without = @least_with(nodes, future, undecided[1..], chosen, best)
   if without == 0 or @is_met(nodes[use.node], chosen) { return without }
   more = copy chosen + [use]
-  if @fit_together(more) { min(without, @least_with(nodes, undecided[1..], more)) } else { without }
+  if @fit_together(more) {
+    @least_with(nodes, future, undecided[1..], more, without)
+  } else {
+    without
+  }
 }
 
 // Returns whether a passed course could add to the requirement, with every use left as it is.
@@ -386,16 +427,18 @@ pub fn Case.rows(self, node: Node, closest: [Use], shown: [Use], depth: Int = 0)
 }
 
 // Returns whether a choice that isn't met sets aside an option that's nearer than those it keeps.
-pub fn Case.hides_a_nearer_option(self, rows: [Row], uses: [Use]) -> Bool {
+pub fn Case.hides_a_nearer_option(self, rows: [Row], uses: [Use], future: Future) -> Bool {
   hidden = rows.filter(row => row.mark is :set_aside).map(row => row.node.number)
   rows.any(row => {
     if row.mark is not :unmet { return false }
     :parts(count, parts) = row.node.ask else return false
     kept = parts.filter(part => not hidden.has(part.number))
-    kept.size < count or @nearest(kept, count, uses) > @nearest(parts, count, uses)
+    kept.size < count or @nearest(kept, count, uses, future) > @nearest(parts, count, uses, future)
   })
 }
 
-fn Case.nearest(self, options: [Node], count: Int, uses: [Use]) -> Int {
-  options.map(option => @distance_of(option, uses, true)).sorted()[..count].sum()
+fn Case.nearest(self, options: [Node], count: Int, uses: [Use], future: Future) -> Int {
+  running = options.filter(option => @is_in_running(option, uses, future))
+  if running.size < count { return out_of_reach }
+  running.map(option => @distance_of(option, uses, future, true)).sorted()[..count].sum()
 }

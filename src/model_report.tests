@@ -177,8 +177,10 @@ pub fn advice(
   unsettled: [Int],
   is_brief: Bool,
 ) -> List<Text> {
+  future = case.future_given(shown)
   var by_effect = Map<Text, List<Int>>()
-  for each in helpful.sorted_by(each => (case.distance(each.uses), each.course)) {
+  ranked = helpful.map(each => (case.distance(each.uses, future), each))
+  for (_, each) in ranked.sorted_by(((distance, each)) => (distance, each.course)) {
     by_effect.get_or_insert(effect(case, shown, each.uses), []).push(each.course)
   }
 

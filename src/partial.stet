@@ -4,13 +4,15 @@ import ./agenda { Offer, Step, is_goal }
 import ./assignment { Placement }
 import ./catalog { CourseId }
 import ./degree { Degree, RequirementId }
+import ./reach { Reach }
 import ./shortfall { Scale }
 
 type Stage = unpicked | open | closed
 
 data Tally {
-  missing: Int,     // what a goal still lacks, or how many more parts a group has to pick
+  missing: Int,  // what a goal still lacks, or how many more parts a group has to pick
   supply: Int = 0,  // what the steps to come could add to a goal
+  gap: Int = 0,  // what a count, total or list still needs from passed courses to be within reach
   stage: Stage = :unpicked,
 }
 
@@ -21,24 +23,34 @@ fn place_of(offer: Offer) -> Place {
   Place { goal: offer.goal, course: offer.placement.counts_as }
 }
 
+// A passed course that a substitution names, in a requirement that still has a gap.
+data Rival { id: RequirementId, course: CourseId }
+
 pub type Partial {
-  tallies: List<Tally>,  // one for each requirement
-  limits_used: List<Int>,  // one for each sharing rule
+  tallies: List<Tally>,      // one for each requirement
+  limits_used: List<Int>,    // one for each sharing rule
   filled: List<Place> = [],  // the contested places that are taken, in goals that aren't closed
+  open_gaps: Int,            // how many of the tallies have a gap
+  rivals: List<Rival> = [],
   holders: List<RequirementId> = [],  // the pools that hold the course that's being placed
-  pub readonly lost: Int = 0,  // the shortfall of the goals that are closed
+  pub readonly lost: Int = 0,         // the shortfall of the goals that are closed
 }
 
 // The answers to a step that are worth trying.
 pub type Answers = yes | no | either
 
-pub fn Partial.new(degree: Degree, steps: [Step]) -> Partial {
-  var tallies = degree.requirements.map(requirement => Tally { missing: requirement.need() })
+pub fn Partial.new(degree: Degree, reach: Reach, steps: [Step]) -> Partial {
+  var tallies = List.filled_by(degree.requirements.size, id => Tally {
+    missing: degree.requirements[id].need(),
+    gap: reach.gap(degree, id, []),
+  })
+
   for step in steps {
     if step is :place(offer) { tallies[offer.goal].supply += offer.worth }
   }
 
-  Partial { tallies, limits_used: List.filled(degree.sharing.size, 0) }
+  open_gaps = tallies.count(tally => tally.gap > 0)
+  Partial { tallies, limits_used: List.filled(degree.sharing.size, 0), open_gaps }
 }
 
 pub fn Partial.answers(self, degree: Degree, step: Step) -> Answers {
@@ -90,16 +102,28 @@ fn Partial.charges_for(self, degree: Degree, placed: Placement) -> List<Charge> 
   charges
 }
 
-pub fn Partial.apply(edit self, degree: Degree, scale: Scale, step: Step, is_yes: Bool) {
+pub fn Partial.apply(
+  edit self,
+  degree: Degree,
+  scale: Scale,
+  reach: Reach,
+  step: Step,
+  is_yes: Bool,
+) {
   match step {
     :pick(part, group, _) => {
       @tallies[part].stage = :open
       if is_yes { @tallies[group].missing -= 1 } else { @give_up(degree, part) }
     }
-    :place(offer) => @apply_offer(degree, offer, is_yes)
+    :place(offer) => {
+      @apply_offer(degree, offer, is_yes)
+      if is_yes and @has_gaps() { @narrow_gap(degree, reach, offer) }
+    }
     :close(id) => {
       @lost += @tallies[id].missing * scale.weights[id]
-      @tallies[id] = Tally { missing: 0, stage: :closed }
+
+      // `all of A, B` is closed before its lines are, so its gap has to stay.
+      @tallies[id] = Tally { missing: 0, gap: @tallies[id].gap, stage: :closed }
       @filled.retain(place => place.goal != id)
     }
   }
@@ -108,6 +132,7 @@ pub fn Partial.apply(edit self, degree: Degree, scale: Scale, step: Step, is_yes
 // An option that isn't pursued wants nothing, so it takes no courses and adds no shortfall.
 fn Partial.give_up(edit self, degree: Degree, id: RequirementId) {
   @tallies[id].missing = 0
+  if @tallies[id].gap > 0 { @close_gap(id) }
   if is_goal(degree, id) { return }
   for part in degree.requirements[id].parts() { @give_up(degree, part) }
 }
@@ -127,14 +152,36 @@ fn Partial.apply_offer(edit self, degree: Degree, offer: Offer, is_yes: Bool) {
   if offer.is_last_of_course { @holders.clear() }
 }
 
-// No way of going on from here ends with a smaller shortfall than this. It's what would be left if
-// every course to come could count everywhere that it fits.
-pub fn Partial.least_shortfall(self, degree: Degree, scale: Scale) -> Int {
-  @lost + @least_for(degree, scale, degree.root())
+fn Partial.narrow_gap(edit self, degree: Degree, reach: Reach, offer: Offer) {
+  id = reach.prospect_of(offer.placement) else return
+  course = offer.placement.course
+  if @tallies[id].gap == 0 { return }
+  var gain: Int = offer.worth
+  if reach.is_rival(id, course) {
+    others = @rivals.filter(rival => rival.id == id).map(rival => rival.course)
+    gain = reach.gap(degree, id, others) - reach.gap(degree, id, others + [course])
+    @rivals.push(Rival { id, course })
+  }
+
+  if gain < @tallies[id].gap { @tallies[id].gap -= gain } else { @close_gap(id) }
 }
 
-fn Partial.least_for(self, degree: Degree, scale: Scale, id: RequirementId) -> Int {
+fn Partial.close_gap(edit self, id: RequirementId) {
+  @tallies[id].gap = 0
+  @open_gaps -= 1
+  @rivals.retain(rival => rival.id != id)
+}
+
+// No way of going on from here ends with a smaller shortfall than this. It's what would be left if
+// every course to come could count everywhere that it fits. It's none if even that would leave the
+// degree out of reach.
+pub fn Partial.least_shortfall(self, degree: Degree, scale: Scale) -> Int? {
+  @lost + try @least_for(degree, scale, degree.root())
+}
+
+fn Partial.least_for(self, degree: Degree, scale: Scale, id: RequirementId) -> Int? {
   tally = @tallies[id]
+  if tally.gap > 0 and tally.gap > @supply_for(degree, id) { return none }
   if is_goal(degree, id) {
     return max(tally.missing - tally.supply, 0) * scale.weights[id]
   }
@@ -142,16 +189,36 @@ fn Partial.least_for(self, degree: Degree, scale: Scale, id: RequirementId) -> I
   var total = 0, options = List<Int>()
   for part in degree.requirements[id].parts() {
     least = @least_for(degree, scale, part)
-    if @tallies[part].stage is :unpicked { options.push(least) } else { total += least }
+    if @tallies[part].stage is not :unpicked {
+      total += try least
+    } else if least is some(distance) {
+      options.push(distance)
+    }
   }
 
+  if options.size < tally.missing { return none }
   options.sort()
   total + options[..tally.missing].sum()
 }
 
-// Returns all that the steps to come depend on, so that two states at one step with the same
-// outlook have the same future. It's short, since only the requirements that are under way differ.
-pub fn Partial.outlook(self, degree: Degree) -> List<u8> {
+fn Partial.supply_for(self, degree: Degree, id: RequirementId) -> Int {
+  if is_goal(degree, id) { return @tallies[id].supply }
+  degree.requirements[id].parts().sum(line => min(@tallies[line].supply, @tallies[line].missing))
+}
+
+// Returns all that the steps to come depend on, apart from reach. Two states at one step have the
+// same future if they have the same outlook and the same gaps. It's short, since only the
+// requirements that are under way differ.
+pub fn Partial.outlook(self, degree: Degree) -> List<u8> { @outlook_on(degree, _ => true) }
+
+// Returns all that decides whether the degree can still end up within reach. What a count or a
+// total is missing plays no part, since it takes courses for as long as it has a gap.
+pub fn Partial.reach_outlook(self, degree: Degree) -> List<u8> {
+  @outlook_on(degree, id => not is_goal(degree, id) or not degree.requirements[id].has_own_name)
+    + @gaps()
+}
+
+fn Partial.outlook_on(self, degree: Degree, matters: fn(RequirementId) -> Bool) -> List<u8> {
   var bytes = List<u8>()
   for used in @limits_used { leb128.put_zigzag(edit bytes, used) }
   leb128.put_zigzag(edit bytes, @holders.size)
@@ -164,8 +231,29 @@ pub fn Partial.outlook(self, degree: Degree) -> List<u8> {
 
   for id, tally in @tallies {
     if tally.stage is :closed or tally.missing == degree.requirements[id].need() { continue }
+    if not matters(id) { continue }
     leb128.put_zigzag(edit bytes, id)
     leb128.put_zigzag(edit bytes, tally.missing)
+  }
+
+  bytes
+}
+
+pub fn Partial.has_gaps(self) -> Bool { @open_gaps > 0 }
+
+// Returns what goes after the outlook, which is nothing once all that's pursued is within reach. It
+// begins with a negative number, so it can't be taken for more of the outlook.
+pub fn Partial.gaps(self) -> List<u8> {
+  var bytes = List<u8>()
+  for id, tally in @tallies {
+    if tally.gap == 0 { continue }
+    leb128.put_zigzag(edit bytes, -tally.gap)
+    leb128.put_zigzag(edit bytes, id)
+  }
+
+  for rival in @rivals {
+    leb128.put_zigzag(edit bytes, rival.id)
+    leb128.put_zigzag(edit bytes, rival.course)
   }
 
   bytes

@@ -9,17 +9,24 @@ import ./small_cases
 fn expect_outlooks_tell_states_apart(case: Case) {
   degree = degree_file.parse(case_files.degree_text(case))
   scale = Scale.new(degree)
-  steps = agenda.steps_for(degree, plan_of(degree, case_files.plan_text(case)).earned)
-  var states: List<Partial> = [Partial.new(degree, steps)]
+  earned = plan_of(degree, case_files.plan_text(case)).earned
+  steps = agenda.steps_for(degree, earned)
+  reach = Reach.new(degree, earned)
+
+  // The search keeps what it learns with and without reach in one place.
+  var states: List<Partial> = [
+    Partial.new(degree, reach, steps),
+    Partial.new(degree, Reach.ignored(), steps),
+  ]
   for step in steps {
     var by_outlook = Map<List<u8>, Partial>()
     for state in states {
       for is_yes in [true, false] {
         if state.answers(degree, step) == if is_yes { Answers.no } else { Answers.yes } { continue }
         var next = copy state
-        next.apply(degree, scale, step, is_yes)
+        next.apply(degree, scale, reach, step, is_yes)
         next.lost = 0
-        expect by_outlook.get_or_insert(next.outlook(degree), next) == next
+        expect by_outlook.get_or_insert(next.outlook(degree) + next.gaps(), next) == next
       }
     }
 
@@ -40,14 +47,59 @@ test "the same holds with choices among listed courses" {
   }
 }
 
+test "the same holds where options are out of reach" {
+  for seed in 0..500 {
+    expect_outlooks_tell_states_apart(small_cases.random_case_with_dead_ends(seed))
+  }
+}
+
+// Returns whether some answers to the steps end within reach, and notes that for each state.
+fn can_end_within_reach(
+  degree: Degree,
+  reach: Reach,
+  steps: [Step],
+  state: Partial,
+  edit known: Map<(Int, List<u8>), Bool>,
+) -> Bool {
+  [step, ..] = steps else return not state.has_gaps()
+  var can_end = false
+  for is_yes in [true, false] {
+    if state.answers(degree, step) == if is_yes { Answers.no } else { Answers.yes } { continue }
+    var next = copy state
+    next.apply(degree, Scale.new(degree), reach, step, is_yes)
+    if can_end_within_reach(degree, reach, steps[1..], next, edit known) { can_end = true }
+  }
+
+  expect known.get_or_insert((steps.size, state.reach_outlook(degree)), can_end) == can_end
+  can_end
+}
+
+test "two states with one reach outlook can both end within reach, or neither can" {
+  set_time_limit(120s)
+  for seed in 0..500 {
+    for case in [small_cases.random_case(seed), small_cases.random_case_with_dead_ends(seed)] {
+      degree = degree_file.parse(case_files.degree_text(case))
+      earned = plan_of(degree, case_files.plan_text(case)).earned
+      steps = agenda.steps_for(degree, earned)
+      reach = Reach.new(degree, earned)
+      var known = Map<(Int, List<u8>), Bool>()
+      start = Partial.new(degree, reach, steps)
+      expect can_end_within_reach(degree, reach, steps, start, edit known)
+        == case.can_stay_within_reach()
+    }
+  }
+}
+
 // Answers as the known assignment does, except at the steps where the search tries only one answer.
 fn expect_complete_path_is_kept(seed: Int) {
   planted = planted_cases.random_case(seed)
   degree = degree_file.parse(case_files.degree_text(planted.case))
   scale = Scale.new(degree)
-  steps = agenda.steps_for(degree, plan_of(degree, case_files.plan_text(planted.case)).earned)
+  earned = plan_of(degree, case_files.plan_text(planted.case)).earned
+  steps = agenda.steps_for(degree, earned)
+  reach = Reach.new(degree, earned)
   nodes = planted.case.root.family()
-  var state = Partial.new(degree, steps)
+  var state = Partial.new(degree, reach, steps)
   for step in steps {
     is_planted = match step {
       :pick(part, _, _) => planted.case.is_met(nodes[model_number(degree, part)], planted.uses)
@@ -56,7 +108,7 @@ fn expect_complete_path_is_kept(seed: Int) {
     }
 
     answers = state.answers(degree, step)
-    state.apply(degree, scale, step, answers is :yes or (answers is :either and is_planted))
+    state.apply(degree, scale, reach, step, answers is :yes or (answers is :either and is_planted))
     expect state.least_shortfall(degree, scale) == 0
   }
 }

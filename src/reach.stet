@@ -66,6 +66,17 @@ pub fn Reach.prospect_of(self, placed: Placement) -> RequirementId? {
   if @passed.has(placed.course) { @judged_in.get(placed.pool) } else { none }
 }
 
+// Returns how far the requirement is from being within reach, with these passed courses in it.
+pub fn Reach.gap(self, degree: Degree, id: RequirementId, assigned: [CourseId]) -> Int {
+  prospect = @prospects.get(id) else return 0
+  prospect.gap(degree, assigned)
+}
+
+// Returns whether what the course does for this prospect depends on which other courses are in it.
+pub fn Reach.is_rival(self, id: RequirementId, course: CourseId) -> Bool {
+  @prospects[id].rivals.has(course)
+}
+
 fn Prospect.new(
   degree: Degree,
   passed: Set<CourseId>,

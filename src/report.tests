@@ -348,7 +348,7 @@ fn expect_report_like_model(case: Case, tries: Size) {
   )
   if outcome.verdict is :incomplete {
     expect not rows.any(row => row.mark is :unmet and case.has_free_course_for(row.node, shown))
-    expect not case.hides_a_nearer_option(rows, shown)
+    expect not case.hides_a_nearer_option(rows, shown, case.future_given(shown))
   }
 
   printed = text(degree, plan, outcome, :brief)
@@ -398,6 +398,14 @@ test "the same holds where listed courses stand in for each other" {
     expect_report_like_model(small_cases.random_case_with_ladders(seed), 100_000)
     long = small_cases.random_case_with_long_option(seed)
     expect_report_like_model(small_cases.with_ladders(long), 100_000)
+  }
+}
+
+test "the same holds where options are out of reach" {
+  set_time_limit(120s)
+  for seed in 0..500 {
+    expect_report_like_model(small_cases.random_case_with_dead_ends(seed), 100_000)
+    expect_report_like_model(small_cases.random_case_with_shared_lines(seed), 100_000)
   }
 }
 

@@ -7,22 +7,30 @@ import ./catalog { CourseId }
 import ./degree { Degree }
 import ./own_places
 import ./partial { Partial }
+import ./reach { Reach }
 import ./shortfall { Scale }
 
 // The best placements that were found, if any. Unless it's finished, better ones may exist.
 pub data Found { placements: List<Placement>?, is_finished: Bool, tries_used: Size }
+
+// The shortfall of a state from which no assignment keeps the degree within reach.
+const out_of_reach = Int.max_value()
 
 // The search over one plan. A try is one answer to a step that could go either way.
 pub type Search {
   degree: read Degree,
   scale: read Scale,
   steps: List<Step>,
+  // What the answers are judged by. It's ignored once no assignment is found to keep within it.
+  pub readonly reach: Reach,
   // The answer to try first at each step. Once there's a best assignment, these are its answers, so
   // that a search with one more course moves the others only when that helps.
   guide: List<Bool>,
   // For each state that has been explored, the least that the steps from there on can lose. Its
-  // key is the number of steps left, and the state's outlook.
+  // key is the number of steps left, and the state's outlook and gaps.
   least_ahead: Map<(Int, List<u8>), Int> = Map(),
+  // The states that can't end up within reach, by the steps left and their `reach_outlook`.
+  dead_ends: Set<(Int, List<u8>)> = Set(),
 }
 
 // One pass of the search, over the plan's steps and any that are put before them.
@@ -48,15 +56,28 @@ pub fn Search.new(degree: Degree, scale: Scale, courses: [CourseId]) -> Search {
     :close(_) => true
   })
 
-  Search { degree, scale, steps, guide }
+  Search { degree, scale, steps, guide, reach: Reach.new(degree, courses) }
 }
 
+// Reach can't change whether the degree is complete, and seldom changes the closest assignment. So
+// the first pass ignores it, and a second follows, with tries of its own, only if that's needed.
 pub fn Search.best(edit self, tries: Size) -> Found {
   // A search that runs out of tries or of depth never says that it finished.
   claim if result.is_finished { Search.explore never failed }
 
-  var pass = Pass { steps: @steps, guide: @guide, tries_left: tries, to_beat: Int.max_value() }
-  @run(edit pass)
+  var pass = Pass { steps: @steps, guide: @guide, tries_left: tries, to_beat: out_of_reach }
+  @run(edit pass, Partial.new(@degree, Reach.ignored(), @steps))
+  if pass.is_finished and not @ends_within_reach(pass) {
+    nearest = pass.best.take()
+    pass.to_beat = out_of_reach
+    pass.tries_left = tries
+    @run(edit pass, Partial.new(@degree, @reach, @steps))
+    if pass.best is none {
+      pass.best = nearest
+      if pass.is_finished { @reach = Reach.ignored() }
+    }
+  }
+
   if pass.best is some(answers) { @guide = answers }
   pass.found(@degree, tries)
 }
@@ -75,12 +96,19 @@ pub fn Search.best_with(
   steps = offers.map(offer => Step.place(offer)) + @steps
   guide = offers.map(offer => not is_met[offer.goal] and not offer.has_own_place) + @guide
   var pass = Pass { steps, guide, tries_left: tries, to_beat }
-  @run(edit pass)
+  @run(edit pass, Partial.new(@degree, @reach, pass.steps))
   pass.found(@degree, tries)
 }
 
-fn Search.run(edit self, edit pass: Pass) {
-  start = Partial.new(@degree, pass.steps)
+fn Search.ends_within_reach(self, pass: Pass) -> Bool {
+  answers = pass.best else return false
+  var partial = Partial.new(@degree, @reach, pass.steps)
+  for at, step in pass.steps { partial.apply(@degree, @scale, @reach, step, answers[at]) }
+  partial.least_shortfall(@degree, @scale) is not none
+}
+
+fn Search.run(edit self, edit pass: Pass, take start: Partial) {
+  pass.answers.clear()
 
   // It fails only by running out of tries or of depth.
   _ = @explore(edit pass, start) catch _ { pass.is_finished = false }
@@ -103,23 +131,31 @@ fn Search.explore(edit self, edit pass: Pass, take partial: Partial) -> Int {
     }
   }
 
-  if partial.lost < pass.to_beat {
+  shortfall = partial.least_shortfall(@degree, @scale) else out_of_reach
+  if shortfall < pass.to_beat {
     pass.best = pass.answers
-    pass.to_beat = partial.lost
+    pass.to_beat = shortfall
   }
 
-  partial.lost
+  shortfall
 }
 
 fn Search.branch(edit self, edit pass: Pass, partial: Partial) -> Int {
-  var floor = partial.least_shortfall(@degree, @scale)
+  var floor = partial.least_shortfall(@degree, @scale) else out_of_reach
   if floor >= pass.to_beat { return floor }
   at = pass.answers.size
   steps_left = pass.steps.size - at
-  key = (steps_left, partial.outlook(@degree))
-  if @least_ahead.get(key) is some(ahead) { floor = partial.lost + ahead }
+  var key = (steps_left, partial.outlook(@degree))
 
-  var least = Int.max_value()
+  // Gaps only rule assignments out, so what's known of this state without them still holds.
+  if @least_ahead.get(key) is some(ahead) { floor = max(floor, partial.lost + ahead) }
+  if floor < pass.to_beat and partial.has_gaps() {
+    if @dead_ends.has((steps_left, partial.reach_outlook(@degree))) { return out_of_reach }
+    key.1 += partial.gaps()
+    if @least_ahead.get(key) is some(ahead) { floor = max(floor, partial.lost + ahead) }
+  }
+
+  var least = out_of_reach
   for is_yes in [pass.guide[at], not pass.guide[at]] {
     if floor >= pass.to_beat { return floor }
     pass.tries_left = Size.of(pass.tries_left - 1) else fail OutOfTries {}
@@ -132,12 +168,18 @@ fn Search.branch(edit self, edit pass: Pass, partial: Partial) -> Int {
   floor = max(floor, least)
 
   // An added course's own steps differ from one pass to the next.
-  if steps_left <= @steps.size { @least_ahead[key] = floor - partial.lost }
+  if steps_left > @steps.size { return floor }
+  if floor == out_of_reach {
+    @dead_ends.add((steps_left, partial.reach_outlook(@degree)))
+  } else {
+    @least_ahead[key] = floor - partial.lost
+  }
+
   floor
 }
 
 fn Search.answer(self, edit pass: Pass, edit partial: Partial, is_yes: Bool) {
-  partial.apply(@degree, @scale, pass.steps[pass.answers.size], is_yes)
+  partial.apply(@degree, @scale, @reach, pass.steps[pass.answers.size], is_yes)
   pass.answers.push(is_yes)
 }
 

@@ -64,6 +64,11 @@ test "a substitute goes where the course that it replaces isn't" {
   expect placed(`"X": 2 courses from A1, B1`, "A1 D1", "substitute D1 for A1") == "A1:X"
 }
 
+test "a course goes where it keeps the degree within reach, though it would do more elsewhere" {
+  parts = `"X": 3 credits from A1, B1  "Y": 7 credits from A1, D1`
+  expect placed(parts, "A1") == "A1:Y"
+}
+
 test "courses that are alike don't make the search try every order of them" {
   var text = "", parts = "", plan_text = ""
   for number in 0..30 { text += "course C{number} 3 \"Course\"\n" }
@@ -77,7 +82,8 @@ fn expect_as_good_as_model(case: Case) {
   degree = degree_file.parse(case_files.degree_text(case))
   uses = model_uses(degree, best_placements(degree, case_files.plan_text(case)))
   expect case.is_legal(uses)
-  expect case.distance(uses) == case.least_distance()
+  future = case.future()
+  expect case.distance(uses, future) == case.least_distance(future)
 }
 
 test "no assignment beats the search's, in a fixed set of small cases" {
@@ -86,6 +92,7 @@ test "no assignment beats the search's, in a fixed set of small cases" {
 
 test "no assignment beats the search's, in new small cases" (seed: Int) {
   expect_as_good_as_model(small_cases.random_case(seed))
+  expect_as_good_as_model(small_cases.random_case_with_dead_ends(seed))
 }
 
 test "no assignment beats the search's, with choices among listed courses" {
@@ -97,5 +104,13 @@ test "no assignment beats the search's, with choices among listed courses" {
 test "no assignment beats the search's, where listed courses stand in for each other" {
   for seed in 0..1_000 {
     expect_as_good_as_model(small_cases.random_case_with_ladders(seed))
+  }
+}
+
+test "no assignment beats the search's, where options are out of reach" {
+  set_time_limit(120s)
+  for seed in 0..1_000 {
+    expect_as_good_as_model(small_cases.random_case_with_dead_ends(seed))
+    expect_as_good_as_model(small_cases.random_case_with_shared_lines(seed))
   }
 }

@@ -1,8 +1,9 @@
 // Measures how far an assignment is from the degree, so that two can be compared. The measure is
-// the number of courses still to take by the shortest way, where missing credits count as a
-// fraction of the largest course that could supply them.
+// the number of courses still to take by the shortest way that's within reach, where missing
+// credits count as a fraction of the largest course that could supply them.
 import ./assignment { Assignment }
 import ./degree { Degree, Pool, RequirementId }
+import ./reach { Reach }
 
 // The weight of one missing course. Without the difference between these, a course could be spent
 // on free electives to gain a credit, or a student be told to take a course that's in the plan.
@@ -66,16 +67,26 @@ fn largest(degree: Degree, pool: Pool) -> Int {
     else panic("a pool that accepts nothing is refused when it's read")
 }
 
-// Returns the points that are still missing, which is 0 just when the degree is complete.
-pub fn Scale.shortfall(self, degree: Degree, assignment: Assignment) -> Int {
-  @shortfall_of(degree, assignment, degree.root())
+// Returns the points that are still missing, which is 0 just when the degree is complete, or none
+// if the assignment leaves the degree out of reach.
+pub fn Scale.shortfall(self, degree: Degree, reach: Reach, assignment: Assignment) -> Int? {
+  is_within_reach = reach.of_each(degree, assignment.placements)
+  if not is_within_reach[degree.root()] { return none }
+  @shortfall_of(degree, assignment, is_within_reach, degree.root())
 }
 
-fn Scale.shortfall_of(self, degree: Degree, assignment: Assignment, id: RequirementId) -> Int {
+fn Scale.shortfall_of(
+  self,
+  degree: Degree,
+  assignment: Assignment,
+  is_within_reach: [Bool],
+  id: RequirementId,
+) -> Int {
   match degree.requirements[id].demand {
     :pool(pool) => max(pool.need.size - assignment.amounts[id], 0) * @weights[id]
     :group(group) => {
-      shortfalls = group.parts.map(part => @shortfall_of(degree, assignment, part))
+      options = group.parts.filter(part => is_within_reach[part])
+      shortfalls = options.map(part => @shortfall_of(degree, assignment, is_within_reach, part))
       shortfalls.sorted()[..group.needed].sum()
     }
   }
