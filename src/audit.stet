@@ -14,6 +14,8 @@ pub type Verdict = complete | incomplete | undecided
 pub type Audit {
   pub readonly assignment: Assignment,    // the one that the whole report shows
   pub readonly is_set_aside: List<Bool>,  // for each requirement
+  // for each requirement, or all true if reach is ignored
+  pub readonly is_within_reach: List<Bool>,
   pub readonly verdict: Verdict,
   pub readonly additions: Additions?,  // only for an incomplete plan
 }
@@ -41,7 +43,9 @@ pub fn run(degree: Degree, plan: Plan, tries: Size) -> Audit {
   }
 
   // That excuses what's set aside, which can only be an option that's unused and not needed.
-  claim spares_only_unused_options(degree, result.assignment, result.is_set_aside)
+  claim spares_only_unused_options(
+    degree, result.assignment, result.is_within_reach, result.is_set_aside,
+  )
 
   scale = Scale.new(degree)
   var search = Search.new(degree, scale, plan.earned)
@@ -49,28 +53,29 @@ pub fn run(degree: Degree, plan: Plan, tries: Size) -> Audit {
   checked = assignment.check(degree, plan, found.placements else [])
     else panic("the search proposed an assignment that breaks the rules")
   verdict = verdict_on(checked.is_complete(), found.is_finished)
+  is_within_reach = search.reach.of_each(degree, checked.placements)
 
   // Progress can only be told from the best assignment, which an unfinished search may not have.
   if verdict is not :incomplete {
-    is_set_aside = choices.set_aside(degree, checked, checked)
-    return Audit { assignment: checked, is_set_aside, verdict, additions: none }
+    is_set_aside = choices.set_aside(degree, checked, checked, is_within_reach)
+    return Audit { assignment: checked, is_set_aside, is_within_reach, verdict, additions: none }
   }
 
   helpful = additions.find(degree, plan, scale, checked, edit search, tries)
 
   // The report shows more than the search placed, though that's no closer to the degree.
-  shown = assignment.check(degree, plan, leftovers.fill(degree, plan, checked))
+  shown = assignment.check(degree, plan, leftovers.fill(degree, plan, checked, is_within_reach))
     else panic("filling the other options broke the rules")
   if shown.is_complete() {
     panic("a finished search missed a way to complete the degree")
   }
 
-  is_set_aside = choices.set_aside(degree, checked, shown)
+  is_set_aside = choices.set_aside(degree, checked, shown, is_within_reach)
   if not free_courses.are_all_counted(degree, plan, shown, is_set_aside) {
     panic("a requirement was left without a course that's free")
   }
 
-  Audit { assignment: shown, is_set_aside, verdict, additions: helpful }
+  Audit { assignment: shown, is_set_aside, is_within_reach, verdict, additions: helpful }
 }
 
 table verdict_on(is_complete: Bool, is_finished: Bool) -> Verdict {

@@ -15,6 +15,7 @@ spec fn has_a_course(degree: Degree, placements: [Placement], id: RequirementId)
 spec fn can_spare(
   degree: Degree,
   shown: Assignment,
+  is_within_reach: [Bool],
   is_set_aside: [Bool],
   group_id: RequirementId,
   id: RequirementId,
@@ -23,21 +24,24 @@ spec fn can_spare(
     and group.parts.has(id)
     and (is_set_aside.get(group_id) == true
       or shown.is_met.get(group_id) == true
-      or group.parts.count(part => has_a_course(degree, shown.placements, part)) >= group.needed)
+      or group.needed <= group.parts.count(part => {
+        has_a_course(degree, shown.placements, part) and is_within_reach.get(part) == true
+      }))
 }
 
 // A requirement is set aside only if it has no course, and its group is set aside too, is met, or
-// has enough other options under way.
+// has enough other options that are under way and within reach.
 pub spec fn spares_only_unused_options(
   degree: Degree,
   shown: Assignment,
+  is_within_reach: [Bool],
   is_set_aside: [Bool],
 ) -> Bool {
   is_set_aside.size == degree.requirements.size and every id, is_aside in is_set_aside {
     if is_aside {
       not has_a_course(degree, shown.placements, id)
         and any group_id in 0..degree.requirements.size {
-          can_spare(degree, shown, is_set_aside, group_id, id)
+          can_spare(degree, shown, is_within_reach, is_set_aside, group_id, id)
         }
     }
   }
@@ -47,10 +51,12 @@ pub spec fn spares_only_unused_options(
 pub proof fn nothing_needed_is_hidden(
   degree: Degree,
   shown: Assignment,
+  is_within_reach: [Bool],
   is_set_aside: [Bool],
   id: RequirementId,
 ) {
-  require is_marked_truly(degree, shown), spares_only_unused_options(degree, shown, is_set_aside)
+  require is_marked_truly(degree, shown),
+    spares_only_unused_options(degree, shown, is_within_reach, is_set_aside)
   require id < is_set_aside.size, is_set_aside[id]
   claim id != degree.root()
   claim every placed in shown.placements { placed.pool != id }
@@ -63,10 +69,16 @@ pub proof fn nothing_needed_is_hidden(
 
 // Returns, for each requirement, whether it's set aside or is inside an option that is. An option
 // is set aside when nothing counts toward it, and its group is met or has enough others under way.
-// Being under way only in `shown` isn't enough, or a longer option would hide the nearest one.
-pub fn set_aside(degree: Degree, closest: Assignment, shown: Assignment) -> List<Bool> {
+// Being under way only in `shown` isn't enough, or a longer option would hide the nearest one. Nor
+// is being under way but out of reach, as an option can be where the search was cut off.
+pub fn set_aside(
+  degree: Degree,
+  closest: Assignment,
+  shown: Assignment,
+  is_within_reach: [Bool],
+) -> List<Bool> {
   proved require every placed in closest.placements { shown.placements.has(placed) }
-  claim spares_only_unused_options(degree, shown, result)
+  claim spares_only_unused_options(degree, shown, is_within_reach, result)
 
   was_under_way = under_way(degree, closest.placements)
   is_under_way = under_way(degree, shown.placements)
@@ -78,13 +90,14 @@ pub fn set_aside(degree: Degree, closest: Assignment, shown: Assignment) -> List
 
   var is_set_aside = List.filled(degree.requirements.size, false)
   for id, requirement in reverse degree.requirements {
-    invariant spares_only_unused_options(degree, shown, is_set_aside)
+    invariant spares_only_unused_options(degree, shown, is_within_reach, is_set_aside)
 
     :group(group) = requirement.demand else continue
-    has_enough = shown.is_met[id] or group.parts.count(part => was_under_way[part]) >= group.needed
+    pursued = group.parts.count(part => was_under_way[part] and is_within_reach[part])
+    has_enough = shown.is_met[id] or pursued >= group.needed
     if not is_set_aside[id] and not has_enough { continue }
     for part in group.parts {
-      invariant spares_only_unused_options(degree, shown, is_set_aside)
+      invariant spares_only_unused_options(degree, shown, is_within_reach, is_set_aside)
       invariant has_enough or is_set_aside[id]
 
       if not is_under_way[part] { is_set_aside[part] = true }

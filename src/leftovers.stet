@@ -17,7 +17,12 @@ type Filler {
 }
 
 // Returns the placements of `closest`, and then those that fill the options that it shows in full.
-pub fn fill(degree: Degree, plan: Plan, closest: Assignment) -> List<Placement> {
+pub fn fill(
+  degree: Degree,
+  plan: Plan,
+  closest: Assignment,
+  is_within_reach: [Bool],
+) -> List<Placement> {
   // No course leaves a place where it counts.
   claim every placed in closest.placements { result.has(placed) }
 
@@ -25,7 +30,7 @@ pub fn fill(degree: Degree, plan: Plan, closest: Assignment) -> List<Placement> 
     degree,
     plan,
     closest,
-    is_set_aside: choices.set_aside(degree, closest, closest),
+    is_set_aside: choices.set_aside(degree, closest, closest, is_within_reach),
     limits_used: limits_used(degree, plan, closest.placements),
   }
 

@@ -346,17 +346,19 @@ pub fn Case.adds_to(self, node: Node, course: Int) -> Bool {
 
 fn Node.is_begun(self, uses: [Use]) -> Bool { uses.any(use => @contains(use.node)) }
 
-fn Node.passes_over(self, part: Node, closest: [Use]) -> Bool {
-  :parts(count, parts) = @ask else return false
-  not part.is_begun(closest) and parts.count(each => each.is_begun(closest)) >= count
+fn Case.passes_over(self, node: Node, part: Node, closest: [Use], future: Future) -> Bool {
+  :parts(count, parts) = node.ask else return false
+  not part.is_begun(closest)
+    and parts.count(each => each.is_begun(closest) and @is_in_running(each, closest, future))
+      >= count
 }
 
 // Adds to `uses` what the report of an incomplete plan shows in `node`, beyond the closest ones.
-pub fn Case.fill(self, node: Node, closest: [Use], edit uses: List<Use>) {
+pub fn Case.fill(self, node: Node, closest: [Use], future: Future, edit uses: List<Use>) {
   if node.ask is :parts(_, parts) {
     for part in parts {
-      if @is_met(node, uses) or node.passes_over(part, closest) { continue }
-      @fill(part, closest, edit uses)
+      if @is_met(node, uses) or @passes_over(node, part, closest, future) { continue }
+      @fill(part, closest, future, edit uses)
     }
 
     for line in parts {
@@ -411,15 +413,22 @@ pub type Mark = met | unmet | set_aside
 pub data Row { node: Node, depth: Int, mark: Mark }
 
 // Returns each requirement that the checklist lists.
-pub fn Case.rows(self, node: Node, closest: [Use], shown: [Use], depth: Int = 0) -> List<Row> {
+pub fn Case.rows(
+  self,
+  node: Node,
+  closest: [Use],
+  shown: [Use],
+  future: Future,
+  depth: Int = 0,
+) -> List<Row> {
   is_met = @is_met(node, shown)
   var rows: List<Row> = [Row { node, depth, mark: if is_met { :met } else { :unmet } }]
   :parts(_, parts) = node.ask else return rows
   for part in parts {
-    if node.passes_over(part, closest) or (is_met and not part.is_begun(shown)) {
+    if @passes_over(node, part, closest, future) or (is_met and not part.is_begun(shown)) {
       rows.push(Row { node: part, depth: depth + 1, mark: :set_aside })
     } else {
-      rows += @rows(part, closest, shown, depth + 1)
+      rows += @rows(part, closest, shown, future, depth + 1)
     }
   }
 

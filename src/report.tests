@@ -1,7 +1,7 @@
 import ./audit as auditing
 import ./case_files
 import ./degree_file
-import ./model { Attempt, Case, Row, Use }
+import ./model { Attempt, Case, Future, Row, Use }
 import ./model_report { Suggestion }
 import ./planted_cases
 import ./samples { model_number, model_uses, plan_of }
@@ -337,18 +337,24 @@ fn expect_report_like_model(case: Case, tries: Size) {
   scale = Scale.new(degree)
   var search = Search.new(degree, scale, plan.earned)
   closest = model_uses(degree, search.best(tries).placements else [])
+  future: Future = if outcome.verdict is :undecided {
+    case.not_passed()
+  } else {
+    case.future_given(closest)
+  }
+
   var expected = copy closest
-  if outcome.verdict is :incomplete { case.fill(case.root, closest, edit expected) }
+  if outcome.verdict is :incomplete { case.fill(case.root, closest, future, edit expected) }
   expect closest.all(use => shown.has(use))
   expect places(shown) == places(expected)
 
-  rows = case.rows(case.root, closest, shown)
+  rows = case.rows(case.root, closest, shown, future)
   expect shown.all(
     use => rows.any(row => row.node.number == use.node and row.mark is not :set_aside)
   )
   if outcome.verdict is :incomplete {
     expect not rows.any(row => row.mark is :unmet and case.has_free_course_for(row.node, shown))
-    expect not case.hides_a_nearer_option(rows, shown, case.future_given(shown))
+    expect not case.hides_a_nearer_option(rows, shown, future)
   }
 
   printed = text(degree, plan, outcome, :brief)
@@ -412,6 +418,7 @@ test "the same holds where options are out of reach" {
 test "the same holds when the search is cut off" {
   for seed in 0..300 {
     expect_report_like_model(small_cases.random_case(seed), Size(seed % 8))
+    expect_report_like_model(small_cases.random_case_with_dead_ends(seed), Size(seed % 8))
   }
 }
 
