@@ -5,6 +5,7 @@ import ./catalog { CourseId }
 import ./degree { Degree, RequirementId }
 import ./layout { hanging, listed }
 import ./plan { Plan }
+import ./reach { Reach }
 
 // A catalog can have thousands of courses, so a brief report stops at these, and says that it has.
 const brief_effects = 10
@@ -69,10 +70,28 @@ fn effect_of(degree: Degree, plan: Plan, now: Assignment, addition: Addition) ->
     if is_advanced and requirement.demand is :pool(_) { advanced.push(id) }
   }
 
+  if advanced.is_empty() { advanced = brought_within_reach(degree, plan, now, then) }
   var lines: List<Text> = ["advances {listed(degree.names(advanced))}"]
   lines += plan.earned.filter_map(course => move_of(degree, now, then, course))
   if then.is_complete() { lines.push("and that completes the degree") }
   lines.join("\n")
+}
+
+// An option can come within reach by exchanging one course for another, with no more to show.
+fn brought_within_reach(
+  degree: Degree,
+  plan: Plan,
+  now: Assignment,
+  then: Assignment,
+) -> List<RequirementId> {
+  reach = Reach.new(degree, plan.earned)
+  was_within = reach.of_each(degree, now.placements)
+  var ids = List<RequirementId>()
+  for id, is_within in reach.of_each(degree, then.placements) {
+    if is_within and not was_within[id] and not degree.is_in_braces(id) { ids.push(id) }
+  }
+
+  ids
 }
 
 // Returns none unless the course would count somewhere new. Another line of `all of A, B` isn't

@@ -46,6 +46,22 @@ test "a substitute that would switch lines isn't said to move from a requirement
     == ["  A1 or B1", "      advances Core", "      and that completes the degree"]
 }
 
+test "a course that only frees another to bring an option within reach advances that option" {
+  degree = degree_file.parse("""
+    course P1 4 "Passed"  course S1 4 "Substitute"  course X1 8 "Large"
+    course R1 8 "Rest"  course L1 3 "Long"  course L2 3 "Long"
+    degree "D": all of \{
+      "Areas": all of \{ "First": 1 course from P1, X1  "Second": 1 course from P1, X1 }
+      "Core": S1
+      "Track": 1 of \{ "Short": 12 credits from P1, R1  "Long": all of L1, L2 }
+    }
+    share within "D" up to 8 credits  share "Areas" with "Track" up to 0 courses
+    substitute S1 for R1
+    """)
+  expect advice(degree, "P1 S1")[..3]
+    == ["  X1 Large", "      advances Short", "      with P1 moving from First and Second to Short"]
+}
+
 test "the course that helps most comes first" {
   expect advice(degree_of(`"X": 7 credits from A1, B1, D1  "Y": E1`), "") == [
     "  E1 Epsilon",

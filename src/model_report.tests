@@ -210,7 +210,7 @@ fn course_list(case: Case, courses: [Int], is_brief: Bool) -> Text {
 
 fn effect(case: Case, now: [Use], then: [Use]) -> Text {
   nodes = case.root.family()
-  advanced = then.filter(use => {
+  var advanced = then.filter(use => {
     node = nodes[use.node]
     (before, after) = (courses_in(node, now), courses_in(node, then))
     has_more = if node.ask is :courses(_, _) {
@@ -221,6 +221,13 @@ fn effect(case: Case, now: [Use], then: [Use]) -> Text {
 
     has_more and not case.is_met(node, now)
   })
+
+  if advanced.is_empty() {
+    advanced = then.filter(use => {
+      case.is_within_reach(nodes[use.name], then, case.not_passed())
+        and not case.is_within_reach(nodes[use.name], now, case.not_passed())
+    })
+  }
 
   var text = "advances {sentence(names(advanced))}"
   for course in case.passed() {
