@@ -45,6 +45,14 @@ run degree junior
 grep -q 'other courses would help too' out || fail "expected additions"
 if grep -q 'search stopped' out; then fail "expected every addition to be settled"; fi
 
+# The same junior has passed B100, which the core needs, and so would the shorter capstone.
+sed 's/"Free":/"Capstone": 1 of { "Short": all of B100, Y499 "Long": all of Y400, Y401, Y402 } &/' \
+  degree > capstone
+run capstone junior --all
+[ "$code" = 1 ] || fail "a dead end: expected exit code 1, but got $code"
+grep -q 'advances .*Long' out || fail "expected advice for the option that's within reach"
+if grep -qE 'advances .*Short|search stopped' out; then fail "expected no advice for the dead end"; fi
+
 # Two long options take 4,000 courses, of which they may share half.
 awk 'BEGIN {
   for (n = 1; n <= 4010; n++) printf "course P%d 3 \"Course\"\n", n
@@ -57,6 +65,22 @@ run degree plan
 [ "$code" = 1 ] || fail "long options: expected exit code 1, but got $code"
 grep -qF 'First (4000 of 4010 courses)' out || fail "expected every course in the first option"
 grep -qF 'Second (2000 of 4010 courses)' out || fail "expected the limit's worth in the second"
+
+# Each of 20 substitutes could fill two of 40 lines, but only 10 may, so the list is out of reach.
+awk 'BEGIN {
+  for (n = 1; n <= 40; n++) printf "course P%d 3 \"Course\" course S%d 3 \"Course\"\n", n, n
+  for (n = 1; n <= 50; n++) printf "course Q%d 3 \"Course\"\n", n
+  lines = "all of P1"
+  for (n = 2; n <= 40; n++) lines = lines ", P" n
+  print "degree \"Lists\": all of { \"Core\": " lines " \"Track\": 1 of { \"Short\": " lines
+  print "\"Long\": 50 courses from Q1..Q50 } } share within \"Short\" up to 10 courses"
+  for (n = 1; n <= 40; n++) printf "substitute S%d for P%d in \"Short\"\n", (n + 1) / 2, n
+}' > degree
+awk 'BEGIN { for (n = 1; n <= 40; n++) print "P" n }' > plan
+run degree plan
+[ "$code" = 1 ] || fail "shared lines: expected exit code 1, but got $code"
+grep -q 'advances Long' out || fail "expected advice for the option that's within reach"
+if grep -q 'advances Short' out; then fail "expected no advice for the dead end"; fi
 
 # Any one of 5,000 courses completes this degree.
 awk 'BEGIN {
