@@ -16,6 +16,7 @@ pub data Offer {
   is_contested: Bool,  // whether a substitution lets two courses compete for this same place
   has_own_place: Bool,  // whether the course stands in here, though this requirement accepts it too
   is_last_of_course: Bool,
+  is_last_for_place: Bool = false,  // whether no later step offers a course for this same place
 }
 
 pub type Step =
@@ -110,6 +111,13 @@ pub fn steps_for(degree: Degree, courses: [CourseId]) -> List<Step> {
   var builder = Builder.new(degree, offers)
   builder.add_pick(degree, degree.root())
   while builder.next_course() is some(course) { builder.add_course(degree, course, offers[course]) }
+
+  var places = Set<(RequirementId, CourseId)>()
+  for at in reverse 0..builder.steps.size {
+    :place(offer) = edit builder.steps[at] else continue
+    offer.is_last_for_place = places.add((offer.goal, offer.placement.counts_as))
+  }
+
   take builder.steps
 }
 

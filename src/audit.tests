@@ -94,6 +94,17 @@ test "two courses that substitute for each other keep their own places" {
     == "complete A1:X B1:X"
 }
 
+test "a long ladder of substitutions gets its answer, in any kind of requirement" {
+  codes = List.filled_by(31, number => "C{number}")
+  var text = codes.map(code => "course {code} 3 \"Course\"\n").join("")
+  text += "degree \"D\": {each("all of", "30 courses from", "90 credits from")} {codes[..30].join(", ")}\n"
+  for number in 0..30 { text += "substitute C{number + 1} for C{number}\n" }
+  degree = degree_file.parse(text)
+  expect run(degree, plan_of(degree, codes[1..].join(" ")), 20_000).verdict == :complete
+  halfway = run(degree, plan_of(degree, codes[1..15].join(" ")), 20_000)
+  expect halfway.additions?.unsettled.size == 0
+}
+
 test "a second-year plan gets its answer, where each area is 2 of a long list" {
   var catalog = "", areas = "", plan_text = ""
   for number in 0..100 { catalog += "course C{number} 3 \"Course\"\n" }

@@ -29,7 +29,7 @@ data Rival { id: RequirementId, course: CourseId }
 pub type Partial {
   tallies: List<Tally>,      // one for each requirement
   limits_used: List<Int>,    // one for each sharing rule
-  filled: List<Place> = [],  // the contested places that are taken, in goals that aren't closed
+  filled: List<Place> = [],  // the contested places that are taken, and may be offered again
   open_gaps: Int,            // how many of the tallies have a gap
   rivals: List<Rival> = [],
   holders: List<RequirementId> = [],  // the pools that hold the course that's being placed
@@ -147,6 +147,12 @@ fn Partial.apply_offer(edit self, degree: Degree, offer: Offer, is_yes: Bool) {
 
     @holders.push(offer.placement.pool)
     if offer.is_contested { @filled.push(place_of(offer)) }
+  }
+
+  // Forgetting the place lets states merge, or a ladder of substitutions would double them each
+  // step.
+  if offer.is_contested and offer.is_last_for_place {
+    @filled.retain(place => place != place_of(offer))
   }
 
   if offer.is_last_of_course { @holders.clear() }
