@@ -90,25 +90,6 @@ pub fn Pool.roles_for(self, course: CourseId) -> List<CourseId> {
   if @accepted.has(course) { [course] + replaced } else { replaced }
 }
 
-// `cast` has the course that fills each role. A course that could fill several switches to another
-// of them, if that makes room for this one. Its own comes first, and no role is ever left again.
-pub fn Pool.find_role(
-  self,
-  course: CourseId,
-  edit cast: Map<CourseId, CourseId>,
-  edit tried: Set<CourseId>,
-) -> Bool {
-  for role in @roles_for(course).sorted_by(role => cast.has(role)) {
-    if not tried.add(role) { continue }
-    if not cast.has(role) or @find_role(cast[role], edit cast, edit tried) {
-      cast[role] = course
-      return true
-    }
-  }
-
-  false
-}
-
 pub fn Pool.has_substitute_for(self, course: CourseId) -> Bool {
   @substitutions.any(each => each.replaces == course)
 }

@@ -1,6 +1,7 @@
 // Counts courses toward the options that are further off. The search gives those nothing, since
 // that can't bring the degree closer, but a student compares options by what each still needs.
 import ./assignment { Assignment, Placement, limits_used, pools_of }
+import ./casting { find_role }
 import ./catalog { CourseId }
 import ./choices
 import ./degree { Degree, Pool, RequirementId }
@@ -84,15 +85,16 @@ fn Filler.fill_pool(edit self, id: RequirementId, pool: Pool) -> Bool {
   // The search's courses keep their roles.
   fixed =
     Set.of(@closest.placements.filter(placed => placed.pool == id).map(placed => placed.counts_as))
+  roles = Map.of(@plan.earned, course => (course, pool.roles_for(course)))
   var missing = pool.need.size - @closest.amounts[id], cast = Map<CourseId, CourseId>()
   for course in @plan.earned {
     worth = pool.need.unit.worth(@degree.course(course))
-    if missing <= 0 or worth == 0 or pool.roles_for(course).is_empty() { continue }
+    if missing <= 0 or worth == 0 or roles[course].is_empty() { continue }
     if @degree.own_place(id, course) is some(own) and own != id and @is_empty(own) { continue }
     holders = pools_of(@closest.placements, course) + pools_of(@added, course)
     if not may_also_count(@degree, @limits_used, course, holders, id) { continue }
     var tried = copy fixed
-    if not pool.find_role(course, edit cast, edit tried) { continue }
+    if not find_role(roles, course, edit cast, edit tried) { continue }
     missing -= worth
     for index, rule in @degree.sharing {
       @limits_used[index] += rule.charge(@degree.course(course), holders, id)

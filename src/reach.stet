@@ -2,13 +2,14 @@
 // reach if the courses assigned to it, and all that the student hasn't passed, could meet it. Each
 // is judged by itself, as if nothing else wanted those courses or used up a limit.
 import ./assignment { Placement }
+import ./casting { Roles, find_role }
 import ./catalog { CourseId }
-import ./degree { Amount, Degree, Pool, RequirementId }
+import ./degree { Amount, Degree, RequirementId }
 
 // A count, a total or a list that the courses still to come can't meet alone.
 type Prospect {
-  pool: Pool,             // for a list, its lines as one count
-  rivals: Set<CourseId>,  // the courses that a substitution names, which compete for places
+  need: Amount,
+  rivals: Roles,  // those of the courses that a substitution names, which compete for places
   future_rivals: List<CourseId>,
   future_worth: Int,      // of the other courses to come, which each have a place to themselves
   limits: List<Amount>?,  // on courses that fill several lines, or none if no course may
@@ -44,15 +45,18 @@ pub fn Reach.new(degree: Degree, passed: [CourseId]) -> Reach {
 
 // Returns, for each requirement, whether these placements keep it within reach.
 pub fn Reach.of_each(self, degree: Degree, placements: [Placement]) -> List<Bool> {
+  var assigned = List.filled(degree.requirements.size, List<CourseId>())
+  for placed in placements {
+    if @prospect_of(placed) is some(id) { assigned[id].push(placed.course) }
+  }
+
   var is_within = List<Bool>()
   for id, requirement in degree.requirements {
     is_within.push(
-      if @prospects.get(id) is some(prospect) {
-        here = placements.filter(placed => @prospect_of(placed) == id)
-        prospect.gap(degree, here.map(placed => placed.course)) == 0
+      if degree.is_in_braces(id) {
+        requirement.parts().count(part => is_within[part]) >= requirement.need()
       } else {
-        requirement.demand is :pool(_)
-          or requirement.parts().count(part => is_within[part]) >= requirement.need()
+        @gap(degree, id, assigned[id]) == 0
       }
     )
   }
@@ -81,23 +85,28 @@ fn Prospect.new(
   degree: Degree,
   passed: Set<CourseId>,
   pools: [RequirementId],
-  need: Size,
+  size: Size,
 ) -> Prospect {
-  var whole = copy degree.pool(pools[0])
-  whole.need.size = need
-  for line in pools[1..] {
-    whole.accepted.add_all(degree.pool(line).accepted)
-    whole.substitutions += degree.pool(line).substitutions
+  unit = degree.pool(pools[0]).need.unit
+  accepted = Set.of(pools.flat_map(id => degree.pool(id).accepted.keys()))
+  var rivals = Roles()
+  for each in pools.flat_map(id => degree.pool(id).substitutions) {
+    for course in [each.course, each.replaces] {
+      if not rivals.has(course) {
+        rivals[course] = if accepted.has(course) { [course] } else { [] }
+      }
+    }
+
+    rivals[each.course].push(each.replaces)
   }
 
-  rivals = Set.of(whole.substitutions.flat_map(each => [each.course, each.replaces]))
-  others = whole.accepted.filter(course => not passed.has(course) and not rivals.has(course))
+  others = accepted.keys().filter(course => not passed.has(course) and not rivals.has(course))
   Prospect {
+    need: Amount { unit, size },
     future_rivals: rivals.keys().filter(course => not passed.has(course)),
-    future_worth: others.keys().sum(course => whole.need.unit.worth(degree.course(course))),
+    future_worth: others.sum(course => unit.worth(degree.course(course))),
     limits: limits_among(degree, pools),
     rivals,
-    pool: whole,
   }
 }
 
@@ -113,7 +122,7 @@ fn limits_among(degree: Degree, lines: [RequirementId]) -> List<Amount>? {
 // no course to come could make up for a limit that's spent elsewhere.
 fn Prospect.gap(self, degree: Degree, assigned: [CourseId]) -> Int {
   others = assigned.filter(course => not @rivals.has(course))
-  missing = @pool.need.size - @future_worth - others.sum(course => @worth(degree, course))
+  missing = @need.size - @future_worth - others.sum(course => @worth(degree, course))
   if missing <= 0 { return 0 }
 
   var lines_for = Map<CourseId, Int>()
@@ -121,7 +130,7 @@ fn Prospect.gap(self, degree: Degree, assigned: [CourseId]) -> Int {
     if @rivals.has(course) { lines_for.increment(course) }
   }
 
-  for course in @future_rivals { lines_for[course] = @pool.roles_for(course).size }
+  for course in @future_rivals { lines_for[course] = @rivals[course].size }
   var sharers =
     lines_for.keys().filter(course => lines_for[course] > 1 and @can_share(degree, [course]))
   sharers.sort_by(course => degree.course(course).credits.units)
@@ -129,7 +138,7 @@ fn Prospect.gap(self, degree: Degree, assigned: [CourseId]) -> Int {
 }
 
 fn Prospect.worth(self, degree: Degree, course: CourseId) -> Int {
-  @pool.need.unit.worth(degree.course(course))
+  @need.unit.worth(degree.course(course))
 }
 
 fn Prospect.can_share(self, degree: Degree, courses: [CourseId]) -> Bool {
@@ -170,7 +179,7 @@ fn Prospect.most(self, degree: Degree, lines_for: Map<CourseId, Int>, shared: [C
   for course in lines_for.keys().sorted_by(course => -@worth(degree, course)) {
     for _ in 0..if shared.has(course) { lines_for[course] } else { 1 } {
       var tried = Set<CourseId>()
-      if @pool.find_role(course, edit cast, edit tried) { total += @worth(degree, course) }
+      if find_role(@rivals, course, edit cast, edit tried) { total += @worth(degree, course) }
     }
   }
 
