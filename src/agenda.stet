@@ -12,6 +12,7 @@ pub data Offer {
   placement: Placement,
   goal: RequirementId,
   worth: Size,
+  supply: Size,  // its worth, or 0 if the course's later offer to this goal is the same supply
   rivals: List<RequirementId>,  // the goals of its course's later offers that it could cost
   is_contested: Bool,  // whether a substitution lets two courses compete for this same place
   has_own_place: Bool,  // whether the course stands in here, though this requirement accepts it too
@@ -63,10 +64,15 @@ pub fn offers_for(degree: Degree, course: CourseId) -> List<Offer> {
     rivals = later
       .filter(fit => not shares_freely(degree, placement.pool, fit.placement.pool))
       .map(fit => fit.goal)
+    is_repeated = later.any(fit => {
+      fit.goal == goal and not degree.allows_sharing(placement.pool, fit.placement.pool)
+    })
+
     Offer {
       placement,
       goal,
       worth,
+      supply: if is_repeated { 0 } else { worth },
       rivals,
       is_contested,
       has_own_place,

@@ -101,7 +101,7 @@ test "a long ladder of substitutions gets its answer, in any kind of requirement
   for number in 0..30 { text += "substitute C{number + 1} for C{number}\n" }
   degree = degree_file.parse(text)
   expect run(degree, plan_of(degree, codes[1..].join(" ")), 20_000).verdict == :complete
-  halfway = run(degree, plan_of(degree, codes[1..15].join(" ")), 20_000)
+  halfway = run(degree, plan_of(degree, codes[1..15].join(" ")), 5_000)
   expect halfway.additions?.unsettled.size == 0
 }
 

@@ -46,7 +46,7 @@ pub fn Partial.new(degree: Degree, reach: Reach, steps: [Step]) -> Partial {
   })
 
   for step in steps {
-    if step is :place(offer) { tallies[offer.goal].supply += offer.worth }
+    if step is :place(offer) { tallies[offer.goal].supply += offer.supply }
   }
 
   open_gaps = tallies.count(tally => tally.gap > 0)
@@ -138,7 +138,7 @@ fn Partial.give_up(edit self, degree: Degree, id: RequirementId) {
 }
 
 fn Partial.apply_offer(edit self, degree: Degree, offer: Offer, is_yes: Bool) {
-  @tallies[offer.goal].supply -= offer.worth
+  @tallies[offer.goal].supply -= offer.supply
   if is_yes {
     @tallies[offer.goal].missing = max(@tallies[offer.goal].missing - offer.worth, 0)
     for charge in @charges_for(degree, offer.placement) {
