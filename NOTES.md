@@ -1,12 +1,12 @@
 # Notes
 
 ## Open questions about the spec
-- **Should an option be "nearest" if it lacks only a course that's passed and spent elsewhere?**
-  Here it is, since progress goes by the nearest options. Take two choices, "A1, or B1 and C1" and
-  "A1, or D1 and E1", and a plan of A1. The report says `needs A1`, and that no single course would
-  make progress, though any of the other four is half of what's left. If such an option is begun,
-  the only one that can be finished may even be `[-]`. The alternative is to rank an option last
-  if the courses not yet passed can't finish it, which would change checklists and suggestions.
+- **If only the search for the closest assignment within reach runs out of tries, is the audit
+  undecided?** Here it is, though the plan is by then known to be incomplete, since "no other way
+  comes closer" could be false. The alternative is to exit with 1, with a new last line.
+- **Does reach count on a passed substitute for more lines than it fills,** where `share within`
+  would allow that but its limit is spent elsewhere? Here it doesn't, since no course to come could
+  help such a list, which would break rule 8.
 
 ## Rules that must always hold
 1. A course counts twice only where a sharing rule allows it, and never beyond that rule's limit.
@@ -23,9 +23,19 @@
    its choice is met or has enough other options under way.
 7. All that the report shows is one valid assignment, so a course still counts twice only where
    sharing allows it.
+8. If further courses could complete my degree, I'm never told that no single course would make
+   progress.
+9. While my degree is within reach, an option that's out of reach is never why one within reach is
+   `[-]`.
 
 ## Other rules that a user would notice
-- Progress goes by the nearest options, so a course that only starts a longer one isn't suggested.
+- A course that only starts a longer option, or one that's out of reach, isn't suggested.
+- In judging reach, an assigned course may take another place in its requirement, or give way to a
+  larger one. A course to come may fill several lines as far as `share within` and its limits allow,
+  whatever other requirements use of those limits.
+- An undecided audit can't tell whether the degree is within reach, so there no option that's out of
+  reach sets another aside.
+- A suggestion that adds to no requirement is said to advance those that it brings within reach.
 - No course is repeated for credit, so each repeat of a choir or thesis needs its own code.
 - In both files, a line ends with LF, CR LF or a lone CR.
 - Codes and tags ignore case. A code is one word: a subject, a number and perhaps a suffix.
@@ -53,7 +63,9 @@
   now, and not just in another line. It's then said to leave any longer option that it's shown in.
 - When assignments tie, a course tends to go to the requirement that accepts the fewest courses,
   and each line of `2 of A, B, C` counts as accepting one.
-- An undecided audit suggests no courses. The searches for suggestions share a second allowance of
+- If the nearest assignment pursues an option that's out of reach, the search is run again with a
+  new allowance of `--tries`.
+- An undecided audit suggests no courses. The searches for suggestions share one more allowance of
   `--tries`, and any course that they couldn't judge is named as such.
 - Without `--all`, suggestions stop at 10 kinds and 12 courses of each, and say how many are left.
 - Distances are exact, unless the largest courses of a degree's totals come in so many odd sizes
