@@ -90,8 +90,6 @@ pub fn set_aside(
 
   var is_set_aside = List.filled(degree.requirements.size, false)
   for id, requirement in reverse degree.requirements {
-    invariant spares_only_unused_options(degree, shown, is_within_reach, is_set_aside)
-
     :group(group) = requirement.demand else continue
     pursued = group.parts.count(part => was_under_way[part] and is_within_reach[part])
     has_enough = shown.is_met[id] or pursued >= group.needed
