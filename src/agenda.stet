@@ -12,7 +12,7 @@ pub data Offer {
   placement: Placement,
   goal: RequirementId,
   worth: Size,
-  supply: Size,  // its worth, or 0 if the course's later offer to this goal is the same supply
+  supply: Size,  // its worth, or 0 if it rules out its course's later offer to the same goal
   rivals: List<RequirementId>,  // the goals of its course's later offers that it could cost
   is_contested: Bool,  // whether a substitution lets two courses compete for this same place
   has_own_place: Bool,  // whether the course stands in here, though this requirement accepts it too

@@ -97,7 +97,8 @@ test "two courses that substitute for each other keep their own places" {
 test "a long ladder of substitutions gets its answer, in any kind of requirement" {
   codes = List.filled_by(31, number => "C{number}")
   var text = codes.map(code => "course {code} 3 \"Course\"\n").join("")
-  text += "degree \"D\": {each("all of", "30 courses from", "90 credits from")} {codes[..30].join(", ")}\n"
+  wording = each("all of", "30 courses from", "90 credits from")
+  text += "degree \"D\": {wording} {codes[..30].join(", ")}\n"
   for number in 0..30 { text += "substitute C{number + 1} for C{number}\n" }
   degree = degree_file.parse(text)
   expect run(degree, plan_of(degree, codes[1..].join(" ")), 20_000).verdict == :complete

@@ -24,14 +24,14 @@ fn place_of(offer: Offer) -> Place {
 }
 
 // A passed course that a substitution names, in a requirement that still has a gap.
-data Rival { id: RequirementId, course: CourseId }
+data Contender { id: RequirementId, course: CourseId }
 
 pub type Partial {
   tallies: List<Tally>,      // one for each requirement
   limits_used: List<Int>,    // one for each sharing rule
   filled: List<Place> = [],  // the contested places that are taken, and may be offered again
   open_gaps: Int,            // how many of the tallies have a gap
-  rivals: List<Rival> = [],
+  contenders: List<Contender> = [],
   holders: List<RequirementId> = [],  // the pools that hold the course that's being placed
   pub readonly lost: Int = 0,         // the shortfall of the goals that are closed
 }
@@ -163,10 +163,10 @@ fn Partial.narrow_gap(edit self, degree: Degree, reach: Reach, offer: Offer) {
   course = offer.placement.course
   if @tallies[id].gap == 0 { return }
   var gain: Int = offer.worth
-  if reach.is_rival(id, course) {
-    others = @rivals.filter(rival => rival.id == id).map(rival => rival.course)
+  if reach.is_contender(id, course) {
+    others = @contenders.filter(contender => contender.id == id).map(contender => contender.course)
     gain = reach.gap(degree, id, others) - reach.gap(degree, id, others + [course])
-    @rivals.push(Rival { id, course })
+    @contenders.push(Contender { id, course })
   }
 
   if gain < @tallies[id].gap { @tallies[id].gap -= gain } else { @close_gap(id) }
@@ -175,7 +175,7 @@ fn Partial.narrow_gap(edit self, degree: Degree, reach: Reach, offer: Offer) {
 fn Partial.close_gap(edit self, id: RequirementId) {
   @tallies[id].gap = 0
   @open_gaps -= 1
-  @rivals.retain(rival => rival.id != id)
+  @contenders.retain(contender => contender.id != id)
 }
 
 // No way of going on from here ends with a smaller shortfall than this. It's what would be left if
@@ -257,9 +257,9 @@ pub fn Partial.gaps(self) -> List<u8> {
     leb128.put_zigzag(edit bytes, id)
   }
 
-  for rival in @rivals {
-    leb128.put_zigzag(edit bytes, rival.id)
-    leb128.put_zigzag(edit bytes, rival.course)
+  for contender in @contenders {
+    leb128.put_zigzag(edit bytes, contender.id)
+    leb128.put_zigzag(edit bytes, contender.course)
   }
 
   bytes

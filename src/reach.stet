@@ -9,8 +9,8 @@ import ./degree { Amount, Degree, RequirementId }
 // A count, a total or a list that the courses still to come can't meet alone.
 type Prospect {
   need: Amount,
-  rivals: Roles,  // those of the courses that a substitution names, which compete for places
-  future_rivals: List<CourseId>,
+  contenders: Roles,  // those of the courses that a substitution names, which compete for places
+  future_contenders: List<CourseId>,
   future_worth: Int,      // of the other courses to come, which each have a place to themselves
   limits: List<Amount>?,  // on courses that fill several lines, or none if no course may
 }
@@ -77,8 +77,8 @@ pub fn Reach.gap(self, degree: Degree, id: RequirementId, assigned: [CourseId]) 
 }
 
 // Returns whether what the course does for this prospect depends on which other courses are in it.
-pub fn Reach.is_rival(self, id: RequirementId, course: CourseId) -> Bool {
-  @prospects[id].rivals.has(course)
+pub fn Reach.is_contender(self, id: RequirementId, course: CourseId) -> Bool {
+  @prospects[id].contenders.has(course)
 }
 
 fn Prospect.new(
@@ -89,24 +89,24 @@ fn Prospect.new(
 ) -> Prospect {
   unit = degree.pool(pools[0]).need.unit
   accepted = Set.of(pools.flat_map(id => degree.pool(id).accepted.keys()))
-  var rivals = Roles()
+  var contenders = Roles()
   for each in pools.flat_map(id => degree.pool(id).substitutions) {
     for course in [each.course, each.replaces] {
-      if not rivals.has(course) {
-        rivals[course] = if accepted.has(course) { [course] } else { [] }
+      if not contenders.has(course) {
+        contenders[course] = if accepted.has(course) { [course] } else { [] }
       }
     }
 
-    rivals[each.course].push(each.replaces)
+    contenders[each.course].push(each.replaces)
   }
 
-  others = accepted.keys().filter(course => not passed.has(course) and not rivals.has(course))
+  others = accepted.keys().filter(course => not passed.has(course) and not contenders.has(course))
   Prospect {
     need: Amount { unit, size },
-    future_rivals: rivals.keys().filter(course => not passed.has(course)),
+    future_contenders: contenders.keys().filter(course => not passed.has(course)),
     future_worth: others.sum(course => unit.worth(degree.course(course))),
     limits: limits_among(degree, pools),
-    rivals,
+    contenders,
   }
 }
 
@@ -121,16 +121,16 @@ fn limits_among(degree: Degree, lines: [RequirementId]) -> List<Amount>? {
 // course is in `assigned` once for each line that it fills. It's never counted on for more, since
 // no course to come could make up for a limit that's spent elsewhere.
 fn Prospect.gap(self, degree: Degree, assigned: [CourseId]) -> Int {
-  others = assigned.filter(course => not @rivals.has(course))
+  others = assigned.filter(course => not @contenders.has(course))
   missing = @need.size - @future_worth - others.sum(course => @worth(degree, course))
   if missing <= 0 { return 0 }
 
   var lines_for = Map<CourseId, Int>()
   for course in assigned {
-    if @rivals.has(course) { lines_for.increment(course) }
+    if @contenders.has(course) { lines_for.increment(course) }
   }
 
-  for course in @future_rivals { lines_for[course] = @rivals[course].size }
+  for course in @future_contenders { lines_for[course] = @contenders[course].size }
   var sharers =
     lines_for.keys().filter(course => lines_for[course] > 1 and @can_share(degree, [course]))
   sharers.sort_by(course => degree.course(course).credits.units)
@@ -179,7 +179,7 @@ fn Prospect.most(self, degree: Degree, lines_for: Map<CourseId, Int>, shared: [C
   for course in lines_for.keys().sorted_by(course => -@worth(degree, course)) {
     for _ in 0..if shared.has(course) { lines_for[course] } else { 1 } {
       var tried = Set<CourseId>()
-      if find_role(@rivals, course, edit cast, edit tried) { total += @worth(degree, course) }
+      if find_role(@contenders, course, edit cast, edit tried) { total += @worth(degree, course) }
     }
   }
 

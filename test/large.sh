@@ -51,7 +51,7 @@ sed 's/"Free":/"Capstone": 1 of { "Short": all of B100, Y499 "Long": all of Y400
 run capstone junior --all
 [ "$code" = 1 ] || fail "a dead end: expected exit code 1, but got $code"
 grep -q 'advances .*Long' out || fail "expected advice for the option that's within reach"
-if grep -qE 'advances .*Short|search stopped' out; then fail "expected no advice for the dead end"; fi
+if grep -qE 'advances .*Short|search stopped' out; then fail "expected settled advice, for Long"; fi
 
 # Two long options take 4,000 courses, of which they may share half.
 awk 'BEGIN {
