@@ -1,43 +1,47 @@
 # Notes
 
 ## Open questions about the spec
-- **If only the search for the closest assignment within reach runs out of tries, is the audit
-  undecided?** Here it is, though the plan is by then known to be incomplete, since "no other way
-  comes closer" could be false. The alternative is to exit with 1, with a new last line.
-- **Does reach count on a passed substitute for more lines than it fills,** where `share within`
-  would allow that but its limit is spent elsewhere? Here it doesn't, since no course to come could
-  help such a list, which would break rule 8.
+- **May a course be applied to a requirement that's just a code,** such as `"Writing": ENG101`? Here
+  it's refused, since `apply` names `N courses from` or `N credits from`. `substitute` does that job.
+- **Does a waived option hold one of its choice's places,** when deciding which others are `[-]`?
+  Here it does, as one that's met by courses would. An option that's only partly waived doesn't.
+- **Is the score capped in a choice where nothing is chosen?** Here it isn't, so waiving both options
+  of `1 of { … }` shows "2 of 1".
 
 ## Rules that must always hold
 1. A course counts twice only where a sharing rule allows it, and never beyond that rule's limit.
    It never counts twice in one count or total, or in two lines of `all of A, B` unless the rule
-   names that very requirement.
-2. A course that I retake earns its credits once, and one that I never pass earns nothing.
-3. A requirement is marked complete only if the courses shown for it really meet it.
-4. I'm never told that I fall short when my courses, with their substitutions, complete the degree.
-   A search that didn't finish says so, and blames nothing on my plan.
+   names that very requirement. No decision changes this.
+2. A course that I retake earns its credits once, and one that I never pass earns nothing. Nor does a
+   waiver, which is never shown as `[x]`.
+3. A requirement is marked complete only if the courses and waivers shown for it really meet it.
+4. I'm never told that I fall short when some assignment that keeps my decisions completes the
+   degree. A search that didn't finish says so, and blames nothing on my plan.
 5. A course that's suggested to me really would bring me closer, and none that would is left out
    without a word.
 6. If my plan isn't complete, no requirement with an empty box asks for something that one of my
    passed courses is free to give it. An option is set aside as `[-]` only if it has no course, and
-   its choice is met or has enough other options under way.
+   its choice is met or has enough other options that are chosen, met or under way.
 7. All that the report shows is one valid assignment, so a course still counts twice only where
    sharing allows it.
 8. If further courses could complete my degree, I'm never told that no single course would make
    progress.
 9. While my degree is within reach, an option that's out of reach is never why one within reach is
    `[-]`.
+10. Every report keeps my decisions: a chosen option is never set aside or done without, and an
+    applied course never leaves its requirement, even for a suggestion.
 
 ## Other rules that a user would notice
 - A course that only starts a longer option, or one that's out of reach, isn't suggested.
 - In judging reach, an assigned course may take another place in its requirement, or give way to a
   larger one. A course to come may fill several lines as far as `share within` and its limits allow,
-  whatever other requirements use of those limits.
+  whatever other requirements use of those limits. A passed substitute is counted on only for the
+  lines that it fills, and an applied course keeps its own place.
 - An undecided audit can't tell whether the degree is within reach, so there no option that's out of
   reach sets another aside.
 - A suggestion that adds to no requirement is said to advance those that it brings within reach.
 - No course is repeated for credit, so each repeat of a choir or thesis needs its own code.
-- In both files, a line ends with LF, CR LF or a lone CR.
+- In every file, a line ends with LF, CR LF or a lone CR.
 - Codes and tags ignore case. A code is one word: a subject, a number and perhaps a suffix.
 - Reports use the first code of a cross-listed course. Taking it under both codes is a retake.
 - A label is refused if it begins with a course, or has one between spaces or commas.
@@ -64,9 +68,14 @@
 - When assignments tie, a course tends to go to the requirement that accepts the fewest courses,
   and each line of `2 of A, B, C` counts as accepting one.
 - If the nearest assignment pursues an option that's out of reach, the search is run again with a
-  new allowance of `--tries`.
+  new allowance of `--tries`. If that runs out, the audit is undecided.
 - An undecided audit suggests no courses. The searches for suggestions share one more allowance of
   `--tries`, and any course that they couldn't judge is named as such.
+- An option that's met by waivers alone takes a place in its choice before any that needs a course.
+- A listed course whose own line is waived may stand in for another line.
+- A decisions file with no decision in it gives the same report as no file.
+- A decision may repeat one of the degree's substitutions, or choose an option that another decision
+  already implies. A substitution that matches nothing is refused, as it is in a degree.
 - Without `--all`, suggestions stop at 10 kinds and 12 courses of each, and say how many are left.
 - Distances are exact, unless the largest courses of a degree's totals come in so many odd sizes
   that their hundredths have no common multiple up to 720,720,000. They're then rounded up slightly,
