@@ -46,7 +46,12 @@ pub data Sharing {
 }
 
 // Parts come before their group, so the last requirement is the whole degree.
-pub data Degree { catalog: Catalog, requirements: List<Requirement>, sharing: List<Sharing> }
+pub data Degree {
+  catalog: Catalog,
+  requirements: List<Requirement>,
+  sharing: List<Sharing>,
+  decisions: List<Text> = [],  // those that were made for this student, as the report lists them
+}
   where requirements.size > 0,
     every id, requirement in requirements { requirement.parts().all(part => part < id) }
 

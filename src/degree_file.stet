@@ -9,8 +9,8 @@ import ./degree {
 import ./selection
 import ./tokens { Token }
 
-// The part of the degree that has been read so far.
-type Draft {
+// The part of the degree that has been read so far. A decisions file adds to one too.
+pub data Draft {
   catalog: Catalog,
   requirements: List<Requirement> = [],
   names: Set<Text> = Set(),
@@ -149,7 +149,7 @@ fn Draft.read_rule(edit self, edit input: Scanner) {
   if tokens.eat_keyword(edit input, "share") {
     @sharing.push(@read_sharing(edit input))
   } else if tokens.eat_keyword(edit input, "substitute") {
-    @read_substitution(edit input)
+    _ = @read_substitution(edit input)
   } else {
     fail input.error("expected share or substitute")
   }
@@ -211,20 +211,16 @@ fn read_limit(edit input: Scanner) -> Amount? {
   read_amount(edit input, number)
 }
 
-fn Draft.read_substitution(edit self, edit input: Scanner) {
+// Adds the substitution wherever it applies. Returns it, with any name that follows `in`.
+pub fn Draft.read_substitution(edit self, edit input: Scanner) -> (Substitution, Text?) {
   offset = tokens.next_offset(edit input)
   course = @catalog.read_course(edit input)
   tokens.expect_keyword(edit input, "for")
   replaces = @catalog.read_course(edit input)
   if course == replaces { fail input.error_at(offset, "a course can't replace itself") }
-  scope = if tokens.eat_keyword(edit input, "in") {
-    @read_scope(edit input).ids
-  } else {
-    @all_ids()
-  }
-
+  scope: Scope? = if tokens.eat_keyword(edit input, "in") { @read_scope(edit input) } else { none }
   var is_used = false
-  for id in scope {
+  for id in scope?.ids else @all_ids() {
     :pool(pool) = edit @requirements[id].demand else continue
     if not pool.listed.has(replaces) or pool.excluded.has(course) { continue }
     is_used = true
@@ -235,6 +231,8 @@ fn Draft.read_substitution(edit self, edit input: Scanner) {
     code = @catalog.courses[replaces].code
     fail input.error_at(offset, "this has no effect, since it only applies where {code} is listed")
   }
+
+  (Substitution { course, replaces }, scope?.name.text)
 }
 
 fn Draft.all_ids(self) -> Set<RequirementId> {

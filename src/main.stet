@@ -1,11 +1,12 @@
-// counts DEGREE PLAN
+// counts DEGREE PLAN [--decisions FILE]
 //
-// Reads the two files, audits the plan and prints the report. Only this module uses ports.
+// Reads the files, audits the plan and prints the report. Only this module uses ports.
 import cli
 import io
 import scan
 import system
 import ./audit { Verdict }
+import ./decisions_file
 import ./degree_file
 import ./plan
 import ./report
@@ -15,11 +16,14 @@ import ./report
 data Options {
   degree: cli.File,         // the catalog and the requirements
   plan: cli.File,           // the student's courses
+  decisions: cli.File?,     // an adviser's decisions for this student
   all: Bool,                // list every course that would make progress
   tries: Size = 5_000_000,  // how many alternatives the search may try
 }
 
-Options is cli.Cli { degree as "DEGREE", plan as "PLAN" }
+Options is cli.Cli {
+  degree as "DEGREE", plan as "PLAN", decisions as "--decisions FILE"
+}
 
 // Each case holds the message for the user.
 type Failure = bad_input(Text) | write_failed(Text)
@@ -38,8 +42,12 @@ fn read_file<T: Owned>(file: cli.File, parse: fn(Str) -> T fails scan.ParseError
 }
 
 fn run(options: Options) -> Verdict {
-  degree = read_file(options.degree, text => degree_file.parse(text))
+  var degree = read_file(options.degree, text => degree_file.parse(text))
   courses = read_file(options.plan, text => plan.parse(text, degree.catalog))
+  if options.decisions is some(file) {
+    degree = read_file(file, text => decisions_file.parse(text, degree))
+  }
+
   outcome = audit.run(degree, courses, options.tries)
   output = report.text(degree, courses, outcome, if options.all { :full } else { :brief })
   io.with_stdout(print => print(output)) catch e {

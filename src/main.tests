@@ -203,6 +203,52 @@ test "a substitute is suggested if it would free a listed course to stand in" wi
   })
 }
 
+fn run_decisions(plan_text: Str, decisions: Str, flags: Str = "") -> CommandResult {
+  write_file("decisions", decisions)
+  run_plan(plan_text, "--decisions decisions {flags}")
+}
+
+test "decisions are listed after the checklist, and the conclusion speaks of them" with scenarios {
+  with_tool(() => {
+    write_file("degree", calculus)
+    expect run_decisions("MATH102, MATH201", "substitute math201 for MATH101") == CommandResult {
+      stdout: """
+        [x] BS (1 of 1)
+          [x] Calculus (2 of 2)
+            [x] MATH101 Calculus I: MATH201 in place of MATH101
+            [x] MATH102 Calculus II
+
+        Decisions
+          substitute MATH201 for MATH101
+
+        Where each course went
+          MATH102  counts toward Calculus
+          MATH201  counts toward Calculus
+
+        Complete: these courses and decisions meet every requirement, as shown above.
+
+        """,
+    }
+
+    expect run_decisions("", "substitute MATH201 for MATH101").stdout.ends_with(
+      "\nNot complete yet: no other assignment that keeps these decisions comes closer.\n"
+    )
+  })
+}
+
+test "a file with no decisions changes nothing, and a bad one exits with 2" with scenarios {
+  with_tool(() => {
+    expect run_decisions("PHIL101", "# none yet\n") == run_plan("PHIL101")
+    expect run_decisions("PHIL101", "\nsubstitute ART1 for PHIL101") == CommandResult {
+      exit_code: 2,
+      stderr: "counts: decisions:2:12: ART1 isn't in the catalog\n",
+    }
+
+    expect run_plan("PHIL101", "--decisions nowhere")
+      == CommandResult { exit_code: 2, stderr: "counts: nowhere: no such file or folder\n" }
+  })
+}
+
 const computer_science: [u8] = embed "../examples/computer-science.degree"
 const third_year: [u8] = embed "../examples/third-year.plan"
 const graduating: [u8] = embed "../examples/graduating.plan"

@@ -8,8 +8,12 @@ import ./plan { Plan }
 import ./shared_courses
 import ./whereabouts
 
-fn conclusion(verdict: Verdict) -> Text {
+fn conclusion(verdict: Verdict, has_decisions: Bool) -> Text {
   match verdict {
+    :complete if has_decisions =>
+      "Complete: these courses and decisions meet every requirement, as shown above."
+    :incomplete if has_decisions =>
+      "Not complete yet: no other assignment that keeps these decisions comes closer."
     :complete => "Complete: these courses meet every requirement, as shown above."
     :incomplete => "Not complete yet: no other way of assigning these courses comes closer."
     :undecided => "Undecided: the search stopped before it had tried everything, which says "
@@ -22,10 +26,11 @@ pub fn text(degree: Degree, plan: Plan, audit: Audit, detail: Detail) -> Text {
   next = audit.additions.map(found => advice.text(degree, plan, audit.assignment, found, detail))
   sections: List<Text> = [
     checklist.text(degree, audit),
+    section("Decisions", degree.decisions.map(decision => hanging("  ", decision)).join("")),
     section("Where each course went", whereabouts.text(degree, plan, audit)),
     section("Limits on counting twice", shared_courses.text(degree, plan, audit.assignment)),
     section("One more course that would make progress", next else ""),
-    hanging("", conclusion(audit.verdict)),
+    hanging("", conclusion(audit.verdict, degree.decisions.size > 0)),
   ]
 
   sections.filter(each => not each.is_empty()).join("\n")

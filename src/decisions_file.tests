@@ -1,0 +1,35 @@
+import ./samples { degree_of }
+
+const parts = """
+  "Core": all of A1, B1
+  "Track": 2 of \{
+    "X": all of \{ "Count": 2 courses from A1, C1, D1  "One": E1 }
+    "Y": 1 of \{ "Total": 6 credits from any  "Lines": 1 of C1, D1 }
+    "Z": Z1
+  }
+  """
+
+// Returns the decisions as a report lists them, or the place and message of the first mistake.
+fn outcome(text: Str) -> Text {
+  decided = parse(text, degree_of(parts)) catch e { return "{e.line}:{e.column}: {e.message}" }
+  decided.decisions.join("; ")
+}
+
+test "a file may have comments, any line ends, and no decisions" {
+  expect outcome(each("", "# none yet\n")) == ""
+  expect outcome("substitute d1 # approved\r for a1\r\nsubstitute E1 for B1 in \"Core\"")
+    == `substitute D1 for A1; substitute E1 for B1 in "Core"`
+}
+
+test "a degree's other rules aren't decisions" {
+  expect outcome(`share within "Core"`) == "1:1: expected substitute"
+}
+
+test "a substitution is refused as in a degree, or if it's made twice" {
+  expect outcome("substitute Q1 for A1") == "1:12: Q1 isn't in the catalog"
+  expect outcome(`substitute D1 for A1 in "Q"`) == `1:25: there's no requirement named "Q"`
+  expect outcome(`substitute D1 for A1 in "Total"`)
+    == "1:12: this has no effect, since it only applies where A1 is listed"
+  expect outcome("substitute D1 for A1\nsubstitute d1 for A1")
+    == "2:1: this decision has already been made"
+}
