@@ -1,8 +1,14 @@
 import ./audit as auditing
-import ./samples { degree_of, plan_of }
+import ./samples { decided, degree_of, plan_of }
 
-fn checklist(parts: Str, plan_text: Str, tries: Size = 1_000, rules: Str = "") -> Text {
-  degree = degree_of(parts, rules)
+fn checklist(
+  parts: Str,
+  plan_text: Str,
+  tries: Size = 1_000,
+  rules: Str = "",
+  decisions: Str = "",
+) -> Text {
+  degree = decided(degree_of(parts, rules), decisions)
   text(degree, auditing.run(degree, plan_of(degree, plan_text), tries)).trim_end()
 }
 
@@ -108,5 +114,16 @@ test "an option that's set aside takes no courses" {
         [ ] Y (1 of 2)
           [ ] C1 Gamma
           [x] D1 Delta
+    """
+}
+
+test "a count or a total that's lowered shows its lowered figure" {
+  decisions = `waive 1 course in "X"  waive 1.5 credits in "Y"`
+  parts = `"X": 2 courses from A1, B1  "Y": 7 credits from C1, D1`
+  expect checklist(parts, "A1 D1", decisions: decisions) == """
+    [ ] Degree (1 of 2)
+      [x] X (1 of 1 course): A1
+      [ ] Y (4 of 5.5 credits): D1
+          needs 1.5 more credits from C1, D1
     """
 }

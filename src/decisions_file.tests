@@ -22,7 +22,7 @@ test "a file may have comments, any line ends, and no decisions" {
 }
 
 test "a degree's other rules aren't decisions" {
-  expect outcome(`share within "Core"`) == "1:1: expected substitute"
+  expect outcome(`share within "Core"`) == "1:1: expected waive or substitute"
 }
 
 test "a substitution is refused as in a degree, or if it's made twice" {
@@ -32,4 +32,25 @@ test "a substitution is refused as in a degree, or if it's made twice" {
     == "1:12: this has no effect, since it only applies where A1 is listed"
   expect outcome("substitute D1 for A1\nsubstitute d1 for A1")
     == "2:1: this decision has already been made"
+}
+
+test "a waived amount is listed as a report writes amounts" {
+  expect outcome(`waive 1 courses in "Count"  waive 5.50 credit in "Total"`)
+    == `waive 1 course in "Count"; waive 5.5 credits in "Total"`
+}
+
+test "a waived amount is in its requirement's unit, and is more than nothing and less than all" {
+  expect outcome(`waive 1 course in "Total"`) == `1:19: "Total" asks for credits, not courses`
+  expect outcome(`waive 1 credit in "Count"`) == `1:19: "Count" asks for courses, not credits`
+  expect outcome("waive {each("0", "6", "6.01")} credits in \"Total\"")
+    == "1:7: expected more than nothing, and less than 6 credits"
+  expect outcome(`waive 0.5 courses in "Count"`)
+    == "1:7: expected a whole number of a sensible size"
+  expect outcome(`waive 1 course in "Core"`)
+    == `1:19: "Core" isn't written as N courses from or N credits from`
+}
+
+test "only one waiver may lower a requirement" {
+  expect outcome("waive 1 credit in \"Total\"\nwaive 2 credits in \"Total\"")
+    == `2:1: another waiver already lowers "Total"`
 }

@@ -136,7 +136,7 @@ fn Draft.read_pool(self, edit input: Scanner, number: Token) -> Pool {
 }
 
 // Reads the unit that follows a number.
-fn read_amount(edit input: Scanner, number: Token) -> Amount {
+pub fn read_amount(edit input: Scanner, number: Token) -> Amount {
   word = tokens.read_word(edit input, "courses or credits")
   match word.text[..] {
     "course" | "courses" => Amount { unit: :courses, size: tokens.to_count(input, number) }
@@ -156,13 +156,13 @@ fn Draft.read_rule(edit self, edit input: Scanner) {
 }
 
 // A requirement that a rule names, with all of those inside it.
-data Scope { name: Token, ids: Set<RequirementId> }
+pub data Scope { name: Token, id: RequirementId, ids: Set<RequirementId> }
 
-fn Draft.read_scope(self, edit input: Scanner) -> Scope {
+pub fn Draft.read_scope(self, edit input: Scanner) -> Scope {
   name = tokens.read_quoted(edit input, "a requirement's name")
   id = @requirements.find_where(each => each.has_own_name and each.name == name.text)
     else fail input.error_at(name.offset, "there's no requirement named \"{name.text}\"")
-  Scope { name, ids: graph.reachable([id], group => copy @requirements[group].parts()) }
+  Scope { name, id, ids: graph.reachable([id], group => copy @requirements[group].parts()) }
 }
 
 fn Draft.read_sharing(self, edit input: Scanner) -> Sharing {

@@ -1,5 +1,6 @@
 // Small degrees and plans for the other modules' tests.
 import ./assignment { Placement }
+import ./decisions_file
 import ./degree { Degree, RequirementId }
 import ./degree_file
 import ./model { Use }
@@ -20,6 +21,8 @@ pub fn degree_of(parts: Str, rules: Str = "") -> Degree {
 }
 
 pub fn plan_of(degree: Degree, text: Str) -> Plan { plan.parse(text, degree.catalog) }
+
+pub fn decided(degree: Degree, decisions: Str) -> Degree { decisions_file.parse(decisions, degree) }
 
 // Reads placements such as "A1:X B1=C1:Y", which put A1 in the pool named X, and B1 in Y as C1.
 pub fn placements_of(degree: Degree, text: Str) -> List<Placement> {
