@@ -1,9 +1,10 @@
 import ./audit
 import ./case_files
+import ./decided_cases
 import ./degree_file
 import ./model { Case }
 import ./planted_cases
-import ./samples { degree_of, model_uses, placements_text, plan_of }
+import ./samples { degree_for, degree_of, model_uses, placements_text, plan_of }
 import ./small_cases
 
 // Returns each helpful course's whole assignment.
@@ -75,7 +76,7 @@ test "a course that's hard to judge doesn't use up the tries of those after it" 
 
 // With enough tries, exactly the courses that help are found. With fewer, none is dropped silently.
 fn expect_like_model(case: Case, tries: Size) {
-  degree = degree_file.parse(case_files.degree_text(case))
+  degree = degree_for(case)
   found =
     audit.run(degree, plan_of(degree, case_files.plan_text(case)), tries).additions else return
   has_enough = tries >= 10_000
@@ -137,6 +138,14 @@ test "the additions are the model's, where options are out of reach" {
   }
 }
 
+test "the additions are the model's, under an adviser's decisions" {
+  set_time_limit(120s)
+  for seed in 0..600 {
+    expect_like_model(decided_cases.random_case(seed), 10_000)
+    expect_like_model(decided_cases.random_case(seed), Size(seed % 16))
+  }
+}
+
 test "the one course that a four-year plan lacks is suggested, or else called unsettled" {
   set_time_limit(120s)
   var suggested = 0
@@ -144,7 +153,7 @@ test "the one course that a four-year plan lacks is suggested, or else called un
     planted = planted_cases.random_case(seed)
     lacking = planted.uses[seed % planted.uses.size].course
     case = planted.without([lacking]).case
-    degree = degree_file.parse(case_files.degree_text(case))
+    degree = degree_for(case)
     outcome = audit.run(degree, plan_of(degree, case_files.plan_text(case)), 10_000)
     found = outcome.additions else continue
     future = case.not_passed()

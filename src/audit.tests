@@ -1,9 +1,10 @@
 import random
 import ./case_files
+import ./decided_cases
 import ./degree_file
 import ./model { Case }
 import ./planted_cases { Program }
-import ./samples { degree_of, model_number, model_uses, placements_text, plan_of }
+import ./samples { degree_for, degree_of, model_number, model_uses, placements_text, plan_of }
 import ./small_cases
 
 test "the verdict is complete, incomplete or, with too few tries, undecided" {
@@ -16,7 +17,7 @@ test "the verdict is complete, incomplete or, with too few tries, undecided" {
 
 // Wherever the search is cut off, its marks are true and the plan isn't blamed.
 fn expect_honest(case: Case, tries: Size) {
-  degree = degree_file.parse(case_files.degree_text(case))
+  degree = degree_for(case)
   audit = run(degree, plan_of(degree, case_files.plan_text(case)), tries)
   uses = model_uses(degree, audit.assignment.placements)
   expect case.is_legal(uses)
@@ -43,6 +44,13 @@ test "a search that's cut off at any point gives an honest audit" {
 
 test "new small cases get an honest audit" (seed: Int, tries: u8) {
   expect_honest(small_cases.random_case(seed), tries)
+}
+
+test "so do cases with decisions, which even an undecided audit keeps" {
+  set_time_limit(120s)
+  for seed in 0..400 {
+    for tries in [0, 1, 3, 8, 1_000] { expect_honest(decided_cases.random_case(seed), tries) }
+  }
 }
 
 const core = `"Core": all of A1, B1  "X": 1 course from C1, D1`
@@ -157,7 +165,7 @@ test "`2 of A, B, C` is decided in as few tries as `2 courses from A, B, C`" (
 // Returns the verdict, once the model has agreed that the assignment is legal and that it's
 // complete just if the verdict says so. With it comes the distance to the degree.
 fn judged(case: Case, tries: Size) -> (Verdict, Int) {
-  degree = degree_file.parse(case_files.degree_text(case))
+  degree = degree_for(case)
   audit = run(degree, plan_of(degree, case_files.plan_text(case)), tries)
   uses = model_uses(degree, audit.assignment.placements)
   expect case.is_legal(uses)

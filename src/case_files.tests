@@ -2,7 +2,7 @@
 // several ways to say a thing, the case's `spelling` chooses one.
 import random { Rng }
 import ./draws { one_of }
-import ./model { Case, Code, Course, Item, Node, Selection, Share }
+import ./model { Case, Code, Course, Decision, Item, Node, Selection, Share }
 
 type Writer { case: read Case, rng: Rng }
 
@@ -18,6 +18,23 @@ pub fn degree_text(case: Case) -> Text {
   }
 
   text
+}
+
+// Each decision has a line to itself.
+pub fn decisions_text(case: Case) -> Text {
+  var writer = Writer { case, rng: random.new(case.spelling) }
+  case.decisions.map(decision => "{writer.decision(decision)}\n").join("")
+}
+
+fn Writer.decision(edit self, decision: Decision) -> Text {
+  match decision {
+    :waive_courses(node, size) => "waive {size} courses in \"R{node.number}\""
+    :waive_credits(node, size) => "waive {credits_text(size)} credits in \"R{node.number}\""
+    :stand_in(each) => {
+      line = "substitute {@code_of(each.course)} for {@code_of(each.replaces)}"
+      if each.inside == @case.root { line } else { "{line} in \"R{each.inside.number}\"" }
+    }
+  }
 }
 
 const labels: List<Text> = [

@@ -1,4 +1,6 @@
-import ./samples { degree_of }
+import random
+import ./decided_cases
+import ./samples { degree_for, degree_of }
 
 const parts = """
   "Core": all of A1, B1
@@ -53,4 +55,25 @@ test "a waived amount is in its requirement's unit, and is more than nothing and
 test "only one waiver may lower a requirement" {
   expect outcome("waive 1 credit in \"Total\"\nwaive 2 credits in \"Total\"")
     == `2:1: another waiver already lowers "Total"`
+}
+
+// Draws decisions until one has to be refused, and then some more, which mustn't be blamed.
+fn expect_refusal_like_model(seed: Int) {
+  var rng = random.new(seed), case = decided_cases.random_case(seed), expected: Int? = none
+  for _ in 0..4 {
+    decision = decided_cases.any_decision(edit rng, case)
+    if expected is none and not case.can_keep(decision) { expected = case.decisions.size + 1 }
+    case.decisions.push(decision)
+  }
+
+  _ = degree_for(case) catch e {
+    expect e.line == expected
+    return
+  }
+
+  expect expected is none
+}
+
+test "the first line that the model can't keep is the one that's refused" {
+  for seed in 0..3_000 { expect_refusal_like_model(seed) }
 }

@@ -74,7 +74,7 @@ pub fn lines(edit rng: Rng, courses: [Course], size: Size, group: Int) -> List<N
   })
 }
 
-fn named_part(edit rng: Rng, root: Node) -> Node {
+pub fn named_part(edit rng: Rng, root: Node) -> Node {
   one_of(edit rng, root.family().filter(node => node.line_of is none))
 }
 

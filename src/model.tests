@@ -31,12 +31,18 @@ pub data Substitute { course: Int, replaces: Int, inside: Node }
 pub type Outcome = passed | failed | withdrawn
 pub data Attempt { course: Int, outcome: Outcome = :passed }
 
+pub type Decision =
+  | waive_courses(Node, Int)
+  | waive_credits(Node, hundredths: Int)
+  | stand_in(Substitute)
+
 pub data Case {
   catalog: List<Course>,
   root: Node,
   shares: List<Share>,
   substitutes: List<Substitute>,
   attempts: List<Attempt>,
+  decisions: List<Decision> = [],
   spelling: Int,  // the seed for how the files are written
 }
 
@@ -63,6 +69,37 @@ pub fn Node.name(self) -> Int { @line_of else @number }
 
 pub fn Node.contains(self, number: Int) -> Bool {
   @number == number or (@ask is :parts(_, parts) and parts.any(part => part.contains(number)))
+}
+
+fn Decision.lowers(self, node: Node) -> Int {
+  match self {
+    :waive_courses(target, size) | :waive_credits(target, size) if target.number == node.number =>
+      size
+    else => 0
+  }
+}
+
+// Returns the courses, hundredths or parts that the requirement needs, after any waiver.
+pub fn Case.need(self, node: Node) -> Int {
+  match node.ask {
+    :courses(size, _) | :credits(size, _) | :parts(size, _) =>
+      size - @decisions.sum(decision => decision.lowers(node))
+  }
+}
+
+// Returns whether the decision makes sense, and can be kept with those that the case has.
+pub fn Case.can_keep(self, decision: Decision) -> Bool {
+  if @decisions.has(decision) { return false }
+  match decision {
+    :waive_courses(node, size) => node.ask is :courses(_, _) and @can_lower(node, size)
+    :waive_credits(node, size) => node.ask is :credits(_, _) and @can_lower(node, size)
+    :stand_in(each) =>
+      each.course != each.replaces and @root.family().any(node => @lets_stand_in(each, node))
+  }
+}
+
+fn Case.can_lower(self, node: Node, size: Int) -> Bool {
+  0 < size < @need(node) and @decisions.all(decision => decision.lowers(node) == 0)
 }
 
 fn Share.is_about(self, first: Use, second: Use) -> Bool {
@@ -128,6 +165,12 @@ pub fn Case.ways_to_use(self, course: Int, node: Node) -> List<Use> {
     }
   }
 
+  for decision in @decisions {
+    if decision is :stand_in(each) and each.course == course and @lets_stand_in(each, node) {
+      ways.push_unique(Use { ..as_itself, role: each.replaces })
+    }
+  }
+
   ways
 }
 
@@ -186,8 +229,8 @@ fn Case.fit_together(self, uses: [Use]) -> Bool {
 pub fn Case.is_met(self, node: Node, uses: [Use]) -> Bool {
   here = uses.filter(use => use.node == node.number)
   match node.ask {
-    :courses(count, _) => here.size >= count
-    :credits(hundredths, _) => here.sum(use => @catalog[use.course].credits) >= hundredths
+    :courses(_, _) => here.size >= @need(node)
+    :credits(_, _) => here.sum(use => @catalog[use.course].credits) >= @need(node)
     :parts(count, parts) => parts.count(part => @is_met(part, uses)) >= count
   }
 }
@@ -275,9 +318,9 @@ pub fn Case.distance(self, uses: [Use], future: Future) -> Int {
 fn Case.distance_of(self, node: Node, uses: [Use], future: Future, is_in_choice: Bool) -> Int {
   here = uses.filter(use => use.node == node.number)
   match node.ask {
-    :courses(count, from) => max(count - here.size, 0) * course_weight(from, is_in_choice)
-    :credits(hundredths, from) => {
-      missing = max(hundredths - here.sum(use => @catalog[use.course].credits), 0)
+    :courses(_, from) => max(@need(node) - here.size, 0) * course_weight(from, is_in_choice)
+    :credits(_, from) => {
+      missing = max(@need(node) - here.sum(use => @catalog[use.course].credits), 0)
       largest =
         from.accepted.map(course => @catalog[course].credits).max() else panic("a list isn't empty")
       if common_multiple % largest != 0 { panic("the model doesn't round") }

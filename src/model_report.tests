@@ -1,7 +1,7 @@
 // What the report should say about one of the model's assignments. Nothing here wraps a line, and
 // only the checklist is indented.
 import ./case_files { code_text, credits_text }
-import ./model { Case, Item, Node, Row, Selection, Share, Use }
+import ./model { Case, Decision, Item, Node, Row, Selection, Share, Use }
 
 fn sentence(words: [Text], last_word: Str = "and") -> Text {
   var text = ""
@@ -90,10 +90,11 @@ pub fn checklist_line(case: Case, row: Row, uses: [Use], is_undecided: Bool) -> 
 
 fn score(case: Case, node: Node, uses: [Use]) -> Text {
   here = courses_in(node, uses)
+  need = case.need(node)
   match node.ask {
-    :courses(count, _) => "{here.size} of {count} {courses_noun(count)}"
-    :credits(hundredths, _) =>
-      "{credits_text(case.credits(here))} of {credits_text(hundredths)} {credits_noun(hundredths)}"
+    :courses(_, _) => "{here.size} of {need} {courses_noun(need)}"
+    :credits(_, _) =>
+      "{credits_text(case.credits(here))} of {credits_text(need)} {credits_noun(need)}"
     :parts(count, parts) => {
       met = "{parts.count(part => case.is_met(part, uses))} of {count}"
       if count < parts.size { "{met}, from {parts.size} options" } else { met }
@@ -107,13 +108,27 @@ fn needs(case: Case, node: Node, uses: [Use]) -> Text? {
   here = courses_in(node, uses)
   more = if here.is_empty() { "" } else { " more" }
   match node.ask {
-    :courses(count, _) =>
-      "{count - here.size}{more} {courses_noun(count - here.size)} from {selection_text(from)}"
-    :credits(hundredths, _) => {
-      missing = hundredths - case.credits(here)
+    :courses(_, _) => {
+      missing = case.need(node) - here.size
+      "{missing}{more} {courses_noun(missing)} from {selection_text(from)}"
+    }
+    :credits(_, _) => {
+      missing = case.need(node) - case.credits(here)
       "{credits_text(missing)}{more} {credits_noun(missing)} from {selection_text(from)}"
     }
     :parts(_, _) => none
+  }
+}
+
+pub fn decision_line(case: Case, decision: Decision) -> Text {
+  match decision {
+    :waive_courses(node, size) => "waive {size} {courses_noun(size)} in \"R{node.number}\""
+    :waive_credits(node, size) =>
+      "waive {credits_text(size)} {credits_noun(size)} in \"R{node.number}\""
+    :stand_in(each) => {
+      line = "substitute {code(case, each.course)} for {code(case, each.replaces)}"
+      if each.inside == case.root { line } else { "{line} in \"R{each.inside.number}\"" }
+    }
   }
 }
 

@@ -1,13 +1,13 @@
 import ./case_files
-import ./degree_file
+import ./decided_cases
 import ./model { Case }
 import ./planted_cases
-import ./samples { model_number, model_uses, plan_of }
+import ./samples { degree_for, model_number, model_uses, plan_of }
 import ./small_cases
 
 // Takes the agenda a step at a time, keeping every state that the search could be in.
 fn expect_outlooks_tell_states_apart(case: Case) {
-  degree = degree_file.parse(case_files.degree_text(case))
+  degree = degree_for(case)
   scale = Scale.new(degree)
   earned = plan_of(degree, case_files.plan_text(case)).earned
   steps = agenda.steps_for(degree, earned)
@@ -53,6 +53,12 @@ test "the same holds where options are out of reach" {
   }
 }
 
+test "the same holds under an adviser's decisions" {
+  for seed in 0..1_000 {
+    expect_outlooks_tell_states_apart(decided_cases.random_case(seed))
+  }
+}
+
 // Returns whether some answers to the steps end within reach, and notes that for each state.
 fn can_end_within_reach(
   degree: Degree,
@@ -77,8 +83,13 @@ fn can_end_within_reach(
 test "two states with one reach outlook can both end within reach, or neither can" {
   set_time_limit(120s)
   for seed in 0..500 {
-    for case in [small_cases.random_case(seed), small_cases.random_case_with_dead_ends(seed)] {
-      degree = degree_file.parse(case_files.degree_text(case))
+    cases = [
+      small_cases.random_case(seed),
+      small_cases.random_case_with_dead_ends(seed),
+      decided_cases.random_case(seed),
+    ]
+    for case in cases {
+      degree = degree_for(case)
       earned = plan_of(degree, case_files.plan_text(case)).earned
       steps = agenda.steps_for(degree, earned)
       reach = Reach.new(degree, earned)
@@ -93,7 +104,7 @@ test "two states with one reach outlook can both end within reach, or neither ca
 // Answers as the known assignment does, except at the steps where the search tries only one answer.
 fn expect_complete_path_is_kept(seed: Int) {
   planted = planted_cases.random_case(seed)
-  degree = degree_file.parse(case_files.degree_text(planted.case))
+  degree = degree_for(planted.case)
   scale = Scale.new(degree)
   earned = plan_of(degree, case_files.plan_text(planted.case)).earned
   steps = agenda.steps_for(degree, earned)

@@ -2,10 +2,10 @@ import random
 import ./agenda
 import ./assignment { check }
 import ./case_files
-import ./degree_file
+import ./decided_cases
 import ./model { Case }
 import ./own_places
-import ./samples { degree_of, model_number, model_uses, placements_of, plan_of }
+import ./samples { degree_for, degree_of, model_number, model_uses, placements_of, plan_of }
 import ./small_cases
 
 // Returns the names of the requirements that are out of reach.
@@ -69,7 +69,7 @@ test "a passed substitute is counted on for just the lines that it fills" {
 
 // Places the courses at random, with one that isn't passed, and compares after each placement.
 fn expect_like_model(case: Case) {
-  degree = degree_file.parse(case_files.degree_text(case))
+  degree = degree_for(case)
   plan = plan_of(degree, case_files.plan_text(case))
   reach = Reach.new(degree, plan.earned)
   var rng = random.new(case.spelling), placements = List<Placement>()
@@ -96,4 +96,9 @@ test "what's within reach is what the model says, in a fixed set of small cases"
     expect_like_model(small_cases.random_case_with_ladders(seed))
     expect_like_model(small_cases.random_case_with_shared_lines(seed))
   }
+}
+
+test "the same holds under an adviser's decisions" {
+  set_time_limit(120s)
+  for seed in 0..1_500 { expect_like_model(decided_cases.random_case(seed)) }
 }

@@ -1,10 +1,11 @@
 import ./audit as auditing
 import ./case_files
+import ./decided_cases
 import ./degree_file
 import ./model { Attempt, Case, Future, Row, Use }
 import ./model_report { Suggestion }
 import ./planted_cases
-import ./samples { model_number, model_uses, plan_of }
+import ./samples { degree_for, model_number, model_uses, plan_of }
 import ./search { Search }
 import ./shortfall { Scale }
 import ./small_cases
@@ -327,7 +328,7 @@ fn words_under(printed: Str, heading: Str) -> Text {
 
 // Compares all that's printed with what the model says about the audit's assignment.
 fn expect_report_like_model(case: Case, tries: Size) {
-  degree = degree_file.parse(case_files.degree_text(case))
+  degree = degree_for(case)
   plan = plan_of(degree, case_files.plan_text(case))
   outcome = auditing.run(degree, plan, tries)
   shown = model_uses(degree, outcome.assignment.placements)
@@ -361,6 +362,8 @@ fn expect_report_like_model(case: Case, tries: Size) {
   is_undecided = outcome.verdict is :undecided
   expect entries_of(printed)
     == rows.map(row => model_report.checklist_line(case, row, shown, is_undecided))
+  expect words_under(printed, "Decisions")
+    == case.decisions.map(decision => model_report.decision_line(case, decision)).join(" ")
   expect words_under(printed, "Where each course went")
     == model_report.whereabouts(case, shown, is_undecided).join(" ")
   expect words_under(printed, "Limits on counting twice")
@@ -422,6 +425,16 @@ test "the same holds when the search is cut off" {
   }
 }
 
+test "the same holds under an adviser's decisions, wherever the search is cut off" {
+  set_time_limit(120s)
+  for seed in 0..1_500 {
+    expect_report_like_model(decided_cases.random_case(seed), 100_000)
+    expect_report_like_model(decided_cases.random_case(seed), Size(seed % 8))
+    long = small_cases.random_case_with_long_option(seed)
+    expect_report_like_model(decided_cases.with_decisions(long), 100_000)
+  }
+}
+
 test "the same holds for plans of one to four years" {
   set_time_limit(120s)
   for seed in 0..40 {
@@ -431,7 +444,7 @@ test "the same holds for plans of one to four years" {
 }
 
 fn printed_for(case: Case, tries: Size) -> (Audit, Text) {
-  degree = degree_file.parse(case_files.degree_text(case))
+  degree = degree_for(case)
   plan = plan_of(degree, case_files.plan_text(case))
   outcome = auditing.run(degree, plan, tries)
   printed = text(degree, plan, outcome, :brief)
@@ -462,6 +475,13 @@ test "if further courses could complete the degree, some single course makes pro
   }
 }
 
+test "so does one under an adviser's decisions" {
+  set_time_limit(120s)
+  for seed in 0..1_500 {
+    expect_advice_leads_to_the_degree(decided_cases.random_case(seed), 100_000)
+  }
+}
+
 test "so does one in new cases, wherever the search is cut off" (seed: Int, tries: u8) {
   expect_advice_leads_to_the_degree(small_cases.random_case_with_dead_ends(seed), tries)
   expect_advice_leads_to_the_degree(small_cases.random_case_with_ladders(seed), tries)
@@ -469,7 +489,7 @@ test "so does one in new cases, wherever the search is cut off" (seed: Int, trie
 
 // Reads the marks from the audit, and not from the model's idea of what should be set aside.
 fn expect_no_option_hidden_by_a_dead_end(case: Case, tries: Size) {
-  degree = degree_file.parse(case_files.degree_text(case))
+  degree = degree_for(case)
   if not case.can_stay_within_reach() { return }
   outcome = printed_for(case, tries).0
   nodes = case.root.family()
@@ -495,6 +515,14 @@ test "an option that's out of reach never sets aside one within reach, even in a
   set_time_limit(120s)
   for seed in 0..600 {
     case = small_cases.random_case_with_dead_ends(seed)
+    for tries in [Size(seed % 12), 100_000] { expect_no_option_hidden_by_a_dead_end(case, tries) }
+  }
+}
+
+test "nor does it under an adviser's decisions" {
+  set_time_limit(120s)
+  for seed in 0..1_500 {
+    case = decided_cases.random_case(seed)
     for tries in [Size(seed % 12), 100_000] { expect_no_option_hidden_by_a_dead_end(case, tries) }
   }
 }

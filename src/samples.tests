@@ -1,9 +1,10 @@
 // Small degrees and plans for the other modules' tests.
 import ./assignment { Placement }
+import ./case_files
 import ./decisions_file
 import ./degree { Degree, RequirementId }
 import ./degree_file
-import ./model { Use }
+import ./model { Case, Use }
 import ./plan { Plan }
 
 pub const courses = """
@@ -50,6 +51,10 @@ pub fn placements_text(degree: Degree, placements: [Placement]) -> Text {
   })
 
   words.sorted().join(" ")
+}
+
+pub fn degree_for(case: Case) -> Degree {
+  decided(degree_file.parse(case_files.degree_text(case)), case_files.decisions_text(case))
 }
 
 // The model's names are R0, R1 and so on.

@@ -1,7 +1,8 @@
 import ./case_files
+import ./decided_cases
 import ./degree_file
 import ./model { Case }
-import ./samples { degree_of, model_uses, placements_text, plan_of }
+import ./samples { degree_for, degree_of, model_uses, placements_text, plan_of }
 import ./small_cases
 
 fn best_placements(degree: Degree, plan_text: Str) -> List<Placement> {
@@ -79,7 +80,7 @@ test "courses that are alike don't make the search try every order of them" {
 }
 
 fn expect_as_good_as_model(case: Case) {
-  degree = degree_file.parse(case_files.degree_text(case))
+  degree = degree_for(case)
   uses = model_uses(degree, best_placements(degree, case_files.plan_text(case)))
   expect case.is_legal(uses)
   future = case.future()
@@ -113,4 +114,13 @@ test "no assignment beats the search's, where options are out of reach" {
     expect_as_good_as_model(small_cases.random_case_with_dead_ends(seed))
     expect_as_good_as_model(small_cases.random_case_with_shared_lines(seed))
   }
+}
+
+test "no assignment that keeps the decisions beats the search's" {
+  set_time_limit(120s)
+  for seed in 0..2_000 { expect_as_good_as_model(decided_cases.random_case(seed)) }
+}
+
+test "nor does one that keeps new decisions" (seed: Int) {
+  expect_as_good_as_model(decided_cases.random_case(seed))
 }

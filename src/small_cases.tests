@@ -6,7 +6,7 @@ import ./model { Ask, Attempt, Case, Course, Node, Share, Substitute }
 const course_count = 6
 
 // The model may try every subset of the ways to use a plan's courses, so there can't be many.
-const max_ways = 16
+pub const max_ways = 16
 
 pub fn random_case(seed: Int) -> Case {
   var rng = random.new(seed), next_number = 0
