@@ -42,7 +42,7 @@ pub fn offers_for(degree: Degree, course: CourseId) -> List<Offer> {
   for id, requirement in degree.requirements {
     :pool(pool) = requirement.demand else continue
     worth = pool.need.unit.worth(degree.course(course))
-    if worth == 0 { continue }
+    if worth == 0 or not requirement.takes_courses() { continue }
     for counts_as in pool.roles_for(course) {
       own = if counts_as == course { none } else { degree.own_place(id, course) }
       if own is some(place) and not can_leave(degree, course, place, id) { continue }
@@ -100,6 +100,10 @@ fn shares_freely(degree: Degree, a: RequirementId, b: RequirementId) -> Bool {
     and degree.sharing.all(rule => rule.limit is none or not rule.covers(a, b))
 }
 
+// Returns, for each requirement, whether it holds a place in its group whatever the search does. No
+// option could be a better pick than one that needs no course.
+pub fn settled(degree: Degree) -> List<Bool> { degree.met_by_waivers() }
+
 // What's known about one requirement while the steps are laid out.
 data Entry {
   group: RequirementId? = none,
@@ -108,10 +112,10 @@ data Entry {
   is_picked: Bool = false,
 }
 
-type Builder { entries: List<Entry>, steps: List<Step> = [] }
+type Builder { entries: List<Entry>, is_settled: List<Bool>, steps: List<Step> = [] }
 
 // Each goal, and each group above one, is picked after its own group and before its offers, and is
-// closed once.
+// closed once. One that's settled has no step for its pick.
 pub fn steps_for(degree: Degree, courses: [CourseId]) -> List<Step> {
   offers = Map.of(courses, course => (course, offers_for(degree, course)))
   var builder = Builder.new(degree, offers)
@@ -141,7 +145,7 @@ fn Builder.new(degree: Degree, offers: Map<CourseId, List<Offer>>) -> Builder {
       entries[id].waiting.size > 0 or requirement.parts().any(part => entries[part].has_offers)
   }
 
-  Builder { entries }
+  Builder { entries, is_settled: settled(degree) }
 }
 
 // Returns a course of the goal that's nearest to being closed.
@@ -165,7 +169,7 @@ fn Builder.add_pick(edit self, degree: Degree, id: RequirementId) {
   if @entries[id].is_picked { return }
   @entries[id].is_picked = true
   if @entries[id].group is some(group) {
-    @steps.push(:pick(id, group, @entries[id].has_offers))
+    if not @is_settled[id] { @steps.push(:pick(id, group, @entries[id].has_offers)) }
     if degree.requirements[group].parts().all(part => @entries[part].is_picked) {
       @steps.push(:close(group))
     }

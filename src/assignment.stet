@@ -16,12 +16,13 @@ pub type Assignment {
 }
 
 // Each course is one that the student earns, and is in a pool that accepts it or lets it
-// substitute.
+// substitute. What's waived takes none.
 pub spec fn all_belong(degree: Degree, plan: Plan, placements: [Placement]) -> Bool {
   every placed in placements {
     plan.earned.has(placed.course)
       and placed.course < degree.catalog.courses.size
       and placed.pool < degree.requirements.size
+      and degree.requirements[placed.pool].standing is not :waived
       and degree.requirements[placed.pool].demand is :pool(pool)
       and ((pool.accepted.has(placed.course) and placed.counts_as == placed.course)
         or pool.substitutions.has(Substitution {
@@ -50,10 +51,12 @@ spec fn have_one_name(degree: Degree, a: RequirementId, b: RequirementId) -> Boo
   degree.requirements.get(a)?.name == degree.requirements.get(b)?.name
 }
 
-// Whether this pool, or another line of its requirement, accepts the course as itself.
+// Whether this pool, or another line of its requirement, accepts the course as itself. A line
+// that's waived isn't an empty place.
 spec fn has_own_place(degree: Degree, placed: Placement) -> Bool {
   any id, requirement in degree.requirements {
     have_one_name(degree, id, placed.pool)
+      and requirement.standing is not :waived
       and requirement.demand is :pool(pool)
       and pool.accepted.has(placed.course)
   }
@@ -210,6 +213,7 @@ spec fn amount_in(
 }
 
 spec fn meets(degree: Degree, placements: [Placement], is_met: [Bool], id: RequirementId) -> Bool {
+  if degree.requirements.get(id)?.standing is some(:waived) { return true }
   amount = amount_in(degree, placements, is_met, id)
   match degree.requirements.get(id)?.demand {
     none => false
@@ -218,8 +222,8 @@ spec fn meets(degree: Degree, placements: [Placement], is_met: [Bool], id: Requi
   }
 }
 
-// A requirement is marked if the placements meet it, and only then. Its amount is what they give
-// it.
+// A requirement is marked if it's waived or the placements meet it, and only then. Its amount is
+// what they give it.
 pub spec fn is_marked_truly(degree: Degree, assignment: Assignment) -> Bool {
   assignment.is_met.size == degree.requirements.size
     and assignment.amounts.size == degree.requirements.size
@@ -251,6 +255,7 @@ fn belongs(degree: Degree, plan: Plan, placed: Placement) -> Bool {
   plan.earned.has(placed.course)
     and placed.course < degree.catalog.courses.size
     and placed.pool < degree.requirements.size
+    and degree.requirements[placed.pool].takes_courses()
     and degree.requirements[placed.pool].demand is :pool(pool)
     and pool.roles_for(placed.course).has(placed.counts_as)
 }
@@ -325,7 +330,7 @@ fn tally(degree: Degree, placements: [Placement]) -> Assignment {
     }
 
     amounts.push(amount)
-    is_met.push(amount >= requirement.need())
+    is_met.push(requirement.is_waived() or amount >= requirement.need())
   }
 
   Assignment { placements: copy placements, amounts, is_met }

@@ -6,16 +6,19 @@ import ./layout { hanging }
 
 pub table Mark | box: Str {
   met          | "[x]"
+  waived       | "[w]"
   remaining    | "[ ]"
   undecided    | "[?]"
   set_aside    | "[-]"
 }
 
-fn mark_for(audit: Audit, id: RequirementId) -> Mark {
+fn mark_for(audit: Audit, id: RequirementId, is_waived: Bool) -> Mark {
   require id < audit.assignment.is_met.size, id < audit.is_set_aside.size
 
-  // Only a requirement that's met is ticked, and only a finished search leaves a box empty.
-  claim (result is :met) == audit.assignment.is_met[id]
+  // Only a requirement that's met is ticked, a waiver never is, and only a finished search leaves a
+  // box empty.
+  claim (result is :met) == (audit.assignment.is_met[id] and not is_waived)
+  claim (result is :waived) == (audit.assignment.is_met[id] and is_waived)
   claim if result is :remaining { audit.verdict is not :undecided }
 
   // The audit's promise about free courses leaves out what's set aside, so that has no empty box.
@@ -23,7 +26,10 @@ fn mark_for(audit: Audit, id: RequirementId) -> Mark {
   claim (result is :set_aside) == (audit.is_set_aside[id] and not audit.assignment.is_met[id])
   claim if result is :remaining { not audit.is_set_aside[id] }
 
-  if audit.assignment.is_met[id] { return :met }
+  if audit.assignment.is_met[id] {
+    return if is_waived { :waived } else { :met }
+  }
+
   if audit.is_set_aside[id] {
     :set_aside
   } else if audit.verdict is :undecided {
@@ -42,10 +48,11 @@ pub fn text(degree: Degree, audit: Audit) -> Text {
 }
 
 fn Writer.add_requirement(edit self, id: RequirementId, indent: Str) {
-  mark = mark_for(@audit, id)
+  mark = mark_for(@audit, id, @degree.requirements[id].is_waived())
   lead = "{indent}{mark.box} "
-  if mark is :set_aside {
-    @text += hanging(lead, "{@title(id)} (another option)")
+  if mark is :set_aside | :waived {
+    reason = if mark is :waived { "waived" } else { "another option" }
+    @text += hanging(lead, "{@title(id)} ({reason})")
     return
   }
 

@@ -127,3 +127,43 @@ test "a count or a total that's lowered shows its lowered figure" {
           needs 1.5 more credits from C1, D1
     """
 }
+
+test "what's waived takes no course, and is shown without its parts, even if undecided" {
+  parts = `"Core": all of A1, B1  "G": all of { "X": C1 }  "Y": 1 course from A1, C1, D1`
+  decisions = `waive A1 in "Core"  waive "G"`
+  expect checklist(parts, "A1 B1", decisions: decisions) == """
+    [x] Degree (3 of 3)
+      [x] Core (2 of 2)
+        [w] A1 Alpha (waived)
+        [x] B1 Beta
+      [w] G (waived)
+      [x] Y (1 of 1 course): A1
+    """
+  expect checklist(parts, "A1 C1", tries: 0, decisions: decisions).contains("[w] G (waived)")
+}
+
+test "a waived option holds a place in its choice, ahead of one that courses would meet" {
+  parts = `"G": 2 of { "X": all of A1, B1  "Y": all of C1, D1  "Z": E1 }  "H": 1 of Z1, E1`
+  expect checklist(parts, "A1 Z1", decisions: `waive "Z"  waive E1 in "H"`) == """
+    [ ] Degree (1 of 2)
+      [ ] G (1 of 2, from 3 options)
+        [ ] X (1 of 2)
+          [x] A1 Alpha
+          [ ] B1 Beta
+        [-] Y (another option)
+        [w] Z (waived)
+      [x] H (1 of 1, from 2 options)
+        [-] Z1 Zero (another option)
+        [w] E1 Epsilon (waived)
+    """
+}
+
+test "a listed course whose own line is waived may stand in for another" {
+  decisions = `waive B1 in "Core"  substitute B1 for A1`
+  expect checklist(`"Core": all of A1, B1`, "B1", decisions: decisions) == """
+    [x] Degree (1 of 1)
+      [x] Core (2 of 2)
+        [x] A1 Alpha: B1 in place of A1
+        [w] B1 Beta (waived)
+    """
+}

@@ -25,12 +25,13 @@ spec fn can_spare(
     and (is_set_aside.get(group_id) == true
       or shown.is_met.get(group_id) == true
       or group.needed <= group.parts.count(part => {
-        has_a_course(degree, shown.placements, part) and is_within_reach.get(part) == true
+        (has_a_course(degree, shown.placements, part) or shown.is_met.get(part) == true)
+          and is_within_reach.get(part) == true
       }))
 }
 
 // A requirement is set aside only if it has no course, and its group is set aside too, is met, or
-// has enough other options that are under way and within reach.
+// has enough other options that are met or under way, and within reach.
 pub spec fn spares_only_unused_options(
   degree: Degree,
   shown: Assignment,
@@ -91,7 +92,10 @@ pub fn set_aside(
   var is_set_aside = List.filled(degree.requirements.size, false)
   for id, requirement in reverse degree.requirements {
     :group(group) = requirement.demand else continue
-    pursued = group.parts.count(part => was_under_way[part] and is_within_reach[part])
+    pursued = group.parts.count(part => {
+      (was_under_way[part] or shown.is_met[part]) and is_within_reach[part]
+    })
+
     has_enough = shown.is_met[id] or pursued >= group.needed
     if not is_set_aside[id] and not has_enough { continue }
     for part in group.parts {

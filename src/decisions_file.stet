@@ -8,8 +8,9 @@ import ./tokens
 // Each decision is checked against those before it, so an error is at the first that can't be kept.
 type Reader {
   degree: read Degree,
-  draft: Draft,                  // the degree, with the decisions so far
-  decisions: Set<Text> = Set(),  // as the report lists them
+  draft: Draft,                         // the degree, with the decisions so far
+  decisions: Set<Text> = Set(),         // as the report lists them
+  targets: Set<RequirementId> = Set(),  // what they're made on, apart from substitutions
   lowered: Set<RequirementId> = Set(),
   start: Size = 0,  // the offset of the decision that's being read
 }
@@ -31,7 +32,7 @@ pub fn parse(text: Str, degree: Degree) -> Degree {
 fn Reader.read_decision(edit self, edit input: Scanner) {
   @start = input.offset()
   if tokens.eat_keyword(edit input, "waive") {
-    @read_amount_waiver(edit input)
+    @read_waiver(edit input)
   } else if tokens.eat_keyword(edit input, "substitute") {
     @read_substitution(edit input)
   } else {
@@ -43,6 +44,17 @@ fn Reader.record(edit self, input: Scanner, decision: Str) {
   if not @decisions.add(decision) {
     fail input.error_at(@start, "this decision has already been made")
   }
+}
+
+// Records a decision that would mean nothing if its requirement were waived.
+fn Reader.record_on(edit self, input: Scanner, id: RequirementId, decision: Str) {
+  @record(input, decision)
+  requirement = @draft.requirements[id]
+  if requirement.is_waived() {
+    fail input.error_at(@start, "\"{requirement.name}\" is waived, or is inside something that is")
+  }
+
+  @targets.add(id)
 }
 
 fn refusal(input: Scanner, target: Scope, problem: Str) -> scan.ParseError {
@@ -57,6 +69,45 @@ fn Reader.read_count(self, edit input: Scanner) -> Scope {
   }
 
   target
+}
+
+fn Reader.read_waiver(edit self, edit input: Scanner) {
+  if input.skip_to_token() == '"' {
+    @read_whole_waiver(edit input)
+  } else if tokens.is_at_number(edit input) {
+    @read_amount_waiver(edit input)
+  } else {
+    @read_line_waiver(edit input)
+  }
+}
+
+fn Reader.read_whole_waiver(edit self, edit input: Scanner) {
+  target = @draft.read_scope(edit input)
+  if target.id == @degree.root() { fail refusal(input, target, "is the whole degree") }
+  has_decisions = target.ids.any(id => @targets.has(id))
+  @record_on(input, target.id, "waive \"{target.name.text}\"")
+  if has_decisions {
+    fail input.error_at(@start, "an earlier decision is on or inside \"{target.name.text}\"")
+  }
+
+  for id in target.ids { @draft.requirements[id].standing = :waived }
+}
+
+fn Reader.read_line_waiver(edit self, edit input: Scanner) {
+  word = tokens.read_word(edit input, "a name in double quotes, an amount or a course code")
+  course = @degree.catalog.look_up(input, word)
+  code = @degree.course(course).code
+  tokens.expect_keyword(edit input, "in")
+  target = @draft.read_scope(edit input)
+  lines = @degree.requirements[target.id].parts()
+  if lines.is_empty() or @degree.is_in_braces(target.id) {
+    fail refusal(input, target, "isn't written as all of A, B or 2 of A, B, C")
+  }
+
+  line = lines.first_where(each => @degree.pool(each).accepted.has(course))
+    else fail refusal(input, target, "has no line for {code}")
+  @record_on(input, line, "waive {code} in \"{target.name.text}\"")
+  @draft.requirements[line].standing = :waived
 }
 
 fn Reader.read_amount_waiver(edit self, edit input: Scanner) {
@@ -74,7 +125,7 @@ fn Reader.read_amount_waiver(edit self, edit input: Scanner) {
     fail input.error_at(number.offset, "expected more than nothing, and less than {whole}")
   }
 
-  @record(input, "waive {waived.unit.phrase(waived.size)} in \"{target.name.text}\"")
+  @record_on(input, target.id, "waive {waived.unit.phrase(waived.size)} in \"{target.name.text}\"")
   if not @lowered.add(target.id) {
     fail input.error_at(@start, "another waiver already lowers \"{target.name.text}\"")
   }

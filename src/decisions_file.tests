@@ -57,6 +57,25 @@ test "only one waiver may lower a requirement" {
     == `2:1: another waiver already lowers "Total"`
 }
 
+test "any requirement but the whole degree may be waived, and so may a line of a list" {
+  expect outcome(`waive "X"  waive a1 in "Core"  waive B1 in "Core"  waive D1 in "Lines"`)
+    == `waive "X"; waive A1 in "Core"; waive B1 in "Core"; waive D1 in "Lines"`
+  expect outcome(`waive "Degree"`) == `1:7: "Degree" is the whole degree`
+  expect outcome(`waive C1 in "Core"`) == `1:13: "Core" has no line for C1`
+  name = each("Count", "One", "Y")
+  expect outcome("waive C1 in \"{name}\"")
+    == "1:13: \"{name}\" isn't written as all of A, B or 2 of A, B, C"
+  expect outcome("waive") == "1:6: expected a name in double quotes, an amount or a course code"
+}
+
+test "only a substitution may be inside something that's waived, whichever comes first" {
+  inner = each(`waive "Lines"`, `waive C1 in "Lines"`)
+  expect outcome("waive \"Y\"\n{inner}") == `2:1: "Lines" is waived, or is inside something that is`
+  expect outcome("{inner}\nwaive \"Y\"") == `2:1: an earlier decision is on or inside "Y"`
+  expect outcome(`waive "Y"  substitute E1 for C1 in "Y"`)
+    == `waive "Y"; substitute E1 for C1 in "Y"`
+}
+
 // Draws decisions until one has to be refused, and then some more, which mustn't be blamed.
 fn expect_refusal_like_model(seed: Int) {
   var rng = random.new(seed), case = decided_cases.random_case(seed), expected: Int? = none

@@ -29,11 +29,15 @@ pub data Group { needed: Size, parts: List<RequirementId> }
 
 pub type Demand = pool(Pool) | group(Group)
 
+// What a student's decisions make of a requirement. All that's inside a waived one is waived too.
+pub type Standing = usual | waived
+
 pub data Requirement {
   name: Text,
   demand: Demand,
   // Each course of `all of A, B` is a pool of its own, which goes by its group's name.
   has_own_name: Bool = true,
+  standing: Standing = :usual,
 }
 
 // Lets a course count both in a requirement of `left` and in one of `right`.
@@ -67,6 +71,10 @@ pub fn Requirement.need(self) -> Size {
   }
 }
 
+pub fn Requirement.is_waived(self) -> Bool { @standing is :waived }
+
+pub fn Requirement.takes_courses(self) -> Bool { @standing is :usual }
+
 pub fn Degree.root(self) -> RequirementId { @requirements.size - 1 }
 
 pub fn Degree.course(self, id: CourseId) -> read Course { @catalog.courses[id] }
@@ -88,6 +96,21 @@ pub fn Degree.is_choice_of_lines(self, id: RequirementId) -> Bool {
     and not @requirements[group.parts[0]].has_own_name
 }
 
+// Returns, for each requirement, whether it's met with no course at all.
+pub fn Degree.met_by_waivers(self) -> List<Bool> {
+  var is_met = List<Bool>()
+  for requirement in @requirements {
+    is_met.push(
+      requirement.is_waived() or match requirement.demand {
+        :pool(_) => false
+        :group(group) => group.parts.count(part => is_met[part]) >= group.needed
+      }
+    )
+  }
+
+  is_met
+}
+
 // Returns the accepted courses that this one could count as: itself, and then those that it
 // replaces.
 pub fn Pool.roles_for(self, course: CourseId) -> List<CourseId> {
@@ -100,9 +123,13 @@ pub fn Pool.has_substitute_for(self, course: CourseId) -> Bool {
 }
 
 // Returns the pool in which the course would count as itself: this one, or another of its lines.
+// A line that's waived is no such place.
 pub fn Degree.own_place(self, id: RequirementId, course: CourseId) -> RequirementId? {
   @requirements.find_where(each => {
-    each.name == @requirements[id].name and each.demand is :pool(pool) and pool.accepted.has(course)
+    each.name == @requirements[id].name
+      and each.demand is :pool(pool)
+      and pool.accepted.has(course)
+      and not each.is_waived()
   })
 }
 

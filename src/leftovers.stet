@@ -45,9 +45,9 @@ fn Filler.fill(edit self, id: RequirementId) -> Bool {
   match @degree.requirements[id].demand {
     :pool(pool) => @fill_pool(id, pool)
     :group(group) => {
-      var missing = group.needed
+      var missing = group.needed - @closest.amounts[id]
       for part in group.parts {
-        if missing > 0 and @fill(part) { missing -= 1 }
+        if missing > 0 and not @closest.is_met[part] and @fill(part) { missing -= 1 }
       }
 
       // Only now is it known which courses have their own lines filled, and so may stand in.

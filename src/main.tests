@@ -249,6 +249,65 @@ test "a file with no decisions changes nothing, and a bad one exits with 2" with
   })
 }
 
+test "waivers meet or lower requirements, and earn no credits" with scenarios {
+  with_tool(() => {
+    write_file(
+      "degree",
+      """
+        course CS101 4 "Programming I"
+        course CS102 4 "Programming II"
+        course ENG101 3 "College Writing"
+        course PHYS101 3.5 "Mechanics" tags science
+        course BIO101 4 "Cell Biology" tags science
+        degree "Certificate": all of \{
+          "Core": all of CS101, CS102
+          "Writing": ENG101
+          "Science": 4 credits from tag science
+          "Total": 11 credits from any
+        }
+        share "Total" with everything
+        """,
+    )
+    decisions = """
+      waive CS101 in "Core"
+      waive "Writing"
+      waive 0.5 credits in "Science"
+      """
+    expect run_decisions("CS102, PHYS101", decisions) == CommandResult {
+      exit_code: 1,
+      stdout: """
+        [ ] Certificate (3 of 4)
+          [x] Core (2 of 2)
+            [w] CS101 Programming I (waived)
+            [x] CS102 Programming II
+          [w] Writing (waived)
+          [x] Science (3.5 of 3.5 credits): PHYS101
+          [ ] Total (7.5 of 11 credits): CS102, PHYS101
+              needs 3.5 more credits from any subject
+
+        Decisions
+          waive CS101 in "Core"
+          waive "Writing"
+          waive 0.5 credits in "Science"
+
+        Where each course went
+          CS102    counts toward Core and Total
+          PHYS101  counts toward Science and Total
+
+        One more course that would make progress
+          CS101 or BIO101
+              advances Total
+              and that completes the degree
+          ENG101 College Writing
+              advances Total
+
+        Not complete yet: no other assignment that keeps these decisions comes closer.
+
+        """,
+    }
+  })
+}
+
 const computer_science: [u8] = embed "../examples/computer-science.degree"
 const third_year: [u8] = embed "../examples/third-year.plan"
 const graduating: [u8] = embed "../examples/graduating.plan"

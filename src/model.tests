@@ -32,6 +32,8 @@ pub type Outcome = passed | failed | withdrawn
 pub data Attempt { course: Int, outcome: Outcome = :passed }
 
 pub type Decision =
+  | waive(Node)
+  | waive_line(course: Int, list: Node)
   | waive_courses(Node, Int)
   | waive_credits(Node, hundredths: Int)
   | stand_in(Substitute)
@@ -71,6 +73,29 @@ pub fn Node.contains(self, number: Int) -> Bool {
   @number == number or (@ask is :parts(_, parts) and parts.any(part => part.contains(number)))
 }
 
+fn Decision.waives(self, node: Node) -> Bool {
+  match self {
+    :waive(whole) => whole.contains(node.number)
+    :waive_line(course, list) =>
+      node.line_of == list.number and node.accepts_under(list.number, course)
+    else => false
+  }
+}
+
+pub fn Case.is_waived(self, node: Node) -> Bool {
+  @decisions.any(decision => decision.waives(node))
+}
+
+// Returns whether the decision isn't a substitution, and is on or inside what `other` waives whole.
+fn Decision.is_voided_by(self, other: Decision) -> Bool {
+  :waive(whole) = other else return false
+  match self {
+    :waive(node) | :waive_line(_, node) | :waive_courses(node, _) | :waive_credits(node, _) =>
+      whole.contains(node.number)
+    :stand_in(_) => false
+  }
+}
+
 fn Decision.lowers(self, node: Node) -> Int {
   match self {
     :waive_courses(target, size) | :waive_credits(target, size) if target.number == node.number =>
@@ -90,7 +115,13 @@ pub fn Case.need(self, node: Node) -> Int {
 // Returns whether the decision makes sense, and can be kept with those that the case has.
 pub fn Case.can_keep(self, decision: Decision) -> Bool {
   if @decisions.has(decision) { return false }
+  if @decisions.any(other => decision.is_voided_by(other) or other.is_voided_by(decision)) {
+    return false
+  }
+
   match decision {
+    :waive(node) => node.number != @root.number
+    :waive_line(_, _) => @root.family().any(node => decision.waives(node))
     :waive_courses(node, size) => node.ask is :courses(_, _) and @can_lower(node, size)
     :waive_credits(node, size) => node.ask is :credits(_, _) and @can_lower(node, size)
     :stand_in(each) =>
@@ -156,6 +187,10 @@ pub fn Case.lets_stand_in(self, substitute: Substitute, node: Node) -> Bool {
 }
 
 pub fn Case.ways_to_use(self, course: Int, node: Node) -> List<Use> {
+  if @is_waived(node) { [] } else { @ways_to_fit(course, node) }
+}
+
+pub fn Case.ways_to_fit(self, course: Int, node: Node) -> List<Use> {
   from = node.selection() else return []
   as_itself = Use { course, node: node.number, name: node.name(), role: course }
   var ways: List<Use> = if from.accepted.has(course) { [as_itself] } else { [] }
@@ -179,6 +214,9 @@ pub fn Case.fills_own_places(self, uses: [Use]) -> Bool {
   uses.all(use => {
     use.role == use.course
       or not @root.accepts_under(use.name, use.course)
+      or @decisions.any(each => {
+        each is :waive_line(course, list) and course == use.course and list.number == use.name
+      })
       or uses.any(other => other.name == use.name and other.role == use.course)
   })
 }
@@ -227,6 +265,7 @@ fn Case.fit_together(self, uses: [Use]) -> Bool {
 }
 
 pub fn Case.is_met(self, node: Node, uses: [Use]) -> Bool {
+  if @is_waived(node) { return true }
   here = uses.filter(use => use.node == node.number)
   match node.ask {
     :courses(_, _) => here.size >= @need(node)
@@ -291,7 +330,7 @@ pub fn Case.hides_an_option_within_reach(self, rows: [Row], uses: [Use]) -> Bool
     :parts(count, parts) = row.node.ask else return false
     reachable = parts.filter(part => @is_within_reach(part, uses, @not_passed()))
     reachable.any(part => hidden.has(part.number))
-      and reachable.count(part => part.is_begun(uses)) < count
+      and reachable.count(part => @is_under_way(part, uses)) < count
   })
 }
 
@@ -316,6 +355,7 @@ pub fn Case.distance(self, uses: [Use], future: Future) -> Int {
 }
 
 fn Case.distance_of(self, node: Node, uses: [Use], future: Future, is_in_choice: Bool) -> Int {
+  if @is_waived(node) { return 0 }
   here = uses.filter(use => use.node == node.number)
   match node.ask {
     :courses(_, from) => max(@need(node) - here.size, 0) * course_weight(from, is_in_choice)
@@ -389,10 +429,14 @@ pub fn Case.adds_to(self, node: Node, course: Int) -> Bool {
 
 fn Node.is_begun(self, uses: [Use]) -> Bool { uses.any(use => @contains(use.node)) }
 
+fn Case.is_under_way(self, node: Node, uses: [Use]) -> Bool {
+  node.is_begun(uses) or @is_met(node, [])
+}
+
 fn Case.passes_over(self, node: Node, part: Node, closest: [Use], future: Future) -> Bool {
   :parts(count, parts) = node.ask else return false
-  not part.is_begun(closest)
-    and parts.count(each => each.is_begun(closest) and @is_in_running(each, closest, future))
+  not @is_under_way(part, closest)
+    and parts.count(each => @is_under_way(each, closest) and @is_in_running(each, closest, future))
       >= count
 }
 
@@ -452,7 +496,7 @@ fn Case.in_any_roles(self, uses: [Use], node: Node, courses: [Int]) -> List<Use>
   ways.filter_map(use => @in_any_roles(copy uses + [use], node, courses[1..])).first()
 }
 
-pub type Mark = met | unmet | set_aside
+pub type Mark = met | waived | unmet | set_aside
 pub data Row { node: Node, depth: Int, mark: Mark }
 
 // Returns each requirement that the checklist lists.
@@ -464,11 +508,12 @@ pub fn Case.rows(
   future: Future,
   depth: Int = 0,
 ) -> List<Row> {
+  if @is_waived(node) { return [Row { node, depth, mark: :waived }] }
   is_met = @is_met(node, shown)
   var rows: List<Row> = [Row { node, depth, mark: if is_met { :met } else { :unmet } }]
   :parts(_, parts) = node.ask else return rows
   for part in parts {
-    if @passes_over(node, part, closest, future) or (is_met and not part.is_begun(shown)) {
+    if @passes_over(node, part, closest, future) or (is_met and not @is_under_way(part, shown)) {
       rows.push(Row { node: part, depth: depth + 1, mark: :set_aside })
     } else {
       rows += @rows(part, closest, shown, future, depth + 1)

@@ -71,6 +71,7 @@ pub fn checklist_line(case: Case, row: Row, uses: [Use], is_undecided: Bool) -> 
 
   indent = "  ".repeat(row.depth)
   if row.mark is :set_aside { return "{indent}[-] {title} (another option)" }
+  if row.mark is :waived { return "{indent}[w] {title} (waived)" }
   box = if row.mark is :met { "[x]" } else if is_undecided { "[?]" } else { "[ ]" }
   lead = "{indent}{box} {title}"
   listed = here.map(use => use_text(case, use)).sorted().join(", ")
@@ -122,6 +123,8 @@ fn needs(case: Case, node: Node, uses: [Use]) -> Text? {
 
 pub fn decision_line(case: Case, decision: Decision) -> Text {
   match decision {
+    :waive(node) => "waive \"R{node.number}\""
+    :waive_line(course, list) => "waive {code(case, course)} in \"R{list.number}\""
     :waive_courses(node, size) => "waive {size} {courses_noun(size)} in \"R{node.number}\""
     :waive_credits(node, size) =>
       "waive {credits_text(size)} {credits_noun(size)} in \"R{node.number}\""
@@ -148,7 +151,7 @@ pub fn whereabouts(case: Case, uses: [Use], is_undecided: Bool) -> List<Text> {
       line += if is_undecided { "hasn't been placed" } else { "isn't used" }
     }
 
-    fits = names(narrow.flat_map(node => case.ways_to_use(course, node)))
+    fits = names(narrow.flat_map(node => case.ways_to_fit(course, node)))
       .filter(name => not counted.has(name))
     if fits.size > 0 and not is_undecided {
       line += " fits but isn't counted in {sentence(fits, "or")}"

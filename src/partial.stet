@@ -40,9 +40,18 @@ pub type Partial {
 pub type Answers = yes | no | either
 
 pub fn Partial.new(degree: Degree, reach: Reach, steps: [Step]) -> Partial {
-  var tallies = List.filled_by(degree.requirements.size, id => Tally {
-    missing: degree.requirements[id].need(),
-    gap: reach.gap(degree, id, []),
+  is_settled = agenda.settled(degree)
+  var tallies = List.filled_by(degree.requirements.size, id => {
+    requirement = degree.requirements[id]
+    if not requirement.takes_courses() {
+      return Tally { missing: 0, stage: if is_settled[id] { :closed } else { :unpicked } }
+    }
+
+    Tally {
+      missing: max(requirement.need() - requirement.parts().count(part => is_settled[part]), 0),
+      gap: reach.gap(degree, id, []),
+      stage: if is_settled[id] { :open } else { :unpicked },
+    }
   })
 
   for step in steps {

@@ -26,15 +26,14 @@ pub fn Reach.ignored() -> Reach { Reach {} }
 
 pub fn Reach.new(degree: Degree, passed: [CourseId]) -> Reach {
   var reach = Reach { passed: Set.of(passed) }
+  is_met_by_waivers = degree.met_by_waivers()
   for id, requirement in degree.requirements {
     if not requirement.has_own_name or degree.is_in_braces(id) { continue }
-    pools: List<RequirementId> = if requirement.demand is :pool(_) {
-      [id]
-    } else {
-      copy requirement.parts()
-    }
-
-    prospect = Prospect.new(degree, reach.passed, pools, requirement.need())
+    if is_met_by_waivers[id] { continue }
+    lines = requirement.parts().filter(line => not is_met_by_waivers[line])
+    waived = requirement.parts().size - lines.size
+    pools: List<RequirementId> = if requirement.demand is :pool(_) { [id] } else { lines }
+    prospect = Prospect.new(degree, reach.passed, pools, requirement.need() - waived)
     if prospect.gap(degree, []) == 0 { continue }
     reach.prospects[id] = prospect
     for pool in pools { reach.judged_in[pool] = id }

@@ -82,6 +82,7 @@ fn Scale.shortfall_of(
   is_within_reach: [Bool],
   id: RequirementId,
 ) -> Int {
+  if degree.requirements[id].is_waived() { return 0 }
   match degree.requirements[id].demand {
     :pool(pool) => max(pool.need.size - assignment.amounts[id], 0) * @weights[id]
     :group(group) => {
