@@ -32,7 +32,7 @@ pub fn is_goal(degree: Degree, id: RequirementId) -> Bool {
 }
 
 fn goal_of(degree: Degree, pool: RequirementId) -> RequirementId {
-  group = degree.requirements.find_where(each => each.parts().has(pool)) else return pool
+  group = degree.group_of(pool) else return pool
   if degree.is_choice_of_lines(group) { group } else { pool }
 }
 
@@ -100,9 +100,12 @@ fn shares_freely(degree: Degree, a: RequirementId, b: RequirementId) -> Bool {
     and degree.sharing.all(rule => rule.limit is none or not rule.covers(a, b))
 }
 
-// Returns, for each requirement, whether it holds a place in its group whatever the search does. No
-// option could be a better pick than one that needs no course.
-pub fn settled(degree: Degree) -> List<Bool> { degree.met_by_waivers() }
+// Returns, for each requirement, whether it holds a place in its group whatever the search does. A
+// chosen option has to, and no option could be a better pick than one that needs no course.
+pub fn settled(degree: Degree) -> List<Bool> {
+  is_met = degree.met_by_waivers()
+  List.filled_by(is_met.size, id => is_met[id] or degree.requirements[id].is_chosen())
+}
 
 // What's known about one requirement while the steps are laid out.
 data Entry {

@@ -1,7 +1,7 @@
 // Decides whether a way of placing courses obeys the rules, and which requirements it meets. The
 // search only proposes: every report is made from an Assignment, and only `check` makes one.
 import ./catalog { CourseId }
-import ./degree { Degree, RequirementId, Sharing, Substitution }
+import ./degree { Degree, Group, RequirementId, Sharing, Substitution }
 import ./plan { Attempt, Plan }
 
 // One course, counted toward one pool as itself, or as the course that it substitutes for.
@@ -10,19 +10,19 @@ pub data Placement { course: CourseId, pool: RequirementId, counts_as: CourseId 
 // `amounts` and `is_met` have an item for each requirement.
 pub type Assignment {
   pub readonly placements: List<Placement>,
-  // the courses or credits in a pool, or a group's parts that are met
+  // the courses or credits in a pool, or a group's score
   pub readonly amounts: List<Int>,
   pub readonly is_met: List<Bool>,
 }
 
 // Each course is one that the student earns, and is in a pool that accepts it or lets it
-// substitute. What's waived takes none.
+// substitute. What's waived or ruled out takes none.
 pub spec fn all_belong(degree: Degree, plan: Plan, placements: [Placement]) -> Bool {
   every placed in placements {
     plan.earned.has(placed.course)
       and placed.course < degree.catalog.courses.size
       and placed.pool < degree.requirements.size
-      and degree.requirements[placed.pool].standing is not :waived
+      and degree.requirements[placed.pool].standing is :usual | :chosen
       and degree.requirements[placed.pool].demand is :pool(pool)
       and ((pool.accepted.has(placed.course) and placed.counts_as == placed.course)
         or pool.substitutions.has(Substitution {
@@ -191,6 +191,19 @@ spec fn hundredths_of(degree: Degree, course: CourseId) -> Int {
   if degree.catalog.courses.get(course) is some(found) { found.credits.units } else { 0 }
 }
 
+pub spec fn is_chosen(degree: Degree, id: RequirementId) -> Bool {
+  degree.requirements.get(id)?.standing is some(:chosen)
+}
+
+// Where options are chosen, the others add at most the places that are left.
+spec fn score_of(degree: Degree, group: Group, is_met: [Bool]) -> Int {
+  chosen = group.parts.count(part => is_chosen(degree, part))
+  others = group.parts.count(part => is_met.get(part) == true and not is_chosen(degree, part))
+  if chosen == 0 { return others }
+  group.parts.count(part => is_met.get(part) == true and is_chosen(degree, part))
+    + min(others, group.needed - chosen)
+}
+
 // What the placements give a requirement, given which of its parts they meet.
 spec fn amount_in(
   degree: Degree,
@@ -200,7 +213,7 @@ spec fn amount_in(
 ) -> Int {
   match degree.requirements.get(id)?.demand {
     none => 0
-    some(:group(group)) => group.parts.count(part => is_met.get(part) == true)
+    some(:group(group)) => score_of(degree, group, is_met)
     some(:pool(pool)) => match pool.need.unit {
       :courses => placements.count(placed => placed.pool == id)
       :credits => placements.sum(placed => if placed.pool == id {
@@ -323,7 +336,7 @@ fn tally(degree: Degree, placements: [Placement]) -> Assignment {
   var amounts = List<Int>(), is_met = List<Bool>()
   for id, requirement in degree.requirements {
     amount = match requirement.demand {
-      :group(group) => group.parts.count(part => is_met[part])
+      :group(group) => group.score(degree.requirements, is_met)
       :pool(pool) => placements.sum(placed => {
         if placed.pool == id { pool.need.unit.worth(degree.course(placed.course)) } else { 0 }
       })

@@ -28,6 +28,7 @@ pub fn decisions_text(case: Case) -> Text {
 
 fn Writer.decision(edit self, decision: Decision) -> Text {
   match decision {
+    :choose(node) => "choose \"R{node.number}\""
     :waive(node) => "waive \"R{node.number}\""
     :waive_line(course, list) => "waive {@code_of(course)} in \"R{list.number}\""
     :waive_courses(node, size) => "waive {size} courses in \"R{node.number}\""

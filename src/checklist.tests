@@ -167,3 +167,32 @@ test "a listed course whose own line is waived may stand in for another" {
         [w] B1 Beta (waived)
     """
 }
+
+const fields = `"G": 2 of { "X": all of A1, B1  "Y": C1  "Z": D1 }`
+
+test "other options add no more to the score than the places that are left" {
+  expect checklist(fields, "", decisions: `choose "X"  waive "Y"  waive "Z"`) == """
+    [ ] Degree (0 of 1)
+      [ ] G (1 of 2, from 3 options)
+        [ ] X (0 of 2)
+          [ ] A1 Alpha
+          [ ] B1 Beta
+        [w] Y (waived)
+        [w] Z (waived)
+    """
+}
+
+test "with no places left, another option is set aside, even if it's waived or undecided" {
+  decisions = `waive "Z"  choose "X"  choose "Y"`
+  expect checklist(fields, "C1 D1", decisions: decisions) == """
+    [ ] Degree (0 of 1)
+      [ ] G (1 of 2, from 3 options)
+        [ ] X (0 of 2)
+          [ ] A1 Alpha
+          [ ] B1 Beta
+        [x] Y (1 of 1 course): C1
+        [-] Z (another option)
+    """
+  undecided = checklist("{fields} \"H\": 1 course from A1, C1", "C1 D1", 0, decisions: decisions)
+  expect undecided.contains("[?] X") and undecided.contains("[-] Z")
+}

@@ -1,5 +1,5 @@
 // Decides which options of each choice the checklist sets aside, and which it shows in full.
-import ./assignment { Assignment, Placement, is_marked_truly }
+import ./assignment { Assignment, Placement, is_chosen, is_marked_truly }
 import ./degree { Degree, RequirementId }
 
 // Whether a course counts toward the requirement, or toward anything inside it.
@@ -25,13 +25,15 @@ spec fn can_spare(
     and (is_set_aside.get(group_id) == true
       or shown.is_met.get(group_id) == true
       or group.needed <= group.parts.count(part => {
-        (has_a_course(degree, shown.placements, part) or shown.is_met.get(part) == true)
-          and is_within_reach.get(part) == true
+        is_chosen(degree, part)
+          or ((has_a_course(degree, shown.placements, part) or shown.is_met.get(part) == true)
+            and is_within_reach.get(part) == true)
       }))
 }
 
-// A requirement is set aside only if it has no course, and its group is set aside too, is met, or
-// has enough other options that are met or under way, and within reach.
+// A requirement is set aside only if it isn't chosen and has no course, and its group is set aside
+// too, is met, or has enough other options. Those are chosen, or are within reach and met or under
+// way.
 pub spec fn spares_only_unused_options(
   degree: Degree,
   shown: Assignment,
@@ -40,7 +42,8 @@ pub spec fn spares_only_unused_options(
 ) -> Bool {
   is_set_aside.size == degree.requirements.size and every id, is_aside in is_set_aside {
     if is_aside {
-      not has_a_course(degree, shown.placements, id)
+      not is_chosen(degree, id)
+        and not has_a_course(degree, shown.placements, id)
         and any group_id in 0..degree.requirements.size {
           can_spare(degree, shown, is_within_reach, is_set_aside, group_id, id)
         }
@@ -71,7 +74,8 @@ pub proof fn nothing_needed_is_hidden(
 // Returns, for each requirement, whether it's set aside or is inside an option that is. An option
 // is set aside when nothing counts toward it, and its group is met or has enough others under way.
 // Being under way only in `shown` isn't enough, or a longer option would hide the nearest one. Nor
-// is being under way but out of reach, as an option can be where the search was cut off.
+// is being under way but out of reach, as an option can be where the search was cut off. A chosen
+// option always counts as under way, and one that's waived counts as met.
 pub fn set_aside(
   degree: Degree,
   closest: Assignment,
@@ -93,7 +97,8 @@ pub fn set_aside(
   for id, requirement in reverse degree.requirements {
     :group(group) = requirement.demand else continue
     pursued = group.parts.count(part => {
-      (was_under_way[part] or shown.is_met[part]) and is_within_reach[part]
+      degree.requirements[part].is_chosen()
+        or ((was_under_way[part] or shown.is_met[part]) and is_within_reach[part])
     })
 
     has_enough = shown.is_met[id] or pursued >= group.needed
@@ -102,7 +107,9 @@ pub fn set_aside(
       invariant spares_only_unused_options(degree, shown, is_within_reach, is_set_aside)
       invariant has_enough or is_set_aside[id]
 
-      if not is_under_way[part] { is_set_aside[part] = true }
+      if not is_under_way[part] and not degree.requirements[part].is_chosen() {
+        is_set_aside[part] = true
+      }
     }
   }
 

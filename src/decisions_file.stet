@@ -1,7 +1,7 @@
 // Reads an adviser's decisions for one student, and makes the degree that's audited for that
 // student. README.md describes the language.
 import scan { Scanner }
-import ./degree { Degree, RequirementId }
+import ./degree { Degree, Requirement, RequirementId }
 import ./degree_file { Draft, Scope, read_amount }
 import ./tokens
 
@@ -26,17 +26,34 @@ pub fn parse(text: Str, degree: Degree) -> Degree {
 
   while input.skip_to_token() is not none { reader.read_decision(edit input) }
 
+  rule_out_other_options(edit reader.draft.requirements)
   Degree { ..degree, requirements: reader.draft.requirements, decisions: reader.decisions.keys() }
+}
+
+// This comes last, since it forgets the waivers that later decisions would be checked against.
+fn rule_out_other_options(edit requirements: List<Requirement>) {
+  for id in reverse 0..requirements.size {
+    :group(group) = copy requirements[id].demand else continue
+    if requirements[id].standing is not :ruled_out and group.places_left(requirements) > 0 {
+      continue
+    }
+
+    for part in group.parts {
+      if not requirements[part].is_chosen() { requirements[part].standing = :ruled_out }
+    }
+  }
 }
 
 fn Reader.read_decision(edit self, edit input: Scanner) {
   @start = input.offset()
-  if tokens.eat_keyword(edit input, "waive") {
+  if tokens.eat_keyword(edit input, "choose") {
+    @read_choice(edit input)
+  } else if tokens.eat_keyword(edit input, "waive") {
     @read_waiver(edit input)
   } else if tokens.eat_keyword(edit input, "substitute") {
     @read_substitution(edit input)
   } else {
-    fail input.error("expected waive or substitute")
+    fail input.error("expected choose, waive or substitute")
   }
 }
 
@@ -59,6 +76,31 @@ fn Reader.record_on(edit self, input: Scanner, id: RequirementId, decision: Str)
 
 fn refusal(input: Scanner, target: Scope, problem: Str) -> scan.ParseError {
   input.error_at(target.name.offset, "\"{target.name.text}\" {problem}")
+}
+
+fn Reader.read_choice(edit self, edit input: Scanner) {
+  target = @draft.read_scope(edit input)
+  if not (@degree.group_of(target.id) is some(group) and @degree.is_choice(group)) {
+    fail refusal(input, target, "isn't an option of a choice")
+  }
+
+  @record_on(input, target.id, "choose \"{target.name.text}\"")
+  @choose_around(input, target.id)
+}
+
+// Chooses every option that is, or contains, this requirement.
+fn Reader.choose_around(edit self, input: Scanner, id: RequirementId) {
+  group_id = @degree.group_of(id) else return
+  if @degree.is_choice(group_id) and not @draft.requirements[id].is_chosen() {
+    choice = @degree.requirements[group_id]
+    if choice.demand is :group(group) and group.places_left(@draft.requirements) == 0 {
+      fail input.error_at(@start, "this chooses more options than \"{choice.name}\" needs")
+    }
+
+    @draft.requirements[id].standing = :chosen
+  }
+
+  @choose_around(input, group_id)
 }
 
 // Reads the name of a count or a total.

@@ -24,7 +24,7 @@ test "a file may have comments, any line ends, and no decisions" {
 }
 
 test "a degree's other rules aren't decisions" {
-  expect outcome(`share within "Core"`) == "1:1: expected waive or substitute"
+  expect outcome(`share within "Core"`) == "1:1: expected choose, waive or substitute"
 }
 
 test "a substitution is refused as in a degree, or if it's made twice" {
@@ -74,6 +74,20 @@ test "only a substitution may be inside something that's waived, whichever comes
   expect outcome("{inner}\nwaive \"Y\"") == `2:1: an earlier decision is on or inside "Y"`
   expect outcome(`waive "Y"  substitute E1 for C1 in "Y"`)
     == `waive "Y"; substitute E1 for C1 in "Y"`
+}
+
+test "only an option may be chosen" {
+  expect outcome(`choose "Y"  choose "Lines"  choose "Z"`)
+    == `choose "Y"; choose "Lines"; choose "Z"`
+  name = each("Degree", "Core", "Count")
+  expect outcome("choose \"{name}\"") == "1:8: \"{name}\" isn't an option of a choice"
+}
+
+test "a choice has only so many places, and choosing inside an option takes one" {
+  expect outcome("choose \"X\"\nchoose \"Z\"\nchoose \"Lines\"\nchoose \"Y\"")
+    == `3:1: this chooses more options than "Track" needs`
+  expect outcome(`waive "X"  waive "Total"  choose "Z"  choose "Lines"`).starts_with("waive")
+  expect outcome("choose \"Z\"\nwaive \"Z\"") == `2:1: an earlier decision is on or inside "Z"`
 }
 
 // Draws decisions until one has to be refused, and then some more, which mustn't be blamed.

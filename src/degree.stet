@@ -29,8 +29,12 @@ pub data Group { needed: Size, parts: List<RequirementId> }
 
 pub type Demand = pool(Pool) | group(Group)
 
-// What a student's decisions make of a requirement. All that's inside a waived one is waived too.
-pub type Standing = usual | waived
+// What a student's decisions make of a requirement.
+pub type Standing =
+  | usual
+  | chosen     // an option that's required, as is every option that it's inside
+  | waived     // itself, or with something that it's inside
+  | ruled_out  // in an option whose choice has no places left, even if it was waived
 
 pub data Requirement {
   name: Text,
@@ -73,7 +77,23 @@ pub fn Requirement.need(self) -> Size {
 
 pub fn Requirement.is_waived(self) -> Bool { @standing is :waived }
 
-pub fn Requirement.takes_courses(self) -> Bool { @standing is :usual }
+pub fn Requirement.is_chosen(self) -> Bool { @standing is :chosen }
+
+pub fn Requirement.takes_courses(self) -> Bool { @standing is :usual | :chosen }
+
+// Returns how many of the parts that aren't chosen are needed.
+pub fn Group.places_left(self, requirements: [Requirement]) -> Int {
+  @needed - @parts.count(part => requirements[part].is_chosen())
+}
+
+// Returns how many parts count toward the group, given which are met. No other option can make up
+// for a chosen one.
+pub fn Group.score(self, requirements: [Requirement], is_met: [Bool]) -> Int {
+  places_left = @places_left(requirements)
+  others = @parts.count(part => is_met[part] and not requirements[part].is_chosen())
+  if places_left == @needed { return others }
+  @parts.count(part => is_met[part] and requirements[part].is_chosen()) + min(others, places_left)
+}
 
 pub fn Degree.root(self) -> RequirementId { @requirements.size - 1 }
 
@@ -84,9 +104,18 @@ pub fn Degree.pool(self, id: RequirementId) -> read Pool {
   pool
 }
 
+pub fn Degree.group_of(self, id: RequirementId) -> RequirementId? {
+  @requirements.find_where(each => each.parts().has(id))
+}
+
 // Returns whether this is a group of requirements in braces, and not a list of courses.
 pub fn Degree.is_in_braces(self, id: RequirementId) -> Bool {
   @requirements[id].demand is :group(group) and @requirements[group.parts[0]].has_own_name
+}
+
+// Returns whether this is a group that doesn't need every part.
+pub fn Degree.is_choice(self, id: RequirementId) -> Bool {
+  @requirements[id].demand is :group(group) and group.needed < group.parts.size
 }
 
 // Returns whether this is `2 of A, B, C`, which needs only some of its lines.
@@ -103,7 +132,7 @@ pub fn Degree.met_by_waivers(self) -> List<Bool> {
     is_met.push(
       requirement.is_waived() or match requirement.demand {
         :pool(_) => false
-        :group(group) => group.parts.count(part => is_met[part]) >= group.needed
+        :group(group) => group.score(@requirements, is_met) >= group.needed
       }
     )
   }

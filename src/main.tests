@@ -308,6 +308,109 @@ test "waivers meet or lower requirements, and earn no credits" with scenarios {
   })
 }
 
+const tracks = """
+  course CS320 3 "Networks"
+  course CS340 4 "Compilers"
+  course CS350 4 "Operating Systems"
+  course CS360 3 "Theory of Computation"
+  course CS370 3 "Machine Learning"
+  degree "Minor": all of \{
+    "Track": 1 of \{
+      "Systems": all of \{
+        "Systems options": 2 courses from CS320, CS340
+        "Systems foundation": CS350
+      }
+      "Theory": all of CS340, CS360
+    }
+    "Elective": 1 course from CS300..CS399
+  }
+  """
+
+test "a chosen option is required, though another is already met" with scenarios {
+  with_tool(() => {
+    write_file("degree", tracks)
+    decisions = `choose "Systems"  # declared in the second year`
+    expect run_decisions("CS340, CS360", decisions) == CommandResult {
+      exit_code: 1,
+      stdout: """
+        [ ] Minor (1 of 2)
+          [ ] Track (0 of 1, from 2 options)
+            [ ] Systems (0 of 2)
+              [ ] Systems options (1 of 2 courses): CS340
+                  needs 1 more course from CS320, CS340
+              [ ] Systems foundation (0 of 1 course)
+                  needs CS350
+            [-] Theory (another option)
+          [x] Elective (1 of 1 course): CS360
+
+        Decisions
+          choose "Systems"
+
+        Where each course went
+          CS340  counts toward Systems options
+                 fits but isn't counted in Theory or Elective
+          CS360  counts toward Elective
+                 fits but isn't counted in Theory
+
+        One more course that would make progress
+          CS350 Operating Systems
+              advances Systems foundation
+          CS320 Networks
+              advances Systems options
+
+        Not complete yet: no other assignment that keeps these decisions comes closer.
+
+        """,
+    }
+  })
+}
+
+test "the other options compete for the places that are left" with scenarios {
+  with_tool(() => {
+    write_file(
+      "degree",
+      """
+        course HIST210 3 "Ancient Greece"
+        course HIST220 3 "Medieval Europe"
+        course HIST230 3 "Modern Europe"
+        course HIST240 3 "Modern Asia"
+        degree "Fields": 2 of \{
+          "Ancient": HIST210
+          "Medieval": HIST220
+          "Modern": all of HIST230, HIST240
+        }
+        """,
+    )
+    decisions = `choose "Ancient"`
+    expect run_decisions("HIST220, HIST230", decisions) == CommandResult {
+      exit_code: 1,
+      stdout: """
+        [ ] Fields (1 of 2, from 3 options)
+          [ ] Ancient (0 of 1 course)
+              needs HIST210
+          [x] Medieval (1 of 1 course): HIST220
+          [-] Modern (another option)
+
+        Decisions
+          choose "Ancient"
+
+        Where each course went
+          HIST220  counts toward Medieval
+          HIST230  isn't used
+                   fits but isn't counted in Modern
+
+        One more course that would make progress
+          HIST210 Ancient Greece
+              advances Ancient
+              and that completes the degree
+
+        Not complete yet: no other assignment that keeps these decisions comes closer.
+
+        """,
+    }
+  })
+}
+
 const computer_science: [u8] = embed "../examples/computer-science.degree"
 const third_year: [u8] = embed "../examples/third-year.plan"
 const graduating: [u8] = embed "../examples/graduating.plan"

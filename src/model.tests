@@ -32,6 +32,7 @@ pub type Outcome = passed | failed | withdrawn
 pub data Attempt { course: Int, outcome: Outcome = :passed }
 
 pub type Decision =
+  | choose(Node)
   | waive(Node)
   | waive_line(course: Int, list: Node)
   | waive_courses(Node, Int)
@@ -83,15 +84,53 @@ fn Decision.waives(self, node: Node) -> Bool {
 }
 
 pub fn Case.is_waived(self, node: Node) -> Bool {
-  @decisions.any(decision => decision.waives(node))
+  @decisions.any(decision => decision.waives(node)) and not @is_ruled_out(node)
+}
+
+fn Decision.insists_on(self, node: Node) -> Bool {
+  self is :choose(target) and node.contains(target.number)
+}
+
+fn Node.is_choice(self) -> Bool { @ask is :parts(count, parts) and count < parts.size }
+
+fn Case.is_chosen(self, choice: Node, option: Node) -> Bool {
+  choice.is_choice() and @decisions.any(decision => decision.insists_on(option))
+}
+
+// Returns the parts that are chosen, the other parts, and the places that are left for those.
+fn Case.split(self, node: Node) -> (List<Node>, List<Node>, Int) {
+  :parts(count, parts) = node.ask else return ([], [], 0)
+  chosen = parts.filter(part => @is_chosen(node, part))
+  (chosen, parts.filter(part => not @is_chosen(node, part)), count - chosen.size)
+}
+
+// Returns whether the requirement is in an option that has no place left for it.
+fn Case.is_ruled_out(self, node: Node) -> Bool { @decisions.size > 0 and @rules_out(@root, node) }
+
+fn Case.rules_out(self, group: Node, node: Node) -> Bool {
+  :parts(count, parts) = group.ask else return false
+  part = parts.first_where(each => each.contains(node.number)) else return false
+  (parts.count(each => @is_chosen(group, each)) == count and not @is_chosen(group, part))
+    or @rules_out(part, node)
+}
+
+// Returns the score of a group, where `counts` says which parts add to it.
+pub fn Case.score(self, node: Node, counts: fn(Node) -> Bool) -> Int {
+  :parts(_, parts) = node.ask else return 0
+  if not parts.any(part => @is_chosen(node, part)) { return parts.count(counts) }
+  (chosen, others, places_left) = @split(node)
+  chosen.count(counts) + min(others.count(counts), places_left)
 }
 
 // Returns whether the decision isn't a substitution, and is on or inside what `other` waives whole.
 fn Decision.is_voided_by(self, other: Decision) -> Bool {
   :waive(whole) = other else return false
   match self {
-    :waive(node) | :waive_line(_, node) | :waive_courses(node, _) | :waive_credits(node, _) =>
-      whole.contains(node.number)
+    :choose(node)
+      | :waive(node)
+      | :waive_line(_, node)
+      | :waive_courses(node, _)
+      | :waive_credits(node, _) => whole.contains(node.number)
     :stand_in(_) => false
   }
 }
@@ -120,6 +159,9 @@ pub fn Case.can_keep(self, decision: Decision) -> Bool {
   }
 
   match decision {
+    :choose(node) => @has_places_for(decision) and @root.family().any(choice => {
+      choice.is_choice() and choice.ask is :parts(_, parts) and parts.has(node)
+    })
     :waive(node) => node.number != @root.number
     :waive_line(_, _) => @root.family().any(node => decision.waives(node))
     :waive_courses(node, size) => node.ask is :courses(_, _) and @can_lower(node, size)
@@ -127,6 +169,11 @@ pub fn Case.can_keep(self, decision: Decision) -> Bool {
     :stand_in(each) =>
       each.course != each.replaces and @root.family().any(node => @lets_stand_in(each, node))
   }
+}
+
+fn Case.has_places_for(self, decision: Decision) -> Bool {
+  then = Case { ..self, decisions: @decisions + [decision] }
+  @root.family().all(node => then.split(node).2 >= 0)
 }
 
 fn Case.can_lower(self, node: Node, size: Int) -> Bool {
@@ -187,7 +234,7 @@ pub fn Case.lets_stand_in(self, substitute: Substitute, node: Node) -> Bool {
 }
 
 pub fn Case.ways_to_use(self, course: Int, node: Node) -> List<Use> {
-  if @is_waived(node) { [] } else { @ways_to_fit(course, node) }
+  if @is_waived(node) or @is_ruled_out(node) { [] } else { @ways_to_fit(course, node) }
 }
 
 pub fn Case.ways_to_fit(self, course: Int, node: Node) -> List<Use> {
@@ -270,7 +317,7 @@ pub fn Case.is_met(self, node: Node, uses: [Use]) -> Bool {
   match node.ask {
     :courses(_, _) => here.size >= @need(node)
     :credits(_, _) => here.sum(use => @catalog[use.course].credits) >= @need(node)
-    :parts(count, parts) => parts.count(part => @is_met(part, uses)) >= count
+    :parts(count, _) => @score(node, part => @is_met(part, uses)) >= count
   }
 }
 
@@ -282,11 +329,11 @@ pub fn Case.not_passed(self) -> List<Int> {
 // Returns whether the courses assigned to the requirement, and those in `future`, could meet it.
 pub fn Case.is_within_reach(self, node: Node, uses: [Use], future: [Int]) -> Bool {
   if node.ask is :parts(count, parts) and parts[0].line_of is none {
-    return parts.count(part => @is_within_reach(part, uses, future)) >= count
+    return @score(node, part => @is_within_reach(part, uses, future)) >= count
   }
 
-  // A line isn't judged apart from its list.
-  if node.line_of is not none { return true }
+  // A line isn't judged apart from its list, and nor is what's ruled out.
+  if node.line_of is not none or @is_ruled_out(node) { return true }
   assigned = uses.filter(use => node.contains(use.node)).map(use => use.course)
   courses = Set.of(assigned + future).keys()
   ways = node.family().flat_map(pool => courses.flat_map(course => @ways_to_use(course, pool)))
@@ -327,10 +374,10 @@ pub fn Case.hides_an_option_within_reach(self, rows: [Row], uses: [Use]) -> Bool
   hidden = rows.filter(row => row.mark is :set_aside).map(row => row.node.number)
   rows.any(row => {
     if row.mark is not :unmet { return false }
-    :parts(count, parts) = row.node.ask else return false
-    reachable = parts.filter(part => @is_within_reach(part, uses, @not_passed()))
+    (_, others, places_left) = @split(row.node)
+    reachable = others.filter(part => @is_within_reach(part, uses, @not_passed()))
     reachable.any(part => hidden.has(part.number))
-      and reachable.count(part => @is_under_way(part, uses)) < count
+      and reachable.count(part => @is_under_way(part, uses)) < places_left
   })
 }
 
@@ -367,10 +414,17 @@ fn Case.distance_of(self, node: Node, uses: [Use], future: Future, is_in_choice:
       missing * course_weight(from, is_in_choice) / largest
     }
     :parts(count, parts) => {
-      distances = parts
-        .filter(part => count == parts.size or @is_in_running(part, uses, future))
-        .map(part => @distance_of(part, uses, future, is_in_choice or count < parts.size))
-      distances.sorted()[..count].sum()
+      var chosen = 0, places_left = count, distances = List<Int>()
+      for part in parts {
+        if @is_chosen(node, part) {
+          chosen += @distance_of(part, uses, future, false)
+          places_left -= 1
+        } else if count == parts.size or @is_in_running(part, uses, future) {
+          distances.push(@distance_of(part, uses, future, is_in_choice or count < parts.size))
+        }
+      }
+
+      chosen + distances.sorted()[..places_left].sum()
     }
   }
 }
@@ -434,10 +488,11 @@ fn Case.is_under_way(self, node: Node, uses: [Use]) -> Bool {
 }
 
 fn Case.passes_over(self, node: Node, part: Node, closest: [Use], future: Future) -> Bool {
-  :parts(count, parts) = node.ask else return false
-  not @is_under_way(part, closest)
-    and parts.count(each => @is_under_way(each, closest) and @is_in_running(each, closest, future))
-      >= count
+  (_, others, places_left) = @split(node)
+  not @is_chosen(node, part)
+    and not @is_under_way(part, closest)
+    and others.count(each => @is_under_way(each, closest) and @is_in_running(each, closest, future))
+      >= places_left
 }
 
 // Adds to `uses` what the report of an incomplete plan shows in `node`, beyond the closest ones.
@@ -528,7 +583,7 @@ pub fn Case.hides_a_nearer_option(self, rows: [Row], uses: [Use], future: Future
   hidden = rows.filter(row => row.mark is :set_aside).map(row => row.node.number)
   rows.any(row => {
     if row.mark is not :unmet { return false }
-    :parts(count, parts) = row.node.ask else return false
+    (_, parts, count) = @split(row.node)
     kept = parts.filter(part => not hidden.has(part.number))
     kept.size < count or @nearest(kept, count, uses, future) > @nearest(parts, count, uses, future)
   })

@@ -97,7 +97,7 @@ fn score(case: Case, node: Node, uses: [Use]) -> Text {
     :credits(_, _) =>
       "{credits_text(case.credits(here))} of {credits_text(need)} {credits_noun(need)}"
     :parts(count, parts) => {
-      met = "{parts.count(part => case.is_met(part, uses))} of {count}"
+      met = "{case.score(node, part => case.is_met(part, uses))} of {count}"
       if count < parts.size { "{met}, from {parts.size} options" } else { met }
     }
   }
@@ -123,6 +123,7 @@ fn needs(case: Case, node: Node, uses: [Use]) -> Text? {
 
 pub fn decision_line(case: Case, decision: Decision) -> Text {
   match decision {
+    :choose(node) => "choose \"R{node.number}\""
     :waive(node) => "waive \"R{node.number}\""
     :waive_line(course, list) => "waive {code(case, course)} in \"R{list.number}\""
     :waive_courses(node, size) => "waive {size} {courses_noun(size)} in \"R{node.number}\""

@@ -29,7 +29,7 @@ pub fn Reach.new(degree: Degree, passed: [CourseId]) -> Reach {
   is_met_by_waivers = degree.met_by_waivers()
   for id, requirement in degree.requirements {
     if not requirement.has_own_name or degree.is_in_braces(id) { continue }
-    if is_met_by_waivers[id] { continue }
+    if is_met_by_waivers[id] or not requirement.takes_courses() { continue }
     lines = requirement.parts().filter(line => not is_met_by_waivers[line])
     waived = requirement.parts().size - lines.size
     pools: List<RequirementId> = if requirement.demand is :pool(_) { [id] } else { lines }
@@ -52,8 +52,8 @@ pub fn Reach.of_each(self, degree: Degree, placements: [Placement]) -> List<Bool
   var is_within = List<Bool>()
   for id, requirement in degree.requirements {
     is_within.push(
-      if degree.is_in_braces(id) {
-        requirement.parts().count(part => is_within[part]) >= requirement.need()
+      if requirement.demand is :group(group) and degree.is_in_braces(id) {
+        group.score(degree.requirements, is_within) >= group.needed
       } else {
         @gap(degree, id, assigned[id]) == 0
       }

@@ -27,7 +27,8 @@ pub fn Scale.new(degree: Degree) -> Scale {
   for id, requirement in reverse degree.requirements {
     match requirement.demand {
       :group(group) => for part in group.parts {
-        is_optional[part] = is_optional[id] or group.needed < group.parts.size
+        is_optional[part] = is_optional[id]
+          or (group.needed < group.parts.size and not degree.requirements[part].is_chosen())
       }
       :pool(pool) => weights[id] =
         (urgency(pool, is_optional[id]).weight * points).ceil_div(largest(degree, pool))
@@ -86,9 +87,18 @@ fn Scale.shortfall_of(
   match degree.requirements[id].demand {
     :pool(pool) => max(pool.need.size - assignment.amounts[id], 0) * @weights[id]
     :group(group) => {
-      options = group.parts.filter(part => is_within_reach[part])
-      shortfalls = options.map(part => @shortfall_of(degree, assignment, is_within_reach, part))
-      shortfalls.sorted()[..group.needed].sum()
+      var chosen = 0, others = List<Int>()
+      for part in group.parts {
+        if not is_within_reach[part] { continue }
+        shortfall = @shortfall_of(degree, assignment, is_within_reach, part)
+        if degree.requirements[part].is_chosen() {
+          chosen += shortfall
+        } else {
+          others.push(shortfall)
+        }
+      }
+
+      chosen + others.sorted()[..group.places_left(degree.requirements)].sum()
     }
   }
 }

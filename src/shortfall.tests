@@ -1,14 +1,14 @@
 import ./assignment { check }
 import ./degree_file
-import ./samples { degree_of, placements_of, plan_of }
+import ./samples { decided, degree_of, placements_of, plan_of }
 
 fn shortfall_in(degree: Degree, checked: Assignment) -> Int {
   Scale.new(degree).shortfall(degree, Reach.ignored(), checked) else panic("reach is ignored")
 }
 
 // Returns the shortfall in hundredths of an ordinary course.
-fn percent_left(parts: Str, placed: Str) -> Int {
-  degree = degree_of(parts)
+fn percent_left(parts: Str, placed: Str, decisions: Str = "") -> Int {
+  degree = decided(degree_of(parts), decisions)
   checked = check(degree, plan_of(degree, "A1 B1 C1 D1 E1"), placements_of(degree, placed))
     else panic("the placements are valid")
   ordinary_course = Urgency.ordinary.weight * points_for_a_course(degree)
@@ -42,6 +42,12 @@ test "a required course weighs most, and free electives least" {
   expect percent_left(`"X": A1`, "") == 10_000
   expect percent_left(`"X": 1 course from A1, B1`, "") == 100
   expect percent_left(`"X": 1 course from any`, "") == 1
+}
+
+test "a chosen option weighs as if outside any choice, and the others still as options" {
+  choice = `"G": 2 of { "X": A1  "Y": B1  "Z": 1 course from any }`
+  expect percent_left(choice, "", `choose "X"`) == 10_100
+  expect percent_left(choice, "A1:X B1:Y", `choose "Z"`) == 1
 }
 
 test "sizes that have no small common multiple are measured to a millionth of a course" {
