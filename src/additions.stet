@@ -1,8 +1,8 @@
 // Finds each course that would make progress if it alone were added to the plan.
 import ./agenda { Offer }
-import ./assignment { Assignment, Placement, is_marked_truly, is_valid }
+import ./assignment { Assignment, is_marked_truly, is_valid }
 import ./catalog { CourseId }
-import ./degree { Degree, RequirementId }
+import ./degree { Degree, Placement, RequirementId }
 import ./own_places
 import ./plan { Plan }
 import ./reach { Reach }

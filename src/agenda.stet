@@ -3,9 +3,8 @@
 //
 // A goal is what the search fills with courses. That's a pool, except that `2 of A, B, C` is one
 // goal, since its lines all weigh the same and it matters only how many are filled.
-import ./assignment { Placement }
 import ./catalog { CourseId }
-import ./degree { Degree, RequirementId }
+import ./degree { Degree, Placement, RequirementId }
 
 // A place where a course could count, and how much it would add there.
 pub data Offer {

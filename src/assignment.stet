@@ -1,11 +1,8 @@
 // Decides whether a way of placing courses obeys the rules, and which requirements it meets. The
 // search only proposes: every report is made from an Assignment, and only `check` makes one.
 import ./catalog { CourseId }
-import ./degree { Degree, Group, RequirementId, Sharing, Substitution }
+import ./degree { Degree, Group, Placement, RequirementId, Sharing, Substitution }
 import ./plan { Attempt, Plan }
-
-// One course, counted toward one pool as itself, or as the course that it substitutes for.
-pub data Placement { course: CourseId, pool: RequirementId, counts_as: CourseId }
 
 // `amounts` and `is_met` have an item for each requirement.
 pub type Assignment {

@@ -1,7 +1,6 @@
 // Writes the tree of requirements, each with its mark and the courses that count toward it.
-import ./assignment { Placement }
 import ./audit { Audit }
-import ./degree { Degree, Group, Pool, RequirementId }
+import ./degree { Degree, Group, Placement, Pool, RequirementId }
 import ./layout { hanging }
 
 pub table Mark | box: Str {

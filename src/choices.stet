@@ -1,6 +1,6 @@
 // Decides which options of each choice the checklist sets aside, and which it shows in full.
-import ./assignment { Assignment, Placement, is_chosen, is_marked_truly }
-import ./degree { Degree, RequirementId }
+import ./assignment { Assignment, is_chosen, is_marked_truly }
+import ./degree { Degree, Placement, RequirementId }
 
 // Whether a course counts toward the requirement, or toward anything inside it.
 spec fn has_a_course(degree: Degree, placements: [Placement], id: RequirementId) -> Bool {

@@ -53,6 +53,9 @@ pub data Sharing {
   within: Text? = none,  // the name after `share within`
 }
 
+// One course, counted toward one pool as itself, or as the course that it substitutes for.
+pub data Placement { course: CourseId, pool: RequirementId, counts_as: CourseId }
+
 // Parts come before their group, so the last requirement is the whole degree.
 pub data Degree {
   catalog: Catalog,

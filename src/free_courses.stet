@@ -1,11 +1,11 @@
 // Tells whether a course is free to count in one more pool, without checking the whole assignment
 // again. Here `used` is what `assignment.limits_used` returns.
 import ./assignment {
-  Assignment, Placement, adds_nothing, all_belong, has_no_free_course, is_valid, limits_used,
-  pools_of, total_use, use_of,
+  Assignment, adds_nothing, all_belong, has_no_free_course, is_valid, limits_used, pools_of,
+  total_use, use_of,
 }
 import ./catalog { CourseId }
-import ./degree { Degree, RequirementId, Sharing }
+import ./degree { Degree, Placement, RequirementId, Sharing }
 import ./plan { Plan }
 
 // Returns whether the sharing rules let a course that counts in `holders` count in one more pool.

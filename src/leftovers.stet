@@ -1,10 +1,10 @@
 // Counts courses toward the options that are further off. The search gives those nothing, since
 // that can't bring the degree closer, but a student compares options by what each still needs.
-import ./assignment { Assignment, Placement, limits_used, pools_of }
+import ./assignment { Assignment, limits_used, pools_of }
 import ./casting { find_role }
 import ./catalog { CourseId }
 import ./choices
-import ./degree { Degree, Pool, RequirementId }
+import ./degree { Degree, Placement, Pool, RequirementId }
 import ./free_courses { may_also_count }
 import ./plan { Plan }
 

@@ -1,8 +1,8 @@
 // A course never stands in for another while its own place in that requirement is empty. The search
 // ignores this rule, since moving such a course back costs nothing: the requirement keeps the same
 // courses, and as many places are filled.
-import ./assignment { Placement, empty_own_place }
-import ./degree { Degree }
+import ./assignment { empty_own_place }
+import ./degree { Degree, Placement }
 
 // Moves each such course to its own place, which may leave another course's place empty in turn.
 pub fn settle(degree: Degree, take placements: List<Placement>) -> List<Placement> {

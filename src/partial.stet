@@ -1,9 +1,8 @@
 // The state of an assignment partway through the agenda, and what each step does to it.
 import leb128
 import ./agenda { Offer, Step, is_goal }
-import ./assignment { Placement }
 import ./catalog { CourseId }
-import ./degree { Degree, RequirementId }
+import ./degree { Degree, Placement, RequirementId }
 import ./reach { Reach }
 import ./shortfall { Scale }
 

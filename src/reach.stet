@@ -1,10 +1,9 @@
 // Tells which requirements can still be finished. A count, a total or a list of courses is within
 // reach if the courses assigned to it, and all that the student hasn't passed, could meet it. Each
 // is judged by itself, as if nothing else wanted those courses or used up a limit.
-import ./assignment { Placement }
 import ./casting { Roles, find_role }
 import ./catalog { CourseId }
-import ./degree { Amount, Degree, RequirementId }
+import ./degree { Amount, Degree, Placement, RequirementId }
 
 // A count, a total or a list that the courses still to come can't meet alone.
 type Prospect {

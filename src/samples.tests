@@ -1,8 +1,7 @@
 // Small degrees and plans for the other modules' tests.
-import ./assignment { Placement }
 import ./case_files
 import ./decisions_file
-import ./degree { Degree, RequirementId }
+import ./degree { Degree, Placement, RequirementId }
 import ./degree_file
 import ./model { Case, Use }
 import ./plan { Plan }

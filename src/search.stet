@@ -2,9 +2,8 @@
 // branch is dropped as soon as it can't beat the best assignment so far. Many branches lead to
 // the same state, so what's learned about each state is kept.
 import ./agenda { Offer, Step }
-import ./assignment { Placement }
 import ./catalog { CourseId }
-import ./degree { Degree }
+import ./degree { Degree, Placement }
 import ./own_places
 import ./partial { Partial }
 import ./reach { Reach }
