@@ -2,7 +2,9 @@
 // answer is. It settles ties, and it keeps few goals open at once, which keeps the search small.
 //
 // A goal is what the search fills with courses. That's a pool, except that `2 of A, B, C` is one
-// goal, since its lines all weigh the same and it matters only how many are filled.
+// goal, since its lines all weigh the same and it matters only how many are filled. Applied courses
+// are in place before the first step.
+import ./assignment { pools_of }
 import ./catalog { CourseId }
 import ./degree { Degree, Placement, RequirementId }
 
@@ -22,8 +24,9 @@ pub data Offer {
 pub type Step =
   // Whether to pursue this part of its group. `has_offers` says whether any course fits in it.
   | pick(part: RequirementId, group: RequirementId, has_offers: Bool)
-  | place(Offer)          // whether the course goes there
-  | close(RequirementId)  // no later step changes this requirement
+  | hold(List<RequirementId>)  // the course that's offered next is applied to these pools
+  | place(Offer)               // whether the course goes there
+  | close(RequirementId)       // no later step changes this requirement
 
 // Returns whether the search stops at this requirement, and picks nothing inside it.
 pub fn is_goal(degree: Degree, id: RequirementId) -> Bool {
@@ -38,11 +41,14 @@ fn goal_of(degree: Degree, pool: RequirementId) -> RequirementId {
 // Returns a course's offers, narrowest pool first, since a narrow pool has the fewest other hopes.
 pub fn offers_for(degree: Degree, course: CourseId) -> List<Offer> {
   var fits = List<Fit>()
+  holders = pools_of(degree.applied, course)
   for id, requirement in degree.requirements {
     :pool(pool) = requirement.demand else continue
     worth = pool.need.unit.worth(degree.course(course))
     if worth == 0 or not requirement.takes_courses() { continue }
+    if not holders.all(holder => degree.allows_sharing(holder, id)) { continue }
     for counts_as in pool.roles_for(course) {
+      if degree.is_applied(counts_as, id) { continue }
       own = if counts_as == course { none } else { degree.own_place(id, course) }
       if own is some(place) and not can_leave(degree, course, place, id) { continue }
       fits.push(Fit {
@@ -158,6 +164,8 @@ fn Builder.next_course(self) -> CourseId? {
 
 fn Builder.add_course(edit self, degree: Degree, course: CourseId, offers: [Offer]) {
   for offer in offers { @add_pick(degree, offer.goal) }
+  holders = pools_of(degree.applied, course)
+  if holders.size > 0 { @steps.push(:hold(holders)) }
   for offer in offers {
     @steps.push(:place(offer))
     edit waiting = @entries[offer.goal].waiting

@@ -8,6 +8,7 @@ fn outline(parts: Str, plan_text: Str) -> Text {
       placed = offer.placement
       "{degree.course(placed.course).code}:{degree.requirements[placed.pool].name}"
     }
+    :hold(pools) => "hold {degree.names(pools).join(" ")}"
     :close(id) => "close {degree.requirements[id].name}"
   })
 

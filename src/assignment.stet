@@ -12,8 +12,8 @@ pub type Assignment {
   pub readonly is_met: List<Bool>,
 }
 
-// Each course is one that the student earns, and is in a pool that accepts it or lets it
-// substitute. What's waived or ruled out takes none.
+// Each course is one that the student earns, and is in a pool that accepts it, lets it substitute
+// or has it applied. What's waived or ruled out takes none.
 pub spec fn all_belong(degree: Degree, plan: Plan, placements: [Placement]) -> Bool {
   every placed in placements {
     plan.earned.has(placed.course)
@@ -22,11 +22,16 @@ pub spec fn all_belong(degree: Degree, plan: Plan, placements: [Placement]) -> B
       and degree.requirements[placed.pool].standing is :usual | :chosen
       and degree.requirements[placed.pool].demand is :pool(pool)
       and ((pool.accepted.has(placed.course) and placed.counts_as == placed.course)
+        or degree.applied.has(placed)
         or pool.substitutions.has(Substitution {
           course: placed.course,
           replaces: placed.counts_as,
         }))
   }
+}
+
+pub spec fn keeps_applied_courses(degree: Degree, placements: [Placement]) -> Bool {
+  every applied in degree.applied { placements.has(applied) }
 }
 
 // A pool never counts both a course and its substitute, or two substitutes for one course.
@@ -123,6 +128,7 @@ pub spec fn keeps_limits(degree: Degree, plan: Plan, placements: [Placement]) ->
 
 pub spec fn is_valid(degree: Degree, plan: Plan, placements: [Placement]) -> Bool {
   all_belong(degree, plan, placements)
+    and keeps_applied_courses(degree, placements)
     and fills_no_place_twice(placements)
     and leaves_no_own_place_empty(degree, placements)
     and shares_only_as_allowed(degree, placements)
@@ -252,6 +258,7 @@ pub fn check(degree: Degree, plan: Plan, placements: [Placement]) -> Assignment?
   }
 
   if not placements.all(placed => belongs(degree, plan, placed)) { return none }
+  if not degree.applied.all(applied => placements.has(applied)) { return none }
   if not are_compatible(degree, placements) { return none }
   if placements.any(placed => empty_own_place(degree, placements, placed) is not none) {
     return none
@@ -267,7 +274,7 @@ fn belongs(degree: Degree, plan: Plan, placed: Placement) -> Bool {
     and placed.pool < degree.requirements.size
     and degree.requirements[placed.pool].takes_courses()
     and degree.requirements[placed.pool].demand is :pool(pool)
-    and pool.roles_for(placed.course).has(placed.counts_as)
+    and (pool.roles_for(placed.course).has(placed.counts_as) or degree.applied.has(placed))
 }
 
 fn are_compatible(degree: Degree, placements: [Placement]) -> Bool {

@@ -1,4 +1,4 @@
-import ./samples { degree_of, placements_of, plan_of }
+import ./samples { decided, degree_of, placements_of, plan_of }
 
 // Returns the names of the requirements that are met, or "refused".
 fn met_by(degree: Degree, plan_text: Str, placed: Str) -> Text {
@@ -101,4 +101,11 @@ test "a listed course stands in for another only while its own place is filled" 
   degree = degree_of(`"X": 2 courses from A1, B1`, "substitute B1 for A1  substitute C1 for B1")
   expect met_by(degree, "B1 C1", "B1=A1:X C1=B1:X") == "X Degree"
   expect met_by(degree, "B1 C1", each("B1=A1:X", "B1=A1:X B1:X", "B1:X C1=A1:X")) == "refused"
+}
+
+test "an assignment has every applied course, and none in what's waived or ruled out" {
+  parts = `"G": 1 of { "X": 1 course from A1  "Y": B1 }  "Z": C1`
+  degree = decided(degree_of(parts), `apply D1 to "X"  waive "Z"`, "D1")
+  expect met_by(degree, "A1 B1 C1 D1", "D1:X") == "X G Z Degree"
+  expect met_by(degree, "A1 B1 C1 D1", each("A1:X", "D1:X B1:Y", "D1:X C1:Z")) == "refused"
 }

@@ -50,7 +50,7 @@ pub fn run(degree: Degree, plan: Plan, tries: Size) -> Audit {
   scale = Scale.new(degree)
   var search = Search.new(degree, scale, plan.earned)
   found = search.best(tries)
-  checked = assignment.check(degree, plan, found.placements else [])
+  checked = assignment.check(degree, plan, found.placements else degree.applied)
     else panic("the search proposed an assignment that breaks the rules")
   verdict = verdict_on(checked.is_complete(), found.is_finished)
   is_within_reach = search.reach.of_each(degree, checked.placements)

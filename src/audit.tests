@@ -25,6 +25,10 @@ fn expect_honest(case: Case, tries: Size) {
     expect is_met == case.is_met(case.root.family()[model_number(degree, id)], uses)
   }
 
+  // Applied courses come first, so what they meet takes no other.
+  applied = case.applied()
+  expect uses.all(use => applied.has(use) or not case.is_met(case.root.family()[use.node], applied))
+
   match audit.verdict {
     :complete => expect case.is_met(case.root, uses)
     :incomplete =>

@@ -33,6 +33,7 @@ fn Writer.decision(edit self, decision: Decision) -> Text {
     :waive_line(course, list) => "waive {@code_of(course)} in \"R{list.number}\""
     :waive_courses(node, size) => "waive {size} courses in \"R{node.number}\""
     :waive_credits(node, size) => "waive {credits_text(size)} credits in \"R{node.number}\""
+    :apply(course, node) => "apply {@code_of(course)} to \"R{node.number}\""
     :stand_in(each) => {
       line = "substitute {@code_of(each.course)} for {@code_of(each.replaces)}"
       if each.inside == @case.root { line } else { "{line} in \"R{each.inside.number}\"" }
@@ -132,8 +133,11 @@ fn Writer.parts(edit self, parts: [Node]) -> Text {
 }
 
 fn Writer.requirement(edit self, node: Node) -> Text {
+  // A course can be applied to `1 course from A`, but not to a bare `A`.
+  may_be_bare = not @case.applied().any(use => use.node == node.number)
   ask = match node.ask {
-    :courses(_, from) if @is_one_first_code(from) and @rng.chance(0.5) => @code_of(from.accepted[0])
+    :courses(_, from) if may_be_bare and @is_one_first_code(from) and @rng.chance(0.5) =>
+      @code_of(from.accepted[0])
     :courses(count, from) => "{count} courses from {@selection(from)}"
     :credits(hundredths, from) => "{credits_text(hundredths)} credits from {@selection(from)}"
     :parts(count, parts) => {

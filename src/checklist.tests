@@ -8,7 +8,7 @@ fn checklist(
   rules: Str = "",
   decisions: Str = "",
 ) -> Text {
-  degree = decided(degree_of(parts, rules), decisions)
+  degree = decided(degree_of(parts, rules), decisions, plan_text)
   text(degree, auditing.run(degree, plan_of(degree, plan_text), tries)).trim_end()
 }
 
@@ -195,4 +195,20 @@ test "with no places left, another option is set aside, even if it's waived or u
     """
   undecided = checklist("{fields} \"H\": 1 course from A1, C1", "C1 D1", 0, decisions: decisions)
   expect undecided.contains("[?] X") and undecided.contains("[-] Z")
+}
+
+test "applied courses count ahead of others, as themselves, even if undecided or not needed" {
+  parts = `"X": 1 course from A1, B1 except C1  "Y": 6 credits from A1, B1, D1`
+  decisions = `apply C1 to "X"  apply E1 to "X"  apply D1 to "Y"  apply Z1 to "Y"`
+  expect checklist(parts, "A1 B1 C1 D1 E1 Z1", rules: "substitute D1 for A1", decisions: decisions)
+    == """
+      [x] Degree (2 of 2)
+        [x] X (2 of 1 course): C1, E1
+        [x] Y (7 of 6 credits): A1, D1, Z1
+      """
+  expect checklist(parts, "A1 B1 C1 D1 E1 Z1", 0, "substitute D1 for A1", decisions) == """
+    [?] Degree
+      [x] X (2 of 1 course): C1, E1
+      [?] Y: D1, Z1 so far
+    """
 }

@@ -35,12 +35,15 @@ pub fn with_decisions(take case: Case) -> Case {
 pub fn any_decision(edit rng: Rng, case: Case) -> Decision {
   node = draws.named_part(edit rng, case.root)
   course = rng.below(case.catalog.size)
-  match rng.below(12) {
+  match rng.below(17) {
     0 | 1 => :waive_courses(node, one_of(edit rng, [0, 1, 1, 1, 2]))
     2 => :waive_credits(node, one_of(edit rng, [0, 25, 100, 150, 300, 400]))
     3 => :waive(node)
     4..=7 => :waive_line(course, node)
     8..=10 => :choose(node)
+    11..=13 => :apply(course, node)
+    // An applied course is often applied again, so that sharing rules and limits come into it.
+    14 | 15 => :apply(rng.choice(case.applied())?.course else course, node)
     else => :stand_in(Substitute { course, replaces: rng.below(case.catalog.size), inside: node })
   }
 }

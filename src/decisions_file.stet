@@ -1,33 +1,47 @@
 // Reads an adviser's decisions for one student, and makes the degree that's audited for that
 // student. README.md describes the language.
 import scan { Scanner }
-import ./degree { Degree, Requirement, RequirementId }
+import ./assignment { pools_of }
+import ./degree { Degree, Placement, Requirement, RequirementId }
 import ./degree_file { Draft, Scope, read_amount }
+import ./free_courses { may_also_count }
+import ./layout { listed }
+import ./plan { Plan }
 import ./tokens
 
 // Each decision is checked against those before it, so an error is at the first that can't be kept.
 type Reader {
   degree: read Degree,
+  plan: read Plan,
   draft: Draft,                         // the degree, with the decisions so far
   decisions: Set<Text> = Set(),         // as the report lists them
   targets: Set<RequirementId> = Set(),  // what they're made on, apart from substitutions
   lowered: Set<RequirementId> = Set(),
-  start: Size = 0,  // the offset of the decision that's being read
+  applied: List<Placement> = [],
+  limits_used: List<Int>,  // by the applied courses, for each sharing rule
+  start: Size = 0,         // the offset of the decision that's being read
 }
 
 // Fails with a `scan.ParseError`.
-pub fn parse(text: Str, degree: Degree) -> Degree {
+pub fn parse(text: Str, degree: Degree, plan: Plan) -> Degree {
   lines = tokens.with_line_feeds(text)
   var input = tokens.new(lines)
   var reader = Reader {
     degree,
+    plan,
     draft: Draft { catalog: degree.catalog, requirements: degree.requirements },
+    limits_used: List.filled(degree.sharing.size, 0),
   }
 
   while input.skip_to_token() is not none { reader.read_decision(edit input) }
 
   rule_out_other_options(edit reader.draft.requirements)
-  Degree { ..degree, requirements: reader.draft.requirements, decisions: reader.decisions.keys() }
+  Degree {
+    ..degree,
+    requirements: reader.draft.requirements,
+    applied: reader.applied,
+    decisions: reader.decisions.keys(),
+  }
 }
 
 // This comes last, since it forgets the waivers that later decisions would be checked against.
@@ -50,10 +64,12 @@ fn Reader.read_decision(edit self, edit input: Scanner) {
     @read_choice(edit input)
   } else if tokens.eat_keyword(edit input, "waive") {
     @read_waiver(edit input)
+  } else if tokens.eat_keyword(edit input, "apply") {
+    @read_application(edit input)
   } else if tokens.eat_keyword(edit input, "substitute") {
     @read_substitution(edit input)
   } else {
-    fail input.error("expected choose, waive or substitute")
+    fail input.error("expected choose, waive, apply or substitute")
   }
 }
 
@@ -106,7 +122,7 @@ fn Reader.choose_around(edit self, input: Scanner, id: RequirementId) {
 // Reads the name of a count or a total.
 fn Reader.read_count(self, edit input: Scanner) -> Scope {
   target = @draft.read_scope(edit input)
-  if @degree.requirements[target.id].demand is not :pool(_) {
+  if not (@degree.requirements[target.id].demand is :pool(pool) and not pool.is_bare_code) {
     fail refusal(input, target, "isn't written as N courses from or N credits from")
   }
 
@@ -174,6 +190,31 @@ fn Reader.read_amount_waiver(edit self, edit input: Scanner) {
 
   :pool(pool) = edit @draft.requirements[target.id].demand else panic("a count is a pool")
   pool.need.size -= waived.size
+}
+
+fn Reader.read_application(edit self, edit input: Scanner) {
+  offset = tokens.next_offset(edit input)
+  course = @degree.catalog.read_course(edit input)
+  code = @degree.course(course).code
+  if not @plan.earned.has(course) { fail input.error_at(offset, "the plan doesn't pass {code}") }
+  tokens.expect_keyword(edit input, "to")
+  target = @read_count(edit input)
+  @record_on(input, target.id, "apply {code} to \"{target.name.text}\"")
+  @choose_around(input, target.id)
+
+  holders = pools_of(@applied, course)
+  if not may_also_count(@degree, @limits_used, course, holders, target.id) {
+    others = listed(@degree.names(holders).map(name => "\"{name}\""))
+    problem =
+      "the sharing rules and their limits don't let {code} count here as well as in {others}"
+    fail input.error_at(@start, problem)
+  }
+
+  for index, rule in @degree.sharing {
+    @limits_used[index] += rule.charge(@degree.course(course), holders, target.id)
+  }
+
+  @applied.push(Placement { course, pool: target.id, counts_as: course })
 }
 
 fn Reader.read_substitution(edit self, edit input: Scanner) {

@@ -1,6 +1,6 @@
 import random
 import ./decided_cases
-import ./samples { degree_for, degree_of }
+import ./samples { degree_for, degree_of, plan_of }
 
 const parts = """
   "Core": all of A1, B1
@@ -12,8 +12,10 @@ const parts = """
   """
 
 // Returns the decisions as a report lists them, or the place and message of the first mistake.
-fn outcome(text: Str) -> Text {
-  decided = parse(text, degree_of(parts)) catch e { return "{e.line}:{e.column}: {e.message}" }
+fn outcome(text: Str, rules: Str = "") -> Text {
+  degree = degree_of(parts, rules)
+  plan = plan_of(degree, "A1, B1, C1 failed, D1")
+  decided = parse(text, degree, plan) catch e { return "{e.line}:{e.column}: {e.message}" }
   decided.decisions.join("; ")
 }
 
@@ -24,7 +26,7 @@ test "a file may have comments, any line ends, and no decisions" {
 }
 
 test "a degree's other rules aren't decisions" {
-  expect outcome(`share within "Core"`) == "1:1: expected choose, waive or substitute"
+  expect outcome(`share within "Core"`) == "1:1: expected choose, waive, apply or substitute"
 }
 
 test "a substitution is refused as in a degree, or if it's made twice" {
@@ -88,6 +90,30 @@ test "a choice has only so many places, and choosing inside an option takes one"
     == `3:1: this chooses more options than "Track" needs`
   expect outcome(`waive "X"  waive "Total"  choose "Z"  choose "Lines"`).starts_with("waive")
   expect outcome("choose \"Z\"\nwaive \"Z\"") == `2:1: an earlier decision is on or inside "Z"`
+}
+
+test "a course that's passed may be applied to a count or a total, which chooses its options" {
+  expect outcome(`apply b1 to "Count"  choose "X"`) == `apply B1 to "Count"; choose "X"`
+  expect outcome(`apply C1 to "Count"`) == "1:7: the plan doesn't pass C1"
+  expect outcome("choose \"Lines\"\napply A1 to \"Total\"")
+    == `2:1: this chooses more options than "Y" needs`
+  name = each("One", "Core", "X")
+  expect outcome("apply A1 to \"{name}\"")
+    == "1:13: \"{name}\" isn't written as N courses from or N credits from"
+}
+
+test "applied courses count twice only as the sharing rules and their limits allow" {
+  text = """
+    apply A1 to "Count"
+    apply D1 to "Total"
+    apply A1 to "Total"
+    apply D1 to "Count"
+    """
+  problem = "the sharing rules and their limits don't let"
+  expect outcome(text) == "3:1: {problem} A1 count here as well as in \"Count\""
+  expect outcome(text, `share "X" with "Y" up to 6 credits`)
+    == "4:1: {problem} D1 count here as well as in \"Total\""
+  expect outcome(text, `share "X" with "Y" up to 7 credits`) == text.replace("\n", "; ")
 }
 
 // Draws decisions until one has to be refused, and then some more, which mustn't be blamed.

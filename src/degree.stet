@@ -21,6 +21,7 @@ pub data Pool {
   listed: Set<CourseId>,            // the accepted courses that are named by their codes
   excluded: Set<CourseId> = Set(),  // those after `except`
   is_open: Bool = false,            // whether it's `from any`, as free electives are
+  is_bare_code: Bool = false,       // whether it's written as `CS101`, and not as a count
   substitutions: List<Substitution> = [],
 }
 
@@ -61,7 +62,8 @@ pub data Degree {
   catalog: Catalog,
   requirements: List<Requirement>,
   sharing: List<Sharing>,
-  decisions: List<Text> = [],  // those that were made for this student, as the report lists them
+  applied: List<Placement> = [],  // what every assignment has, by this student's decisions
+  decisions: List<Text> = [],     // those that were made for this student, as the report lists them
 }
   where requirements.size > 0,
     every id, requirement in requirements { requirement.parts().all(part => part < id) }
@@ -152,6 +154,10 @@ pub fn Pool.roles_for(self, course: CourseId) -> List<CourseId> {
 
 pub fn Pool.has_substitute_for(self, course: CourseId) -> Bool {
   @substitutions.any(each => each.replaces == course)
+}
+
+pub fn Degree.is_applied(self, course: CourseId, pool: RequirementId) -> Bool {
+  @applied.has(Placement { course, pool, counts_as: course })
 }
 
 // Returns the pool in which the course would count as itself: this one, or another of its lines.

@@ -114,6 +114,7 @@ fn Draft.single_course(self, course: CourseId) -> Pool {
     accepted: Set.of([course]),
     description: @catalog.courses[course].code,
     listed: Set.of([course]),
+    is_bare_code: true,
   }
 }
 

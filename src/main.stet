@@ -45,7 +45,7 @@ fn run(options: Options) -> Verdict {
   var degree = read_file(options.degree, text => degree_file.parse(text))
   courses = read_file(options.plan, text => plan.parse(text, degree.catalog))
   if options.decisions is some(file) {
-    degree = read_file(file, text => decisions_file.parse(text, degree))
+    degree = read_file(file, text => decisions_file.parse(text, degree, courses))
   }
 
   outcome = audit.run(degree, courses, options.tries)

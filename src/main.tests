@@ -411,6 +411,148 @@ test "the other options compete for the places that are left" with scenarios {
   })
 }
 
+const breadth = """
+  course GEO110 3 "Field Geology"
+  course PHIL120/MATH120 3 "Logic" tags reasoning, humanities
+  course MATH101 4 "Calculus I" tags reasoning
+  course HIST110 3 "The Modern World" tags humanities
+  course BIO101 4 "Cell Biology" tags science
+  degree "Breadth": all of \{
+    "Science": 1 course from tag science
+    "Reasoning": 1 course from tag reasoning
+    "Humanities": 1 course from tag humanities
+  }
+  """
+
+test "an applied course stays, though it isn't accepted or is wanted elsewhere" with scenarios {
+  with_tool(() => {
+    write_file("degree", breadth)
+    decisions = """
+      apply GEO110 to "Science"
+      apply math120 to "Reasoning"
+      """
+    expect run_decisions("GEO110, PHIL120, MATH101", decisions) == CommandResult {
+      exit_code: 1,
+      stdout: """
+        [ ] Breadth (2 of 3)
+          [x] Science (1 of 1 course): GEO110
+          [x] Reasoning (1 of 1 course): PHIL120
+          [ ] Humanities (0 of 1 course)
+              needs 1 course from tag humanities
+
+        Decisions
+          apply GEO110 to "Science"
+          apply PHIL120 to "Reasoning"
+
+        Where each course went
+          GEO110   counts toward Science
+          PHIL120  counts toward Reasoning
+                   fits but isn't counted in Humanities
+          MATH101  isn't used
+                   fits but isn't counted in Reasoning
+
+        One more course that would make progress
+          HIST110 The Modern World
+              advances Humanities
+              and that completes the degree
+
+        Not complete yet: no other assignment that keeps these decisions comes closer.
+
+        """,
+    }
+  })
+}
+
+test "a substitute, a waiver and an applied course complete a degree together" with scenarios {
+  with_tool(() => {
+    write_file(
+      "degree",
+      """
+        course MATH101 4 "Calculus I"
+        course MATH151 5 "Honors Calculus"
+        course ENG101 3 "College Writing"
+        course ENG102 3 "Research Writing"
+        course ART100 3 "Drawing" tags arts
+        course MUS110 3 "Choir" tags arts
+        course FILM200 3 "Film Making"
+        course SPAN101 4 "Spanish I"
+        degree "Foundations": all of \{
+          "Calculus": MATH101
+          "Writing": all of ENG101, ENG102
+          "Expression": 1 of \{
+            "Studio": 2 courses from tag arts
+            "Language": SPAN101
+          }
+        }
+        """,
+    )
+    decisions = """
+      substitute MATH151 for MATH101
+      waive "Writing"
+      apply FILM200 to "Studio"
+      """
+    expect run_decisions("MATH151, ENG101, SPAN101, ART100, FILM200", decisions) == CommandResult {
+      stdout: """
+        [x] Foundations (3 of 3)
+          [x] Calculus (1 of 1 course): MATH151 in place of MATH101
+          [w] Writing (waived)
+          [x] Expression (1 of 1, from 2 options)
+            [x] Studio (2 of 2 courses): ART100, FILM200
+            [-] Language (another option)
+
+        Decisions
+          substitute MATH151 for MATH101
+          waive "Writing"
+          apply FILM200 to "Studio"
+
+        Where each course went
+          MATH151  counts toward Calculus
+          ENG101   isn't used
+                   fits but isn't counted in Writing
+          SPAN101  isn't used
+                   fits but isn't counted in Language
+          ART100   counts toward Studio
+          FILM200  counts toward Studio
+
+        Complete: these courses and decisions meet every requirement, as shown above.
+
+        """,
+    }
+  })
+}
+
+test "a decision that can't be kept is refused at its line, with no report" with scenarios {
+  with_tool(() => {
+    write_file("degree", "{breadth}\nshare within \"Breadth\" up to 1 course\n")
+    decisions = """
+      apply PHIL120 to "Reasoning"
+      apply PHIL120 to "Humanities"
+      apply MATH101 to "Reasoning"
+      apply MATH101 to "Science"
+      apply GEO110 to "Science"
+      """
+    expect run_decisions("GEO110, PHIL120, MATH101", decisions) == CommandResult {
+      exit_code: 2,
+      stderr: "counts: decisions:4:1: the sharing rules and their limits don't let MATH101 count "
+        + "here as well as in \"Reasoning\"\n",
+    }
+
+    write_file("degree", breadth)
+    early = "# approved before the term\napply GEO110 to \"Science\"\n"
+    expect run_decisions("GEO110 failed, PHIL120", early) == CommandResult {
+      exit_code: 2,
+      stderr: "counts: decisions:2:7: the plan doesn't pass GEO110\n",
+    }
+
+    write_file("degree", tracks)
+    both = "choose \"Theory\"\napply CS370 to \"Systems options\"\n"
+    expect run_decisions("CS340, CS370", both) == CommandResult {
+      exit_code: 2,
+      stderr: "counts: decisions:2:1: this chooses more options than \"Track\" needs\n",
+    }
+  })
+}
+
 const computer_science: [u8] = embed "../examples/computer-science.degree"
 const third_year: [u8] = embed "../examples/third-year.plan"
 const graduating: [u8] = embed "../examples/graduating.plan"

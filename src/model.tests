@@ -37,6 +37,7 @@ pub type Decision =
   | waive_line(course: Int, list: Node)
   | waive_courses(Node, Int)
   | waive_credits(Node, hundredths: Int)
+  | apply(course: Int, Node)
   | stand_in(Substitute)
 
 pub data Case {
@@ -88,7 +89,7 @@ pub fn Case.is_waived(self, node: Node) -> Bool {
 }
 
 fn Decision.insists_on(self, node: Node) -> Bool {
-  self is :choose(target) and node.contains(target.number)
+  self is :choose(target) | :apply(_, target) and node.contains(target.number)
 }
 
 fn Node.is_choice(self) -> Bool { @ask is :parts(count, parts) and count < parts.size }
@@ -131,8 +132,20 @@ fn Decision.is_voided_by(self, other: Decision) -> Bool {
       | :waive_line(_, node)
       | :waive_courses(node, _)
       | :waive_credits(node, _) => whole.contains(node.number)
+    :apply(_, node) => whole.contains(node.number)
     :stand_in(_) => false
   }
+}
+
+fn use_as_itself(course: Int, node: Node) -> Use {
+  Use { course, node: node.number, name: node.name(), role: course }
+}
+
+pub fn Case.applied(self) -> List<Use> {
+  @decisions.filter_map(decision => {
+    :apply(course, node) = decision else return none
+    use_as_itself(course, node)
+  })
 }
 
 fn Decision.lowers(self, node: Node) -> Int {
@@ -166,6 +179,10 @@ pub fn Case.can_keep(self, decision: Decision) -> Bool {
     :waive_line(_, _) => @root.family().any(node => decision.waives(node))
     :waive_courses(node, size) => node.ask is :courses(_, _) and @can_lower(node, size)
     :waive_credits(node, size) => node.ask is :credits(_, _) and @can_lower(node, size)
+    :apply(course, node) => node.selection() is not none
+      and @passed().has(course)
+      and @has_places_for(decision)
+      and @fit_together(@applied() + [use_as_itself(course, node)])
     :stand_in(each) =>
       each.course != each.replaces and @root.family().any(node => @lets_stand_in(each, node))
   }
@@ -239,7 +256,7 @@ pub fn Case.ways_to_use(self, course: Int, node: Node) -> List<Use> {
 
 pub fn Case.ways_to_fit(self, course: Int, node: Node) -> List<Use> {
   from = node.selection() else return []
-  as_itself = Use { course, node: node.number, name: node.name(), role: course }
+  as_itself = use_as_itself(course, node)
   var ways: List<Use> = if from.accepted.has(course) { [as_itself] } else { [] }
   for each in @substitutes {
     if each.course == course and @lets_stand_in(each, node) {
@@ -277,7 +294,12 @@ fn Node.accepts_under(self, name: Int, course: Int) -> Bool {
 
 pub fn Case.is_legal(self, uses: [Use]) -> Bool {
   nodes = @root.family()
-  uses.all(use => @passed().has(use.course) and @ways_to_use(use.course, nodes[use.node]).has(use))
+  applied = @applied()
+  others = uses.filter(use => not applied.has(use))
+  applied.all(use => uses.has(use))
+    and others.all(
+      use => @passed().has(use.course) and @ways_to_use(use.course, nodes[use.node]).has(use)
+    )
     and @obey_rules(uses)
 }
 
@@ -337,7 +359,8 @@ pub fn Case.is_within_reach(self, node: Node, uses: [Use], future: [Int]) -> Boo
   assigned = uses.filter(use => node.contains(use.node)).map(use => use.course)
   courses = Set.of(assigned + future).keys()
   ways = node.family().flat_map(pool => courses.flat_map(course => @ways_to_use(course, pool)))
-  @can_meet(node, assigned.filter(course => not future.has(course)), ways, [])
+  applied = @applied().filter(use => use.node == node.number)
+  @can_meet(node, assigned.filter(course => not future.has(course)), ways, applied)
 }
 
 // A passed course fills no more lines than it's `assigned` to.
@@ -353,7 +376,9 @@ fn Case.can_meet(self, node: Node, assigned: [Int], undecided: [Use], chosen: [U
 }
 
 // Returns whether some legal assignment keeps the degree within reach.
-pub fn Case.can_stay_within_reach(self) -> Bool { @reaches_with(@not_passed(), @all_ways(), []) }
+pub fn Case.can_stay_within_reach(self) -> Bool {
+  @reaches_with(@not_passed(), @all_ways(), @applied())
+}
 
 fn Case.reaches_with(self, future: [Int], undecided: [Use], chosen: [Use]) -> Bool {
   if not @is_within_reach(@root, copy chosen + undecided, future) { return false }
@@ -437,12 +462,13 @@ fn course_weight(from: Selection, is_in_choice: Bool) -> Int {
 
 // Returns the least distance of any legal assignment.
 pub fn Case.least_distance(self, future: Future) -> Int {
-  @least_with(@root.family(), future, @all_ways(), [], out_of_reach)
+  @least_with(@root.family(), future, @all_ways(), @applied(), out_of_reach)
 }
 
 pub fn Case.all_ways(self) -> List<Use> {
   nodes = @root.family()
-  @passed().flat_map(course => nodes.flat_map(node => @ways_to_use(course, node)))
+  ways = @passed().flat_map(course => nodes.flat_map(node => @ways_to_use(course, node)))
+  ways.filter(way => not @applied().has(way))
 }
 
 // Returns `best` unless some assignment beats it. Reach is slow to judge, and never shortens a
@@ -513,9 +539,9 @@ pub fn Case.fill(self, node: Node, closest: [Use], future: Future, edit uses: Li
 
   for course in @passed() {
     if @is_met(node, uses) or not @adds_to(node, course) { continue }
-    elsewhere = uses.filter(use => use.node != node.number)
-    here = uses.filter(use => use.node == node.number).map(use => use.course)
-    if @in_any_roles(elsewhere, node, here + [course]) is some(more) { uses = more }
+    fixed = uses.filter(use => use.node != node.number or @applied().has(use))
+    here = uses.filter(use => not fixed.has(use)).map(use => use.course)
+    if @in_any_roles(fixed, node, here + [course]) is some(more) { uses = more }
   }
 }
 

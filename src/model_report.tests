@@ -107,7 +107,7 @@ fn needs(case: Case, node: Node, uses: [Use]) -> Text? {
   from = try node.selection()
   if from.accepted.size == 1 { return selection_text(from) }
   here = courses_in(node, uses)
-  more = if here.is_empty() { "" } else { " more" }
+  more = if here.any(course => case.adds_to(node, course)) { " more" } else { "" }
   match node.ask {
     :courses(_, _) => {
       missing = case.need(node) - here.size
@@ -129,6 +129,7 @@ pub fn decision_line(case: Case, decision: Decision) -> Text {
     :waive_courses(node, size) => "waive {size} {courses_noun(size)} in \"R{node.number}\""
     :waive_credits(node, size) =>
       "waive {credits_text(size)} {credits_noun(size)} in \"R{node.number}\""
+    :apply(course, node) => "apply {code(case, course)} to \"R{node.number}\""
     :stand_in(each) => {
       line = "substitute {code(case, each.course)} for {code(case, each.replaces)}"
       if each.inside == case.root { line } else { "{line} in \"R{each.inside.number}\"" }

@@ -1,6 +1,7 @@
 // The state of an assignment partway through the agenda, and what each step does to it.
 import leb128
 import ./agenda { Offer, Step, is_goal }
+import ./assignment { is_shared }
 import ./catalog { CourseId }
 import ./degree { Degree, Placement, RequirementId }
 import ./reach { Reach }
@@ -53,19 +54,35 @@ pub fn Partial.new(degree: Degree, reach: Reach, steps: [Step]) -> Partial {
     }
   })
 
+  for id, placed in degree.applied.group_by(each => each.pool) {
+    courses = placed.map(each => each.course)
+    worth = courses.sum(course => degree.pool(id).need.unit.worth(degree.course(course)))
+    tallies[id].missing = max(tallies[id].missing - worth, 0)
+    tallies[id].gap = reach.gap(degree, id, courses)
+  }
+
   for step in steps {
     if step is :place(offer) { tallies[offer.goal].supply += offer.supply }
   }
 
   open_gaps = tallies.count(tally => tally.gap > 0)
-  Partial { tallies, limits_used: List.filled(degree.sharing.size, 0), open_gaps }
+  Partial { tallies, limits_used: used_by_applied_courses(degree), open_gaps }
+}
+
+fn used_by_applied_courses(degree: Degree) -> List<Int> {
+  courses = Set.of(degree.applied.map(placed => placed.course)).keys()
+  degree.sharing.map(rule => {
+    limit = rule.limit else return 0
+    shared = courses.filter(course => is_shared(rule, degree.applied, course))
+    shared.sum(course => limit.unit.worth(degree.course(course)))
+  })
 }
 
 pub fn Partial.answers(self, degree: Degree, step: Step) -> Answers {
   match step {
     :pick(_, group, _) => @answers_to_pick(degree, group)
     :place(offer) => @answers_to_offer(degree, offer)
-    :close(_) => :yes
+    :hold(_) | :close(_) => :yes
   }
 }
 
@@ -123,6 +140,7 @@ pub fn Partial.apply(
       @tallies[part].stage = :open
       if is_yes { @tallies[group].missing -= 1 } else { @give_up(degree, part) }
     }
+    :hold(pools) => @holders = pools
     :place(offer) => {
       @apply_offer(degree, offer, is_yes)
       if is_yes and @has_gaps() { @narrow_gap(degree, reach, offer) }

@@ -115,7 +115,7 @@ fn expect_complete_path_is_kept(seed: Int) {
     is_planted = match step {
       :pick(part, _, _) => planted.case.is_met(nodes[model_number(degree, part)], planted.uses)
       :place(offer) => planted.uses.has(model_uses(degree, [offer.placement])[0])
-      :close(_) => true
+      :hold(_) | :close(_) => true
     }
 
     answers = state.answers(degree, step)

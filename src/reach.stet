@@ -89,6 +89,11 @@ fn Prospect.new(
   accepted = Set.of(pools.flat_map(id => degree.pool(id).accepted.keys()))
   var contenders = Roles()
   for each in pools.flat_map(id => degree.pool(id).substitutions) {
+    // An applied course keeps its own place, so it's in no contest.
+    if degree.is_applied(each.course, pools[0]) or degree.is_applied(each.replaces, pools[0]) {
+      continue
+    }
+
     for course in [each.course, each.replaces] {
       if not contenders.has(course) {
         contenders[course] = if accepted.has(course) { [course] } else { [] }

@@ -72,7 +72,7 @@ fn expect_like_model(case: Case) {
   degree = degree_for(case)
   plan = plan_of(degree, case_files.plan_text(case))
   reach = Reach.new(degree, plan.earned)
-  var rng = random.new(case.spelling), placements = List<Placement>()
+  var rng = random.new(case.spelling), placements = copy degree.applied
   larger = plan.plus(rng.below(case.catalog.size))
   var offers = larger.earned.flat_map(course => agenda.offers_for(degree, course))
   rng.shuffle(edit offers)

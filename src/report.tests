@@ -337,7 +337,7 @@ fn expect_report_like_model(case: Case, tries: Size) {
   // The search's courses stay as they are, and the others go where the model puts them.
   scale = Scale.new(degree)
   var search = Search.new(degree, scale, plan.earned)
-  closest = model_uses(degree, search.best(tries).placements else [])
+  closest = model_uses(degree, search.best(tries).placements else degree.applied)
   future: Future = if outcome.verdict is :undecided {
     case.not_passed()
   } else {

@@ -22,7 +22,9 @@ pub fn degree_of(parts: Str, rules: Str = "") -> Degree {
 
 pub fn plan_of(degree: Degree, text: Str) -> Plan { plan.parse(text, degree.catalog) }
 
-pub fn decided(degree: Degree, decisions: Str) -> Degree { decisions_file.parse(decisions, degree) }
+pub fn decided(degree: Degree, decisions: Str, plan_text: Str = "") -> Degree {
+  decisions_file.parse(decisions, degree, plan_of(degree, plan_text))
+}
 
 // Reads placements such as "A1:X B1=C1:Y", which put A1 in the pool named X, and B1 in Y as C1.
 pub fn placements_of(degree: Degree, text: Str) -> List<Placement> {
@@ -53,7 +55,11 @@ pub fn placements_text(degree: Degree, placements: [Placement]) -> Text {
 }
 
 pub fn degree_for(case: Case) -> Degree {
-  decided(degree_file.parse(case_files.degree_text(case)), case_files.decisions_text(case))
+  decided(
+    degree_file.parse(case_files.degree_text(case)),
+    case_files.decisions_text(case),
+    case_files.plan_text(case),
+  )
 }
 
 // The model's names are R0, R1 and so on.

@@ -52,7 +52,7 @@ pub fn Search.new(degree: Degree, scale: Scale, courses: [CourseId]) -> Search {
   guide = steps.map(step => match step {
     :pick(_, _, has_offers) => has_offers
     :place(offer) => not offer.has_own_place
-    :close(_) => true
+    :hold(_) | :close(_) => true
   })
 
   Search { degree, scale, steps, guide, reach: Reach.new(degree, courses) }
@@ -183,7 +183,10 @@ fn Search.answer(self, edit pass: Pass, edit partial: Partial, is_yes: Bool) {
 }
 
 fn Pass.found(self, degree: Degree, tries: Size) -> Found {
-  placements = @best.map(answers => own_places.settle(degree, placements_from(@steps, answers)))
+  placements = @best.map(answers => {
+    own_places.settle(degree, degree.applied + placements_from(@steps, answers))
+  })
+
   Found { placements, is_finished: @is_finished, tries_used: tries - @tries_left }
 }
 
