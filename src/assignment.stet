@@ -250,6 +250,32 @@ pub spec fn is_marked_truly(degree: Degree, assignment: Assignment) -> Bool {
     }
 }
 
+// No group is met without an option that's chosen in it, whatever its other options have.
+pub proof fn no_chosen_option_is_done_without(
+  degree: Degree,
+  shown: Assignment,
+  id: RequirementId,
+) {
+  require is_marked_truly(degree, shown)
+  require id < shown.is_met.size, shown.is_met[id], not degree.requirements[id].is_waived()
+  claim every part in degree.requirements[id].parts() {
+    if is_chosen(degree, part) { shown.is_met[part] }
+  }
+}
+
+// A waiver neither takes a course nor gives an amount to a count or a total.
+pub proof fn a_waiver_earns_nothing(
+  degree: Degree,
+  plan: Plan,
+  shown: Assignment,
+  id: RequirementId,
+) {
+  require is_valid(degree, plan, shown.placements), is_marked_truly(degree, shown)
+  require id < degree.requirements.size, degree.requirements[id].is_waived()
+  claim every placed in shown.placements { placed.pool != id }
+  claim if degree.requirements[id].demand is :pool(_) { shown.amounts[id] == 0 }
+}
+
 // Returns none if the placements break a rule.
 pub fn check(degree: Degree, plan: Plan, placements: [Placement]) -> Assignment? {
   claim (result is not none) == is_valid(degree, plan, placements)
@@ -278,6 +304,9 @@ fn belongs(degree: Degree, plan: Plan, placed: Placement) -> Bool {
 }
 
 fn are_compatible(degree: Degree, placements: [Placement]) -> Bool {
+  proved require every placed in placements { placed.pool < degree.requirements.size }
+  claim result == (fills_no_place_twice(placements) and shares_only_as_allowed(degree, placements))
+
   for i, later in placements {
     if not placements[..i].all(earlier => can_coexist(degree, earlier, later)) { return false }
   }
@@ -339,6 +368,12 @@ fn tally(degree: Degree, placements: [Placement]) -> Assignment {
 
   var amounts = List<Int>(), is_met = List<Bool>()
   for id, requirement in degree.requirements {
+    invariant amounts.size == id and is_met.size == id
+    invariant every done in 0..id {
+      amounts[done] == amount_in(degree, placements, is_met, done)
+        and is_met[done] == meets(degree, placements, is_met, done)
+    }
+
     amount = match requirement.demand {
       :group(group) => group.score(degree.requirements, is_met)
       :pool(pool) => placements.sum(placed => {

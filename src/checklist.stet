@@ -11,13 +11,16 @@ pub table Mark | box: Str {
   set_aside    | "[-]"
 }
 
-fn mark_for(audit: Audit, id: RequirementId, is_waived: Bool) -> Mark {
-  require id < audit.assignment.is_met.size, id < audit.is_set_aside.size
+fn mark_for(degree: Degree, audit: Audit, id: RequirementId) -> Mark {
+  require id < degree.requirements.size,
+    id < audit.assignment.is_met.size,
+    id < audit.is_set_aside.size
 
   // Only a requirement that's met is ticked, a waiver never is, and only a finished search leaves a
   // box empty.
-  claim (result is :met) == (audit.assignment.is_met[id] and not is_waived)
-  claim (result is :waived) == (audit.assignment.is_met[id] and is_waived)
+  claim (result is :met)
+    == (audit.assignment.is_met[id] and not degree.requirements[id].is_waived())
+  claim (result is :waived) == (audit.assignment.is_met[id] and degree.requirements[id].is_waived())
   claim if result is :remaining { audit.verdict is not :undecided }
 
   // The audit's promise about free courses leaves out what's set aside, so that has no empty box.
@@ -26,7 +29,7 @@ fn mark_for(audit: Audit, id: RequirementId, is_waived: Bool) -> Mark {
   claim if result is :remaining { not audit.is_set_aside[id] }
 
   if audit.assignment.is_met[id] {
-    return if is_waived { :waived } else { :met }
+    return if degree.requirements[id].is_waived() { :waived } else { :met }
   }
 
   if audit.is_set_aside[id] {
@@ -47,7 +50,7 @@ pub fn text(degree: Degree, audit: Audit) -> Text {
 }
 
 fn Writer.add_requirement(edit self, id: RequirementId, indent: Str) {
-  mark = mark_for(@audit, id, @degree.requirements[id].is_waived())
+  mark = mark_for(@degree, @audit, id)
   lead = "{indent}{mark.box} "
   if mark is :set_aside | :waived {
     reason = if mark is :waived { "waived" } else { "another option" }

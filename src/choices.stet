@@ -51,7 +51,8 @@ pub spec fn spares_only_unused_options(
   }
 }
 
-// Setting aside never hides a course that counts, or something unmet that isn't inside a choice.
+// Setting aside never hides a course that counts, a chosen option, or something unmet that isn't
+// inside a choice or a waiver.
 pub proof fn nothing_needed_is_hidden(
   degree: Degree,
   shown: Assignment,
@@ -62,12 +63,12 @@ pub proof fn nothing_needed_is_hidden(
   require is_marked_truly(degree, shown),
     spares_only_unused_options(degree, shown, is_within_reach, is_set_aside)
   require id < is_set_aside.size, is_set_aside[id]
-  claim id != degree.root()
+  claim id != degree.root() and not degree.requirements[id].is_chosen()
   claim every placed in shown.placements { placed.pool != id }
   claim shown.is_met[id] or any group_id, requirement in degree.requirements {
     requirement.demand is :group(group)
       and group.parts.has(id)
-      and (is_set_aside[group_id] or group.needed < group.parts.size)
+      and (is_set_aside[group_id] or requirement.is_waived() or group.needed < group.parts.size)
   }
 }
 

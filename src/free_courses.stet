@@ -1,8 +1,8 @@
 // Tells whether a course is free to count in one more pool, without checking the whole assignment
 // again. Here `used` is what `assignment.limits_used` returns.
 import ./assignment {
-  Assignment, adds_nothing, all_belong, has_no_free_course, is_valid, limits_used, pools_of,
-  total_use, use_of,
+  Assignment, adds_nothing, all_belong, has_no_free_course, is_valid, keeps_applied_courses,
+  limits_used, pools_of, total_use, use_of,
 }
 import ./catalog { CourseId }
 import ./degree { Degree, Placement, RequirementId, Sharing }
@@ -32,6 +32,7 @@ pub fn are_all_counted(
   shown: Assignment,
   is_set_aside: [Bool],
 ) -> Bool {
+  proved require keeps_applied_courses(degree, shown.placements)
   claim if result {
     every id, is_met in shown.is_met {
       is_met
@@ -59,6 +60,7 @@ fn is_free(
   course: CourseId,
   id: RequirementId,
 ) -> Bool {
+  proved require keeps_applied_courses(degree, placements)
   proved require used.size == degree.sharing.size,
     every index, rule in degree.sharing { used[index] == total_use(degree, plan, rule, placements) }
 
