@@ -203,6 +203,17 @@ test "nor is a new one, wherever the search is cut off" (seed: Int, program: Pro
   expect verdict_on_planted(seed, program, Int(tries) * 10) is not :incomplete
 }
 
+test "a plan is never called incomplete if an assignment that keeps its decisions completes it" {
+  set_time_limit(120s)
+  for seed in 0..200 {
+    expect judged(decided_cases.planted_case(seed, :minor).case, 5_000_000).0 == :complete
+  }
+
+  for seed in 0..60 {
+    expect judged(decided_cases.planted_case(seed, :four_years).case, 10_000).0 is not :incomplete
+  }
+}
+
 test "no known assignment of a four-year plan with gaps comes closer than the audit's" {
   set_time_limit(120s)
   var compared = 0

@@ -1,7 +1,8 @@
-// Draws an adviser's decisions for the small cases.
+// Draws an adviser's decisions for the model's cases.
 import random { Rng }
 import ./draws { one_of }
 import ./model { Case, Decision, Substitute }
+import ./planted_cases { Planted, Program }
 import ./small_cases { max_ways }
 
 // Returns a small case of any kind, with a few decisions that can all be kept.
@@ -29,6 +30,33 @@ pub fn with_decisions(take case: Case) -> Case {
   }
 
   case
+}
+
+// Returns a full-size case with an assignment that keeps its decisions and completes its degree.
+pub fn planted_case(seed: Int, program: Program) -> Planted {
+  var planted = planted_cases.random_case(seed, program), rng = random.new(seed)
+  nodes = planted.case.root.family()
+  for _ in 0..24 {
+    use = one_of(edit rng, planted.uses)
+    is_applied = rng.chance(0.3) and nodes[use.node].line_of is none
+    decision: Decision = if is_applied {
+      :apply(use.course, nodes[use.node])
+    } else {
+      any_decision(edit rng, planted.case)
+    }
+
+    if not planted.case.can_keep(decision) { continue }
+    case = Case { ..planted.case, decisions: planted.case.decisions + [decision] }
+    uses = planted.uses.filter(each => not case.is_waived(nodes[each.node]))
+    if uses.size > 0 and case.is_legal(uses) and case.is_met(case.root, uses) {
+      planted = Planted { case, uses }
+    }
+  }
+
+  // Without the courses that a waiver has freed, the plan has no more slack than before.
+  planted.without(
+    planted.case.passed().filter(course => not planted.uses.any(use => use.course == course))
+  )
 }
 
 // The decision may well be one that has to be refused.

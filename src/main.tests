@@ -606,6 +606,28 @@ test "damaged files are refused or audited, without a crash" (
   expect report.text(degree, courses, audit.run(degree, courses, 10_000), :brief).size > 0
 }
 
+const third_year_decisions: [u8] = embed "../examples/third-year.decisions"
+
+test "the example decisions move the third-year student to the other track" with scenarios {
+  with_tool(() => {
+    write_file("degree", computer_science)
+    result = run_decisions(third_year.utf8_lossy(), third_year_decisions.utf8_lossy())
+    expect result.exit_code == 1
+    expect result.stdout.contains("[x] Systems (2 of 2)") and result.stdout.contains("[-] Theory")
+  })
+}
+
+test "a damaged decisions file is refused or audited, without a crash" (
+  position: u16,
+  new_byte: u8?,
+) {
+  common = degree_file.parse(computer_science.utf8_lossy())
+  courses = plan.parse(third_year.utf8_lossy(), common.catalog)
+  text = damaged(third_year_decisions, position, new_byte)
+  degree = decisions_file.parse(text, common, courses) catch _ { return }
+  expect report.text(degree, courses, audit.run(degree, courses, 10_000), :brief).size > 0
+}
+
 // Returns the report, or else the first mistake with its line and column.
 fn outcome_of(degree_text: Str, plan_text: Str) -> Text {
   degree = degree_file.parse(degree_text) catch e { return "degree {e}" }

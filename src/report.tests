@@ -443,6 +443,16 @@ test "the same holds for plans of one to four years" {
   }
 }
 
+test "the same holds for such plans under an adviser's decisions" {
+  set_time_limit(120s)
+  for seed in 0..40 {
+    planted = decided_cases.planted_case(seed, :four_years)
+    applied = planted.case.applied().map(use => use.course)
+    others = planted.case.passed().filter(course => not applied.has(course))
+    expect_report_like_model(planted.without(others.first_items(Size(seed % 4 * 8))).case, 10_000)
+  }
+}
+
 fn printed_for(case: Case, tries: Size) -> (Audit, Text) {
   degree = degree_for(case)
   plan = plan_of(degree, case_files.plan_text(case))

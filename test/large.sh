@@ -45,6 +45,18 @@ run degree junior
 grep -q 'other courses would help too' out || fail "expected additions"
 if grep -q 'search stopped' out; then fail "expected every addition to be settled"; fi
 
+# The junior has declared a track that's further off, and has a decision of every other kind.
+cat > decisions <<'END'
+choose "Track 4"
+waive "Area 9"  waive A202 in "Core"  waive 6 credits in "Total"
+apply C210 to "Electives"  apply C210 to "Area 1"
+substitute D420 for B101
+END
+run degree junior --decisions decisions
+[ "$code" = 1 ] || fail "decisions: expected exit code 1, but got $code"
+grep -q 'advances Track 4' out || fail "expected advice for the chosen track"
+if grep -qE 'advances .*Track [0-3]|search stopped' out; then fail "expected settled advice"; fi
+
 # The same junior has passed B100, which the core needs, and so would the shorter capstone.
 sed 's/"Free":/"Capstone": 1 of { "Short": all of B100, Y499 "Long": all of Y400, Y401, Y402 } &/' \
   degree > capstone
@@ -65,6 +77,17 @@ run degree plan
 [ "$code" = 1 ] || fail "long options: expected exit code 1, but got $code"
 grep -qF 'First (4000 of 4010 courses)' out || fail "expected every course in the first option"
 grep -qF 'Second (2000 of 4010 courses)' out || fail "expected the limit's worth in the second"
+
+# Every one of those courses is applied to one option, and as many as the limit allows to another.
+sed 's/1 of {/2 of {/' degree > both
+awk '{ print "apply " $1 " to \"First\"" } NR <= 2000 { print "apply " $1 " to \"Second\"" }' \
+  plan > decisions
+run both plan --decisions decisions
+[ "$code" = 1 ] || fail "6,000 decisions: expected exit code 1, but got $code"
+grep -qF 'Second (2000 of 4010 courses)' out || fail "expected just the applied courses"
+echo 'apply P4000 to "Second"' >> decisions
+run both plan --decisions decisions 2> err
+grep -qF 'decisions:6001:' err || fail "expected the decision that's over the limit to be refused"
 
 # Each of 20 substitutes could fill two of 40 lines, but only 10 may, so the list is out of reach.
 awk 'BEGIN {
