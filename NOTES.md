@@ -1,12 +1,10 @@
 # Notes
 
 ## Open questions about the spec
-- **May a course be applied to a requirement that's just a code,** such as `"Writing": ENG101`? Here
-  it's refused, since `apply` names `N courses from` or `N credits from`. `substitute` does that job.
-- **Does a waived option hold one of its choice's places,** when deciding which others are `[-]`?
-  Here it does, as one that's met by courses would. An option that's only partly waived doesn't.
-- **Is the score capped in a choice where nothing is chosen?** Here it isn't, so waiving both options
-  of `1 of { … }` shows "2 of 1".
+- **What should the last line say if the search without the `choose` decisions doesn't finish?** The
+  ticket has just "would complete" and "would still fall short", and either could be false. Rule 4
+  outranks it, so here it's "Without the choose decisions, the search didn't finish. Try a larger
+  --tries." The exit code is still 1.
 
 ## Rules that must always hold
 1. A course counts twice only where a sharing rule allows it, and never beyond that rule's limit.
@@ -30,6 +28,11 @@
    `[-]`.
 10. Every report keeps my decisions: a chosen option is never set aside or done without, and an
     applied course never leaves its requirement, even for a suggestion.
+11. I'm told that my plan would complete the degree without the `choose` decisions only if it really
+    would, with all my other decisions kept. I'm told that it would still fall short only if a
+    search has finished and shown that.
+12. That line changes nothing else: my checklist, my suggestions and my verdict still keep what I
+    chose.
 
 ## Other rules that a user would notice
 - A course that only starts a longer option, or one that's out of reach, isn't suggested.
@@ -72,10 +75,17 @@
 - An undecided audit suggests no courses. The searches for suggestions share one more allowance of
   `--tries`, and any course that they couldn't judge is named as such.
 - An option that's met by waivers alone takes a place in its choice before any that needs a course.
+- A waived option holds one of its choice's places, when deciding which others are `[-]`. An option
+  that's only partly waived doesn't.
+- A choice's score is capped only where something is chosen, so waiving both options of `1 of { … }`
+  shows "2 of 1".
+- A course can't be applied to a requirement that's just a code, such as `"Writing": ENG101`.
+  `substitute` does that job.
 - A listed course whose own line is waived may stand in for another line.
 - A decisions file with no decision in it gives the same report as no file.
 - A decision may repeat one of the degree's substitutions, or choose an option that another decision
   already implies. A substitution that matches nothing is refused, as it is in a degree.
+- A `choose` brings the line on doing without it even if an `apply` chooses the same option.
 - Without `--all`, suggestions stop at 10 kinds and 12 courses of each, and say how many are left.
 - Distances are exact, unless the largest courses of a degree's totals come in so many odd sizes
   that their hundredths have no common multiple up to 720,720,000. They're then rounded up slightly,
