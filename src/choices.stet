@@ -117,7 +117,8 @@ pub fn set_aside(
   is_set_aside
 }
 
-fn under_way(degree: Degree, placements: [Placement]) -> List<Bool> {
+// Returns, for each requirement, whether one of the placements is in it or in anything inside it.
+pub fn under_way(degree: Degree, placements: [Placement]) -> List<Bool> {
   claim result.size == degree.requirements.size
   claim every id, is_under_way in result { is_under_way == has_a_course(degree, placements, id) }
 

@@ -2,6 +2,7 @@
 // student. README.md describes the language.
 import scan { Scanner }
 import ./assignment { pools_of }
+import ./choices
 import ./degree { Degree, Placement, Requirement, RequirementId }
 import ./degree_file { Draft, Scope, read_amount }
 import ./free_courses { may_also_count }
@@ -44,16 +45,38 @@ pub fn parse(text: Str, degree: Degree, plan: Plan) -> Degree {
   }
 }
 
-// This comes last, since it forgets the waivers that later decisions would be checked against.
+// The report lists a decision in the words of the file, so it begins with its keyword.
+fn is_choose(decision: Str) -> Bool { decision.starts_with("choose ") }
+
+pub fn has_choose(degree: Degree) -> Bool { degree.decisions.any(each => is_choose(each)) }
+
+// Returns the degree that the same file would give without its `choose` decisions.
+pub fn without_choose(degree: Degree) -> Degree {
+  has_applied_course = choices.under_way(degree, degree.applied)
+  var requirements = copy degree.requirements
+  for id in 0..requirements.size {
+    requirements[id].standing = match requirements[id].standing {
+      :chosen if has_applied_course[id] => :chosen
+      :waived | :ruled_out(true) => :waived
+      :usual | :chosen | :ruled_out(false) => :usual
+    }
+  }
+
+  rule_out_other_options(edit requirements)
+  Degree { ..degree, requirements, decisions: degree.decisions.filter(each => not is_choose(each)) }
+}
+
+// This comes last, since it hides the waivers that later decisions would be checked against.
 fn rule_out_other_options(edit requirements: List<Requirement>) {
   for id in reverse 0..requirements.size {
     :group(group) = copy requirements[id].demand else continue
-    if requirements[id].standing is not :ruled_out and group.places_left(requirements) > 0 {
+    if requirements[id].standing is not :ruled_out(_) and group.places_left(requirements) > 0 {
       continue
     }
 
     for part in group.parts {
-      if not requirements[part].is_chosen() { requirements[part].standing = :ruled_out }
+      if requirements[part].is_chosen() { continue }
+      requirements[part].standing = :ruled_out(requirements[part].is_waived())
     }
   }
 }

@@ -1,6 +1,6 @@
 import random
 import ./decided_cases
-import ./samples { degree_for, degree_of, plan_of }
+import ./samples { decided, degree_for, degree_of, plan_of }
 
 const parts = """
   "Core": all of A1, B1
@@ -15,8 +15,8 @@ const parts = """
 fn outcome(text: Str, rules: Str = "") -> Text {
   degree = degree_of(parts, rules)
   plan = plan_of(degree, "A1, B1, C1 failed, D1")
-  decided = parse(text, degree, plan) catch e { return "{e.line}:{e.column}: {e.message}" }
-  decided.decisions.join("; ")
+  parsed = parse(text, degree, plan) catch e { return "{e.line}:{e.column}: {e.message}" }
+  parsed.decisions.join("; ")
 }
 
 test "a file may have comments, any line ends, and no decisions" {
@@ -135,4 +135,33 @@ fn expect_refusal_like_model(seed: Int) {
 
 test "the first line that the model can't keep is the one that's refused" {
   for seed in 0..3_000 { expect_refusal_like_model(seed) }
+}
+
+fn degree_with(decisions: Str) -> Degree { decided(degree_of(parts), decisions, "A1, B1") }
+
+test "without the choose decisions, the others hold, even in an option that was ruled out" {
+  others = each(
+    "",
+    `waive "Y"`,
+    `waive C1 in "Lines"  waive 1 credit in "Total"`,
+    `substitute B1 for C1 in "Lines"`,
+    `apply A1 to "Count"  waive "Total"`,
+  )
+  chosen = degree_with("choose \"X\"  {others}  choose \"Z\"")
+  expect has_choose(chosen) and not has_choose(degree_with(others))
+  expect without_choose(chosen) == degree_with(others)
+}
+
+test "an applied course still chooses its options, and rules out the others" {
+  others = `waive "Lines"  apply A1 to "Total"  apply B1 to "Count"`
+  expect without_choose(degree_with("choose \"Total\"  {others}")) == degree_with(others)
+}
+
+test "leaving out the choose decisions is the same as never having written them" {
+  for seed in 0..3_000 {
+    case = decided_cases.random_case(seed)
+    degree = degree_for(case)
+    expect has_choose(degree) == case.has_choose()
+    expect without_choose(degree) == degree_for(case.without_choose())
+  }
 }

@@ -33,9 +33,9 @@ pub type Demand = pool(Pool) | group(Group)
 // What a student's decisions make of a requirement.
 pub type Standing =
   | usual
-  | chosen     // an option that's required, as is every option that it's inside
-  | waived     // itself, or with something that it's inside
-  | ruled_out  // in an option whose choice has no places left, even if it was waived
+  | chosen                       // an option that's required, as is every option that it's inside
+  | waived                       // itself, or with something that it's inside
+  | ruled_out(was_waived: Bool)  // in an option whose choice has no places left
 
 pub data Requirement {
   name: Text,

@@ -62,6 +62,12 @@ pub fn Case.plus(self, course: Int) -> Case {
   Case { ..self, attempts: @attempts + [Attempt { course }] }
 }
 
+pub fn Case.has_choose(self) -> Bool { @decisions.any(decision => decision is :choose(_)) }
+
+pub fn Case.without_choose(self) -> Case {
+  Case { ..self, decisions: @decisions.filter(decision => decision is not :choose(_)) }
+}
+
 // Returns a requirement and all of those inside it.
 pub fn Node.family(self) -> List<Node> {
   var nodes: List<Node> = [self]
