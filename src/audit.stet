@@ -78,7 +78,7 @@ pub fn run(degree: Degree, plan: Plan, tries: Size) -> Audit {
   Audit { assignment: shown, is_set_aside, is_within_reach, verdict, additions: helpful }
 }
 
-table verdict_on(is_complete: Bool, is_finished: Bool) -> Verdict {
+pub table verdict_on(is_complete: Bool, is_finished: Bool) -> Verdict {
   true  | _     => :complete
   false | true  => :incomplete
   false | false => :undecided

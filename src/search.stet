@@ -81,6 +81,16 @@ pub fn Search.best(edit self, tries: Size) -> Found {
   pass.found(@degree, tries)
 }
 
+// Looks only for an assignment that completes the degree, which can take far fewer tries than
+// finding the closest. A finished search with no placements means that there's none.
+pub fn Search.completion(edit self, tries: Size) -> Found {
+  claim if result.is_finished { Search.explore never failed }
+
+  var pass = Pass { steps: @steps, guide: @guide, tries_left: tries, to_beat: 1 }
+  @run(edit pass, Partial.new(@degree, Reach.ignored(), @steps))
+  pass.found(@degree, tries)
+}
+
 // Looks for a shortfall below `to_beat`, given one more course with these offers. Its steps go
 // first, so that all that's known about the plan's own steps still holds.
 pub fn Search.best_with(

@@ -1,0 +1,112 @@
+import ./audit as auditing
+import ./case_files
+import ./decided_cases
+import ./model { Case, Decision }
+import ./planted_cases { Program }
+import ./samples { decided, degree_for, degree_of, plan_of }
+
+const tracks = """
+  "Track": 1 of \{ "X": 2 courses from A1, B1  "Y": all of C1, D1 }
+  "Elective": 1 course from any
+  """
+
+fn answer(plan_text: Str, decisions: Str) -> Verdict? {
+  degree = decided(degree_of(tracks), decisions, plan_text)
+  plan = plan_of(degree, plan_text)
+  verdict(degree, plan, auditing.run(degree, plan, 100), 100)
+}
+
+test "there's an answer only for an incomplete plan with a choose decision" {
+  expect answer("C1 D1 E1", `choose "X"`) == :complete
+  expect answer(each("C1 D1", ""), `choose "X"`) == :incomplete
+  expect answer("C1 D1 E1", `choose "Y"`) is none
+  expect answer("A1 C1", each("", `waive "Elective"`, `apply A1 to "X"`)) is none
+}
+
+test "a waiver in the other option holds, and may be all that's needed" {
+  expect answer("C1 E1", `choose "X"  waive D1 in "Y"`) == :complete
+  expect answer("", `waive "Y"  choose "X"  waive "Elective"`) == :complete
+  expect answer("C1 E1", `choose "Y"  waive 1 course in "X"`) == :incomplete
+  expect answer("A1 E1", `choose "Y"  waive 1 course in "X"`) == :complete
+}
+
+test "an applied course stays, and still chooses its option" {
+  expect answer("A1 C1 D1 E1", `choose "X"  apply A1 to "X"`) == :incomplete
+  expect answer("C1 D1 E1", `choose "X"  apply C1 to "Elective"`) == :incomplete
+  expect answer("C1 D1 E1", `choose "X"  apply E1 to "Elective"`) == :complete
+}
+
+// Returns the case with one more option chosen, if there's a place for one.
+fn with_another_choose(take case: Case, seed: Int) -> Case? {
+  named = case.root.family().filter(node => node.line_of is none)
+  possible = named.map(node => Decision.choose(node)).filter(each => case.can_keep(each))
+  if possible.is_empty() { return none }
+  case.decisions.push(possible[seed.floor_mod(possible.size)])
+  case
+}
+
+// Returns the audit's own verdict, and then the answer of a search that gets `tries`.
+fn verdicts(case: Case, audit_tries: Size, tries: Size) -> (Verdict, Verdict?) {
+  degree = degree_for(case)
+  plan = plan_of(degree, case_files.plan_text(case))
+  audit = auditing.run(degree, plan, audit_tries)
+  (audit.verdict, verdict(degree, plan, audit, tries))
+}
+
+// Returns the right answer. A search that's cut off may be undecided, but is never wrong.
+fn expect_answer_like_model(case: Case) -> Verdict? {
+  var expected: Verdict? = none
+  if case.has_choose() and case.least_distance(none) > 0 {
+    expected = if case.without_choose().least_distance(none) == 0 { :complete } else { :incomplete }
+  }
+
+  expect verdicts(case, 100_000, 100_000).1 == expected
+  for tries in [0, 1, 3, 8] {
+    found = verdicts(case, 100_000, tries).1
+    expect found == expected or (found == :undecided and expected is not none)
+
+    // An audit that's cut off has an answer only if it still concludes "Not complete yet".
+    (own, other) = verdicts(case, tries, 100_000)
+    expect other == if own is :incomplete { expected } else { none }
+  }
+
+  expected
+}
+
+test "the answer is the model's, which tries every assignment without the choose decisions" {
+  set_time_limit(120s)
+  var answers = List<Verdict?>()
+  for seed in 0..1_500 {
+    case = decided_cases.random_case(seed)
+    _ = expect_answer_like_model(case)
+    more = with_another_choose(case, seed) else continue
+    answers.push(expect_answer_like_model(more))
+  }
+
+  // The draws have to reach both answers.
+  expect answers.count(each => each == :complete) >= 50
+  expect answers.count(each => each == :incomplete) >= 200
+}
+
+test "so it is in new cases" (seed: Int) {
+  case = with_another_choose(decided_cases.random_case(seed), seed) else return
+  _ = expect_answer_like_model(case)
+}
+
+// Each plan is known to complete its degree before the last `choose` is added.
+fn answers_for_planted(program: Program, count: Size, tries: Size) -> List<Verdict> {
+  List
+    .filled_by(count, seed => {
+      case = try with_another_choose(decided_cases.planted_case(seed, program).case, seed)
+      verdicts(case, 10_000, tries).1
+    })
+    .filter_map(each => each)
+}
+
+test "a full-size plan that's complete on another track is never said to fall short" {
+  set_time_limit(120s)
+  minors = answers_for_planted(:minor, 200, 5_000_000)
+  majors = answers_for_planted(:four_years, 60, 10_000)
+  expect minors.all(each => each is :complete) and not majors.has(:incomplete)
+  expect minors.size >= 40 and majors.count(each => each is :complete) >= 15
+}
