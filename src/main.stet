@@ -8,6 +8,7 @@ import system
 import ./audit { Verdict }
 import ./decisions_file
 import ./degree_file
+import ./other_tracks
 import ./plan
 import ./report
 
@@ -49,7 +50,11 @@ fn run(options: Options) -> Verdict {
   }
 
   outcome = audit.run(degree, courses, options.tries)
-  output = report.text(degree, courses, outcome, if options.all { :full } else { :brief })
+  var output = report.text(degree, courses, outcome, if options.all { :full } else { :brief })
+  if other_tracks.verdict(degree, courses, outcome, options.tries) is some(verdict) {
+    output += report.other_tracks_line(verdict)
+  }
+
   io.with_stdout(print => print(output)) catch e {
     fail Failure.write_failed("the output is incomplete: {e.text()}")
   }

@@ -22,6 +22,15 @@ fn conclusion(verdict: Verdict, has_decisions: Bool) -> Text {
   }
 }
 
+// Returns the line that goes straight after the conclusion, given the verdict on other tracks.
+pub fn other_tracks_line(verdict: Verdict) -> Text {
+  match verdict {
+    :complete => "Without the choose decisions, this plan would complete the degree.\n"
+    :incomplete => "Without the choose decisions, this plan would still fall short.\n"
+    :undecided => "Without the choose decisions, the search didn't finish. Try a larger --tries.\n"
+  }
+}
+
 pub fn text(degree: Degree, plan: Plan, audit: Audit, detail: Detail) -> Text {
   next = audit.additions.map(found => advice.text(degree, plan, audit.assignment, found, detail))
   sections: List<Text> = [
