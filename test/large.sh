@@ -9,6 +9,11 @@ run() {
   "$PROGRAM" "$@" > out || code=$?
 }
 
+expect_other_tracks() {
+  [ "$code" = 1 ] || fail "other tracks: expected exit code 1, but got $code"
+  [ "$(tail -n 1 out)" = "Without the choose decisions, $1" ] || fail "expected to end with: $1"
+}
+
 # 10,000 courses in 25 subjects. Each is in up to three of ten general education areas.
 awk 'BEGIN {
   split("A B C D E F G H I J K L M N O P Q R S T U V W X Y", subjects)
@@ -56,6 +61,12 @@ run degree junior --decisions decisions
 [ "$code" = 1 ] || fail "decisions: expected exit code 1, but got $code"
 grep -q 'advances Track 4' out || fail "expected advice for the chosen track"
 if grep -qE 'advances .*Track [0-3]|search stopped' out; then fail "expected settled advice"; fi
+expect_other_tracks 'this plan would still fall short.'
+
+# The four-year plan has finished a track other than the one that was declared.
+echo 'choose "Track 4"' > decisions
+run degree plan --decisions decisions
+expect_other_tracks 'this plan would complete the degree.'
 
 # The same junior has passed B100, which the core needs, and so would the shorter capstone.
 sed 's/"Free":/"Capstone": 1 of { "Short": all of B100, Y499 "Long": all of Y400, Y401, Y402 } &/' \
@@ -88,6 +99,9 @@ grep -qF 'Second (2000 of 4010 courses)' out || fail "expected just the applied 
 echo 'apply P4000 to "Second"' >> decisions
 run both plan --decisions decisions 2> err
 grep -qF 'decisions:6001:' err || fail "expected the decision that's over the limit to be refused"
+sed '$s/.*/choose "First"/' decisions > declared
+run both plan --decisions declared
+expect_other_tracks 'this plan would still fall short.'
 
 # Each of 20 substitutes could fill two of 40 lines, but only 10 may, so the list is out of reach.
 awk 'BEGIN {
@@ -125,6 +139,17 @@ run degree plan
 [ "$code" = 3 ] || fail "too many decisions: expected exit code 3, but got $code"
 if grep -qE 'needs|Not complete|\[ \]' out; then fail "a search that was too deep blamed the plan"; fi
 
+# Nor is the plan blamed when that's the track that wasn't chosen.
+as_other_track() {
+  sed 's/^degree /course Q1 3 "Course" degree "Tracks": 1 of { "Declared": Q1 /' degree > tracks
+  echo '}' >> tracks
+  echo 'choose "Declared"' > decisions
+  run tracks plan --decisions decisions
+  expect_other_tracks "the search didn't finish. Try a larger --tries."
+}
+
+as_other_track
+
 # Odd totals can't be filled exactly by even credits, and the search has no quick way to see that.
 awk 'BEGIN {
   for (n = 1; n <= 60; n++) printf "course P%d %d \"Course\"\n", n, 2 * n
@@ -136,3 +161,4 @@ awk 'BEGIN { for (n = 1; n <= 60; n++) print "P" n }' > plan
 run degree plan
 [ "$code" = 3 ] || fail "the puzzle: expected exit code 3, but got $code"
 if grep -qE 'needs|Not complete|\[ \]' out; then fail "an unfinished search blamed the plan"; fi
+as_other_track
