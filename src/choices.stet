@@ -3,7 +3,7 @@ import ./assignment { Assignment, is_chosen, is_marked_truly }
 import ./degree { Degree, Placement, RequirementId }
 
 // Whether a course counts toward the requirement, or toward anything inside it.
-spec fn has_a_course(degree: Degree, placements: [Placement], id: RequirementId) -> Bool {
+pub spec fn has_a_course(degree: Degree, placements: [Placement], id: RequirementId) -> Bool {
   decreases id
 
   requirement = degree.requirements.get(id) else return false

@@ -2,7 +2,7 @@
 // student. README.md describes the language.
 import scan { Scanner }
 import ./assignment { pools_of }
-import ./choices
+import ./choices { has_a_course }
 import ./degree { Degree, Placement, Requirement, RequirementId }
 import ./degree_file { Draft, Scope, read_amount }
 import ./free_courses { may_also_count }
@@ -50,8 +50,33 @@ fn is_choose(decision: Str) -> Bool { decision.starts_with("choose ") }
 
 pub fn has_choose(degree: Degree) -> Bool { degree.decisions.any(each => is_choose(each)) }
 
+spec fn has_waiver(requirement: Requirement) -> Bool {
+  requirement.standing is :waived | :ruled_out(true)
+}
+
+// Whether two requirements ask for the same, with the same waivers and substitutions.
+spec fn asks_the_same(a: Requirement, b: Requirement) -> Bool {
+  a.name == b.name and identical(a.demand, b.demand) and has_waiver(a) == has_waiver(b)
+}
+
+// Whether `other` has the degree's rules and all its decisions, except that an option stays chosen
+// just if a course is applied inside it.
+pub spec fn keeps_other_decisions(degree: Degree, other: Degree) -> Bool {
+  identical(other.catalog, degree.catalog)
+    and identical(other.sharing, degree.sharing)
+    and other.applied == degree.applied
+    and other.requirements.size == degree.requirements.size
+    and every id, requirement in degree.requirements {
+      asks_the_same(other.requirements[id], requirement)
+        and (other.requirements[id].standing is :chosen)
+          == (requirement.standing is :chosen and has_a_course(degree, degree.applied, id))
+    }
+}
+
 // Returns the degree that the same file would give without its `choose` decisions.
 pub fn without_choose(degree: Degree) -> Degree {
+  claim keeps_other_decisions(degree, result)
+
   has_applied_course = choices.under_way(degree, degree.applied)
   var requirements = copy degree.requirements
   for id in 0..requirements.size {
@@ -68,6 +93,12 @@ pub fn without_choose(degree: Degree) -> Degree {
 
 // This comes last, since it hides the waivers that later decisions would be checked against.
 fn rule_out_other_options(edit requirements: List<Requirement>) {
+  claim requirements.size == old requirements.size
+  claim every id, requirement in requirements {
+    asks_the_same(requirement, (old requirements)[id])
+      and requirement.is_chosen() == (old requirements)[id].is_chosen()
+  }
+
   for id in reverse 0..requirements.size {
     :group(group) = copy requirements[id].demand else continue
     if requirements[id].standing is not :ruled_out(_) and group.places_left(requirements) > 0 {
@@ -75,7 +106,7 @@ fn rule_out_other_options(edit requirements: List<Requirement>) {
     }
 
     for part in group.parts {
-      if requirements[part].is_chosen() { continue }
+      if requirements[part].standing is :chosen | :ruled_out(_) { continue }
       requirements[part].standing = :ruled_out(requirements[part].is_waived())
     }
   }
