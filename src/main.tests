@@ -110,6 +110,27 @@ test "bad input exits with 2, and says where it's wrong" with scenarios {
   })
 }
 
+const choirs = """
+  course MUS110-1 1 "Choir I"
+  course MUS110-2 1 "Choir II"
+  course MUS110-3 1 "Choir III"
+  course MUS110-4 1 "Choir IV"
+  course ART100 3 "Drawing"
+  """
+
+test "a range is refused if an end has a suffix, even one that ends in a digit" with scenarios {
+  with_tool(() => {
+    problem = "expected a range such as CS300..CS499 or 300..499"
+    write_file("degree", "{choirs}\ndegree \"Advanced choir\": 2 courses from MUS110-3..MUS110-4")
+    expect run_plan("MUS110-1, MUS110-2")
+      == CommandResult { exit_code: 2, stderr: "counts: degree:6:41: {problem}\n" }
+
+    write_file("degree", "{choirs}\ndegree \"Arts\": 2 credits from any except MUS110..MUS110-1")
+    expect run_plan("MUS110-2, MUS110-3")
+      == CommandResult { exit_code: 2, stderr: "counts: degree:6:50: {problem}\n" }
+  })
+}
+
 const calculus = """
   course MATH101 4 "Calculus I"
   course MATH102 4 "Calculus II"
