@@ -1,3 +1,6 @@
+import random
+import ./draws { one_of }
+
 const courses = """
   course CS101 4 "Programming"
   course CS300 3 "Systems" tags lab
@@ -8,8 +11,8 @@ const courses = """
   """
 
 // Returns the codes of the courses that are selected, or the error.
-fn select(text: Str) -> Text {
-  var catalog_input = tokens.new(courses), input = tokens.new(text)
+fn select(text: Str, catalog_text: Str = courses) -> Text {
+  var catalog_input = tokens.new(catalog_text), input = tokens.new(text)
   all = Catalog.read(edit catalog_input) catch e { panic("{e}") }
   need = Amount { unit: :courses, size: 1 }
   selection = read(edit input, all, need) catch e { return "{e.column}: {e.message}" }
@@ -38,4 +41,50 @@ test "a selection that's probably a typo is refused" {
   expect select("CS300..MATH499") == "8: both ends of a range need the same subject, or none"
   expect select("CS300..CS499L") == "8: expected a range such as CS300..CS499 or 300..499"
   expect select("CS101,") == "7: expected a course code, a range, a tag or any"
+}
+
+// A code in its three pieces.
+data Spelling { subject: Text, number: Int, suffix: Text }
+
+fn Spelling.word(self) -> Text { "{@subject}{@number}{@suffix}" }
+
+// A suffix may be any of a code's characters, though it can't begin with a digit.
+fn any_spelling(edit rng: random.Rng, subject: Str) -> Spelling {
+  var suffix = ""
+  if rng.chance(0.4) {
+    suffix += one_of(edit rng, "ALZ-_&".char_list().map(c => "{c}"))
+    for _ in 0..rng.below(3) { suffix.push_char(one_of(edit rng, "AZ-_&0139".char_list())) }
+  }
+
+  Spelling { subject, number: rng.between(8, 12), suffix }
+}
+
+test "a range takes just the courses numbered within it, or is refused if it says more" (
+  seed: Int,
+) {
+  var rng = random.new(seed)
+  subjects: List<Text> = ["MUS", "MUS-", "A&S"]
+  var codes = List<Spelling>(), catalog_text = ""
+  for _ in 0..20 {
+    codes.push_unique(any_spelling(edit rng, one_of(edit rng, subjects)))
+  }
+
+  for code in codes { catalog_text += "course {code.word()} 1 \"Course\"\n" }
+
+  subject = one_of(edit rng, subjects + [""])
+  (low, high) = (any_spelling(edit rng, subject), any_spelling(edit rng, subject))
+  inside = codes.filter(code => {
+    (subject == "" or code.subject == subject) and low.number <= code.number <= high.number
+  })
+
+  range = "{low.word()}..{high.word()}"
+  if low.suffix != "" or high.suffix != "" {
+    expect select("{each("", "any except ")}{range}", catalog_text).contains("expected a range")
+  } else if inside.is_empty() {
+    expect select(range, catalog_text) == "1: nothing in the catalog matches {range}"
+  } else {
+    expect select(range, catalog_text) == inside.map(code => code.word()).join(" ")
+    expect select("any except {range}", catalog_text)
+      == codes.filter(code => not inside.has(code)).map(code => code.word()).join(" ")
+  }
 }
