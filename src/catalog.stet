@@ -8,8 +8,9 @@ import ./tokens { Token }
 // A position in `Catalog.courses`.
 pub type CourseId = Size
 
-// A code such as CS101L, whose subject is CS and whose number is 101. Letters are in upper case.
-pub data Code { text: Text, subject: Text, number: Int }
+// A code such as CS101L, whose subject is CS, whose number is 101 and whose suffix is L. Letters
+// are in upper case.
+pub data Code { text: Text, subject: Text, number: Int, suffix: Text }
 
 pub data Course {
   code: Text,         // the first of its codes, which reports use
@@ -29,8 +30,9 @@ const not_a_code = "expected a course code in one word, such as CS101"
 pub fn parse_code(word: Str) -> Code? {
   text = word.upper_ascii()
   subject_end = text.skip(0, subject_bytes)
-  number = try text[subject_end..text.skip(subject_end, digits)].to_int()
-  Code { subject: text[..subject_end], number, text }
+  number_end = text.skip(subject_end, digits)
+  number = try text[subject_end..number_end].to_int()
+  Code { subject: text[..subject_end], number, suffix: text[number_end..], text }
 }
 
 pub fn Catalog.find(self, code: Str) -> CourseId? { @ids.get(code.upper_ascii()) }

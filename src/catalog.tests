@@ -15,7 +15,7 @@ test "a course has codes, credits, a title and tags" {
     course CS250/MATH250 3 "Discrete Mathematics" tags Proofs, writing
     """)
   [lab, discrete] = catalog.courses else panic("there are two courses")
-  expect lab.codes == [Code { text: "CS101L", subject: "CS", number: 101 }]
+  expect lab.codes == [Code { text: "CS101L", subject: "CS", number: 101, suffix: "L" }]
   expect lab.credits == 0.5 and lab.title == "Lab #1" and lab.tags.is_empty()
   expect discrete.code == "CS250" and discrete.tags == ["proofs", "writing"]
 }

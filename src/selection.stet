@@ -73,11 +73,9 @@ fn read_filter(edit input: Scanner, catalog: Catalog) -> (Filter, Text) {
   (:numbered(low, high), "{low.text}..{high.text}")
 }
 
+// A range compares only numbers, so it would ignore a suffix.
 fn range_end(input: Scanner, word: Token) -> Code {
-  if parse_code(word.text) is some(code) and code.text.bytes[code.text.size - 1].is_digit() {
-    return code
-  }
-
+  if parse_code(word.text) is some(code) and code.suffix.is_empty() { return code }
   fail input.error_at(word.offset, "expected a range such as CS300..CS499 or 300..499")
 }
 

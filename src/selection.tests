@@ -40,6 +40,7 @@ test "a selection that's probably a typo is refused" {
   expect select("CS499..CS300") == "1: nothing in the catalog matches CS499..CS300"
   expect select("CS300..MATH499") == "8: both ends of a range need the same subject, or none"
   expect select("CS300..CS499L") == "8: expected a range such as CS300..CS499 or 300..499"
+  expect select("CS4A03..CS4B03") == "1: expected a range such as CS300..CS499 or 300..499"
   expect select("CS101,") == "7: expected a course code, a range, a tag or any"
 }
 
