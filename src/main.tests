@@ -270,6 +270,18 @@ test "a file with no decisions changes nothing, and a bad one exits with 2" with
   })
 }
 
+test "a second --decisions is refused, even for the same file" with scenarios {
+  with_tool(() => {
+    write_file("department", `waive "Writing"`)
+    write_file("registrar", `waive "Reasoning"`)
+    second = each("--decisions registrar", "--decisions department", "--all --decisions=registrar")
+    expect run_plan("MATH101", "--decisions department {second}") == CommandResult {
+      exit_code: 2,
+      stderr: "counts: --decisions was given twice (see --help)\n",
+    }
+  })
+}
+
 test "waivers meet or lower requirements, and earn no credits" with scenarios {
   with_tool(() => {
     write_file(
