@@ -33,7 +33,7 @@
     search has finished and shown that.
 12. That line changes nothing else: my checklist, my suggestions and my verdict still keep what I
     chose.
-13. A range that I give is either used as I wrote it or refused.
+13. A range or a decisions file that I give is either used as I wrote it or refused.
 
 ## Other rules that a user would notice
 - A course that only starts a longer option, or one that's out of reach, isn't suggested.

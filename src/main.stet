@@ -67,7 +67,7 @@ fn report_error(code: u8, message: Str) -> u8 {
 }
 
 fn main() -> u8 {
-  options = cli.read<Options>("counts") catch e { return cli.report(e) }
+  options = cli.read<Options>("counts", reject_repeats: true) catch e { return cli.report(e) }
   verdict = run(options) catch failure {
     return match failure {
       :bad_input(message) => report_error(2, message)
