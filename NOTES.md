@@ -69,8 +69,8 @@
   that's then still empty may take a listed course, if another can fill that course's own line.
 - A suggestion names a move only if the course would count toward a requirement that it doesn't
   now, and not just in another line. It's then said to leave any longer option that it's shown in.
-- When assignments tie, a course tends to go to the requirement that accepts the fewest courses,
-  and each line of `2 of A, B, C` counts as accepting one.
+- When assignments tie, a course tends to go to the requirement that accepts the fewest courses.
+  Each line of `all of A, B` counts as accepting one, and `2 of A, B, C` as accepting all three.
 - If the nearest assignment pursues an option that's out of reach, the search is run again with a
   new allowance of `--tries`. If that runs out, the audit is undecided.
 - An undecided audit suggests no courses. The searches for suggestions share one more allowance of

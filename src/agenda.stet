@@ -38,7 +38,15 @@ fn goal_of(degree: Degree, pool: RequirementId) -> RequirementId {
   if degree.is_choice_of_lines(group) { group } else { pool }
 }
 
-// Returns a course's offers, narrowest pool first, since a narrow pool has the fewest other hopes.
+// Returns how many courses the goal accepts.
+fn breadth_of(degree: Degree, goal: RequirementId) -> Size {
+  match degree.requirements[goal].demand {
+    :pool(pool) => pool.accepted.size
+    :group(lines) => lines.parts.count(line => degree.requirements[line].takes_courses())
+  }
+}
+
+// Returns a course's offers, narrowest goal first, since a narrow goal has the fewest other hopes.
 pub fn offers_for(degree: Degree, course: CourseId) -> List<Offer> {
   var fits = List<Fit>()
   holders = pools_of(degree.applied, course)
@@ -51,18 +59,20 @@ pub fn offers_for(degree: Degree, course: CourseId) -> List<Offer> {
       if degree.is_applied(counts_as, id) { continue }
       own = if counts_as == course { none } else { degree.own_place(id, course) }
       if own is some(place) and not can_leave(degree, course, place, id) { continue }
+      goal = goal_of(degree, id)
       fits.push(Fit {
         placement: Placement { course, pool: id, counts_as },
-        goal: goal_of(degree, id),
+        goal,
         worth,
         is_contested: pool.has_substitute_for(counts_as),
         has_own_place: own is not none,
-        breadth: pool.accepted.size,
+        breadth: breadth_of(degree, goal),
       })
     }
   }
 
-  fits.sort_by(fit => fit.breadth)
+  // Within a goal, a course's own place comes first, whichever line that is.
+  fits.sort_by(fit => (fit.breadth, fit.goal, fit.placement.counts_as != course))
   List.filled_by(fits.size, at => {
     Fit { placement, goal, worth, is_contested, has_own_place, .. } = fits[at]
     later = fits[at + 1..]
@@ -141,9 +151,7 @@ pub fn steps_for(degree: Degree, courses: [CourseId]) -> List<Step> {
 
 fn Builder.new(degree: Degree, offers: Map<CourseId, List<Offer>>) -> Builder {
   var entries = List.filled(degree.requirements.size, Entry {})
-
-  // The courses for a choice of lines wait in the order of those lines.
-  for offer in offers.values().flat_map(each => each).sorted_by(each => each.placement.pool) {
+  for offer in offers.values().flat_map(each => each) {
     entries[offer.goal].waiting.push(offer.placement.course)
   }
 

@@ -26,7 +26,13 @@ test "a requirement that no course fits is dealt with as soon as its group is pi
 }
 
 test "a choice of lines is one goal, so none of its lines is picked" {
-  expect outline(`"X": 2 of A1, B1, C1, D1`, "C1 A1") == "pick X, close Degree, A1:X, C1:X, close X"
+  expect outline(`"X": 2 of A1, B1, C1, D1`, "C1 A1") == "pick X, close Degree, C1:X, A1:X, close X"
+}
+
+test "a choice of lines is as narrow as a count of the same courses" {
+  wording = each("of", "courses from")
+  expect outline("\"X\": 1 {wording} A1, B1, C1  \"Y\": 1 course from A1, D1", "A1")
+    == "pick Y, pick X, close Degree, A1:Y, close Y, A1:X, close X"
 }
 
 test "a course with no credits isn't offered to a credit total" {
