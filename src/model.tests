@@ -98,7 +98,7 @@ fn Decision.insists_on(self, node: Node) -> Bool {
   self is :choose(target) | :apply(_, target) and node.contains(target.number)
 }
 
-fn Node.is_choice(self) -> Bool { @ask is :parts(count, parts) and count < parts.size }
+pub fn Node.is_choice(self) -> Bool { @ask is :parts(count, parts) and count < parts.size }
 
 fn Case.is_chosen(self, choice: Node, option: Node) -> Bool {
   choice.is_choice() and @decisions.any(decision => decision.insists_on(option))
@@ -513,7 +513,7 @@ pub fn Case.adds_to(self, node: Node, course: Int) -> Bool {
   node.ask is :courses(_, _) or @catalog[course].credits > 0
 }
 
-fn Node.is_begun(self, uses: [Use]) -> Bool { uses.any(use => @contains(use.node)) }
+pub fn Node.is_begun(self, uses: [Use]) -> Bool { uses.any(use => @contains(use.node)) }
 
 fn Case.is_under_way(self, node: Node, uses: [Use]) -> Bool {
   node.is_begun(uses) or @is_met(node, [])

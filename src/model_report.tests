@@ -192,6 +192,7 @@ pub data Suggestion { course: Int, uses: List<Use> }
 
 pub fn advice(
   case: Case,
+  closest: [Use],
   shown: [Use],
   helpful: [Suggestion],
   unsettled: [Int],
@@ -201,7 +202,7 @@ pub fn advice(
   var by_effect = Map<Text, List<Int>>()
   ranked = helpful.map(each => (case.distance(each.uses, future), each))
   for (_, each) in ranked.sorted_by(((distance, each)) => (distance, each.course)) {
-    by_effect.get_or_insert(effect(case, shown, each.uses), []).push(each.course)
+    by_effect.get_or_insert(effect(case, closest, shown, each.uses), []).push(each.course)
   }
 
   var lines = by_effect.map((text, courses) => "{course_list(case, courses, is_brief)} {text}")
@@ -228,7 +229,26 @@ fn course_list(case: Case, courses: [Int], is_brief: Bool) -> Text {
   "{codes[..12].join(", ")} or {codes.size - 12} more (see --all)"
 }
 
-fn effect(case: Case, now: [Use], then: [Use]) -> Text {
+// Returns the requirements that are ticked now, and that a suggestion has to own up to unticking.
+fn costs(case: Case, closest: [Use], now: [Use], then: [Use]) -> List<Node> {
+  nodes = case.root.family()
+  met_choices = nodes.filter(node => node.is_choice() and case.is_met(node, then))
+  only_for_comparison = nodes.flat_map(node => match node.ask {
+    :parts(_, options) if node.is_choice() => options.filter(option => not option.is_begun(closest))
+    else => []
+  })
+
+  rest = nodes.filter(node => {
+    node.line_of is none
+      and case.is_met(node, now)
+      and not case.is_met(node, then)
+      and not (met_choices + only_for_comparison).any(outer => outer.contains(node.number))
+  })
+
+  rest.filter(node => not rest.any(inner => inner != node and node.contains(inner.number)))
+}
+
+fn effect(case: Case, closest: [Use], now: [Use], then: [Use]) -> Text {
   nodes = case.root.family()
   var advanced = then.filter(use => {
     node = nodes[use.node]
@@ -264,5 +284,7 @@ fn effect(case: Case, now: [Use], then: [Use]) -> Text {
   }
 
   if case.is_met(case.root, then) { text += " and that completes the degree" }
+  unticked = costs(case, closest, now, then).map(node => "R{node.number}")
+  if unticked.size > 0 { text += " but {sentence(unticked)} would no longer be met" }
   text
 }

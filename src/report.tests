@@ -382,9 +382,9 @@ fn expect_report_like_model(case: Case, tries: Size) {
 
   unsettled = found.unsettled.map(course => Int(course))
   expect words_under(printed, heading)
-    == model_report.advice(case, shown, helpful, unsettled, is_brief: true).join(" ")
+    == model_report.advice(case, closest, shown, helpful, unsettled, is_brief: true).join(" ")
   expect words_under(text(degree, plan, outcome, :full), heading)
-    == model_report.advice(case, shown, helpful, unsettled, is_brief: false).join(" ")
+    == model_report.advice(case, closest, shown, helpful, unsettled, is_brief: false).join(" ")
 }
 
 test "the report is the model's, and no empty box asks for a free course, in fixed small cases" {
@@ -399,6 +399,7 @@ test "the same holds in new small cases" (seed: Int) {
   expect_report_like_model(small_cases.random_case(seed), 100_000)
   expect_report_like_model(small_cases.random_case_with_long_option(seed), 100_000)
   expect_report_like_model(small_cases.random_case_with_course_lists(seed), 100_000)
+  expect_report_like_model(small_cases.random_case_with_trade_offs(seed), 100_000)
 }
 
 test "the same holds where listed courses stand in for each other" {
@@ -416,6 +417,20 @@ test "the same holds where options are out of reach" {
     expect_report_like_model(small_cases.random_case_with_dead_ends(seed), 100_000)
     expect_report_like_model(small_cases.random_case_with_shared_lines(seed), 100_000)
   }
+}
+
+test "the same holds where a suggestion would untick a requirement" {
+  set_time_limit(120s)
+  var warned = 0
+  for seed in 0..1_000 {
+    case = small_cases.random_case_with_trade_offs(seed)
+    expect_report_like_model(case, 100_000)
+    expect_report_like_model(case, Size(seed % 64))
+    expect_report_like_model(decided_cases.with_decisions(case), 100_000)
+    if printed_for(case, 100_000).1.contains("no longer") { warned += 1 }
+  }
+
+  expect warned >= 80  // The other kinds of case hardly ever come to this.
 }
 
 test "the same holds when the search is cut off" {

@@ -94,6 +94,32 @@ fn short_list(edit rng: Rng, catalog: [Course], edit next_number: Int) -> Node {
   }
 }
 
+// Returns a case with a limit on sharing that a new course could put to better use, so that taking
+// it often unticks something. Its choices often have an option that's begun and could be dropped.
+pub fn random_case_with_trade_offs(seed: Int) -> Case {
+  var rng = random.new(seed), next_number = 1
+  catalog = draws.catalog(edit rng, course_count)
+  sides = List.filled_by(2, _ => short_lists(edit rng, catalog, edit next_number, 2))
+  var case = random_case_on(edit rng, catalog, Node { number: 0, ask: :parts(2, sides) })
+  case.attempts.truncate(rng.between(1, 4))
+  case.shares.truncate(rng.below(2))
+  case.shares.push(Share { reach: :between(sides[0], sides[1]), limit: :most_courses(1) })
+  cut_to_size(case)
+}
+
+// Returns a group of short lists, or of further groups, down to this depth.
+fn short_lists(edit rng: Rng, catalog: [Course], edit next_number: Int, depth: Int) -> Node {
+  number = next_number
+  next_number += 1
+  parts = List.filled_by(rng.between(2, 3), _ => if depth > 1 and rng.chance(0.3) {
+    short_lists(edit rng, catalog, edit next_number, depth - 1)
+  } else {
+    short_list(edit rng, catalog, edit next_number)
+  })
+
+  Node { number, ask: :parts(parts.size - rng.below(2), parts) }
+}
+
 // Returns a case with a list whose substitutes may each fill several lines, up to some limit.
 pub fn random_case_with_shared_lines(seed: Int) -> Case {
   var rng = random.new(seed)
