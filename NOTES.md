@@ -34,6 +34,7 @@
 12. That line changes nothing else: my checklist, my suggestions and my verdict still keep what I
     chose.
 13. A range or a decisions file that I give is either used as I wrote it or refused.
+14. A suggestion tells me when it would cost me a ticked requirement that I'd still need.
 
 ## Other rules that a user would notice
 - A course that only starts a longer option, or one that's out of reach, isn't suggested.
@@ -69,6 +70,8 @@
   that's then still empty may take a listed course, if another can fill that course's own line.
 - A suggestion names a move only if the course would count toward a requirement that it doesn't
   now, and not just in another line. It's then said to leave any longer option that it's shown in.
+- A suggestion that switches to another option, without meeting the choice, names what's ticked in
+  the nearest option as no longer met.
 - When assignments tie, a course tends to go to the requirement that accepts the fewest courses.
   Each line of `all of A, B` counts as accepting one, and `2 of A, B, C` as accepting all three.
 - If the nearest assignment pursues an option that's out of reach, the search is run again with a

@@ -13,6 +13,7 @@ import ./shortfall { Scale }
 pub data Addition { course: CourseId, assignment: Assignment, shortfall: Int }
 
 pub data Additions {
+  closest: Assignment,  // the one that they improve on, with no longer option filled
   helpful: List<Addition> = [],
   unsettled: List<CourseId> = [],  // those whose search stopped before it found any progress
 }
@@ -55,7 +56,7 @@ pub fn find(
   to_beat =
     scale.shortfall(degree, reach, best) else panic("the search left the degree out of reach")
   groups = lookalikes(degree, plan)
-  var additions = Additions {}, tries_left = tries
+  var additions = Additions { closest: best }, tries_left = tries
   for at, group in groups {
     // Half of the tries are kept for the groups to come, so that a hard one can't starve the rest.
     kept = tries / 2 / groups.size * (groups.size - at - 1)

@@ -22,7 +22,8 @@ pub fn text(
 ) -> Text {
   var by_effect = Map<Text, List<CourseId>>()
   for addition in additions.helpful.sorted_by(each => each.shortfall) {
-    by_effect.get_or_insert(effect_of(degree, plan, now, addition), []).push(addition.course)
+    effect = effect_of(degree, plan, additions.closest, now, addition)
+    by_effect.get_or_insert(effect, []).push(addition.course)
   }
 
   var lines = "", shown = 0, left_out = 0
@@ -62,7 +63,13 @@ fn course_list(degree: Degree, courses: [CourseId], detail: Detail) -> Text {
   listed(codes, "or")
 }
 
-fn effect_of(degree: Degree, plan: Plan, now: Assignment, addition: Addition) -> Text {
+fn effect_of(
+  degree: Degree,
+  plan: Plan,
+  closest: Assignment,
+  now: Assignment,
+  addition: Addition,
+) -> Text {
   then = addition.assignment
   var advanced = List<RequirementId>()
   for id, requirement in degree.requirements {
@@ -74,7 +81,29 @@ fn effect_of(degree: Degree, plan: Plan, now: Assignment, addition: Addition) ->
   var lines: List<Text> = ["advances {listed(degree.names(advanced))}"]
   lines += plan.earned.filter_map(course => move_of(degree, now, then, course))
   if then.is_complete() { lines.push("and that completes the degree") }
+  lost = no_longer_met(degree, closest, then, degree.root())
+  if lost.size > 0 {
+    lines.push("but {listed(degree.names(lost))} would no longer be met")
+  }
+
   lines.join("\n")
+}
+
+// Returns the counts, totals and lists in this requirement that `closest` meets, and that `then`
+// leaves unmet and still needs. What's ticked only in a longer option isn't met in `closest`. A
+// group in braces is never the innermost, since it's lost only if one of its parts is.
+fn no_longer_met(
+  degree: Degree,
+  closest: Assignment,
+  then: Assignment,
+  id: RequirementId,
+) -> List<RequirementId> {
+  if then.is_met[id] { return [] }
+  if not degree.is_in_braces(id) {
+    return if closest.is_met[id] { [id] } else { [] }
+  }
+
+  degree.requirements[id].parts().flat_map(part => no_longer_met(degree, closest, then, part))
 }
 
 // An option can come within reach by exchanging one course for another, with no more to show.

@@ -62,6 +62,30 @@ test "a course that only frees another to bring an option within reach advances 
     == ["  X1 Large", "      advances Short", "      with P1 moving from First and Second to Short"]
 }
 
+const one_shared = `share "Major" with "General" up to 1 course`
+
+// A1 is passed, and counts in the major and in `areas`, until B1 needs the limit more.
+fn advice_on_areas(areas: Str, rules: Str = "") -> List<Text> {
+  parts = "\"Major\": all of A1, B1  \"General\": all of \{ {areas} \"N\": B1 }"
+  advice(degree_of(parts, "{one_shared} {rules}"), "A1 E1")[..3]
+}
+
+test "only the innermost of what would be unmet is named, and a list is named whole" {
+  areas = each(`"G": all of { "H": 1 course from A1, C1  "E": E1 }`, `"H": 2 of A1, C1, E1`)
+  expect advice_on_areas(areas)
+    == ["  B1 Beta", "      advances Major and N", "      but H would no longer be met"]
+}
+
+test "several that would be unmet are named in the checklist's order" {
+  areas = `"Z": 1 course from A1, C1  "Y": 3 credits from A1, C1  "X": 1 of A1, C1`
+  expect advice_on_areas(areas, `share within "General"`)[2]
+    == "      but Z, Y and X would no longer be met"
+}
+
+test "a list that isn't met yet isn't named for losing one of its lines" {
+  expect not advice_on_areas(`"H": 2 of A1, C1, D1`).any(line => line.contains("no longer"))
+}
+
 test "the course that helps most comes first" {
   expect advice(degree_of(`"X": 7 credits from A1, B1, D1  "Y": E1`), "") == [
     "  E1 Epsilon",
