@@ -238,6 +238,14 @@ spec fn meets(degree: Degree, placements: [Placement], is_met: [Bool], id: Requi
   }
 }
 
+// No count or total has a course that it would be met without, unless that course is applied there.
+pub spec fn has_no_spare_course(degree: Degree, placements: [Placement]) -> Bool {
+  every at, placed in placements {
+    degree.applied.has(placed)
+      or not meets(degree, placements[..at] + placements[at + 1..], [], placed.pool)
+  }
+}
+
 // A requirement is marked if it's waived or the placements meet it, and only then. Its amount is
 // what they give it.
 pub spec fn is_marked_truly(degree: Degree, assignment: Assignment) -> Bool {

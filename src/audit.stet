@@ -1,6 +1,6 @@
 // Runs the search, checks its answer, and decides what may be said about the plan.
 import ./additions { Additions }
-import ./assignment { Assignment, has_no_free_course, is_marked_truly, is_valid }
+import ./assignment { Assignment, has_no_free_course, has_no_spare_course, is_marked_truly, is_valid }
 import ./choices { spares_only_unused_options }
 import ./degree { Degree }
 import ./free_courses
@@ -27,6 +27,12 @@ pub fn run(degree: Degree, plan: Plan, tries: Size) -> Audit {
   claim is_valid(degree, plan, result.assignment.placements)
   claim is_marked_truly(degree, result.assignment)
   claim (result.verdict is :complete) == result.assignment.is_met[degree.root()]
+
+  // A total lists only courses that it needs or that are applied, even behind a suggestion.
+  claim has_no_spare_course(degree, result.assignment.placements)
+  claim if result.additions is some(found) {
+    every addition in found.helpful { has_no_spare_course(degree, addition.assignment.placements) }
+  }
 
   // An unfinished search is never presented as the student's failure.
   claim if result.verdict is :incomplete {

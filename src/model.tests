@@ -349,6 +349,11 @@ pub fn Case.is_met(self, node: Node, uses: [Use]) -> Bool {
   }
 }
 
+// Returns whether the requirement would be met without this course, which isn't applied to it.
+pub fn Case.is_spare(self, use: Use, uses: [Use]) -> Bool {
+  not @applied().has(use) and @is_met(@root.family()[use.node], uses.filter(other => other != use))
+}
+
 pub fn Case.not_passed(self) -> List<Int> {
   passed = @passed()
   List.filled_by(@catalog.size, course => Int(course)).filter(course => not passed.has(course))
@@ -548,6 +553,15 @@ pub fn Case.fill(self, node: Node, closest: [Use], future: Future, edit uses: Li
     fixed = uses.filter(use => use.node != node.number or @applied().has(use))
     here = uses.filter(use => not fixed.has(use)).map(use => use.course)
     if @in_any_roles(fixed, node, here + [course]) is some(more) { uses = more }
+  }
+
+  // A total then lets go of what it doesn't need, beginning with the course that was passed last.
+  for course in @passed().reversed() {
+    spare = uses.first_where(use => use.node == node.number and use.course == course) else continue
+    if not @is_spare(spare, uses) { continue }
+    fixed = uses.filter(use => use.node != node.number or @applied().has(use))
+    kept = uses.filter(use => use != spare and not fixed.has(use)).map(use => use.course)
+    uses = @in_any_roles(fixed, node, kept) else panic("fewer courses fit where more did")
   }
 }
 

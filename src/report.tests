@@ -333,6 +333,7 @@ fn expect_report_like_model(case: Case, tries: Size) {
   outcome = auditing.run(degree, plan, tries)
   shown = model_uses(degree, outcome.assignment.placements)
   expect case.is_legal(shown)
+  expect not shown.any(use => case.is_spare(use, shown))
 
   // The search's courses stay as they are, and the others go where the model puts them.
   scale = Scale.new(degree)
@@ -379,6 +380,8 @@ fn expect_report_like_model(case: Case, tries: Size) {
     course: each.course,
     uses: model_uses(degree, each.assignment.placements),
   })
+
+  expect not helpful.any(each => each.uses.any(use => case.is_spare(use, each.uses)))
 
   unsettled = found.unsettled.map(course => Int(course))
   expect words_under(printed, heading)
