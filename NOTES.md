@@ -35,6 +35,7 @@
     chose.
 13. A range or a decisions file that I give is either used as I wrote it or refused.
 14. A suggestion tells me when it would cost me a ticked requirement that I'd still need.
+15. A total lists only courses that it needs, or that my adviser applied to it.
 
 ## Other rules that a user would notice
 - A course that only starts a longer option, or one that's out of reach, isn't suggested.
@@ -62,7 +63,8 @@
   in what a list offers, or as the largest course that could supply a total.
 - Substitutions go one way and don't chain, and `except` overrides them. A course that a requirement
   accepts only by a range, a tag or `any` counts there only as itself.
-- A requirement takes no more courses once it's met, so a total lists only those that it needed.
+- A requirement takes no more courses once it's met. Where a total in a longer option could do
+  without either of two courses, it lets go of the one that was first passed later.
 - A choice inside a longer option takes no more courses once it's met. Its options that have some
   keep them and stay in full, and the rest become `[-]`.
 - In a longer option, a substitute for several courses of one count or total stands in for whichever

@@ -1,6 +1,6 @@
 // Finds each course that would make progress if it alone were added to the plan.
 import ./agenda { Offer }
-import ./assignment { Assignment, is_marked_truly, is_valid }
+import ./assignment { Assignment, has_no_spare_course, is_marked_truly, is_valid }
 import ./catalog { CourseId }
 import ./degree { Degree, Placement, RequirementId }
 import ./own_places
@@ -8,6 +8,7 @@ import ./plan { Plan }
 import ./reach { Reach }
 import ./search { Search }
 import ./shortfall { Scale }
+import ./spare_courses
 
 // A course, with the best assignment that was found for the plan plus that course.
 pub data Addition { course: CourseId, assignment: Assignment, shortfall: Int }
@@ -50,6 +51,7 @@ pub fn find(
 ) -> Additions {
   claim every addition in result.helpful {
     makes_progress(degree, plan, scale, old search.reach, best, addition)
+      and has_no_spare_course(degree, addition.assignment.placements)
   }
 
   reach = copy search.reach
@@ -65,6 +67,7 @@ pub fn find(
     for candidate in group {
       invariant every addition in additions.helpful {
         makes_progress(degree, plan, scale, reach, best, addition)
+          and has_no_spare_course(degree, addition.assignment.placements)
       }
 
       if found.placements is some(tried) {
@@ -124,6 +127,7 @@ fn checked_addition(
 ) -> Addition {
   claim is_valid(degree, plan.plus(course), result.assignment.placements)
   claim is_marked_truly(degree, result.assignment)
+  claim has_no_spare_course(degree, result.assignment.placements)
   claim result.course == course
     and scale.shortfall(degree, reach, result.assignment) is some(shortfall)
     and shortfall < to_beat
@@ -134,6 +138,10 @@ fn checked_addition(
     else panic("the search proposed an addition that leaves the degree out of reach")
   if shortfall >= to_beat {
     panic("the search proposed an addition that makes no progress")
+  }
+
+  if not spare_courses.has_none(degree, checked) {
+    panic("the search proposed an addition that leaves a total with a spare course")
   }
 
   Addition { course, assignment: checked, shortfall }

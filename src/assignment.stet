@@ -241,8 +241,7 @@ spec fn meets(degree: Degree, placements: [Placement], is_met: [Bool], id: Requi
 // No count or total has a course that it would be met without, unless that course is applied there.
 pub spec fn has_no_spare_course(degree: Degree, placements: [Placement]) -> Bool {
   every at, placed in placements {
-    degree.applied.has(placed)
-      or not meets(degree, placements[..at] + placements[at + 1..], [], placed.pool)
+    degree.applied.has(placed) or not meets(degree, placements.without(at), [], placed.pool)
   }
 }
 

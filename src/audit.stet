@@ -1,6 +1,8 @@
 // Runs the search, checks its answer, and decides what may be said about the plan.
 import ./additions { Additions }
-import ./assignment { Assignment, has_no_free_course, has_no_spare_course, is_marked_truly, is_valid }
+import ./assignment {
+  Assignment, has_no_free_course, has_no_spare_course, is_marked_truly, is_valid,
+}
 import ./choices { spares_only_unused_options }
 import ./degree { Degree }
 import ./free_courses
@@ -8,6 +10,7 @@ import ./leftovers
 import ./plan { Plan }
 import ./search { Search }
 import ./shortfall { Scale }
+import ./spare_courses
 
 pub type Verdict = complete | incomplete | undecided
 
@@ -63,6 +66,10 @@ pub fn run(degree: Degree, plan: Plan, tries: Size) -> Audit {
 
   // Progress can only be told from the best assignment, which an unfinished search may not have.
   if verdict is not :incomplete {
+    if not spare_courses.has_none(degree, checked) {
+      panic("the search left a total a spare course")
+    }
+
     is_set_aside = choices.set_aside(degree, checked, checked, is_within_reach)
     return Audit { assignment: checked, is_set_aside, is_within_reach, verdict, additions: none }
   }
@@ -76,6 +83,7 @@ pub fn run(degree: Degree, plan: Plan, tries: Size) -> Audit {
     panic("a finished search missed a way to complete the degree")
   }
 
+  if not spare_courses.has_none(degree, shown) { panic("a total was left with a spare course") }
   is_set_aside = choices.set_aside(degree, checked, shown, is_within_reach)
   if not free_courses.are_all_counted(degree, plan, shown, is_set_aside) {
     panic("a requirement was left without a course that's free")

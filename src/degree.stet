@@ -109,6 +109,11 @@ pub fn Degree.pool(self, id: RequirementId) -> read Pool {
   pool
 }
 
+// Returns how much the course adds to its pool.
+pub fn Degree.worth_of(self, placed: Placement) -> Size {
+  @pool(placed.pool).need.unit.worth(@course(placed.course))
+}
+
 pub fn Degree.group_of(self, id: RequirementId) -> RequirementId? {
   @requirements.find_where(each => each.parts().has(id))
 }

@@ -6,7 +6,9 @@ import ./catalog { CourseId }
 import ./choices
 import ./degree { Degree, Placement, Pool, RequirementId }
 import ./free_courses { may_also_count }
+import ./own_places
 import ./plan { Plan }
+import ./spare_courses
 
 type Filler {
   degree: read Degree,
@@ -91,7 +93,7 @@ fn Filler.fill_pool(edit self, id: RequirementId, pool: Pool) -> Bool {
     worth = pool.need.unit.worth(@degree.course(course))
     if missing <= 0 or worth == 0 or roles[course].is_empty() { continue }
     if @degree.own_place(id, course) is some(own) and own != id and @is_empty(own) { continue }
-    holders = pools_of(@closest.placements, course) + pools_of(@added, course)
+    holders = @holders_of(course)
     if not may_also_count(@degree, @limits_used, course, holders, id) { continue }
     var tried = copy fixed
     if not find_role(roles, course, edit cast, edit tried) { continue }
@@ -101,8 +103,29 @@ fn Filler.fill_pool(edit self, id: RequirementId, pool: Pool) -> Bool {
     }
   }
 
-  for counts_as, course in cast { @added.push(Placement { course, pool: id, counts_as }) }
+  var taken = cast.map((counts_as, course) => Placement { course, pool: id, counts_as })
+  if missing < 0 { taken = @without_spare_courses(taken) }
+  @added += taken
   missing <= 0
+}
+
+// Returns those of a total's courses that it needs, and gives back what the rest used of the
+// limits.
+fn Filler.without_spare_courses(edit self, taken: [Placement]) -> List<Placement> {
+  in_order = @plan.earned.filter_map(course => taken.first_where(each => each.course == course))
+  needed = spare_courses.let_go(@degree, in_order)
+  for spare in taken.filter(each => not needed.has(each)) {
+    holders = @holders_of(spare.course)
+    for index, rule in @degree.sharing {
+      @limits_used[index] -= rule.charge(@degree.course(spare.course), holders, spare.pool)
+    }
+  }
+
+  own_places.settle(@degree, needed)
+}
+
+fn Filler.holders_of(self, course: CourseId) -> List<RequirementId> {
+  pools_of(@closest.placements, course) + pools_of(@added, course)
 }
 
 fn Filler.is_empty(self, line: RequirementId) -> Bool {

@@ -14,6 +14,17 @@ test "a requirement takes courses in the order that they were first passed, unti
   expect shown(parts, "A1 failed, D1, E1, B1, A1, D1") == "B1:Y D1:X E1:X"
 }
 
+test "a total lets go of what it doesn't need, the last passed first, for later requirements" {
+  parts = `"X": 7 credits from any  "Y": 1 course from any`
+  expect shown(parts, "E1 A1 D1 B1") == "A1:X D1:X E1:Y"
+  expect shown(parts, "A1 B1 D1 E1") == "A1:X B1:Y D1:X"
+}
+
+test "a course that's let go gives back its part of a limit" {
+  parts = `"W": 2 courses from B1, E1  "V": all of { "X": 4 credits from D1, E1  "Y": B1 }`
+  expect shown(parts, "E1 D1 B1", `share "W" with "V" up to 1 course`) == "B1:W B1:Y D1:X E1:W"
+}
+
 test "a choice takes no more courses once it's met" {
   expect shown(`"H": 1 of { "X": A1  "Y": B1 }  "W": B1`, "B1 A1") == "A1:X B1:W"
 }

@@ -8,6 +8,7 @@ import ./own_places
 import ./partial { Partial }
 import ./reach { Reach }
 import ./shortfall { Scale }
+import ./spare_courses
 
 // The best placements that were found, if any. Unless it's finished, better ones may exist.
 pub data Found { placements: List<Placement>?, is_finished: Bool, tries_used: Size }
@@ -194,7 +195,8 @@ fn Search.answer(self, edit pass: Pass, edit partial: Partial, is_yes: Bool) {
 
 fn Pass.found(self, degree: Degree, tries: Size) -> Found {
   placements = @best.map(answers => {
-    own_places.settle(degree, degree.applied + placements_from(@steps, answers))
+    needed = spare_courses.let_go(degree, degree.applied + placements_from(@steps, answers))
+    own_places.settle(degree, needed)
   })
 
   Found { placements, is_finished: @is_finished, tries_used: tries - @tries_left }
