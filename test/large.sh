@@ -103,6 +103,19 @@ sed '$s/.*/choose "First"/' decisions > declared
 run both plan --decisions declared
 expect_other_tracks 'this plan would still fall short.'
 
+# The last course meets a total by itself, so 4,000 are let go, and then again in a longer option.
+awk 'BEGIN {
+  for (n = 1; n <= 4000; n++) printf "course P%d 1 \"Course\"\n", n
+  print "course P4001 5000 \"Course\" course Q1 3 \"Course\" course Q2 3 \"Course\""
+  print "degree \"Spare\": all of { \"Total\": 5000 credits from P1..P4001"
+  print "\"Choice\": 1 of { \"Short\": Q1 \"Long\": all of { \"Both\": all of Q1, Q2"
+  print "\"Again\": 5000 credits from P1..P4001 } } } share \"Total\" with \"Again\""
+}' > degree
+awk 'BEGIN { for (n = 1; n <= 4001; n++) print "P" n }' > plan
+run degree plan
+[ "$code" = 1 ] || fail "spare courses: expected exit code 1, but got $code"
+[ "$(grep -c '(5000 of 5000 credits): P4001$' out)" = 2 ] || fail "expected one course in each total"
+
 # Each of 20 substitutes could fill two of 40 lines, but only 10 may, so the list is out of reach.
 awk 'BEGIN {
   for (n = 1; n <= 40; n++) printf "course P%d 3 \"Course\" course S%d 3 \"Course\"\n", n, n
