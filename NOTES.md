@@ -1,10 +1,11 @@
 # Notes
 
 ## Open questions about the spec
-- **What should the last line say if the search without the `choose` decisions doesn't finish?** The
-  ticket has just "would complete" and "would still fall short", and either could be false. Rule 4
-  outranks it, so here it's "Without the choose decisions, the search didn't finish. Try a larger
-  --tries." The exit code is still 1.
+- **Should a suggestion also warn of what the next audit would untick?** Its `but` line goes by the
+  assignment behind it, as the ticket says. That one is found while the course still counts as not
+  passed. Once it's passed, reach is judged afresh, so the next audit can choose another assignment,
+  and untick something that wasn't named. That's rare, and mostly in degrees that no plan could
+  complete. Covering it would take a whole audit for each course that's suggested.
 
 ## Rules that must always hold
 1. A course counts twice only where a sharing rule allows it, and never beyond that rule's limit.
