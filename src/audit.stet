@@ -67,7 +67,7 @@ pub fn run(degree: Degree, plan: Plan, tries: Size) -> Audit {
   // Progress can only be told from the best assignment, which an unfinished search may not have.
   if verdict is not :incomplete {
     if not spare_courses.has_none(degree, checked) {
-      panic("the search left a total a spare course")
+      panic("the search left a total with a spare course")
     }
 
     is_set_aside = choices.set_aside(degree, checked, checked, is_within_reach)

@@ -18,6 +18,7 @@ pub fn let_go(degree: Degree, take placements: List<Placement>) -> List<Placemen
   placements
 }
 
+// Returns whether every course is needed where it is, or is applied there.
 pub fn has_none(degree: Degree, checked: Assignment) -> Bool {
   proved require is_marked_truly(degree, checked)
   proved require every placed in checked.placements {

@@ -114,7 +114,7 @@ awk 'BEGIN {
 awk 'BEGIN { for (n = 1; n <= 4001; n++) print "P" n }' > plan
 run degree plan
 [ "$code" = 1 ] || fail "spare courses: expected exit code 1, but got $code"
-[ "$(grep -c '(5000 of 5000 credits): P4001$' out)" = 2 ] || fail "expected one course in each total"
+[ "$(grep -c '(5000 of 5000 credits): P4001$' out)" = 2 ] || fail "expected one course in each"
 
 # Each of 20 substitutes could fill two of 40 lines, but only 10 may, so the list is out of reach.
 awk 'BEGIN {
