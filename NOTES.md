@@ -1,42 +1,33 @@
 # Notes
 
 ## Open questions about the spec
-- **Should a suggestion also warn of what the next audit would untick?** Its `but` line goes by the
-  assignment behind it, as the ticket says. That one is found while the course still counts as not
-  passed. Once it's passed, reach is judged afresh, so the next audit can choose another assignment,
-  and untick something that wasn't named. That's rare, and mostly in degrees that no plan could
-  complete. Covering it would take a whole audit for each course that's suggested.
+There are none.
 
 ## Rules that must always hold
-1. A course counts twice only where a sharing rule allows it, and never beyond that rule's limit.
-   It never counts twice in one count or total, or in two lines of `all of A, B` unless the rule
-   names that very requirement. No decision changes this.
+1. All that a report shows is one valid assignment. In it, a course counts twice only where a
+   sharing rule allows it, and never beyond a limit, whatever the decisions are. It never counts
+   twice in one count or total, or in two lines of a list unless the rule names that very list.
 2. A course that I retake earns its credits once, and one that I never pass earns nothing. Nor does a
    waiver, which is never shown as `[x]`.
 3. A requirement is marked complete only if the courses and waivers shown for it really meet it.
-4. I'm never told that I fall short when some assignment that keeps my decisions completes the
-   degree. A search that didn't finish says so, and blames nothing on my plan.
+4. What I'm told about finishing is true, both in the verdict and in the line on doing without the
+   `choose` decisions, which keeps all my other decisions. My plan is said to complete the degree
+   only if it does, and to fall short only if a search has finished and shown that no assignment
+   completes it. A search that didn't finish says so, and blames nothing on my plan.
 5. A course that's suggested to me really would bring me closer, and none that would is left out
-   without a word.
+   without a word. If further courses could complete my degree, I'm never told that no single course
+   would make progress.
 6. If my plan isn't complete, no requirement with an empty box asks for something that one of my
-   passed courses is free to give it. An option is set aside as `[-]` only if it has no course, and
-   its choice is met or has enough other options that are chosen, met or under way.
-7. All that the report shows is one valid assignment, so a course still counts twice only where
-   sharing allows it.
-8. If further courses could complete my degree, I'm never told that no single course would make
-   progress.
-9. While my degree is within reach, an option that's out of reach is never why one within reach is
-   `[-]`.
-10. Every report keeps my decisions: a chosen option is never set aside or done without, and an
-    applied course never leaves its requirement, even for a suggestion.
-11. I'm told that my plan would complete the degree without the `choose` decisions only if it really
-    would, with all my other decisions kept. I'm told that it would still fall short only if a
-    search has finished and shown that.
-12. That line changes nothing else: my checklist, my suggestions and my verdict still keep what I
-    chose.
-13. A range or a decisions file that I give is either used as I wrote it or refused.
-14. A suggestion tells me when it would cost me a ticked requirement that I'd still need.
-15. A total lists only courses that it needs, or that my adviser applied to it.
+   passed courses is free to give it.
+7. An option is set aside as `[-]` only if it has no course, and its choice is met or has enough
+   other options that are chosen, met or under way. While my degree is within reach, an option
+   that's out of reach is never why one within reach is `[-]`.
+8. Every checklist, suggestion and verdict keeps my decisions: a chosen option is never set aside or
+   done without, and an applied course never leaves its requirement.
+9. A range or a decisions file that I give is either used as I wrote it or refused.
+10. A suggestion's `but` line tells me when its own assignment would cost me a ticked requirement
+    that I'd still need. It goes by that assignment, and not by the one that my next audit picks.
+11. A total lists only courses that it needs, or that my adviser applied to it.
 
 ## Other rules that a user would notice
 - A course that only starts a longer option, or one that's out of reach, isn't suggested.
@@ -89,7 +80,6 @@
 - A course can't be applied to a requirement that's just a code, such as `"Writing": ENG101`.
   `substitute` does that job.
 - A listed course whose own line is waived may stand in for another line.
-- A decisions file with no decision in it gives the same report as no file.
 - A decision may repeat one of the degree's substitutions, or choose an option that another decision
   already implies. A substitution that matches nothing is refused, as it is in a degree.
 - A `choose` brings the line on doing without it even if an `apply` chooses the same option.
