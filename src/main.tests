@@ -2,6 +2,7 @@
 import random
 import server/scenarios { CommandResult, run_command, start_command, write_file }
 import ./case_files
+import ./command { run_decisions, run_plan, with_degree }
 import ./small_cases
 
 const minor = """
@@ -14,18 +15,8 @@ const minor = """
   }
   """
 
-// Runs the tool on the degree above.
-fn with_tool(scene: fn()) {
-  scenarios.run(main, autostart: false, files: [("degree", minor)], scene)
-}
-
-fn run_plan(text: Str, flags: Str = "") -> CommandResult {
-  write_file("plan", text)
-  run_command("degree plan {flags}")
-}
-
 test "a complete plan exits with 0" with scenarios {
-  with_tool(() => {
+  with_degree(minor, () => {
     expect run_plan("Fall: PHIL101, MATH101") == CommandResult {
       stdout: """
         [x] Foundations (2 of 2)
@@ -45,7 +36,7 @@ test "a complete plan exits with 0" with scenarios {
 }
 
 test "a plan that falls short exits with 1" with scenarios {
-  with_tool(() => {
+  with_degree(minor, () => {
     expect run_plan("PHIL101") == CommandResult {
       exit_code: 1,
       stdout: """
@@ -75,7 +66,7 @@ test "a plan that falls short exits with 1" with scenarios {
 }
 
 test "an unfinished search exits with 3, and finds no fault with the plan" with scenarios {
-  with_tool(() => {
+  with_degree(minor, () => {
     expect run_plan("PHIL101 MATH101", "--tries 1") == CommandResult {
       exit_code: 3,
       stdout: """
@@ -97,7 +88,7 @@ test "an unfinished search exits with 3, and finds no fault with the plan" with 
 }
 
 test "bad input exits with 2, and says where it's wrong" with scenarios {
-  with_tool(() => {
+  with_degree(minor, () => {
     expect run_plan("PHIL101\nPHIL102")
       == CommandResult { exit_code: 2, stderr: "counts: plan:2:1: PHIL102 isn't in the catalog\n" }
     expect run_command("plan degree")
@@ -119,9 +110,8 @@ const choirs = """
   """
 
 test "a range is refused if an end has a suffix, even one that ends in a digit" with scenarios {
-  with_tool(() => {
-    problem = "expected a range such as CS300..CS499 or 300..499"
-    write_file("degree", "{choirs}\ndegree \"Advanced choir\": 2 courses from MUS110-3..MUS110-4")
+  problem = "expected a range such as CS300..CS499 or 300..499"
+  with_degree("{choirs}\ndegree \"Advanced choir\": 2 courses from MUS110-3..MUS110-4", () => {
     expect run_plan("MUS110-1, MUS110-2")
       == CommandResult { exit_code: 2, stderr: "counts: degree:6:41: {problem}\n" }
 
@@ -143,8 +133,7 @@ const calculus = """
   """
 
 test "a comment ends at a lone CR, and the next line's courses count" with scenarios {
-  with_tool(() => {
-    write_file("degree", calculus)
+  with_degree(calculus, () => {
     expect run_plan("Fall: MATH101 # first\rSpring: MATH102\r") == CommandResult {
       stdout: """
         [x] BS (1 of 1)
@@ -164,8 +153,7 @@ test "a comment ends at a lone CR, and the next line's courses count" with scena
 }
 
 test "courses under a label that says they weren't passed don't complete a degree" with scenarios {
-  with_tool(() => {
-    write_file("degree", calculus)
+  with_degree(calculus, () => {
     expect run_plan("Passed: MATH101\nFailed: MATH102\n") == CommandResult {
       exit_code: 2,
       stderr: "counts: plan:2:1: the mark failed goes after each course, not in a label\n",
@@ -179,8 +167,7 @@ test "courses under a label that says they weren't passed don't complete a degre
 }
 
 test "a listed course stands in for another, once a substitute has its own place" with scenarios {
-  with_tool(() => {
-    write_file("degree", calculus)
+  with_degree(calculus, () => {
     expect run_plan("MATH102, MATH201\n") == CommandResult {
       stdout: """
         [x] BS (1 of 1)
@@ -200,8 +187,7 @@ test "a listed course stands in for another, once a substitute has its own place
 }
 
 test "a substitute is suggested if it would free a listed course to stand in" with scenarios {
-  with_tool(() => {
-    write_file("degree", calculus.replace("all of MATH101", "2 courses from MATH101"))
+  with_degree(calculus.replace("all of MATH101", "2 courses from MATH101"), () => {
     expect run_plan("MATH102\n") == CommandResult {
       exit_code: 1,
       stdout: """
@@ -239,8 +225,7 @@ const one_shared = """
   """
 
 test "a suggestion says which ticked requirement it would cost" with scenarios {
-  with_tool(() => {
-    write_file("degree", one_shared)
+  with_degree(one_shared, () => {
     expect run_plan("PHIL120") == CommandResult {
       exit_code: 1,
       stdout: """
@@ -289,8 +274,7 @@ const two_tracks = """
   """
 
 test "it names nothing in a choice that it would meet another way" with scenarios {
-  with_tool(() => {
-    write_file("degree", two_tracks)
+  with_degree(two_tracks, () => {
     expect run_plan("CS310") == CommandResult {
       exit_code: 1,
       stdout: """
@@ -342,8 +326,7 @@ fn laboratory(practice: Str) -> Text {
 }
 
 test "a total lets go of a course that it doesn't need, for a longer option" with scenarios {
-  with_tool(() => {
-    write_file("degree", laboratory("3 courses from BIO100, RES201..RES203"))
+  with_degree(laboratory("3 courses from BIO100, RES201..RES203"), () => {
     expect run_plan("BIO100, BIO101, BIO102") == CommandResult {
       exit_code: 1,
       stdout: """
@@ -374,8 +357,7 @@ test "a total lets go of a course that it doesn't need, for a longer option" wit
 }
 
 test "a suggestion moves no course to a total that's met without it" with scenarios {
-  with_tool(() => {
-    write_file("degree", laboratory("all of BIO100, RES201, RES202"))
+  with_degree(laboratory("all of BIO100, RES201, RES202"), () => {
     expect run_plan("BIO100, BIO101, BIO102, RES201") == CommandResult {
       exit_code: 1,
       stdout: """
@@ -410,14 +392,8 @@ test "a suggestion moves no course to a total that's met without it" with scenar
   })
 }
 
-fn run_decisions(plan_text: Str, decisions: Str, flags: Str = "") -> CommandResult {
-  write_file("decisions", decisions)
-  run_plan(plan_text, "--decisions decisions {flags}")
-}
-
 test "decisions are listed after the checklist, and the conclusion speaks of them" with scenarios {
-  with_tool(() => {
-    write_file("degree", calculus)
+  with_degree(calculus, () => {
     expect run_decisions("MATH102, MATH201", "substitute math201 for MATH101") == CommandResult {
       stdout: """
         [x] BS (1 of 1)
@@ -444,7 +420,7 @@ test "decisions are listed after the checklist, and the conclusion speaks of the
 }
 
 test "a file with no decisions changes nothing, and a bad one exits with 2" with scenarios {
-  with_tool(() => {
+  with_degree(minor, () => {
     expect run_decisions("PHIL101", "# none yet\n") == run_plan("PHIL101")
     expect run_decisions("PHIL101", "\nsubstitute ART1 for PHIL101") == CommandResult {
       exit_code: 2,
@@ -457,7 +433,7 @@ test "a file with no decisions changes nothing, and a bad one exits with 2" with
 }
 
 test "a second --decisions is refused, even for the same file" with scenarios {
-  with_tool(() => {
+  with_degree(minor, () => {
     write_file("department", `waive "Writing"`)
     write_file("registrar", `waive "Reasoning"`)
     second = each("--decisions registrar", "--decisions department", "--all --decisions=registrar")
@@ -468,25 +444,23 @@ test "a second --decisions is refused, even for the same file" with scenarios {
   })
 }
 
+const waivable = """
+  course CS101 4 "Programming I"
+  course CS102 4 "Programming II"
+  course ENG101 3 "College Writing"
+  course PHYS101 3.5 "Mechanics" tags science
+  course BIO101 4 "Cell Biology" tags science
+  degree "Certificate": all of \{
+    "Core": all of CS101, CS102
+    "Writing": ENG101
+    "Science": 4 credits from tag science
+    "Total": 11 credits from any
+  }
+  share "Total" with everything
+  """
+
 test "waivers meet or lower requirements, and earn no credits" with scenarios {
-  with_tool(() => {
-    write_file(
-      "degree",
-      """
-        course CS101 4 "Programming I"
-        course CS102 4 "Programming II"
-        course ENG101 3 "College Writing"
-        course PHYS101 3.5 "Mechanics" tags science
-        course BIO101 4 "Cell Biology" tags science
-        degree "Certificate": all of \{
-          "Core": all of CS101, CS102
-          "Writing": ENG101
-          "Science": 4 credits from tag science
-          "Total": 11 credits from any
-        }
-        share "Total" with everything
-        """,
-    )
+  with_degree(waivable, () => {
     decisions = """
       waive CS101 in "Core"
       waive "Writing"
@@ -546,8 +520,7 @@ const tracks = """
   """
 
 test "a chosen option is required, though another is already met" with scenarios {
-  with_tool(() => {
-    write_file("degree", tracks)
+  with_degree(tracks, () => {
     decisions = `choose "Systems"  # declared in the second year`
     expect run_decisions("CS340, CS360", decisions) == CommandResult {
       exit_code: 1,
@@ -585,22 +558,20 @@ test "a chosen option is required, though another is already met" with scenarios
   })
 }
 
+const fields = """
+  course HIST210 3 "Ancient Greece"
+  course HIST220 3 "Medieval Europe"
+  course HIST230 3 "Modern Europe"
+  course HIST240 3 "Modern Asia"
+  degree "Fields": 2 of \{
+    "Ancient": HIST210
+    "Medieval": HIST220
+    "Modern": all of HIST230, HIST240
+  }
+  """
+
 test "the other options compete for the places that are left" with scenarios {
-  with_tool(() => {
-    write_file(
-      "degree",
-      """
-        course HIST210 3 "Ancient Greece"
-        course HIST220 3 "Medieval Europe"
-        course HIST230 3 "Modern Europe"
-        course HIST240 3 "Modern Asia"
-        degree "Fields": 2 of \{
-          "Ancient": HIST210
-          "Medieval": HIST220
-          "Modern": all of HIST230, HIST240
-        }
-        """,
-    )
+  with_degree(fields, () => {
     decisions = `choose "Ancient"`
     expect run_decisions("HIST220, HIST230", decisions) == CommandResult {
       exit_code: 1,
@@ -650,8 +621,7 @@ const certificate = """
   """
 
 test "a plan that would be complete on another track is told so, and exits with 1" with scenarios {
-  with_tool(() => {
-    write_file("degree", tracks)
+  with_degree(tracks, () => {
     decisions = `choose "Systems"`
     expect run_decisions("CS340, CS360, CS370", decisions) == CommandResult {
       exit_code: 1,
@@ -692,8 +662,7 @@ test "a plan that would be complete on another track is told so, and exits with 
 }
 
 test "a complete plan gets no line on other tracks" with scenarios {
-  with_tool(() => {
-    write_file("degree", tracks)
+  with_degree(tracks, () => {
     decisions = `choose "Systems"`
     expect run_decisions("CS320, CS340, CS350, CS360", decisions) == CommandResult {
       stdout: """
@@ -726,8 +695,7 @@ test "a complete plan gets no line on other tracks" with scenarios {
 }
 
 test "all the choose decisions are left out together" with scenarios {
-  with_tool(() => {
-    write_file("degree", certificate)
+  with_degree(certificate, () => {
     decisions = """
       choose "Systems"
       choose "French"
@@ -770,8 +738,7 @@ test "all the choose decisions are left out together" with scenarios {
 }
 
 test "waivers and substitutions hold on the other track" with scenarios {
-  with_tool(() => {
-    write_file("degree", tracks)
+  with_degree(tracks, () => {
     decisions = """
       choose "Systems"
       waive "Elective"
@@ -816,8 +783,7 @@ test "waivers and substitutions hold on the other track" with scenarios {
 }
 
 test "so does a waiver of the very option that was set aside" with scenarios {
-  with_tool(() => {
-    write_file("degree", certificate)
+  with_degree(certificate, () => {
     decisions = """
       waive "Theory"
       choose "Systems"
@@ -855,8 +821,7 @@ test "so does a waiver of the very option that was set aside" with scenarios {
 }
 
 test "an applied course isn't free for the other track" with scenarios {
-  with_tool(() => {
-    write_file("degree", tracks)
+  with_degree(tracks, () => {
     decisions = """
       choose "Systems"
       apply CS360 to "Elective"
@@ -901,8 +866,7 @@ test "an applied course isn't free for the other track" with scenarios {
 }
 
 test "an applied course still chooses its track" with scenarios {
-  with_tool(() => {
-    write_file("degree", tracks)
+  with_degree(tracks, () => {
     decisions = """
       choose "Systems"
       apply CS320 to "Systems options"
@@ -947,8 +911,7 @@ test "an applied course still chooses its track" with scenarios {
 }
 
 test "there's no line on other tracks if the only choices come from apply" with scenarios {
-  with_tool(() => {
-    write_file("degree", tracks)
+  with_degree(tracks, () => {
     decisions = `apply CS320 to "Systems options"`
     expect run_decisions("CS320, CS340, CS360, CS370", decisions) == CommandResult {
       exit_code: 1,
@@ -988,8 +951,7 @@ test "there's no line on other tracks if the only choices come from apply" with 
 }
 
 test "a search of other tracks that's cut off says so, and blames nothing" with scenarios {
-  with_tool(() => {
-    write_file("degree", certificate)
+  with_degree(certificate, () => {
     result = run_decisions("CS360, SPAN101", `choose "Systems"  choose "French"`, "--tries 0")
     expect result.exit_code == 1
     expect result.stdout.ends_with("""
@@ -1021,8 +983,7 @@ fn thirteen_areas(wording: Str) -> Text {
 }
 
 test "a plan of 42 courses is soon found complete, however its areas are worded" with scenarios {
-  with_tool(() => {
-    write_file("degree", thirteen_areas(each("courses from", "of")))
+  with_degree(thirteen_areas(each("courses from", "of")), () => {
     plan_text = List.filled_by(42, at => "C{at + 1}").join(", ")
     expect run_decisions(plan_text, `choose "By courses"`, "--tries 100").exit_code == 0
 
@@ -1033,8 +994,7 @@ test "a plan of 42 courses is soon found complete, however its areas are worded"
 }
 
 test "an undecided report gets no line on other tracks" with scenarios {
-  with_tool(() => {
-    write_file("degree", tracks)
+  with_degree(tracks, () => {
     result = run_decisions("CS340, CS360, CS370", `choose "Systems"`, "--tries 0")
     expect result.exit_code == 3
     expect result.stdout.ends_with("A larger --tries lets it search for longer.\n")
@@ -1055,8 +1015,7 @@ const breadth = """
   """
 
 test "an applied course stays, though it isn't accepted or is wanted elsewhere" with scenarios {
-  with_tool(() => {
-    write_file("degree", breadth)
+  with_degree(breadth, () => {
     decisions = """
       apply GEO110 to "Science"
       apply math120 to "Reasoning"
@@ -1093,29 +1052,27 @@ test "an applied course stays, though it isn't accepted or is wanted elsewhere" 
   })
 }
 
+const foundations = """
+  course MATH101 4 "Calculus I"
+  course MATH151 5 "Honors Calculus"
+  course ENG101 3 "College Writing"
+  course ENG102 3 "Research Writing"
+  course ART100 3 "Drawing" tags arts
+  course MUS110 3 "Choir" tags arts
+  course FILM200 3 "Film Making"
+  course SPAN101 4 "Spanish I"
+  degree "Foundations": all of \{
+    "Calculus": MATH101
+    "Writing": all of ENG101, ENG102
+    "Expression": 1 of \{
+      "Studio": 2 courses from tag arts
+      "Language": SPAN101
+    }
+  }
+  """
+
 test "a substitute, a waiver and an applied course complete a degree together" with scenarios {
-  with_tool(() => {
-    write_file(
-      "degree",
-      """
-        course MATH101 4 "Calculus I"
-        course MATH151 5 "Honors Calculus"
-        course ENG101 3 "College Writing"
-        course ENG102 3 "Research Writing"
-        course ART100 3 "Drawing" tags arts
-        course MUS110 3 "Choir" tags arts
-        course FILM200 3 "Film Making"
-        course SPAN101 4 "Spanish I"
-        degree "Foundations": all of \{
-          "Calculus": MATH101
-          "Writing": all of ENG101, ENG102
-          "Expression": 1 of \{
-            "Studio": 2 courses from tag arts
-            "Language": SPAN101
-          }
-        }
-        """,
-    )
+  with_degree(foundations, () => {
     decisions = """
       substitute MATH151 for MATH101
       waive "Writing"
@@ -1152,8 +1109,7 @@ test "a substitute, a waiver and an applied course complete a degree together" w
 }
 
 test "a decision that can't be kept is refused at its line, with no report" with scenarios {
-  with_tool(() => {
-    write_file("degree", "{breadth}\nshare within \"Breadth\" up to 1 course\n")
+  with_degree("{breadth}\nshare within \"Breadth\" up to 1 course\n", () => {
     decisions = """
       apply PHIL120 to "Reasoning"
       apply PHIL120 to "Humanities"
@@ -1188,8 +1144,7 @@ const third_year: [u8] = embed "../examples/third-year.plan"
 const graduating: [u8] = embed "../examples/graduating.plan"
 
 test "the example degree is complete for one student, and under way for another" with scenarios {
-  with_tool(() => {
-    write_file("degree", computer_science)
+  with_degree(computer_science, () => {
     write_file("plan", graduating)
     expect run_command("degree plan").exit_code == 0
 
@@ -1239,8 +1194,7 @@ test "damaged files are refused or audited, without a crash" (
 const third_year_decisions: [u8] = embed "../examples/third-year.decisions"
 
 test "the example decisions move the third-year student to the other track" with scenarios {
-  with_tool(() => {
-    write_file("degree", computer_science)
+  with_degree(computer_science, () => {
     result = run_decisions(third_year.utf8_lossy(), third_year_decisions.utf8_lossy())
     expect result.exit_code == 1
     expect result.stdout.contains("[x] Systems (2 of 2)") and result.stdout.contains("[-] Theory")
@@ -1289,7 +1243,7 @@ test "how the lines end changes neither the report nor the line of a mistake" (s
 }
 
 test "a reader that goes away ends the tool with 141" with scenarios {
-  with_tool(() => {
+  with_degree(minor, () => {
     write_file("plan", "")
     process = start_command("degree plan")
     process.close_output()
