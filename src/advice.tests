@@ -1,4 +1,6 @@
+import server/scenarios { CommandResult }
 import ./audit
+import ./command { run_plan, with_degree }
 import ./degree_file
 import ./samples { degree_of, plan_of }
 
@@ -118,4 +120,75 @@ test "a brief report says how much it leaves out, and a full one leaves out noth
 
   full = advice(degree, "", :full)
   expect full[0].ends_with("C11, C12 or C13") and full.last() == "      advances R25"
+}
+
+const two_areas = """
+  course PHIL120 3 "Logic" tags reasoning, humanities
+  course MATH101 4 "Calculus I" tags reasoning
+  course HIST110 3 "The Modern World" tags humanities
+  course ART100 3 "Drawing" tags humanities
+  degree "Breadth": all of \{
+    "Reasoning": 1 course from tag reasoning
+    "Humanities": 1 course from tag humanities
+  }
+  """
+
+test "a withdrawn course is suggested like any other that would help" with scenarios {
+  with_degree(two_areas, () => {
+    expect run_plan("Fall: PHIL120, ART100 withdrawn") == CommandResult {
+      exit_code: 1,
+      stdout: """
+        [ ] Breadth (1 of 2)
+          [x] Reasoning (1 of 1 course): PHIL120
+          [ ] Humanities (0 of 1 course)
+              needs 1 course from tag humanities
+
+        Where each course went
+          PHIL120  counts toward Reasoning
+                   fits but isn't counted in Humanities
+          ART100   earns nothing (withdrawn)
+
+        One more course that would make progress
+          MATH101 Calculus I
+              advances Humanities
+              with PHIL120 moving from Reasoning to Humanities
+              and that completes the degree
+          HIST110 or ART100
+              advances Humanities
+              and that completes the degree
+
+        Not complete yet: no other way of assigning these courses comes closer.
+
+        """,
+    }
+  })
+}
+
+fn seminars_report(suggested: Str) -> CommandResult {
+  CommandResult {
+    exit_code: 1,
+    stdout: """
+      [ ] Seminars (0 of 2 courses)
+          needs 2 courses from any subject
+
+      Where each course went
+        The plan has no courses.
+
+      One more course that would make progress
+        {suggested}
+            advances Seminars
+
+      Not complete yet: no other way of assigning these courses comes closer.
+
+      """,
+  }
+}
+
+test "only --all lists more than twelve courses that would do the same" with scenarios {
+  catalog = List.filled_by(14, at => "course S{at + 1} 1 \"Seminar {at + 1}\"\n").join("")
+  twelve = "S1, S2, S3, S4, S5, S6, S7, S8, S9, S10, S11, S12"
+  with_degree("{catalog}degree \"Seminars\": 2 courses from any", () => {
+    expect run_plan("# nothing yet") == seminars_report("{twelve} or 2 more (see --all)")
+    expect run_plan("# nothing yet", "--all") == seminars_report("{twelve}, S13 or S14")
+  })
 }

@@ -444,6 +444,13 @@ test "a second --decisions is refused, even for the same file" with scenarios {
   })
 }
 
+test "a second --tries is refused" with scenarios {
+  with_degree(`course ENG101 3 "College Writing"  degree "Writing": ENG101`, () => {
+    expect run_plan("ENG101", "--tries 10 --tries 20")
+      == CommandResult { exit_code: 2, stderr: "counts: --tries was given twice (see --help)\n" }
+  })
+}
+
 const waivable = """
   course CS101 4 "Programming I"
   course CS102 4 "Programming II"

@@ -1,5 +1,7 @@
+import server/scenarios { CommandResult }
 import ./audit as auditing
 import ./case_files
+import ./command { run_decisions, with_degree }
 import ./decided_cases
 import ./model { Case, Decision }
 import ./planted_cases { Program }
@@ -109,4 +111,43 @@ test "a full-size plan that's complete on another track is never said to fall sh
   majors = answers_for_planted(:four_years, 60, 10_000)
   expect minors.all(each => each is :complete) and not majors.has(:incomplete)
   expect minors.size >= 40 and majors.count(each => each is :complete) >= 15
+}
+
+const one_course_tracks = """
+  course CS310 4 "Operating Systems"
+  course CS360 3 "Theory of Computation"
+  degree "Track": 1 of \{
+    "Systems": CS310
+    "Theory": CS360
+  }
+  """
+
+test "with no tries, a verdict may be reached but not the line on other tracks" with scenarios {
+  with_degree(one_course_tracks, () => {
+    expect run_decisions("CS360", `choose "Systems"`, "--tries 0") == CommandResult {
+      exit_code: 1,
+      stdout: """
+        [ ] Track (0 of 1, from 2 options)
+          [ ] Systems (0 of 1 course)
+              needs CS310
+          [-] Theory (another option)
+
+        Decisions
+          choose "Systems"
+
+        Where each course went
+          CS360  isn't used
+                 fits but isn't counted in Theory
+
+        One more course that would make progress
+          CS310 Operating Systems
+              advances Systems
+              and that completes the degree
+
+        Not complete yet: no other assignment that keeps these decisions comes closer.
+        Without the choose decisions, the search didn't finish. Try a larger --tries.
+
+        """,
+    }
+  })
 }
