@@ -99,11 +99,10 @@ fn no_longer_met(
   id: RequirementId,
 ) -> List<RequirementId> {
   if then.is_met[id] { return [] }
-  if not degree.is_in_braces(id) {
-    return if closest.is_met[id] { [id] } else { [] }
+  match degree.requirements[id].demand {
+    :pool(_) | :lines(_) => if closest.is_met[id] { [id] } else { [] }
+    :group(group) => group.parts.flat_map(part => no_longer_met(degree, closest, then, part))
   }
-
-  degree.requirements[id].parts().flat_map(part => no_longer_met(degree, closest, then, part))
 }
 
 // An option can come within reach by exchanging one course for another, with no more to show.
@@ -117,7 +116,9 @@ fn brought_within_reach(
   was_within = reach.of_each(degree, now.placements)
   var ids = List<RequirementId>()
   for id, is_within in reach.of_each(degree, then.placements) {
-    if is_within and not was_within[id] and not degree.is_in_braces(id) { ids.push(id) }
+    if is_within and not was_within[id] and degree.requirements[id].demand is not :group(_) {
+      ids.push(id)
+    }
   }
 
   ids

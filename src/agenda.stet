@@ -30,19 +30,25 @@ pub type Step =
 
 // Returns whether the search stops at this requirement, and picks nothing inside it.
 pub fn is_goal(degree: Degree, id: RequirementId) -> Bool {
-  degree.requirements[id].demand is :pool(_) or degree.is_choice_of_lines(id)
+  requirement = degree.requirements[id]
+  match requirement.demand {
+    :pool(_) => true
+    :lines(_) => requirement.is_choice()
+    :group(_) => false
+  }
 }
 
 fn goal_of(degree: Degree, pool: RequirementId) -> RequirementId {
-  group = degree.group_of(pool) else return pool
-  if degree.is_choice_of_lines(group) { group } else { pool }
+  whole = degree.whole_of(pool)
+  if is_goal(degree, whole) { whole } else { pool }
 }
 
 // Returns how many courses the goal accepts.
 fn breadth_of(degree: Degree, goal: RequirementId) -> Size {
   match degree.requirements[goal].demand {
     :pool(pool) => pool.accepted.size
-    :group(lines) => lines.parts.count(line => degree.requirements[line].takes_courses())
+    :lines(list) => list.parts.count(line => degree.requirements[line].takes_courses())
+    :group(_) => panic("a group in braces isn't a goal")
   }
 }
 

@@ -48,16 +48,21 @@ spec fn joins(rule: Sharing, a: RequirementId, b: RequirementId) -> Bool {
   a != b and ((rule.left.has(a) and rule.right.has(b)) or (rule.right.has(a) and rule.left.has(b)))
 }
 
+// The requirement that a reader sees this pool as part of: a line's list, or else the pool itself.
+spec fn seen_as(degree: Degree, id: RequirementId) -> RequirementId {
+  if degree.requirements.get(id)?.line_of is some(list) { list } else { id }
+}
+
 // Whether two pools are one requirement to the reader, as the lines of `all of A, B` are.
-spec fn have_one_name(degree: Degree, a: RequirementId, b: RequirementId) -> Bool {
-  degree.requirements.get(a)?.name == degree.requirements.get(b)?.name
+spec fn are_one_requirement(degree: Degree, a: RequirementId, b: RequirementId) -> Bool {
+  seen_as(degree, a) == seen_as(degree, b)
 }
 
 // Whether this pool, or another line of its requirement, accepts the course as itself. A line
 // that's waived isn't an empty place.
 spec fn has_own_place(degree: Degree, placed: Placement) -> Bool {
   any id, requirement in degree.requirements {
-    have_one_name(degree, id, placed.pool)
+    are_one_requirement(degree, id, placed.pool)
       and requirement.standing is not :waived
       and requirement.demand is :pool(pool)
       and pool.accepted.has(placed.course)
@@ -69,15 +74,15 @@ pub spec fn leaves_no_own_place_empty(degree: Degree, placements: [Placement]) -
   every placed in placements {
     if has_own_place(degree, placed) {
       any other in placements {
-        other.counts_as == placed.course and have_one_name(degree, other.pool, placed.pool)
+        other.counts_as == placed.course and are_one_requirement(degree, other.pool, placed.pool)
       }
     }
   }
 }
 
-// Whether the rule is `share within` the very requirement that this pool goes by.
+// Whether the rule is `share within` the very requirement that this pool is seen as.
 spec fn is_just_within(degree: Degree, rule: Sharing, id: RequirementId) -> Bool {
-  rule.within is some(name) and degree.requirements.get(id)?.name == name
+  rule.within == seen_as(degree, id)
 }
 
 // A course counts twice only in two different pools that some rule joins. If they're lines of one
@@ -88,7 +93,7 @@ pub spec fn shares_only_as_allowed(degree: Degree, placements: [Placement]) -> B
       if earlier.course == later.course {
         any rule in degree.sharing {
           joins(rule, earlier.pool, later.pool)
-            and (not have_one_name(degree, earlier.pool, later.pool)
+            and (not are_one_requirement(degree, earlier.pool, later.pool)
               or is_just_within(degree, rule, earlier.pool))
         }
       }
@@ -150,19 +155,18 @@ pub proof fn nothing_is_earned_unfairly(degree: Degree, plan: Plan, placements: 
   }
 }
 
-// No course is shown twice under one name, unless the adviser wrote `share within` that name.
+// No count, total or list shows a course twice, unless the adviser wrote `share within` that list.
 pub proof fn no_requirement_counts_a_course_twice(
   degree: Degree,
   plan: Plan,
   placements: [Placement],
-  name: Text,
+  id: RequirementId,
 ) {
   require is_valid(degree, plan, placements)
-  require every rule in degree.sharing { rule.within != name }
+  require every rule in degree.sharing { rule.within != id }
   claim every i, later in placements {
     every earlier in placements[..i] {
-      if degree.requirements[earlier.pool].name == name
-          and degree.requirements[later.pool].name == name {
+      if seen_as(degree, earlier.pool) == id and seen_as(degree, later.pool) == id {
         earlier.course != later.course
       }
     }
@@ -216,7 +220,7 @@ spec fn amount_in(
 ) -> Int {
   match degree.requirements.get(id)?.demand {
     none => 0
-    some(:group(group)) => score_of(degree, group, is_met)
+    some(:lines(group) | :group(group)) => score_of(degree, group, is_met)
     some(:pool(pool)) => match pool.need.unit {
       :courses => placements.count(placed => placed.pool == id)
       :credits => placements.sum(placed => if placed.pool == id {
@@ -233,7 +237,7 @@ spec fn meets(degree: Degree, placements: [Placement], is_met: [Bool], id: Requi
   amount = amount_in(degree, placements, is_met, id)
   match degree.requirements.get(id)?.demand {
     none => false
-    some(:group(group)) => amount >= group.needed
+    some(:lines(group) | :group(group)) => amount >= group.needed
     some(:pool(pool)) => amount >= pool.need.size
   }
 }
@@ -334,9 +338,8 @@ pub fn empty_own_place(
 ) -> RequirementId? {
   if placed.counts_as == placed.course { return none }
   own = try degree.own_place(placed.pool, placed.course)
-  name = degree.requirements[own].name
   is_filled = placements.any(other => {
-    other.counts_as == placed.course and degree.requirements[other.pool].name == name
+    other.counts_as == placed.course and degree.whole_of(other.pool) == degree.whole_of(own)
   })
 
   if is_filled { none } else { own }
@@ -382,7 +385,7 @@ fn tally(degree: Degree, placements: [Placement]) -> Assignment {
     }
 
     amount = match requirement.demand {
-      :group(group) => group.score(degree.requirements, is_met)
+      :lines(group) | :group(group) => group.score(degree.requirements, is_met)
       :pool(pool) => placements.sum(placed => {
         if placed.pool == id { pool.need.unit.worth(degree.course(placed.course)) } else { 0 }
       })

@@ -59,7 +59,7 @@ fn Writer.add_requirement(edit self, id: RequirementId, indent: Str) {
   }
 
   match @degree.requirements[id].demand {
-    :group(group) => {
+    :lines(group) | :group(group) => {
       @text += hanging(lead, "{@title(id)}{@group_score(id, group, mark)}")
       for part in group.parts { @add_requirement(part, "{indent}  ") }
     }
@@ -69,7 +69,7 @@ fn Writer.add_requirement(edit self, id: RequirementId, indent: Str) {
 
 fn Writer.title(self, id: RequirementId) -> Text {
   requirement = @degree.requirements[id]
-  if not requirement.has_own_name and requirement.demand is :pool(pool) {
+  if requirement.is_line() and requirement.demand is :pool(pool) {
     return "{pool.description} {@degree.course(pool.accepted.key_at(0)).title}"
   }
 
@@ -78,13 +78,18 @@ fn Writer.title(self, id: RequirementId) -> Text {
 
 fn Writer.group_score(self, id: RequirementId, group: Group, mark: Mark) -> Text {
   if mark is :undecided { return "" }
-  choice = if group.needed < group.parts.size { ", from {group.parts.size} options" } else { "" }
+  choice = if @degree.requirements[id].is_choice() {
+    ", from {group.parts.size} options"
+  } else {
+    ""
+  }
+
   " ({@audit.assignment.amounts[id]} of {group.needed}{choice})"
 }
 
 fn Writer.pool_text(self, id: RequirementId, pool: Pool, mark: Mark) -> Text {
   placed = @audit.assignment.placements.filter(placed => placed.pool == id)
-  if not @degree.requirements[id].has_own_name {
+  if @degree.requirements[id].is_line() {
     substitute = placed.first_where(each => each.counts_as != each.course) else return @title(id)
     return "{@title(id)}: {@course_text(substitute)}"
   }

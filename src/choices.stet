@@ -20,7 +20,7 @@ spec fn can_spare(
   group_id: RequirementId,
   id: RequirementId,
 ) -> Bool {
-  degree.requirements.get(group_id)?.demand is some(:group(group))
+  degree.requirements.get(group_id)?.demand is some(:lines(group) | :group(group))
     and group.parts.has(id)
     and (is_set_aside.get(group_id) == true
       or shown.is_met.get(group_id) == true
@@ -66,7 +66,7 @@ pub proof fn nothing_needed_is_hidden(
   claim id != degree.root() and not degree.requirements[id].is_chosen()
   claim every placed in shown.placements { placed.pool != id }
   claim shown.is_met[id] or any group_id, requirement in degree.requirements {
-    requirement.demand is :group(group)
+    requirement.demand is :lines(group) | :group(group)
       and group.parts.has(id)
       and (is_set_aside[group_id] or requirement.is_waived() or group.needed < group.parts.size)
   }
@@ -96,7 +96,7 @@ pub fn set_aside(
 
   var is_set_aside = List.filled(degree.requirements.size, false)
   for id, requirement in reverse degree.requirements {
-    :group(group) = requirement.demand else continue
+    :lines(group) | :group(group) = requirement.demand else continue
     pursued = group.parts.count(part => {
       degree.requirements[part].is_chosen()
         or ((was_under_way[part] or shown.is_met[part]) and is_within_reach[part])

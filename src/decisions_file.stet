@@ -56,7 +56,10 @@ spec fn has_waiver(requirement: Requirement) -> Bool {
 
 // Whether two requirements ask for the same, with the same waivers and substitutions.
 spec fn asks_the_same(a: Requirement, b: Requirement) -> Bool {
-  a.name == b.name and identical(a.demand, b.demand) and has_waiver(a) == has_waiver(b)
+  a.name == b.name
+    and a.line_of == b.line_of
+    and identical(a.demand, b.demand)
+    and has_waiver(a) == has_waiver(b)
 }
 
 // Whether `other` has the degree's rules and all its decisions, except that an option stays chosen
@@ -100,7 +103,7 @@ fn rule_out_other_options(edit requirements: List<Requirement>) {
   }
 
   for id in reverse 0..requirements.size {
-    :group(group) = copy requirements[id].demand else continue
+    :lines(group) | :group(group) = copy requirements[id].demand else continue
     if requirements[id].standing is not :ruled_out(_) and group.places_left(requirements) > 0 {
       continue
     }
@@ -150,7 +153,7 @@ fn refusal(input: Scanner, target: Scope, problem: Str) -> scan.ParseError {
 
 fn Reader.read_choice(edit self, edit input: Scanner) {
   target = @draft.read_scope(edit input)
-  if not (@degree.group_of(target.id) is some(group) and @degree.is_choice(group)) {
+  if not (@degree.group_of(target.id) is some(group) and @degree.requirements[group].is_choice()) {
     fail refusal(input, target, "isn't an option of a choice")
   }
 
@@ -161,8 +164,8 @@ fn Reader.read_choice(edit self, edit input: Scanner) {
 // Chooses every option that is, or contains, this requirement.
 fn Reader.choose_around(edit self, input: Scanner, id: RequirementId) {
   group_id = @degree.group_of(id) else return
-  if @degree.is_choice(group_id) and not @draft.requirements[id].is_chosen() {
-    choice = @degree.requirements[group_id]
+  choice = @degree.requirements[group_id]
+  if choice.is_choice() and not @draft.requirements[id].is_chosen() {
     if choice.demand is :group(group) and group.places_left(@draft.requirements) == 0 {
       fail input.error_at(@start, "this chooses more options than \"{choice.name}\" needs")
     }
@@ -211,12 +214,9 @@ fn Reader.read_line_waiver(edit self, edit input: Scanner) {
   code = @degree.course(course).code
   tokens.expect_keyword(edit input, "in")
   target = @draft.read_scope(edit input)
-  lines = @degree.requirements[target.id].parts()
-  if lines.is_empty() or @degree.is_in_braces(target.id) {
-    fail refusal(input, target, "isn't written as all of A, B or 2 of A, B, C")
-  }
-
-  line = lines.first_where(each => @degree.pool(each).accepted.has(course))
+  :lines(list) = @degree.requirements[target.id].demand
+    else fail refusal(input, target, "isn't written as all of A, B or 2 of A, B, C")
+  line = list.parts.first_where(each => @degree.pool(each).accepted.has(course))
     else fail refusal(input, target, "has no line for {code}")
   @record_on(input, line, "waive {code} in \"{target.name.text}\"")
   @draft.requirements[line].standing = :waived

@@ -1,4 +1,7 @@
-// What a degree asks for: a tree of groups, whose leaves are pools that courses are placed in.
+// What a degree asks for: a tree of requirements, whose leaves are pools that take courses.
+//
+// A list of lines, such as `all of A, B` or `2 of A, B, C`, has a pool for each of its lines, since
+// each has its own box in the checklist. To a reader and to the rules, the list is one requirement.
 import ./catalog { Catalog, Course, CourseId }
 import ./credits { credits_text }
 
@@ -28,7 +31,10 @@ pub data Pool {
 // Asks for some or all of its parts.
 pub data Group { needed: Size, parts: List<RequirementId> }
 
-pub type Demand = pool(Pool) | group(Group)
+pub type Demand =
+  | pool(Pool)    // a count, a total, a bare code or one line of a list
+  | lines(Group)  // a list, whose parts are its lines
+  | group(Group)  // requirements in braces
 
 // What a student's decisions make of a requirement.
 pub type Standing =
@@ -38,10 +44,9 @@ pub type Standing =
   | ruled_out(was_waived: Bool)  // in an option whose choice has no places left
 
 pub data Requirement {
-  name: Text,
+  name: Text,  // a line goes by its list's name
   demand: Demand,
-  // Each course of `all of A, B` is a pool of its own, which goes by its group's name.
-  has_own_name: Bool = true,
+  line_of: RequirementId? = none,  // the list that has this as a line
   standing: Standing = :usual,
 }
 
@@ -51,7 +56,7 @@ pub data Sharing {
   right: Set<RequirementId>,
   limit: Amount?,  // on all the courses that do so
   description: Text,
-  within: Text? = none,  // the name after `share within`
+  within: RequirementId? = none,  // what follows `share within`
 }
 
 // One course, counted toward one pool as itself, or as the course that it substitutes for.
@@ -69,16 +74,21 @@ pub data Degree {
     every id, requirement in requirements { requirement.parts().all(part => part < id) }
 
 pub fn Requirement.parts(self) -> [RequirementId] {
-  if @demand is :group(group) { group.parts } else { [] }
+  if @demand is :lines(group) | :group(group) { group.parts } else { [] }
 }
+
+pub fn Requirement.is_line(self) -> Bool { @line_of is not none }
 
 // Returns how many parts a group needs, or the size of a pool's amount.
 pub fn Requirement.need(self) -> Size {
   match @demand {
     :pool(pool) => pool.need.size
-    :group(group) => group.needed
+    :lines(group) | :group(group) => group.needed
   }
 }
+
+// Returns whether this is a list or a group that needs only some of its parts.
+pub fn Requirement.is_choice(self) -> Bool { @need() < @parts().size }
 
 pub fn Requirement.is_waived(self) -> Bool { @standing is :waived }
 
@@ -118,21 +128,9 @@ pub fn Degree.group_of(self, id: RequirementId) -> RequirementId? {
   @requirements.find_where(each => each.parts().has(id))
 }
 
-// Returns whether this is a group of requirements in braces, and not a list of courses.
-pub fn Degree.is_in_braces(self, id: RequirementId) -> Bool {
-  @requirements[id].demand is :group(group) and @requirements[group.parts[0]].has_own_name
-}
-
-// Returns whether this is a group that doesn't need every part.
-pub fn Degree.is_choice(self, id: RequirementId) -> Bool {
-  @requirements[id].demand is :group(group) and group.needed < group.parts.size
-}
-
-// Returns whether this is `2 of A, B, C`, which needs only some of its lines.
-pub fn Degree.is_choice_of_lines(self, id: RequirementId) -> Bool {
-  @requirements[id].demand is :group(group)
-    and group.needed < group.parts.size
-    and not @requirements[group.parts[0]].has_own_name
+// Returns the requirement that a reader takes this for: a line's list, or else itself.
+pub fn Degree.whole_of(self, id: RequirementId) -> RequirementId {
+  @requirements[id].line_of else id
 }
 
 // Returns, for each requirement, whether it's met with no course at all.
@@ -142,7 +140,7 @@ pub fn Degree.met_by_waivers(self) -> List<Bool> {
     is_met.push(
       requirement.is_waived() or match requirement.demand {
         :pool(_) => false
-        :group(group) => group.score(@requirements, is_met) >= group.needed
+        :lines(group) | :group(group) => group.score(@requirements, is_met) >= group.needed
       }
     )
   }
@@ -168,12 +166,13 @@ pub fn Degree.is_applied(self, course: CourseId, pool: RequirementId) -> Bool {
 // Returns the pool in which the course would count as itself: this one, or another of its lines.
 // A line that's waived is no such place.
 pub fn Degree.own_place(self, id: RequirementId, course: CourseId) -> RequirementId? {
-  @requirements.find_where(each => {
-    each.name == @requirements[id].name
-      and each.demand is :pool(pool)
-      and pool.accepted.has(course)
-      and not each.is_waived()
-  })
+  whole = @whole_of(id)
+  for other, requirement in @requirements {
+    if @whole_of(other) != whole or requirement.is_waived() { continue }
+    if requirement.demand is :pool(pool) and pool.accepted.has(course) { return other }
+  }
+
+  none
 }
 
 pub fn Sharing.covers(self, a: RequirementId, b: RequirementId) -> Bool {
@@ -197,8 +196,8 @@ pub fn Degree.allows_sharing(self, a: RequirementId, b: RequirementId) -> Bool {
   require a < @requirements.size, b < @requirements.size
   claim never panics
 
-  name = @requirements[a].name
-  @sharing.any(rule => rule.covers(a, b) and (@requirements[b].name != name or rule.within == name))
+  whole = @whole_of(a)
+  @sharing.any(rule => rule.covers(a, b) and (@whole_of(b) != whole or rule.within == whole))
 }
 
 // Returns the requirements' names in the degree's order, without repeats.

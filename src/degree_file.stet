@@ -54,8 +54,7 @@ fn Draft.read_requirement(edit self, edit input: Scanner) -> RequirementId {
 fn Draft.read_demand(edit self, edit input: Scanner, name: Str) -> Demand {
   if tokens.eat_keyword(edit input, "all") {
     tokens.expect_keyword(edit input, "of")
-    parts = @read_parts(edit input, name)
-    return :group(Group { needed: parts.size, parts })
+    return @read_parts(edit input, name, none)
   }
 
   if not tokens.is_at_number(edit input) {
@@ -65,25 +64,28 @@ fn Draft.read_demand(edit self, edit input: Scanner, name: Str) -> Demand {
 
   number = tokens.read_number(edit input, "a number")
   if tokens.eat_keyword(edit input, "of") {
-    :group(@read_choice(edit input, name, number))
+    @read_parts(edit input, name, number)
   } else {
     :pool(@read_pool(edit input, number))
   }
 }
 
-fn Draft.read_choice(edit self, edit input: Scanner, name: Str, number: Token) -> Group {
-  needed = tokens.to_count(input, number)
-  parts = @read_parts(edit input, name)
-  if not 1 <= needed <= parts.size {
-    fail input.error_at(number.offset, "expected a number from 1 to {parts.size}")
+// Reads what follows `of`. `number` is what came before that, or none for `all`.
+fn Draft.read_parts(edit self, edit input: Scanner, name: Str, number: Token?) -> Demand {
+  var count: Size? = none
+  if number is some(token) { count = tokens.to_count(input, token) }
+  has_braces = input.eat_token("\{")
+  parts = if has_braces { @read_requirements(edit input) } else { @read_lines(edit input, name) }
+  needed = count else parts.size
+  if number is some(token) and not 1 <= needed <= parts.size {
+    fail input.error_at(token.offset, "expected a number from 1 to {parts.size}")
   }
 
-  Group { needed, parts }
+  if has_braces { :group(Group { needed, parts }) } else { :lines(Group { needed, parts }) }
 }
 
-// Reads requirements in braces, or else a list of courses.
-fn Draft.read_parts(edit self, edit input: Scanner, group_name: Str) -> List<RequirementId> {
-  if not input.eat_token("\{") { return @read_course_parts(edit input, group_name) }
+// Reads as far as the closing brace.
+fn Draft.read_requirements(edit self, edit input: Scanner) -> List<RequirementId> {
   var parts: List<RequirementId> = [@read_requirement(edit input)]
   while not input.eat_token("}") {
     if input.peek() != '"' { fail input.error("expected a name in double quotes, or }") }
@@ -93,19 +95,25 @@ fn Draft.read_parts(edit self, edit input: Scanner, group_name: Str) -> List<Req
   parts
 }
 
-fn Draft.read_course_parts(edit self, edit input: Scanner, group_name: Str) -> List<RequirementId> {
-  var parts = List<RequirementId>(), listed = Set<CourseId>()
+fn Draft.read_lines(edit self, edit input: Scanner, name: Str) -> List<RequirementId> {
+  var courses = Set<CourseId>()
   loop {
     word = tokens.read_word(edit input, "a course code")
-    course = @catalog.look_up(input, word)
-    if not listed.add(course) {
+    if not courses.add(@catalog.look_up(input, word)) {
       fail input.error_at(word.offset, "this course is listed twice")
     }
 
-    demand = Demand.pool(@single_course(course))
-    parts.push(@add(Requirement { name: group_name, demand, has_own_name: false }))
-    if not input.eat_token(",") { return parts }
+    if not input.eat_token(",") { break }
   }
+
+  // The list itself is added straight after its lines.
+  list = RequirementId(@requirements.size + courses.size)
+  var lines = List<RequirementId>()
+  for course in courses {
+    lines.push(@add(Requirement { name, demand: :pool(@single_course(course)), line_of: list }))
+  }
+
+  lines
 }
 
 fn Draft.single_course(self, course: CourseId) -> Pool {
@@ -161,7 +169,7 @@ pub data Scope { name: Token, id: RequirementId, ids: Set<RequirementId> }
 
 pub fn Draft.read_scope(self, edit input: Scanner) -> Scope {
   name = tokens.read_quoted(edit input, "a requirement's name")
-  id = @requirements.find_where(each => each.has_own_name and each.name == name.text)
+  id = @requirements.find_where(each => not each.is_line() and each.name == name.text)
     else fail input.error_at(name.offset, "there's no requirement named \"{name.text}\"")
   Scope { name, id, ids: graph.reachable([id], group => copy @requirements[group].parts()) }
 }
@@ -189,9 +197,9 @@ fn Draft.read_sharing_within(self, edit input: Scanner) -> Sharing {
     fail input.error_at(scope.name.offset, "this requirement has no parts")
   }
 
-  name = scope.name.text
   limit = read_limit(edit input)
-  Sharing { left: scope.ids, right: scope.ids, limit, description: "Within {name}", within: name }
+  description = "Within {scope.name.text}"
+  Sharing { left: scope.ids, right: scope.ids, limit, description, within: scope.id }
 }
 
 fn Draft.read_sharing_with_everything(self, edit input: Scanner, scope: Scope) -> Sharing {

@@ -6,7 +6,7 @@ fn outline(degree: Degree, id: RequirementId) -> Text {
   match requirement.demand {
     :pool(pool) =>
       "{requirement.name}: {pool.need.unit.phrase(pool.need.size)} {pool.accepted.keys()}"
-    :group(group) => {
+    :lines(group) | :group(group) => {
       parts = group.parts.map(part => outline(degree, part)).join("; ")
       "{requirement.name}: {group.needed} of ({parts})"
     }
@@ -29,6 +29,13 @@ test "a group's parts are courses, or requirements to any depth" {
   expect read_degree(`degree "D": all of A1, B1`) == "D: 2 of (D: 1 course [0]; D: 1 course [2])"
   expect read_degree(`degree "D": 1 of { "X": A1  "Y": all of { "Z": 1 credit from A2 } }`)
     == "D: 1 of (X: 1 course [0]; Y: 1 of (Z: 1 credit [1]))"
+}
+
+test "each line belongs to its list, and what's in braces stands by itself" {
+  degree = parse(courses + `degree "D": all of { "X": all of A1, A2  "Y": A1  "Z": 1 of B1 }`)
+  wholes = List.filled_by(degree.requirements.size, id => degree.whole_of(id))
+  expect wholes == [2, 2, 2, 3, 5, 5, 6]
+  expect degree.requirements[2].demand is :lines(_) and degree.requirements[6].demand is :group(_)
 }
 
 test "a requirement that nobody could meet, or that asks for nothing, is refused" {

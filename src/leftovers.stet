@@ -4,7 +4,7 @@ import ./assignment { Assignment, limits_used, pools_of }
 import ./casting { find_role }
 import ./catalog { CourseId }
 import ./choices
-import ./degree { Degree, Placement, Pool, RequirementId }
+import ./degree { Degree, Group, Placement, Pool, RequirementId }
 import ./free_courses { may_also_count }
 import ./own_places
 import ./plan { Plan }
@@ -46,22 +46,31 @@ fn Filler.fill(edit self, id: RequirementId) -> Bool {
   if @closest.is_met[id] or @is_set_aside[id] { return @closest.is_met[id] }
   match @degree.requirements[id].demand {
     :pool(pool) => @fill_pool(id, pool)
-    :group(group) => {
-      var missing = group.needed - @closest.amounts[id]
-      for part in group.parts {
-        if missing > 0 and not @closest.is_met[part] and @fill(part) { missing -= 1 }
-      }
-
-      // Only now is it known which courses have their own lines filled, and so may stand in.
-      for part in group.parts {
-        if missing == 0 or @degree.requirements[part].has_own_name { break }
-        var tried = Set<RequirementId>()
-        if @is_empty(part) and @fill_line(part, edit tried) { missing -= 1 }
-      }
-
-      missing == 0
-    }
+    :lines(list) => @fill_list(id, list)
+    :group(group) => @fill_parts(id, group) == 0
   }
+}
+
+// Fills the parts in order, until enough are met. Returns how many are still missing.
+fn Filler.fill_parts(edit self, id: RequirementId, group: Group) -> Int {
+  var missing = group.needed - @closest.amounts[id]
+  for part in group.parts {
+    if missing > 0 and not @closest.is_met[part] and @fill(part) { missing -= 1 }
+  }
+
+  missing
+}
+
+fn Filler.fill_list(edit self, id: RequirementId, list: Group) -> Bool {
+  var missing = @fill_parts(id, list)
+
+  // Only now is it known which courses have their own lines filled, and so may stand in.
+  for line in list.parts {
+    var tried = Set<RequirementId>()
+    if missing > 0 and @is_empty(line) and @fill_line(line, edit tried) { missing -= 1 }
+  }
+
+  missing == 0
 }
 
 // Gives an empty line a course that's free, or else one whose own line can then be filled again.

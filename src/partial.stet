@@ -3,7 +3,7 @@ import leb128
 import ./agenda { Offer, Step, is_goal }
 import ./assignment { is_shared }
 import ./catalog { CourseId }
-import ./degree { Degree, Placement, RequirementId }
+import ./degree { Degree, Placement, Requirement, RequirementId }
 import ./reach { Reach }
 import ./shortfall { Scale }
 
@@ -243,11 +243,19 @@ fn Partial.supply_for(self, degree: Degree, id: RequirementId) -> Int {
 // requirements that are under way differ.
 pub fn Partial.outlook(self, degree: Degree) -> List<u8> { @outlook_on(degree, _ => true) }
 
-// Returns all that decides whether the degree can still end up within reach. What a count or a
-// total is missing plays no part, since it takes courses for as long as it has a gap.
+// Returns all that decides whether the degree can still end up within reach.
 pub fn Partial.reach_outlook(self, degree: Degree) -> List<u8> {
-  @outlook_on(degree, id => not is_goal(degree, id) or not degree.requirements[id].has_own_name)
-    + @gaps()
+  @outlook_on(degree, id => missing_bears_on_reach(degree.requirements[id])) + @gaps()
+}
+
+// What a count, a total or `2 of A, B, C` is missing plays no part in reach, since each takes
+// courses for as long as it has a gap. A line takes just one, and the rest have parts to pick.
+fn missing_bears_on_reach(requirement: Requirement) -> Bool {
+  match requirement.demand {
+    :pool(_) => requirement.is_line()
+    :lines(_) => not requirement.is_choice()
+    :group(_) => true
+  }
 }
 
 fn Partial.outlook_on(self, degree: Degree, matters: fn(RequirementId) -> Bool) -> List<u8> {

@@ -27,18 +27,35 @@ pub fn Reach.new(degree: Degree, passed: [CourseId]) -> Reach {
   var reach = Reach { passed: Set.of(passed) }
   is_met_by_waivers = degree.met_by_waivers()
   for id, requirement in degree.requirements {
-    if not requirement.has_own_name or degree.is_in_braces(id) { continue }
     if is_met_by_waivers[id] or not requirement.takes_courses() { continue }
-    lines = requirement.parts().filter(line => not is_met_by_waivers[line])
-    waived = requirement.parts().size - lines.size
-    pools: List<RequirementId> = if requirement.demand is :pool(_) { [id] } else { lines }
-    prospect = Prospect.new(degree, reach.passed, pools, requirement.need() - waived)
-    if prospect.gap(degree, []) == 0 { continue }
-    reach.prospects[id] = prospect
-    for pool in pools { reach.judged_in[pool] = id }
+    match requirement.demand {
+      :pool(pool) if not requirement.is_line() =>
+        reach.add_prospect(degree, id, [id], pool.need.size)
+      :lines(list) => {
+        lines = list.parts.filter(line => not is_met_by_waivers[line])
+        waived = list.parts.size - lines.size
+        reach.add_prospect(degree, id, lines, list.needed - waived)
+      }
+      // A line is judged with its list, and a group by its parts.
+      :pool(_) | :group(_) => {}
+    }
   }
 
   reach
+}
+
+// Notes that the requirement needs `size` from these pools, unless the courses to come are enough.
+fn Reach.add_prospect(
+  edit self,
+  degree: Degree,
+  id: RequirementId,
+  pools: [RequirementId],
+  size: Size,
+) {
+  prospect = Prospect.new(degree, @passed, pools, size)
+  if prospect.gap(degree, []) == 0 { return }
+  @prospects[id] = prospect
+  for pool in pools { @judged_in[pool] = id }
 }
 
 // Returns, for each requirement, whether these placements keep it within reach.
@@ -51,7 +68,7 @@ pub fn Reach.of_each(self, degree: Degree, placements: [Placement]) -> List<Bool
   var is_within = List<Bool>()
   for id, requirement in degree.requirements {
     is_within.push(
-      if requirement.demand is :group(group) and degree.is_in_braces(id) {
+      if requirement.demand is :group(group) {
         group.score(degree.requirements, is_within) >= group.needed
       } else {
         @gap(degree, id, assigned[id]) == 0

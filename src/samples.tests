@@ -69,10 +69,8 @@ fn model_name(degree: Degree, id: RequirementId) -> Int {
 
 // The model numbers the lines of `all of A, B` just after their group.
 pub fn model_number(degree: Degree, id: RequirementId) -> Int {
-  requirement = degree.requirements[id]
-  if requirement.has_own_name { return model_name(degree, id) }
-  model_name(degree, id)
-    + degree.requirements[..id + 1].count(each => each.name == requirement.name)
+  list = degree.requirements[id].line_of else return model_name(degree, id)
+  model_name(degree, id) + degree.requirements[list].parts().count(line => line <= id)
 }
 
 pub fn model_uses(degree: Degree, placements: [Placement]) -> List<Use> {

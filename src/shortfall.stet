@@ -17,7 +17,7 @@ table Urgency | weight: Int {
 const max_points = 720_720_000
 
 // For each requirement, the points for one missing unit. That's above 0 for a pool and for a choice
-// of lines, and 0 for any other group.
+// of lines, and 0 for anything else.
 pub type Scale { pub readonly weights: List<Int> }
 
 pub fn Scale.new(degree: Degree) -> Scale {
@@ -25,18 +25,18 @@ pub fn Scale.new(degree: Degree) -> Scale {
   var is_optional = List.filled(degree.requirements.size, false)
   points = points_for_a_course(degree)
   for id, requirement in reverse degree.requirements {
-    match requirement.demand {
-      :group(group) => for part in group.parts {
-        is_optional[part] = is_optional[id]
-          or (group.needed < group.parts.size and not degree.requirements[part].is_chosen())
-      }
-      :pool(pool) => weights[id] =
-        (urgency(pool, is_optional[id]).weight * points).ceil_div(largest(degree, pool))
+    for part in requirement.parts() {
+      is_optional[part] =
+        is_optional[id] or (requirement.is_choice() and not degree.requirements[part].is_chosen())
     }
-  }
 
-  for id, requirement in degree.requirements {
-    if degree.is_choice_of_lines(id) { weights[id] = weights[requirement.parts()[0]] }
+    weights[id] = match requirement.demand {
+      :pool(pool) =>
+        (urgency(pool, is_optional[id]).weight * points).ceil_div(largest(degree, pool))
+      // The search counts the lines that are missing, and each is an option of one course.
+      :lines(_) if requirement.is_choice() => Urgency.ordinary.weight * points
+      :lines(_) | :group(_) => 0
+    }
   }
 
   Scale { weights }
@@ -86,7 +86,7 @@ fn Scale.shortfall_of(
   if degree.requirements[id].is_waived() { return 0 }
   match degree.requirements[id].demand {
     :pool(pool) => max(pool.need.size - assignment.amounts[id], 0) * @weights[id]
-    :group(group) => {
+    :lines(group) | :group(group) => {
       var chosen = 0, others = List<Int>()
       for part in group.parts {
         if not is_within_reach[part] { continue }
