@@ -347,25 +347,28 @@ pub fn empty_own_place(
 
 fn is_within_limit(degree: Degree, plan: Plan, placements: [Placement], rule: Sharing) -> Bool {
   limit = rule.limit else return true
-  limit.size >= limit_used(degree, plan, placements, rule)
+  limit.size >= limit_use(degree, rule, plan.earned, placements).size
 }
 
-fn limit_used(degree: Degree, plan: Plan, placements: [Placement], rule: Sharing) -> Int {
-  claim result == total_use(degree, plan, rule, placements)
+// The courses that count against a rule's limit, and how much of it they use together.
+pub data LimitUse { courses: List<CourseId> = [], size: Int = 0 }
 
-  limit = rule.limit else return 0
-  plan.earned.sum(course => {
-    if is_shared(rule, placements, course) { limit.unit.worth(degree.course(course)) } else { 0 }
-  })
-}
+// Returns what these courses use of the rule's limit, which is nothing if it has none.
+pub fn limit_use(
+  degree: Degree,
+  rule: Sharing,
+  courses: [CourseId],
+  placements: [Placement],
+) -> LimitUse {
+  claim result.size == courses.sum(course => use_of(degree, rule, placements, course))
 
-// Returns how much of each sharing rule's limit is used, which is 0 if it has none.
-pub fn limits_used(degree: Degree, plan: Plan, placements: [Placement]) -> List<Int> {
-  degree.sharing.map(rule => limit_used(degree, plan, placements, rule))
+  limit = rule.limit else return LimitUse {}
+  shared = courses.filter(course => is_shared(rule, placements, course))
+  LimitUse { size: shared.sum(course => limit.unit.worth(degree.course(course))), courses: shared }
 }
 
 // Returns whether the course counts on both sides of the rule.
-pub fn is_shared(rule: Sharing, placements: [Placement], course: CourseId) -> Bool {
+fn is_shared(rule: Sharing, placements: [Placement], course: CourseId) -> Bool {
   claim result == counts_twice_under(rule, placements, course)
 
   placements.any(a => {

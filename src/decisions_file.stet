@@ -5,8 +5,8 @@ import ./assignment { pools_of }
 import ./choices { has_a_course }
 import ./degree { Degree, Placement, Requirement, RequirementId }
 import ./degree_file { Draft, Scope, read_amount }
-import ./free_courses { may_also_count }
 import ./layout { listed }
+import ./ledger { Ledger }
 import ./plan { Plan }
 import ./tokens
 
@@ -19,8 +19,8 @@ type Reader {
   targets: Set<RequirementId> = Set(),  // what they're made on, apart from substitutions
   lowered: Set<RequirementId> = Set(),
   applied: List<Placement> = [],
-  limits_used: List<Int>,  // by the applied courses, for each sharing rule
-  start: Size = 0,         // the offset of the decision that's being read
+  ledger: Ledger,   // of the applied courses
+  start: Size = 0,  // the offset of the decision that's being read
 }
 
 // Fails with a `scan.ParseError`.
@@ -31,7 +31,7 @@ pub fn parse(text: Str, degree: Degree, plan: Plan) -> Degree {
     degree,
     plan,
     draft: Draft { catalog: degree.catalog, requirements: degree.requirements },
-    limits_used: List.filled(degree.sharing.size, 0),
+    ledger: Ledger.new(degree, [], []),
   }
 
   while input.skip_to_token() is not none { reader.read_decision(edit input) }
@@ -257,17 +257,14 @@ fn Reader.read_application(edit self, edit input: Scanner) {
   @choose_around(input, target.id)
 
   holders = pools_of(@applied, course)
-  if not may_also_count(@degree, @limits_used, course, holders, target.id) {
+  if @ledger.terms(@degree, course, holders, target.id) is :refused {
     others = listed(@degree.names(holders).map(name => "\"{name}\""))
     problem =
       "the sharing rules and their limits don't let {code} count here as well as in {others}"
     fail input.error_at(@start, problem)
   }
 
-  for index, rule in @degree.sharing {
-    @limits_used[index] += rule.charge(@degree.course(course), holders, target.id)
-  }
-
+  @ledger.add(@degree, course, holders, target.id)
   @applied.push(Placement { course, pool: target.id, counts_as: course })
 }
 

@@ -179,18 +179,6 @@ pub fn Sharing.covers(self, a: RequirementId, b: RequirementId) -> Bool {
   a != b and ((@left.has(a) and @right.has(b)) or (@left.has(b) and @right.has(a)))
 }
 
-// Returns whether a course that counts in `holders` would first count on both of the rule's sides
-// by going in `pool` too. That's the one time that it's charged to the limit.
-pub fn Sharing.begins_with(self, holders: [RequirementId], pool: RequirementId) -> Bool {
-  holders.any(holder => @covers(holder, pool))
-    and not holders.any(a => holders.any(b => @covers(a, b)))
-}
-
-// Returns how much more of the limit that would use.
-pub fn Sharing.charge(self, course: Course, holders: [RequirementId], pool: RequirementId) -> Size {
-  if @limit is some(limit) and @begins_with(holders, pool) { limit.unit.worth(course) } else { 0 }
-}
-
 // The lines of `all of A, B` are one requirement, so a rule about a wider one doesn't join them.
 pub fn Degree.allows_sharing(self, a: RequirementId, b: RequirementId) -> Bool {
   require a < @requirements.size, b < @requirements.size

@@ -1,29 +1,12 @@
-// Tells whether a course is free to count in one more pool, without checking the whole assignment
-// again. Here `used` is what `assignment.limits_used` returns.
+// Checks that no requirement with an empty box could have had one of the passed courses.
 import ./assignment {
   Assignment, adds_nothing, all_belong, has_no_free_course, is_valid, keeps_applied_courses,
-  limits_used, pools_of, total_use, use_of,
+  pools_of, total_use, use_of,
 }
 import ./catalog { CourseId }
 import ./degree { Degree, Placement, RequirementId, Sharing }
+import ./ledger { Ledger, charge }
 import ./plan { Plan }
-
-// Returns whether the sharing rules let a course that counts in `holders` count in one more pool.
-pub fn may_also_count(
-  degree: Degree,
-  used: [Int],
-  course: CourseId,
-  holders: [RequirementId],
-  id: RequirementId,
-) -> Bool {
-  if not holders.all(holder => degree.allows_sharing(holder, id)) { return false }
-  for index, rule in degree.sharing {
-    limit = rule.limit else continue
-    if used[index] + rule.charge(degree.course(course), holders, id) > limit.size { return false }
-  }
-
-  true
-}
 
 // Returns false if a course is free for a requirement that isn't met or set aside.
 pub fn are_all_counted(
@@ -41,10 +24,10 @@ pub fn are_all_counted(
     }
   }
 
-  used = limits_used(degree, plan, shown.placements)
+  ledger = Ledger.new(degree, plan.earned, shown.placements)
   for id, is_met in shown.is_met {
     if is_met or is_set_aside[id] { continue }
-    if plan.earned.any(course => is_free(degree, plan, shown.placements, used, course, id)) {
+    if plan.earned.any(course => is_free(degree, plan, shown.placements, ledger, course, id)) {
       return false
     }
   }
@@ -56,13 +39,15 @@ fn is_free(
   degree: Degree,
   plan: Plan,
   placements: [Placement],
-  used: [Int],
+  ledger: Ledger,
   course: CourseId,
   id: RequirementId,
 ) -> Bool {
   proved require keeps_applied_courses(degree, placements)
-  proved require used.size == degree.sharing.size,
-    every index, rule in degree.sharing { used[index] == total_use(degree, plan, rule, placements) }
+  proved require ledger.used.size == degree.sharing.size,
+    every index, rule in degree.sharing {
+      ledger.used[index] == total_use(degree, plan, rule, placements)
+    }
 
   claim every extra: Placement {
     if extra.course == course
@@ -79,7 +64,18 @@ fn is_free(
     and pool.roles_for(course).any(role => {
       not placements.any(placed => placed.pool == id and placed.counts_as == role)
     })
-    and may_also_count(degree, used, course, pools_of(placements, course), id)
+    and ledger.terms(degree, course, pools_of(placements, course), id) is not :refused
+}
+
+// What the ledger charges to the rule's limit for one more placement.
+spec fn charge_for(
+  degree: Degree,
+  rule: Sharing,
+  placements: [Placement],
+  extra: Placement,
+) -> Int {
+  holders = pools_of(placements, extra.course)
+  charge(rule, degree.course(extra.course), holders, extra.pool) else 0
 }
 
 // What `is_free` tests is true of every placement that could be added.
@@ -94,8 +90,7 @@ proof fn room_is_needed(degree: Degree, plan: Plan, placements: [Placement], ext
   claim every rule in degree.sharing {
     if rule.limit is some(limit) {
       limit.size
-        >= total_use(degree, plan, rule, placements)
-          + rule.charge(degree.course(extra.course), pools_of(placements, extra.course), extra.pool)
+        >= total_use(degree, plan, rule, placements) + charge_for(degree, rule, placements, extra)
     }
   } by {
     is_charged_truly(degree, plan, rule, placements, extra)
@@ -112,8 +107,7 @@ proof fn is_charged_truly(
 ) {
   require plan.earned.has(extra.course), extra.course < degree.catalog.courses.size
   claim total_use(degree, plan, rule, placements + [extra])
-    >= total_use(degree, plan, rule, placements)
-      + rule.charge(degree.course(extra.course), pools_of(placements, extra.course), extra.pool)
+    >= total_use(degree, plan, rule, placements) + charge_for(degree, rule, placements, extra)
 
   at = plan.earned.find(extra.course) else return
   sum_differs_at(

@@ -1,11 +1,11 @@
 // Counts courses toward the options that are further off. The search gives those nothing, since
 // that can't bring the degree closer, but a student compares options by what each still needs.
-import ./assignment { Assignment, limits_used, pools_of }
+import ./assignment { Assignment, pools_of }
 import ./casting { find_role }
 import ./catalog { CourseId }
 import ./choices
 import ./degree { Degree, Group, Placement, Pool, RequirementId }
-import ./free_courses { may_also_count }
+import ./ledger { Ledger }
 import ./own_places
 import ./plan { Plan }
 import ./spare_courses
@@ -15,7 +15,7 @@ type Filler {
   plan: read Plan,
   closest: read Assignment,
   is_set_aside: List<Bool>,
-  limits_used: List<Int>,  // one for each sharing rule
+  ledger: Ledger,
   added: List<Placement> = [],
 }
 
@@ -34,7 +34,7 @@ pub fn fill(
     plan,
     closest,
     is_set_aside: choices.set_aside(degree, closest, closest, is_within_reach),
-    limits_used: limits_used(degree, plan, closest.placements),
+    ledger: Ledger.new(degree, plan.earned, closest.placements),
   }
 
   _ = filler.fill(degree.root())
@@ -103,13 +103,11 @@ fn Filler.fill_pool(edit self, id: RequirementId, pool: Pool) -> Bool {
     if missing <= 0 or worth == 0 or roles[course].is_empty() { continue }
     if @degree.own_place(id, course) is some(own) and own != id and @is_empty(own) { continue }
     holders = @holders_of(course)
-    if not may_also_count(@degree, @limits_used, course, holders, id) { continue }
+    if @ledger.terms(@degree, course, holders, id) is :refused { continue }
     var tried = copy fixed
     if not find_role(roles, course, edit cast, edit tried) { continue }
     missing -= worth
-    for index, rule in @degree.sharing {
-      @limits_used[index] += rule.charge(@degree.course(course), holders, id)
-    }
+    @ledger.add(@degree, course, holders, id)
   }
 
   var taken = cast.map((counts_as, course) => Placement { course, pool: id, counts_as })
@@ -124,10 +122,7 @@ fn Filler.without_spare_courses(edit self, taken: [Placement]) -> List<Placement
   in_order = @plan.earned.filter_map(course => taken.first_where(each => each.course == course))
   needed = spare_courses.let_go(@degree, in_order)
   for spare in taken.filter(each => not needed.has(each)) {
-    holders = @holders_of(spare.course)
-    for index, rule in @degree.sharing {
-      @limits_used[index] -= rule.charge(@degree.course(spare.course), holders, spare.pool)
-    }
+    @ledger.remove(@degree, spare.course, @holders_of(spare.course), spare.pool)
   }
 
   own_places.settle(@degree, needed)

@@ -1,9 +1,9 @@
 // The state of an assignment partway through the agenda, and what each step does to it.
 import leb128
 import ./agenda { Offer, Step, is_goal }
-import ./assignment { is_shared }
 import ./catalog { CourseId }
-import ./degree { Degree, Placement, Requirement, RequirementId }
+import ./degree { Degree, Requirement, RequirementId }
+import ./ledger { Ledger }
 import ./reach { Reach }
 import ./shortfall { Scale }
 
@@ -27,8 +27,8 @@ fn place_of(offer: Offer) -> Place {
 data Contender { id: RequirementId, course: CourseId }
 
 pub type Partial {
-  tallies: List<Tally>,      // one for each requirement
-  limits_used: List<Int>,    // one for each sharing rule
+  tallies: List<Tally>,  // one for each requirement
+  ledger: Ledger,
   filled: List<Place> = [],  // the contested places that are taken, and may be offered again
   open_gaps: Int,            // how many of the tallies have a gap
   contenders: List<Contender> = [],
@@ -66,16 +66,8 @@ pub fn Partial.new(degree: Degree, reach: Reach, steps: [Step]) -> Partial {
   }
 
   open_gaps = tallies.count(tally => tally.gap > 0)
-  Partial { tallies, limits_used: used_by_applied_courses(degree), open_gaps }
-}
-
-fn used_by_applied_courses(degree: Degree) -> List<Int> {
-  courses = Set.of(degree.applied.map(placed => placed.course)).keys()
-  degree.sharing.map(rule => {
-    limit = rule.limit else return 0
-    shared = courses.filter(course => is_shared(rule, degree.applied, course))
-    shared.sum(course => limit.unit.worth(degree.course(course)))
-  })
+  applied_courses = Set.of(degree.applied.map(placed => placed.course)).keys()
+  Partial { tallies, ledger: Ledger.new(degree, applied_courses, degree.applied), open_gaps }
 }
 
 pub fn Partial.answers(self, degree: Degree, step: Step) -> Answers {
@@ -94,37 +86,15 @@ fn Partial.answers_to_pick(self, degree: Degree, group: RequirementId) -> Answer
 }
 
 fn Partial.answers_to_offer(self, degree: Degree, offer: Offer) -> Answers {
-  pool = offer.placement.pool
   if @tallies[offer.goal].missing == 0 or @filled.has(place_of(offer)) { return :no }
-  if not @holders.all(holder => degree.allows_sharing(holder, pool)) { return :no }
-  charges = @charges_for(degree, offer.placement)
-  if charges.any(charge => charge.is_over_limit) { return :no }
+  terms = @ledger.terms(degree, offer.placement.course, @holders, offer.placement.pool)
+  if terms is :refused { return :no }
 
   // A placement that uses up nothing, and keeps the course from no goal that wants it, only helps.
-  is_free = charges.is_empty()
+  only_helps = terms is :free
     and not offer.is_contested
     and offer.rivals.all(rival => @tallies[rival].missing == 0)
-  if is_free { :yes } else { :either }
-}
-
-// What a placement would use of one rule's limit.
-data Charge { rule: Size, worth: Size, is_over_limit: Bool }
-
-// A course is charged to a rule once, when it first counts on both of the rule's sides.
-fn Partial.charges_for(self, degree: Degree, placed: Placement) -> List<Charge> {
-  var charges = List<Charge>()
-  for index, rule in degree.sharing {
-    limit = rule.limit else continue
-    if not rule.begins_with(@holders, placed.pool) { continue }
-    worth = limit.unit.worth(degree.course(placed.course))
-    charges.push(Charge {
-      rule: index,
-      worth,
-      is_over_limit: @limits_used[index] + worth > limit.size,
-    })
-  }
-
-  charges
+  if only_helps { :yes } else { :either }
 }
 
 pub fn Partial.apply(
@@ -167,10 +137,7 @@ fn Partial.apply_offer(edit self, degree: Degree, offer: Offer, is_yes: Bool) {
   @tallies[offer.goal].supply -= offer.supply
   if is_yes {
     @tallies[offer.goal].missing = max(@tallies[offer.goal].missing - offer.worth, 0)
-    for charge in @charges_for(degree, offer.placement) {
-      @limits_used[charge.rule] += charge.worth
-    }
-
+    @ledger.add(degree, offer.placement.course, @holders, offer.placement.pool)
     @holders.push(offer.placement.pool)
     if offer.is_contested { @filled.push(place_of(offer)) }
   }
@@ -260,7 +227,7 @@ fn missing_bears_on_reach(requirement: Requirement) -> Bool {
 
 fn Partial.outlook_on(self, degree: Degree, matters: fn(RequirementId) -> Bool) -> List<u8> {
   var bytes = List<u8>()
-  for used in @limits_used { leb128.put_zigzag(edit bytes, used) }
+  for used in @ledger.used { leb128.put_zigzag(edit bytes, used) }
   leb128.put_zigzag(edit bytes, @holders.size)
   for holder in @holders { leb128.put_zigzag(edit bytes, holder) }
   leb128.put_zigzag(edit bytes, @filled.size)

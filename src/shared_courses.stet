@@ -1,5 +1,5 @@
 // Writes how much of each sharing limit is used, which is often why a course didn't count twice.
-import ./assignment { Assignment, is_shared }
+import ./assignment { Assignment, LimitUse, limit_use }
 import ./degree { Degree }
 import ./layout { hanging }
 import ./plan { Plan }
@@ -9,8 +9,8 @@ pub fn text(degree: Degree, plan: Plan, assignment: Assignment) -> Text {
   var lines = ""
   for rule in degree.sharing {
     limit = rule.limit else continue
-    courses = plan.earned.filter(course => is_shared(rule, assignment.placements, course))
-    used = limit.unit.number(courses.sum(course => limit.unit.worth(degree.course(course))))
+    LimitUse { courses, size } = limit_use(degree, rule, plan.earned, assignment.placements)
+    used = limit.unit.number(size)
     var line = "{rule.description} ({used} of at most {limit.unit.phrase(limit.size)})"
     if courses.size > 0 {
       line += ": {courses.map(course => degree.course(course).code).join(", ")}"
