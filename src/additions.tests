@@ -1,16 +1,14 @@
-import ./audit
-import ./case_files
 import ./decided_cases
 import ./degree_file
 import ./model { Case }
 import ./planted_cases
-import ./samples { degree_for, degree_of, model_uses, placements_text, plan_of }
+import ./samples { audit_case, audit_of, degree_of, model_uses, placements_text, plan_of }
 import ./small_cases
 
 // Returns each helpful course's whole assignment.
 fn helpful(parts: Str, plan_text: Str, rules: Str = "") -> List<Text> {
   degree = degree_of(parts, rules)
-  found = audit.run(degree, plan_of(degree, plan_text), 1_000).additions else return []
+  found = audit_of(degree, plan_text).additions else return []
   expect found.unsettled.is_empty()
   found.helpful.map(addition => placements_text(degree, addition.assignment.placements))
 }
@@ -41,7 +39,7 @@ test "a course that only brings a longer option level doesn't help, whatever the
     course A1 3 "Alpha"  course B1 3 "Beta"  course C1 {credits} "Gamma"
     degree "D": 1 of \{ "Two": all of A1, B1  "One": {credits} credits from C1 }
     """)
-  found = audit.run(degree, plan_of(degree, ""), 1_000).additions else panic("it's incomplete")
+  found = audit_of(degree, "").additions else panic("it's incomplete")
   expect found.helpful.map(addition => degree.course(addition.course).code) == ["C1"]
 }
 
@@ -76,9 +74,8 @@ test "a course that's hard to judge doesn't use up the tries of those after it" 
 
 // With enough tries, exactly the courses that help are found. With fewer, none is dropped silently.
 fn expect_like_model(case: Case, tries: Size) {
-  degree = degree_for(case)
-  found =
-    audit.run(degree, plan_of(degree, case_files.plan_text(case)), tries).additions else return
+  (degree, _, outcome) = audit_case(case, tries)
+  found = outcome.additions else return
   has_enough = tries >= 10_000
   if has_enough { expect found.unsettled.is_empty() }
 
@@ -153,8 +150,7 @@ test "the one course that a four-year plan lacks is suggested, or else called un
     planted = planted_cases.random_case(seed)
     lacking = planted.uses[seed % planted.uses.size].course
     case = planted.without([lacking]).case
-    degree = degree_for(case)
-    outcome = audit.run(degree, plan_of(degree, case_files.plan_text(case)), 10_000)
+    (degree, _, outcome) = audit_case(case, 10_000)
     found = outcome.additions else continue
     future = case.not_passed()
     distance = case.distance(model_uses(degree, outcome.assignment.placements), future)

@@ -1,10 +1,9 @@
 import random
-import ./case_files
 import ./decided_cases
 import ./degree_file
 import ./model { Case }
 import ./planted_cases { Program }
-import ./samples { degree_for, degree_of, model_number, model_uses, placements_text, plan_of }
+import ./samples { audit_case, degree_of, model_number, model_uses, placements_text, plan_of }
 import ./small_cases
 
 test "the verdict is complete, incomplete or, with too few tries, undecided" {
@@ -17,8 +16,7 @@ test "the verdict is complete, incomplete or, with too few tries, undecided" {
 
 // Wherever the search is cut off, its marks are true and the plan isn't blamed.
 fn expect_honest(case: Case, tries: Size) {
-  degree = degree_for(case)
-  audit = run(degree, plan_of(degree, case_files.plan_text(case)), tries)
+  (degree, _, audit) = audit_case(case, tries)
   uses = model_uses(degree, audit.assignment.placements)
   expect case.is_legal(uses)
   for id, is_met in audit.assignment.is_met {
@@ -169,8 +167,7 @@ test "`2 of A, B, C` is decided in as few tries as `2 courses from A, B, C`" (
 // Returns the verdict, once the model has agreed that the assignment is legal and that it's
 // complete just if the verdict says so. With it comes the distance to the degree.
 fn judged(case: Case, tries: Size) -> (Verdict, Int) {
-  degree = degree_for(case)
-  audit = run(degree, plan_of(degree, case_files.plan_text(case)), tries)
+  (degree, _, audit) = audit_case(case, tries)
   uses = model_uses(degree, audit.assignment.placements)
   expect case.is_legal(uses)
   expect (audit.verdict is :complete) == case.is_met(case.root, uses)

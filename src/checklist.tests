@@ -1,5 +1,4 @@
-import ./audit as auditing
-import ./samples { decided, degree_of, plan_of }
+import ./samples { audit_of, decided, degree_of }
 
 fn checklist(
   parts: Str,
@@ -9,7 +8,7 @@ fn checklist(
   decisions: Str = "",
 ) -> Text {
   degree = decided(degree_of(parts, rules), decisions, plan_text)
-  text(degree, auditing.run(degree, plan_of(degree, plan_text), tries)).trim_end()
+  text(degree, audit_of(degree, plan_text, tries)).trim_end()
 }
 
 test "each requirement shows its courses, and what it still needs" {

@@ -1,11 +1,10 @@
-import ./audit
-import ./samples { degree_of, placements_text, plan_of }
+import ./samples { audit_of, degree_of, placements_text }
 
 // Returns what's shown for a choice between Z1, which isn't passed, and an option with these parts.
 fn shown(parts: Str, plan_text: Str, rules: Str = "") -> Text {
   long = "\"Long\": all of \{ {parts} \"Z\": Z1  \"Z again\": Z1 }"
   degree = degree_of("\"G\": 1 of \{ {long} \"Short\": Z1 }", rules)
-  outcome = audit.run(degree, plan_of(degree, plan_text), 1_000)
+  outcome = audit_of(degree, plan_text)
   placements_text(degree, outcome.assignment.placements)
 }
 

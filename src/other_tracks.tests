@@ -1,11 +1,10 @@
 import server/scenarios { CommandResult }
 import ./audit as auditing
-import ./case_files
 import ./command { run_decisions, with_degree }
 import ./decided_cases
 import ./model { Case, Decision }
 import ./planted_cases { Program }
-import ./samples { decided, degree_for, degree_of, plan_of }
+import ./samples { audit_case, decided, degree_of, plan_of }
 
 const tracks = """
   "Track": 1 of \{ "X": 2 courses from A1, B1  "Y": all of C1, D1 }
@@ -49,9 +48,7 @@ fn with_another_choose(take case: Case, seed: Int) -> Case? {
 
 // Returns the audit's own verdict, and then the answer of a search that gets `tries`.
 fn verdicts(case: Case, audit_tries: Size, tries: Size) -> (Verdict, Verdict?) {
-  degree = degree_for(case)
-  plan = plan_of(degree, case_files.plan_text(case))
-  audit = auditing.run(degree, plan, audit_tries)
+  (degree, plan, audit) = audit_case(case, audit_tries)
   (audit.verdict, verdict(degree, plan, audit, tries))
 }
 

@@ -1,17 +1,15 @@
-import ./case_files
 import ./decided_cases
 import ./model { Case }
 import ./planted_cases
-import ./samples { degree_for, model_number, model_uses, plan_of }
+import ./samples { model_number, model_uses, read_case }
 import ./small_cases
 
 // Takes the agenda a step at a time, keeping every state that the search could be in.
 fn expect_outlooks_tell_states_apart(case: Case) {
-  degree = degree_for(case)
+  (degree, plan) = read_case(case)
   scale = Scale.new(degree)
-  earned = plan_of(degree, case_files.plan_text(case)).earned
-  steps = agenda.steps_for(degree, earned)
-  reach = Reach.new(degree, earned)
+  steps = agenda.steps_for(degree, plan.earned)
+  reach = Reach.new(degree, plan.earned)
 
   // The search keeps what it learns with and without reach in one place.
   var states: List<Partial> = [
@@ -89,10 +87,9 @@ test "two states with one reach outlook can both end within reach, or neither ca
       decided_cases.random_case(seed),
     ]
     for case in cases {
-      degree = degree_for(case)
-      earned = plan_of(degree, case_files.plan_text(case)).earned
-      steps = agenda.steps_for(degree, earned)
-      reach = Reach.new(degree, earned)
+      (degree, plan) = read_case(case)
+      steps = agenda.steps_for(degree, plan.earned)
+      reach = Reach.new(degree, plan.earned)
       var known = Map<(Int, List<u8>), Bool>()
       start = Partial.new(degree, reach, steps)
       expect can_end_within_reach(degree, reach, steps, start, edit known)
@@ -104,11 +101,10 @@ test "two states with one reach outlook can both end within reach, or neither ca
 // Answers as the known assignment does, except at the steps where the search tries only one answer.
 fn expect_complete_path_is_kept(seed: Int) {
   planted = planted_cases.random_case(seed)
-  degree = degree_for(planted.case)
+  (degree, plan) = read_case(planted.case)
   scale = Scale.new(degree)
-  earned = plan_of(degree, case_files.plan_text(planted.case)).earned
-  steps = agenda.steps_for(degree, earned)
-  reach = Reach.new(degree, earned)
+  steps = agenda.steps_for(degree, plan.earned)
+  reach = Reach.new(degree, plan.earned)
   nodes = planted.case.root.family()
   var state = Partial.new(degree, reach, steps)
   for step in steps {

@@ -1,11 +1,10 @@
 import random
 import ./agenda
 import ./assignment { check }
-import ./case_files
 import ./decided_cases
 import ./model { Case }
 import ./own_places
-import ./samples { degree_for, degree_of, model_number, model_uses, placements_of, plan_of }
+import ./samples { degree_of, model_number, model_uses, placements_of, plan_of, read_case }
 import ./small_cases
 
 // Returns the names of the requirements that are out of reach.
@@ -69,8 +68,7 @@ test "a passed substitute is counted on for just the lines that it fills" {
 
 // Places the courses at random, with one that isn't passed, and compares after each placement.
 fn expect_like_model(case: Case) {
-  degree = degree_for(case)
-  plan = plan_of(degree, case_files.plan_text(case))
+  (degree, plan) = read_case(case)
   reach = Reach.new(degree, plan.earned)
   var rng = random.new(case.spelling), placements = copy degree.applied
   larger = plan.plus(rng.below(case.catalog.size))

@@ -1,11 +1,10 @@
 import ./audit as auditing
-import ./case_files
 import ./decided_cases
 import ./degree_file
 import ./model { Attempt, Case, Future, Row, Use }
 import ./model_report { Suggestion }
 import ./planted_cases
-import ./samples { degree_for, model_number, model_uses, plan_of }
+import ./samples { audit_case, model_number, model_uses, plan_of }
 import ./search { Search }
 import ./shortfall { Scale }
 import ./small_cases
@@ -328,9 +327,7 @@ fn words_under(printed: Str, heading: Str) -> Text {
 
 // Compares all that's printed with what the model says about the audit's assignment.
 fn expect_report_like_model(case: Case, tries: Size) {
-  degree = degree_for(case)
-  plan = plan_of(degree, case_files.plan_text(case))
-  outcome = auditing.run(degree, plan, tries)
+  (degree, plan, outcome) = audit_case(case, tries)
   shown = model_uses(degree, outcome.assignment.placements)
   expect case.is_legal(shown)
   expect not shown.any(use => case.is_spare(use, shown))
@@ -472,9 +469,7 @@ test "the same holds for such plans under an adviser's decisions" {
 }
 
 fn printed_for(case: Case, tries: Size) -> (Audit, Text) {
-  degree = degree_for(case)
-  plan = plan_of(degree, case_files.plan_text(case))
-  outcome = auditing.run(degree, plan, tries)
+  (degree, plan, outcome) = audit_case(case, tries)
   printed = text(degree, plan, outcome, :brief)
   (outcome, printed)
 }
@@ -517,9 +512,8 @@ test "so does one in new cases, wherever the search is cut off" (seed: Int, trie
 
 // Reads the marks from the audit, and not from the model's idea of what should be set aside.
 fn expect_no_option_hidden_by_a_dead_end(case: Case, tries: Size) {
-  degree = degree_for(case)
   if not case.can_stay_within_reach() { return }
-  outcome = printed_for(case, tries).0
+  (degree, _, outcome) = audit_case(case, tries)
   nodes = case.root.family()
   rows = List.filled_by(degree.requirements.size, id => Row {
     node: nodes[model_number(degree, id)],

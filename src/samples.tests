@@ -1,4 +1,6 @@
-// Small degrees and plans for the other modules' tests.
+// Small degrees and plans for the other modules' tests, and the way from the model's cases to the
+// real code and back.
+import ./audit { Audit }
 import ./case_files
 import ./decisions_file
 import ./degree { Degree, Placement, RequirementId }
@@ -54,12 +56,28 @@ pub fn placements_text(degree: Degree, placements: [Placement]) -> Text {
   words.sorted().join(" ")
 }
 
-pub fn degree_for(case: Case) -> Degree {
-  decided(
-    degree_file.parse(case_files.degree_text(case)),
-    case_files.decisions_text(case),
-    case_files.plan_text(case),
-  )
+pub fn audit_of(degree: Degree, plan_text: Str, tries: Size = 1_000) -> Audit {
+  audit.run(degree, plan_of(degree, plan_text), tries)
+}
+
+// Reads the case's plan and decisions against this text of its degree.
+pub fn read_case_with(degree_text: Str, case: Case) -> (Degree, Plan) {
+  degree = degree_file.parse(degree_text)
+  plan = plan_of(degree, case_files.plan_text(case))
+  (decisions_file.parse(case_files.decisions_text(case), degree, plan), plan)
+}
+
+// Writes one of the model's cases as files, and reads them as the program would.
+pub fn read_case(case: Case) -> (Degree, Plan) {
+  read_case_with(case_files.degree_text(case), case)
+}
+
+pub fn degree_for(case: Case) -> Degree { read_case(case).0 }
+
+pub fn audit_case(case: Case, tries: Size) -> (Degree, Plan, Audit) {
+  (degree, plan) = read_case(case)
+  outcome = audit.run(degree, plan, tries)
+  (degree, plan, outcome)
 }
 
 // The model's names are R0, R1 and so on.

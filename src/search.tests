@@ -1,13 +1,13 @@
-import ./case_files
 import ./decided_cases
 import ./degree_file
 import ./model { Case }
-import ./samples { degree_for, degree_of, model_uses, placements_text, plan_of }
+import ./plan { Plan }
+import ./samples { degree_of, model_uses, placements_text, plan_of, read_case }
 import ./small_cases
 
-fn best_placements(degree: Degree, plan_text: Str) -> List<Placement> {
+fn best_placements(degree: Degree, plan: Plan) -> List<Placement> {
   scale = Scale.new(degree)
-  var search = Search.new(degree, scale, plan_of(degree, plan_text).earned)
+  var search = Search.new(degree, scale, plan.earned)
   found = search.best(100_000)
   expect found.is_finished
   found.placements else panic("a finished search has an answer")
@@ -15,7 +15,7 @@ fn best_placements(degree: Degree, plan_text: Str) -> List<Placement> {
 
 fn placed(parts: Str, plan_text: Str, rules: Str = "") -> Text {
   degree = degree_of(parts, rules)
-  placements_text(degree, best_placements(degree, plan_text))
+  placements_text(degree, best_placements(degree, plan_of(degree, plan_text)))
 }
 
 test "a course that fits three requirements counts toward one" {
@@ -76,12 +76,12 @@ test "courses that are alike don't make the search try every order of them" {
   for number in 0..4 { parts += "\"R{number}\": 6 courses from C0..C29\n" }
   for number in 0..23 { plan_text += "C{number} " }
   degree = degree_file.parse("{text} degree \"D\": all of \{ {parts} }")
-  expect best_placements(degree, plan_text).size == 23
+  expect best_placements(degree, plan_of(degree, plan_text)).size == 23
 }
 
 fn expect_as_good_as_model(case: Case) {
-  degree = degree_for(case)
-  uses = model_uses(degree, best_placements(degree, case_files.plan_text(case)))
+  (degree, plan) = read_case(case)
+  uses = model_uses(degree, best_placements(degree, plan))
   expect case.is_legal(uses)
   future = case.future()
   expect case.distance(uses, future) == case.least_distance(future)

@@ -1,5 +1,4 @@
-import ./audit
-import ./samples { decided, degree_of, placements_of, placements_text, plan_of }
+import ./samples { audit_of, decided, degree_of, placements_of, placements_text }
 
 fn kept(degree: Degree, placed: Str) -> Text {
   placements_text(degree, let_go(degree, placements_of(degree, placed)))
@@ -14,7 +13,7 @@ test "a total lets go of courses only while it stays met" {
 }
 
 fn shown(degree: Degree, plan_text: Str) -> Text {
-  placements_text(degree, audit.run(degree, plan_of(degree, plan_text), 100).assignment.placements)
+  placements_text(degree, audit_of(degree, plan_text, 100).assignment.placements)
 }
 
 test "an applied course stays, and may leave another spare" {

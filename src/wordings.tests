@@ -5,13 +5,11 @@ import ./audit { Verdict }
 import ./case_files
 import ./catalog { CourseId }
 import ./decided_cases
-import ./decisions_file
 import ./degree { Degree }
-import ./degree_file
 import ./model { Case, Node }
 import ./plan { Plan }
 import ./planted_cases { Program }
-import ./samples { plan_of }
+import ./samples { read_case_with }
 import ./search { Search }
 import ./shortfall { Scale }
 
@@ -59,9 +57,7 @@ fn read_as(wording: Str, case: Case) -> (Degree, Plan) {
     text = text.replace("{lead} courses from", "{lead} {wording}")
   }
 
-  degree = degree_file.parse(text)
-  plan = plan_of(degree, case_files.plan_text(case))
-  (decisions_file.parse(case_files.decisions_text(case), degree, plan), plan)
+  read_case_with(text, case)
 }
 
 data Effort {
