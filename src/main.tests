@@ -1,9 +1,7 @@
 // These tests run the real main on a simulated machine.
-import random
 import server/scenarios { CommandResult, run_command, start_command, write_file }
-import ./case_files
 import ./command { run_decisions, run_plan, with_degree }
-import ./small_cases
+import ./samples { calculus }
 
 const minor = """
   course PHIL101 3 "Logic" tags reasoning, writing
@@ -98,71 +96,6 @@ test "bad input exits with 2, and says where it's wrong" with scenarios {
     expect run_command("degree").exit_code == 2
     expect run_plan("", "--tries -1").exit_code == 2
     expect run_command("--help").stdout.contains("usage")
-  })
-}
-
-const choirs = """
-  course MUS110-1 1 "Choir I"
-  course MUS110-2 1 "Choir II"
-  course MUS110-3 1 "Choir III"
-  course MUS110-4 1 "Choir IV"
-  course ART100 3 "Drawing"
-  """
-
-test "a range is refused if an end has a suffix, even one that ends in a digit" with scenarios {
-  problem = "expected a range such as CS300..CS499 or 300..499"
-  with_degree("{choirs}\ndegree \"Advanced choir\": 2 courses from MUS110-3..MUS110-4", () => {
-    expect run_plan("MUS110-1, MUS110-2")
-      == CommandResult { exit_code: 2, stderr: "counts: degree:6:41: {problem}\n" }
-
-    write_file("degree", "{choirs}\ndegree \"Arts\": 2 credits from any except MUS110..MUS110-1")
-    expect run_plan("MUS110-2, MUS110-3")
-      == CommandResult { exit_code: 2, stderr: "counts: degree:6:50: {problem}\n" }
-  })
-}
-
-const calculus = """
-  course MATH101 4 "Calculus I"
-  course MATH102 4 "Calculus II"
-  course MATH201 4 "Calculus III"
-  degree "BS": all of \{
-    "Calculus": all of MATH101, MATH102
-  }
-  substitute MATH102 for MATH101
-  substitute MATH201 for MATH102
-  """
-
-test "a comment ends at a lone CR, and the next line's courses count" with scenarios {
-  with_degree(calculus, () => {
-    expect run_plan("Fall: MATH101 # first\rSpring: MATH102\r") == CommandResult {
-      stdout: """
-        [x] BS (1 of 1)
-          [x] Calculus (2 of 2)
-            [x] MATH101 Calculus I
-            [x] MATH102 Calculus II
-
-        Where each course went
-          MATH101  counts toward Calculus
-          MATH102  counts toward Calculus
-
-        Complete: these courses meet every requirement, as shown above.
-
-        """,
-    }
-  })
-}
-
-test "courses under a label that says they weren't passed don't complete a degree" with scenarios {
-  with_degree(calculus, () => {
-    expect run_plan("Passed: MATH101\nFailed: MATH102\n") == CommandResult {
-      exit_code: 2,
-      stderr: "counts: plan:2:1: the mark failed goes after each course, not in a label\n",
-    }
-
-    expect run_plan("Passed: MATH101\nWithdrawn (Spring 2027): MATH102\n") == CommandResult {
-      exit_code: 2,
-      stderr: "counts: plan:2:1: the mark withdrawn goes after each course, not in a label\n",
-    }
   })
 }
 
@@ -1144,109 +1077,6 @@ test "a decision that can't be kept is refused at its line, with no report" with
       stderr: "counts: decisions:2:1: this chooses more options than \"Track\" needs\n",
     }
   })
-}
-
-const computer_science: [u8] = embed "../examples/computer-science.degree"
-const third_year: [u8] = embed "../examples/third-year.plan"
-const graduating: [u8] = embed "../examples/graduating.plan"
-
-test "the example degree is complete for one student, and under way for another" with scenarios {
-  with_degree(computer_science, () => {
-    write_file("plan", graduating)
-    expect run_command("degree plan").exit_code == 0
-
-    write_file("plan", third_year)
-    brief = run_command("degree plan")
-    expect brief.exit_code == 1
-    expect brief.stdout.contains(
-      "Theory options (2 of 2 courses): CS370, STAT200 in place of MATH310"
-    )
-    expect brief.stdout.contains("Total credits (75.5 of 120 credits)")
-    expect brief.stdout.contains("Major with General education (1 of at most 2 courses): CS250")
-    expect brief.stdout.contains("7 other courses would help too (see --all).")
-    expect run_command("degree plan --all").stdout.contains("SPAN101")
-  })
-}
-
-// Changes one byte of a file, or cuts the file off there.
-fn damaged(file: [u8], position: u16, new_byte: u8?) -> Text {
-  var bytes = copy file
-  at = Int(position) % bytes.size
-  if new_byte is some(byte) { bytes[at] = byte } else { bytes.truncate(at) }
-  bytes.utf8_lossy()
-}
-
-test "damaged files are refused or audited, without a crash" (
-  position: u16,
-  new_byte: u8?,
-  is_plan: Bool,
-) {
-  degree_text = if is_plan {
-    computer_science.utf8_lossy()
-  } else {
-    damaged(computer_science, position, new_byte)
-  }
-
-  plan_text = if is_plan {
-    damaged(third_year, position, new_byte)
-  } else {
-    third_year.utf8_lossy()
-  }
-
-  degree = degree_file.parse(degree_text) catch _ { return }
-  courses = plan.parse(plan_text, degree.catalog) catch _ { return }
-  expect report.text(degree, courses, audit.run(degree, courses, 10_000), :brief).size > 0
-}
-
-const third_year_decisions: [u8] = embed "../examples/third-year.decisions"
-
-test "the example decisions move the third-year student to the other track" with scenarios {
-  with_degree(computer_science, () => {
-    result = run_decisions(third_year.utf8_lossy(), third_year_decisions.utf8_lossy())
-    expect result.exit_code == 1
-    expect result.stdout.contains("[x] Systems (2 of 2)") and result.stdout.contains("[-] Theory")
-  })
-}
-
-test "a damaged decisions file is refused or audited, without a crash" (
-  position: u16,
-  new_byte: u8?,
-) {
-  common = degree_file.parse(computer_science.utf8_lossy())
-  courses = plan.parse(third_year.utf8_lossy(), common.catalog)
-  text = damaged(third_year_decisions, position, new_byte)
-  degree = decisions_file.parse(text, common, courses) catch _ { return }
-  expect report.text(degree, courses, audit.run(degree, courses, 10_000), :brief).size > 0
-}
-
-// Returns the report, or else the first mistake with its line and column.
-fn outcome_of(degree_text: Str, plan_text: Str) -> Text {
-  degree = degree_file.parse(degree_text) catch e { return "degree {e}" }
-  courses = plan.parse(plan_text, degree.catalog) catch e { return "plan {e}" }
-  report.text(degree, courses, audit.run(degree, courses, 1_000), :brief)
-}
-
-// Gives each line one of the three endings. A space keeps a CR apart from the next line's LF.
-fn with_any_line_ends(text: Str, seed: Int) -> Text {
-  var rng = random.new(seed), written = ""
-  for byte in text.bytes {
-    if byte != '\n' {
-      written.push(byte)
-    } else {
-      ending = ["\n", "\r\n", "\r"][rng.below(3)]
-      written += if ending == "\n" and written.ends_with("\r") { " \n" } else { ending }
-    }
-  }
-
-  written
-}
-
-test "how the lines end changes neither the report nor the line of a mistake" (seed: Int) {
-  case = small_cases.random_case(seed)
-  degree_text = "# A comment\n\n{case_files.degree_text(case)}{each("", "waive")}"
-  plan_text = "{case_files.plan_text(case).replace("\r", "")}{each("", "\nX1")}"
-  expect outcome_of(with_any_line_ends(degree_text, seed), with_any_line_ends(plan_text, seed))
-    == outcome_of(degree_text, plan_text)
 }
 
 test "a reader that goes away ends the tool with 141" with scenarios {

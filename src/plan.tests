@@ -1,6 +1,9 @@
 import unicode
+import server/scenarios { CommandResult }
 import ./case_files
+import ./command { run_plan, with_degree }
 import ./degree_file
+import ./samples { calculus }
 import ./small_cases
 
 fn read_plan(text: Str) -> Plan {
@@ -73,6 +76,40 @@ test "a mistake in a plan is pointed at" {
   expect problem_in("A1; B1") == "1:3: expected a course code"
   expect problem_in("A1,B1: C1")
     == "1:1: a course can't come before the colon, which ends a label such as Fall 2026"
+}
+
+test "a comment ends at a lone CR, and the next line's courses count" with scenarios {
+  with_degree(calculus, () => {
+    expect run_plan("Fall: MATH101 # first\rSpring: MATH102\r") == CommandResult {
+      stdout: """
+        [x] BS (1 of 1)
+          [x] Calculus (2 of 2)
+            [x] MATH101 Calculus I
+            [x] MATH102 Calculus II
+
+        Where each course went
+          MATH101  counts toward Calculus
+          MATH102  counts toward Calculus
+
+        Complete: these courses meet every requirement, as shown above.
+
+        """,
+    }
+  })
+}
+
+test "courses under a label that says they weren't passed don't complete a degree" with scenarios {
+  with_degree(calculus, () => {
+    expect run_plan("Passed: MATH101\nFailed: MATH102\n") == CommandResult {
+      exit_code: 2,
+      stderr: "counts: plan:2:1: the mark failed goes after each course, not in a label\n",
+    }
+
+    expect run_plan("Passed: MATH101\nWithdrawn (Spring 2027): MATH102\n") == CommandResult {
+      exit_code: 2,
+      stderr: "counts: plan:2:1: the mark withdrawn goes after each course, not in a label\n",
+    }
+  })
 }
 
 test "a plan of several lines is read as it was meant" (seed: Int) {

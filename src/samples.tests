@@ -17,6 +17,18 @@ pub const courses = """
   course Z1 0 "Zero"
   """
 
+// MATH102 may stand in for MATH101, though the list has a line for it too.
+pub const calculus = """
+  course MATH101 4 "Calculus I"
+  course MATH102 4 "Calculus II"
+  course MATH201 4 "Calculus III"
+  degree "BS": all of \{
+    "Calculus": all of MATH101, MATH102
+  }
+  substitute MATH102 for MATH101
+  substitute MATH201 for MATH102
+  """
+
 // Reads a degree that needs all of `parts`, over the courses above.
 pub fn degree_of(parts: Str, rules: Str = "") -> Degree {
   degree_file.parse("{courses}\ndegree \"Degree\": all of \{ {parts} }\n{rules}")

@@ -1,4 +1,6 @@
 import random
+import server/scenarios { CommandResult, write_file }
+import ./command { run_plan, with_degree }
 import ./draws { one_of }
 
 const courses = """
@@ -42,6 +44,26 @@ test "a selection that's probably a typo is refused" {
   expect select("CS300..CS499L") == "8: expected a range such as CS300..CS499 or 300..499"
   expect select("CS4A03..CS4B03") == "1: expected a range such as CS300..CS499 or 300..499"
   expect select("CS101,") == "7: expected a course code, a range, a tag or any"
+}
+
+const choirs = """
+  course MUS110-1 1 "Choir I"
+  course MUS110-2 1 "Choir II"
+  course MUS110-3 1 "Choir III"
+  course MUS110-4 1 "Choir IV"
+  course ART100 3 "Drawing"
+  """
+
+test "a range is refused if an end has a suffix, even one that ends in a digit" with scenarios {
+  problem = "expected a range such as CS300..CS499 or 300..499"
+  with_degree("{choirs}\ndegree \"Advanced choir\": 2 courses from MUS110-3..MUS110-4", () => {
+    expect run_plan("MUS110-1, MUS110-2")
+      == CommandResult { exit_code: 2, stderr: "counts: degree:6:41: {problem}\n" }
+
+    write_file("degree", "{choirs}\ndegree \"Arts\": 2 credits from any except MUS110..MUS110-1")
+    expect run_plan("MUS110-2, MUS110-3")
+      == CommandResult { exit_code: 2, stderr: "counts: degree:6:50: {problem}\n" }
+  })
 }
 
 // A code in its three pieces.
