@@ -122,6 +122,102 @@ test "a brief report says how much it leaves out, and a full one leaves out noth
   expect full[0].ends_with("C11, C12 or C13") and full.last() == "      advances R25"
 }
 
+const scarce_sharing = """
+  course PHIL120 3 "Logic"
+  course STAT200 3 "Statistics"
+  course HIST110 3 "The Modern World"
+  degree "BA": all of \{
+    "Major": all of PHIL120, STAT200
+    "General": all of \{
+      "Humanities": 1 course from PHIL120, HIST110
+      "Numeracy": STAT200
+    }
+  }
+  share "Major" with "General" up to 1 course
+  """
+
+test "a suggestion says which ticked requirement it would cost" with scenarios {
+  with_degree(scarce_sharing, () => {
+    expect run_plan("PHIL120") == CommandResult {
+      exit_code: 1,
+      stdout: """
+        [ ] BA (0 of 2)
+          [ ] Major (1 of 2)
+            [x] PHIL120 Logic
+            [ ] STAT200 Statistics
+          [ ] General (1 of 2)
+            [x] Humanities (1 of 1 course): PHIL120
+            [ ] Numeracy (0 of 1 course)
+                needs STAT200
+
+        Where each course went
+          PHIL120  counts toward Major and Humanities
+
+        Limits on counting twice
+          Major with General (1 of at most 1 course): PHIL120
+
+        One more course that would make progress
+          STAT200 Statistics
+              advances Major and Numeracy
+              but Humanities would no longer be met
+
+        Not complete yet: no other way of assigning these courses comes closer.
+
+        """,
+    }
+  })
+}
+
+const two_tracks = """
+  course CS310 3 "Computer Architecture"
+  course CS320 3 "Networks"
+  course CS360 3 "Theory of Computation"
+  course ENG101 3 "College Writing"
+  degree "Minor": all of \{
+    "Track": 1 of \{
+      "Systems": all of \{
+        "Systems foundation": CS310
+        "Systems option": CS320
+      }
+      "Theory": CS360
+    }
+    "Writing": ENG101
+  }
+  """
+
+test "it names nothing in a choice that it would meet another way" with scenarios {
+  with_degree(two_tracks, () => {
+    expect run_plan("CS310") == CommandResult {
+      exit_code: 1,
+      stdout: """
+        [ ] Minor (0 of 2)
+          [ ] Track (0 of 1, from 2 options)
+            [ ] Systems (1 of 2)
+              [x] Systems foundation (1 of 1 course): CS310
+              [ ] Systems option (0 of 1 course)
+                  needs CS320
+            [-] Theory (another option)
+          [ ] Writing (0 of 1 course)
+              needs ENG101
+
+        Where each course went
+          CS310  counts toward Systems foundation
+
+        One more course that would make progress
+          ENG101 College Writing
+              advances Writing
+          CS320 Networks
+              advances Systems option
+          CS360 Theory of Computation
+              advances Theory
+
+        Not complete yet: no other way of assigning these courses comes closer.
+
+        """,
+    }
+  })
+}
+
 const two_areas = """
   course PHIL120 3 "Logic" tags reasoning, humanities
   course MATH101 4 "Calculus I" tags reasoning

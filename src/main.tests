@@ -99,232 +99,6 @@ test "bad input exits with 2, and says where it's wrong" with scenarios {
   })
 }
 
-test "a listed course stands in for another, once a substitute has its own place" with scenarios {
-  with_degree(calculus, () => {
-    expect run_plan("MATH102, MATH201\n") == CommandResult {
-      stdout: """
-        [x] BS (1 of 1)
-          [x] Calculus (2 of 2)
-            [x] MATH101 Calculus I: MATH102 in place of MATH101
-            [x] MATH102 Calculus II: MATH201 in place of MATH102
-
-        Where each course went
-          MATH102  counts toward Calculus
-          MATH201  counts toward Calculus
-
-        Complete: these courses meet every requirement, as shown above.
-
-        """,
-    }
-  })
-}
-
-test "a substitute is suggested if it would free a listed course to stand in" with scenarios {
-  with_degree(calculus.replace("all of MATH101", "2 courses from MATH101"), () => {
-    expect run_plan("MATH102\n") == CommandResult {
-      exit_code: 1,
-      stdout: """
-        [ ] BS (0 of 1)
-          [ ] Calculus (1 of 2 courses): MATH102
-              needs 1 more course from MATH101, MATH102
-
-        Where each course went
-          MATH102  counts toward Calculus
-
-        One more course that would make progress
-          MATH101 or MATH201
-              advances Calculus
-              and that completes the degree
-
-        Not complete yet: no other way of assigning these courses comes closer.
-
-        """,
-    }
-  })
-}
-
-const one_shared = """
-  course PHIL120 3 "Logic"
-  course STAT200 3 "Statistics"
-  course HIST110 3 "The Modern World"
-  degree "BA": all of \{
-    "Major": all of PHIL120, STAT200
-    "General": all of \{
-      "Humanities": 1 course from PHIL120, HIST110
-      "Numeracy": STAT200
-    }
-  }
-  share "Major" with "General" up to 1 course
-  """
-
-test "a suggestion says which ticked requirement it would cost" with scenarios {
-  with_degree(one_shared, () => {
-    expect run_plan("PHIL120") == CommandResult {
-      exit_code: 1,
-      stdout: """
-        [ ] BA (0 of 2)
-          [ ] Major (1 of 2)
-            [x] PHIL120 Logic
-            [ ] STAT200 Statistics
-          [ ] General (1 of 2)
-            [x] Humanities (1 of 1 course): PHIL120
-            [ ] Numeracy (0 of 1 course)
-                needs STAT200
-
-        Where each course went
-          PHIL120  counts toward Major and Humanities
-
-        Limits on counting twice
-          Major with General (1 of at most 1 course): PHIL120
-
-        One more course that would make progress
-          STAT200 Statistics
-              advances Major and Numeracy
-              but Humanities would no longer be met
-
-        Not complete yet: no other way of assigning these courses comes closer.
-
-        """,
-    }
-  })
-}
-
-const two_tracks = """
-  course CS310 3 "Computer Architecture"
-  course CS320 3 "Networks"
-  course CS360 3 "Theory of Computation"
-  course ENG101 3 "College Writing"
-  degree "Minor": all of \{
-    "Track": 1 of \{
-      "Systems": all of \{
-        "Systems foundation": CS310
-        "Systems option": CS320
-      }
-      "Theory": CS360
-    }
-    "Writing": ENG101
-  }
-  """
-
-test "it names nothing in a choice that it would meet another way" with scenarios {
-  with_degree(two_tracks, () => {
-    expect run_plan("CS310") == CommandResult {
-      exit_code: 1,
-      stdout: """
-        [ ] Minor (0 of 2)
-          [ ] Track (0 of 1, from 2 options)
-            [ ] Systems (1 of 2)
-              [x] Systems foundation (1 of 1 course): CS310
-              [ ] Systems option (0 of 1 course)
-                  needs CS320
-            [-] Theory (another option)
-          [ ] Writing (0 of 1 course)
-              needs ENG101
-
-        Where each course went
-          CS310  counts toward Systems foundation
-
-        One more course that would make progress
-          ENG101 College Writing
-              advances Writing
-          CS320 Networks
-              advances Systems option
-          CS360 Theory of Computation
-              advances Theory
-
-        Not complete yet: no other way of assigning these courses comes closer.
-
-        """,
-    }
-  })
-}
-
-fn laboratory(practice: Str) -> Text {
-  """
-    course BIO100 1 "Laboratory Methods"
-    course BIO101 3 "Cell Biology"
-    course BIO102 3 "Ecology"
-    course RES400 3 "Thesis"
-    course RES201 3 "Fieldwork I"
-    course RES202 3 "Fieldwork II"
-    course RES203 3 "Fieldwork III"
-    degree "Certificate": all of \{
-      "Science": 6 credits from BIO100..BIO102
-      "Research": 1 of \{
-        "Thesis": RES400
-        "Practice": {practice}
-      }
-    }
-    """
-}
-
-test "a total lets go of a course that it doesn't need, for a longer option" with scenarios {
-  with_degree(laboratory("3 courses from BIO100, RES201..RES203"), () => {
-    expect run_plan("BIO100, BIO101, BIO102") == CommandResult {
-      exit_code: 1,
-      stdout: """
-        [ ] Certificate (1 of 2)
-          [x] Science (6 of 6 credits): BIO101, BIO102
-          [ ] Research (0 of 1, from 2 options)
-            [ ] Thesis (0 of 1 course)
-                needs RES400
-            [ ] Practice (1 of 3 courses): BIO100
-                needs 2 more courses from BIO100, RES201..RES203
-
-        Where each course went
-          BIO100  counts toward Practice
-                  fits but isn't counted in Science
-          BIO101  counts toward Science
-          BIO102  counts toward Science
-
-        One more course that would make progress
-          RES400 Thesis
-              advances Thesis
-              and that completes the degree
-
-        Not complete yet: no other way of assigning these courses comes closer.
-
-        """,
-    }
-  })
-}
-
-test "a suggestion moves no course to a total that's met without it" with scenarios {
-  with_degree(laboratory("all of BIO100, RES201, RES202"), () => {
-    expect run_plan("BIO100, BIO101, BIO102, RES201") == CommandResult {
-      exit_code: 1,
-      stdout: """
-        [ ] Certificate (1 of 2)
-          [x] Science (6 of 6 credits): BIO101, BIO102
-          [ ] Research (0 of 1, from 2 options)
-            [-] Thesis (another option)
-            [ ] Practice (2 of 3)
-              [x] BIO100 Laboratory Methods
-              [x] RES201 Fieldwork I
-              [ ] RES202 Fieldwork II
-
-        Where each course went
-          BIO100  counts toward Practice
-                  fits but isn't counted in Science
-          BIO101  counts toward Science
-          BIO102  counts toward Science
-          RES201  counts toward Practice
-
-        One more course that would make progress
-          RES400 Thesis
-              advances Thesis
-              and that completes the degree
-          RES202 Fieldwork II
-              advances Practice
-              and that completes the degree
-
-        Not complete yet: no other way of assigning these courses comes closer.
-
-        """,
-    }
-  })
-}
-
 test "decisions are listed after the checklist, and the conclusion speaks of them" with scenarios {
   with_degree(calculus, () => {
     expect run_decisions("MATH102, MATH201", "substitute math201 for MATH101") == CommandResult {

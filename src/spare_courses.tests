@@ -1,3 +1,5 @@
+import server/scenarios { CommandResult }
+import ./command { run_plan, with_degree }
 import ./samples { audit_of, decided, degree_of, placements_of, placements_text }
 
 fn kept(degree: Degree, placed: Str) -> Text {
@@ -27,4 +29,90 @@ test "a course goes back to its own place if its substitute is let go" {
   total = `"X": 7 credits from A1, B1, D1`
   longer = "\"G\": 1 of \{ \"Long\": all of \{ {total} \"Y\": Z1  \"Z\": Z1 } \"Short\": Z1 }"
   expect shown(degree_of(each(total, longer), rules), "E1 B1 D1") == "B1:X D1:X"
+}
+
+fn laboratory(practice: Str) -> Text {
+  """
+    course BIO100 1 "Laboratory Methods"
+    course BIO101 3 "Cell Biology"
+    course BIO102 3 "Ecology"
+    course RES400 3 "Thesis"
+    course RES201 3 "Fieldwork I"
+    course RES202 3 "Fieldwork II"
+    course RES203 3 "Fieldwork III"
+    degree "Certificate": all of \{
+      "Science": 6 credits from BIO100..BIO102
+      "Research": 1 of \{
+        "Thesis": RES400
+        "Practice": {practice}
+      }
+    }
+    """
+}
+
+test "a total lets go of a course that it doesn't need, for a longer option" with scenarios {
+  with_degree(laboratory("3 courses from BIO100, RES201..RES203"), () => {
+    expect run_plan("BIO100, BIO101, BIO102") == CommandResult {
+      exit_code: 1,
+      stdout: """
+        [ ] Certificate (1 of 2)
+          [x] Science (6 of 6 credits): BIO101, BIO102
+          [ ] Research (0 of 1, from 2 options)
+            [ ] Thesis (0 of 1 course)
+                needs RES400
+            [ ] Practice (1 of 3 courses): BIO100
+                needs 2 more courses from BIO100, RES201..RES203
+
+        Where each course went
+          BIO100  counts toward Practice
+                  fits but isn't counted in Science
+          BIO101  counts toward Science
+          BIO102  counts toward Science
+
+        One more course that would make progress
+          RES400 Thesis
+              advances Thesis
+              and that completes the degree
+
+        Not complete yet: no other way of assigning these courses comes closer.
+
+        """,
+    }
+  })
+}
+
+test "a suggestion moves no course to a total that's met without it" with scenarios {
+  with_degree(laboratory("all of BIO100, RES201, RES202"), () => {
+    expect run_plan("BIO100, BIO101, BIO102, RES201") == CommandResult {
+      exit_code: 1,
+      stdout: """
+        [ ] Certificate (1 of 2)
+          [x] Science (6 of 6 credits): BIO101, BIO102
+          [ ] Research (0 of 1, from 2 options)
+            [-] Thesis (another option)
+            [ ] Practice (2 of 3)
+              [x] BIO100 Laboratory Methods
+              [x] RES201 Fieldwork I
+              [ ] RES202 Fieldwork II
+
+        Where each course went
+          BIO100  counts toward Practice
+                  fits but isn't counted in Science
+          BIO101  counts toward Science
+          BIO102  counts toward Science
+          RES201  counts toward Practice
+
+        One more course that would make progress
+          RES400 Thesis
+              advances Thesis
+              and that completes the degree
+          RES202 Fieldwork II
+              advances Practice
+              and that completes the degree
+
+        Not complete yet: no other way of assigning these courses comes closer.
+
+        """,
+    }
+  })
 }
