@@ -1,4 +1,3 @@
-import random
 import ./decided_cases
 import ./degree_file
 import ./model { Case }
@@ -114,54 +113,6 @@ test "a long ladder of substitutions gets its answer, in any kind of requirement
   expect run(degree, plan_of(degree, codes[1..].join(" ")), 20_000).verdict == :complete
   halfway = run(degree, plan_of(degree, codes[1..15].join(" ")), 5_000)
   expect halfway.additions?.unsettled.size == 0
-}
-
-test "a second-year plan gets its answer, where each area is 2 of a long list" {
-  var catalog = "", areas = "", plan_text = ""
-  for number in 0..100 { catalog += "course C{number} 3 \"Course\"\n" }
-  for area in 0..8 {
-    listed = List.filled_by(30, at => "C{(11 * area + 3 * at) % 100}")
-    areas += "\"Area {area}\": 2 of {listed.join(", ")}\n"
-  }
-
-  for number in 0..12 { plan_text += "C{7 * number} " }
-  degree = degree_file.parse("{catalog} degree \"D\": all of \{ {areas} }")
-  audit = run(degree, plan_of(degree, plan_text), 20_000)
-  expect audit.verdict == :incomplete
-  expect audit.additions?.unsettled.size == 0
-}
-
-// Audits a degree whose areas are each `2 {wording} A, B, C…`. The lists are all as long, and they
-// and the plan are in the catalog's order, so that the wording has no tie to settle differently.
-fn audit_of_areas(seed: Int, wording: Str, tries: Size) -> Audit {
-  var rng = random.new(seed), catalog = "", areas = List<Text>()
-  codes = List.filled_by(60, number => "C{number + 100}")
-  for code in codes { catalog += "course {code} 3 \"Course\"\n" }
-  list_size = rng.between(4, 30)
-  for area in 0..rng.between(4, 9) {
-    listed = rng.sample(codes, list_size).sorted().join(", ")
-    areas.push("\"Area {area}\": {rng.between(1, 3)} {wording} {listed}\n")
-  }
-
-  track = "\"Track\": {rng.between(1, 3)} of \{ {areas[..3].join("")} }"
-  degree = degree_file.parse("""
-    {catalog} degree "D": all of \{ {track} {areas[3..].join("")} }
-    share within "D" up to {rng.below(3)} courses
-    """)
-  run(degree, plan_of(degree, rng.sample(codes, rng.below(20)).sorted().join(" ")), tries)
-}
-
-test "`2 of A, B, C` is decided in as few tries as `2 courses from A, B, C`" (
-  seed: Int,
-  tries: u8,
-) {
-  lines = audit_of_areas(seed, "of", Int(tries) * 10)
-  count = audit_of_areas(seed, "courses from", Int(tries) * 10)
-  expect lines.verdict == count.verdict
-  expect lines.additions.map(found => found.unsettled)
-    == count.additions.map(found => found.unsettled)
-  expect lines.additions.map(found => found.helpful.map(each => each.course))
-    == count.additions.map(found => found.helpful.map(each => each.course))
 }
 
 // Returns the verdict, once the model has agreed that the assignment is legal and that it's

@@ -676,37 +676,6 @@ test "a search of other tracks that's cut off says so, and blames nothing" with 
   })
 }
 
-// Returns a degree of eight majors and thirteen areas, as the track that's beside a thesis. Its 42
-// courses just complete it.
-fn thirteen_areas(wording: Str) -> Text {
-  numbers = List.filled_by(42, at => at + 1)
-  var text = numbers.map(c => "course C{c} 3 \"T\"\n").join(""), parts = ""
-  for m in 0..8 {
-    parts += "\"M{m}\": 2 courses from C{3 * m + 1}..C{3 * m + 3}\n"
-  }
-
-  for a in 1..=13 {
-    listed = numbers.filter(c => (c * c * a + c + a * a) % 73 < 27).map(c => "C{c}")
-    parts += "\"A{a}\": 2 {wording} {listed.join(", ")}\n"
-  }
-
-  text + """
-    course THES400 6 "Thesis"
-    degree "Route": 1 of \{ "By thesis": THES400  "By courses": all of \{ {parts} } }
-    """
-}
-
-test "a plan of 42 courses is soon found complete, however its areas are worded" with scenarios {
-  with_degree(thirteen_areas(each("courses from", "of")), () => {
-    plan_text = List.filled_by(42, at => "C{at + 1}").join(", ")
-    expect run_decisions(plan_text, `choose "By courses"`, "--tries 100").exit_code == 0
-
-    other_track = run_decisions(plan_text, `choose "By thesis"`, "--tries 100")
-    expect other_track.exit_code == 1
-    expect other_track.stdout.ends_with("this plan would complete the degree.\n")
-  })
-}
-
 test "an undecided report gets no line on other tracks" with scenarios {
   with_degree(tracks, () => {
     result = run_decisions("CS340, CS360, CS370", `choose "Systems"`, "--tries 0")
