@@ -29,6 +29,25 @@ pub const calculus = """
   substitute MATH201 for MATH102
   """
 
+// CS340 fits both tracks, and every course fits the elective.
+pub const tracks = """
+  course CS320 3 "Networks"
+  course CS340 4 "Compilers"
+  course CS350 4 "Operating Systems"
+  course CS360 3 "Theory of Computation"
+  course CS370 3 "Machine Learning"
+  degree "Minor": all of \{
+    "Track": 1 of \{
+      "Systems": all of \{
+        "Systems options": 2 courses from CS320, CS340
+        "Systems foundation": CS350
+      }
+      "Theory": all of CS340, CS360
+    }
+    "Elective": 1 course from CS300..CS399
+  }
+  """
+
 // Reads a degree that needs all of `parts`, over the courses above.
 pub fn degree_of(parts: Str, rules: Str = "") -> Degree {
   degree_file.parse("{courses}\ndegree \"Degree\": all of \{ {parts} }\n{rules}")
