@@ -78,7 +78,7 @@ test "only the innermost of what would be unmet is named, and a list is named wh
     == ["  B1 Beta", "      advances Major and N", "      but H would no longer be met"]
 }
 
-test "several that would be unmet are named in the checklist's order" {
+test "the requirements that a suggestion would untick are named in the checklist's order" {
   areas = `"Z": 1 course from A1, C1  "Y": 3 credits from A1, C1  "X": 1 of A1, C1`
   expect advice_on_areas(areas, `share within "General"`)[2]
     == "      but Z, Y and X would no longer be met"
@@ -185,7 +185,7 @@ const two_tracks = """
   }
   """
 
-test "it names nothing in a choice that it would meet another way" with scenarios {
+test "a suggestion warns of nothing in a choice that it would meet another way" with scenarios {
   with_degree(two_tracks, () => {
     expect run_plan("CS310") == CommandResult {
       exit_code: 1,

@@ -47,7 +47,7 @@ test "new small cases get an honest audit" (seed: Int, tries: u8) {
   expect_honest(small_cases.random_case(seed), tries)
 }
 
-test "so do cases with decisions, which even an undecided audit keeps" {
+test "cases with decisions get an honest audit, which keeps them even if it's undecided" {
   set_time_limit(120s)
   for seed in 0..400 {
     for tries in [0, 1, 3, 8, 1_000] { expect_honest(decided_cases.random_case(seed), tries) }
@@ -65,7 +65,7 @@ test "a substitute for two lines of one requirement fills just one, though it ma
   expect run(degree, plan_of(degree, each("D1 A1", "D1 B1")), 100).verdict == :complete
 }
 
-test "it fills both lines if the rule is to share within that very requirement" {
+test "a substitute fills two lines if the rule is to share within that very requirement" {
   degree = degree_of(core, "{for_both}  share within \"Core\"")
   expect run(degree, plan_of(degree, "C1 D1"), 100).verdict == :complete
 }
@@ -147,7 +147,11 @@ test "a four-year plan that completes its degree is never called incomplete" {
   expect verdicts.count(verdict => verdict is :complete) >= 135  // A slower search would show here.
 }
 
-test "nor is a new one, wherever the search is cut off" (seed: Int, program: Program, tries: u8) {
+test "a new complete plan isn't called incomplete, at any cutoff" (
+  seed: Int,
+  program: Program,
+  tries: u8,
+) {
   expect verdict_on_planted(seed, program, Int(tries) * 10) is not :incomplete
 }
 

@@ -17,7 +17,7 @@ fn answer(plan_text: Str, decisions: Str) -> Verdict? {
   verdict(degree, plan, auditing.run(degree, plan, 100), 100)
 }
 
-test "there's an answer only for an incomplete plan with a choose decision" {
+test "other tracks get a verdict only for an incomplete plan with a choose decision" {
   expect answer("C1 D1 E1", `choose "X"`) == :complete
   expect answer(each("C1 D1", ""), `choose "X"`) == :incomplete
   expect answer("C1 D1 E1", `choose "Y"`) is none
@@ -72,7 +72,7 @@ fn expect_answer_like_model(case: Case) -> Verdict? {
   expected
 }
 
-test "the answer is the model's, which tries every assignment without the choose decisions" {
+test "the verdict on other tracks is the model's, which tries every assignment" {
   set_time_limit(120s)
   var answers = List<Verdict?>()
   for seed in 0..1_500 {
@@ -87,7 +87,7 @@ test "the answer is the model's, which tries every assignment without the choose
   expect answers.count(each => each == :incomplete) >= 200
 }
 
-test "so it is in new cases" (seed: Int) {
+test "the verdict on other tracks is the model's, in new cases" (seed: Int) {
   case = with_another_choose(decided_cases.random_case(seed), seed) else return
   _ = expect_answer_like_model(case)
 }
@@ -364,7 +364,7 @@ test "all the choose decisions are left out together" with scenarios {
   })
 }
 
-test "so does a waiver of the very option that was set aside" with scenarios {
+test "a waiver of the option that was set aside holds on the other track" with scenarios {
   with_degree(certificate, () => {
     decisions = """
       waive "Theory"

@@ -39,19 +39,19 @@ test "two states with one outlook differ only in what they've lost" {
   }
 }
 
-test "the same holds with choices among listed courses" {
+test "an outlook tells states apart, with choices among listed courses" {
   for seed in 0..500 {
     expect_outlooks_tell_states_apart(small_cases.random_case_with_course_lists(seed))
   }
 }
 
-test "the same holds where options are out of reach" {
+test "an outlook tells states apart, where options are out of reach" {
   for seed in 0..500 {
     expect_outlooks_tell_states_apart(small_cases.random_case_with_dead_ends(seed))
   }
 }
 
-test "the same holds under an adviser's decisions" {
+test "an outlook tells states apart, under an adviser's decisions" {
   for seed in 0..1_000 {
     expect_outlooks_tell_states_apart(decided_cases.random_case(seed))
   }
@@ -126,4 +126,6 @@ test "no shortcut or bound rules out an assignment that completes a four-year de
   for seed in 0..300 { expect_complete_path_is_kept(seed) }
 }
 
-test "nor one that completes a new degree" (seed: Int) { expect_complete_path_is_kept(seed) }
+test "no shortcut or bound rules out an assignment that completes a new degree" (seed: Int) {
+  expect_complete_path_is_kept(seed)
+}

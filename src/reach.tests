@@ -96,7 +96,7 @@ test "what's within reach is what the model says, in a fixed set of small cases"
   }
 }
 
-test "the same holds under an adviser's decisions" {
+test "what's within reach is what the model says, under an adviser's decisions" {
   set_time_limit(120s)
   for seed in 0..1_500 { expect_like_model(decided_cases.random_case(seed)) }
 }

@@ -395,14 +395,14 @@ test "the report is the model's, and no empty box asks for a free course, in fix
   }
 }
 
-test "the same holds in new small cases" (seed: Int) {
+test "the report is the model's in new small cases" (seed: Int) {
   expect_report_like_model(small_cases.random_case(seed), 100_000)
   expect_report_like_model(small_cases.random_case_with_long_option(seed), 100_000)
   expect_report_like_model(small_cases.random_case_with_course_lists(seed), 100_000)
   expect_report_like_model(small_cases.random_case_with_trade_offs(seed), 100_000)
 }
 
-test "the same holds where listed courses stand in for each other" {
+test "the report is the model's where listed courses stand in for each other" {
   set_time_limit(120s)
   for seed in 0..500 {
     expect_report_like_model(small_cases.random_case_with_ladders(seed), 100_000)
@@ -411,7 +411,7 @@ test "the same holds where listed courses stand in for each other" {
   }
 }
 
-test "the same holds where options are out of reach" {
+test "the report is the model's where options are out of reach" {
   set_time_limit(120s)
   for seed in 0..500 {
     expect_report_like_model(small_cases.random_case_with_dead_ends(seed), 100_000)
@@ -419,7 +419,7 @@ test "the same holds where options are out of reach" {
   }
 }
 
-test "the same holds where a suggestion would untick a requirement" {
+test "the report is the model's where a suggestion would untick a requirement" {
   set_time_limit(120s)
   var warned = 0
   for seed in 0..1_000 {
@@ -433,14 +433,14 @@ test "the same holds where a suggestion would untick a requirement" {
   expect warned >= 80  // The other kinds of case hardly ever come to this.
 }
 
-test "the same holds when the search is cut off" {
+test "the report is the model's when the search is cut off" {
   for seed in 0..300 {
     expect_report_like_model(small_cases.random_case(seed), Size(seed % 8))
     expect_report_like_model(small_cases.random_case_with_dead_ends(seed), Size(seed % 8))
   }
 }
 
-test "the same holds under an adviser's decisions, wherever the search is cut off" {
+test "the report is the model's under an adviser's decisions, wherever the search is cut off" {
   set_time_limit(120s)
   for seed in 0..1_500 {
     expect_report_like_model(decided_cases.random_case(seed), 100_000)
@@ -450,7 +450,7 @@ test "the same holds under an adviser's decisions, wherever the search is cut of
   }
 }
 
-test "the same holds for plans of one to four years" {
+test "the report is the model's for plans of one to four years" {
   set_time_limit(120s)
   for seed in 0..40 {
     planted = planted_cases.random_case(seed)
@@ -458,7 +458,7 @@ test "the same holds for plans of one to four years" {
   }
 }
 
-test "the same holds for such plans under an adviser's decisions" {
+test "the report is the model's for plans of one to four years, under an adviser's decisions" {
   set_time_limit(120s)
   for seed in 0..40 {
     planted = decided_cases.planted_case(seed, :four_years)
@@ -498,14 +498,17 @@ test "if further courses could complete the degree, some single course makes pro
   }
 }
 
-test "so does one under an adviser's decisions" {
+test "advice leads to any degree that can be completed, under an adviser's decisions" {
   set_time_limit(120s)
   for seed in 0..1_500 {
     expect_advice_leads_to_the_degree(decided_cases.random_case(seed), 100_000)
   }
 }
 
-test "so does one in new cases, wherever the search is cut off" (seed: Int, tries: u8) {
+test "advice leads to the degree in new cases, wherever the search is cut off" (
+  seed: Int,
+  tries: u8,
+) {
   expect_advice_leads_to_the_degree(small_cases.random_case_with_dead_ends(seed), tries)
   expect_advice_leads_to_the_degree(small_cases.random_case_with_ladders(seed), tries)
 }
@@ -541,7 +544,7 @@ test "an option that's out of reach never sets aside one within reach, even in a
   }
 }
 
-test "nor does it under an adviser's decisions" {
+test "an option that's out of reach never sets aside one within reach, under decisions" {
   set_time_limit(120s)
   for seed in 0..1_500 {
     case = decided_cases.random_case(seed)

@@ -121,6 +121,6 @@ test "no assignment that keeps the decisions beats the search's" {
   for seed in 0..2_000 { expect_as_good_as_model(decided_cases.random_case(seed)) }
 }
 
-test "nor does one that keeps new decisions" (seed: Int) {
+test "no assignment that keeps new decisions beats the search's" (seed: Int) {
   expect_as_good_as_model(decided_cases.random_case(seed))
 }

@@ -99,7 +99,7 @@ test "the two wordings take the same tries in small cases, wherever the search i
   }
 }
 
-test "so they do for full-size plans, finished or not, with decisions or without" {
+test "the two wordings take the same tries for full-size plans, with decisions or without" {
   set_time_limit(120s)
   for seed in 0..60 {
     program: Program = if seed % 3 == 0 { :four_years } else { :minor }
