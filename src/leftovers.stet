@@ -6,7 +6,6 @@ import ./catalog { CourseId }
 import ./choices
 import ./degree { Degree, Group, Placement, Pool, RequirementId }
 import ./ledger { Ledger }
-import ./own_places
 import ./plan { Plan }
 import ./spare_courses
 
@@ -121,11 +120,11 @@ fn Filler.fill_pool(edit self, id: RequirementId, pool: Pool) -> Bool {
 fn Filler.without_spare_courses(edit self, taken: [Placement]) -> List<Placement> {
   in_order = @plan.earned.filter_map(course => taken.first_where(each => each.course == course))
   needed = spare_courses.let_go(@degree, in_order)
-  for spare in taken.filter(each => not needed.has(each)) {
+  for spare in taken.filter(each => not needed.any(kept => kept.course == each.course)) {
     @ledger.remove(@degree, spare.course, @holders_of(spare.course), spare.pool)
   }
 
-  own_places.settle(@degree, needed)
+  needed
 }
 
 fn Filler.holders_of(self, course: CourseId) -> List<RequirementId> {

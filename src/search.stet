@@ -4,7 +4,6 @@
 import ./agenda { Offer, Step }
 import ./catalog { CourseId }
 import ./degree { Degree, Placement }
-import ./own_places
 import ./partial { Partial }
 import ./reach { Reach }
 import ./shortfall { Scale }
@@ -195,8 +194,7 @@ fn Search.answer(self, edit pass: Pass, edit partial: Partial, is_yes: Bool) {
 
 fn Pass.found(self, degree: Degree, tries: Size) -> Found {
   placements = @best.map(answers => {
-    needed = spare_courses.let_go(degree, degree.applied + placements_from(@steps, answers))
-    own_places.settle(degree, needed)
+    spare_courses.let_go(degree, degree.applied + placements_from(@steps, answers))
   })
 
   Found { placements, is_finished: @is_finished, tries_used: tries - @tries_left }

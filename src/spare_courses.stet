@@ -2,9 +2,10 @@
 // ignores this, since letting such a course go costs nothing: the total is still met.
 import ./assignment { Assignment, has_no_spare_course, is_marked_truly }
 import ./degree { Degree, Placement }
+import ./own_places
 
-// Drops each course that its total is met without, beginning with the last. That may leave a
-// course's own place empty, so `own_places.settle` has to follow.
+// Drops each course that its total is met without, beginning with the last. Then any course that
+// stands in for another while its own place is empty goes back there.
 pub fn let_go(degree: Degree, take placements: List<Placement>) -> List<Placement> {
   var amounts = List.filled(degree.requirements.size, 0)
   for placed in placements { amounts[placed.pool] += degree.worth_of(placed) }
@@ -15,7 +16,7 @@ pub fn let_go(degree: Degree, take placements: List<Placement>) -> List<Placemen
     placements.remove(at)
   }
 
-  placements
+  own_places.settle(degree, placements)
 }
 
 // Returns whether every course is needed where it is, or is applied there.

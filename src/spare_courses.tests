@@ -14,6 +14,11 @@ test "a total lets go of courses only while it stays met" {
   expect kept(degree, "A1:X B1:X") == "A1:X B1:X"
 }
 
+test "letting go of a substitute leaves no course away from its own place" {
+  degree = degree_of(`"X": 7 credits from A1, B1, D1`, "substitute B1 for A1  substitute E1 for B1")
+  expect kept(degree, "E1=B1:X B1=A1:X D1:X") == "B1:X D1:X"
+}
+
 fn shown(degree: Degree, plan_text: Str) -> Text {
   placements_text(degree, audit_of(degree, plan_text, 100).assignment.placements)
 }
