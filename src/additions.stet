@@ -5,10 +5,10 @@ import ./catalog { CourseId }
 import ./degree { Degree, Placement, RequirementId }
 import ./own_places
 import ./plan { Plan }
+import ./proposals
 import ./reach { Reach }
 import ./search { Search }
 import ./shortfall { Scale }
-import ./spare_courses
 
 // A course, with the best assignment that was found for the plan plus that course.
 pub data Addition { course: CourseId, assignment: Assignment, shortfall: Int }
@@ -44,16 +44,16 @@ spec fn makes_progress(
 pub fn find(
   degree: Degree,
   plan: Plan,
-  scale: Scale,
   best: Assignment,
   edit search: Search,
   tries: Size,
 ) -> Additions {
   claim every addition in result.helpful {
-    makes_progress(degree, plan, scale, old search.reach, best, addition)
+    makes_progress(degree, plan, old search.scale, old search.reach, best, addition)
       and has_no_spare_course(degree, addition.assignment.placements)
   }
 
+  scale = copy search.scale
   reach = copy search.reach
   to_beat =
     scale.shortfall(degree, reach, best) else panic("the search left the degree out of reach")
@@ -132,16 +132,11 @@ fn checked_addition(
     and scale.shortfall(degree, reach, result.assignment) is some(shortfall)
     and shortfall < to_beat
 
-  checked = assignment.check(degree, plan.plus(course), placements)
-    else panic("the search proposed an addition that breaks the rules")
+  checked = proposals.accept(degree, plan.plus(course), placements)
   shortfall = scale.shortfall(degree, reach, checked)
     else panic("the search proposed an addition that leaves the degree out of reach")
   if shortfall >= to_beat {
     panic("the search proposed an addition that makes no progress")
-  }
-
-  if not spare_courses.has_none(degree, checked) {
-    panic("the search proposed an addition that leaves a total with a spare course")
   }
 
   Addition { course, assignment: checked, shortfall }

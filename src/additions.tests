@@ -65,10 +65,9 @@ test "a course that's hard to judge doesn't use up the tries of those after it" 
   degree =
     degree_file.parse("{text} course E1 3 \"Easy\" degree \"D\": all of \{ {parts} \"E\": E1 }")
   plan = plan_of(degree, plan_text)
-  scale = Scale.new(degree)
-  var search = Search.new(degree, scale, plan.earned)
+  var search = Search.new(degree, plan.earned)
   best = try assignment.check(degree, plan, try search.best(1_000_000).placements)
-  found = find(degree, plan, scale, best, edit search, 120)
+  found = find(degree, plan, best, edit search, 120)
   expect found.helpful.any(addition => degree.course(addition.course).code == "E1")
 }
 

@@ -8,9 +8,8 @@ import ./degree { Degree }
 import ./free_courses
 import ./leftovers
 import ./plan { Plan }
-import ./search { Search }
-import ./shortfall { Scale }
-import ./spare_courses
+import ./proposals
+import ./search { Found, Search }
 
 pub type Verdict = complete | incomplete | undecided
 
@@ -56,44 +55,51 @@ pub fn run(degree: Degree, plan: Plan, tries: Size) -> Audit {
     degree, result.assignment, result.is_within_reach, result.is_set_aside,
   )
 
-  scale = Scale.new(degree)
-  var search = Search.new(degree, scale, plan.earned)
-  found = search.best(tries)
-  checked = assignment.check(degree, plan, found.placements else degree.applied)
-    else panic("the search proposed an assignment that breaks the rules")
-  verdict = verdict_on(checked.is_complete(), found.is_finished)
-  is_within_reach = search.reach.of_each(degree, checked.placements)
+  var search = Search.new(degree, plan.earned)
+  (closest, verdict) = judge(degree, plan, search.best(tries))
+  is_within_reach = search.reach.of_each(degree, closest.placements)
 
-  // Progress can only be told from the best assignment, which an unfinished search may not have.
-  if verdict is not :incomplete {
-    if not spare_courses.has_none(degree, checked) {
-      panic("the search left a total with a spare course")
-    }
-
-    is_set_aside = choices.set_aside(degree, checked, checked, is_within_reach)
-    return Audit { assignment: checked, is_set_aside, is_within_reach, verdict, additions: none }
+  // Progress can only be told from the closest assignment, which an unfinished search may not have.
+  var shown = closest, helpful: Additions? = none
+  if verdict is :incomplete {
+    helpful = additions.find(degree, plan, closest, edit search, tries)
+    shown = with_longer_options(degree, plan, closest, is_within_reach)
   }
 
-  helpful = additions.find(degree, plan, scale, checked, edit search, tries)
-
-  // The report shows more than the search placed, though that's no closer to the degree.
-  shown = assignment.check(degree, plan, leftovers.fill(degree, plan, checked, is_within_reach))
-    else panic("filling the other options broke the rules")
-  if shown.is_complete() {
-    panic("a finished search missed a way to complete the degree")
-  }
-
-  if not spare_courses.has_none(degree, shown) { panic("a total was left with a spare course") }
-  is_set_aside = choices.set_aside(degree, checked, shown, is_within_reach)
-  if not free_courses.are_all_counted(degree, plan, shown, is_set_aside) {
+  is_set_aside = choices.set_aside(degree, closest, shown, is_within_reach)
+  if verdict is :incomplete
+      and not free_courses.are_all_counted(degree, plan, shown, is_set_aside) {
     panic("a requirement was left without a course that's free")
   }
 
   Audit { assignment: shown, is_set_aside, is_within_reach, verdict, additions: helpful }
 }
 
-pub table verdict_on(is_complete: Bool, is_finished: Bool) -> Verdict {
+// Checks what a search found, and says what that shows. If it found nothing, only the applied
+// courses are placed.
+pub fn judge(degree: Degree, plan: Plan, found: Found) -> (Assignment, Verdict) {
+  checked = proposals.accept(degree, plan, found.placements else degree.applied)
+  verdict = verdict_on(checked.is_complete(), found.is_finished)
+  (checked, verdict)
+}
+
+table verdict_on(is_complete: Bool, is_finished: Bool) -> Verdict {
   true  | _     => :complete
   false | true  => :incomplete
   false | false => :undecided
+}
+
+// The report on an incomplete plan shows more than the search placed, though that's no closer.
+fn with_longer_options(
+  degree: Degree,
+  plan: Plan,
+  closest: Assignment,
+  is_within_reach: [Bool],
+) -> Assignment {
+  shown = proposals.accept(degree, plan, leftovers.fill(degree, plan, closest, is_within_reach))
+  if shown.is_complete() {
+    panic("a finished search missed a way to complete the degree")
+  }
+
+  shown
 }

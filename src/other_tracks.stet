@@ -1,12 +1,11 @@
 // Tells a student who falls short whether the same plan would do without the `choose` decisions.
 // This stays out of `audit.run`, so that nothing else in the report can depend on it.
 import ./assignment { Assignment, is_marked_truly, is_valid }
-import ./audit { Audit, Verdict, verdict_on }
+import ./audit { Audit, Verdict, judge }
 import ./decisions_file { has_choose, keeps_other_decisions, without_choose }
 import ./degree { Degree }
 import ./plan { Plan }
 import ./search { Search }
-import ./shortfall { Scale }
 
 // Whether some assignment obeys the rules and meets the whole degree.
 spec fn completes(degree: Degree, plan: Plan) -> Bool {
@@ -35,16 +34,7 @@ pub fn verdict(degree: Degree, plan: Plan, audit: Audit, tries: Size) -> Verdict
   }
 
   if audit.verdict is not :incomplete or not has_choose(degree) { return none }
-  verdict_for(without_choose(degree), plan, tries)
-}
-
-fn verdict_for(degree: Degree, plan: Plan, tries: Size) -> Verdict {
-  claim if result is :complete { completes(degree, plan) }
-
-  scale = Scale.new(degree)
-  var search = Search.new(degree, scale, plan.earned)
-  found = search.completion(tries)
-  checked = assignment.check(degree, plan, found.placements else degree.applied)
-    else panic("the search proposed an assignment that breaks the rules")
-  verdict_on(checked.is_complete(), found.is_finished)
+  other = without_choose(degree)
+  var search = Search.new(other, plan.earned)
+  judge(other, plan, search.completion(tries)).1
 }

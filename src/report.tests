@@ -6,7 +6,6 @@ import ./model_report { Suggestion }
 import ./planted_cases
 import ./samples { audit_case, model_number, model_uses, plan_of }
 import ./search { Search }
-import ./shortfall { Scale }
 import ./small_cases
 
 const language_courses = """
@@ -333,8 +332,7 @@ fn expect_report_like_model(case: Case, tries: Size) {
   expect not shown.any(use => case.is_spare(use, shown))
 
   // The search's courses stay as they are, and the others go where the model puts them.
-  scale = Scale.new(degree)
-  var search = Search.new(degree, scale, plan.earned)
+  var search = Search.new(degree, plan.earned)
   closest = model_uses(degree, search.best(tries).placements else degree.applied)
   future: Future = if outcome.verdict is :undecided {
     case.not_passed()

@@ -18,8 +18,8 @@ const out_of_reach = Int.max_value()
 // The search over one plan. A try is one answer to a step that could go either way.
 pub type Search {
   degree: read Degree,
-  scale: read Scale,
   steps: List<Step>,
+  pub readonly scale: Scale,
   // What the answers are judged by. It's ignored once no assignment is found to keep within it.
   pub readonly reach: Reach,
   // The answer to try first at each step. Once there's a best assignment, these are its answers, so
@@ -45,7 +45,7 @@ type Pass {
 
 type OutOfTries {}
 
-pub fn Search.new(degree: Degree, scale: Scale, courses: [CourseId]) -> Search {
+pub fn Search.new(degree: Degree, courses: [CourseId]) -> Search {
   steps = agenda.steps_for(degree, courses)
 
   // In a tie, this favors an option that the plan has begun, and a course in its own place.
@@ -55,7 +55,7 @@ pub fn Search.new(degree: Degree, scale: Scale, courses: [CourseId]) -> Search {
     :hold(_) | :close(_) => true
   })
 
-  Search { degree, scale, steps, guide, reach: Reach.new(degree, courses) }
+  Search { degree, steps, guide, scale: Scale.new(degree), reach: Reach.new(degree, courses) }
 }
 
 // Reach can't change whether the degree is complete, and seldom changes the closest assignment. So

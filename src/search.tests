@@ -6,8 +6,7 @@ import ./samples { degree_of, model_uses, placements_text, plan_of, read_case }
 import ./small_cases
 
 fn best_placements(degree: Degree, plan: Plan) -> List<Placement> {
-  scale = Scale.new(degree)
-  var search = Search.new(degree, scale, plan.earned)
+  var search = Search.new(degree, plan.earned)
   found = search.best(100_000)
   expect found.is_finished
   found.placements else panic("a finished search has an answer")

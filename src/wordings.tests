@@ -14,7 +14,6 @@ import ./plan { Plan }
 import ./planted_cases { Program }
 import ./samples { audit_of, read_case_with }
 import ./search { Search }
-import ./shortfall { Scale }
 
 // Returns whether this is a count that could be written as a choice of lines.
 fn can_be_lines(case: Case, node: Node) -> Bool {
@@ -73,8 +72,7 @@ data Effort {
 
 fn effort(wording: Str, case: Case, tries: Size) -> Effort {
   (degree, plan) = read_as(wording, case)
-  scale = Scale.new(degree)
-  var closest = Search.new(degree, scale, plan.earned), completion = copy closest
+  var closest = Search.new(degree, plan.earned), completion = copy closest
   outcome = audit.run(degree, plan, tries)
   Effort {
     for_closest: closest.best(tries).tries_used,
