@@ -14,7 +14,6 @@ import ./shortfall { Scale }
 pub data Addition { course: CourseId, assignment: Assignment, shortfall: Int }
 
 pub data Additions {
-  closest: Assignment,  // the one that they improve on, with no longer option filled
   helpful: List<Addition> = [],
   unsettled: List<CourseId> = [],  // those whose search stopped before it found any progress
 }
@@ -24,49 +23,49 @@ data Look { credits: Int, places: List<(RequirementId, CourseId?)> }
 
 data Candidate { course: CourseId, offers: List<Offer> }
 
-// With the course added, the assignment obeys the rules and is nearer to the degree than `best`.
+// With the course added, the assignment obeys the rules and is nearer to the degree than `closest`.
 spec fn makes_progress(
   degree: Degree,
   plan: Plan,
   scale: Scale,
   reach: Reach,
-  best: Assignment,
+  closest: Assignment,
   addition: Addition,
 ) -> Bool {
   is_valid(degree, plan.plus(addition.course), addition.assignment.placements)
     and is_marked_truly(degree, addition.assignment)
-    and scale.shortfall(degree, reach, addition.assignment) is some(then)
-    and scale.shortfall(degree, reach, best) is some(now)
-    and then < now
+    and scale.shortfall(degree, reach, addition.assignment) is some(after)
+    and scale.shortfall(degree, reach, closest) is some(before)
+    and after < before
 }
 
-// `best` has to be the result of a finished `search.best`.
+// `closest` has to be the result of a finished `search.best`.
 pub fn find(
   degree: Degree,
   plan: Plan,
-  best: Assignment,
+  closest: Assignment,
   edit search: Search,
   tries: Size,
 ) -> Additions {
   claim every addition in result.helpful {
-    makes_progress(degree, plan, old search.scale, old search.reach, best, addition)
+    makes_progress(degree, plan, old search.scale, old search.reach, closest, addition)
       and has_no_spare_course(degree, addition.assignment.placements)
   }
 
   scale = copy search.scale
   reach = copy search.reach
   to_beat =
-    scale.shortfall(degree, reach, best) else panic("the search left the degree out of reach")
+    scale.shortfall(degree, reach, closest) else panic("the search left the degree out of reach")
   groups = lookalikes(degree, plan)
-  var additions = Additions { closest: best }, tries_left = tries
+  var additions = Additions {}, tries_left = tries
   for at, group in groups {
     // Half of the tries are kept for the groups to come, so that a hard one can't starve the rest.
     kept = tries / 2 / groups.size * (groups.size - at - 1)
-    found = search.best_with(group[0].offers, best.is_met, to_beat, tries_left - kept)
+    found = search.best_with(group[0].offers, closest.is_met, to_beat, tries_left - kept)
     tries_left -= found.tries_used
     for candidate in group {
       invariant every addition in additions.helpful {
-        makes_progress(degree, plan, scale, reach, best, addition)
+        makes_progress(degree, plan, scale, reach, closest, addition)
           and has_no_spare_course(degree, addition.assignment.placements)
       }
 

@@ -66,8 +66,8 @@ test "a course that's hard to judge doesn't use up the tries of those after it" 
     degree_file.parse("{text} course E1 3 \"Easy\" degree \"D\": all of \{ {parts} \"E\": E1 }")
   plan = plan_of(degree, plan_text)
   var search = Search.new(degree, plan.earned)
-  best = try assignment.check(degree, plan, try search.best(1_000_000).placements)
-  found = find(degree, plan, best, edit search, 120)
+  closest = try assignment.check(degree, plan, try search.best(1_000_000).placements)
+  found = find(degree, plan, closest, edit search, 120)
   expect found.helpful.any(addition => degree.course(addition.course).code == "E1")
 }
 
@@ -152,7 +152,7 @@ test "the one course that a four-year plan lacks is suggested, or else called un
     (degree, _, outcome) = audit_case(case, 10_000)
     found = outcome.additions else continue
     future = case.not_passed()
-    distance = case.distance(model_uses(degree, outcome.assignment.placements), future)
+    distance = case.distance(model_uses(degree, outcome.shown.placements), future)
     expect distance < model.out_of_reach
     for addition in found.helpful {
       uses = model_uses(degree, addition.assignment.placements)

@@ -1,6 +1,7 @@
 // Writes the additions, most helpful first. Courses that would do the same are listed together.
-import ./additions { Addition, Additions }
+import ./additions { Addition }
 import ./assignment { Assignment, pools_of }
+import ./audit { Audit }
 import ./catalog { CourseId }
 import ./degree { Degree, RequirementId }
 import ./layout { hanging, listed }
@@ -13,16 +14,12 @@ const brief_courses = 12
 
 pub type Detail = brief | full
 
-pub fn text(
-  degree: Degree,
-  plan: Plan,
-  now: Assignment,
-  additions: Additions,
-  detail: Detail,
-) -> Text {
+// Returns no text unless the plan is incomplete.
+pub fn text(degree: Degree, plan: Plan, audit: Audit, detail: Detail) -> Text {
+  additions = audit.additions else return ""
   var by_effect = Map<Text, List<CourseId>>()
   for addition in additions.helpful.sorted_by(each => each.shortfall) {
-    effect = effect_of(degree, plan, additions.closest, now, addition)
+    effect = effect_of(degree, plan, audit, addition)
     by_effect.get_or_insert(effect, []).push(addition.course)
   }
 
@@ -63,25 +60,21 @@ fn course_list(degree: Degree, courses: [CourseId], detail: Detail) -> Text {
   listed(codes, "or")
 }
 
-fn effect_of(
-  degree: Degree,
-  plan: Plan,
-  closest: Assignment,
-  now: Assignment,
-  addition: Addition,
-) -> Text {
+// Compares the addition's assignment, which is `then`, with the audit's.
+fn effect_of(degree: Degree, plan: Plan, audit: Audit, addition: Addition) -> Text {
+  shown = audit.shown
   then = addition.assignment
   var advanced = List<RequirementId>()
   for id, requirement in degree.requirements {
-    is_advanced = not now.is_met[id] and then.amounts[id] > now.amounts[id]
+    is_advanced = not shown.is_met[id] and then.amounts[id] > shown.amounts[id]
     if is_advanced and requirement.demand is :pool(_) { advanced.push(id) }
   }
 
-  if advanced.is_empty() { advanced = brought_within_reach(degree, plan, now, then) }
+  if advanced.is_empty() { advanced = brought_within_reach(degree, plan, shown, then) }
   var lines: List<Text> = ["advances {listed(degree.names(advanced))}"]
-  lines += plan.earned.filter_map(course => move_of(degree, now, then, course))
+  lines += plan.earned.filter_map(course => move_of(degree, shown, then, course))
   if then.is_complete() { lines.push("and that completes the degree") }
-  lost = no_longer_met(degree, closest, then, degree.root())
+  lost = no_longer_met(degree, audit.closest, then, degree.root())
   if lost.size > 0 {
     lines.push("but {listed(degree.names(lost))} would no longer be met")
   }
@@ -109,11 +102,11 @@ fn no_longer_met(
 fn brought_within_reach(
   degree: Degree,
   plan: Plan,
-  now: Assignment,
+  shown: Assignment,
   then: Assignment,
 ) -> List<RequirementId> {
   reach = Reach.new(degree, plan.earned)
-  was_within = reach.of_each(degree, now.placements)
+  was_within = reach.of_each(degree, shown.placements)
   var ids = List<RequirementId>()
   for id, is_within in reach.of_each(degree, then.placements) {
     if is_within and not was_within[id] and degree.requirements[id].demand is not :group(_) {
@@ -126,8 +119,8 @@ fn brought_within_reach(
 
 // Returns none unless the course would count somewhere new. Another line of `all of A, B` isn't
 // that.
-fn move_of(degree: Degree, now: Assignment, then: Assignment, course: CourseId) -> Text? {
-  before = degree.names(pools_of(now.placements, course))
+fn move_of(degree: Degree, shown: Assignment, then: Assignment, course: CourseId) -> Text? {
+  before = degree.names(pools_of(shown.placements, course))
   after = degree.names(pools_of(then.placements, course))
   gained = after.filter(name => not before.has(name))
   if gained.is_empty() { return none }

@@ -1,8 +1,7 @@
 import server/scenarios { CommandResult }
-import ./audit
 import ./command { run_plan, with_degree }
 import ./degree_file
-import ./samples { degree_of, plan_of }
+import ./samples { audit_of, degree_of, plan_of }
 
 fn advice(
   degree: Degree,
@@ -10,10 +9,9 @@ fn advice(
   detail: Detail = :brief,
   tries: Size = 1_000,
 ) -> List<Text> {
-  plan = plan_of(degree, plan_text)
-  outcome = audit.run(degree, plan, tries)
-  found = outcome.additions else panic("the plan is incomplete")
-  text(degree, plan, outcome.assignment, found, detail).lines().map(line => "{line}")
+  outcome = audit_of(degree, plan_text, tries)
+  expect outcome.verdict == :incomplete
+  text(degree, plan_of(degree, plan_text), outcome, detail).lines().map(line => "{line}")
 }
 
 const two = `"X": 1 course from A1, B1  "Y": 1 course from A1, C1, D1`

@@ -14,7 +14,11 @@ import ./search { Found, Search }
 pub type Verdict = complete | incomplete | undecided
 
 pub type Audit {
-  pub readonly assignment: Assignment,    // the one that the whole report shows
+  // The nearest to the degree that the search found.
+  pub readonly closest: Assignment,
+  // The one that the whole report shows. For an incomplete plan it has the longer options filled in
+  // too, and otherwise it's the closest.
+  pub readonly shown: Assignment,
   pub readonly is_set_aside: List<Bool>,  // for each requirement
   // for each requirement, or all true if reach is ignored
   pub readonly is_within_reach: List<Bool>,
@@ -22,16 +26,16 @@ pub type Audit {
   pub readonly additions: Additions?,  // only for an incomplete plan
 }
   // A degree is called complete just when the assignment that goes with the verdict completes it.
-  claim (@verdict is :complete) == @assignment.is_complete()
+  claim (@verdict is :complete) == @shown.is_complete()
 
 // The plan's own search gets this many tries, and the searches for additions share as many again.
 pub fn run(degree: Degree, plan: Plan, tries: Size) -> Audit {
-  claim is_valid(degree, plan, result.assignment.placements)
-  claim is_marked_truly(degree, result.assignment)
-  claim (result.verdict is :complete) == result.assignment.is_met[degree.root()]
+  claim is_valid(degree, plan, result.shown.placements)
+  claim is_marked_truly(degree, result.shown)
+  claim (result.verdict is :complete) == result.shown.is_met[degree.root()]
 
   // A total lists only courses that it needs or that are applied, even behind a suggestion.
-  claim has_no_spare_course(degree, result.assignment.placements)
+  claim has_no_spare_course(degree, result.shown.placements)
   claim if result.additions is some(found) {
     every addition in found.helpful { has_no_spare_course(degree, addition.assignment.placements) }
   }
@@ -43,16 +47,16 @@ pub fn run(degree: Degree, plan: Plan, tries: Size) -> Audit {
 
   // No requirement with an empty box asks for something that a passed course is free to give it.
   claim if result.verdict is :incomplete {
-    every id, is_met in result.assignment.is_met {
+    every id, is_met in result.shown.is_met {
       is_met
         or result.is_set_aside.get(id) == true
-        or has_no_free_course(degree, plan, result.assignment.placements, id)
+        or has_no_free_course(degree, plan, result.shown.placements, id)
     }
   }
 
   // That excuses what's set aside, which can only be an option that's unused and not needed.
   claim spares_only_unused_options(
-    degree, result.assignment, result.is_within_reach, result.is_set_aside,
+    degree, result.shown, result.is_within_reach, result.is_set_aside,
   )
 
   var search = Search.new(degree, plan.earned)
@@ -72,7 +76,7 @@ pub fn run(degree: Degree, plan: Plan, tries: Size) -> Audit {
     panic("a requirement was left without a course that's free")
   }
 
-  Audit { assignment: shown, is_set_aside, is_within_reach, verdict, additions: helpful }
+  Audit { closest, shown, is_set_aside, is_within_reach, verdict, additions: helpful }
 }
 
 // Checks what a search found, and says what that shows. If it found nothing, only the applied

@@ -16,9 +16,9 @@ test "the verdict is complete, incomplete or, with too few tries, undecided" {
 // Wherever the search is cut off, its marks are true and the plan isn't blamed.
 fn expect_honest(case: Case, tries: Size) {
   (degree, _, audit) = audit_case(case, tries)
-  uses = model_uses(degree, audit.assignment.placements)
+  uses = model_uses(degree, audit.shown.placements)
   expect case.is_legal(uses)
-  for id, is_met in audit.assignment.is_met {
+  for id, is_met in audit.shown.is_met {
     expect is_met == case.is_met(case.root.family()[model_number(degree, id)], uses)
   }
 
@@ -61,7 +61,7 @@ test "a substitute for two lines of one requirement fills just one, though it ma
   degree = degree_of(core, "{for_both}  share within \"Degree\"")
   alone = run(degree, plan_of(degree, "D1"), 100)
   expect alone.verdict == :incomplete
-  expect placements_text(degree, alone.assignment.placements) == "D1:X D1=A1:Core"
+  expect placements_text(degree, alone.shown.placements) == "D1:X D1=A1:Core"
   expect run(degree, plan_of(degree, each("D1 A1", "D1 B1")), 100).verdict == :complete
 }
 
@@ -73,7 +73,7 @@ test "a substitute fills two lines if the rule is to share within that very requ
 fn audit_text(parts: Str, rules: Str, plan_text: Str) -> Text {
   degree = degree_of(parts, rules)
   audit = run(degree, plan_of(degree, plan_text), 100)
-  "{audit.verdict.name} {placements_text(degree, audit.assignment.placements)}"
+  "{audit.verdict.name} {placements_text(degree, audit.shown.placements)}"
 }
 
 const ladder = "substitute B1 for A1  substitute C1 for B1"
@@ -119,7 +119,7 @@ test "a long ladder of substitutions gets its answer, in any kind of requirement
 // complete just if the verdict says so. With it comes the distance to the degree.
 fn judged(case: Case, tries: Size) -> (Verdict, Int) {
   (degree, _, audit) = audit_case(case, tries)
-  uses = model_uses(degree, audit.assignment.placements)
+  uses = model_uses(degree, audit.shown.placements)
   expect case.is_legal(uses)
   expect (audit.verdict is :complete) == case.is_met(case.root, uses)
   (audit.verdict, case.distance(uses, case.not_passed()))

@@ -12,23 +12,20 @@ pub table Mark | box: Str {
 }
 
 fn mark_for(degree: Degree, audit: Audit, id: RequirementId) -> Mark {
-  require id < degree.requirements.size,
-    id < audit.assignment.is_met.size,
-    id < audit.is_set_aside.size
+  require id < degree.requirements.size, id < audit.shown.is_met.size, id < audit.is_set_aside.size
 
   // Only a requirement that's met is ticked, a waiver never is, and only a finished search leaves a
   // box empty.
-  claim (result is :met)
-    == (audit.assignment.is_met[id] and not degree.requirements[id].is_waived())
-  claim (result is :waived) == (audit.assignment.is_met[id] and degree.requirements[id].is_waived())
+  claim (result is :met) == (audit.shown.is_met[id] and not degree.requirements[id].is_waived())
+  claim (result is :waived) == (audit.shown.is_met[id] and degree.requirements[id].is_waived())
   claim if result is :remaining { audit.verdict is not :undecided }
 
   // The audit's promise about free courses leaves out what's set aside, so that has no empty box.
   // Nothing else is hidden as another option.
-  claim (result is :set_aside) == (audit.is_set_aside[id] and not audit.assignment.is_met[id])
+  claim (result is :set_aside) == (audit.is_set_aside[id] and not audit.shown.is_met[id])
   claim if result is :remaining { not audit.is_set_aside[id] }
 
-  if audit.assignment.is_met[id] {
+  if audit.shown.is_met[id] {
     return if degree.requirements[id].is_waived() { :waived } else { :met }
   }
 
@@ -84,11 +81,11 @@ fn Writer.group_score(self, id: RequirementId, group: Group, mark: Mark) -> Text
     ""
   }
 
-  " ({@audit.assignment.amounts[id]} of {group.needed}{choice})"
+  " ({@audit.shown.amounts[id]} of {group.needed}{choice})"
 }
 
 fn Writer.pool_text(self, id: RequirementId, pool: Pool, mark: Mark) -> Text {
-  placed = @audit.assignment.placements.filter(placed => placed.pool == id)
+  placed = @audit.shown.placements.filter(placed => placed.pool == id)
   if @degree.requirements[id].is_line() {
     substitute = placed.first_where(each => each.counts_as != each.course) else return @title(id)
     return "{@title(id)}: {@course_text(substitute)}"
@@ -99,7 +96,7 @@ fn Writer.pool_text(self, id: RequirementId, pool: Pool, mark: Mark) -> Text {
     return if placed.is_empty() { @title(id) } else { "{@title(id)}: {courses} so far" }
   }
 
-  amount = @audit.assignment.amounts[id]
+  amount = @audit.shown.amounts[id]
   unit = pool.need.unit
   var line = "{@title(id)} ({unit.number(amount)} of {unit.phrase(pool.need.size)})"
   if placed.size > 0 { line += ": {courses}" }

@@ -5,7 +5,7 @@ fn shown(parts: Str, plan_text: Str, rules: Str = "") -> Text {
   long = "\"Long\": all of \{ {parts} \"Z\": Z1  \"Z again\": Z1 }"
   degree = degree_of("\"G\": 1 of \{ {long} \"Short\": Z1 }", rules)
   outcome = audit_of(degree, plan_text)
-  placements_text(degree, outcome.assignment.placements)
+  placements_text(degree, outcome.shown.placements)
 }
 
 test "a requirement takes courses in the order that they were first passed, until it's met" {

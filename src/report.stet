@@ -32,13 +32,12 @@ pub fn other_tracks_line(verdict: Verdict) -> Text {
 }
 
 pub fn text(degree: Degree, plan: Plan, audit: Audit, detail: Detail) -> Text {
-  next = audit.additions.map(found => advice.text(degree, plan, audit.assignment, found, detail))
   sections: List<Text> = [
     checklist.text(degree, audit),
     section("Decisions", degree.decisions.map(decision => hanging("  ", decision)).join("")),
     section("Where each course went", whereabouts.text(degree, plan, audit)),
-    section("Limits on counting twice", shared_courses.text(degree, plan, audit.assignment)),
-    section("One more course that would make progress", next else ""),
+    section("Limits on counting twice", shared_courses.text(degree, plan, audit.shown)),
+    section("One more course that would make progress", advice.text(degree, plan, audit, detail)),
     hanging("", conclusion(audit.verdict, degree.decisions.size > 0)),
   ]
 

@@ -327,13 +327,14 @@ fn words_under(printed: Str, heading: Str) -> Text {
 // Compares all that's printed with what the model says about the audit's assignment.
 fn expect_report_like_model(case: Case, tries: Size) {
   (degree, plan, outcome) = audit_case(case, tries)
-  shown = model_uses(degree, outcome.assignment.placements)
+  shown = model_uses(degree, outcome.shown.placements)
   expect case.is_legal(shown)
   expect not shown.any(use => case.is_spare(use, shown))
 
   // The search's courses stay as they are, and the others go where the model puts them.
   var search = Search.new(degree, plan.earned)
   closest = model_uses(degree, search.best(tries).placements else degree.applied)
+  expect model_uses(degree, outcome.closest.placements) == closest
   future: Future = if outcome.verdict is :undecided {
     case.not_passed()
   } else {
@@ -519,7 +520,7 @@ fn expect_no_option_hidden_by_a_dead_end(case: Case, tries: Size) {
   rows = List.filled_by(degree.requirements.size, id => Row {
     node: nodes[model_number(degree, id)],
     depth: 0,
-    mark: if outcome.assignment.is_met[id] {
+    mark: if outcome.shown.is_met[id] {
       :met
     } else if outcome.is_set_aside[id] {
       :set_aside
@@ -528,10 +529,7 @@ fn expect_no_option_hidden_by_a_dead_end(case: Case, tries: Size) {
     },
   })
 
-  expect not case.hides_an_option_within_reach(
-    rows,
-    model_uses(degree, outcome.assignment.placements),
-  )
+  expect not case.hides_an_option_within_reach(rows, model_uses(degree, outcome.shown.placements))
 }
 
 test "an option that's out of reach never sets aside one within reach, even in a search cut off" {

@@ -5,11 +5,11 @@ import ./layout { hanging }
 import ./plan { Plan }
 
 // Returns no text if the degree has no limits.
-pub fn text(degree: Degree, plan: Plan, assignment: Assignment) -> Text {
+pub fn text(degree: Degree, plan: Plan, shown: Assignment) -> Text {
   var lines = ""
   for rule in degree.sharing {
     limit = rule.limit else continue
-    LimitUse { courses, size } = limit_use(degree, rule, plan.earned, assignment.placements)
+    LimitUse { courses, size } = limit_use(degree, rule, plan.earned, shown.placements)
     used = limit.unit.number(size)
     var line = "{rule.description} ({used} of at most {limit.unit.phrase(limit.size)})"
     if courses.size > 0 {

@@ -6,7 +6,7 @@ import ./samples { degree_of, plan_of }
 fn limits_used(rules: Str) -> Text {
   degree = degree_of(`"X": all of A1, D1  "Y": 7 credits from A1, B1, D1`, rules)
   plan = plan_of(degree, "A1 D1")
-  text(degree, plan, audit.run(degree, plan, 1_000).assignment)
+  text(degree, plan, audit.run(degree, plan, 1_000).shown)
 }
 
 test "each limit is shown with the courses that use it" {

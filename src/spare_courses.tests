@@ -20,7 +20,7 @@ test "letting go of a substitute leaves no course away from its own place" {
 }
 
 fn shown(degree: Degree, plan_text: Str) -> Text {
-  placements_text(degree, audit_of(degree, plan_text, 100).assignment.placements)
+  placements_text(degree, audit_of(degree, plan_text, 100).shown.placements)
 }
 
 test "an applied course stays, and may leave another spare" {

@@ -27,7 +27,7 @@ fn notes_on(degree: Degree, plan: Plan, audit: Audit, course: CourseId) -> List<
     return ["earns nothing ({attempts.map(attempt => attempt.outcome.name).join(", ")})"]
   }
 
-  pools = pools_of(audit.assignment.placements, course)
+  pools = pools_of(audit.shown.placements, course)
   is_settled = audit.verdict is not :undecided
   var notes = List<Text>()
   if pools.size > 0 {
