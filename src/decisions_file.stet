@@ -3,7 +3,7 @@
 import scan { Scanner }
 import ./assignment { pools_of }
 import ./choices { has_a_course }
-import ./degree { Degree, Placement, Requirement, RequirementId }
+import ./degree { Decision, Degree, Placement, Requirement, RequirementId }
 import ./degree_file { Draft, Scope, read_amount }
 import ./layout { listed }
 import ./ledger { Ledger }
@@ -14,8 +14,8 @@ import ./tokens
 type Reader {
   degree: read Degree,
   plan: read Plan,
-  draft: Draft,                         // the degree, with the decisions so far
-  decisions: Set<Text> = Set(),         // as the report lists them
+  draft: Draft,  // the degree, with the decisions so far
+  decisions: Set<Decision> = Set(),
   targets: Set<RequirementId> = Set(),  // what they're made on, apart from substitutions
   lowered: Set<RequirementId> = Set(),
   applied: List<Placement> = [],
@@ -45,10 +45,7 @@ pub fn parse(text: Str, degree: Degree, plan: Plan) -> Degree {
   }
 }
 
-// The report lists a decision in the words of the file, so it begins with its keyword.
-fn is_choose(decision: Str) -> Bool { decision.starts_with("choose ") }
-
-pub fn has_choose(degree: Degree) -> Bool { degree.decisions.any(each => is_choose(each)) }
+pub fn has_choose(degree: Degree) -> Bool { degree.decisions.any(each => each is :choose(_)) }
 
 spec fn has_waiver(requirement: Requirement) -> Bool {
   requirement.standing is :waived | :ruled_out(true)
@@ -91,7 +88,11 @@ pub fn without_choose(degree: Degree) -> Degree {
   }
 
   rule_out_other_options(edit requirements)
-  Degree { ..degree, requirements, decisions: degree.decisions.filter(each => not is_choose(each)) }
+  Degree {
+    ..degree,
+    requirements,
+    decisions: degree.decisions.filter(each => each is not :choose(_)),
+  }
 }
 
 // This comes last, since it hides the waivers that later decisions would be checked against.
@@ -130,14 +131,14 @@ fn Reader.read_decision(edit self, edit input: Scanner) {
   }
 }
 
-fn Reader.record(edit self, input: Scanner, decision: Str) {
+fn Reader.record(edit self, input: Scanner, decision: Decision) {
   if not @decisions.add(decision) {
     fail input.error_at(@start, "this decision has already been made")
   }
 }
 
 // Records a decision that would mean nothing if its requirement were waived.
-fn Reader.record_on(edit self, input: Scanner, id: RequirementId, decision: Str) {
+fn Reader.record_on(edit self, input: Scanner, id: RequirementId, decision: Decision) {
   @record(input, decision)
   requirement = @draft.requirements[id]
   if requirement.is_waived() {
@@ -157,7 +158,7 @@ fn Reader.read_choice(edit self, edit input: Scanner) {
     fail refusal(input, target, "isn't an option of a choice")
   }
 
-  @record_on(input, target.id, "choose \"{target.name.text}\"")
+  @record_on(input, target.id, :choose(target.id))
   @choose_around(input, target.id)
 }
 
@@ -200,7 +201,7 @@ fn Reader.read_whole_waiver(edit self, edit input: Scanner) {
   target = @draft.read_scope(edit input)
   if target.id == @degree.root() { fail refusal(input, target, "is the whole degree") }
   has_decisions = target.ids.any(id => @targets.has(id))
-  @record_on(input, target.id, "waive \"{target.name.text}\"")
+  @record_on(input, target.id, :waive(target.id))
   if has_decisions {
     fail input.error_at(@start, "an earlier decision is on or inside \"{target.name.text}\"")
   }
@@ -218,7 +219,7 @@ fn Reader.read_line_waiver(edit self, edit input: Scanner) {
     else fail refusal(input, target, "isn't written as all of A, B or 2 of A, B, C")
   line = list.parts.first_where(each => @degree.pool(each).accepted.has(course))
     else fail refusal(input, target, "has no line for {code}")
-  @record_on(input, line, "waive {code} in \"{target.name.text}\"")
+  @record_on(input, line, :waive_line(course, target.id))
   @draft.requirements[line].standing = :waived
 }
 
@@ -237,7 +238,7 @@ fn Reader.read_amount_waiver(edit self, edit input: Scanner) {
     fail input.error_at(number.offset, "expected more than nothing, and less than {whole}")
   }
 
-  @record_on(input, target.id, "waive {waived.unit.phrase(waived.size)} in \"{target.name.text}\"")
+  @record_on(input, target.id, :waive_amount(waived, target.id))
   if not @lowered.add(target.id) {
     fail input.error_at(@start, "another waiver already lowers \"{target.name.text}\"")
   }
@@ -253,7 +254,7 @@ fn Reader.read_application(edit self, edit input: Scanner) {
   if not @plan.earned.has(course) { fail input.error_at(offset, "the plan doesn't pass {code}") }
   tokens.expect_keyword(edit input, "to")
   target = @read_count(edit input)
-  @record_on(input, target.id, "apply {code} to \"{target.name.text}\"")
+  @record_on(input, target.id, :apply(course, target.id))
   @choose_around(input, target.id)
 
   holders = pools_of(@applied, course)
@@ -269,9 +270,6 @@ fn Reader.read_application(edit self, edit input: Scanner) {
 }
 
 fn Reader.read_substitution(edit self, edit input: Scanner) {
-  (substitution, scope) = @draft.read_substitution(edit input)
-  course = @degree.course(substitution.course).code
-  replaces = @degree.course(substitution.replaces).code
-  place = scope.map(name => " in \"{name}\"") else ""
-  @record(input, "substitute {course} for {replaces}{place}")
+  (substitution, inside) = @draft.read_substitution(edit input)
+  @record(input, :substitute(substitution, inside))
 }

@@ -1,5 +1,6 @@
 import random
 import ./decided_cases
+import ./decision_list
 import ./samples { decided, degree_for, degree_of, plan_of }
 
 const parts = """
@@ -16,7 +17,7 @@ fn outcome(text: Str, rules: Str = "") -> Text {
   degree = degree_of(parts, rules)
   plan = plan_of(degree, "A1, B1, C1 failed, D1")
   parsed = parse(text, degree, plan) catch e { return "{e.line}:{e.column}: {e.message}" }
-  parsed.decisions.join("; ")
+  parsed.decisions.map(decision => decision_list.wording(parsed, decision)).join("; ")
 }
 
 test "a file may have comments, any line ends, and no decisions" {

@@ -62,13 +62,22 @@ pub data Sharing {
 // One course, counted toward one pool as itself, or as the course that it substitutes for.
 pub data Placement { course: CourseId, pool: RequirementId, counts_as: CourseId }
 
+// One of an adviser's decisions for a student.
+pub type Decision =
+  | choose(option: RequirementId)
+  | waive(RequirementId)
+  | waive_line(course: CourseId, list: RequirementId)
+  | waive_amount(Amount, pool: RequirementId)
+  | apply(course: CourseId, pool: RequirementId)
+  | substitute(Substitution, inside: RequirementId?)
+
 // Parts come before their group, so the last requirement is the whole degree.
 pub data Degree {
   catalog: Catalog,
   requirements: List<Requirement>,
   sharing: List<Sharing>,
-  applied: List<Placement> = [],  // what every assignment has, by this student's decisions
-  decisions: List<Text> = [],     // those that were made for this student, as the report lists them
+  applied: List<Placement> = [],   // what every assignment has, by this student's decisions
+  decisions: List<Decision> = [],  // those that were made for this student, in their order
 }
   where requirements.size > 0,
     every id, requirement in requirements { requirement.parts().all(part => part < id) }

@@ -220,8 +220,8 @@ fn read_limit(edit input: Scanner) -> Amount? {
   read_amount(edit input, number)
 }
 
-// Adds the substitution wherever it applies. Returns it, with any name that follows `in`.
-pub fn Draft.read_substitution(edit self, edit input: Scanner) -> (Substitution, Text?) {
+// Adds the substitution wherever it applies. Returns it, with any requirement that follows `in`.
+pub fn Draft.read_substitution(edit self, edit input: Scanner) -> (Substitution, RequirementId?) {
   offset = tokens.next_offset(edit input)
   course = @catalog.read_course(edit input)
   tokens.expect_keyword(edit input, "for")
@@ -241,7 +241,7 @@ pub fn Draft.read_substitution(edit self, edit input: Scanner) -> (Substitution,
     fail input.error_at(offset, "this has no effect, since it only applies where {code} is listed")
   }
 
-  (Substitution { course, replaces }, scope?.name.text)
+  (Substitution { course, replaces }, scope?.id)
 }
 
 fn Draft.all_ids(self) -> Set<RequirementId> {

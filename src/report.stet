@@ -2,6 +2,7 @@
 import ./advice { Detail }
 import ./audit { Audit, Verdict }
 import ./checklist
+import ./decision_list
 import ./degree { Degree }
 import ./layout { hanging }
 import ./plan { Plan }
@@ -34,7 +35,7 @@ pub fn other_tracks_line(verdict: Verdict) -> Text {
 pub fn text(degree: Degree, plan: Plan, audit: Audit, detail: Detail) -> Text {
   sections: List<Text> = [
     checklist.text(degree, audit),
-    section("Decisions", degree.decisions.map(decision => hanging("  ", decision)).join("")),
+    section("Decisions", decision_list.text(degree)),
     section("Where each course went", whereabouts.text(degree, plan, audit)),
     section("Limits on counting twice", shared_courses.text(degree, plan, audit.shown)),
     section("One more course that would make progress", advice.text(degree, plan, audit, detail)),
