@@ -1,7 +1,8 @@
-// What each kind of decision does to the whole report.
+// What each kind of decision does to the whole report, and what leaving out `choose` does.
 import server/scenarios { CommandResult, write_file }
 import ./command { run_decisions, with_degree }
-import ./samples { calculus, tracks }
+import ./decided_cases
+import ./samples { calculus, decided, degree_for, degree_of, nested_choices, tracks }
 
 test "decisions are listed after the checklist, and the conclusion speaks of them" with scenarios {
   with_degree(calculus, () => {
@@ -310,4 +311,33 @@ test "a decision that can't be kept is refused at its line, with no report" with
       stderr: "counts: decisions:2:1: this chooses more options than \"Track\" needs\n",
     }
   })
+}
+
+fn degree_with(decisions: Str) -> Degree { decided(degree_of(nested_choices), decisions, "A1, B1") }
+
+test "without the choose decisions, the others hold, even in an option that was ruled out" {
+  others = each(
+    "",
+    `waive "Y"`,
+    `waive C1 in "Lines"  waive 1 credit in "Total"`,
+    `substitute B1 for C1 in "Lines"`,
+    `apply A1 to "Count"  waive "Total"`,
+  )
+  chosen = degree_with("choose \"X\"  {others}  choose \"Z\"")
+  expect has_choose(chosen) and not has_choose(degree_with(others))
+  expect without_choose(chosen) == degree_with(others)
+}
+
+test "an applied course still chooses its options, and rules out the others" {
+  others = `waive "Lines"  apply A1 to "Total"  apply B1 to "Count"`
+  expect without_choose(degree_with("choose \"Total\"  {others}")) == degree_with(others)
+}
+
+test "leaving out the choose decisions is the same as never having written them" {
+  for seed in 0..3_000 {
+    case = decided_cases.random_case(seed)
+    degree = degree_for(case)
+    expect has_choose(degree) == case.has_choose()
+    expect without_choose(degree) == degree_for(case.without_choose())
+  }
 }

@@ -2,8 +2,8 @@
 // student. README.md describes the language.
 import scan { Scanner }
 import ./assignment { pools_of }
-import ./choices { has_a_course }
-import ./degree { Decision, Degree, Placement, Requirement, RequirementId }
+import ./decisions { rule_out_other_options }
+import ./degree { Decision, Degree, Placement, RequirementId }
 import ./degree_file { Draft, Scope, read_amount }
 import ./layout { listed }
 import ./ledger { Ledger }
@@ -36,83 +36,13 @@ pub fn parse(text: Str, degree: Degree, plan: Plan) -> Degree {
 
   while input.skip_to_token() is not none { reader.read_decision(edit input) }
 
+  // This comes last, since it hides the waivers that later decisions would be checked against.
   rule_out_other_options(edit reader.draft.requirements)
   Degree {
     ..degree,
     requirements: reader.draft.requirements,
     applied: reader.applied,
     decisions: reader.decisions.keys(),
-  }
-}
-
-pub fn has_choose(degree: Degree) -> Bool { degree.decisions.any(each => each is :choose(_)) }
-
-spec fn has_waiver(requirement: Requirement) -> Bool {
-  requirement.standing is :waived | :ruled_out(true)
-}
-
-// Whether two requirements ask for the same, with the same waivers and substitutions.
-spec fn asks_the_same(a: Requirement, b: Requirement) -> Bool {
-  a.name == b.name
-    and a.line_of == b.line_of
-    and identical(a.demand, b.demand)
-    and has_waiver(a) == has_waiver(b)
-}
-
-// Whether `other` has the degree's rules and all its decisions, except that an option stays chosen
-// just if a course is applied inside it.
-pub spec fn keeps_other_decisions(degree: Degree, other: Degree) -> Bool {
-  identical(other.catalog, degree.catalog)
-    and identical(other.sharing, degree.sharing)
-    and other.applied == degree.applied
-    and other.requirements.size == degree.requirements.size
-    and every id, requirement in degree.requirements {
-      asks_the_same(other.requirements[id], requirement)
-        and (other.requirements[id].standing is :chosen)
-          == (requirement.standing is :chosen and has_a_course(degree, degree.applied, id))
-    }
-}
-
-// Returns the degree that the same file would give without its `choose` decisions.
-pub fn without_choose(degree: Degree) -> Degree {
-  claim keeps_other_decisions(degree, result)
-
-  has_applied_course = choices.under_way(degree, degree.applied)
-  var requirements = copy degree.requirements
-  for id in 0..requirements.size {
-    requirements[id].standing = match requirements[id].standing {
-      :chosen if has_applied_course[id] => :chosen
-      :waived | :ruled_out(true) => :waived
-      :usual | :chosen | :ruled_out(false) => :usual
-    }
-  }
-
-  rule_out_other_options(edit requirements)
-  Degree {
-    ..degree,
-    requirements,
-    decisions: degree.decisions.filter(each => each is not :choose(_)),
-  }
-}
-
-// This comes last, since it hides the waivers that later decisions would be checked against.
-fn rule_out_other_options(edit requirements: List<Requirement>) {
-  claim requirements.size == old requirements.size
-  claim every id, requirement in requirements {
-    asks_the_same(requirement, (old requirements)[id])
-      and requirement.is_chosen() == (old requirements)[id].is_chosen()
-  }
-
-  for id in reverse 0..requirements.size {
-    :lines(group) | :group(group) = copy requirements[id].demand else continue
-    if requirements[id].standing is not :ruled_out(_) and group.places_left(requirements) > 0 {
-      continue
-    }
-
-    for part in group.parts {
-      if requirements[part].standing is :chosen | :ruled_out(_) { continue }
-      requirements[part].standing = :ruled_out(requirements[part].is_waived())
-    }
   }
 }
 

@@ -1,20 +1,11 @@
 import random
 import ./decided_cases
 import ./decision_list
-import ./samples { decided, degree_for, degree_of, plan_of }
-
-const parts = """
-  "Core": all of A1, B1
-  "Track": 2 of \{
-    "X": all of \{ "Count": 2 courses from A1, C1, D1  "One": E1 }
-    "Y": 1 of \{ "Total": 6 credits from any  "Lines": 1 of C1, D1 }
-    "Z": Z1
-  }
-  """
+import ./samples { degree_for, degree_of, nested_choices, plan_of }
 
 // Returns the decisions as a report lists them, or the place and message of the first mistake.
 fn outcome(text: Str, rules: Str = "") -> Text {
-  degree = degree_of(parts, rules)
+  degree = degree_of(nested_choices, rules)
   plan = plan_of(degree, "A1, B1, C1 failed, D1")
   parsed = parse(text, degree, plan) catch e { return "{e.line}:{e.column}: {e.message}" }
   parsed.decisions.map(decision => decision_list.wording(parsed, decision)).join("; ")
@@ -136,33 +127,4 @@ fn expect_refusal_like_model(seed: Int) {
 
 test "the first line that the model can't keep is the one that's refused" {
   for seed in 0..3_000 { expect_refusal_like_model(seed) }
-}
-
-fn degree_with(decisions: Str) -> Degree { decided(degree_of(parts), decisions, "A1, B1") }
-
-test "without the choose decisions, the others hold, even in an option that was ruled out" {
-  others = each(
-    "",
-    `waive "Y"`,
-    `waive C1 in "Lines"  waive 1 credit in "Total"`,
-    `substitute B1 for C1 in "Lines"`,
-    `apply A1 to "Count"  waive "Total"`,
-  )
-  chosen = degree_with("choose \"X\"  {others}  choose \"Z\"")
-  expect has_choose(chosen) and not has_choose(degree_with(others))
-  expect without_choose(chosen) == degree_with(others)
-}
-
-test "an applied course still chooses its options, and rules out the others" {
-  others = `waive "Lines"  apply A1 to "Total"  apply B1 to "Count"`
-  expect without_choose(degree_with("choose \"Total\"  {others}")) == degree_with(others)
-}
-
-test "leaving out the choose decisions is the same as never having written them" {
-  for seed in 0..3_000 {
-    case = decided_cases.random_case(seed)
-    degree = degree_for(case)
-    expect has_choose(degree) == case.has_choose()
-    expect without_choose(degree) == degree_for(case.without_choose())
-  }
 }

@@ -39,9 +39,10 @@ pub type Demand =
 // What a student's decisions make of a requirement.
 pub type Standing =
   | usual
-  | chosen                       // an option that's required, as is every option that it's inside
-  | waived                       // itself, or with something that it's inside
-  | ruled_out(was_waived: Bool)  // in an option whose choice has no places left
+  | chosen                // an option that's required, as is every option that it's inside
+  | waived                // itself, or with something that it's inside
+  | ruled_out             // in an option whose choice has no places left
+  | waived_but_ruled_out  // ruled out too, so its waiver counts only without the `choose` decisions
 
 pub data Requirement {
   name: Text,  // a line goes by its list's name
@@ -102,6 +103,8 @@ pub fn Requirement.is_choice(self) -> Bool { @need() < @parts().size }
 pub fn Requirement.is_waived(self) -> Bool { @standing is :waived }
 
 pub fn Requirement.is_chosen(self) -> Bool { @standing is :chosen }
+
+pub fn Requirement.is_ruled_out(self) -> Bool { @standing is :ruled_out | :waived_but_ruled_out }
 
 pub fn Requirement.takes_courses(self) -> Bool { @standing is :usual | :chosen }
 

@@ -2,7 +2,7 @@
 // This stays out of `audit.run`, so that nothing else in the report can depend on it.
 import ./assignment { Assignment, is_marked_truly, is_valid }
 import ./audit { Audit, Verdict, judge }
-import ./decisions_file { has_choose, keeps_other_decisions, without_choose }
+import ./decisions { has_choose, keeps_other_decisions, without_choose }
 import ./degree { Degree }
 import ./plan { Plan }
 import ./search { Search }

@@ -48,6 +48,16 @@ pub const tracks = """
   }
   """
 
+// These parts have something for every kind of decision.
+pub const nested_choices = """
+  "Core": all of A1, B1
+  "Track": 2 of \{
+    "X": all of \{ "Count": 2 courses from A1, C1, D1  "One": E1 }
+    "Y": 1 of \{ "Total": 6 credits from any  "Lines": 1 of C1, D1 }
+    "Z": Z1
+  }
+  """
+
 // Reads a degree that needs all of `parts`, over the courses above.
 pub fn degree_of(parts: Str, rules: Str = "") -> Degree {
   degree_file.parse("{courses}\ndegree \"Degree\": all of \{ {parts} }\n{rules}")
