@@ -15,7 +15,7 @@ pub data Addition { course: CourseId, assignment: Assignment, shortfall: Int }
 
 pub data Additions {
   helpful: List<Addition> = [],
-  unsettled: List<CourseId> = [],  // those whose search stopped before it found any progress
+  unjudged: List<CourseId> = [],  // those whose search stopped before it found any progress
 }
 
 // All that the search can tell about a course. Courses that look the same need only one search.
@@ -71,18 +71,18 @@ pub fn find(
 
       if found.placements is some(tried) {
         // This course may have a place of its own where its lookalike has none.
-        placements = own_places.settle(degree, candidate.in_place_of(group[0], tried))
+        placements = own_places.restore(degree, candidate.in_place_of(group[0], tried))
         additions.helpful.push(
           checked_addition(degree, plan, scale, reach, to_beat, candidate.course, placements)
         )
       } else if not found.is_finished {
-        additions.unsettled.push(candidate.course)
+        additions.unjudged.push(candidate.course)
       }
     }
   }
 
   additions.helpful.sort_by(addition => addition.course)
-  additions.unsettled.sort()
+  additions.unjudged.sort()
   additions
 }
 

@@ -9,7 +9,7 @@ import ./small_cases
 fn helpful(parts: Str, plan_text: Str, rules: Str = "") -> List<Text> {
   degree = degree_of(parts, rules)
   found = audit_of(degree, plan_text).additions else return []
-  expect found.unsettled.is_empty()
+  expect found.unjudged.is_empty()
   found.helpful.map(addition => placements_text(degree, addition.assignment.placements))
 }
 
@@ -76,7 +76,7 @@ fn expect_like_model(case: Case, tries: Size) {
   (degree, _, outcome) = audit_case(case, tries)
   found = outcome.additions else return
   has_enough = tries >= 10_000
-  if has_enough { expect found.unsettled.is_empty() }
+  if has_enough { expect found.unjudged.is_empty() }
 
   // The added course is still among those to come.
   future = case.future()
@@ -90,7 +90,7 @@ fn expect_like_model(case: Case, tries: Size) {
         expect larger.distance(uses, future) == larger.least_distance(future)
       }
     } else {
-      expect found.unsettled.has(course) or larger.least_distance(future) == distance
+      expect found.unjudged.has(course) or larger.least_distance(future) == distance
     }
   }
 }
@@ -99,7 +99,7 @@ test "the additions are the model's, in a fixed set of small cases" {
   for seed in 0..500 { expect_like_model(small_cases.random_case(seed), 10_000) }
 }
 
-test "when tries run out, a course that might help is called unsettled" {
+test "when tries run out, a course that might help is called unjudged" {
   for seed in 0..200 {
     for tries in [0, 3, 12] { expect_like_model(small_cases.random_case(seed), tries) }
   }
@@ -142,7 +142,7 @@ test "the additions are the model's, under an adviser's decisions" {
   }
 }
 
-test "the one course that a four-year plan lacks is suggested, or else called unsettled" {
+test "the one course that a four-year plan lacks is suggested, or else called unjudged" {
   set_time_limit(120s)
   var suggested = 0
   for seed in 0..80 {
@@ -159,10 +159,10 @@ test "the one course that a four-year plan lacks is suggested, or else called un
       expect case.plus(addition.course).is_legal(uses) and case.distance(uses, future) < distance
     }
 
-    if found.unsettled.has(lacking) { continue }
+    if found.unjudged.has(lacking) { continue }
     expect found.helpful.any(addition => addition.course == lacking)
     suggested += 1
   }
 
-  expect suggested >= 30  // Calling every course unsettled would pass otherwise.
+  expect suggested >= 30  // Calling every course unjudged would pass otherwise.
 }

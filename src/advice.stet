@@ -37,8 +37,8 @@ pub fn text(degree: Degree, plan: Plan, audit: Audit, detail: Detail) -> Text {
     lines += hanging("  ", "{left_out.with_noun("other course")} would help too (see --all).")
   }
 
-  if additions.unsettled.size > 0 {
-    courses = course_list(degree, additions.unsettled, detail)
+  if additions.unjudged.size > 0 {
+    courses = course_list(degree, additions.unjudged, detail)
     warning = "The search stopped before it could tell whether these would help: {courses}."
     lines += hanging("  ", "{warning} A larger --tries lets it search for longer.")
   }

@@ -1,5 +1,5 @@
 // Lays out the search's decisions as one list of steps. The order doesn't change how good the
-// answer is. It settles ties, and it keeps few goals open at once, which keeps the search small.
+// answer is. It breaks ties, and it keeps few goals open at once, which keeps the search small.
 //
 // A goal is what the search fills with courses. That's a pool, except that `2 of A, B, C` is one
 // goal, since its lines all weigh the same and it matters only how many are filled. Applied courses
@@ -123,7 +123,7 @@ fn shares_freely(degree: Degree, a: RequirementId, b: RequirementId) -> Bool {
 
 // Returns, for each requirement, whether it holds a place in its group whatever the search does. A
 // chosen option has to, and no option could be a better pick than one that needs no course.
-pub fn settled(degree: Degree) -> List<Bool> {
+pub fn always_pursued(degree: Degree) -> List<Bool> {
   is_met = degree.met_by_waivers()
   List.filled_by(is_met.size, id => is_met[id] or degree.requirements[id].is_chosen())
 }
@@ -136,10 +136,10 @@ data Entry {
   is_picked: Bool = false,
 }
 
-type Builder { entries: List<Entry>, is_settled: List<Bool>, steps: List<Step> = [] }
+type Builder { entries: List<Entry>, is_always_pursued: List<Bool>, steps: List<Step> = [] }
 
 // Each goal, and each group above one, is picked after its own group and before its offers, and is
-// closed once. One that's settled has no step for its pick.
+// closed once. One that's always pursued has no step for its pick.
 pub fn steps_for(degree: Degree, courses: [CourseId]) -> List<Step> {
   offers = Map.of(courses, course => (course, offers_for(degree, course)))
   var builder = Builder.new(degree, offers)
@@ -167,7 +167,7 @@ fn Builder.new(degree: Degree, offers: Map<CourseId, List<Offer>>) -> Builder {
       entries[id].waiting.size > 0 or requirement.parts().any(part => entries[part].has_offers)
   }
 
-  Builder { entries, is_settled: settled(degree) }
+  Builder { entries, is_always_pursued: always_pursued(degree) }
 }
 
 // Returns a course of the goal that's nearest to being closed.
@@ -193,7 +193,7 @@ fn Builder.add_pick(edit self, degree: Degree, id: RequirementId) {
   if @entries[id].is_picked { return }
   @entries[id].is_picked = true
   if @entries[id].group is some(group) {
-    if not @is_settled[id] { @steps.push(:pick(id, group, @entries[id].has_offers)) }
+    if not @is_always_pursued[id] { @steps.push(:pick(id, group, @entries[id].has_offers)) }
     if degree.requirements[group].parts().all(part => @entries[part].is_picked) {
       @steps.push(:close(group))
     }

@@ -195,7 +195,7 @@ pub fn advice(
   closest: [Use],
   shown: [Use],
   helpful: [Suggestion],
-  unsettled: [Int],
+  unjudged: [Int],
   is_brief: Bool,
 ) -> List<Text> {
   future = case.future_given(shown)
@@ -212,10 +212,10 @@ pub fn advice(
     lines.push("{left_out} other {courses_noun(left_out)} would help too (see --all).")
   }
 
-  if unsettled.size > 0 {
+  if unjudged.size > 0 {
     lines.push("The search stopped before it could tell whether these would help:")
     lines.push(
-      "{course_list(case, unsettled, is_brief)}. A larger --tries lets it search for longer."
+      "{course_list(case, unjudged, is_brief)}. A larger --tries lets it search for longer."
     )
   }
 

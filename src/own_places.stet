@@ -5,15 +5,15 @@ import ./assignment { empty_own_place }
 import ./degree { Degree, Placement }
 
 // Moves each such course to its own place, which may leave another course's place empty in turn.
-pub fn settle(degree: Degree, take placements: List<Placement>) -> List<Placement> {
-  var is_settled = false
-  while not is_settled {
-    is_settled = true
+pub fn restore(degree: Degree, take placements: List<Placement>) -> List<Placement> {
+  var has_moved = true
+  while has_moved {
+    has_moved = false
     for at in 0..placements.size {
       course = placements[at].course
       pool = empty_own_place(degree, placements, placements[at]) else continue
       placements[at] = Placement { course, pool, counts_as: course }
-      is_settled = false
+      has_moved = true
     }
   }
 

@@ -40,17 +40,20 @@ pub type Partial {
 pub type Answers = yes | no | either
 
 pub fn Partial.new(degree: Degree, reach: Reach, steps: [Step]) -> Partial {
-  is_settled = agenda.settled(degree)
+  is_always_pursued = agenda.always_pursued(degree)
   var tallies = List.filled_by(degree.requirements.size, id => {
     requirement = degree.requirements[id]
     if not requirement.takes_courses() {
-      return Tally { missing: 0, stage: if is_settled[id] { :closed } else { :unpicked } }
+      return Tally { missing: 0, stage: if is_always_pursued[id] { :closed } else { :unpicked } }
     }
 
     Tally {
-      missing: max(requirement.need() - requirement.parts().count(part => is_settled[part]), 0),
+      missing: max(
+        requirement.need() - requirement.parts().count(part => is_always_pursued[part]),
+        0,
+      ),
       gap: reach.gap(degree, id, []),
-      stage: if is_settled[id] { :open } else { :unpicked },
+      stage: if is_always_pursued[id] { :open } else { :unpicked },
     }
   })
 

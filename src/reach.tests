@@ -82,7 +82,7 @@ fn expect_like_model(case: Case) {
         == case.is_within_reach(nodes[model_number(degree, id)], uses, case.not_passed())
     }
 
-    more = own_places.settle(degree, placements + [offer.placement])
+    more = own_places.restore(degree, placements + [offer.placement])
     if check(degree, larger, more) is not none { placements = more }
   }
 }

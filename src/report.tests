@@ -379,11 +379,11 @@ fn expect_report_like_model(case: Case, tries: Size) {
 
   expect not helpful.any(each => each.uses.any(use => case.is_spare(use, each.uses)))
 
-  unsettled = found.unsettled.map(course => Int(course))
+  unjudged = found.unjudged.map(course => Int(course))
   expect words_under(printed, heading)
-    == model_report.advice(case, closest, shown, helpful, unsettled, is_brief: true).join(" ")
+    == model_report.advice(case, closest, shown, helpful, unjudged, is_brief: true).join(" ")
   expect words_under(text(degree, plan, outcome, :full), heading)
-    == model_report.advice(case, closest, shown, helpful, unsettled, is_brief: false).join(" ")
+    == model_report.advice(case, closest, shown, helpful, unjudged, is_brief: false).join(" ")
 }
 
 test "the report is the model's, and no empty box asks for a free course, in fixed small cases" {

@@ -16,7 +16,7 @@ pub fn let_go(degree: Degree, take placements: List<Placement>) -> List<Placemen
     placements.remove(at)
   }
 
-  own_places.settle(degree, placements)
+  own_places.restore(degree, placements)
 }
 
 // Returns whether every course is needed where it is, or is applied there.

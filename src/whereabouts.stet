@@ -28,16 +28,16 @@ fn notes_on(degree: Degree, plan: Plan, audit: Audit, course: CourseId) -> List<
   }
 
   pools = pools_of(audit.shown.placements, course)
-  is_settled = audit.verdict is not :undecided
+  is_decided = audit.verdict is not :undecided
   var notes = List<Text>()
   if pools.size > 0 {
     notes.push("counts toward {listed(degree.names(pools))}")
   } else {
-    notes.push(if is_settled { "isn't used" } else { "hasn't been placed" })
+    notes.push(if is_decided { "isn't used" } else { "hasn't been placed" })
   }
 
   others = other_fits(degree, course, pools)
-  if is_settled and others.size > 0 {
+  if is_decided and others.size > 0 {
     notes.push("fits but isn't counted in {listed(others, "or")}")
   }
 

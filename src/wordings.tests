@@ -67,7 +67,7 @@ data Effort {
   for_completion: Size,
   verdict: Verdict,
   helpful: List<CourseId>?,
-  unsettled: List<CourseId>?,
+  unjudged: List<CourseId>?,
 }
 
 fn effort(wording: Str, case: Case, tries: Size) -> Effort {
@@ -79,7 +79,7 @@ fn effort(wording: Str, case: Case, tries: Size) -> Effort {
     for_completion: completion.completion(tries).tries_used,
     verdict: outcome.verdict,
     helpful: outcome.additions.map(found => found.helpful.map(each => each.course)),
-    unsettled: outcome.additions.map(found => found.unsettled),
+    unjudged: outcome.additions.map(found => found.unjudged),
   }
 }
 
@@ -108,7 +108,7 @@ test "the two wordings take the same tries for full-size plans, with decisions o
 }
 
 // Audits a degree whose areas are each `2 {wording} A, B, C…`. The lists are all as long, and they
-// and the plan are in the catalog's order, so that the wording has no tie to settle differently.
+// and the plan are in the catalog's order, so that the wording has no tie to break differently.
 fn audit_of_areas(seed: Int, wording: Str, tries: Size) -> Audit {
   var rng = random.new(seed), catalog = "", areas = List<Text>()
   codes = List.filled_by(60, number => "C{number + 100}")
@@ -134,8 +134,8 @@ test "`2 of A, B, C` is decided in as few tries as `2 courses from A, B, C`" (
   lines = audit_of_areas(seed, "of", Int(tries) * 10)
   count = audit_of_areas(seed, "courses from", Int(tries) * 10)
   expect lines.verdict == count.verdict
-  expect lines.additions.map(found => found.unsettled)
-    == count.additions.map(found => found.unsettled)
+  expect lines.additions.map(found => found.unjudged)
+    == count.additions.map(found => found.unjudged)
   expect lines.additions.map(found => found.helpful.map(each => each.course))
     == count.additions.map(found => found.helpful.map(each => each.course))
 }
@@ -152,7 +152,7 @@ test "a second-year plan gets its answer, where each area is 2 of a long list" {
   degree = degree_file.parse("{catalog} degree \"D\": all of \{ {areas} }")
   outcome = audit_of(degree, plan_text, 20_000)
   expect outcome.verdict == :incomplete
-  expect outcome.additions?.unsettled.size == 0
+  expect outcome.additions?.unjudged.size == 0
 }
 
 // Returns a degree of eight majors and thirteen areas, as the track that's beside a thesis. Its 42

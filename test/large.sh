@@ -47,8 +47,8 @@ run degree plan
 head -n 2 plan > junior
 run degree junior
 [ "$code" = 1 ] || fail "a junior's plan: expected exit code 1, but got $code"
-grep -q 'other courses would help too' out || fail "expected additions"
-if grep -q 'search stopped' out; then fail "expected every addition to be settled"; fi
+grep -q 'other courses would help too' out || fail "expected suggestions"
+if grep -q 'search stopped' out; then fail "expected every course to be judged"; fi
 
 # The junior has declared a track that's further off, and has a decision of every other kind.
 cat > decisions <<'END'
@@ -60,7 +60,9 @@ END
 run degree junior --decisions decisions
 [ "$code" = 1 ] || fail "decisions: expected exit code 1, but got $code"
 grep -q 'advances Track 4' out || fail "expected advice for the chosen track"
-if grep -qE 'advances .*Track [0-3]|search stopped' out; then fail "expected settled advice"; fi
+if grep -qE 'advances .*Track [0-3]|search stopped' out; then
+  fail "expected every course to be judged, for the chosen track"
+fi
 expect_other_tracks 'this plan would still fall short.'
 
 # The four-year plan has finished a track other than the one that was declared.
@@ -74,7 +76,9 @@ sed 's/"Free":/"Capstone": 1 of { "Short": all of B100, Y499 "Long": all of Y400
 run capstone junior --all
 [ "$code" = 1 ] || fail "a dead end: expected exit code 1, but got $code"
 grep -q 'advances .*Long' out || fail "expected advice for the option that's within reach"
-if grep -qE 'advances .*Short|search stopped' out; then fail "expected settled advice, for Long"; fi
+if grep -qE 'advances .*Short|search stopped' out; then
+  fail "expected every course to be judged, and no advice for Short"
+fi
 
 # Two long options take 4,000 courses, of which they may share half.
 awk 'BEGIN {
