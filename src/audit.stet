@@ -6,7 +6,7 @@ import ./assignment {
 import ./choices { spares_only_unused_options }
 import ./degree { Degree }
 import ./free_courses
-import ./leftovers
+import ./longer_options
 import ./plan { Plan }
 import ./proposals
 import ./search { Found, Search }
@@ -100,7 +100,8 @@ fn with_longer_options(
   closest: Assignment,
   is_within_reach: [Bool],
 ) -> Assignment {
-  shown = proposals.accept(degree, plan, leftovers.fill(degree, plan, closest, is_within_reach))
+  shown =
+    proposals.accept(degree, plan, longer_options.fill(degree, plan, closest, is_within_reach))
   if shown.is_complete() {
     panic("a finished search missed a way to complete the degree")
   }

@@ -7,10 +7,10 @@ import ./reach { Reach }
 
 // The weight of one missing course. Without the difference between these, a course could be spent
 // on free electives to gain a credit, or a student be told to take a course that's in the plan.
-table Urgency | weight: Int {
-  required    | 10_000
-  ordinary    | 100
-  leftover    | 1
+table Urgency   | weight: Int {
+  required      | 10_000
+  ordinary      | 100
+  free_elective | 1
 }
 
 // This keeps every shortfall from overflowing, and most course sizes divide it.
@@ -60,7 +60,13 @@ fn points_for_a_course(degree: Degree) -> Int {
 // The options of a choice are compared with each other, so they have to be on one scale.
 fn urgency(pool: Pool, is_optional: Bool) -> Urgency {
   if is_optional { return :ordinary }
-  if pool.accepted.size == 1 { :required } else if pool.is_open { :leftover } else { :ordinary }
+  if pool.accepted.size == 1 {
+    :required
+  } else if pool.is_open {
+    :free_elective
+  } else {
+    :ordinary
+  }
 }
 
 fn largest(degree: Degree, pool: Pool) -> Int {
