@@ -1,5 +1,4 @@
-// Writes the additions, most helpful first. Courses that would do the same are listed together.
-import ./additions { Addition }
+// Writes the suggestions, most helpful first. Courses that would do the same are listed together.
 import ./assignment { Assignment, pools_of }
 import ./audit { Audit }
 import ./catalog { CourseId }
@@ -7,6 +6,7 @@ import ./degree { Degree, RequirementId }
 import ./layout { hanging, listed }
 import ./plan { Plan }
 import ./reach { Reach }
+import ./suggestions { Suggestion }
 
 // A catalog can have thousands of courses, so a brief report stops at these, and says that it has.
 const brief_effects = 10
@@ -16,11 +16,11 @@ pub type Detail = brief | full
 
 // Returns no text unless the plan is incomplete.
 pub fn text(degree: Degree, plan: Plan, audit: Audit, detail: Detail) -> Text {
-  additions = audit.additions else return ""
+  suggestions = audit.suggestions else return ""
   var by_effect = Map<Text, List<CourseId>>()
-  for addition in additions.helpful.sorted_by(each => each.shortfall) {
-    effect = effect_of(degree, plan, audit, addition)
-    by_effect.get_or_insert(effect, []).push(addition.course)
+  for suggestion in suggestions.helpful.sorted_by(each => each.distance) {
+    effect = effect_of(degree, plan, audit, suggestion)
+    by_effect.get_or_insert(effect, []).push(suggestion.course)
   }
 
   var lines = "", shown = 0, left_out = 0
@@ -37,8 +37,8 @@ pub fn text(degree: Degree, plan: Plan, audit: Audit, detail: Detail) -> Text {
     lines += hanging("  ", "{left_out.with_noun("other course")} would help too (see --all).")
   }
 
-  if additions.unjudged.size > 0 {
-    courses = course_list(degree, additions.unjudged, detail)
+  if suggestions.unjudged.size > 0 {
+    courses = course_list(degree, suggestions.unjudged, detail)
     warning = "The search stopped before it could tell whether these would help: {courses}."
     lines += hanging("  ", "{warning} A larger --tries lets it search for longer.")
   }
@@ -60,10 +60,10 @@ fn course_list(degree: Degree, courses: [CourseId], detail: Detail) -> Text {
   listed(codes, "or")
 }
 
-// Compares the addition's assignment, which is `then`, with the audit's.
-fn effect_of(degree: Degree, plan: Plan, audit: Audit, addition: Addition) -> Text {
+// Compares the suggestion's assignment, which is `then`, with the audit's.
+fn effect_of(degree: Degree, plan: Plan, audit: Audit, suggestion: Suggestion) -> Text {
   shown = audit.shown
-  then = addition.assignment
+  then = suggestion.assignment
   var advanced = List<RequirementId>()
   for id, requirement in degree.requirements {
     is_advanced = not shown.is_met[id] and then.amounts[id] > shown.amounts[id]

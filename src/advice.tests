@@ -16,7 +16,7 @@ fn advice(
 
 const two = `"X": 1 course from A1, B1  "Y": 1 course from A1, C1, D1`
 
-test "an addition says what it advances, and which courses would move" {
+test "a suggestion says what it advances, and which courses would move" {
   expect advice(degree_of(two), "A1") == [
     "  B1 Beta",
     "      advances Y",

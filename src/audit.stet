@@ -1,5 +1,4 @@
 // Runs the search, checks its answer, and decides what may be said about the plan.
-import ./additions { Additions }
 import ./assignment {
   Assignment, has_no_free_course, has_no_spare_course, is_marked_truly, is_valid,
 }
@@ -10,6 +9,7 @@ import ./longer_options
 import ./plan { Plan }
 import ./proposals
 import ./search { Found, Search }
+import ./suggestions { Suggestions }
 
 pub type Verdict = complete | incomplete | undecided
 
@@ -23,12 +23,12 @@ pub type Audit {
   // for each requirement, or all true if reach is ignored
   pub readonly is_within_reach: List<Bool>,
   pub readonly verdict: Verdict,
-  pub readonly additions: Additions?,  // only for an incomplete plan
+  pub readonly suggestions: Suggestions?,  // only for an incomplete plan
 }
   // A degree is called complete just when the assignment that goes with the verdict completes it.
   claim (@verdict is :complete) == @shown.is_complete()
 
-// The plan's own search gets this many tries, and the searches for additions share as many again.
+// The plan's own search gets this many tries, and the searches for suggestions share as many again.
 pub fn run(degree: Degree, plan: Plan, tries: Size) -> Audit {
   claim is_valid(degree, plan, result.shown.placements)
   claim is_marked_truly(degree, result.shown)
@@ -36,8 +36,10 @@ pub fn run(degree: Degree, plan: Plan, tries: Size) -> Audit {
 
   // A total lists only courses that it needs or that are applied, even behind a suggestion.
   claim has_no_spare_course(degree, result.shown.placements)
-  claim if result.additions is some(found) {
-    every addition in found.helpful { has_no_spare_course(degree, addition.assignment.placements) }
+  claim if result.suggestions is some(found) {
+    every suggestion in found.helpful {
+      has_no_spare_course(degree, suggestion.assignment.placements)
+    }
   }
 
   // An unfinished search is never presented as the student's failure.
@@ -64,9 +66,9 @@ pub fn run(degree: Degree, plan: Plan, tries: Size) -> Audit {
   is_within_reach = search.reach.of_each(degree, closest.placements)
 
   // Progress can only be told from the closest assignment, which an unfinished search may not have.
-  var shown = closest, helpful: Additions? = none
+  var shown = closest, helpful: Suggestions? = none
   if verdict is :incomplete {
-    helpful = additions.find(degree, plan, closest, edit search, tries)
+    helpful = suggestions.find(degree, plan, closest, edit search, tries)
     shown = with_longer_options(degree, plan, closest, is_within_reach)
   }
 
@@ -76,7 +78,7 @@ pub fn run(degree: Degree, plan: Plan, tries: Size) -> Audit {
     panic("a requirement was left without a course that's free")
   }
 
-  Audit { closest, shown, is_set_aside, is_within_reach, verdict, additions: helpful }
+  Audit { closest, shown, is_set_aside, is_within_reach, verdict, suggestions: helpful }
 }
 
 // Checks what a search found, and says what that shows. If it found nothing, only the applied

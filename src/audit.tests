@@ -112,7 +112,7 @@ test "a long ladder of substitutions gets its answer, in any kind of requirement
   degree = degree_file.parse(text)
   expect run(degree, plan_of(degree, codes[1..].join(" ")), 20_000).verdict == :complete
   halfway = run(degree, plan_of(degree, codes[1..15].join(" ")), 5_000)
-  expect halfway.additions?.unjudged.size == 0
+  expect halfway.suggestions?.unjudged.size == 0
 }
 
 // Returns the verdict, once the model has agreed that the assignment is legal and that it's

@@ -3,9 +3,9 @@ import leb128
 import ./agenda { Offer, Step, is_goal }
 import ./catalog { CourseId }
 import ./degree { Degree, Requirement, RequirementId }
+import ./distance { Scale }
 import ./ledger { Ledger }
 import ./reach { Reach }
-import ./shortfall { Scale }
 
 type Stage = unpicked | open | closed
 
@@ -33,7 +33,7 @@ pub type Partial {
   open_gaps: Int,            // how many of the tallies have a gap
   contenders: List<Contender> = [],
   holders: List<RequirementId> = [],  // the pools that hold the course that's being placed
-  pub readonly lost: Int = 0,         // the shortfall of the goals that are closed
+  pub readonly lost: Int = 0,         // what the closed goals add to the distance
 }
 
 // The answers to a step that are worth trying.
@@ -128,7 +128,7 @@ pub fn Partial.apply(
   }
 }
 
-// An option that isn't pursued wants nothing, so it takes no courses and adds no shortfall.
+// An option that isn't pursued wants nothing, so it takes no courses and adds no distance.
 fn Partial.give_up(edit self, degree: Degree, id: RequirementId) {
   @tallies[id].missing = 0
   if @tallies[id].gap > 0 { @close_gap(id) }
@@ -174,10 +174,10 @@ fn Partial.close_gap(edit self, id: RequirementId) {
   @contenders.retain(contender => contender.id != id)
 }
 
-// No way of going on from here ends with a smaller shortfall than this. It's what would be left if
+// No way of going on from here ends with a smaller distance than this. It's what would be left if
 // every course to come could count everywhere that it fits. It's none if even that would leave the
 // degree out of reach.
-pub fn Partial.least_shortfall(self, degree: Degree, scale: Scale) -> Int? {
+pub fn Partial.least_distance(self, degree: Degree, scale: Scale) -> Int? {
   @lost + try @least_for(degree, scale, degree.root())
 }
 

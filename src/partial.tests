@@ -116,7 +116,7 @@ fn expect_complete_path_is_kept(seed: Int) {
 
     answers = state.answers(degree, step)
     state.apply(degree, scale, reach, step, answers is :yes or (answers is :either and is_planted))
-    expect state.least_shortfall(degree, scale) == 0
+    expect state.least_distance(degree, scale) == 0
   }
 }
 

@@ -367,7 +367,7 @@ fn expect_report_like_model(case: Case, tries: Size) {
     == case.shares.filter_map(share => model_report.limit_line(case, share, shown)).join(" ")
 
   heading = "One more course that would make progress"
-  found = outcome.additions else {
+  found = outcome.suggestions else {
     expect outcome.verdict is not :incomplete and not printed.contains(heading)
     return
   }
@@ -485,7 +485,7 @@ fn expect_advice_leads_to_the_degree(start: Case, tries: Size) {
   loop {
     (outcome, printed) = printed_for(case, tries)
     expect not printed.contains("No single course")
-    next = outcome.additions?.helpful.first()?.course else return
+    next = outcome.suggestions?.helpful.first()?.course else return
     case = case.plus(next)
   }
 }

@@ -1,18 +1,18 @@
-// Finds the assignment with the smallest shortfall, by backtracking over the agenda's steps. A
+// Finds the assignment with the smallest distance, by backtracking over the agenda's steps. A
 // branch is dropped as soon as it can't beat the best assignment so far. Many branches lead to
 // the same state, so what's learned about each state is kept.
 import ./agenda { Offer, Step }
 import ./catalog { CourseId }
 import ./degree { Degree, Placement }
+import ./distance { Scale }
 import ./partial { Partial }
 import ./reach { Reach }
-import ./shortfall { Scale }
 import ./spare_courses
 
 // The best placements that were found, if any. Unless it's finished, better ones may exist.
 pub data Found { placements: List<Placement>?, is_finished: Bool, tries_used: Size }
 
-// The shortfall of a state from which no assignment keeps the degree within reach.
+// The distance of a state from which no assignment keeps the degree within reach.
 const out_of_reach = Int.max_value()
 
 // The search over one plan. A try is one answer to a step that could go either way.
@@ -91,7 +91,7 @@ pub fn Search.completion(edit self, tries: Size) -> Found {
   pass.found(@degree, tries)
 }
 
-// Looks for a shortfall below `to_beat`, given one more course with these offers. Its steps go
+// Looks for a distance below `to_beat`, given one more course with these offers. Its steps go
 // first, so that all that's known about the plan's own steps still holds.
 pub fn Search.best_with(
   edit self,
@@ -113,7 +113,7 @@ fn Search.ends_within_reach(self, pass: Pass) -> Bool {
   answers = pass.best else return false
   var partial = Partial.new(@degree, @reach, pass.steps)
   for at, step in pass.steps { partial.apply(@degree, @scale, @reach, step, answers[at]) }
-  partial.least_shortfall(@degree, @scale) is not none
+  partial.least_distance(@degree, @scale) is not none
 }
 
 fn Search.run(edit self, edit pass: Pass, take start: Partial) {
@@ -123,7 +123,7 @@ fn Search.run(edit self, edit pass: Pass, take start: Partial) {
   _ = @explore(edit pass, start) catch _ { pass.is_finished = false }
 }
 
-// Tries every way to answer the steps that are left. Returns a shortfall that none of them beats.
+// Tries every way to answer the steps that are left. Returns a distance that none of them beats.
 fn Search.explore(edit self, edit pass: Pass, take partial: Partial) -> Int {
   max_depth 4_096  // Past this, the search ends unfinished, before the stack runs out.
   claim if succeeds { Search.explore never failed }
@@ -140,17 +140,17 @@ fn Search.explore(edit self, edit pass: Pass, take partial: Partial) -> Int {
     }
   }
 
-  shortfall = partial.least_shortfall(@degree, @scale) else out_of_reach
-  if shortfall < pass.to_beat {
+  distance = partial.least_distance(@degree, @scale) else out_of_reach
+  if distance < pass.to_beat {
     pass.best = pass.answers
-    pass.to_beat = shortfall
+    pass.to_beat = distance
   }
 
-  shortfall
+  distance
 }
 
 fn Search.branch(edit self, edit pass: Pass, partial: Partial) -> Int {
-  var floor = partial.least_shortfall(@degree, @scale) else out_of_reach
+  var floor = partial.least_distance(@degree, @scale) else out_of_reach
   if floor >= pass.to_beat { return floor }
   at = pass.answers.size
   steps_left = pass.steps.size - at

@@ -40,7 +40,7 @@ fn read_items(edit input: Scanner, catalog: Catalog) -> List<Item> {
     (filter, text) = read_filter(edit input, catalog)
     courses = filter.courses_in(catalog)
 
-    // This is most likely a typo, which would otherwise show up as a student's shortfall.
+    // This is most likely a typo, which would otherwise show up as a student's failure.
     if courses.is_empty() {
       fail input.error_at(offset, "nothing in the catalog matches {text}")
     }

@@ -78,8 +78,8 @@ fn effort(wording: Str, case: Case, tries: Size) -> Effort {
     for_closest: closest.best(tries).tries_used,
     for_completion: completion.completion(tries).tries_used,
     verdict: outcome.verdict,
-    helpful: outcome.additions.map(found => found.helpful.map(each => each.course)),
-    unjudged: outcome.additions.map(found => found.unjudged),
+    helpful: outcome.suggestions.map(found => found.helpful.map(each => each.course)),
+    unjudged: outcome.suggestions.map(found => found.unjudged),
   }
 }
 
@@ -134,10 +134,10 @@ test "`2 of A, B, C` is decided in as few tries as `2 courses from A, B, C`" (
   lines = audit_of_areas(seed, "of", Int(tries) * 10)
   count = audit_of_areas(seed, "courses from", Int(tries) * 10)
   expect lines.verdict == count.verdict
-  expect lines.additions.map(found => found.unjudged)
-    == count.additions.map(found => found.unjudged)
-  expect lines.additions.map(found => found.helpful.map(each => each.course))
-    == count.additions.map(found => found.helpful.map(each => each.course))
+  expect lines.suggestions.map(found => found.unjudged)
+    == count.suggestions.map(found => found.unjudged)
+  expect lines.suggestions.map(found => found.helpful.map(each => each.course))
+    == count.suggestions.map(found => found.helpful.map(each => each.course))
 }
 
 test "a second-year plan gets its answer, where each area is 2 of a long list" {
@@ -152,7 +152,7 @@ test "a second-year plan gets its answer, where each area is 2 of a long list" {
   degree = degree_file.parse("{catalog} degree \"D\": all of \{ {areas} }")
   outcome = audit_of(degree, plan_text, 20_000)
   expect outcome.verdict == :incomplete
-  expect outcome.additions?.unjudged.size == 0
+  expect outcome.suggestions?.unjudged.size == 0
 }
 
 // Returns a degree of eight majors and thirteen areas, as the track that's beside a thesis. Its 42

@@ -1,4 +1,4 @@
-// Measures how far an assignment is from the degree, so that two can be compared. The measure is
+// Measures how far an assignment is from the degree, so that two can be compared. The distance is
 // the number of courses still to take by the shortest way that's within reach, where missing
 // credits count as a fraction of the largest course that could supply them.
 import ./assignment { Assignment }
@@ -13,7 +13,7 @@ table Urgency   | weight: Int {
   free_elective | 1
 }
 
-// This keeps every shortfall from overflowing, and most course sizes divide it.
+// This keeps every distance from overflowing, and most course sizes divide it.
 const max_points = 720_720_000
 
 // For each requirement, the points for one missing unit. That's above 0 for a pool and for a choice
@@ -76,13 +76,13 @@ fn largest(degree: Degree, pool: Pool) -> Int {
 
 // Returns the points that are still missing, which is 0 just when the degree is complete, or none
 // if the assignment leaves the degree out of reach.
-pub fn Scale.shortfall(self, degree: Degree, reach: Reach, assignment: Assignment) -> Int? {
+pub fn Scale.distance(self, degree: Degree, reach: Reach, assignment: Assignment) -> Int? {
   is_within_reach = reach.of_each(degree, assignment.placements)
   if not is_within_reach[degree.root()] { return none }
-  @shortfall_of(degree, assignment, is_within_reach, degree.root())
+  @distance_of(degree, assignment, is_within_reach, degree.root())
 }
 
-fn Scale.shortfall_of(
+fn Scale.distance_of(
   self,
   degree: Degree,
   assignment: Assignment,
@@ -96,11 +96,11 @@ fn Scale.shortfall_of(
       var chosen = 0, others = List<Int>()
       for part in group.parts {
         if not is_within_reach[part] { continue }
-        shortfall = @shortfall_of(degree, assignment, is_within_reach, part)
+        distance = @distance_of(degree, assignment, is_within_reach, part)
         if degree.requirements[part].is_chosen() {
-          chosen += shortfall
+          chosen += distance
         } else {
-          others.push(shortfall)
+          others.push(distance)
         }
       }
 

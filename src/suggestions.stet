@@ -3,18 +3,18 @@ import ./agenda { Offer }
 import ./assignment { Assignment, has_no_spare_course, is_marked_truly, is_valid }
 import ./catalog { CourseId }
 import ./degree { Degree, Placement, RequirementId }
+import ./distance { Scale }
 import ./own_places
 import ./plan { Plan }
 import ./proposals
 import ./reach { Reach }
 import ./search { Search }
-import ./shortfall { Scale }
 
 // A course, with the best assignment that was found for the plan plus that course.
-pub data Addition { course: CourseId, assignment: Assignment, shortfall: Int }
+pub data Suggestion { course: CourseId, assignment: Assignment, distance: Int }
 
-pub data Additions {
-  helpful: List<Addition> = [],
+pub data Suggestions {
+  helpful: List<Suggestion> = [],
   unjudged: List<CourseId> = [],  // those whose search stopped before it found any progress
 }
 
@@ -30,12 +30,12 @@ spec fn makes_progress(
   scale: Scale,
   reach: Reach,
   closest: Assignment,
-  addition: Addition,
+  suggestion: Suggestion,
 ) -> Bool {
-  is_valid(degree, plan.plus(addition.course), addition.assignment.placements)
-    and is_marked_truly(degree, addition.assignment)
-    and scale.shortfall(degree, reach, addition.assignment) is some(after)
-    and scale.shortfall(degree, reach, closest) is some(before)
+  is_valid(degree, plan.plus(suggestion.course), suggestion.assignment.placements)
+    and is_marked_truly(degree, suggestion.assignment)
+    and scale.distance(degree, reach, suggestion.assignment) is some(after)
+    and scale.distance(degree, reach, closest) is some(before)
     and after < before
 }
 
@@ -46,44 +46,44 @@ pub fn find(
   closest: Assignment,
   edit search: Search,
   tries: Size,
-) -> Additions {
-  claim every addition in result.helpful {
-    makes_progress(degree, plan, old search.scale, old search.reach, closest, addition)
-      and has_no_spare_course(degree, addition.assignment.placements)
+) -> Suggestions {
+  claim every suggestion in result.helpful {
+    makes_progress(degree, plan, old search.scale, old search.reach, closest, suggestion)
+      and has_no_spare_course(degree, suggestion.assignment.placements)
   }
 
   scale = copy search.scale
   reach = copy search.reach
   to_beat =
-    scale.shortfall(degree, reach, closest) else panic("the search left the degree out of reach")
+    scale.distance(degree, reach, closest) else panic("the search left the degree out of reach")
   groups = lookalikes(degree, plan)
-  var additions = Additions {}, tries_left = tries
+  var suggestions = Suggestions {}, tries_left = tries
   for at, group in groups {
     // Half of the tries are kept for the groups to come, so that a hard one can't starve the rest.
     kept = tries / 2 / groups.size * (groups.size - at - 1)
     found = search.best_with(group[0].offers, closest.is_met, to_beat, tries_left - kept)
     tries_left -= found.tries_used
     for candidate in group {
-      invariant every addition in additions.helpful {
-        makes_progress(degree, plan, scale, reach, closest, addition)
-          and has_no_spare_course(degree, addition.assignment.placements)
+      invariant every suggestion in suggestions.helpful {
+        makes_progress(degree, plan, scale, reach, closest, suggestion)
+          and has_no_spare_course(degree, suggestion.assignment.placements)
       }
 
       if found.placements is some(tried) {
         // This course may have a place of its own where its lookalike has none.
         placements = own_places.restore(degree, candidate.in_place_of(group[0], tried))
-        additions.helpful.push(
-          checked_addition(degree, plan, scale, reach, to_beat, candidate.course, placements)
+        suggestions.helpful.push(
+          checked_suggestion(degree, plan, scale, reach, to_beat, candidate.course, placements)
         )
       } else if not found.is_finished {
-        additions.unjudged.push(candidate.course)
+        suggestions.unjudged.push(candidate.course)
       }
     }
   }
 
-  additions.helpful.sort_by(addition => addition.course)
-  additions.unjudged.sort()
-  additions
+  suggestions.helpful.sort_by(suggestion => suggestion.course)
+  suggestions.unjudged.sort()
+  suggestions
 }
 
 // Returns every course that the plan doesn't earn, grouped by look.
@@ -115,7 +115,7 @@ fn Candidate.in_place_of(self, lookalike: Candidate, placements: [Placement]) ->
   })
 }
 
-fn checked_addition(
+fn checked_suggestion(
   degree: Degree,
   plan: Plan,
   scale: Scale,
@@ -123,20 +123,20 @@ fn checked_addition(
   to_beat: Int,
   course: CourseId,
   placements: [Placement],
-) -> Addition {
+) -> Suggestion {
   claim is_valid(degree, plan.plus(course), result.assignment.placements)
   claim is_marked_truly(degree, result.assignment)
   claim has_no_spare_course(degree, result.assignment.placements)
   claim result.course == course
-    and scale.shortfall(degree, reach, result.assignment) is some(shortfall)
-    and shortfall < to_beat
+    and scale.distance(degree, reach, result.assignment) is some(distance)
+    and distance < to_beat
 
   checked = proposals.accept(degree, plan.plus(course), placements)
-  shortfall = scale.shortfall(degree, reach, checked)
-    else panic("the search proposed an addition that leaves the degree out of reach")
-  if shortfall >= to_beat {
-    panic("the search proposed an addition that makes no progress")
+  distance = scale.distance(degree, reach, checked)
+    else panic("the search proposed a suggestion that leaves the degree out of reach")
+  if distance >= to_beat {
+    panic("the search proposed a suggestion that makes no progress")
   }
 
-  Addition { course, assignment: checked, shortfall }
+  Suggestion { course, assignment: checked, distance }
 }

@@ -2,17 +2,17 @@ import ./assignment { check }
 import ./degree_file
 import ./samples { decided, degree_of, placements_of, plan_of }
 
-fn shortfall_in(degree: Degree, checked: Assignment) -> Int {
-  Scale.new(degree).shortfall(degree, Reach.ignored(), checked) else panic("reach is ignored")
+fn distance_in(degree: Degree, checked: Assignment) -> Int {
+  Scale.new(degree).distance(degree, Reach.ignored(), checked) else panic("reach is ignored")
 }
 
-// Returns the shortfall in hundredths of an ordinary course.
+// Returns the distance in hundredths of an ordinary course.
 fn percent_left(parts: Str, placed: Str, decisions: Str = "") -> Int {
   degree = decided(degree_of(parts), decisions)
   checked = check(degree, plan_of(degree, "A1 B1 C1 D1 E1"), placements_of(degree, placed))
     else panic("the placements are valid")
   ordinary_course = Urgency.ordinary.weight * points_for_a_course(degree)
-  shortfall_in(degree, checked) * 100 / ordinary_course
+  distance_in(degree, checked) * 100 / ordinary_course
 }
 
 test "missing credits count as a fraction of the largest course that could supply them" {
@@ -32,7 +32,7 @@ test "a choice goes by its nearest options that are within reach, if it has enou
   degree = degree_of(`"G": 1 of { "X": A1  "Y": all of B1, C1 }`)
   nothing = check(degree, plan_of(degree, ""), []) else panic("no placements are valid")
   distances = ["", "A1", "A1 B1"].map(passed => {
-    Scale.new(degree).shortfall(degree, Reach.new(degree, plan_of(degree, passed).earned), nothing)
+    Scale.new(degree).distance(degree, Reach.new(degree, plan_of(degree, passed).earned), nothing)
   })
 
   expect distances == [100, 200, none]
@@ -60,5 +60,5 @@ test "sizes that have no small common multiple are measured to a millionth of a 
   degree = degree_file.parse("{text} degree \"D\": all of \{ {parts} }")
   nothing = check(degree, plan_of(degree, ""), []) else panic("no placements are valid")
   exact = 4 * Urgency.required.weight * max_points
-  expect exact <= shortfall_in(degree, nothing) <= exact + exact / 1_000_000
+  expect exact <= distance_in(degree, nothing) <= exact + exact / 1_000_000
 }

@@ -8,9 +8,9 @@ import ./small_cases
 // Returns each helpful course's whole assignment.
 fn helpful(parts: Str, plan_text: Str, rules: Str = "") -> List<Text> {
   degree = degree_of(parts, rules)
-  found = audit_of(degree, plan_text).additions else return []
+  found = audit_of(degree, plan_text).suggestions else return []
   expect found.unjudged.is_empty()
-  found.helpful.map(addition => placements_text(degree, addition.assignment.placements))
+  found.helpful.map(suggestion => placements_text(degree, suggestion.assignment.placements))
 }
 
 test "a course helps if it frees one that another requirement needs" {
@@ -18,7 +18,7 @@ test "a course helps if it frees one that another requirement needs" {
   expect helpful(parts, "A1") == ["A1:Y B1:X", "A1:X C1:Y", "A1:X D1:Y"]
 }
 
-test "an addition moves no course that could stay where it is" {
+test "a suggestion moves no course that could stay where it is" {
   parts = `"X": 1 course from A1, B1  "Y": 1 course from A1, C1  "Total": 9 credits from any`
   expect helpful(parts, "A1 C1", `share "Total" with everything`)[0]
     == "A1:Total A1:X B1:Total C1:Total C1:Y"
@@ -39,8 +39,8 @@ test "a course that only brings a longer option level doesn't help, whatever the
     course A1 3 "Alpha"  course B1 3 "Beta"  course C1 {credits} "Gamma"
     degree "D": 1 of \{ "Two": all of A1, B1  "One": {credits} credits from C1 }
     """)
-  found = audit_of(degree, "").additions else panic("it's incomplete")
-  expect found.helpful.map(addition => degree.course(addition.course).code) == ["C1"]
+  found = audit_of(degree, "").suggestions else panic("it's incomplete")
+  expect found.helpful.map(suggestion => degree.course(suggestion.course).code) == ["C1"]
 }
 
 test "a suggested course is still counted on by every requirement that needs it" {
@@ -68,13 +68,13 @@ test "a course that's hard to judge doesn't use up the tries of those after it" 
   var search = Search.new(degree, plan.earned)
   closest = try assignment.check(degree, plan, try search.best(1_000_000).placements)
   found = find(degree, plan, closest, edit search, 120)
-  expect found.helpful.any(addition => degree.course(addition.course).code == "E1")
+  expect found.helpful.any(suggestion => degree.course(suggestion.course).code == "E1")
 }
 
 // With enough tries, exactly the courses that help are found. With fewer, none is dropped silently.
 fn expect_like_model(case: Case, tries: Size) {
   (degree, _, outcome) = audit_case(case, tries)
-  found = outcome.additions else return
+  found = outcome.suggestions else return
   has_enough = tries >= 10_000
   if has_enough { expect found.unjudged.is_empty() }
 
@@ -83,8 +83,8 @@ fn expect_like_model(case: Case, tries: Size) {
   distance = case.least_distance(future)
   for course in 0..case.catalog.size {
     larger = case.plus(course)
-    if found.helpful.first_where(each => each.course == course) is some(addition) {
-      uses = model_uses(degree, addition.assignment.placements)
+    if found.helpful.first_where(each => each.course == course) is some(suggestion) {
+      uses = model_uses(degree, suggestion.assignment.placements)
       expect larger.is_legal(uses) and larger.distance(uses, future) < distance
       if has_enough {
         expect larger.distance(uses, future) == larger.least_distance(future)
@@ -95,7 +95,7 @@ fn expect_like_model(case: Case, tries: Size) {
   }
 }
 
-test "the additions are the model's, in a fixed set of small cases" {
+test "the suggestions are the model's, in a fixed set of small cases" {
   for seed in 0..500 { expect_like_model(small_cases.random_case(seed), 10_000) }
 }
 
@@ -105,24 +105,24 @@ test "when tries run out, a course that might help is called unjudged" {
   }
 }
 
-test "the additions are the model's, in new small cases" (seed: Int) {
+test "the suggestions are the model's, in new small cases" (seed: Int) {
   expect_like_model(small_cases.random_case(seed), 10_000)
 }
 
-test "the additions are the model's, with choices among listed courses" {
+test "the suggestions are the model's, with choices among listed courses" {
   for seed in 0..500 {
     expect_like_model(small_cases.random_case_with_course_lists(seed), 10_000)
   }
 }
 
-test "the additions are the model's, where listed courses stand in for each other" {
+test "the suggestions are the model's, where listed courses stand in for each other" {
   set_time_limit(120s)
   for seed in 0..300 {
     expect_like_model(small_cases.random_case_with_ladders(seed), 10_000)
   }
 }
 
-test "the additions are the model's, where options are out of reach" {
+test "the suggestions are the model's, where options are out of reach" {
   set_time_limit(120s)
   for seed in 0..400 {
     expect_like_model(small_cases.random_case_with_dead_ends(seed), 10_000)
@@ -134,7 +134,7 @@ test "the additions are the model's, where options are out of reach" {
   }
 }
 
-test "the additions are the model's, under an adviser's decisions" {
+test "the suggestions are the model's, under an adviser's decisions" {
   set_time_limit(120s)
   for seed in 0..600 {
     expect_like_model(decided_cases.random_case(seed), 10_000)
@@ -150,17 +150,17 @@ test "the one course that a four-year plan lacks is suggested, or else called un
     lacking = planted.uses[seed % planted.uses.size].course
     case = planted.without([lacking]).case
     (degree, _, outcome) = audit_case(case, 10_000)
-    found = outcome.additions else continue
+    found = outcome.suggestions else continue
     future = case.not_passed()
     distance = case.distance(model_uses(degree, outcome.shown.placements), future)
     expect distance < model.out_of_reach
-    for addition in found.helpful {
-      uses = model_uses(degree, addition.assignment.placements)
-      expect case.plus(addition.course).is_legal(uses) and case.distance(uses, future) < distance
+    for suggestion in found.helpful {
+      uses = model_uses(degree, suggestion.assignment.placements)
+      expect case.plus(suggestion.course).is_legal(uses) and case.distance(uses, future) < distance
     }
 
     if found.unjudged.has(lacking) { continue }
-    expect found.helpful.any(addition => addition.course == lacking)
+    expect found.helpful.any(suggestion => suggestion.course == lacking)
     suggested += 1
   }
 
