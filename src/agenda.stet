@@ -13,11 +13,13 @@ pub data Offer {
   placement: Placement,
   goal: RequirementId,
   worth: Size,
-  supply: Size,  // its worth, or 0 if it rules out its course's later offer to the same goal
-  rivals: List<RequirementId>,  // the goals of its course's later offers that it could cost
-  is_contested: Bool,  // whether a substitution lets two courses compete for this same place
+  is_contested: Bool,   // whether a substitution lets two courses compete for this same place
   has_own_place: Bool,  // whether the course stands in here, though this requirement accepts it too
-  is_last_of_course: Bool,
+
+  // The rest depend on the offers that come later, so they're set once the order is known.
+  supply: Size = 0,  // its worth, or 0 if it rules out its course's later offer to the same goal
+  rivals: List<RequirementId> = [],  // the goals of its course's later offers that it could cost
+  is_last_of_course: Bool = false,
   is_last_for_place: Bool = false,  // whether no later step offers a course for this same place
 }
 
@@ -54,7 +56,19 @@ fn breadth_of(degree: Degree, goal: RequirementId) -> Size {
 
 // Returns a course's offers, narrowest goal first, since a narrow goal has the fewest other hopes.
 pub fn offers_for(degree: Degree, course: CourseId) -> List<Offer> {
-  var fits = List<Fit>()
+  var offers = unordered_offers(degree, course)
+
+  // Within a goal, a course's own place comes first, whichever line that is.
+  offers.sort_by(offer => {
+    (breadth_of(degree, offer.goal), offer.goal, offer.placement.counts_as != course)
+  })
+
+  for at in 0..offers.size { offers[at].look_ahead(degree, offers[at + 1..]) }
+  offers
+}
+
+fn unordered_offers(degree: Degree, course: CourseId) -> List<Offer> {
+  var offers = List<Offer>()
   holders = pools_of(degree.applied, course)
   for id, requirement in degree.requirements {
     :pool(pool) = requirement.demand else continue
@@ -65,50 +79,32 @@ pub fn offers_for(degree: Degree, course: CourseId) -> List<Offer> {
       if degree.is_applied(counts_as, id) { continue }
       own = if counts_as == course { none } else { degree.own_place(id, course) }
       if own is some(place) and not can_leave(degree, course, place, id) { continue }
-      goal = goal_of(degree, id)
-      fits.push(Fit {
+      offers.push(Offer {
         placement: Placement { course, pool: id, counts_as },
-        goal,
+        goal: goal_of(degree, id),
         worth,
         is_contested: pool.has_substitute_for(counts_as),
         has_own_place: own is not none,
-        breadth: breadth_of(degree, goal),
       })
     }
   }
 
-  // Within a goal, a course's own place comes first, whichever line that is.
-  fits.sort_by(fit => (fit.breadth, fit.goal, fit.placement.counts_as != course))
-  List.filled_by(fits.size, at => {
-    Fit { placement, goal, worth, is_contested, has_own_place, .. } = fits[at]
-    later = fits[at + 1..]
-    rivals = later
-      .filter(fit => not shares_freely(degree, placement.pool, fit.placement.pool))
-      .map(fit => fit.goal)
-    is_repeated = later.any(fit => {
-      fit.goal == goal and not degree.allows_sharing(placement.pool, fit.placement.pool)
-    })
-
-    Offer {
-      placement,
-      goal,
-      worth,
-      supply: if is_repeated { 0 } else { worth },
-      rivals,
-      is_contested,
-      has_own_place,
-      is_last_of_course: later.is_empty(),
-    }
-  })
+  offers
 }
 
-data Fit {
-  placement: Placement,
-  goal: RequirementId,
-  worth: Size,
-  is_contested: Bool,
-  has_own_place: Bool,
-  breadth: Size,
+// Sets the fields that depend on the same course's later offers.
+fn Offer.look_ahead(edit self, degree: Degree, later: [Offer]) {
+  pool = @placement.pool
+  is_repeated = later.any(other => {
+    other.goal == @goal and not degree.allows_sharing(pool, other.placement.pool)
+  })
+
+  @supply = if is_repeated { 0 } else { @worth }
+  @rivals = later.filter_map(other => {
+    if shares_freely(degree, pool, other.placement.pool) { none } else { other.goal }
+  })
+
+  @is_last_of_course = later.is_empty()
 }
 
 // Returns whether the course's own place could be filled while it stands in for another in `pool`.
