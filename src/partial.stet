@@ -198,6 +198,7 @@ fn Partial.least_for(self, degree: Degree, scale: Scale, id: RequirementId) -> I
     }
   }
 
+  if tally.missing == 0 { return total }
   if options.size < tally.missing { return none }
   options.sort()
   total + options[..tally.missing].sum()
