@@ -1,5 +1,5 @@
-// A slow and obvious model of the rules, written from README.md. It tries every assignment, and
-// calls none of the real code.
+// A slow and obvious model of the rules, written from README.md and NOTES.md. It tries every
+// assignment, and calls none of the real code.
 
 // Credits are in hundredths, and each course's are 0 or divide this.
 const common_multiple = 92_400
