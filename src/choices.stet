@@ -105,6 +105,7 @@ pub fn set_aside(
     has_enough = shown.is_met[id] or pursued >= group.needed
     if not is_set_aside[id] and not has_enough { continue }
     for part in group.parts {
+      // The claim holds after each part, since setting one aside can only excuse more.
       invariant spares_only_unused_options(degree, shown, is_within_reach, is_set_aside)
       invariant has_enough or is_set_aside[id]
 
